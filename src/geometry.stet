@@ -1,0 +1,165 @@
+// Plane geometry in whole millimeters. Every yes-or-no answer here is exact.
+part geometry_proofs
+
+// 100 km, which is about as far as the products below can go without overflowing.
+pub const max_length = 100_000_000
+
+pub type Length = Int where 0 <= it <= max_length
+pub type Coordinate = Int where -max_length <= it <= max_length
+
+// The width of a circle, which may be a plant's spread with a clearance on each side.
+pub type Diameter = Int where 0 <= it <= 3 * max_length
+
+pub data Point { x: Coordinate, y: Coordinate }
+pub data Segment { from: Point, to: Point }
+
+// Returns the nearest whole millimeter, or none if that's out of range.
+pub fn Point.nearest(x: F64, y: F64) -> Point? {
+  Point {
+    x: try x.round().to_int(-max_length, max_length),
+    y: try y.round().to_int(-max_length, max_length),
+  }
+}
+
+pub fn Point.distance_squared(self, other: Point) -> Int {
+  (@x - other.x) * (@x - other.x) + (@y - other.y) * (@y - other.y)
+}
+
+pub fn Point.distance(self, other: Point) -> F64 { F64(@distance_squared(other)).sqrt() }
+
+// Joins each point to the next.
+pub fn segments_through(points: [Point]) -> List<Segment> {
+  var segments = List<Segment>()
+  for i in 1..points.size {
+    segments.push(Segment { from: points[i - 1], to: points[i] })
+  }
+
+  segments
+}
+
+// How far along the segment's line the point is, times the segment's length.
+pub fn Segment.dot(self, point: Point) -> Int {
+  (@to.x - @from.x) * (point.x - @from.x) + (@to.y - @from.y) * (point.y - @from.y)
+}
+
+// How far to the left of the segment's line the point is, times the segment's length.
+pub fn Segment.cross(self, point: Point) -> Int {
+  (@to.x - @from.x) * (point.y - @from.y) - (@to.y - @from.y) * (point.x - @from.x)
+}
+
+pub fn Segment.length(self) -> F64 { @from.distance(@to) }
+
+pub fn Segment.distance(self, point: Point) -> F64 {
+  along = @dot(point)
+  if along <= 0 { return @from.distance(point) }
+  if along >= @from.distance_squared(@to) { return @to.distance(point) }
+  F64(@cross(point)).abs() / @length()
+}
+
+// Whether the point that's `step / steps` of the way along the segment is outside the circle, or on
+// its rim. Both sides are multiplied by `steps`, to stay in whole numbers.
+pub spec fn is_outside_at(
+  segment: Segment,
+  step: Int,
+  steps: Int,
+  center: Point,
+  diameter: Int,
+) -> Bool {
+  x = steps * (center.x - segment.from.x) - step * (segment.to.x - segment.from.x)
+  y = steps * (center.y - segment.from.y) - step * (segment.to.y - segment.from.y)
+  4 * (x * x + y * y) >= steps * steps * diameter * diameter
+}
+
+// No point of the segment is inside the circle.
+pub spec fn stays_outside(segment: Segment, center: Point, diameter: Int) -> Bool {
+  every step: Int, steps: Int {
+    if steps > 0 and 0 <= step <= steps { is_outside_at(segment, step, steps, center, diameter) }
+  }
+}
+
+// Whether the segment stays out of the circle. Touching its rim is allowed.
+pub fn Segment.misses_circle(self, center: Point, diameter: Diameter) -> Bool {
+  claim result == stays_outside(self, center, diameter)
+
+  proof nearest_point_decides(self, center, diameter)
+
+  along = @dot(center)
+  length_squared = @from.distance_squared(@to)
+  if along <= 0 {
+    return 4 * @from.distance_squared(center) >= diameter * diameter
+  }
+
+  if along >= length_squared {
+    return 4 * @to.distance_squared(center) >= diameter * diameter
+  }
+
+  across = i128(@cross(center))
+  4 * across * across >= i128(diameter * diameter) * length_squared
+}
+
+fn Segment.has(self, point: Point) -> Bool {
+  @cross(point) == 0
+    and min(@from.x, @to.x) <= point.x <= max(@from.x, @to.x)
+    and min(@from.y, @to.y) <= point.y <= max(@from.y, @to.y)
+}
+
+fn Segment.separates(self, other: Segment) -> Bool {
+  @cross(other.from).sign() * @cross(other.to).sign() < 0
+}
+
+fn Segment.meets(self, other: Segment) -> Bool {
+  (@separates(other) and other.separates(self))
+    or @has(other.from)
+    or @has(other.to)
+    or other.has(@from)
+    or other.has(@to)
+}
+
+// A closed outline that doesn't cross or touch itself.
+pub type Polygon { pub readonly edges: List<Segment> }
+
+// Joins the corners in order, and the last to the first. A corner that's given twice running counts
+// once. Returns none if the outline encloses nothing, or crosses or touches itself.
+pub fn Polygon.through(corners: [Point]) -> Polygon? {
+  first = try corners.first()
+  edges = segments_through(corners + [first]).filter(edge => edge.from != edge.to)
+  if edges.size < 3 { return none }
+
+  for i, edge in edges {
+    next = edges[(i + 1) % edges.size]
+    if edge.has(next.to) or next.has(edge.from) { return none }  // It doubles back.
+    for j in i + 2..edges.size {
+      is_previous = i == 0 and j == edges.size - 1
+      if not is_previous and edge.meets(edges[j]) { return none }
+    }
+  }
+
+  Polygon { edges }
+}
+
+pub fn Polygon.corners(self) -> List<Point> { @edges.map(edge => edge.from) }
+
+// Counts the edges that a ray to the right crosses. A point on an edge may get either answer.
+pub fn Polygon.encloses(self, point: Point) -> Bool {
+  crossings = @edges.count(edge => {
+    (edge.from.y <= point.y < edge.to.y and edge.cross(point) > 0)
+      or (edge.to.y <= point.y < edge.from.y and edge.cross(point) < 0)
+  })
+
+  crossings % 2 == 1
+}
+
+// The smallest upright rectangle around some points.
+pub data Bounds { low: Point, high: Point }
+
+pub fn Bounds.around(points: [Point]) -> Bounds {
+  require points.size > 0
+
+  var low = points[0], high = points[0]
+  for point in points {
+    low = Point { x: min(low.x, point.x), y: min(low.y, point.y) }
+    high = Point { x: max(high.x, point.x), y: max(high.y, point.y) }
+  }
+
+  Bounds { low, high }
+}
