@@ -1,0 +1,76 @@
+// The fixed features of a bed, and the rules about where they let a plant go.
+import ./geometry { Length, Point, Polygon, Segment, stays_outside }
+import ./species { Spread }
+
+// One straight stretch of a path: the ground within half its width of its center line.
+pub data Walkway { center_line: Segment, width: Length }
+
+pub data Sprinkler { at: Point, clearance: Length }
+pub data SightLine { area: Polygon, height_limit: Length }
+
+pub data Site {
+  outline: Polygon,
+  paths: List<Walkway> = [],
+  sprinklers: List<Sprinkler> = [],
+  sight_lines: List<SightLine> = [],
+}
+
+pub spec fn stays_in_bed(site: Site, stem: Point, spread: Int) -> Bool {
+  site.outline.encloses(stem)
+    and every edge in site.outline.edges { stays_outside(edge, stem, spread) }
+}
+
+// Every point of a center line is at least half the spread and half the width from the stem.
+pub spec fn keeps_off_paths(site: Site, stem: Point, spread: Int) -> Bool {
+  every path in site.paths { stays_outside(path.center_line, stem, spread + path.width) }
+}
+
+pub spec fn keeps_off_sprinklers(site: Site, stem: Point, spread: Int) -> Bool {
+  every sprinkler in site.sprinklers {
+    x = 2 * (stem.x - sprinkler.at.x)
+    y = 2 * (stem.y - sprinkler.at.y)
+    x * x + y * y >= (spread + 2 * sprinkler.clearance) * (spread + 2 * sprinkler.clearance)
+  }
+}
+
+pub spec fn keeps_sight_lines_open(site: Site, stem: Point, spread: Int, height: Int) -> Bool {
+  every sight_line in site.sight_lines {
+    if height > sight_line.height_limit {
+      not sight_line.area.encloses(stem)
+        and every edge in sight_line.area.edges { stays_outside(edge, stem, spread) }
+    }
+  }
+}
+
+pub spec fn suits_site(site: Site, stem: Point, spread: Int, height: Int) -> Bool {
+  stays_in_bed(site, stem, spread)
+    and keeps_off_paths(site, stem, spread)
+    and keeps_off_sprinklers(site, stem, spread)
+    and keeps_sight_lines_open(site, stem, spread, height)
+}
+
+// Whether a plant of this full-grown size may stand here, leaving other plants aside.
+pub fn Site.allows(self, stem: Point, spread: Spread, height: Length) -> Bool {
+  claim result == suits_site(self, stem, spread, height)
+
+  @outline.encloses(stem)
+    and misses_edges(@outline, stem, spread)
+    and @paths.all(path => path.center_line.misses_circle(stem, spread + path.width))
+    and @sprinklers.all(sprinkler => sprinkler.is_clear_of(stem, spread))
+    and @sight_lines.all(sight_line => not sight_line.is_blocked_by(stem, spread, height))
+}
+
+fn misses_edges(polygon: Polygon, stem: Point, spread: Spread) -> Bool {
+  claim result == every edge in polygon.edges { stays_outside(edge, stem, spread) }
+
+  polygon.edges.all(edge => edge.misses_circle(stem, spread))
+}
+
+fn Sprinkler.is_clear_of(self, stem: Point, spread: Spread) -> Bool {
+  diameter = spread + 2 * @clearance
+  4 * @at.distance_squared(stem) >= diameter * diameter
+}
+
+fn SightLine.is_blocked_by(self, stem: Point, spread: Spread, height: Length) -> Bool {
+  height > @height_limit and (@area.encloses(stem) or not misses_edges(@area, stem, spread))
+}

@@ -1,0 +1,22 @@
+import ./geometry { Length, max_length }
+
+pub type Spread = Int where 1 <= it <= max_length
+pub type Count = Int where 1 <= it <= 1_000_000_000
+
+// A kind of plant, at its full-grown size in millimeters.
+pub data Species {
+  name: Text,
+  spread: Spread,
+  height: Length,
+  tray_size: Count,
+  clump_size: Count,  // The usual number of plants in a clump.
+}
+
+// Small plants need a larger group to be seen as one, and a big shrub can stand alone.
+pub table usual_clump_size(spread: Spread) -> Count {
+  1..=299    => 15
+  300..=449  => 9
+  450..=749  => 6
+  750..=1499 => 3
+  else       => 1
+}
