@@ -1,0 +1,138 @@
+// The plants of one bed. A plant can only be added through `Layout.add`, so whatever chooses the
+// spots can't break the rules.
+import ./geometry { Point }
+import ./grid { CellSize, Grid, Square, overlap }
+import ./site { Site, suits_site }
+import ./species { Species, Spread }
+
+// A percentage of the smaller plant's spread. Beyond half, its stem would be under its neighbor.
+pub type Overlap = Int where 0 <= it <= 50
+
+// `species` is an index into the layout's species. Plants of one clump have the same `clump`.
+pub data Plant { stem: Point, species: Size, clump: Size }
+
+// Two spreads overlap by (a + b) / 2 less the distance between the stems. This is that rule, times
+// 200 and squared.
+pub spec fn have_room(a: Point, a_spread: Int, b: Point, b_spread: Int, allowed: Int) -> Bool {
+  least = 100 * (a_spread + b_spread) - 2 * allowed * min(a_spread, b_spread)
+  x = 200 * (a.x - b.x)
+  y = 200 * (a.y - b.y)
+  x * x + y * y >= least * least
+}
+
+pub fn crowds(a: Point, a_spread: Spread, b: Point, b_spread: Spread, allowed: Overlap) -> Bool {
+  claim result == not have_room(a, a_spread, b, b_spread, allowed)
+
+  smaller = min(a_spread, b_spread)
+  least = i128(100 * max(a_spread, b_spread) + (100 - 2 * allowed) * smaller)
+  40_000 * i128(a.distance_squared(b)) < least * least
+}
+
+fn square_around(stem: Point, spread: Spread) -> Square {
+  Square { center: stem, reach: spread.ceil_div(2) }
+}
+
+proof fn apart_have_room(a: Point, a_spread: Spread, b: Point, b_spread: Spread, allowed: Overlap) {
+  claim overlap(square_around(a, a_spread), square_around(b, b_spread))
+    or have_room(a, a_spread, b, b_spread, allowed)
+
+  least = 100 * (a_spread + b_spread) - 2 * allowed * min(a_spread, b_spread)
+  prove 0 <= least <= 100 * (a_spread + b_spread)
+  one_side_is_enough(200 * (a.x - b.x), 200 * (a.y - b.y), least)
+}
+
+proof fn one_side_is_enough(x: Int, y: Int, least: Int) {
+  claim if 0 <= least <= max(x.abs(), y.abs()) { x * x + y * y >= least * least }
+}
+
+pub type Layout {
+  pub readonly site: Site,
+  pub readonly species: List<Species>,
+  pub readonly overlap: Overlap,
+  pub readonly plants: List<Plant>,
+  grid: Grid,
+}
+  claim every plant in @plants { plant.species < @species.size }
+
+  // No plant leaves the bed, crosses a path, covers a sprinkler or blocks a sight line.
+  claim every plant in @plants {
+    suits_site(@site, plant.stem, @species[plant.species].spread, @species[plant.species].height)
+  }
+
+  // No plant crowds another beyond the allowed overlap.
+  claim every i, a in @plants {
+    every j, b in @plants {
+      i == j
+        or have_room(
+          a.stem,
+          @species[a.species].spread,
+          b.stem,
+          @species[b.species].spread,
+          @overlap,
+        )
+    }
+  }
+
+  // Whatever the overlap, no two plants are given the same hole.
+  claim every i, a in @plants {
+    every j, b in @plants { i == j or a.stem != b.stem }
+  }
+
+  claim @grid.squares.size == @plants.size
+  claim every i, plant in @plants {
+    @grid.squares[i] == square_around(plant.stem, @species[plant.species].spread)
+  }
+
+pub fn Layout.new(take site: Site, take species: List<Species>, allowed: Overlap) -> Layout {
+  claim result.site == old site and result.species == old species and result.overlap == allowed
+  claim result.plants.is_empty()
+
+  cell_size: CellSize = 2 * (species.map(kind => kind.spread).min() else 1)
+  Layout { site, species, overlap: allowed, plants: [], grid: Grid(cell_size) }
+}
+
+spec fn is_uncrowded(layout: Layout, stem: Point, spread: Int) -> Bool {
+  every other in layout.plants {
+    have_room(stem, spread, other.stem, layout.species[other.species].spread, layout.overlap)
+  }
+}
+
+// Whether the rules let a plant of this species be added here.
+pub fn Layout.has_room(self, stem: Point, species: Size) -> Bool {
+  require species < @species.size
+  claim result
+    == (suits_site(@site, stem, @species[species].spread, @species[species].height)
+      and is_uncrowded(self, stem, @species[species].spread))
+
+  kind = @species[species]
+  @site.allows(stem, kind.spread, kind.height) and not @is_crowded(stem, kind.spread)
+}
+
+fn Layout.is_crowded(self, stem: Point, spread: Spread) -> Bool {
+  claim result == not is_uncrowded(self, stem, spread)
+
+  near = @grid.near(square_around(stem, spread))
+  prove every i, other in @plants {
+    near.has(i) or have_room(stem, spread, other.stem, @species[other.species].spread, @overlap)
+  } by {
+    apart_have_room(stem, spread, other.stem, @species[other.species].spread, @overlap)
+  }
+
+  near.any(index => {
+    other = @plants[index]
+    crowds(stem, spread, other.stem, @species[other.species].spread, @overlap)
+  })
+}
+
+// Adds the plant if the rules allow it, and returns whether they did.
+pub fn Layout.add(edit self, plant: Plant) -> Bool {
+  require plant.species < @species.size
+  claim result == (old self).has_room(plant.stem, plant.species)
+  claim @plants == if result { old @plants + [plant] } else { old @plants }
+  claim @site == old @site and @species == old @species and @overlap == old @overlap
+
+  if not @has_room(plant.stem, plant.species) { return false }
+  @grid.add(square_around(plant.stem, @species[plant.species].spread))
+  @plants.push(plant)
+  true
+}
