@@ -1,7 +1,10 @@
 import ./geometry { Length, max_length }
 
+// A tray or a clump may be any size that the arithmetic on counts has room for.
+pub const max_count = 1_000_000_000
+
 pub type Spread = Int where 1 <= it <= max_length
-pub type Count = Int where 1 <= it <= 1_000_000_000
+pub type Count = Int where 1 <= it <= max_count
 
 // A kind of plant, at its full-grown size in millimeters.
 pub data Species {

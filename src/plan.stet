@@ -1,0 +1,153 @@
+// The head gardener's description of the plants and the beds. README.md gives the format.
+import unicode
+import ./geometry { Polygon, Segment, segments_through }
+import ./layout { Overlap }
+import ./lines { Line, Mistake, Section, sections }
+import ./pegs { Pegs }
+import ./site { SightLine, Site, Sprinkler, Walkway }
+import ./species { Count, Species, Spread, max_count, usual_clump_size }
+
+pub type Percent = Int where 0 <= it <= 100
+
+// `share` is the percentage of the planted ground that's wanted under this species.
+pub data Ingredient { species: Species, share: Percent }
+
+pub data Bed {
+  name: Text,
+  site: Site,
+  viewing_edges: List<Segment>,
+  pegs: Pegs,
+  mix: List<Ingredient>,
+  seed: Int,
+} where viewing_edges.size > 0, mix.size > 0
+
+pub data Plan { overlap: Overlap, spares: Percent, beds: List<Bed> }
+
+pub fn parse(text: Str) -> Plan {
+  found = sections(text)
+  top = found[0]
+  top.allow_only(["overlap", "spares"])
+  overlap = if top.at_most_one("overlap") is some(line) { line.percent(0, 50) } else { 0 }
+  spares = if top.at_most_one("spares") is some(line) { line.percent(0, 100) } else { 0 }
+
+  var catalog = Map<Text, Species>()
+  for (heading, section) in headed(found, "plant") {
+    catalog[unicode.name_key(heading.value)] = parse_species(heading, section)
+  }
+
+  beds = headed(found, "bed").map(((heading, section)) => parse_bed(heading, section, catalog))
+  if beds.is_empty() { fail Mistake { line: none, message: "the plan has no bed" } }
+  Plan { overlap, spares, beds }
+}
+
+// Returns the sections of one kind, which must have different names.
+fn headed(found: [Section], keyword: Str) -> List<(Line, Section)> {
+  var chosen = List<(Line, Section)>(), names = Set<Text>()
+  for section in found {
+    heading = section.heading else continue
+    if heading.keyword != keyword { continue }
+    if not names.add(unicode.name_key(heading.name())) {
+      fail heading.mistake("there's already a {keyword} called '{heading.value}'")
+    }
+
+    chosen.push((heading, section))
+  }
+
+  chosen
+}
+
+fn parse_species(heading: Line, section: Section) -> Species {
+  section.allow_only(["spread", "height", "tray", "clump"])
+  spread_line = section.one("spread")
+  spread = Spread.of(spread_line.length()) else fail spread_line.mistake("a spread can't be 0")
+  clump_size: Count = if section.at_most_one("clump") is some(line) {
+    line.whole_number(1, max_count)
+  } else {
+    usual_clump_size(spread)
+  }
+
+  Species {
+    name: heading.value,
+    spread,
+    height: section.one("height").length(),
+    tray_size: section.one("tray").whole_number(1, max_count),
+    clump_size,
+  }
+}
+
+fn parse_bed(heading: Line, section: Section, catalog: Map<Text, Species>) -> Bed {
+  section.allow_only(["outline", "view", "pegs", "path", "sprinkler", "sightline", "mix", "seed"])
+  site = parse_site(section)
+  viewing_edges = section.at_least_one("view").flat_map(line => segments_through(line.points(2)))
+  pegs = parse_pegs(section.one("pegs"))
+  mix = parse_mix(section, catalog)
+  seed = if section.at_most_one("seed") is some(line) {
+    line.whole_number(0, Int.max_value())
+  } else {
+    1
+  }
+
+  Bed { name: heading.value, site, viewing_edges, pegs, mix, seed }
+}
+
+fn parse_site(section: Section) -> Site {
+  outline_lines = section.at_least_one("outline")
+  corners = outline_lines.flat_map(line => line.points(1))
+  outline = Polygon.through(corners) else fail bad_shape(outline_lines[0])
+  Site {
+    outline,
+    paths: section.all("path").flat_map(parse_path),
+    sprinklers: section.all("sprinkler").flat_map(parse_sprinklers),
+    sight_lines: section.all("sightline").map(parse_sight_line),
+  }
+}
+
+fn bad_shape(line: Line) -> Mistake {
+  line.mistake("the {line.keyword} has to enclose some ground without crossing or touching itself")
+}
+
+fn parse_path(line: Line) -> List<Walkway> {
+  (first, rest) = line.split()
+  width = first.length()
+  segments_through(rest.points(2)).map(center_line => Walkway { center_line, width })
+}
+
+fn parse_sprinklers(line: Line) -> List<Sprinkler> {
+  (first, rest) = line.split()
+  clearance = first.length()
+  rest.points(1).map(at => Sprinkler { at, clearance })
+}
+
+fn parse_sight_line(line: Line) -> SightLine {
+  (first, rest) = line.split()
+  height_limit = first.length()
+  SightLine { area: Polygon.through(rest.points(3)) else fail bad_shape(line), height_limit }
+}
+
+fn parse_pegs(line: Line) -> Pegs {
+  [a, b] = line.points(0) else fail line.mistake("'pegs' needs exactly 2 points")
+  if a == b { fail line.mistake("the two pegs are in the same place") }
+  Pegs { a, b }
+}
+
+fn parse_mix(section: Section, catalog: Map<Text, Species>) -> List<Ingredient> {
+  var mix = List<Ingredient>()
+  for line in section.at_least_one("mix") {
+    (first, rest) = line.split()
+    share = first.percent(1, 100)
+    species = catalog.get(unicode.name_key(rest.name()))
+      else fail line.mistake("there's no plant called '{rest.value}'")
+    if mix.any(other => other.species.name == species.name) {
+      fail line.mistake("'{species.name}' is already in this mix")
+    }
+
+    mix.push(Ingredient { species, share })
+  }
+
+  total = mix.sum(ingredient => ingredient.share)
+  if total != 100 {
+    fail section.mistake("this bed's shares add up to {total}%, not 100%")
+  }
+
+  mix
+}
