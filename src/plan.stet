@@ -1,6 +1,6 @@
 // The head gardener's description of the plants and the beds. README.md gives the format.
 import unicode
-import ./geometry { Polygon, Segment, segments_through }
+import ./geometry { Point, Polygon, Segment, segments_through }
 import ./layout { Overlap }
 import ./lines { Line, Mistake, Section, sections }
 import ./pegs { Pegs }
@@ -20,6 +20,13 @@ pub data Bed {
   mix: List<Ingredient>,
   seed: Int,
 } where viewing_edges.size > 0, mix.size > 0
+
+// How far the point is from the nearest viewing edge, in millimeters.
+pub fn Bed.depth(self, point: Point) -> F64 {
+  var nearest = F64.infinity()
+  for edge in @viewing_edges { nearest = min(nearest, edge.distance(point)) }
+  nearest
+}
 
 pub data Plan { overlap: Overlap, spares: Percent, beds: List<Bed> }
 

@@ -1,0 +1,136 @@
+// Where a clump may start, and how it grows from there.
+import math { tau }
+import random { Rng }
+import ./geometry { Bounds, Point }
+import ./layout { Layout, Plant, crowds }
+import ./pegs { Pegs }
+import ./plan { Bed }
+import ./species { Species }
+
+// How many directions are tried around each plant. More of them pack tighter, and take longer.
+const directions = 36
+
+// How much longer than wide a clump would be on open ground.
+const elongation = 1.5
+
+pub data Spot { at: Point, depth: F64 }
+
+// Returns a scatter of the spots where this species could stand in the empty bed, back to front.
+pub fn starting_spots(bed: Bed, species: Species, edit rng: Rng) -> List<Spot> {
+  coarse = scatter(bed, species, F64(species.spread) / 3.0, edit rng)
+
+  // A plant that only just fits the bed has so few spots that a coarse scatter may miss them.
+  spots = if coarse.size >= 50 {
+    coarse
+  } else {
+    scatter(bed, species, F64(species.spread) / 24.0, edit rng)
+  }
+
+  spots.sorted_by(spot => -spot.depth)
+}
+
+// Tries one random point in each square of a lattice.
+fn scatter(bed: Bed, species: Species, step: F64, edit rng: Rng) -> List<Spot> {
+  bounds = Bounds.around(bed.site.outline.corners())
+  var spots = List<Spot>(), y = F64(bounds.low.y)
+  while y < F64(bounds.high.y) {
+    var x = F64(bounds.low.x)
+    while x < F64(bounds.high.x) {
+      if Point.nearest(x + step * rng.float(), y + step * rng.float()) is some(point)
+          and bed.site.allows(point, species.spread, species.height)
+          and bed.pegs.markable_near(point) is some(at) {
+        spots.push(Spot { at, depth: bed.depth(at) })
+      }
+
+      x += step
+    }
+
+    y += step
+  }
+
+  spots
+}
+
+// Returns points all around a plant, where another of its kind would be about as close as allowed.
+fn ring_around(layout: Layout, stem: Point, species: Size, edit rng: Rng) -> List<Point> {
+  spacing = F64(layout.species[species].spread * (100 - layout.overlap)) / 100.0
+  first_angle = tau * rng.float()
+  var ring = List<Point>()
+  for i in 0..directions {
+    angle = first_angle + tau * F64(i) / F64(directions)
+
+    // The 5 mm leave room for the move to a markable spot, and the rest keeps rows from forming.
+    radius = spacing * (1.0 + 0.04 * rng.float()) + 5.0
+    point = Point.nearest(F64(stem.x) + radius * angle.cos(), F64(stem.y) + radius * angle.sin())
+      else continue
+    ring.push(point)
+  }
+
+  ring
+}
+
+fn free_spot_near(layout: Layout, pegs: Pegs, point: Point, species: Size) -> Point? {
+  // Most points are taken, and this spares them the work of finding a markable spot.
+  if not layout.has_room(point, species) { return none }
+  stem = try pegs.markable_near(point)
+  if layout.has_room(stem, species) { stem } else { none }
+}
+
+fn add_checked(edit layout: Layout, plant: Plant) {
+  if not layout.add(plant) { panic("the spot was checked against every plant") }
+}
+
+data Candidate { at: Point, cost: F64 }
+
+fn is_cheaper(a: Candidate, b: Candidate) -> Bool { a.cost < b.cost }
+
+// The square of the distance from the start, where a step along `angle` counts for less.
+fn oval_cost(start: Point, angle: F64, point: Point) -> F64 {
+  (x, y) = (F64(point.x - start.x), F64(point.y - start.y))
+  along = (x * angle.cos() + y * angle.sin()) / elongation
+  across = y * angle.cos() - x * angle.sin()
+  along * along + across * across
+}
+
+// Grows a new clump of up to `most` plants outward from `first`, and returns how many it planted.
+// If there's no room for `least`, it plants none.
+pub fn grow(
+  edit layout: Layout,
+  pegs: Pegs,
+  first: Plant,
+  least: Int,
+  most: Int,
+  edit rng: Rng,
+) -> Int {
+  spread = layout.species[first.species].spread
+  angle = tau * rng.float()
+  var candidates = Heap<Candidate>(), held_back = List<Point>(), size = 0
+  candidates.push(Candidate { at: first.stem, cost: 0.0 }, is_cheaper)
+
+  while size < most {
+    candidate = candidates.pop(is_cheaper) else break
+    stem = free_spot_near(layout, pegs, candidate.at, first.species) else continue
+    if held_back.any(other => crowds(stem, spread, other, spread, layout.overlap)) { continue }
+
+    held_back.push(stem)
+    size += 1
+    if size >= least {
+      for ready in held_back { add_checked(edit layout, Plant { ..first, stem: ready }) }
+      held_back.clear()
+    }
+
+    for at in ring_around(layout, stem, first.species, edit rng) {
+      candidates.push(Candidate { at, cost: oval_cost(first.stem, angle, at) }, is_cheaper)
+    }
+  }
+
+  if size >= least { size } else { 0 }
+}
+
+// Adds plants to this one's clump, in any gaps that are right beside it.
+pub fn fill_gaps_beside(edit layout: Layout, pegs: Pegs, plant: Plant, edit rng: Rng) {
+  for point in ring_around(layout, plant.stem, plant.species, edit rng) {
+    stem = free_spot_near(layout, pegs, point, plant.species) else continue
+    add_checked(edit layout, Plant { ..plant, stem })
+  }
+}

@@ -1,0 +1,48 @@
+import ./geometry { Coordinate }
+import ./helpers { at, plain_bed, plant_of }
+import ./plan { Ingredient }
+
+fn sage() -> Species { plant_of("Sage", 400, 500) }
+
+fn empty(width: Coordinate, depth: Coordinate) -> (Bed, Layout) {
+  bed = plain_bed(width, depth, [Ingredient { species: sage(), share: 100 }])
+  (bed, Layout(bed.site, [sage()], 0))
+}
+
+test "starting spots run from the back to the front, even in a bed that's barely wide enough" {
+  (bed, _) = empty(each(420, 5000), 3000)
+  var rng = random.new(1)
+  spots = starting_spots(bed, sage(), edit rng)
+  expect spots[0].at.y > 2700 and spots[spots.size - 1].at.y < 300
+  expect spots.map(spot => -spot.at.y).is_sorted()
+}
+
+test "a clump is compact, and each plant stands beside an earlier one" {
+  (bed, start) = empty(8000, 8000)
+  var layout = start, rng = random.new(each(1..6))
+  first = Plant { stem: at(4000, 4000), species: 0, clump: 7 }
+  expect grow(edit layout, bed.pegs, first, 3, 9, edit rng) == 9
+  expect layout.plants.size == 9
+  for i, plant in layout.plants {
+    expect plant.clump == 7 and plant.stem.distance(first.stem) < 1000.0
+    expect i == 0 or layout.plants[..i].any(other => other.stem.distance(plant.stem) < 460.0)
+  }
+}
+
+test "a clump that has no room for its least size plants nothing" {
+  (bed, start) = empty(900, 500)
+  var layout = start, rng = random.new(1)
+  first = Plant { stem: at(230, 250), species: 0, clump: 0 }
+  expect grow(edit layout, bed.pegs, first, 3, 9, edit rng) == 0
+  expect layout.plants.is_empty()
+  expect grow(edit layout, bed.pegs, first, 2, 9, edit rng) == 2
+}
+
+test "a gap is filled from the clump beside it" {
+  (bed, start) = empty(900, 500)
+  var layout = start, rng = random.new(1)
+  first = Plant { stem: at(230, 250), species: 0, clump: 3 }
+  expect layout.add(first)
+  fill_gaps_beside(edit layout, bed.pegs, first, edit rng)
+  expect layout.plants.map(plant => plant.clump) == [3, 3]
+}
