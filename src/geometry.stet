@@ -56,6 +56,22 @@ pub fn Segment.distance(self, point: Point) -> F64 {
   F64(@cross(point)).abs() / @length()
 }
 
+// Returns the point that's this far from `start`, in the direction of the segment's nearest point,
+// or none if that would reach the segment.
+pub fn Segment.approach(self, start: Point, distance: F64) -> Point? {
+  gap = @distance(start)
+  if distance >= gap { return none }
+  part = if @from == @to {
+    0.0
+  } else {
+    (F64(@dot(start)) / F64(@from.distance_squared(@to))).clamp(0.0, 1.0)
+  }
+
+  x = F64(@from.x - start.x) + part * F64(@to.x - @from.x)
+  y = F64(@from.y - start.y) + part * F64(@to.y - @from.y)
+  Point.nearest(F64(start.x) + x * distance / gap, F64(start.y) + y * distance / gap)
+}
+
 // Whether the point that's `step / steps` of the way along the segment is outside the circle, or on
 // its rim. Both sides are multiplied by `steps`, to stay in whole numbers.
 pub spec fn is_outside_at(
@@ -138,6 +154,11 @@ pub fn Polygon.through(corners: [Point]) -> Polygon? {
 }
 
 pub fn Polygon.corners(self) -> List<Point> { @edges.map(edge => edge.from) }
+
+pub fn Polygon.area(self) -> F64 {
+  origin = Point { x: 0, y: 0 }
+  @edges.sum(edge => F64(edge.cross(origin))).abs() / 2.0
+}
 
 // Counts the edges that a ray to the right crosses. A point on an edge may get either answer.
 pub fn Polygon.encloses(self, point: Point) -> Bool {

@@ -1,6 +1,6 @@
 // The plants of one bed. A plant can only be added through `Layout.add`, so whatever chooses the
 // spots can't break the rules.
-import ./geometry { Point }
+import ./geometry { Length, Point }
 import ./grid { CellSize, Grid, Square, overlap }
 import ./site { Site, suits_site }
 import ./species { Species, Spread }
@@ -135,4 +135,18 @@ pub fn Layout.add(edit self, plant: Plant) -> Bool {
   @grid.add(square_around(plant.stem, @species[plant.species].spread))
   @plants.push(plant)
   true
+}
+
+// Whether `is_wanted` accepts the species of any plant whose leaves come within `reach` of the
+// point.
+pub fn Layout.has_near(self, point: Point, reach: Length, is_wanted: fn(Size) -> Bool) -> Bool {
+  @grid.near(Square { center: point, reach }).any(index => {
+    plant = @plants[index]
+    diameter = 2 * reach + @species[plant.species].spread
+    is_wanted(plant.species) and 4 * plant.stem.distance_squared(point) <= diameter * diameter
+  })
+}
+
+pub fn Layout.count_of(self, species: Size) -> Size {
+  @plants.count(plant => plant.species == species)
 }

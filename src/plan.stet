@@ -12,6 +12,8 @@ pub type Percent = Int where 0 <= it <= 100
 // `share` is the percentage of the planted ground that's wanted under this species.
 pub data Ingredient { species: Species, share: Percent }
 
+pub fn Ingredient.part_of(self, whole: F64) -> F64 { whole * F64(@share) / 100.0 }
+
 pub data Bed {
   name: Text,
   site: Site,

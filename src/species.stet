@@ -1,3 +1,4 @@
+import math { pi }
 import ./geometry { Length, max_length }
 
 // A tray or a clump may be any size that the arithmetic on counts has room for.
@@ -14,6 +15,14 @@ pub data Species {
   tray_size: Count,
   clump_size: Count,  // The usual number of plants in a clump.
 }
+
+// The ground under one plant, in square millimeters.
+pub fn Species.area(self) -> F64 { pi / 4.0 * F64(@spread * @spread) }
+
+// Plants whose heights are within a quarter of each other don't hide each other, and may mingle.
+pub fn Species.is_clearly_taller(self, other: Species) -> Bool { 4 * @height > 5 * other.height }
+
+pub fn Species.towers_over(self, other: Species) -> Bool { @height > 2 * other.height }
 
 // Small plants need a larger group to be seen as one, and a big shrub can stand alone.
 pub table usual_clump_size(spread: Spread) -> Count {

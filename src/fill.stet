@@ -1,0 +1,250 @@
+// Fills a bed with clumps, from the back to the front. This is a search for a good-looking layout,
+// and no rule depends on it: the Layout refuses any plant that would break one.
+import random { Rng }
+import ./clumps { Spot, fill_gaps_beside, grow, starting_spots }
+import ./geometry { Point, max_length }
+import ./layout { Layout, Overlap, Plant }
+import ./plan { Bed, Ingredient }
+import ./species { usual_clump_size }
+
+// How densely an odd shape packs is only known afterward, so each attempt corrects the last one's
+// numbers.
+const attempts = 8
+
+// The search ends early once no more than this fraction of the planted ground is misplaced.
+const close_enough = 0.01
+
+// Fewer plants than this look like strays, and not like a clump.
+const smallest_clump = 3
+
+// The result's species are those of the bed's mix, in the same order.
+pub fn fill(bed: Bed, overlap: Overlap) -> Layout {
+  claim result.site == bed.site and result.overlap == overlap
+  claim result.species == bed.mix.map(ingredient => ingredient.species)
+
+  var rng = random.new(bed.seed)
+  spots = bed.mix.map(ingredient => starting_spots(bed, ingredient.species, edit rng))
+  var quotas = first_quotas(bed, overlap)
+  var best = attempt(bed, overlap, spots, quotas, edit rng), latest = best
+  for _ in 1..attempts {
+    if is_good_enough(bed.mix, best) { break }
+    quotas = corrected(quotas, bed.mix, latest)
+    latest = attempt(bed, overlap, spots, quotas, edit rng)
+    if score(bed.mix, latest) > score(bed.mix, best) { best = latest }
+  }
+
+  best
+}
+
+// The ground under each species, in square millimeters.
+pub fn areas(layout: Layout) -> List<F64> {
+  List.filled_by(layout.species.size, i => F64(layout.count_of(i)) * layout.species[i].area())
+}
+
+// How much ground a species is to cover with its own clumps. One that was crowded out of an attempt
+// altogether goes first from then on.
+data Quota { area: F64, goes_first: Bool = false }
+
+fn first_quotas(bed: Bed, overlap: Overlap) -> List<Quota> {
+  spacing = F64(100 - overlap) / 100.0
+  covered = 0.6 * bed.site.outline.area() / (spacing * spacing)
+  bed.mix.map(ingredient => Quota { area: ingredient.part_of(covered) })
+}
+
+fn corrected(quotas: [Quota], mix: [Ingredient], layout: Layout) -> List<Quota> {
+  got = areas(layout)
+  List.filled_by(mix.size, i => Quota {
+    area: min(quotas[i].area, got[i]) + 0.8 * (mix[i].part_of(got.sum()) - got[i]),
+    goes_first: quotas[i].goes_first or layout.count_of(i) == 0,
+  })
+}
+
+// The ground that went to species beyond their shares.
+fn misplaced(mix: [Ingredient], layout: Layout) -> F64 {
+  got = areas(layout)
+  var excess = 0.0
+  for i, ingredient in mix { excess += max(got[i] - ingredient.part_of(got.sum()), 0.0) }
+  excess
+}
+
+fn species_planted(layout: Layout) -> Int { areas(layout).count(area => area > 0.0) }
+
+fn is_good_enough(mix: [Ingredient], layout: Layout) -> Bool {
+  species_planted(layout) == mix.size
+    and misplaced(mix, layout) <= close_enough * areas(layout).sum()
+}
+
+// Favors a bed that has every species, and then a full one with the right shares.
+fn score(mix: [Ingredient], layout: Layout) -> (Int, F64) {
+  (species_planted(layout), areas(layout).sum() - 2.0 * misplaced(mix, layout))
+}
+
+// One species' progress through the bed.
+data Sweep {
+  // Where it belongs, as percentages of the way from the back of the bed to the front.
+  band_start: Int,
+  band_end: Int,
+
+  wanted: Int,
+  planted: Int = 0,
+  is_taking_leftovers: Bool = false,
+
+  // Indexes into its starting spots. Those before `next` are of no more use, and nor are those
+  // before `next_apart` to a clump that's to stand apart from others of its kind.
+  next: Size = 0,
+  next_apart: Size = 0,
+}
+
+fn Sweep.new(mix: [Ingredient], own: Ingredient, quota: Quota, spots: [Spot]) -> Sweep {
+  taller = mix.filter(other => other.species.is_clearly_taller(own.species))
+  shorter = mix.filter(other => own.species.is_clearly_taller(other.species))
+  count =
+    (quota.area / own.species.area()).round().to_int() else panic("a quota is near the bed's area")
+  wanted = max(count, 1)
+  band_start = taller.sum(other => other.share)
+  band_end = 100 - shorter.sum(other => other.share)
+  if quota.goes_first {
+    // It skips the ground that belongs to taller plants, which they haven't yet taken.
+    return Sweep { band_start: -1, band_end: -1, wanted, next: spots.size * band_start / 100 }
+  }
+
+  Sweep { band_start, band_end, wanted }
+}
+
+// How far from the back the planting should have come when this species gets its next clump.
+fn Sweep.due(self) -> F64 {
+  F64(@band_start) + F64(@band_end - @band_start) * F64(@planted) / F64(@wanted)
+}
+
+fn attempt(
+  bed: Bed,
+  overlap: Overlap,
+  spots: [List<Spot>],
+  quotas: [Quota],
+  edit rng: Rng,
+) -> Layout {
+  claim result.site == bed.site and result.overlap == overlap
+  claim result.species == bed.mix.map(ingredient => ingredient.species)
+
+  var layout = Layout(bed.site, bed.mix.map(ingredient => ingredient.species), overlap)
+  var sweeps = List.filled_by(bed.mix.size, i => Sweep(bed.mix, bed.mix[i], quotas[i], spots[i]))
+  shortest_first = List.filled_by(bed.mix.size, i => i).sorted_by(i => bed.mix[i].species.height)
+
+  // Each species takes its turns until it has its quota, or there's no room for it.
+  var waiting = shortest_first.reversed()
+  while waiting.find_min_by(i => sweeps[i].due()) is some(turn) {
+    i = waiting[turn]
+    most = min(clump_size(bed, i, edit rng), sweeps[i].wanted - sweeps[i].planted)
+    has_room = plant_clump(edit layout, bed, i, spots[i], edit sweeps[i], most, edit rng)
+
+    // The last few of a quota would be strays.
+    is_done =
+      3 * (sweeps[i].wanted - sweeps[i].planted) < usual_clump_size(bed.mix[i].species.spread)
+    if is_done or not has_room { _ = waiting.remove(turn) }
+  }
+
+  // Whatever ground is left goes to the shortest plants that fit, since they hide nothing.
+  for i in shortest_first {
+    sweeps[i] = Sweep { ..sweeps[i], is_taking_leftovers: true, next: 0 }
+    loop {
+      most = clump_size(bed, i, edit rng)
+      if not plant_clump(edit layout, bed, i, spots[i], edit sweeps[i], most, edit rng) { break }
+    }
+  }
+
+  for plant in copy layout.plants { fill_gaps_beside(edit layout, bed.pegs, plant, edit rng) }
+  layout
+}
+
+// Clumps vary by up to a third from their usual size.
+fn clump_size(bed: Bed, species: Size, edit rng: Rng) -> Int {
+  usual = bed.mix[species].species.clump_size
+  rng.between(usual - usual / 3, usual + usual / 3)
+}
+
+// Plants a clump of up to `most` plants as far back as there's room. Returns false if there's none.
+fn plant_clump(
+  edit layout: Layout,
+  bed: Bed,
+  species: Size,
+  spots: [Spot],
+  edit sweep: Sweep,
+  most: Int,
+  edit rng: Rng,
+) -> Bool {
+  while next_spot(layout, species, spots, edit sweep) is some(index) {
+    if is_hidden(layout, bed, spots[index].at, species) { continue }
+    if sweep.is_taking_leftovers and is_among_shorter(layout, spots[index].at, species) { continue }
+    first = Plant { stem: spots[index].at, species, clump: layout.plants.size }
+    size = grow(edit layout, bed.pegs, first, min(smallest_clump, most), most, edit rng)
+    sweep.planted += size
+    if size > 0 { return true }
+  }
+
+  // A small bed may have room for less than a clump.
+  if sweep.planted > 0 { return false }
+  spot = spots.first_where(spot => layout.has_room(spot.at, species)) else return false
+  first = Plant { stem: spot.at, species, clump: layout.plants.size }
+  sweep.planted += grow(edit layout, bed.pegs, first, 1, most, edit rng)
+  sweep.planted > 0
+}
+
+// Whether a plant of over twice the height stands close in front of this spot. A hole behind the
+// shrubs is better left to mulch, but a sight line is seen from the driveway.
+fn is_hidden(layout: Layout, bed: Bed, spot: Point, species: Size) -> Bool {
+  if bed.site.sight_lines.any(sight_line => sight_line.area.encloses(spot)) { return false }
+
+  own = layout.species[species]
+  widest = layout.species.filter(other => other.towers_over(own)).map(other => other.spread).max()
+    else return false
+  edge =
+    bed.viewing_edges.min_by(edge => edge.distance(spot)) else panic("a bed has a viewing edge")
+  for step in 2..=6 {
+    ahead = edge.approach(spot, F64(own.spread + step * widest / 4)) else break
+    if layout.has_near(ahead, own.spread, other => layout.species[other].towers_over(own)) {
+      return true
+    }
+  }
+
+  false
+}
+
+// Whether this is one of the gaps that shorter plants left between them, where a tall one would
+// stick up.
+fn is_among_shorter(layout: Layout, spot: Point, species: Size) -> Bool {
+  own = layout.species[species]
+  shorter = layout.species.filter(other => own.is_clearly_taller(other))
+  widest = shorter.map(other => other.spread).max() else return false
+  layout.has_near(
+    spot,
+    max(widest, own.spread),
+    other => own.is_clearly_taller(layout.species[other]),
+  )
+}
+
+// Takes the deepest free spot, or one a little nearer that's away from clumps of the same species.
+// That leaves bays for the next species to run into, where there would otherwise be stripes.
+fn next_spot(layout: Layout, species: Size, spots: [Spot], edit sweep: Sweep) -> Size? {
+  kind = layout.species[species]
+  widths = 0.5 + 0.6 * F64(usual_clump_size(kind.spread)).sqrt()
+  reach = (widths * F64(kind.spread)).to_int_clamped(0, max_length)
+
+  while sweep.next < spots.size and not layout.has_room(spots[sweep.next].at, species) {
+    sweep.next += 1
+  }
+
+  deepest = try spots.get(sweep.next)
+
+  sweep.next_apart = max(sweep.next_apart, sweep.next)
+  while spots.get(sweep.next_apart) is some(spot)
+      and spot.depth >= deepest.depth - 0.6 * F64(reach) {
+    sweep.next_apart += 1
+    if layout.has_room(spot.at, species)
+        and not layout.has_near(spot.at, reach, other => other == species) {
+      return sweep.next_apart - 1
+    }
+  }
+
+  sweep.next += 1
+  sweep.next - 1
+}

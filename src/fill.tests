@@ -1,0 +1,92 @@
+import ./geometry { Length }
+import ./helpers { at, plain_bed, plant_of, rectangle }
+import ./site { SightLine }
+import ./species { Spread }
+
+fn part(share: Int, spread: Spread, height: Length) -> Ingredient {
+  Ingredient { species: plant_of("{spread} by {height}", spread, height), share }
+}
+
+// The mix is in no order of height.
+fn border(seed: Int) -> Bed {
+  mix = [part(35, 500, 700), part(30, 900, 1600), part(35, 350, 200)]
+  Bed { ..plain_bed(9000, 4500, mix), seed }
+}
+
+fn mean_y(layout: Layout, species: Size) -> Int {
+  own = layout.plants.filter(plant => plant.species == species)
+  own.sum(plant => plant.stem.y) / own.size
+}
+
+test "a border is well covered, in the shares asked for, with taller plants farther back" {
+  bed = border(each(1..=4))
+  layout = fill(bed, 10)
+  got = areas(layout)
+  expect got.sum() > 0.7 * 9000.0 * 4500.0
+  for i, ingredient in bed.mix {
+    expect (100.0 * got[i] / got.sum() - F64(ingredient.share)).abs() < 3.0
+  }
+
+  expect mean_y(layout, 1) > mean_y(layout, 0) + 800
+  expect mean_y(layout, 0) > mean_y(layout, 2) + 800
+}
+
+test "an island that's viewed from all around has its tall plants in the middle" {
+  plain = plain_bed(6000, 6000, [part(80, 400, 200), part(20, 600, 1500)])
+  layout = fill(Bed { ..plain, viewing_edges: plain.site.outline.edges }, 0)
+  tall = layout.plants.filter(plant => plant.species == 1)
+  expect tall.size > 10 and tall.all(plant => plant.stem.distance(at(3000, 3000)) < 2200.0)
+}
+
+test "plants stand in clumps of one species, each touching another of its clump" {
+  layout = fill(border(1), 10)
+  clumps = layout.plants.group_by(plant => plant.clump)
+  expect layout.plants.size > 4 * clumps.size
+  for _, clump in clumps {
+    reach = 1.05 * F64(layout.species[clump[0].species].spread)
+    for i, plant in clump {
+      expect plant.species == clump[0].species
+      expect i == 0 or clump[..i].any(other => other.stem.distance(plant.stem) < reach)
+    }
+  }
+}
+
+test "the same seed gives the same layout, and another gives a new one" {
+  expect fill(border(1), 10).plants == fill(border(1), 10).plants
+  expect fill(border(1), 10).plants != fill(border(2), 10).plants
+}
+
+test "a sight line at the back is planted with what's low enough" {
+  var bed = border(1)
+  bed.site.sight_lines.push(SightLine {
+    area: rectangle(at(0, 2500), at(2500, 4500)),
+    height_limit: 600,
+  })
+
+  inside = fill(bed, 10).plants.filter(plant => plant.stem.x < 2500 and plant.stem.y > 2500)
+  expect inside.size > 25 and inside.all(plant => plant.species == 2)
+}
+
+test "a species that fits nowhere leaves its ground to the others" {
+  layout = fill(plain_bed(4000, 1500, [part(70, 2000, 3000), part(30, 400, 300)]), 0)
+  expect layout.count_of(0) == 0 and layout.count_of(1) >= 24
+}
+
+test "a tiny bed gets the one plant that fits, or none" {
+  expect fill(plain_bed(450, 450, [part(100, 400, 300)]), 0).plants.size == 1
+  expect fill(plain_bed(390, 390, [part(100, 400, 300)]), 0).plants.is_empty()
+}
+
+test "a narrow strip is planted from end to end" {
+  expect fill(plain_bed(10_000, 450, [part(100, 400, 300)]), 0).plants.size >= 20
+}
+
+test "a tall, thin plant isn't used to fill gaps along the front" {
+  layout = fill(plain_bed(8000, 3000, [part(30, 200, 1500), part(70, 450, 200)]), 10)
+  expect layout.plants.all(plant => plant.species == 1 or plant.stem.y > 1000)
+}
+
+test "a wide plant isn't crowded out by the taller ones that go in before it" {
+  layout = fill(plain_bed(6000, 3000, [part(70, 400, 1500), part(30, 2500, 500)]), 0)
+  expect layout.count_of(1) == 1
+}
