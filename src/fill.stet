@@ -36,11 +36,6 @@ pub fn fill(bed: Bed, overlap: Overlap) -> Layout {
   best
 }
 
-// The ground under each species, in square millimeters.
-pub fn areas(layout: Layout) -> List<F64> {
-  List.filled_by(layout.species.size, i => F64(layout.count_of(i)) * layout.species[i].area())
-}
-
 // How much ground a species is to cover with its own clumps. One that was crowded out of an attempt
 // altogether goes first from then on.
 data Quota { area: F64, goes_first: Bool = false }
@@ -52,7 +47,7 @@ fn first_quotas(bed: Bed, overlap: Overlap) -> List<Quota> {
 }
 
 fn corrected(quotas: [Quota], mix: [Ingredient], layout: Layout) -> List<Quota> {
-  got = areas(layout)
+  got = layout.areas()
   List.filled_by(mix.size, i => Quota {
     area: min(quotas[i].area, got[i]) + 0.8 * (mix[i].part_of(got.sum()) - got[i]),
     goes_first: quotas[i].goes_first or layout.count_of(i) == 0,
@@ -61,22 +56,22 @@ fn corrected(quotas: [Quota], mix: [Ingredient], layout: Layout) -> List<Quota> 
 
 // The ground that went to species beyond their shares.
 fn misplaced(mix: [Ingredient], layout: Layout) -> F64 {
-  got = areas(layout)
+  got = layout.areas()
   var excess = 0.0
   for i, ingredient in mix { excess += max(got[i] - ingredient.part_of(got.sum()), 0.0) }
   excess
 }
 
-fn species_planted(layout: Layout) -> Int { areas(layout).count(area => area > 0.0) }
+fn species_planted(layout: Layout) -> Int { layout.areas().count(area => area > 0.0) }
 
 fn is_good_enough(mix: [Ingredient], layout: Layout) -> Bool {
   species_planted(layout) == mix.size
-    and misplaced(mix, layout) <= close_enough * areas(layout).sum()
+    and misplaced(mix, layout) <= close_enough * layout.areas().sum()
 }
 
 // Favors a bed that has every species, and then a full one with the right shares.
 fn score(mix: [Ingredient], layout: Layout) -> (Int, F64) {
-  (species_planted(layout), areas(layout).sum() - 2.0 * misplaced(mix, layout))
+  (species_planted(layout), layout.areas().sum() - 2.0 * misplaced(mix, layout))
 }
 
 // One species' progress through the bed.

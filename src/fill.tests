@@ -21,7 +21,7 @@ fn mean_y(layout: Layout, species: Size) -> Int {
 test "a border is well covered, in the shares asked for, with taller plants farther back" {
   bed = border(each(1..=4))
   layout = fill(bed, 10)
-  got = areas(layout)
+  got = layout.areas()
   expect got.sum() > 0.7 * 9000.0 * 4500.0
   for i, ingredient in bed.mix {
     expect (100.0 * got[i] / got.sum() - F64(ingredient.share)).abs() < 3.0

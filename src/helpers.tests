@@ -1,6 +1,8 @@
 import ./geometry { Coordinate, Length, Point, Polygon, Segment }
+import ./layout { Layout, Plant }
 import ./pegs { Pegs }
 import ./plan { Bed, Ingredient }
+import ./sheet { Sheet }
 import ./site { Site }
 import ./species { Species, Spread, usual_clump_size }
 
@@ -24,4 +26,26 @@ pub fn plain_bed(width: Coordinate, depth: Coordinate, mix: [Ingredient]) -> Bed
     mix,
     seed: 1,
   }
+}
+
+// A sheet for plants that were placed by hand.
+pub fn sheet_of(bed: Bed, plants: [Plant]) -> Sheet {
+  var layout = Layout(bed.site, bed.mix.map(ingredient => ingredient.species), 0)
+  for plant in plants { expect layout.add(plant) }
+  Sheet(bed, layout)
+}
+
+// One sage at the front, and three aloes in a row at the back.
+pub fn small_sheet() -> Sheet {
+  mix = [
+    Ingredient { species: plant_of("Sage & <thyme>", 400, 300), share: 20 },
+    Ingredient { species: plant_of("Aloe", 500, 800), share: 80 },
+  ]
+  bed = Bed { ..plain_bed(8000, 4000, mix), pegs: Pegs { a: at(0, 0), b: at(8000, 0) } }
+  sheet_of(bed, [
+    Plant { stem: at(4000, 200), species: 0, clump: 0 },
+    Plant { stem: at(3500, 3000), species: 1, clump: 1 },
+    Plant { stem: at(4000, 3000), species: 1, clump: 1 },
+    Plant { stem: at(4600, 3000), species: 1, clump: 1 },
+  ])
 }

@@ -150,3 +150,8 @@ pub fn Layout.has_near(self, point: Point, reach: Length, is_wanted: fn(Size) ->
 pub fn Layout.count_of(self, species: Size) -> Size {
   @plants.count(plant => plant.species == species)
 }
+
+// The ground under each species, in square millimeters.
+pub fn Layout.areas(self) -> List<F64> {
+  List.filled_by(@species.size, i => F64(@count_of(i)) * @species[i].area())
+}

@@ -113,6 +113,9 @@ pub fn Line.percent(self, low: Int, high: Int) -> Int {
 type Meters = Decimal(3)
 type Centimeters = Decimal(1)
 
+// Writes a length the way that a plan would, without its unit.
+pub fn meters(length: Int) -> Text { Meters.units(length).text().without_trailing_zeros() }
+
 fn millimeters(text: Str) -> Int? {
   if text.strip_suffix("cm") is some(number) { return Centimeters.read(number)?.units }
   Meters.read(try text.strip_suffix("m"))?.units

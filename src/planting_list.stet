@@ -1,0 +1,73 @@
+// The sheet that the gardeners take to the bed.
+import unicode
+import ./geometry { Point }
+import ./lines { meters }
+import ./pegs { Reading }
+import ./sheet { Entry, Sheet }
+
+const instructions = """
+  Hook a tape on each peg, and plant where the two distances meet. They meet in two
+  places, so stand at A, face B, and take the side that's given. A clump's first
+  plant is its middle. Work down the list, which goes from the back to the front.
+
+  Where a line has "along" and "out", the tapes cross too flatly to trust. Measure
+  along the line from A toward B (or back behind A, for a minus), and then out at a
+  right angle. Use the two distances only as a check.
+  """
+
+pub fn text(sheet: Sheet, stamp: Str) -> Text {
+  pegs = sheet.bed.pegs
+  apart = (pegs.line().length() / 1000.0).to_fixed(2)
+  var out = """
+    PLANTING LIST: {sheet.bed.name}
+    {stamp}
+
+    {summary(sheet)}
+    All lengths are in meters. Peg A is at ({place(pegs.a)}) and peg B at ({place(pegs.b)}), {apart} apart.
+
+    {instructions}
+
+    """
+
+  for clump in sheet.clumps() {
+    name = sheet.layout.species[clump[0].plant.species].name
+    out.add("\nClump {clump[0].clump_number}: {clump.size} x {name}\n")
+    out.add("{columns("Plant", "From A", "From B")}  Side\n")
+    for entry in clump { out.add("{row(entry, pegs.measure(entry.plant.stem))}\n") }
+  }
+
+  out
+}
+
+fn summary(sheet: Sheet) -> Text {
+  var rows: List<List<Text>> = [["Plant", "Spread", "Height", "To plant", "Share", "Asked for"]]
+  for i, ingredient in sheet.bed.mix {
+    rows.push([
+      ingredient.species.name,
+      meters(ingredient.species.spread),
+      meters(ingredient.species.height),
+      "{sheet.layout.count_of(i)}",
+      "{sheet.share(i)}%",
+      "{ingredient.share}%",
+    ])
+  }
+
+  rows.push(["Total", "", "", "{sheet.entries.size}"])
+  unicode.format_table(rows, [:left, :right, :right, :right, :right, :right])
+}
+
+fn row(entry: Entry, reading: Reading) -> Text {
+  start = columns(entry.label(), on_tape(reading.from_a), on_tape(reading.from_b))
+  offset = reading.offset else return "{start}  {reading.side.word}"
+  "{start}  {reading.side.word.pad_end(7)}  along {on_tape(offset.along)}, out {on_tape(offset.out)}"
+}
+
+fn columns(label: Str, from_a: Str, from_b: Str) -> Text {
+  "  {label.pad_end(7)} {from_a.pad_start(7)} {from_b.pad_start(7)}"
+}
+
+type TwoPlaces = Decimal(2)
+
+fn on_tape(centimeters: Int) -> Text { TwoPlaces.units(centimeters).text() }
+
+fn place(point: Point) -> Text { "{meters(point.x)},{meters(point.y)}" }
