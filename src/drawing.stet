@@ -1,0 +1,202 @@
+// The drawing of one bed, as SVG. The map inside it is in millimeters, with y turned over, since
+// SVG's runs down the page.
+import markup
+import ./geometry { Bounds, Point, Polygon, Segment }
+import ./lines { meters }
+import ./sheet { Entry, Sheet }
+
+// These are in pixels.
+const page_width = 1120
+const margin = 40
+const tallest_map = 900
+const heading_height = 70
+const row_height = 26
+
+const ink = "#2b2b2b"
+const soil = "#f3ecdf"
+const paving = "#c9c9c9"
+const water = "#1273c4"
+const warning = "#c62828"
+const lawn = "#2e7d32"
+
+// Steps by the golden angle, so that any number of species get hues that are well apart.
+fn color(species: Size, lightness: Int) -> Text {
+  "hsl({(35 + 137 * species) % 360}, 60%, {lightness}%)"
+}
+
+pub fn svg(sheet: Sheet, stamp: Str) -> Text {
+  bed = sheet.bed
+  bounds = Bounds.around(bed.site.outline.corners() + [bed.pegs.a, bed.pegs.b])
+  (width, depth) = (F64(bounds.high.x - bounds.low.x), F64(bounds.high.y - bounds.low.y))
+  pixel = max(width / F64(page_width - 2 * margin), depth / F64(tallest_map))  // In millimeters.
+  map_height = (depth / pixel).to_int_clamped(0, tallest_map) + 2 * margin
+  left = F64(bounds.low.x) - (F64(page_width) * pixel - width) / 2.0
+  top = F64(-bounds.high.y) - F64(margin) * pixel
+  view_box = [left, top, F64(page_width) * pixel, F64(map_height) * pixel].map(number).join(" ")
+
+  key_top = heading_height + map_height + row_height
+  height = key_top + row_height * (max(bed.mix.size, 5) + 2)
+  page: Html = """
+    <svg xmlns="http://www.w3.org/2000/svg" width="{page_width}" height="{height}" viewBox="0 0 {page_width} {height}" font-family="sans-serif" font-size="14" fill="{ink}">
+    <rect width="100%" height="100%" fill="white"/>
+    <text x="{margin}" y="42" font-size="24" font-weight="bold">{bed.name}</text>
+    <text x="{margin}" y="62">{stamp}</text>
+    <svg y="{heading_height}" width="{page_width}" height="{map_height}" viewBox="{view_box}" text-anchor="middle">
+    {ground(sheet, pixel)}
+    {sheet.clumps().map(entries => clump(sheet, entries, pixel))}
+    {markers(sheet, pixel)}
+    </svg>
+    <g transform="translate({margin} {key_top})">{key(sheet)}{scale_bar(pixel)}</g>
+    </svg>
+
+    """
+  page.xml()
+}
+
+fn number(value: F64) -> Text { value.to_fixed(2).without_trailing_zeros() }
+
+fn corners(polygon: Polygon) -> Text { polygon.corners().map(at => "{at.x},{-at.y}").join(" ") }
+
+fn line(segment: Segment) -> Html {
+  (from, to) = (segment.from, segment.to)
+  "<line x1='{from.x}' y1='{-from.y}' x2='{to.x}' y2='{-to.y}'/>"
+}
+
+// A size of 0.35 of the font's puts the middle of a digit on the point.
+fn label(at: Point, size: F64, text: Str) -> Html {
+  "<text x='{at.x}' y='{number(F64(-at.y) + 0.35 * size)}' font-size='{number(size)}'>{text}</text>"
+}
+
+// What lies under the plants.
+fn ground(sheet: Sheet, pixel: F64) -> Html {
+  site = sheet.bed.site
+  var paths = List<Html>()
+  for path in site.paths {
+    paths.push(
+      "<g stroke-width='{number(max(F64(path.width), pixel))}'>{line(path.center_line)}</g>"
+    )
+  }
+
+  """
+    <polygon points="{corners(site.outline)}" fill="{soil}"/>
+    <g stroke="{paving}" stroke-linecap="round">{paths}</g>
+    <g stroke="{lawn}" stroke-width="{number(7.0 * pixel)}" stroke-linecap="round">{sheet.bed.viewing_edges.map(line)}</g>
+    <polygon points="{corners(site.outline)}" fill="none" stroke="{ink}" stroke-width="{number(1.5 * pixel)}"/>
+    """
+}
+
+// The plants are drawn over dark rims, so that only the outside of the whole clump is outlined.
+fn clump(sheet: Sheet, entries: [Entry], pixel: F64) -> Html {
+  species = entries[0].plant.species
+  kind = sheet.layout.species[species]
+  spread = F64(kind.spread)
+  radius = number(spread / 2.0)
+  line_width = min(pixel, spread / 24.0)
+
+  // This helps to tell neighbors of one kind apart.
+  lightness = 70 + entries[0].clump_number % 3 * 6
+
+  var rims = List<Html>(), plants = List<Html>(), labels = List<Html>()
+  for entry in entries {
+    at = entry.plant.stem
+    rims.push("<circle cx='{at.x}' cy='{-at.y}' r='{radius}'/>")
+    plants.push(
+      "<circle id='plant-{entry.label()}' cx='{at.x}' cy='{-at.y}' r='{radius}'><title>{entry.label()} {kind.name}</title></circle>\n"
+    )
+    if entry.number == 1 {
+      labels.push(badge(at, min(0.42 * spread, 14.0 * pixel), "{entry.clump_number}"))
+    } else {
+      labels.push(label(at, min(0.4 * spread, 11.0 * pixel), "{entry.number}"))
+    }
+  }
+
+  """
+    <g stroke="{ink}" stroke-width="{number(3.4 * line_width)}">{rims}</g>
+    <g fill="{color(species, lightness)}" stroke="{color(species, lightness - 12)}" stroke-width="{number(0.6 * line_width)}">
+    {plants}</g>
+    {labels}
+
+    """
+}
+
+fn badge(at: Point, radius: F64, text: Str) -> Html {
+  size = radius * 2.5 / F64(max(text.size, 2))
+  """
+    <circle cx="{at.x}" cy="{-at.y}" r="{number(radius)}"/><g fill="white" font-weight="bold">{label(at, size, text)}</g>
+    """
+}
+
+// What has to show above the plants.
+fn markers(sheet: Sheet, pixel: F64) -> List<Html> {
+  (site, pegs) = (sheet.bed.site, sheet.bed.pegs)
+  (thin, dashes) = (number(1.5 * pixel), number(6.0 * pixel))
+  var parts = List<Html>()
+  for sight_line in site.sight_lines {
+    parts.push("""
+      <polygon points="{corners(sight_line.area)}" fill="{warning}" fill-opacity="0.07" stroke="{warning}" stroke-width="{number(2.5 * pixel)}" stroke-dasharray="{dashes}"/>
+      """)
+  }
+
+  for sprinkler in site.sprinklers {
+    at = sprinkler.at
+    parts.push("""
+      <circle cx="{at.x}" cy="{-at.y}" r="{sprinkler.clearance}" fill="white" stroke="{water}" stroke-width="{thin}"/>
+      <circle cx="{at.x}" cy="{-at.y}" r="{number(4.0 * pixel)}" fill="{water}"/>
+      """)
+  }
+
+  parts.push(
+    "<g stroke='{ink}' stroke-width='{number(pixel)}' stroke-dasharray='{dashes}'>{line(pegs.line())}</g>"
+  )
+  for (at, name) in [(pegs.a, "A"), (pegs.b, "B")] {
+    side = number(20.0 * pixel)
+    parts.push("""
+      <rect x="{number(F64(at.x) - 10.0 * pixel)}" y="{number(F64(-at.y) - 10.0 * pixel)}" width="{side}" height="{side}" fill="white" stroke="{ink}" stroke-width="{thin}"/>
+      <g font-weight="bold">{label(at, 15.0 * pixel, name)}</g>
+      """)
+  }
+
+  parts
+}
+
+fn key(sheet: Sheet) -> List<Html> {
+  var rows = List<Html>()
+  for i, species in sheet.layout.species {
+    y = row_height * i
+    rows.push("""
+      <circle cx="10" cy="{y - 5}" r="10" fill="{color(i, 76)}" stroke="{ink}"/>
+      <text x="28" y="{y}">{sheet.layout.count_of(i)} x {species.name}, {meters(species.height)} m tall</text>
+
+      """)
+  }
+
+  limits = sheet.bed.site.sight_lines.map(sight_line => "{meters(sight_line.height_limit)} m")
+  sight_line_text = if limits.is_empty() {
+    "No sight line"
+  } else {
+    "Sight line: nothing over {limits.join(" / ")}"
+  }
+
+  rows.push("""
+    <g transform="translate(640 0)">
+    <circle cx="12" cy="-5" r="10"/><text x="12" y="0" text-anchor="middle" fill="white" font-weight="bold">4</text>
+    <text x="34">Plant 4.1. The rest of clump 4 are 2, 3 and so on</text>
+    <path d="M0 21h24" stroke="{lawn}" stroke-width="7"/><text x="34" y="26">Viewing edge</text>
+    <path d="M0 47h24" stroke="{paving}" stroke-width="14"/><text x="34" y="52">Path</text>
+    <circle cx="12" cy="73" r="9" fill="white" stroke="{water}"/><circle cx="12" cy="73" r="4" fill="{water}"/>
+    <text x="34" y="78">Sprinkler</text>
+    <path d="M0 99h24" stroke="{warning}" stroke-width="2.5" stroke-dasharray="6"/><text x="34" y="104">{sight_line_text}</text>
+    </g>
+    """)
+  rows
+}
+
+fn scale_bar(pixel: F64) -> Html {
+  var length = 1
+  while F64(10 * length) / pixel <= 300.0 { length *= 10 }
+  width = F64(length) / pixel
+  """
+    <path d="M640 127v8h{number(width)}v-8" fill="none" stroke="{ink}" stroke-width="1.5"/>
+    <text x="{number(650.0 + width)}" y="136">{meters(length)} m</text>
+    """
+}
