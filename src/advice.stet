@@ -1,0 +1,57 @@
+// What the head gardener should know about a layout that keeps the rules but falls short of the
+// plan.
+import ./sheet { Sheet }
+
+// A share is reported if it's off by more than this many percentage points.
+const share_tolerance = 5
+
+pub fn warnings(sheet: Sheet) -> List<Text> {
+  about_shares(sheet) + about_heights(sheet) + about_pegs(sheet)
+}
+
+fn about_shares(sheet: Sheet) -> List<Text> {
+  var found = List<Text>()
+  for i, ingredient in sheet.bed.mix {
+    name = ingredient.species.name
+    if sheet.layout.count_of(i) == 0 {
+      found.push("no room was found for {name}")
+    } else if (sheet.share(i) - ingredient.share).abs() > share_tolerance {
+      found.push("{name} got {sheet.share(i)}% of the planted ground, not {ingredient.share}%")
+    }
+  }
+
+  found
+}
+
+fn mean_depth(sheet: Sheet, species: Size) -> F64? {
+  own = sheet.layout.plants.filter(plant => plant.species == species)
+  if own.is_empty() { return none }
+  own.sum(plant => sheet.bed.depth(plant.stem)) / F64(own.size)
+}
+
+fn about_heights(sheet: Sheet) -> List<Text> {
+  species = sheet.layout.species
+  depths = List.filled_by(species.size, i => mean_depth(sheet, i))
+  var found = List<Text>()
+  for i, tall in species {
+    for j, short in species {
+      if tall.is_clearly_taller(short)
+          and depths[i] is some(tall_depth)
+          and depths[j] is some(short_depth)
+          and tall_depth < short_depth {
+        found.push(
+          "{tall.name} is, on average, nearer to the viewing edge than the shorter {short.name}"
+        )
+      }
+    }
+  }
+
+  found
+}
+
+fn about_pegs(sheet: Sheet) -> List<Text> {
+  plants = sheet.layout.plants
+  by_offset = plants.count(plant => sheet.bed.pegs.measure(plant.stem).offset is not none)
+  if 2 * by_offset <= plants.size { return [] }
+  ["the tapes cross too flatly for most plants; set the pegs wide apart, and back from the bed"]
+}
