@@ -21,7 +21,7 @@ const lawn = "#2e7d32"
 
 // Steps by the golden angle, so that any number of species get hues that are well apart.
 fn color(species: Size, lightness: Int) -> Text {
-  "hsl({(35 + 137 * species) % 360}, 60%, {lightness}%)"
+  "hsl({(205 + 137 * species) % 360}, 60%, {lightness}%)"
 }
 
 pub fn svg(sheet: Sheet, stamp: Str) -> Text {
