@@ -14,6 +14,14 @@ pub const order_name = "nursery-order.txt"
 const drawing_suffix = "-drawing.svg"
 const list_suffix = "-planting.txt"
 
+// Whether a run of this program could have written a file of this name.
+pub fn is_document_name(name: Str) -> Bool {
+  if name == order_name { return true }
+  rest = name.strip_prefix("bed-") else return false
+  number = rest.strip_suffix(drawing_suffix) else rest.strip_suffix(list_suffix) else return false
+  number.parse_digits(10) is not none and not number.starts_with("0")
+}
+
 pub fn sheets_for(plan: Plan) -> List<Sheet> {
   // Each bed is held to its own features and plants, and to the plan's overlap.
   claim result.size == plan.beds.size

@@ -5,7 +5,8 @@
 import cli
 import io
 import ./advice
-import ./documents { Document, documents_for, sheets_for, stamp_of }
+import ./documents { documents_for, sheets_for, stamp_of }
+import ./folder { PlanInTheWay, replace_documents }
 import ./plan
 
 // Fills planting beds with clumps, and writes drawings, tape measurements and a nursery order.
@@ -21,11 +22,6 @@ fn report(exit_code: u8, message: Str) -> u8 {
   exit_code
 }
 
-fn save(folder: Path, documents: [Document]) {
-  io.make_folders(folder)
-  for document in documents { io.save("{folder}/{document.name}", document.text) }
-}
-
 fn main() -> u8 {
   options = cli.read<Options>("bedsheets") catch e { return cli.report(e) }
   text = io.read_text(options.plan.path()) catch e { return report(2, "{e.unquoted()}") }
@@ -36,8 +32,12 @@ fn main() -> u8 {
 
   sheets = sheets_for(parsed)
   documents = documents_for(parsed, sheets, stamp_of(text))
-  save(options.out.path(), documents) catch e {
-    return report(3, "the sheets weren't all saved: {e.unquoted()}")
+  replace_documents(options.out.path(), documents, options.plan.path()) catch e {
+    return match e {
+      PlanInTheWay(file) =>
+        report(2, "the plan would be replaced, since {file.name} is a sheet's name")
+      io.Error(cause) => report(3, "the sheets weren't all saved: {cause.unquoted()}")
+    }
   }
 
   for i, sheet in sheets {

@@ -1,5 +1,5 @@
 // These tests run the real main on a simulated machine.
-import server/scenarios { CommandResult, read_file, run_command, write_file }
+import server/scenarios { CommandResult, check_concurrent, read_file, run_command, write_file }
 
 // Each bed has room for just one plant, which keeps the simulations quick.
 const one_bed = """
@@ -71,5 +71,54 @@ test "each kind of failure has its exit code" with scenarios {
     expect run_command("one").exit_code == 2
     expect run_command("one -o two").exit_code == 3
     expect run_command("--help").stdout.contains("usage")
+  })
+}
+
+const sheet_names = [
+  "bed-1-drawing.svg",
+  "bed-1-planting.txt",
+  "bed-2-drawing.svg",
+  "bed-2-planting.txt",
+  "nursery-order.txt",
+]
+
+test "the sheets of a dropped bed are removed, and other files are left alone" with scenarios {
+  with_tool(() => {
+    expect run_command("two -o o").exit_code == 0
+    others = [
+      "o/notes.txt", "o/bed-x-drawing.svg", "o/bed-01-drawing.svg", "o/bed-2-drawing.svg.old",
+    ]
+    for path in others { write_file(path, "mine") }
+    expect run_command("one -o o").exit_code == 0
+    expect read_file("o/bed-2-drawing.svg") is none and read_file("o/bed-2-planting.txt") is none
+    expect others.all(path => has(path, "mine"))
+  })
+}
+
+test "the plan is never replaced by a sheet" with scenarios {
+  with_tool(() => {
+    write_file("bed-1-planting.txt", one_bed)
+    expect run_command("bed-1-planting.txt -o .").exit_code == 2
+    expect read_file("bed-1-planting.txt") == one_bed
+  })
+}
+
+test "two runs at once leave the sheets of just one of them" with scenarios {
+  with_tool(() => check_concurrent("two -o o", "one -o o"))
+}
+
+test "whatever fails, the sheets are of one plan, and complete if there's an order" with scenarios {
+  with_tool(() => {
+    expect run_command("two -o o").exit_code == 0
+    simulate(() => { _ = run_command("one -o o") })
+
+    found = sheet_names.filter_map(name => read_file("o/{name}"))
+    is_new = found.any(text => text.contains(stamp_of(one_bed)))
+    expect found.all(
+      text => text.contains(stamp_of(if is_new { one_bed } else { one_bed + second_bed }))
+    )
+    if read_file("o/nursery-order.txt") is not none {
+      expect found.size == if is_new { 3 } else { 5 }
+    }
   })
 }
