@@ -1,0 +1,211 @@
+#!/usr/bin/env python3
+"""Runs $PROGRAM on odd beds, and checks the rules from nothing but the files that it writes.
+
+This shares no code with the program. Lengths are in millimeters.
+"""
+import cmath
+import math
+import os
+import random
+import re
+import subprocess
+import xml.etree.ElementTree as xml
+from collections import Counter, defaultdict, namedtuple
+
+Species = namedtuple("Species", "spread height tray")
+Plant = namedtuple("Plant", "name at")  # Points are complex numbers.
+SVG = "{http://www.w3.org/2000/svg}"
+ROUNDING = 1e-6
+
+
+def point(z):
+    return complex(round(z.real), round(z.imag))
+
+
+def random_bed(rng, names):
+    center = complex(rng.randint(-20000, 20000), rng.randint(-20000, 20000))
+    size = rng.randint(1500, 5000)
+
+    def anywhere():
+        return point(center + cmath.rect(size * rng.random(), rng.uniform(0, math.tau)))
+
+    def star(middle, radius, corners):
+        return [
+            point(middle + cmath.rect(radius * rng.uniform(0.4, 1), math.tau * (i + rng.random() / 3) / corners))
+            for i in range(corners)
+        ][:: rng.choice([1, -1])]
+
+    outline = star(center, size, rng.randint(4, 12))
+    chosen = rng.sample(names, rng.randint(1, len(names)))
+    cuts = [0] + sorted(rng.sample(range(1, 100), len(chosen) - 1)) + [100]
+    return dict(
+        outline=outline,
+        view=outline[:3],
+        pegs=rng.choice([outline[:2], [anywhere(), outline[2]]]),
+        paths=[(rng.randint(0, 900), [anywhere() for _ in range(3)]) for _ in range(rng.randint(0, 2))],
+        sprinklers=[(rng.randint(0, 400), [anywhere()]) for _ in range(rng.randint(0, 3))],
+        sightlines=[(rng.choice([300, 600]), star(anywhere(), size, 4)) for _ in range(rng.randint(0, 2))],
+        mix=[(name, cuts[i + 1] - cuts[i]) for i, name in enumerate(chosen)],
+    )
+
+
+def plan_text(catalog, beds, overlap, spares):
+    def points(zs):
+        return " ".join(f"{z.real / 1000:.3f},{z.imag / 1000:.3f}" for z in zs)
+
+    lines = [f"overlap {overlap}%", f"spares {spares}%"]
+    for name, kind in catalog.items():
+        lines += [f"plant {name}", f"spread {kind.spread / 10}cm", f"height {kind.height / 1000}m", f"tray {kind.tray}"]
+    for i, bed in enumerate(beds):
+        lines += [f"bed Bed {i}"] + [f"{key} {points(bed[key])}" for key in ["outline", "view", "pegs"]]
+        for key in ["path", "sprinkler", "sightline"]:
+            lines += [f"{key} {length / 1000}m {points(zs)}" for length, zs in bed[key + "s"]]
+        lines += [f"mix {share}% {name}" for name, share in bed["mix"]]
+    return "\n".join(lines)
+
+
+def distance_to_line(at, points):
+    def to_segment(a, b):
+        part = 0 if a == b else min(1, max(0, ((at - a) / (b - a)).real))
+        return abs(at - (a + part * (b - a)))
+
+    return min(map(to_segment, points, points[1:] or points))
+
+
+def depth_inside(at, corners):
+    """The distance to an outline, which is negative outside it."""
+    ring = corners + corners[:1]
+    distance = distance_to_line(at, ring)
+    turned = distance and sum(cmath.phase((b - at) / (a - at)) for a, b in zip(ring, ring[1:]))
+    return distance if abs(turned) > math.pi else -distance
+
+
+def check_site(plant, kind, bed):
+    radius = kind.spread / 2 - ROUNDING
+    assert depth_inside(plant.at, bed["outline"]) >= radius, f"{plant} leaves the bed"
+    for width, line in bed["paths"]:
+        assert distance_to_line(plant.at, line) >= radius + width / 2, f"{plant} crosses a path"
+    for clearance, [head] in bed["sprinklers"]:
+        assert abs(plant.at - head) >= radius + clearance, f"{plant} covers a sprinkler"
+    for limit, area in bed["sightlines"]:
+        assert kind.height <= limit or depth_inside(plant.at, area) <= -radius, f"{plant} blocks a sight line"
+
+
+def check_spacing(plants, catalog, overlap):
+    widest = max(kind.spread for kind in catalog.values())
+    cells = defaultdict(list)
+    for plant in plants:
+        x, y = plant.at.real // widest, plant.at.imag // widest
+        for other in (p for dx in (-1, 0, 1) for dy in (-1, 0, 1) for p in cells[x + dx, y + dy]):
+            a, b = catalog[plant.name].spread, catalog[other.name].spread
+            depth = (a + b) / 2 - abs(plant.at - other.at)
+            assert depth <= min(a, b) * overlap / 100 + ROUNDING, f"{plant} crowds {other}"
+        cells[x, y].append(plant)
+
+
+def read_drawing(path, catalog):
+    plants, root = {}, xml.parse(path).getroot()
+    for circle in root.iter(SVG + "circle"):
+        if circle.get("id"):
+            label, name = circle.find(SVG + "title").text.split(" ", 1)
+            assert label not in plants and 2 * float(circle.get("r")) == catalog[name].spread
+            plants[label] = Plant(name, complex(int(circle.get("cx")), -int(circle.get("cy"))))
+    key = [re.fullmatch(r"(\d+) x (.*), .* m tall", text.text) for text in root.iter(SVG + "text")]
+    assert +Counter({row[2]: int(row[1]) for row in key if row}) == Counter(p.name for p in plants.values())
+    return plants
+
+
+def follow_tapes(row, a, b):
+    """Returns the label on a row, and where a gardener who follows the row ends up."""
+    found = re.fullmatch(r" +(\S+) +(\S+) +(\S+)  (left|right|on line)(?: +along (\S+), out (\S+))?", row)
+    from_a, from_b, apart = 1000 * float(found[2]), 1000 * float(found[3]), abs(b - a)
+    turn = {"left": 1, "right": -1, "on line": 0}[found[4]]
+    if found[5]:
+        relative = 1000 * complex(float(found[5]), turn * float(found[6]))
+    else:
+        relative = cmath.rect(from_a, turn * math.acos((from_a**2 + apart**2 - from_b**2) / (2 * from_a * apart)))
+    at = a + relative * (b - a) / apart
+    assert abs(abs(at - a) - from_a) < 6 and abs(abs(at - b) - from_b) < 6, row
+    return found[1], at
+
+
+def read_list(path, pegs):
+    plants = {}
+    summary, *clumps = open(path).read().split("\nClump ")
+    for clump in clumps:
+        heading, _, *rows = clump.splitlines()
+        number, count, name = re.fullmatch(r"(\d+): (\d+) x (.*)", heading).groups()
+        assert len(rows) == int(count)
+        for i, row in enumerate(rows):
+            label, at = follow_tapes(row, *pegs)
+            assert label == f"{number}.{i + 1}" and label not in plants
+            plants[label] = Plant(name, at)
+    totals = re.findall(r"^(.*?)  +\S+ +\S+ +(\d+) +\d+% +\d+%$", summary, re.M)
+    assert +Counter({name: int(count) for name, count in totals}) == Counter(p.name for p in plants.values())
+    return plants
+
+
+def check_order(path, planted, catalog, spares):
+    rows = re.findall(r"^(.*?)  +(\d+) +(\d+) +(\d+) +(\d+) +(\d+)$", open(path).read(), re.M)
+    assert sorted(row[0] for row in rows) == sorted(planted)
+    for name, *numbers in rows:
+        trays, per_tray, ordered, to_plant, spare = map(int, numbers)
+        assert per_tray == catalog[name].tray and to_plant == planted[name]
+        assert trays * per_tray == ordered == to_plant + spare
+        assert 100 * (spare - per_tray) < spares * to_plant <= 100 * spare
+
+
+def run_and_check(catalog, beds, overlap, spares):
+    """Returns the number of plants."""
+    with open("plan.txt", "w") as file:
+        file.write(plan_text(catalog, beds, overlap, spares))
+    run = subprocess.run([os.environ["PROGRAM"], "plan.txt", "--out", "out"], capture_output=True, text=True)
+    assert run.returncode == 0, run.stderr
+    assert len(os.listdir("out")) == 2 * len(beds) + 1
+
+    planted = Counter()
+    for number, bed in enumerate(beds, 1):
+        drawn = read_drawing(f"out/bed-{number}-drawing.svg", catalog)
+        listed = read_list(f"out/bed-{number}-planting.txt", bed["pegs"])
+        assert drawn.keys() == listed.keys()
+        for label, plant in drawn.items():
+            assert plant.name == listed[label].name and abs(plant.at - listed[label].at) < 1, label
+            check_site(plant, catalog[plant.name], bed)
+        check_spacing(drawn.values(), catalog, overlap)
+        planted.update(plant.name for plant in drawn.values())
+    check_order("out/nursery-order.txt", planted, catalog, spares)
+    return sum(planted.values())
+
+
+def odd_beds(seeds):
+    total = 0
+    for seed in seeds:
+        print("seed", seed)
+        rng = random.Random(seed)
+        catalog = {
+            name: Species(rng.randint(150, 1300), rng.choice([100, 300, 301, 600, 601, 2000]), rng.choice([1, 6, 24]))
+            for name in ["Aloe", "Mũkũyũ", "Salt & <pepper>", "Rosa 'Iceberg'", "Sage"]
+        }
+        beds = [random_bed(rng, list(catalog)) for _ in range(rng.randint(1, 3))]
+        total += run_and_check(catalog, beds, rng.choice([0, 10, 33, 50]), rng.choice([0, 5, 100]))
+    assert total > 50 * len(seeds), "empty beds would pass every check"
+
+
+def large_bed():
+    catalog = {"Hibiscus": Species(1200, 1800, 1), "Daylily": Species(500, 700, 6), "Gazania": Species(300, 200, 24)}
+    outline = [0, 100_000, 100_000 + 30_000j, 50_000 + 40_000j, 30_000j]
+    bed = dict(
+        outline=outline,
+        view=outline[:2],
+        pegs=outline[:2],
+        paths=[(1500, [30_000, 45_000 + 40_000j])],
+        sprinklers=[(200, [x + 15_000j]) for x in range(5000, 100_000, 10_000)],
+        sightlines=[(600, [0, 15_000, 20_000j])],
+        mix=[("Hibiscus", 30), ("Daylily", 35), ("Gazania", 35)],
+    )
+    assert run_and_check(catalog, [bed], 10, 5) > 18_000
+
+
+if __name__ == "__main__":
+    odd_beds(range(60))
+    large_bed()
