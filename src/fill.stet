@@ -210,11 +210,10 @@ fn is_among_shorter(layout: Layout, spot: Point, species: Size) -> Bool {
   own = layout.species[species]
   shorter = layout.species.filter(other => own.is_clearly_taller(other))
   widest = shorter.map(other => other.spread).max() else return false
-  layout.has_near(
-    spot,
-    max(widest, own.spread),
-    other => own.is_clearly_taller(layout.species[other]),
-  )
+
+  // Such gaps grow with the plants around them, but past a point they're room for a real drift.
+  reach = min(max(widest, own.spread), 8 * own.spread)
+  layout.has_near(spot, reach, other => own.is_clearly_taller(layout.species[other]))
 }
 
 // Takes the deepest free spot, or one a little nearer that's away from clumps of the same species.

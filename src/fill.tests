@@ -90,3 +90,9 @@ test "a wide plant isn't crowded out by the taller ones that go in before it" {
   layout = fill(plain_bed(6000, 3000, [part(70, 400, 1500), part(30, 2500, 500)]), 0)
   expect layout.count_of(1) == 1
 }
+
+test "a low plant that's far wider than the bed doesn't slow the others down" {
+  mix = [part(40, 100_000_000, 10), part(30, 500, 100), part(30, 200, 900)]
+  layout = fill(plain_bed(3000, 2000, mix), 0)
+  expect layout.count_of(0) == 0 and layout.count_of(1) > 0 and layout.count_of(2) > 0
+}
