@@ -20,3 +20,24 @@ SPEC.md leaves these open. Each has the answer that the program gives today.
 4. The drawing, the planting list and the order agree plant for plant.
 5. The order is in whole trays, never leaves us short, and shows the spares separately.
 6. The tape measurements lead to the spot on the drawing, and to no other.
+
+## Other rules that a user would notice
+- A spread may touch an edge, a path, a clearance or a sight line exactly.
+- A path has round ends and round outer corners.
+- Beds aren't checked against each other, since each has its own origin.
+- Stems go only where whole centimeters on the tape lead, and never within 10 cm of a peg.
+- Where the tapes cross within 20 degrees of a straight line, the list also gives an offset from the
+  pegs' line, and that's the one to use. There's a warning if most of a bed needs one.
+- Without a `clump` line, a clump is about 15 plants for a spread under 30 cm, 9 under 45 cm, 6 under
+  75 cm, 3 under 1.5 m, and otherwise 1. Sizes vary, and more so where room is short.
+- Plants whose heights are within a quarter of each other mingle.
+- Ground that a plant can't use goes to the shortest plants that fit. A small hole behind plants of
+  over twice the height is left bare, unless it's in a sight line.
+- There's a warning for a plant with no room, a share that's off by over 5 points, and a clearly taller
+  plant that's nearer on average than a shorter one. The sheets are still written, and the exit code is 0.
+- Spares are worked out for each plant over all the beds, and rounded up.
+- The same plan gives the same sheets. Each sheet has a code that's made from the plan's text.
+- A folder that has a nursery order has all its sheets. Files with other names are left alone.
+- Names match whatever their case. A line that isn't understood is refused, and never skipped.
+- Lengths and points are whole millimeters, up to 100 km, and a tray or a clump is at most a billion
+  plants. These limits only keep the arithmetic exact.
