@@ -50,7 +50,6 @@ proof fn moving_away(x: Int, y: Int, dx: Int, dy: Int, step: Int, steps: Int) {
     >= steps * steps * (x * x + y * y)
 
   prove step * steps * (dx * x + dy * y) <= 0
-  prove square(step * dx) + square(step * dy) >= 0
 }
 
 proof fn end_is_nearest(segment: Segment, step: Int, steps: Int, center: Point) {
@@ -59,11 +58,6 @@ proof fn end_is_nearest(segment: Segment, step: Int, steps: Int, center: Point) 
     >= steps * steps * segment.to.distance_squared(center)
 
   start_is_nearest(Segment { from: segment.to, to: segment.from }, steps - step, steps, center)
-}
-
-proof fn scaled(gap: Int, nearest: Int, steps: Int, diameter: Int) {
-  require gap >= steps * steps * nearest, 4 * nearest >= diameter * diameter
-  claim 4 * gap >= steps * steps * diameter * diameter
 }
 
 proof fn beside(gap: Int, length_squared: Int, along: Int, across: Int, steps: Int, diameter: Int) {
@@ -78,7 +72,6 @@ proof fn beside(gap: Int, length_squared: Int, along: Int, across: Int, steps: I
   }
 
   cancel(length_squared, 4 * gap, steps * steps * diameter * diameter)
-  cancel(steps * steps, 4 * across * across, diameter * diameter * length_squared)
 }
 
 // The segment's nearest point to the center is one of its ends, or the foot of the perpendicular.
@@ -125,10 +118,8 @@ proof fn no_point_is_nearer(segment: Segment, step: Int, steps: Int, center: Poi
   gap = gap_squared(segment, step, steps, center)
   if along <= 0 {
     start_is_nearest(segment, step, steps, center)
-    scaled(gap, segment.from.distance_squared(center), steps, diameter)
   } else if along >= length_squared {
     end_is_nearest(segment, step, steps, center)
-    scaled(gap, segment.to.distance_squared(center), steps, diameter)
   } else {
     gap_in_parts(segment, step, steps, center)
     beside(

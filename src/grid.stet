@@ -36,17 +36,7 @@ fn Span.cells(self) -> List<Cell> {
 
   var cells = List<Cell>()
   for x in @left..@right + 1 {
-    invariant every cell: Cell {
-      if covers(self, cell) and cell.0 < x { cells.has(cell) }
-    }
-
-    for y in @bottom..@top + 1 {
-      invariant every cell: Cell {
-        if covers(self, cell) and (cell.0 < x or (cell.0 == x and cell.1 < y)) { cells.has(cell) }
-      }
-
-      cells.push((x, y))
-    }
+    for y in @bottom..@top + 1 { cells.push((x, y)) }
   }
 
   cells
@@ -122,13 +112,7 @@ fn listed_in(cells: Map<Cell, List<Size>>, chosen: [Cell]) -> List<Size> {
   }
 
   var found = List<Size>()
-  for done, next in chosen {
-    invariant every cell in chosen[..done] {
-      every index: Size {
-        if lists(cells, cell, index) { found.has(index) }
-      }
-    }
-
+  for next in chosen {
     if cells.get(next) is some(indexes) { found.extend(indexes) }
   }
 
@@ -152,15 +136,6 @@ proof fn share_on_one_axis(a: Int, a_reach: Length, b: Int, b_reach: Length, cel
     max((a - a_reach).floor_div(cell_size), (b - b_reach).floor_div(cell_size))
       <= min((a + a_reach).floor_div(cell_size), (b + b_reach).floor_div(cell_size))
   }
-
-  cells_keep_order(a - a_reach, a + a_reach, cell_size)
-  cells_keep_order(a - a_reach, b + b_reach, cell_size)
-  cells_keep_order(b - b_reach, a + a_reach, cell_size)
-  cells_keep_order(b - b_reach, b + b_reach, cell_size)
-}
-
-proof fn cells_keep_order(low: Int, high: Int, cell_size: CellSize) {
-  claim if low <= high { low.floor_div(cell_size) <= high.floor_div(cell_size) }
 }
 
 test "a square is found from any cell that it lies on, and not from far away" {

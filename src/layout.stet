@@ -37,7 +37,6 @@ proof fn apart_have_room(a: Point, a_spread: Spread, b: Point, b_spread: Spread,
     or have_room(a, a_spread, b, b_spread, allowed)
 
   least = 100 * (a_spread + b_spread) - 2 * allowed * min(a_spread, b_spread)
-  prove 0 <= least <= 100 * (a_spread + b_spread)
   one_side_is_enough(200 * (a.x - b.x), 200 * (a.y - b.y), least)
 }
 

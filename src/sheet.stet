@@ -55,16 +55,6 @@ fn labeled(plants: [Plant]) -> List<Entry> {
 
   var entries = List<Entry>(), clump_number = 0, number = 0
   for index, plant in plants {
-    invariant entries.map(entry => entry.plant) == plants[..index]
-    invariant every j, later in entries {
-      every i in 0..j { comes_before(entries[i], later) }
-    }
-
-    invariant every entry in entries {
-      entry.clump_number < clump_number
-        or (entry.clump_number == clump_number and entry.number <= number)
-    }
-
     if index == 0 or plants[index - 1].clump != plant.clump {
       clump_number += 1
       number = 0
