@@ -1,5 +1,5 @@
 // Plane geometry in whole millimeters. Every yes-or-no answer here is exact.
-part geometry_proofs
+part geometry_proofs, outline_proofs
 
 // 100 km, which is about as far as the products below can go without overflowing.
 pub const max_length = 100_000_000
@@ -29,6 +29,9 @@ pub fn Point.distance(self, other: Point) -> F64 { F64(@distance_squared(other))
 
 // Joins each point to the next.
 pub fn segments_through(points: [Point]) -> List<Segment> {
+  claim result.size == max(points.size - 1, 0)
+  claim every i, segment in result { segment.from == points[i] and segment.to == points[i + 1] }
+
   var segments = List<Segment>()
   for i in 1..points.size {
     segments.push(Segment { from: points[i - 1], to: points[i] })
@@ -131,14 +134,23 @@ fn Segment.meets(self, other: Segment) -> Bool {
     or other.has(@to)
 }
 
+// Each segment starts where the one before it ends.
+spec fn is_unbroken(segments: [Segment]) -> Bool {
+  every i in 1..segments.size { segments[i - 1].to == segments[i].from }
+}
+
 // A closed outline that doesn't cross or touch itself.
 pub type Polygon { pub readonly edges: List<Segment> }
+  // There's no gap for a plant to slip out through.
+  claim @edges.size >= 3 and is_unbroken(@edges) and @edges[@edges.size - 1].to == @edges[0].from
 
 // Joins the corners in order, and the last to the first. A corner that's given twice running counts
 // once. Returns none if the outline encloses nothing, or crosses or touches itself.
 pub fn Polygon.through(corners: [Point]) -> Polygon? {
-  first = try corners.first()
-  edges = segments_through(corners + [first]).filter(edge => edge.from != edge.to)
+  var ring = corners + [try corners.first()]
+  proof dedup_keeps_ends(ring)
+  ring.dedup()
+  edges = segments_through(ring)
   if edges.size < 3 { return none }
 
   for i, edge in edges {
@@ -160,14 +172,75 @@ pub fn Polygon.area(self) -> F64 {
   @edges.sum(edge => F64(edge.cross(origin))).abs() / 2.0
 }
 
+// The segment has an end on each side of the point, and is higher where it passes it. An end that's
+// right above the point counts as on its left, so a corner there isn't crossed twice.
+pub spec fn passes_above(segment: Segment, point: Point) -> Bool {
+  left = if segment.from.x <= segment.to.x { segment.from } else { segment.to }
+  right = if segment.from.x <= segment.to.x { segment.to } else { segment.from }
+  left.x <= point.x < right.x
+    and left.y * (right.x - point.x) + right.y * (point.x - left.x) > point.y * (right.x - left.x)
+}
+
+// Someone who walks straight up the page from the point crosses the outline an odd number of times.
+// Keep this apart from `Polygon.encloses`, which looks another way, so that they can't share a
+// slip.
+pub spec fn is_inside(polygon: Polygon, point: Point) -> Bool {
+  polygon.edges.count(edge => passes_above(edge, point)) % 2 == 1
+}
+
+// The point is in line with the segment's ends, and between them.
+pub spec fn lies_on(segment: Segment, point: Point) -> Bool {
+  (ax, ay) = (segment.from.x - point.x, segment.from.y - point.y)
+  (bx, by) = (segment.to.x - point.x, segment.to.y - point.y)
+  ax * by == ay * bx and ax * bx + ay * by <= 0
+}
+
+pub spec fn is_off_edges(polygon: Polygon, point: Point) -> Bool {
+  every edge in polygon.edges { not lies_on(edge, point) }
+}
+
+fn Segment.passes_right_of(self, point: Point) -> Bool {
+  (@from.y <= point.y < @to.y and @cross(point) > 0)
+    or (@to.y <= point.y < @from.y and @cross(point) < 0)
+}
+
 // Counts the edges that a ray to the right crosses. A point on an edge may get either answer.
 pub fn Polygon.encloses(self, point: Point) -> Bool {
-  crossings = @edges.count(edge => {
-    (edge.from.y <= point.y < edge.to.y and edge.cross(point) > 0)
-      or (edge.to.y <= point.y < edge.from.y and edge.cross(point) < 0)
-  })
+  claim if is_off_edges(self, point) { result == is_inside(self, point) }
 
-  crossings % 2 == 1
+  proof both_rays_agree(self, point)
+
+  @edges.count(edge => edge.passes_right_of(point)) % 2 == 1
+}
+
+pub spec fn edges_stay_outside(polygon: Polygon, center: Point, diameter: Int) -> Bool {
+  every edge in polygon.edges { stays_outside(edge, center, diameter) }
+}
+
+fn Polygon.edges_miss_circle(self, center: Point, diameter: Diameter) -> Bool {
+  claim result == edges_stay_outside(self, center, diameter)
+
+  @edges.all(edge => edge.misses_circle(center, diameter))
+}
+
+// Whether the whole circle is inside the outline. Touching it is allowed.
+pub fn Polygon.surrounds_circle(self, center: Point, diameter: Diameter) -> Bool {
+  require diameter > 0
+  claim result == (is_inside(self, center) and edges_stay_outside(self, center, diameter))
+
+  proof center_is_off_edges(self, center, diameter)
+
+  @encloses(center) and @edges_miss_circle(center, diameter)
+}
+
+// Whether the whole circle is outside the outline. Touching it is allowed.
+pub fn Polygon.misses_circle(self, center: Point, diameter: Diameter) -> Bool {
+  require diameter > 0
+  claim result == (not is_inside(self, center) and edges_stay_outside(self, center, diameter))
+
+  proof center_is_off_edges(self, center, diameter)
+
+  not @encloses(center) and @edges_miss_circle(center, diameter)
 }
 
 // The smallest upright rectangle around some points.

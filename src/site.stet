@@ -1,5 +1,5 @@
 // The fixed features of a bed, and the rules about where they let a plant go.
-import ./geometry { Length, Point, Polygon, Segment, stays_outside }
+import ./geometry { Length, Point, Polygon, Segment, edges_stay_outside, is_inside, stays_outside }
 import ./species { Spread }
 
 // One straight stretch of a path: the ground within half its width of its center line.
@@ -16,8 +16,7 @@ pub data Site {
 }
 
 pub spec fn stays_in_bed(site: Site, stem: Point, spread: Int) -> Bool {
-  site.outline.encloses(stem)
-    and every edge in site.outline.edges { stays_outside(edge, stem, spread) }
+  is_inside(site.outline, stem) and edges_stay_outside(site.outline, stem, spread)
 }
 
 // Every point of a center line is at least half the spread and half the width from the stem.
@@ -36,8 +35,7 @@ pub spec fn keeps_off_sprinklers(site: Site, stem: Point, spread: Int) -> Bool {
 pub spec fn keeps_sight_lines_open(site: Site, stem: Point, spread: Int, height: Int) -> Bool {
   every sight_line in site.sight_lines {
     if height > sight_line.height_limit {
-      not sight_line.area.encloses(stem)
-        and every edge in sight_line.area.edges { stays_outside(edge, stem, spread) }
+      not is_inside(sight_line.area, stem) and edges_stay_outside(sight_line.area, stem, spread)
     }
   }
 }
@@ -53,17 +51,10 @@ pub spec fn suits_site(site: Site, stem: Point, spread: Int, height: Int) -> Boo
 pub fn Site.allows(self, stem: Point, spread: Spread, height: Length) -> Bool {
   claim result == suits_site(self, stem, spread, height)
 
-  @outline.encloses(stem)
-    and misses_edges(@outline, stem, spread)
+  @outline.surrounds_circle(stem, spread)
     and @paths.all(path => path.center_line.misses_circle(stem, spread + path.width))
     and @sprinklers.all(sprinkler => sprinkler.is_clear_of(stem, spread))
     and @sight_lines.all(sight_line => not sight_line.is_blocked_by(stem, spread, height))
-}
-
-fn misses_edges(polygon: Polygon, stem: Point, spread: Spread) -> Bool {
-  claim result == every edge in polygon.edges { stays_outside(edge, stem, spread) }
-
-  polygon.edges.all(edge => edge.misses_circle(stem, spread))
 }
 
 fn Sprinkler.is_clear_of(self, stem: Point, spread: Spread) -> Bool {
@@ -72,5 +63,5 @@ fn Sprinkler.is_clear_of(self, stem: Point, spread: Spread) -> Bool {
 }
 
 fn SightLine.is_blocked_by(self, stem: Point, spread: Spread, height: Length) -> Bool {
-  height > @height_limit and (@area.encloses(stem) or not misses_edges(@area, stem, spread))
+  height > @height_limit and not @area.misses_circle(stem, spread)
 }
