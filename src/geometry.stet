@@ -217,6 +217,12 @@ pub spec fn edges_stay_outside(polygon: Polygon, center: Point, diameter: Int) -
   every edge in polygon.edges { stays_outside(edge, center, diameter) }
 }
 
+// The point is in the circle, and not on its rim.
+pub spec fn is_in_circle(point: Point, center: Point, diameter: Int) -> Bool {
+  (x, y) = (point.x - center.x, point.y - center.y)
+  4 * (x * x + y * y) < diameter * diameter
+}
+
 fn Polygon.edges_miss_circle(self, center: Point, diameter: Diameter) -> Bool {
   claim result == edges_stay_outside(self, center, diameter)
 
@@ -228,7 +234,7 @@ pub fn Polygon.surrounds_circle(self, center: Point, diameter: Diameter) -> Bool
   require diameter > 0
   claim result == (is_inside(self, center) and edges_stay_outside(self, center, diameter))
 
-  proof center_is_off_edges(self, center, diameter)
+  proof circle_is_off_edges(self, center, diameter, center)
 
   @encloses(center) and @edges_miss_circle(center, diameter)
 }
@@ -238,7 +244,7 @@ pub fn Polygon.misses_circle(self, center: Point, diameter: Diameter) -> Bool {
   require diameter > 0
   claim result == (not is_inside(self, center) and edges_stay_outside(self, center, diameter))
 
-  proof center_is_off_edges(self, center, diameter)
+  proof circle_is_off_edges(self, center, diameter, center)
 
   not @encloses(center) and @edges_miss_circle(center, diameter)
 }

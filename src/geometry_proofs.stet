@@ -132,3 +132,81 @@ proof fn no_point_is_nearer(segment: Segment, step: Int, steps: Int, center: Poi
     )
   }
 }
+
+// Two vectors that are shorter than a / 2 and b / 2 add up to one that's shorter than (a + b) / 2.
+proof fn triangle(x: Int, y: Int, a: Int, u: Int, v: Int, b: Int) {
+  require a >= 0, b >= 0, 4 * (x * x + y * y) < a * a, 4 * (u * u + v * v) < b * b
+  claim 4 * (square(x + u) + square(y + v)) < square(a + b)
+
+  along = x * u + y * v
+  pythagoras(u, v, x, y, along, x * v - y * u)
+  product_is_less(4 * (x * x + y * y), a * a, 4 * (u * u + v * v), b * b)
+  prove square(4 * along) < square(a * b)
+  root_is_less(4 * along, a * b)
+}
+
+proof fn product_is_less(a: Int, more_a: Int, b: Int, more_b: Int) {
+  require 0 <= a < more_a, 0 <= b < more_b
+  claim a * b < more_a * more_b
+}
+
+proof fn root_is_less(a: Int, b: Int) {
+  require square(a) < square(b), b >= 0
+  claim a < b
+}
+
+// Circles that share a point are nearer than their two radii.
+pub proof fn circles_are_near(a: Point, a_diameter: Int, b: Point, b_diameter: Int, point: Point) {
+  require a_diameter >= 0, b_diameter >= 0
+  claim if is_in_circle(point, a, a_diameter) and is_in_circle(point, b, b_diameter) {
+    is_in_circle(a, b, a_diameter + b_diameter)
+  }
+
+  if is_in_circle(point, a, a_diameter) and is_in_circle(point, b, b_diameter) {
+    triangle(a.x - point.x, a.y - point.y, a_diameter, point.x - b.x, point.y - b.y, b_diameter)
+  }
+}
+
+// A segment that keeps a margin from a circle keeps it from each point of the circle.
+pub proof fn margin_is_kept(
+  segment: Segment,
+  center: Point,
+  diameter: Int,
+  point: Point,
+  margin: Int,
+) {
+  require diameter >= 0, margin >= 0, is_in_circle(point, center, diameter)
+  claim if stays_outside(segment, center, diameter + margin) {
+    stays_outside(segment, point, margin)
+  }
+
+  prove every step: Int, steps: Int {
+    if steps > 0 and is_outside_at(segment, step, steps, center, diameter + margin) {
+      is_outside_at(segment, step, steps, point, margin)
+    }
+  } by {
+    margin_is_kept_at(segment, step, steps, center, diameter, point, margin)
+  }
+}
+
+proof fn margin_is_kept_at(
+  segment: Segment,
+  step: Int,
+  steps: Int,
+  center: Point,
+  diameter: Int,
+  point: Point,
+  margin: Int,
+) {
+  require steps > 0, diameter >= 0, margin >= 0, is_in_circle(point, center, diameter)
+  require is_outside_at(segment, step, steps, center, diameter + margin)
+  claim is_outside_at(segment, step, steps, point, margin)
+
+  if not is_outside_at(segment, step, steps, point, margin) {
+    (x, y) = (center.x - point.x, center.y - point.y)
+    (u, v) = gap_at(segment, step, steps, point)
+    between_is_inside(x, y, y, steps * y, steps, diameter)
+    triangle(steps * x, steps * y, steps * diameter, u, v, steps * margin)
+    gap_is_wide(segment, step, steps, center, diameter + margin, steps * x + u, steps * y + v)
+  }
+}

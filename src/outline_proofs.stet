@@ -38,20 +38,145 @@ proof fn both_rays_agree(polygon: Polygon, point: Point) {
   if is_off_edges(polygon, point) { chain_crosses_rays(polygon.edges, point) }
 }
 
-proof fn center_is_off_segment(segment: Segment, center: Point, diameter: Int) {
-  require diameter > 0
-  claim not (stays_outside(segment, center, diameter) and lies_on(segment, center))
-
-  nearest_point_decides(segment, center, diameter)
+// The vector to the center from the point at `step / steps` of the edge, times `steps`.
+spec fn gap_at(edge: Segment, step: Int, steps: Int, center: Point) -> (Int, Int) {
+  (
+    steps * (center.x - edge.from.x) - step * (edge.to.x - edge.from.x),
+    steps * (center.y - edge.from.y) - step * (edge.to.y - edge.from.y),
+  )
 }
 
-proof fn center_is_off_edges(polygon: Polygon, center: Point, diameter: Int) {
-  require diameter > 0
-  claim if edges_stay_outside(polygon, center, diameter) { is_off_edges(polygon, center) }
+proof fn gap_is_wide(
+  edge: Segment,
+  step: Int,
+  steps: Int,
+  center: Point,
+  diameter: Int,
+  x: Int,
+  y: Int,
+) {
+  require is_outside_at(edge, step, steps, center, diameter),
+    gap_at(edge, step, steps, center) == (x, y)
+  claim 4 * (square(x) + square(y)) >= steps * steps * diameter * diameter
+}
+
+proof fn circle_is_off_segment(edge: Segment, center: Point, diameter: Int, point: Point) {
+  require is_in_circle(point, center, diameter)
+  claim not (stays_outside(edge, center, diameter) and lies_on(edge, point))
+
+  if stays_outside(edge, center, diameter) and lies_on(edge, point) {
+    if edge.from == edge.to {
+      prove is_outside_at(edge, 0, 1, center, diameter)
+    } else {
+      (step, steps) = (edge.dot(point), edge.from.distance_squared(edge.to))
+      (x, y) = (center.x - point.x, center.y - point.y)
+      prove steps > 0
+      prove 0 <= step <= steps
+      prove is_outside_at(edge, step, steps, center, diameter)
+      prove gap_at(edge, step, steps, center) == (steps * x, steps * y)
+      gap_is_wide(edge, step, steps, center, diameter, steps * x, steps * y)
+      between_is_inside(x, y, y, steps * y, steps, diameter)
+    }
+  }
+}
+
+proof fn circle_is_off_edges(polygon: Polygon, center: Point, diameter: Int, point: Point) {
+  require is_in_circle(point, center, diameter)
+  claim if edges_stay_outside(polygon, center, diameter) { is_off_edges(polygon, point) }
 
   prove every edge in polygon.edges {
-    not (stays_outside(edge, center, diameter) and lies_on(edge, center))
+    not (stays_outside(edge, center, diameter) and lies_on(edge, point))
   } by {
-    center_is_off_segment(edge, center, diameter)
+    circle_is_off_segment(edge, center, diameter, point)
+  }
+}
+
+// A segment that passes between two points of a circle, one above the other, goes into the circle.
+proof fn step_up_crosses_nothing(
+  edge: Segment,
+  center: Point,
+  diameter: Int,
+  from: Point,
+  to: Point,
+) {
+  require stays_outside(edge, center, diameter), from.x == to.x
+  require is_in_circle(from, center, diameter), is_in_circle(to, center, diameter)
+  claim passes_above(edge, from) == passes_above(edge, to)
+
+  if passes_above(edge, from) != passes_above(edge, to) {
+    (step, steps) = ((from.x - edge.from.x).abs(), (edge.to.x - edge.from.x).abs())
+    prove is_outside_at(edge, step, steps, center, diameter)
+    (x, y) = (center.x - from.x, gap_at(edge, step, steps, center).1)
+    prove gap_at(edge, step, steps, center).0 == steps * x
+    gap_is_wide(edge, step, steps, center, diameter, steps * x, y)
+    between_is_inside(x, center.y - from.y, center.y - to.y, y, steps, diameter)
+  }
+}
+
+// The same goes for two points that are side by side.
+proof fn step_right_crosses_nothing(
+  edge: Segment,
+  center: Point,
+  diameter: Int,
+  from: Point,
+  to: Point,
+) {
+  require stays_outside(edge, center, diameter), from.y == to.y
+  require is_in_circle(from, center, diameter), is_in_circle(to, center, diameter)
+  claim edge.passes_right_of(from) == edge.passes_right_of(to)
+
+  if edge.passes_right_of(from) != edge.passes_right_of(to) {
+    (step, steps) = ((from.y - edge.from.y).abs(), (edge.to.y - edge.from.y).abs())
+    prove is_outside_at(edge, step, steps, center, diameter)
+    (x, y) = (gap_at(edge, step, steps, center).0, center.y - from.y)
+    prove gap_at(edge, step, steps, center).1 == steps * y
+    gap_is_wide(edge, step, steps, center, diameter, x, steps * y)
+    between_is_inside(y, center.x - from.x, center.x - to.x, x, steps, diameter)
+  }
+}
+
+// If (x, a) and (x, b) are in a circle around the origin, so is (x, y / steps) between them.
+proof fn between_is_inside(x: Int, a: Int, b: Int, y: Int, steps: Int, diameter: Int) {
+  require steps > 0, steps * a <= y <= steps * b or steps * b <= y <= steps * a
+  require 4 * (x * x + a * a) < diameter * diameter, 4 * (x * x + b * b) < diameter * diameter
+  claim 4 * (square(steps * x) + square(y)) < steps * steps * diameter * diameter
+
+  prove square(y) <= square(steps * a) or square(y) <= square(steps * b)
+
+  cancel(steps * steps, 4 * (x * x + a * a), diameter * diameter)
+  cancel(steps * steps, 4 * (x * x + b * b), diameter * diameter)
+}
+
+// If no edge goes into a circle, it's all inside the outline or all outside it.
+pub proof fn circle_is_on_one_side(polygon: Polygon, center: Point, diameter: Int, point: Point) {
+  require diameter > 0, is_in_circle(point, center, diameter)
+  claim if edges_stay_outside(polygon, center, diameter) {
+    is_inside(polygon, point) == is_inside(polygon, center)
+  }
+
+  // Walk sideways from the center, and then up or down. Neither step changes the count along its
+  // ray.
+  if edges_stay_outside(polygon, center, diameter) {
+    turn = Point { x: point.x, y: center.y }
+    prove every edge in polygon.edges {
+      edge.passes_right_of(center) == edge.passes_right_of(turn)
+    } by {
+      step_right_crosses_nothing(edge, center, diameter, center, turn)
+    }
+
+    prove every edge in polygon.edges { passes_above(edge, turn) == passes_above(edge, point) } by {
+      step_up_crosses_nothing(edge, center, diameter, turn, point)
+    }
+
+    count_same(
+      polygon.edges,
+      edge => edge.passes_right_of(center),
+      edge => edge.passes_right_of(turn),
+    )
+    count_same(polygon.edges, edge => passes_above(edge, turn), edge => passes_above(edge, point))
+    circle_is_off_edges(polygon, center, diameter, center)
+    circle_is_off_edges(polygon, center, diameter, turn)
+    both_rays_agree(polygon, center)
+    both_rays_agree(polygon, turn)
   }
 }

@@ -1,5 +1,8 @@
 // The fixed features of a bed, and the rules about where they let a plant go.
-import ./geometry { Length, Point, Polygon, Segment, edges_stay_outside, is_inside, stays_outside }
+import ./geometry {
+  Length, Point, Polygon, Segment, circle_is_on_one_side, circles_are_near, margin_is_kept,
+  edges_stay_outside, is_in_circle, is_inside, stays_outside,
+}
 import ./species { Spread }
 
 // One straight stretch of a path: the ground within half its width of its center line.
@@ -45,6 +48,41 @@ pub spec fn suits_site(site: Site, stem: Point, spread: Int, height: Int) -> Boo
     and keeps_off_paths(site, stem, spread)
     and keeps_off_sprinklers(site, stem, spread)
     and keeps_sight_lines_open(site, stem, spread, height)
+}
+
+// The rules above look at a stem and at edges. This is what they mean for any bit of ground that's
+// under the plant's leaves.
+pub proof fn leaves_do_no_harm(
+  site: Site,
+  stem: Point,
+  spread: Spread,
+  height: Length,
+  leaf: Point,
+) {
+  require suits_site(site, stem, spread, height), is_in_circle(leaf, stem, spread)
+
+  // It's in the bed.
+  claim is_inside(site.outline, leaf)
+
+  // It's on no path, and in no sprinkler's clearance.
+  claim every path in site.paths { stays_outside(path.center_line, leaf, path.width) } by {
+    margin_is_kept(path.center_line, stem, spread, leaf, path.width)
+  }
+
+  claim every sprinkler in site.sprinklers {
+    not is_in_circle(leaf, sprinkler.at, 2 * sprinkler.clearance)
+  } by {
+    circles_are_near(stem, spread, sprinkler.at, 2 * sprinkler.clearance, leaf)
+  }
+
+  // It's in no sight line that the plant is too tall for.
+  claim every sight_line in site.sight_lines {
+    height <= sight_line.height_limit or not is_inside(sight_line.area, leaf)
+  } by {
+    circle_is_on_one_side(sight_line.area, stem, spread, leaf)
+  }
+
+  circle_is_on_one_side(site.outline, stem, spread, leaf)
 }
 
 // Whether a plant of this full-grown size may stand here, leaving other plants aside.
