@@ -1,8 +1,10 @@
 // Tape measurements from the two fixed pegs, A and B.
-import ./geometry { Point, Segment }
+import ./geometry { Point, Segment, max_length }
 
-// Where the tapes cross at less than this angle, a slip of 1 cm can move the spot by 6 cm or more.
-const shallow_degrees = 20.0
+// Where the tapes cross at less than 20 degrees, a slip of 1 cm can move the spot by 6 cm or more.
+// This fraction is the square of that angle's sine, to eight places.
+const shallow_numerator = 658
+const shallow_denominator = 5625
 
 // A planting hole that's nearer to a peg than this many millimeters would loosen it.
 const peg_clearance = 100
@@ -24,44 +26,106 @@ pub data Offset { along: Int, out: Int }
 // and it's the one to use.
 pub data Reading { from_a: Int, from_b: Int, side: Side, offset: Offset? }
 
-// The true distance is within 5 mm of this many centimeters.
-spec fn is_nearest_centimeter(centimeters: Int, peg: Point, point: Point) -> Bool {
-  squared = (peg.x - point.x) * (peg.x - point.x) + (peg.y - point.y) * (peg.y - point.y)
-  low = max(10 * centimeters - 5, 0)
-  high = 10 * centimeters + 5
-  centimeters >= 0 and low * low <= squared < high * high
+// The claims work these out for themselves, so that they share no slip with the geometry module.
+spec fn apart_squared(a: Point, b: Point) -> Int {
+  (a.x - b.x) * (a.x - b.x) + (a.y - b.y) * (a.y - b.y)
 }
 
-fn tape(peg: Point, point: Point) -> Int {
-  claim is_nearest_centimeter(result, peg, point)
-
-  (peg.distance_squared(point).isqrt() + 5) / 10
+// For someone at A who faces B, how far ahead the point is and how far to the left. Each is
+// multiplied by the distance between the pegs.
+spec fn ahead(pegs: Pegs, point: Point) -> Int {
+  (point.x - pegs.a.x) * (pegs.b.x - pegs.a.x) + (point.y - pegs.a.y) * (pegs.b.y - pegs.a.y)
 }
 
-fn centimeters(millimeters: F64) -> Int {
-  (millimeters / 10.0).round().to_int() else panic("a distance between points fits in an Int")
+spec fn leftward(pegs: Pegs, point: Point) -> Int {
+  (point.y - pegs.a.y) * (pegs.b.x - pegs.a.x) - (point.x - pegs.a.x) * (pegs.b.y - pegs.a.y)
+}
+
+// The length whose square is `squared / scale` is within `slack` millimeters of this many
+// centimeters.
+spec fn is_within(slack: Int, centimeters: Int, squared: Int, scale: Int) -> Bool {
+  low = max(10 * centimeters - slack, 0)
+  high = 10 * centimeters + slack
+  centimeters >= 0 and low * low * scale <= squared < high * high * scale
+}
+
+spec fn tapes_are_within(slack: Int, pegs: Pegs, reading: Reading, point: Point) -> Bool {
+  is_within(slack, reading.from_a, apart_squared(pegs.a, point), 1)
+    and is_within(slack, reading.from_b, apart_squared(pegs.b, point), 1)
+}
+
+spec fn offset_is_within(slack: Int, pegs: Pegs, offset: Offset, point: Point) -> Bool {
+  (along, out, scale) = (ahead(pegs, point), leftward(pegs, point), apart_squared(pegs.a, pegs.b))
+  is_within(slack, if along < 0 { -offset.along } else { offset.along }, along * along, scale)
+    and is_within(slack, offset.out, out * out, scale)
+}
+
+spec fn has_true_side(pegs: Pegs, reading: Reading, point: Point) -> Bool {
+  match reading.side {
+    :left => leftward(pegs, point) > 0
+    :right => leftward(pegs, point) < 0
+    :on_line => reading.offset is some(offset) and offset.out == 0
+  }
+}
+
+// The square of the sine of the angle between the tapes is at least this many ten-thousandths. For
+// 20 degrees it's between 1,169 and 1,170.
+spec fn tapes_cross_at(least: Int, pegs: Pegs, point: Point) -> Bool {
+  10_000 * leftward(pegs, point) * leftward(pegs, point)
+    >= least * apart_squared(pegs.a, point) * apart_squared(pegs.b, point)
+}
+
+// The square of the greatest distance between two points.
+const max_squared = 8 * max_length * max_length
+
+// The length whose square is `squared / scale`, to the nearest centimeter.
+fn centimeters(squared: i128, scale: Int) -> Int {
+  require 0 < scale <= max_squared, 0 <= squared <= max_squared * i128(scale)
+  claim is_within(5, result, squared, scale)
+
+  (Int(squared / scale).isqrt() + 5) / 10
+}
+
+proof fn parts_are_shorter(along: Int, across: Int, whole: Int, scale: Int) {
+  require along * along + across * across == whole * scale, whole <= max_squared, scale > 0
+  claim 0 <= along * along <= max_squared * scale and 0 <= across * across <= max_squared * scale
 }
 
 pub fn Pegs.line(self) -> Segment { Segment { from: @a, to: @b } }
 
 pub fn Pegs.measure(self, point: Point) -> Reading {
-  claim is_nearest_centimeter(result.from_a, @a, point)
-  claim is_nearest_centimeter(result.from_b, @b, point)
+  claim never panics
 
-  line = @line()
-  across = line.cross(point)
-  out = centimeters(F64(across).abs() / line.length())
+  // Every length is right to the nearest centimeter, and the side is right.
+  claim tapes_are_within(5, self, result, point)
+  claim if result.offset is some(offset) { offset_is_within(5, self, offset, point) }
+  claim has_true_side(self, result, point)
+
+  // The two distances are given alone only where they can be trusted, and an offset only where
+  // they can't.
+  claim if result.offset is none { tapes_cross_at(1169, self, point) }
+  claim if result.offset is some(offset) {
+    offset.out == 0 or not tapes_cross_at(1170, self, point)
+  }
+
+  (to_a, to_b) = (@a.distance_squared(point), @b.distance_squared(point))
+  (along, across) = (i128(@line().dot(point)), i128(@line().cross(point)))
+  scale = @a.distance_squared(@b)
+  proof parts_are_shorter(along, across, to_a, scale)
+
+  out = centimeters(across * across, scale)
   side: Side = if out == 0 { :on_line } else if across > 0 { :left } else { :right }
 
   // The cross product is the two distances times the sine of the angle between the tapes.
-  limit = @a.distance(point) * @b.distance(point) * shallow_degrees.to_radians().sin()
-  offset: Offset? = if out == 0 or F64(across).abs() < limit {
-    Offset { along: centimeters(F64(line.dot(point)) / line.length()), out }
+  is_shallow = shallow_denominator * across * across < shallow_numerator * i128(to_a) * to_b
+  offset: Offset? = if out == 0 or is_shallow {
+    length = centimeters(along * along, scale)
+    Offset { along: if along < 0 { -length } else { length }, out }
   } else {
     none
   }
 
-  Reading { from_a: tape(@a, point), from_b: tape(@b, point), side, offset }
+  Reading { from_a: centimeters(to_a, 1), from_b: centimeters(to_b, 1), side, offset }
 }
 
 // Where a gardener who follows the reading ends up.

@@ -21,6 +21,20 @@ test "a spot near the pegs' line also gets an offset" {
     == Reading { from_a: 150, from_b: 950, side: :on_line, offset: Offset { along: -150, out: 0 } }
 }
 
+test "the offset starts where the tapes cross within 20 degrees of a straight line" {
+  // Between the pegs, that's 4000 * tan 10 = 705.3 mm out. Far away, it's 4000 / tan 10 = 22,685.1.
+  sign = each(1, -1)
+  expect eight_meters().measure(at(4000, sign * each(705, 22_686))).offset is not none
+  expect eight_meters().measure(at(4000, sign * each(706, 22_685))).offset is none
+}
+
+test "the largest lengths can be measured" {
+  pegs = Pegs { a: at(-max_length, -max_length), b: at(max_length, max_length) }
+  expect pegs.measure(at(max_length, -max_length))
+    == Reading { from_a: 20_000_000, from_b: 20_000_000, side: :right, offset: none }
+  expect pegs.measure(pegs.b).offset == Offset { along: 28_284_271, out: 0 }
+}
+
 test "nothing is planted on a peg" {
   expect eight_meters().markable_near(each(at(0, 0), at(8000, 0), at(8050, 50))) is none
 }
