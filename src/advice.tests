@@ -12,7 +12,7 @@ test "a missing species and a missed share are reported" {
 test "a tall species in front of a short one is reported" {
   sheet = sheet_of(small_sheet().bed, [
     Plant { stem: at(4000, 3000), species: 0, clump: 0 },
-    Plant { stem: at(4000, 2000), species: 1, clump: 1 },
+    Plant { stem: at(4000, 1995), species: 1, clump: 1 },
   ])
   expect about_heights(sheet)
     == ["Aloe is, on average, nearer to the viewing edge than the shorter Sage & <thyme>"]

@@ -3,7 +3,6 @@ import math { tau }
 import random { Rng }
 import ./geometry { Bounds, Point }
 import ./layout { Layout, Plant, crowds }
-import ./pegs { Pegs }
 import ./plan { Bed }
 import ./species { Species }
 
@@ -69,15 +68,17 @@ fn ring_around(layout: Layout, stem: Point, species: Size, edit rng: Rng) -> Lis
   ring
 }
 
-fn free_spot_near(layout: Layout, pegs: Pegs, point: Point, species: Size) -> Point? {
+fn free_spot_near(layout: Layout, point: Point, species: Size) -> Point? {
   // Most points are taken, and this spares them the work of finding a markable spot.
   if not layout.has_room(point, species) { return none }
-  stem = try pegs.markable_near(point)
+  stem = try layout.pegs.markable_near(point)
   if layout.has_room(stem, species) { stem } else { none }
 }
 
 fn add_checked(edit layout: Layout, plant: Plant) {
-  if not layout.add(plant) { panic("the spot was checked against every plant") }
+  if not layout.add(plant) {
+    panic("the spot is markable, and was checked against every plant")
+  }
 }
 
 data Candidate { at: Point, cost: F64 }
@@ -94,14 +95,7 @@ fn oval_cost(start: Point, angle: F64, point: Point) -> F64 {
 
 // Grows a new clump of up to `most` plants outward from `first`, and returns how many it planted.
 // If there's no room for `least`, it plants none.
-pub fn grow(
-  edit layout: Layout,
-  pegs: Pegs,
-  first: Plant,
-  least: Int,
-  most: Int,
-  edit rng: Rng,
-) -> Int {
+pub fn grow(edit layout: Layout, first: Plant, least: Int, most: Int, edit rng: Rng) -> Int {
   spread = layout.species[first.species].spread
   angle = tau * rng.float()
   var candidates = Heap<Candidate>(), held_back = List<Point>(), size = 0
@@ -109,7 +103,7 @@ pub fn grow(
 
   while size < most {
     candidate = candidates.pop(is_cheaper) else break
-    stem = free_spot_near(layout, pegs, candidate.at, first.species) else continue
+    stem = free_spot_near(layout, candidate.at, first.species) else continue
     if held_back.any(other => crowds(stem, spread, other, spread, layout.overlap)) { continue }
 
     held_back.push(stem)
@@ -128,9 +122,9 @@ pub fn grow(
 }
 
 // Adds plants to this one's clump, in any gaps that are right beside it.
-pub fn fill_gaps_beside(edit layout: Layout, pegs: Pegs, plant: Plant, edit rng: Rng) {
+pub fn fill_gaps_beside(edit layout: Layout, plant: Plant, edit rng: Rng) {
   for point in ring_around(layout, plant.stem, plant.species, edit rng) {
-    stem = free_spot_near(layout, pegs, point, plant.species) else continue
+    stem = free_spot_near(layout, point, plant.species) else continue
     add_checked(edit layout, Plant { ..plant, stem })
   }
 }

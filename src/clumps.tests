@@ -6,7 +6,7 @@ fn sage() -> Species { plant_of("Sage", 400, 500) }
 
 fn empty(width: Coordinate, depth: Coordinate) -> (Bed, Layout) {
   bed = plain_bed(width, depth, [Ingredient { species: sage(), share: 100 }])
-  (bed, Layout(bed.site, [sage()], 0))
+  (bed, Layout(bed.site, bed.pegs, [sage()], 0))
 }
 
 test "starting spots run from the back to the front, even in a bed that's barely wide enough" {
@@ -21,7 +21,7 @@ test "a clump is compact, and each plant stands beside an earlier one" {
   (bed, start) = empty(8000, 8000)
   var layout = start, rng = random.new(each(1..6))
   first = Plant { stem: at(4000, 4000), species: 0, clump: 7 }
-  expect grow(edit layout, bed.pegs, first, 3, 9, edit rng) == 9
+  expect grow(edit layout, first, 3, 9, edit rng) == 9
   expect layout.plants.size == 9
   for i, plant in layout.plants {
     expect plant.clump == 7 and plant.stem.distance(first.stem) < 1000.0
@@ -33,16 +33,17 @@ test "a clump that has no room for its least size plants nothing" {
   (bed, start) = empty(900, 500)
   var layout = start, rng = random.new(1)
   first = Plant { stem: at(230, 250), species: 0, clump: 0 }
-  expect grow(edit layout, bed.pegs, first, 3, 9, edit rng) == 0
+  expect grow(edit layout, first, 3, 9, edit rng) == 0
   expect layout.plants.is_empty()
-  expect grow(edit layout, bed.pegs, first, 2, 9, edit rng) == 2
+  expect grow(edit layout, first, 2, 9, edit rng) == 2
 }
 
 test "a gap is filled from the clump beside it" {
   (bed, start) = empty(900, 500)
   var layout = start, rng = random.new(1)
-  first = Plant { stem: at(230, 250), species: 0, clump: 3 }
+  stem = bed.pegs.markable_near(at(230, 250)) else panic("the pegs are well placed")
+  first = Plant { stem, species: 0, clump: 3 }
   expect layout.add(first)
-  fill_gaps_beside(edit layout, bed.pegs, first, edit rng)
+  fill_gaps_beside(edit layout, first, edit rng)
   expect layout.plants.map(plant => plant.clump) == [3, 3]
 }

@@ -23,11 +23,12 @@ pub fn is_document_name(name: Str) -> Bool {
 }
 
 pub fn sheets_for(plan: Plan) -> List<Sheet> {
-  // Each bed is held to its own features and plants, and to the plan's overlap.
+  // Each bed is held to its own features, pegs and plants, and to the plan's overlap.
   claim result.size == plan.beds.size
   claim every i, sheet in result {
     sheet.bed == plan.beds[i]
       and sheet.layout.site == plan.beds[i].site
+      and sheet.layout.pegs == plan.beds[i].pegs
       and sheet.layout.overlap == plan.overlap
       and sheet.layout.species == plan.beds[i].mix.map(ingredient => ingredient.species)
   }

@@ -4,7 +4,7 @@ test "each plant is drawn once, at its spot and its full spread, under its label
   drawn = svg(small_sheet(), "Plan 1")
   expect drawn.count("id='plant-") == 4
   expect drawn.contains(
-    "<circle id='plant-1.2' cx='3500' cy='-3000' r='250'><title>1.2 Aloe</title>"
+    "<circle id='plant-1.2' cx='3499' cy='-3002' r='250'><title>1.2 Aloe</title>"
   )
   expect drawn.contains("<circle id='plant-2.1' cx='4000' cy='-200' r='200'>")
   expect drawn.contains("3 x Aloe, 0.8 m tall")

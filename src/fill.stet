@@ -19,7 +19,7 @@ const smallest_clump = 3
 
 // The result's species are those of the bed's mix, in the same order.
 pub fn fill(bed: Bed, overlap: Overlap) -> Layout {
-  claim result.site == bed.site and result.overlap == overlap
+  claim result.site == bed.site and result.pegs == bed.pegs and result.overlap == overlap
   claim result.species == bed.mix.map(ingredient => ingredient.species)
 
   var rng = random.new(bed.seed)
@@ -118,10 +118,10 @@ fn attempt(
   quotas: [Quota],
   edit rng: Rng,
 ) -> Layout {
-  claim result.site == bed.site and result.overlap == overlap
+  claim result.site == bed.site and result.pegs == bed.pegs and result.overlap == overlap
   claim result.species == bed.mix.map(ingredient => ingredient.species)
 
-  var layout = Layout(bed.site, bed.mix.map(ingredient => ingredient.species), overlap)
+  var layout = Layout(bed.site, bed.pegs, bed.mix.map(ingredient => ingredient.species), overlap)
   var sweeps = List.filled_by(bed.mix.size, i => Sweep(bed.mix, bed.mix[i], quotas[i], spots[i]))
   shortest_first = List.filled_by(bed.mix.size, i => i).sorted_by(i => bed.mix[i].species.height)
 
@@ -147,7 +147,7 @@ fn attempt(
     }
   }
 
-  for plant in copy layout.plants { fill_gaps_beside(edit layout, bed.pegs, plant, edit rng) }
+  for plant in copy layout.plants { fill_gaps_beside(edit layout, plant, edit rng) }
   layout
 }
 
@@ -171,7 +171,7 @@ fn plant_clump(
     if is_hidden(layout, bed, spots[index].at, species) { continue }
     if sweep.is_taking_leftovers and is_among_shorter(layout, spots[index].at, species) { continue }
     first = Plant { stem: spots[index].at, species, clump: layout.plants.size }
-    size = grow(edit layout, bed.pegs, first, min(smallest_clump, most), most, edit rng)
+    size = grow(edit layout, first, min(smallest_clump, most), most, edit rng)
     sweep.planted += size
     if size > 0 { return true }
   }
@@ -180,7 +180,7 @@ fn plant_clump(
   if sweep.planted > 0 { return false }
   spot = spots.first_where(spot => layout.has_room(spot.at, species)) else return false
   first = Plant { stem: spot.at, species, clump: layout.plants.size }
-  sweep.planted += grow(edit layout, bed.pegs, first, 1, most, edit rng)
+  sweep.planted += grow(edit layout, first, 1, most, edit rng)
   sweep.planted > 0
 }
 

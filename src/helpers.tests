@@ -12,6 +12,10 @@ pub fn rectangle(low: Point, high: Point) -> Polygon {
   Polygon.through([low, at(high.x, low.y), high, at(low.x, high.y)]) else panic("it has no area")
 }
 
+// These are so close together that every reading has an offset, so any point whose x and y are
+// whole centimeters is markable.
+pub fn close_pegs() -> Pegs { Pegs { a: at(-9000, -9000), b: at(-8990, -9000) } }
+
 pub fn plant_of(name: Str, spread: Spread, height: Length) -> Species {
   Species { name, spread, height, tray_size: 6, clump_size: usual_clump_size(spread) }
 }
@@ -30,7 +34,7 @@ pub fn plain_bed(width: Coordinate, depth: Coordinate, mix: [Ingredient]) -> Bed
 
 // A sheet for plants that were placed by hand.
 pub fn sheet_of(bed: Bed, plants: [Plant]) -> Sheet {
-  var layout = Layout(bed.site, bed.mix.map(ingredient => ingredient.species), 0)
+  var layout = Layout(bed.site, bed.pegs, bed.mix.map(ingredient => ingredient.species), 0)
   for plant in plants { expect layout.add(plant) }
   Sheet(bed, layout)
 }
@@ -44,8 +48,8 @@ pub fn small_sheet() -> Sheet {
   bed = Bed { ..plain_bed(8000, 4000, mix), pegs: Pegs { a: at(0, 0), b: at(8000, 0) } }
   sheet_of(bed, [
     Plant { stem: at(4000, 200), species: 0, clump: 0 },
-    Plant { stem: at(3500, 3000), species: 1, clump: 1 },
+    Plant { stem: at(3499, 3002), species: 1, clump: 1 },
     Plant { stem: at(4000, 3000), species: 1, clump: 1 },
-    Plant { stem: at(4600, 3000), species: 1, clump: 1 },
+    Plant { stem: at(4601, 2995), species: 1, clump: 1 },
   ])
 }

@@ -2,6 +2,7 @@
 // spots can't break the rules.
 import ./geometry { Length, Point }
 import ./grid { CellSize, Grid, Square, overlap }
+import ./pegs { Pegs, suits_tape }
 import ./site { Site, suits_site }
 import ./species { Species, Spread }
 
@@ -46,6 +47,7 @@ proof fn one_side_is_enough(x: Int, y: Int, least: Int) {
 
 pub type Layout {
   pub readonly site: Site,
+  pub readonly pegs: Pegs,
   pub readonly species: List<Species>,
   pub readonly overlap: Overlap,
   pub readonly plants: List<Plant>,
@@ -77,17 +79,25 @@ pub type Layout {
     every j, b in @plants { i == j or a.stem != b.stem }
   }
 
+  // Every stem is clear of the pegs, on a spot that the tape leads to.
+  claim every plant in @plants { suits_tape(@pegs, plant.stem) }
+
   claim @grid.squares.size == @plants.size
   claim every i, plant in @plants {
     @grid.squares[i] == square_around(plant.stem, @species[plant.species].spread)
   }
 
-pub fn Layout.new(take site: Site, take species: List<Species>, allowed: Overlap) -> Layout {
+pub fn Layout.new(
+  take site: Site,
+  pegs: Pegs,
+  take species: List<Species>,
+  allowed: Overlap,
+) -> Layout {
   claim result.site == old site and result.species == old species and result.overlap == allowed
-  claim result.plants.is_empty()
+  claim result.pegs == pegs and result.plants.is_empty()
 
   cell_size: CellSize = 2 * (species.map(kind => kind.spread).min() else 1)
-  Layout { site, species, overlap: allowed, plants: [], grid: Grid(cell_size) }
+  Layout { site, pegs, species, overlap: allowed, plants: [], grid: Grid(cell_size) }
 }
 
 spec fn is_uncrowded(layout: Layout, stem: Point, spread: Int) -> Bool {
@@ -96,7 +106,7 @@ spec fn is_uncrowded(layout: Layout, stem: Point, spread: Int) -> Bool {
   }
 }
 
-// Whether the rules let a plant of this species be added here.
+// Whether the site and the other plants leave room for one of this species here.
 pub fn Layout.has_room(self, stem: Point, species: Size) -> Bool {
   require species < @species.size
   claim result
@@ -126,14 +136,21 @@ fn Layout.is_crowded(self, stem: Point, spread: Spread) -> Bool {
 // Adds the plant if the rules allow it, and returns whether they did.
 pub fn Layout.add(edit self, plant: Plant) -> Bool {
   require plant.species < @species.size
-  claim result == (old self).has_room(plant.stem, plant.species)
+  claim result == ((old self).has_room(plant.stem, plant.species) and suits_tape(@pegs, plant.stem))
   claim @plants == if result { old @plants + [plant] } else { old @plants }
   claim @site == old @site and @species == old @species and @overlap == old @overlap
+  claim @pegs == old @pegs
 
-  if not @has_room(plant.stem, plant.species) { return false }
+  if not @has_room(plant.stem, plant.species) or not @pegs.is_markable(plant.stem) { return false }
   @grid.add(square_around(plant.stem, @species[plant.species].spread))
   @plants.push(plant)
   true
+}
+
+// The planting list never sends a gardener to the same place twice.
+pub proof fn readings_differ(layout: Layout, i: Size, j: Size) {
+  require i < j < layout.plants.size
+  claim layout.pegs.measure(layout.plants[i].stem) != layout.pegs.measure(layout.plants[j].stem)
 }
 
 // Whether `is_wanted` accepts the species of any plant whose leaves come within `reach` of the

@@ -1,11 +1,16 @@
-import ./helpers { at, plant_of, rectangle }
+import ./helpers { at, close_pegs, plant_of, rectangle }
 
 const small = 0
 const large = 1
 
 fn empty_layout(allowed: Overlap) -> Layout {
   site = Site { outline: rectangle(at(-5000, -5000), at(5000, 5000)) }
-  Layout(site, [plant_of("Thyme", 200, 100), plant_of("Hibiscus", 2000, 2500)], allowed)
+  Layout(
+    site,
+    close_pegs(),
+    [plant_of("Thyme", 200, 100), plant_of("Hibiscus", 2000, 2500)],
+    allowed,
+  )
 }
 
 test "the allowed overlap is a part of the smaller spread, whichever came first" {
@@ -13,7 +18,8 @@ test "the allowed overlap is a part of the smaller spread, whichever came first"
   (allowed, least) = each((0, 1100), (10, 1080), (50, 1000))
   var layout = empty_layout(allowed)
   expect layout.add(Plant { stem: at(0, 0), species: first, clump: 0 })
-  expect not layout.add(Plant { stem: at(0, least - 1), species: second, clump: 1 })
+  expect not layout.has_room(at(0, least - 1), second)
+  expect not layout.add(Plant { stem: at(0, least - 10), species: second, clump: 1 })
   expect layout.add(Plant { stem: at(0, least), species: second, clump: 1 })
   expect layout.plants.size == 2
 }
@@ -22,4 +28,15 @@ test "a plant that the site doesn't allow is refused" {
   var layout = empty_layout(0)
   expect not layout.add(Plant { stem: at(4500, 0), species: large, clump: 0 })
   expect layout.plants.is_empty()
+}
+
+test "a stem that's between the tape's marks, or too near a peg, is refused" {
+  var layout =
+    Layout(empty_layout(0).site, Pegs { a: at(0, 0), b: at(3000, 0) }, [plant_of("Moss", 1, 1)], 0)
+  stem = each(at(0, 4001), at(2, 4000), at(1503, 0), at(0, 0), at(90, 0), at(3000, 0), at(3090, 0))
+  expect layout.has_room(stem, 0)
+  expect not layout.add(Plant { stem, species: 0, clump: 0 })
+  for markable in [at(0, 4000), at(1500, 0), at(100, 0), at(3100, 0)] {
+    expect layout.add(Plant { stem: markable, species: 0, clump: 0 })
+  }
 }

@@ -1,11 +1,11 @@
-import ./helpers { at, plant_of, rectangle }
+import ./helpers { at, close_pegs, plant_of, rectangle }
 import ./layout { Plant }
 import ./site { Site }
 
 // A layout with this many plants of each species.
 fn layout_of(counts: [(Str, Int)]) -> Layout {
   site = Site { outline: rectangle(at(0, 0), at(100_000, 100_000)) }
-  var layout = Layout(site, counts.map(((name, _)) => plant_of(name, 400, 400)), 0)
+  var layout = Layout(site, close_pegs(), counts.map(((name, _)) => plant_of(name, 400, 400)), 0)
   for species, (_, count) in counts {
     for i in 1..=count {
       expect layout.add(Plant { stem: at(500 * i, 500 + 500 * species), species, clump: species })

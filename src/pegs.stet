@@ -132,9 +132,9 @@ pub fn Pegs.measure(self, point: Point) -> Reading {
 fn Pegs.locate(self, reading: Reading) -> Point? {
   length = @line().length()
   (along, out) = if reading.offset is some(offset) {
-    (F64(10 * offset.along), F64(10 * offset.out))
+    (10.0 * F64(offset.along), 10.0 * F64(offset.out))
   } else {
-    (a, b) = (F64(10 * reading.from_a), F64(10 * reading.from_b))
+    (a, b) = (10.0 * F64(reading.from_a), 10.0 * F64(reading.from_b))
     foot = (a * a - b * b + length * length) / (2.0 * length)
     if foot.abs() > a { return none }  // The tapes don't meet.
     (foot, (a * a - foot * foot).sqrt())
@@ -145,11 +145,62 @@ fn Pegs.locate(self, reading: Reading) -> Point? {
   Point.nearest(F64(@a.x) + along * x - left * y, F64(@a.y) + along * y + left * x)
 }
 
-// Returns a spot close by that whole centimeters on the tape lead to exactly. Plants go only on
-// such spots, so that rounding a reading can't push one over a path or into a neighbor.
+// The lengths that the gardener is told to use are right to within a millimeter.
+spec fn leads_to(pegs: Pegs, reading: Reading, point: Point) -> Bool {
+  has_true_side(pegs, reading, point)
+    and if reading.offset is some(offset) {
+      offset_is_within(1, pegs, offset, point)
+    } else {
+      tapes_are_within(1, pegs, reading, point) and tapes_cross_at(1169, pegs, point)
+    }
+}
+
+// The point is at least 10 cm from each peg.
+spec fn spares_pegs(pegs: Pegs, point: Point) -> Bool {
+  apart_squared(pegs.a, point) >= 100 * 100 and apart_squared(pegs.b, point) >= 100 * 100
+}
+
+// A stem may go here. The last part says that no other such point has the same reading.
+pub spec fn suits_tape(pegs: Pegs, point: Point) -> Bool {
+  opaque
+  spares_pegs(pegs, point)
+    and leads_to(pegs, pegs.measure(point), point)
+    and pegs.locate(pegs.measure(point)) == point
+}
+
+// Whether the length whose square is `squared / scale` is within a millimeter of this many
+// centimeters.
+fn is_on_mark(centimeters: Int, squared: i128, scale: Int) -> Bool {
+  require 0 < scale <= max_squared, 0 <= centimeters <= 3 * max_length / 10
+  claim result == is_within(1, centimeters, squared, scale)
+
+  (low, high) = (i128(max(10 * centimeters - 1, 0)), i128(10 * centimeters + 1))
+  low * low * scale <= squared < high * high * scale
+}
+
+// Whether whole centimeters on the tape lead to this very spot. Plants go only on such spots, so
+// that rounding a reading can't push one over a path or into a neighbor.
+pub fn Pegs.is_markable(self, spot: Point) -> Bool {
+  claim result == suits_tape(self, spot)
+
+  (to_a, to_b) = (@a.distance_squared(spot), @b.distance_squared(spot))
+  if min(to_a, to_b) < peg_clearance * peg_clearance { return false }
+  reading = @measure(spot)
+  if @locate(reading) != spot { return false }
+
+  // `locate` works in floats, so its answer is confirmed in whole numbers.
+  offset = reading.offset
+    else return is_on_mark(reading.from_a, to_a, 1) and is_on_mark(reading.from_b, to_b, 1)
+  (along, across) = (i128(@line().dot(spot)), i128(@line().cross(spot)))
+  scale = @a.distance_squared(@b)
+  is_on_mark(offset.along.abs(), along * along, scale)
+    and is_on_mark(offset.out, across * across, scale)
+}
+
+// Returns a markable spot close by.
 pub fn Pegs.markable_near(self, point: Point) -> Point? {
+  claim if result is some(spot) { suits_tape(self, spot) }
+
   spot = try @locate(@measure(point))
-  nearest_peg = min(@a.distance_squared(spot), @b.distance_squared(spot))
-  if nearest_peg < peg_clearance * peg_clearance { return none }
-  if @locate(@measure(spot)) == spot { spot } else { none }
+  if @is_markable(spot) { spot } else { none }
 }
