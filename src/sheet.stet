@@ -12,6 +12,20 @@ spec fn comes_before(a: Entry, b: Entry) -> Bool {
   a.clump_number < b.clump_number or (a.clump_number == b.clump_number and a.number < b.number)
 }
 
+// The entry is the next plant of the same clump and species, or the first plant of the next clump.
+spec fn follows(entry: Entry, previous: Entry) -> Bool {
+  if entry.clump_number == previous.clump_number {
+    entry.number == previous.number + 1 and entry.plant.species == previous.plant.species
+  } else {
+    entry.clump_number == previous.clump_number + 1 and entry.number == 1
+  }
+}
+
+spec fn is_numbered(entries: [Entry]) -> Bool {
+  (entries.is_empty() or (entries[0].clump_number == 1 and entries[0].number == 1))
+    and every i in 1..entries.size { follows(entries[i], entries[i - 1]) }
+}
+
 pub type Sheet {
   pub readonly bed: Bed,
   pub readonly layout: Layout,
@@ -22,6 +36,8 @@ pub type Sheet {
   claim every j, later in @entries {
     every i in 0..j { comes_before(@entries[i], later) }
   }
+
+  claim is_numbered(@entries)
 
 // Clumps are numbered from the back, so that nobody has to step over what's already planted.
 pub fn Sheet.new(take bed: Bed, take layout: Layout) -> Sheet {
@@ -47,15 +63,27 @@ fn middles_of_clumps(plants: [Plant]) -> Map<Size, Point> {
   middles
 }
 
+// A clump is named after its first plant, so it can't hold two species.
+fn is_same_clump(a: Plant, b: Plant) -> Bool { a.clump == b.clump and a.species == b.species }
+
 fn labeled(plants: [Plant]) -> List<Entry> {
   claim result.map(entry => entry.plant) == plants
   claim every j, later in result {
     every i in 0..j { comes_before(result[i], later) }
   }
 
+  claim is_numbered(result)
+
   var entries = List<Entry>(), clump_number = 0, number = 0
   for index, plant in plants {
-    if index == 0 or plants[index - 1].clump != plant.clump {
+    invariant entries.size == index and is_numbered(entries)
+    invariant if index == 0 {
+      clump_number == 0
+    } else {
+      entries[index - 1] == Entry { plant: plants[index - 1], clump_number, number }
+    }
+
+    if index == 0 or not is_same_clump(plants[index - 1], plant) {
       clump_number += 1
       number = 0
     }
@@ -67,7 +95,44 @@ fn labeled(plants: [Plant]) -> List<Entry> {
   entries
 }
 
-pub fn Sheet.clumps(self) -> List<[Entry]> { @entries.chunks_by(entry => entry.clump_number) }
+// The entries are the plants of this clump, numbered from 1, and they're all of one species.
+spec fn is_clump(entries: [Entry], clump_number: Int) -> Bool {
+  entries.size > 0 and every i, entry in entries {
+    entry.clump_number == clump_number
+      and entry.number == i + 1
+      and entry.plant.species == entries[0].plant.species
+  }
+}
+
+pub fn Sheet.clumps(self) -> List<[Entry]> {
+  // No entry is lost, repeated or moved.
+  claim result.flat_map(clump => clump) == @entries
+  claim every i, clump in result { is_clump(clump, i + 1) }
+
+  proof runs_are_clumps(@entries, 1)
+
+  @entries.chunks_by(entry => entry.clump_number)
+}
+
+proof fn runs_are_clumps(entries: [Entry], first: Int) {
+  require entries.is_empty() or (entries[0].clump_number == first and entries[0].number == 1)
+  require every i in 1..entries.size { follows(entries[i], entries[i - 1]) }
+  claim every i, run in entries.chunks_by(entry => entry.clump_number) { is_clump(run, first + i) }
+  decreases entries.size
+
+  if entries.size > 0 {
+    run = entries.chunks_by(entry => entry.clump_number)[0]
+    prove run == entries[..run.size]
+    prove every i in 0..run.size { entries[i].clump_number == first }
+    prove every i in 0..run.size {
+      entries[i].number == i + 1 and entries[i].plant.species == entries[0].plant.species
+    }
+
+    prove is_clump(run, first)
+    prove run.size == entries.size or entries[run.size].clump_number != first
+    runs_are_clumps(entries[run.size..], first + 1)
+  }
+}
 
 // The percentage of the planted ground that's under this species.
 pub fn Sheet.share(self, species: Size) -> Int {
