@@ -6,7 +6,7 @@ import ./fill { fill }
 import ./order
 import ./plan { Plan }
 import ./planting_list
-import ./sheet { Sheet }
+import ./sheet { Sheet, is_layout_of }
 
 pub data Document { name: Text, text: Text }
 
@@ -27,10 +27,8 @@ pub fn sheets_for(plan: Plan) -> List<Sheet> {
   claim result.size == plan.beds.size
   claim every i, sheet in result {
     sheet.bed == plan.beds[i]
-      and sheet.layout.site == plan.beds[i].site
-      and sheet.layout.pegs == plan.beds[i].pegs
+      and is_layout_of(sheet.layout, plan.beds[i])
       and sheet.layout.overlap == plan.overlap
-      and sheet.layout.species == plan.beds[i].mix.map(ingredient => ingredient.species)
   }
 
   plan.beds.map(bed => Sheet(bed, fill(bed, plan.overlap)))
@@ -41,10 +39,31 @@ pub fn stamp_of(plan_text: Str) -> Text {
   "Plan code {codec.hex(sha256.sha256(plan_text)[..3])}. Use only with sheets that have the same code."
 }
 
-// The order comes last.
 pub fn documents_for(plan: Plan, sheets: [Sheet], stamp: Str) -> List<Document> {
+  // Each bed has a drawing and a list under its own number, both of the same sheet.
+  claim result.size == 2 * sheets.size + 1
+  claim every i, sheet in sheets {
+    result[2 * i].name == "bed-{i + 1}-drawing.svg"
+      and result[2 * i].text == drawing.svg(sheet, stamp)
+      and result[2 * i + 1].name == "bed-{i + 1}-planting.txt"
+      and result[2 * i + 1].text == planting_list.text(sheet, stamp)
+  }
+
+  // The order comes last. It counts those very sheets, with the plan's spares.
+  claim result[2 * sheets.size].name == "nursery-order.txt"
+  claim result[2 * sheets.size].text
+    == order.text(order.items_for(sheets, plan.spares), plan.spares, stamp)
+
   var documents = List<Document>()
   for i, sheet in sheets {
+    invariant documents.size == 2 * i
+    invariant every k, done in sheets[..i] {
+      documents[2 * k].name == "bed-{k + 1}-drawing.svg"
+        and documents[2 * k].text == drawing.svg(done, stamp)
+        and documents[2 * k + 1].name == "bed-{k + 1}-planting.txt"
+        and documents[2 * k + 1].text == planting_list.text(done, stamp)
+    }
+
     documents.push(Document {
       name: "bed-{i + 1}{drawing_suffix}",
       text: drawing.svg(sheet, stamp),
@@ -56,6 +75,6 @@ pub fn documents_for(plan: Plan, sheets: [Sheet], stamp: Str) -> List<Document> 
     })
   }
 
-  items = order.items_for(sheets.map(sheet => sheet.layout), plan.spares)
+  items = order.items_for(sheets, plan.spares)
   documents + [Document { name: order_name, text: order.text(items, plan.spares, stamp) }]
 }

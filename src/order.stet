@@ -1,7 +1,7 @@
 // The nursery order. The beds are added up first, so that they share their part-used trays.
 import unicode
-import ./layout { Layout }
 import ./plan { Percent }
+import ./sheet { Sheet }
 import ./species { Species }
 
 // `spares` is all that's ordered and not planted: those asked for, and the rest of the last tray.
@@ -34,25 +34,30 @@ fn Item.new(species: Species, planted: Int, spares: Percent) -> Item {
   Item { species, planted, spares: trays * species.tray_size - planted, trays }
 }
 
-spec fn plants_in(layouts: [Layout], species: Species) -> Int {
-  layouts.sum(layout => layout.plants.count(plant => layout.species.get(plant.species) == species))
+// How many of this species are on the drawings and the lists.
+spec fn plants_in(sheets: [Sheet], species: Species) -> Int {
+  sheets.sum(
+    sheet => sheet.entries.count(entry => sheet.layout.species.get(entry.plant.species) == species)
+  )
 }
 
-fn count_in(layouts: [Layout], species: Species) -> Int {
-  claim result == plants_in(layouts, species)
+fn count_in(sheets: [Sheet], species: Species) -> Int {
+  claim result == plants_in(sheets, species)
 
-  layouts.sum(layout => layout.plants.count(plant => layout.species.get(plant.species) == species))
+  sheets.sum(
+    sheet => sheet.entries.count(entry => sheet.layout.species.get(entry.plant.species) == species)
+  )
 }
 
-pub fn items_for(layouts: [Layout], spares: Percent) -> List<Item> {
+pub fn items_for(sheets: [Sheet], spares: Percent) -> List<Item> {
   claim every item in result {
-    item.planted == plants_in(layouts, item.species) and has_fewest_trays(item, spares)
+    item.planted == plants_in(sheets, item.species) and has_fewest_trays(item, spares)
   }
 
   // Nothing that's planted is left off the order, and nothing is ordered twice.
-  claim every layout in layouts {
-    every species in layout.species {
-      if plants_in(layouts, species) > 0 {
+  claim every sheet in sheets {
+    every species in sheet.layout.species {
+      if plants_in(sheets, species) > 0 {
         any item in result { item.species == species }
       }
     }
@@ -63,9 +68,9 @@ pub fn items_for(layouts: [Layout], spares: Percent) -> List<Item> {
   }
 
   var items = List<Item>()
-  for species in layouts.flat_map(layout => layout.species) {
+  for species in sheets.flat_map(sheet => sheet.layout.species) {
     if items.any(item => item.species == species) { continue }
-    planted = count_in(layouts, species)
+    planted = count_in(sheets, species)
     if planted > 0 { items.push(Item(species, planted, spares)) }
   }
 

@@ -1,18 +1,18 @@
-import ./helpers { at, close_pegs, plant_of, rectangle }
+import ./helpers { at, close_pegs, plain_bed, plant_of, sheet_of }
 import ./layout { Plant }
-import ./site { Site }
+import ./plan { Bed, Ingredient }
 
-// A layout with this many plants of each species.
-fn layout_of(counts: [(Str, Int)]) -> Layout {
-  site = Site { outline: rectangle(at(0, 0), at(100_000, 100_000)) }
-  var layout = Layout(site, close_pegs(), counts.map(((name, _)) => plant_of(name, 400, 400)), 0)
+// A sheet with this many plants of each species.
+fn sheet_with(counts: [(Str, Int)]) -> Sheet {
+  mix = counts.map(((name, _)) => Ingredient { species: plant_of(name, 400, 400), share: 50 })
+  var plants = List<Plant>()
   for species, (_, count) in counts {
     for i in 1..=count {
-      expect layout.add(Plant { stem: at(500 * i, 500 + 500 * species), species, clump: species })
+      plants.push(Plant { stem: at(500 * i, 500 + 500 * species), species, clump: species })
     }
   }
 
-  layout
+  sheet_of(Bed { ..plain_bed(100_000, 100_000, mix), pegs: close_pegs() }, plants)
 }
 
 test "spares are rounded up to whole plants, and then to whole trays" {
@@ -23,8 +23,8 @@ test "spares are rounded up to whole plants, and then to whole trays" {
 }
 
 test "beds share their trays, and what isn't planted isn't ordered" {
-  layouts = [layout_of([("Sage", 2), ("Aloe", 7)]), layout_of([("Fig", 0), ("Sage", 3)])]
-  expect text(items_for(layouts, 10), 10, "Plan 1") == """
+  sheets = [sheet_with([("Sage", 2), ("Aloe", 7)]), sheet_with([("Fig", 0), ("Sage", 3)])]
+  expect text(items_for(sheets, 10), 10, "Plan 1") == """
     NURSERY ORDER
     Plan 1
 

@@ -26,11 +26,20 @@ spec fn is_numbered(entries: [Entry]) -> Bool {
     and every i in 1..entries.size { follows(entries[i], entries[i - 1]) }
 }
 
+// The sheets show the bed's features, pegs and mix, so the plants have to be held to the same ones.
+pub spec fn is_layout_of(layout: Layout, bed: Bed) -> Bool {
+  layout.site == bed.site
+    and layout.pegs == bed.pegs
+    and layout.species == bed.mix.map(ingredient => ingredient.species)
+}
+
 pub type Sheet {
   pub readonly bed: Bed,
   pub readonly layout: Layout,
   pub readonly entries: List<Entry>,
 }
+  claim is_layout_of(@layout, @bed)
+
   // Every plant has just one entry, and every entry has its own label.
   claim is_permutation(@entries.map(entry => entry.plant), @layout.plants)
   claim every j, later in @entries {
@@ -39,17 +48,43 @@ pub type Sheet {
 
   claim is_numbered(@entries)
 
-// Clumps are numbered from the back, so that nobody has to step over what's already planted.
+  // The totals in the drawing's key and in the list's summary are those of the entries.
+  claim every species in 0..@layout.species.size {
+    @layout.count_of(species) == @entries.count(entry => entry.plant.species == species)
+  }
+
 pub fn Sheet.new(take bed: Bed, take layout: Layout) -> Sheet {
+  proved require is_layout_of(layout, bed)
   claim identical(result.layout, old layout) and identical(result.bed, old bed)
 
-  middles = middles_of_clumps(layout.plants)
-  in_order = layout.plants.sorted_by(plant => {
+  entries = labeled(in_planting_order(bed, layout.plants))
+  prove every species in 0..layout.species.size {
+    layout.count_of(species) == entries.count(entry => entry.plant.species == species)
+  } by {
+    counts_agree(entries, layout.plants, species)
+  }
+
+  Sheet { bed, layout, entries }
+}
+
+proof fn counts_agree(entries: [Entry], plants: [Plant], species: Int) {
+  require is_permutation(entries.map(entry => entry.plant), plants)
+  claim plants.count(plant => plant.species == species)
+    == entries.count(entry => entry.plant.species == species)
+
+  prove entries.map(entry => entry.plant).count(plant => plant.species == species)
+    == entries.count(entry => entry.plant.species == species)
+}
+
+// Clumps are numbered from the back, so that nobody has to step over what's already planted.
+fn in_planting_order(bed: Bed, plants: [Plant]) -> List<Plant> {
+  claim is_permutation(result, plants)
+
+  middles = middles_of_clumps(plants)
+  plants.sorted_by(plant => {
     middle = middles[plant.clump]
     (-bed.depth(middle), plant.clump, middle.distance_squared(plant.stem))
   })
-
-  Sheet { bed, layout, entries: labeled(in_order) }
 }
 
 fn middles_of_clumps(plants: [Plant]) -> Map<Size, Point> {
