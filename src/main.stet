@@ -17,12 +17,27 @@ data Options {
 
 Options is cli.Cli { plan as "PLAN", out as "-o --out DIR" }
 
+// What's saved is every sheet of the plan that was named, in the folder that was named.
+claim before replace_documents(folder, documents, _) {
+  any cli.read<Options>(_, _, _, _, _) returned options {
+    folder == options.out.path() and any io.read_text(path, _) returned text {
+      path == options.plan.path()
+        and plan.parse(text) returns parsed
+        and documents == documents_for(parsed, sheets_for(parsed), stamp_of(text))
+    }
+  }
+}
+
+claim never uses files except [io.read_text, replace_documents]
+
 fn report(exit_code: u8, message: Str) -> u8 {
   io.print_error("bedsheets: {message}")
   exit_code
 }
 
 fn main() -> u8 {
+  claim if result == 0 { replace_documents returned _ or cli.report called }
+
   options = cli.read<Options>("bedsheets") catch e { return cli.report(e) }
   text = io.read_text(options.plan.path()) catch e { return report(2, "{e.unquoted()}") }
   parsed = plan.parse(text) catch mistake {

@@ -47,6 +47,15 @@ test "each bed gets a drawing and a list, and they share one order" with scenari
   })
 }
 
+test "the order has the plan's spares" with scenarios {
+  with_tool(() => {
+    write_file("spare", "spares 60%\n" + (one_bed + second_bed).replace("tray 6", "tray 1"))
+    expect run_command("spare -o o").exit_code == 0
+    expect has("o/nursery-order.txt", "Aloe       4         1        4         2       2\n")
+    expect has("o/nursery-order.txt", "Spares are 60% extra")
+  })
+}
+
 test "a bed with no room is written, with a warning" with scenarios {
   with_tool(() => {
     write_file("wide", one_bed.replace("50cm", "1m"))
