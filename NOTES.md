@@ -39,5 +39,6 @@ SPEC.md leaves these open. Each has the answer that the program gives today.
 - The same plan gives the same sheets. Each sheet has a code that's made from the plan's text.
 - A folder that has a nursery order has all its sheets. Files with other names are left alone.
 - Names match whatever their case. A line that isn't understood is refused, and never skipped.
+- Lines end with LF or CR LF. Any other kind of line break within a line is refused, even in a comment.
 - Lengths and points are whole millimeters, up to 100 km, and a tray or a clump is at most a billion
   plants. These limits only keep the arithmetic exact.

@@ -14,6 +14,13 @@ pub fn Line.mistake(self, message: Str) -> Mistake { Mistake { line: @number, me
 pub fn sections(text: Str) -> List<Section> {
   var found = List<Section>(), current = Section { heading: none, lines: [] }
   for index, raw in text.trim_prefix("\u{feff}").lines() {
+    if raw.trim().chars.any(looks_like_line_break) {
+      fail Mistake {
+        line: index + 1,
+        message: "this line has an odd kind of line break in it; retype it",
+      }
+    }
+
     [keyword, ..] = words_before_comment(raw) else continue
     value = words_before_comment(raw)[1..].join(" ")
     line = Line { number: index + 1, keyword: keyword.lower_ascii(), value }
@@ -40,6 +47,12 @@ fn words_before_comment(line: Str) -> List<Text> {
   }
 
   words
+}
+
+// An editor may start a new line at one of these. What follows would look like a line of its own,
+// such as a sight line, while it was read as part of a comment or a name.
+fn looks_like_line_break(c: Char) -> Bool {
+  c is '\r' | '\u{b}' | '\u{c}' | '\u{85}' | '\u{2028}' | '\u{2029}'
 }
 
 // An SVG file can't hold the last two.

@@ -20,6 +20,16 @@ test "a character that would spoil a sheet is refused" {
   }
 }
 
+test "a line can't hide behind a comment or a name, after an odd kind of line break" {
+  before = each("# the driveway", "view 0,0 1,0 # the front", "bed Gate")
+  odd_break = each("\r", "\u{b}", "\u{c}", "\u{85}", "\u{2028}", "\u{2029}")
+  expect sections("\n{before}{odd_break}sightline 60cm 0,0 3,0 0,2\n") fails Mistake { line: 2, .. }
+}
+
+test "a stray carriage return at the end of a line hides nothing" {
+  expect sections("spares 5% # a few\r\r\n") == sections("spares 5%")
+}
+
 test "a length has a unit" {
   expect line_of(each("60.5cm", "0.605m", ".605m")).length() == 605
   expect line_of("100000m").length() == 100_000_000
