@@ -14,6 +14,7 @@ from collections import Counter, defaultdict, namedtuple
 
 Species = namedtuple("Species", "spread height tray")
 Plant = namedtuple("Plant", "name at")  # Points are complex numbers.
+Shape = namedtuple("Shape", "tag text attributes")
 SVG = "{http://www.w3.org/2000/svg}"
 ROUNDING = 1e-6
 
@@ -103,7 +104,131 @@ def check_spacing(plants, catalog, overlap):
         cells[x, y].append(plant)
 
 
-def read_drawing(path, catalog):
+def shapes_in(element, inherited={}):
+    """Returns what's drawn, in order, with the styles that each shape gets from its groups."""
+    shapes = []
+    for child in element:
+        attributes = inherited | child.attrib
+        if child.tag == SVG + "g":
+            shapes += shapes_in(child, attributes)
+        else:
+            shapes.append(Shape(child.tag.removeprefix(SVG), child.text, attributes))
+    return shapes
+
+
+def value(shape, name):
+    return float(shape.attributes[name])
+
+
+def position(shape, x="x", y="y"):
+    return complex(value(shape, x), -value(shape, y))
+
+
+def label_position(text):
+    """Returns the middle of a label, which is above its baseline."""
+    return point(position(text) + 0.35j * value(text, "font-size"))
+
+
+def corners_of(polygon):
+    pairs = (pair.split(",") for pair in polygon.attributes["points"].split())
+    return [complex(int(x), -int(y)) for x, y in pairs]
+
+
+def ends_of(line):
+    return position(line, "x1", "y1"), position(line, "x2", "y2")
+
+
+def read_key(root):
+    """Returns the symbol that's beside each text in the key."""
+    shapes = shapes_in(root.find(SVG + "g"))
+    return {text.text: symbol for symbol, text in zip(shapes, shapes[1:]) if text.tag == "text"}
+
+
+def key_entry(key, pattern):
+    [(found, symbol)] = [(found, key[text]) for text in key if (found := re.fullmatch(pattern, text))]
+    return found, symbol
+
+
+def check_scale(root, bed):
+    """Returns the size of a pixel of the map."""
+    frame = root.find(SVG + "svg")
+    left, top, width, height = map(float, frame.get("viewBox").split())
+    pixel = width / float(frame.get("width"))
+    assert math.isclose(height / float(frame.get("height")), pixel, rel_tol=1e-3), "the map is out of scale"
+    assert root.get("viewBox") == f"0 0 {root.get('width')} {root.get('height')}"
+    assert not any(element.get("transform") for element in frame.iter()), "the map is moved or turned"
+    for at in bed["outline"] + bed["pegs"]:
+        inset = min(at.real - left, left + width - at.real, -at.imag - top, top + height + at.imag)
+        assert inset >= 10 * pixel, f"{at} is cut off"
+
+    found, bar = key_entry(read_key(root), r"([\d.]+) m")
+    bar_width = float(re.fullmatch(r"M\d+ \d+v8h([\d.]+)v-8", bar.attributes["d"])[1])
+    assert math.isclose(bar_width * pixel, 1000 * float(found[1]), rel_tol=1e-3), "the scale bar is wrong"
+    assert 30 <= bar_width <= 300
+    return pixel
+
+
+def check_features(root, bed):
+    """Compares the map with the plan. Each feature is found by the color that the key gives it."""
+    pixel, key, shapes = check_scale(root, bed), read_key(root), shapes_in(root.find(SVG + "svg"))
+
+    def drawn(tag, color, paint="stroke"):
+        return [shape for shape in shapes if shape.tag == tag and shape.attributes.get(paint) == color]
+
+    ink = root.get("fill")
+    assert [corners_of(shape) for shape in drawn("polygon", ink)] == [bed["outline"]], "the outline is wrong"
+
+    viewing_edges = drawn("line", key["Viewing edge"].attributes["stroke"])
+    assert list(map(ends_of, viewing_edges)) == list(zip(bed["view"], bed["view"][1:]))
+
+    paths = drawn("line", key["Path"].attributes["stroke"])
+    stretches = [(width, ends) for width, line in bed["paths"] for ends in zip(line, line[1:])]
+    assert list(map(ends_of, paths)) == [ends for _, ends in stretches], "a path is wrong"
+    for path, (width, _) in zip(paths, stretches):
+        assert abs(value(path, "stroke-width") - max(width, pixel)) < 0.01, "a path's width is wrong"
+        assert path.attributes["stroke-linecap"] == "round"
+
+    water = key["Sprinkler"].attributes["fill"]
+    clearances = [(value(circle, "r"), [position(circle, "cx", "cy")]) for circle in drawn("circle", water)]
+    heads = [[position(circle, "cx", "cy")] for circle in drawn("circle", water, "fill")]
+    assert clearances == bed["sprinklers"] and heads == [at for _, at in clearances], "a sprinkler is wrong"
+
+    found, symbol = key_entry(key, r"No sight line|Sight line: nothing over (.*)")
+    limits = [round(1000 * float(limit)) for limit in re.findall(r"([\d.]+) m", found[1] or "")]
+    areas = map(corners_of, drawn("polygon", symbol.attributes["stroke"]))
+    assert list(zip(limits, areas, strict=True)) == bed["sightlines"], "a sight line is wrong"
+
+    assert list(map(ends_of, drawn("line", ink))) == [tuple(bed["pegs"])], "the pegs' line is wrong"
+    boxes = [point(position(box) + complex(value(box, "width"), -value(box, "height")) / 2) for box in drawn("rect", ink)]
+    letters = [(shape.text, label_position(shape)) for shape in shapes if shape.text in ["A", "B"]]
+    assert boxes == bed["pegs"] and letters == list(zip("AB", bed["pegs"])), "a peg is wrong"
+
+
+def check_labels(root, plants, catalog):
+    """On paper, a plant is known only by the number on it and by its color."""
+    key, shapes = read_key(root), shapes_in(root.find(SVG + "svg"))
+    numbers = [shape for shape in shapes if shape.tag == "text" and shape.text.isdigit()]
+    expected = Counter()
+    for label, plant in plants.items():
+        clump, number = label.split(".")
+        expected[plant.at, clump if number == "1" else number, number == "1"] += 1
+    shown = Counter((label_position(text), text.text, text.attributes.get("fill") == "white") for text in numbers)
+    assert shown == expected, "a plant's number is wrong"
+
+    def hue(shape):
+        return shape.attributes["fill"].split(",")[0]
+
+    names = {}
+    for text, swatch in key.items():
+        if row := re.fullmatch(r"\d+ x (.*), (.*) m tall", text):
+            assert hue(swatch) not in names and round(1000 * float(row[2])) == catalog[row[1]].height
+            names[hue(swatch)] = row[1]
+    for shape in shapes:
+        if label := shape.attributes.get("id", "").removeprefix("plant-"):
+            assert names[hue(shape)] == plants[label].name, f"{label} has another plant's color"
+
+
+def read_drawing(path, bed, catalog):
     plants, root = {}, xml.parse(path).getroot()
     for circle in root.iter(SVG + "circle"):
         if circle.get("id"):
@@ -112,6 +237,8 @@ def read_drawing(path, catalog):
             plants[label] = Plant(name, complex(int(circle.get("cx")), -int(circle.get("cy"))))
     key = [re.fullmatch(r"(\d+) x (.*), .* m tall", text.text) for text in root.iter(SVG + "text")]
     assert +Counter({row[2]: int(row[1]) for row in key if row}) == Counter(p.name for p in plants.values())
+    check_features(root, bed)
+    check_labels(root, plants, catalog)
     return plants
 
 
@@ -165,7 +292,7 @@ def run_and_check(catalog, beds, overlap, spares):
 
     planted = Counter()
     for number, bed in enumerate(beds, 1):
-        drawn = read_drawing(f"out/bed-{number}-drawing.svg", catalog)
+        drawn = read_drawing(f"out/bed-{number}-drawing.svg", bed, catalog)
         listed = read_list(f"out/bed-{number}-planting.txt", bed["pegs"])
         assert drawn.keys() == listed.keys()
         for label, plant in drawn.items():
