@@ -4,6 +4,7 @@
 This shares no code with the program. Lengths are in millimeters.
 """
 import cmath
+import hashlib
 import math
 import os
 import random
@@ -84,6 +85,7 @@ def depth_inside(at, corners):
 def check_site(plant, kind, bed):
     radius = kind.spread / 2 - ROUNDING
     assert depth_inside(plant.at, bed["outline"]) >= radius, f"{plant} leaves the bed"
+    assert all(abs(plant.at - peg) >= 100 for peg in bed["pegs"]), f"{plant} loosens a peg"
     for width, line in bed["paths"]:
         assert distance_to_line(plant.at, line) >= radius + width / 2, f"{plant} crosses a path"
     for clearance, [head] in bed["sprinklers"]:
@@ -199,7 +201,7 @@ def check_features(root, bed):
     assert list(zip(limits, areas, strict=True)) == bed["sightlines"], "a sight line is wrong"
 
     assert list(map(ends_of, drawn("line", ink))) == [tuple(bed["pegs"])], "the pegs' line is wrong"
-    boxes = [point(position(box) + complex(value(box, "width"), -value(box, "height")) / 2) for box in drawn("rect", ink)]
+    boxes = [point(position(box) + (1 - 1j) * value(box, "width") / 2) for box in drawn("rect", ink)]
     letters = [(shape.text, label_position(shape)) for shape in shapes if shape.text in ["A", "B"]]
     assert boxes == bed["pegs"] and letters == list(zip("AB", bed["pegs"])), "a peg is wrong"
 
@@ -253,10 +255,26 @@ def follow_tapes(row, a, b):
         relative = cmath.rect(from_a, turn * math.acos((from_a**2 + apart**2 - from_b**2) / (2 * from_a * apart)))
     at = a + relative * (b - a) / apart
     assert abs(abs(at - a) - from_a) < 6 and abs(abs(at - b) - from_b) < 6, row
+    assert found[5] or 19 < abs(math.degrees(cmath.phase((at - a) / (at - b)))) < 161, f"{row} needs an offset"
     return found[1], at
 
 
-def read_list(path, pegs):
+def check_summary(summary, plants, bed, catalog):
+    found = re.search(r"Peg A is at \((\S+),(\S+)\) and peg B at \((\S+),(\S+)\), (\S+) apart", summary)
+    ax, ay, bx, by, apart = (round(1000 * float(number)) for number in found.groups())
+    a, b = bed["pegs"]
+    assert (a, b) == (complex(ax, ay), complex(bx, by)) and abs(abs(b - a) - apart) <= 5 + ROUNDING
+
+    rows = re.findall(r"^(.*?)  +(\S+) +(\S+) +(\d+) +\d+% +(\d+)%$", summary, re.M)
+    counts = Counter(plant.name for plant in plants.values())
+    assert [(row[0], int(row[4])) for row in rows] == bed["mix"] and counts.keys() <= dict(bed["mix"]).keys()
+    for name, spread, height, count, _ in rows:
+        assert (round(1000 * float(spread)), round(1000 * float(height))) == catalog[name][:2]
+        assert int(count) == counts[name]
+    assert re.search(r"^Total +(\d+)$", summary, re.M)[1] == str(len(plants))
+
+
+def read_list(path, bed, catalog):
     plants = {}
     summary, *clumps = open(path).read().split("\nClump ")
     for clump in clumps:
@@ -264,22 +282,24 @@ def read_list(path, pegs):
         number, count, name = re.fullmatch(r"(\d+): (\d+) x (.*)", heading).groups()
         assert len(rows) == int(count)
         for i, row in enumerate(rows):
-            label, at = follow_tapes(row, *pegs)
+            label, at = follow_tapes(row, *bed["pegs"])
             assert label == f"{number}.{i + 1}" and label not in plants
             plants[label] = Plant(name, at)
-    totals = re.findall(r"^(.*?)  +\S+ +\S+ +(\d+) +\d+% +\d+%$", summary, re.M)
-    assert +Counter({name: int(count) for name, count in totals}) == Counter(p.name for p in plants.values())
+    check_summary(summary, plants, bed, catalog)
     return plants
 
 
 def check_order(path, planted, catalog, spares):
-    rows = re.findall(r"^(.*?)  +(\d+) +(\d+) +(\d+) +(\d+) +(\d+)$", open(path).read(), re.M)
+    text = open(path).read()
+    rows = re.findall(r"^(.*?)  +(\d+) +(\d+) +(\d+) +(\d+) +(\d+)$", text, re.M)
     assert sorted(row[0] for row in rows) == sorted(planted)
     for name, *numbers in rows:
         trays, per_tray, ordered, to_plant, spare = map(int, numbers)
         assert per_tray == catalog[name].tray and to_plant == planted[name]
         assert trays * per_tray == ordered == to_plant + spare
         assert 100 * (spare - per_tray) < spares * to_plant <= 100 * spare
+    totals = re.search(r"^Total +(\d+) +(\d+) +(\d+) +(\d+)$", text, re.M).groups()
+    assert list(map(int, totals)) == [sum(int(row[column]) for row in rows) for column in [1, 3, 4, 5]]
 
 
 def run_and_check(catalog, beds, overlap, spares):
@@ -289,11 +309,13 @@ def run_and_check(catalog, beds, overlap, spares):
     run = subprocess.run([os.environ["PROGRAM"], "plan.txt", "--out", "out"], capture_output=True, text=True)
     assert run.returncode == 0, run.stderr
     assert len(os.listdir("out")) == 2 * len(beds) + 1
+    code = hashlib.sha256(open("plan.txt", "rb").read()).hexdigest()[:6]
+    assert all(f"Plan code {code}." in open(f"out/{name}").read() for name in os.listdir("out"))
 
     planted = Counter()
     for number, bed in enumerate(beds, 1):
         drawn = read_drawing(f"out/bed-{number}-drawing.svg", bed, catalog)
-        listed = read_list(f"out/bed-{number}-planting.txt", bed["pegs"])
+        listed = read_list(f"out/bed-{number}-planting.txt", bed, catalog)
         assert drawn.keys() == listed.keys()
         for label, plant in drawn.items():
             assert plant.name == listed[label].name and abs(plant.at - listed[label].at) < 1, label
@@ -318,6 +340,29 @@ def odd_beds(seeds):
     assert total > 50 * len(seeds), "empty beds would pass every check"
 
 
+def square_cornered_beds():
+    """A ray from a stem often runs along an edge here, or through a corner, which it seldom does in a random bed."""
+
+    def shape(text, origin):
+        return [origin + 500 * complex(*map(int, pair.split(","))) for pair in text.split()]
+
+    comb = "0,0 4,0 10,0 10,8 8,8 8,2 6,2 6,8 4,8 4,2 2,2 2,8 0,8"
+    spiral = "0,0 10,0 10,10 0,10 0,3 7,3 7,7 5,7 5,5 2,5 2,8 8,8 8,2 0,2"
+    catalog = {"Thyme": Species(60, 100, 24), "Sage": Species(200, 601, 6)}
+    for corners, origin in [(comb, 0j), (spiral, -2500 - 2500j), (comb, 99_994_000 - 99_994_000j)]:
+        outline = shape(corners, origin)
+        bed = dict(
+            outline=outline,
+            view=outline[:2],
+            pegs=shape("1,1 2,1", origin),  # They're in the bed, and nearly every plant is set out by an offset.
+            paths=[(0, shape("9,0 9,9", origin))],
+            sprinklers=[(0, shape("1,7", origin))],
+            sightlines=[(600, shape("3,-1 11,-1 11,9 7,9 7,6 9,6 9,1 3,1", origin))],
+            mix=[("Thyme", 50), ("Sage", 50)],
+        )
+        assert run_and_check(catalog, [bed], 0, 0) > 1500
+
+
 def large_bed():
     catalog = {"Hibiscus": Species(1200, 1800, 1), "Daylily": Species(500, 700, 6), "Gazania": Species(300, 200, 24)}
     outline = [0, 100_000, 100_000 + 30_000j, 50_000 + 40_000j, 30_000j]
@@ -335,4 +380,5 @@ def large_bed():
 
 if __name__ == "__main__":
     odd_beds(range(60))
+    square_cornered_beds()
     large_bed()
