@@ -8,6 +8,12 @@ pub data Entry { plant: Plant, clump_number: Int, number: Int }
 
 pub fn Entry.label(self) -> Text { "{@clump_number}.{@number}" }
 
+// Entries that are numbered differently never print the same label.
+pub proof fn labels_differ(a: Entry, b: Entry) {
+  require a.label() == b.label()
+  claim a.clump_number == b.clump_number and a.number == b.number
+}
+
 spec fn comes_before(a: Entry, b: Entry) -> Bool {
   a.clump_number < b.clump_number or (a.clump_number == b.clump_number and a.number < b.number)
 }
