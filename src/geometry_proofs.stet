@@ -139,6 +139,8 @@ proof fn triangle(x: Int, y: Int, a: Int, u: Int, v: Int, b: Int) {
   claim 4 * (square(x + u) + square(y + v)) < square(a + b)
 
   along = x * u + y * v
+
+  // So the dot product is at most the product of the two lengths.
   pythagoras(u, v, x, y, along, x * v - y * u)
   product_is_less(4 * (x * x + y * y), a * a, 4 * (u * u + v * v), b * b)
   prove square(4 * along) < square(a * b)

@@ -68,7 +68,14 @@ pub fn items_for(sheets: [Sheet], spares: Percent) -> List<Item> {
   }
 
   var items = List<Item>()
-  for species in sheets.flat_map(sheet => sheet.layout.species) {
+  candidates = sheets.flat_map(sheet => sheet.layout.species)
+  for done, species in candidates {
+    invariant every earlier in candidates[..done] {
+      if plants_in(sheets, earlier) > 0 {
+        any item in items { item.species == earlier }
+      }
+    }
+
     if items.any(item => item.species == species) { continue }
     planted = count_in(sheets, species)
     if planted > 0 { items.push(Item(species, planted, spares)) }

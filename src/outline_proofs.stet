@@ -70,10 +70,7 @@ proof fn circle_is_off_segment(edge: Segment, center: Point, diameter: Int, poin
     } else {
       (step, steps) = (edge.dot(point), edge.from.distance_squared(edge.to))
       (x, y) = (center.x - point.x, center.y - point.y)
-      prove steps > 0
-      prove 0 <= step <= steps
       prove is_outside_at(edge, step, steps, center, diameter)
-      prove gap_at(edge, step, steps, center) == (steps * x, steps * y)
       gap_is_wide(edge, step, steps, center, diameter, steps * x, steps * y)
       between_is_inside(x, y, y, steps * y, steps, diameter)
     }
@@ -105,9 +102,7 @@ proof fn step_up_crosses_nothing(
 
   if passes_above(edge, from) != passes_above(edge, to) {
     (step, steps) = ((from.x - edge.from.x).abs(), (edge.to.x - edge.from.x).abs())
-    prove is_outside_at(edge, step, steps, center, diameter)
     (x, y) = (center.x - from.x, gap_at(edge, step, steps, center).1)
-    prove gap_at(edge, step, steps, center).0 == steps * x
     gap_is_wide(edge, step, steps, center, diameter, steps * x, y)
     between_is_inside(x, center.y - from.y, center.y - to.y, y, steps, diameter)
   }
@@ -127,9 +122,7 @@ proof fn step_right_crosses_nothing(
 
   if edge.passes_right_of(from) != edge.passes_right_of(to) {
     (step, steps) = ((from.y - edge.from.y).abs(), (edge.to.y - edge.from.y).abs())
-    prove is_outside_at(edge, step, steps, center, diameter)
     (x, y) = (gap_at(edge, step, steps, center).0, center.y - from.y)
-    prove gap_at(edge, step, steps, center).1 == steps * y
     gap_is_wide(edge, step, steps, center, diameter, x, steps * y)
     between_is_inside(y, center.x - from.x, center.x - to.x, x, steps, diameter)
   }
@@ -140,11 +133,6 @@ proof fn between_is_inside(x: Int, a: Int, b: Int, y: Int, steps: Int, diameter:
   require steps > 0, steps * a <= y <= steps * b or steps * b <= y <= steps * a
   require 4 * (x * x + a * a) < diameter * diameter, 4 * (x * x + b * b) < diameter * diameter
   claim 4 * (square(steps * x) + square(y)) < steps * steps * diameter * diameter
-
-  prove square(y) <= square(steps * a) or square(y) <= square(steps * b)
-
-  cancel(steps * steps, 4 * (x * x + a * a), diameter * diameter)
-  cancel(steps * steps, 4 * (x * x + b * b), diameter * diameter)
 }
 
 // If no edge goes into a circle, it's all inside the outline or all outside it.

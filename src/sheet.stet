@@ -117,7 +117,6 @@ fn labeled(plants: [Plant]) -> List<Entry> {
 
   var entries = List<Entry>(), clump_number = 0, number = 0
   for index, plant in plants {
-    invariant entries.size == index and is_numbered(entries)
     invariant if index == 0 {
       clump_number == 0
     } else {
@@ -163,14 +162,11 @@ proof fn runs_are_clumps(entries: [Entry], first: Int) {
 
   if entries.size > 0 {
     run = entries.chunks_by(entry => entry.clump_number)[0]
-    prove run == entries[..run.size]
     prove every i in 0..run.size { entries[i].clump_number == first }
     prove every i in 0..run.size {
       entries[i].number == i + 1 and entries[i].plant.species == entries[0].plant.species
     }
 
-    prove is_clump(run, first)
-    prove run.size == entries.size or entries[run.size].clump_number != first
     runs_are_clumps(entries[run.size..], first + 1)
   }
 }

@@ -1,7 +1,7 @@
 // The fixed features of a bed, and the rules about where they let a plant go.
 import ./geometry {
-  Length, Point, Polygon, Segment, circle_is_on_one_side, circles_are_near, margin_is_kept,
-  edges_stay_outside, is_in_circle, is_inside, stays_outside,
+  Length, Point, Polygon, Segment, circle_is_on_one_side, circles_are_near, edges_stay_outside,
+  is_in_circle, is_inside, margin_is_kept, stays_outside,
 }
 import ./species { Spread }
 
@@ -62,7 +62,10 @@ pub proof fn leaves_do_no_harm(
   require suits_site(site, stem, spread, height), is_in_circle(leaf, stem, spread)
 
   // It's in the bed.
-  claim is_inside(site.outline, leaf)
+  claim is_inside(site.outline, leaf) by {
+    // No edge comes between the stem and the leaf.
+    circle_is_on_one_side(site.outline, stem, spread, leaf)
+  }
 
   // It's on no path, and in no sprinkler's clearance.
   claim every path in site.paths { stays_outside(path.center_line, leaf, path.width) } by {
@@ -81,8 +84,6 @@ pub proof fn leaves_do_no_harm(
   } by {
     circle_is_on_one_side(sight_line.area, stem, spread, leaf)
   }
-
-  circle_is_on_one_side(site.outline, stem, spread, leaf)
 }
 
 // Whether a plant of this full-grown size may stand here, leaving other plants aside.
