@@ -51,21 +51,43 @@ A bed may have any number of `path`, `sprinkler` and `sightline` lines, or none.
 alone, so repeat a sight line under each bed that it crosses.
 
 ## What's proved, and what's only tested
-**Proved,** for every plan once it has been read:
-- No plant's full-grown spread crosses a path, the bed's edge or a sprinkler's clearance.
-- No two plants in a bed overlap by more than is allowed, or share a hole.
-- No plant above a height limit crosses the edge of that sight line. Its stem is outside the sight line,
-  and every stem is inside the bed, by an inside-or-outside test that is itself only tested.
-- The drawing and the list are made from one set of entries, with one for each plant and no label used
-  twice.
-- The order counts each planted species once and exactly, in the fewest whole trays that cover the plants
-  and the spares asked for. What's ordered is what's planted plus the spares.
-- The distances that are worked out from each peg are right to the nearest centimeter.
+The proofs start from the plan as it has been read, and say nothing about a run that crashes or never
+ends. `stet prove --list-claims` lists them.
+
+**Checked for each plant as it's placed.** A search chooses the spots, and nothing is proved about how
+well it does. It's proved that no plant gets into a bed without this check, and that one which passes
+keeps these rules:
+- All the ground under its full-grown spread is in the bed, off every path and sprinkler's clearance,
+  and outside any sight line that it's too tall for. "Inside" means that a walk straight up the page
+  crosses the outline an odd number of times.
+- It overlaps no other plant in its bed by more than is allowed, and shares a hole with none.
+- Its stem is at least 10 cm from each peg. The two lengths that the gardener is to use are each right
+  to a millimeter, and no other plant in the bed has the same reading.
+
+**Proved:**
+- A reading's distances and any offset are right to the nearest centimeter, and its side is right. It
+  has an offset wherever the tapes cross within 20 degrees of a straight line (to a hundredth of a
+  degree).
+- Each bed's drawing and list are made from one set of entries, with one for each plant and no label
+  used twice. The plants were checked against the same features and pegs that those sheets are given.
+- The clumps hold every entry once, and each clump is of one species. The totals for each species are
+  those of the entries.
+- The order counts those same entries, for each species once and exactly, in the fewest whole trays that
+  cover them and the plan's spares. What's ordered is what's planted plus the spares.
+- A run that makes sheets and exits with 0 has saved a drawing and a list for every bed of the plan, and
+  that order, in the folder that was named. It saves no other file, and removes only files that are
+  named like sheets.
 
 **Only tested:**
-- Reading the plan, and writing the three kinds of sheet. test/sheets.py reads the files back for over
-  100 odd beds, follows the tapes, and checks the rules above and that the sheets agree plant for plant.
-- That a reading, with its side and any offset, leads to within a millimeter of the spot on the drawing.
+- Reading the plan, which includes refusing an outline that crosses or touches itself.
+- Telling which file names are those of sheets, and joining a name to the folder.
+- Turning entries, readings and the order into SVG and text. test/sheets.py reads the files back for
+  over 100 odd beds, follows the tapes, and checks the rules above and that the sheets agree plant for
+  plant. It compares each drawing's outline, pegs, paths, sprinklers, sight lines, viewing edges, scale
+  bar, numbers and colors with the plan. It doesn't render the drawing, so it can't tell whether one
+  thing covers another.
+- That the two tapes meet within a millimeter of the spot on the drawing.
 - That beds are well filled, in clumps, close to their shares and with the taller plants behind. These
   are aims, and a bed's shape can defeat them.
-- That a crash, a failing disk or two runs at once never leave sheets of two plans in the folder.
+- That the old sheets are all removed, and that a crash, a failing disk or two runs at once never leave
+  sheets of two plans in the folder.
