@@ -230,6 +230,66 @@ def check_labels(root, plants, catalog):
             assert names[hue(shape)] == plants[label].name, f"{label} has another plant's color"
 
 
+def filled_area(shape):
+    """Returns the middle of what a shape fills, how far that reaches each way, and whether it's round."""
+    if shape.tag == "circle":
+        return position(shape, "cx", "cy"), (1 + 1j) * value(shape, "r"), True
+    if shape.tag == "rect":
+        reach = complex(value(shape, "width"), value(shape, "height")) / 2
+        return position(shape) + reach.conjugate(), reach, False
+    size = value(shape, "font-size")
+    return position(shape) + 0.35j * size, complex(0.3 * len(shape.text), 0.35) * size, False
+
+
+def check_nothing_hidden(root, bed):
+    """A shape hides those before it. Lines are thin and a sight line is see-through, so they hide nothing."""
+    frame = root.find(SVG + "svg")
+    shapes = shapes_in(frame, {"fill": root.get("fill")})
+    pixel = float(frame.get("viewBox").split()[2]) / float(frame.get("width"))
+    polygons = [shape for shape in shapes[1:] if shape.tag == "polygon"]  # The first shape is the soil.
+    assert all(shape.attributes["fill"] == "none" or value(shape, "fill-opacity") < 0.1 for shape in polygons)
+
+    areas, cells, cell = {}, defaultdict(list), 8 * pixel
+    for i, shape in enumerate(shapes):
+        if shape.tag in ["circle", "rect", "text"] and shape.attributes["fill"] != "none":
+            middle, reach, _ = areas[i] = filled_area(shape)
+            low, high = (middle - reach) / cell, (middle + reach) / cell
+            for x in range(math.floor(low.real), math.floor(high.real) + 1):
+                for y in range(math.floor(low.imag), math.floor(high.imag) + 1):
+                    cells[x, y].append(i)
+
+    def top_at(at, ignored=None):
+        for i in reversed(cells[math.floor(at.real / cell), math.floor(at.imag / cell)]):
+            middle, reach, is_round = areas[i]
+            gap = at - middle
+            is_hit = abs(gap) < reach.real if is_round else abs(gap.real) < reach.real and abs(gap.imag) < reach.imag
+            if is_hit and i != ignored:
+                return i
+        return 0
+
+    def corners(i):
+        middle, reach, _ = areas[i]
+        return [middle + step for step in [0, reach, -reach, reach.conjugate(), -reach.conjugate()]]
+
+    for i, shape in enumerate(shapes):
+        if shape.tag == "text":
+            for top in (top_at(at, i) for at in corners(i)):
+                is_clear = top < i and shapes[top].tag != "text"
+                stands_out = shapes[top].attributes["fill"] != shape.attributes["fill"]
+                assert is_clear and stands_out, f"{shape.text} at {label_position(shape)} is lost in {shapes[top]}"
+        elif shape.tag == "polygon" and i > 0 or shape.tag == "line" and "stroke-linecap" in shape.attributes:
+            # Only a small mark, such as a peg's, may lie on an outline, a path or a viewing edge.
+            ring = corners_of(shape) if shape.tag == "polygon" else list(ends_of(shape))
+            for a, b in zip(ring, ring[1:] + ring[:1]):
+                for top in (top_at(a + (b - a) * step / 40) for step in range(40)):
+                    is_small = top in areas and areas[top][1].real < 15 * pixel
+                    assert top <= i or is_small, f"{shape} is hidden by {shapes[top]}"
+
+    water = read_key(root)["Sprinkler"].attributes["fill"]
+    for _, [head] in bed["sprinklers"]:
+        assert shapes[top_at(head)].attributes["fill"] == water, f"the sprinkler at {head} is hidden"
+
+
 def read_drawing(path, bed, catalog):
     plants, root = {}, xml.parse(path).getroot()
     for circle in root.iter(SVG + "circle"):
@@ -363,6 +423,23 @@ def square_cornered_beds():
         assert run_and_check(catalog, [bed], 0, 0) > 1500
 
 
+def things_that_were_hidden():
+    catalog = {"Agapanthus": Species(550, 800, 6), "Gazania": Species(300, 200, 24)}
+    outline = [0, 25_000, 25_000 + 3000j, 3000j]
+    plain = dict(outline=outline, view=outline[:2], pegs=[-5000j, 25_000 - 5000j], paths=[], sprinklers=[])
+    plain |= dict(sightlines=[], mix=[("Agapanthus", 50), ("Gazania", 50)])
+    for overlap, changes in [
+        (50, {}),
+        (0, dict(pegs=[5000 + 1000j, 20_000 + 1000j])),
+        (0, dict(pegs=[-5000j, 100 - 5000j])),
+        (0, dict(sprinklers=[(1000, [10_000 + 1500j]), (1000, [10_800 + 1500j])])),
+        (0, dict(sprinklers=[(1000, [10_000 + 2700j])])),
+    ]:
+        bed = plain | changes
+        run_and_check(catalog, [bed], overlap, 0)
+        check_nothing_hidden(xml.parse("out/bed-1-drawing.svg").getroot(), bed)
+
+
 def large_bed():
     catalog = {"Hibiscus": Species(1200, 1800, 1), "Daylily": Species(500, 700, 6), "Gazania": Species(300, 200, 24)}
     outline = [0, 100_000, 100_000 + 30_000j, 50_000 + 40_000j, 30_000j]
@@ -381,4 +458,5 @@ def large_bed():
 if __name__ == "__main__":
     odd_beds(range(60))
     square_cornered_beds()
+    things_that_were_hidden()
     large_bed()
