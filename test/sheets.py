@@ -301,6 +301,7 @@ def read_drawing(path, bed, catalog):
     assert +Counter({row[2]: int(row[1]) for row in key if row}) == Counter(p.name for p in plants.values())
     check_features(root, bed)
     check_labels(root, plants, catalog)
+    check_nothing_hidden(root, bed)
     return plants
 
 
@@ -423,7 +424,7 @@ def square_cornered_beds():
         assert run_and_check(catalog, [bed], 0, 0) > 1500
 
 
-def things_that_were_hidden():
+def crowded_drawings():
     catalog = {"Agapanthus": Species(550, 800, 6), "Gazania": Species(300, 200, 24)}
     outline = [0, 25_000, 25_000 + 3000j, 3000j]
     plain = dict(outline=outline, view=outline[:2], pegs=[-5000j, 25_000 - 5000j], paths=[], sprinklers=[])
@@ -435,9 +436,7 @@ def things_that_were_hidden():
         (0, dict(sprinklers=[(1000, [10_000 + 1500j]), (1000, [10_800 + 1500j])])),
         (0, dict(sprinklers=[(1000, [10_000 + 2700j])])),
     ]:
-        bed = plain | changes
-        run_and_check(catalog, [bed], overlap, 0)
-        check_nothing_hidden(xml.parse("out/bed-1-drawing.svg").getroot(), bed)
+        run_and_check(catalog, [plain | changes], overlap, 0)
 
 
 def large_bed():
@@ -458,5 +457,5 @@ def large_bed():
 if __name__ == "__main__":
     odd_beds(range(60))
     square_cornered_beds()
-    things_that_were_hidden()
+    crowded_drawings()
     large_bed()
