@@ -28,6 +28,8 @@ SPEC.md leaves these open. Each has the answer that the program gives today.
 - Stems go only where whole centimeters on the tape lead, and never within 10 cm of a peg.
 - Where the tapes cross within 20 degrees of a straight line, the list also gives an offset from the
   pegs' line, and that's the one to use. There's a warning if most of a bed needs one.
+- On the drawing, a peg's letter is on the peg, unless it would hide something. Then a ring marks the
+  peg, and a line leads to the letter.
 - Without a `clump` line, a clump is about 15 plants for a spread under 30 cm, 9 under 45 cm, 6 under
   75 cm, 3 under 1.5 m, and otherwise 1. Sizes vary, and more so where room is short.
 - Plants whose heights are within a quarter of each other mingle.

@@ -11,6 +11,9 @@ const margin = 40
 const tallest_map = 900
 const heading_height = 70
 const row_height = 26
+const head_radius = 4.0
+const peg_radius = 6.0
+const tag_reach = 10.0  // Half the side of the box around a peg's letter.
 
 const ink = "#2b2b2b"
 const soil = "#f3ecdf"
@@ -18,6 +21,7 @@ const paving = "#c9c9c9"
 const water = "#1273c4"
 const warning = "#c62828"
 const lawn = "#2e7d32"
+const paint = "#6a1b9a"
 
 // Steps by the golden angle, so that any number of species get hues that are well apart.
 fn color(species: Size, lightness: Int) -> Text {
@@ -35,7 +39,7 @@ pub fn svg(sheet: Sheet, stamp: Str) -> Text {
   view_box = [left, top, F64(page_width) * pixel, F64(map_height) * pixel].map(number).join(" ")
 
   key_top = heading_height + map_height + row_height
-  height = key_top + row_height * (max(bed.mix.size, 5) + 2)
+  height = key_top + row_height * (max(bed.mix.size, 6) + 2)
   page: Html = """
     <svg xmlns="http://www.w3.org/2000/svg" width="{page_width}" height="{height}" viewBox="0 0 {page_width} {height}" font-family="sans-serif" font-size="14" fill="{ink}">
     <rect width="100%" height="100%" fill="white"/>
@@ -45,6 +49,8 @@ pub fn svg(sheet: Sheet, stamp: Str) -> Text {
     {ground(sheet, pixel)}
     {sheet.clumps().map(entries => clump(sheet, entries, pixel))}
     {markers(sheet, pixel)}
+    {pegs(sheet, pixel)}
+    {sheet.entries.map(entry => plant_number(sheet, entry, pixel))}
     </svg>
     <g transform="translate({margin} {key_top})">{key(sheet)}{scale_bar(pixel)}</g>
     </svg>
@@ -62,15 +68,30 @@ fn line(segment: Segment) -> Html {
   "<line x1='{from.x}' y1='{-from.y}' x2='{to.x}' y2='{-to.y}'/>"
 }
 
-// A size of 0.35 of the font's puts the middle of a digit on the point.
-fn label(at: Point, size: F64, text: Str) -> Html {
-  "<text x='{at.x}' y='{number(F64(-at.y) + 0.35 * size)}' font-size='{number(size)}'>{text}</text>"
+// The upright square that something takes up on the map. It may be in the margin, where no Point
+// can be.
+data Mark { x: F64, y: F64, reach: F64 }
+
+fn Mark.new(at: Point, reach: F64) -> Mark { Mark { x: F64(at.x), y: F64(-at.y), reach } }
+
+fn Mark.overlaps(self, other: Mark) -> Bool {
+  max((@x - other.x).abs(), (@y - other.y).abs()) < @reach + other.reach
+}
+
+// A size of 0.35 of the font's puts the middle of a digit on the mark's.
+fn label(mark: Mark, size: F64, text: Str) -> Html {
+  "<text x='{number(mark.x)}' y='{number(mark.y + 0.35 * size)}' font-size='{number(size)}'>{text}</text>"
 }
 
 // What lies under the plants.
 fn ground(sheet: Sheet, pixel: F64) -> Html {
   site = sheet.bed.site
-  var paths = List<Html>()
+  var clearances = List<Html>(), paths = List<Html>()
+  for sprinkler in site.sprinklers {
+    at = sprinkler.at
+    clearances.push("<circle cx='{at.x}' cy='{-at.y}' r='{sprinkler.clearance}'/>")
+  }
+
   for path in site.paths {
     paths.push(
       "<g stroke-width='{number(max(F64(path.width), pixel))}'>{line(path.center_line)}</g>"
@@ -79,6 +100,7 @@ fn ground(sheet: Sheet, pixel: F64) -> Html {
 
   """
     <polygon points="{corners(site.outline)}" fill="{soil}"/>
+    <g fill="white" stroke="{water}" stroke-width="{number(1.5 * pixel)}">{clearances}</g>
     <g stroke="{paving}" stroke-linecap="round">{paths}</g>
     <g stroke="{lawn}" stroke-width="{number(7.0 * pixel)}" stroke-linecap="round">{sheet.bed.viewing_edges.map(line)}</g>
     <polygon points="{corners(site.outline)}" fill="none" stroke="{ink}" stroke-width="{number(1.5 * pixel)}"/>
@@ -96,40 +118,51 @@ fn clump(sheet: Sheet, entries: [Entry], pixel: F64) -> Html {
   // This helps to tell neighbors of one kind apart.
   lightness = 70 + entries[0].clump_number % 3 * 6
 
-  var rims = List<Html>(), plants = List<Html>(), labels = List<Html>()
+  var rims = List<Html>(), plants = List<Html>()
   for entry in entries {
     at = entry.plant.stem
     rims.push("<circle cx='{at.x}' cy='{-at.y}' r='{radius}'/>")
     plants.push(
       "<circle id='plant-{entry.label()}' cx='{at.x}' cy='{-at.y}' r='{radius}'><title>{entry.label()} {kind.name}</title></circle>\n"
     )
-    if entry.number == 1 {
-      labels.push(badge(at, min(0.42 * spread, 14.0 * pixel), "{entry.clump_number}"))
-    } else {
-      labels.push(label(at, min(0.4 * spread, 11.0 * pixel), "{entry.number}"))
-    }
   }
 
   """
     <g stroke="{ink}" stroke-width="{number(3.4 * line_width)}">{rims}</g>
     <g fill="{color(species, lightness)}" stroke="{color(species, lightness - 12)}" stroke-width="{number(0.6 * line_width)}">
     {plants}</g>
-    {labels}
 
     """
 }
 
-fn badge(at: Point, radius: F64, text: Str) -> Html {
-  size = radius * 2.5 / F64(max(text.size, 2))
+// A number keeps to a circle that its neighbors' numbers can't reach, however the leaves overlap.
+fn number_mark(sheet: Sheet, entry: Entry, pixel: F64) -> Mark {
+  spread = F64(sheet.layout.species[entry.plant.species].spread)
+  spacing = spread * F64(100 - sheet.layout.overlap) / 100.0
+  Mark(entry.plant.stem, min(min(0.42 * spread, spacing / 2.0), 14.0 * pixel))
+}
+
+// These go on last, so that nothing hides one. The first plant shows its clump's number.
+fn plant_number(sheet: Sheet, entry: Entry, pixel: F64) -> Html {
+  mark = number_mark(sheet, entry, pixel)
+  text = "{if entry.number == 1 { entry.clump_number } else { entry.number }}"
+  size = mark.reach * 2.5 / F64(max(text.size, 2))
+  if entry.number > 1 {
+    // The white edge sets it off from any line that runs under it.
+    small = min(size, min(0.95 * mark.reach, 11.0 * pixel))
+    return "<g stroke='white' stroke-width='{number(0.15 * small)}' paint-order='stroke'>{label(mark, small, text)}</g>\n"
+  }
+
   """
-    <circle cx="{at.x}" cy="{-at.y}" r="{number(radius)}"/><g fill="white" font-weight="bold">{label(at, size, text)}</g>
+    <circle cx="{number(mark.x)}" cy="{number(mark.y)}" r="{number(mark.reach)}"/><g fill="white" font-weight="bold">{label(mark, size, text)}</g>
+
     """
 }
 
-// What has to show above the plants.
+// What has to show above the leaves.
 fn markers(sheet: Sheet, pixel: F64) -> List<Html> {
-  (site, pegs) = (sheet.bed.site, sheet.bed.pegs)
-  (thin, dashes) = (number(1.5 * pixel), number(6.0 * pixel))
+  site = sheet.bed.site
+  dashes = number(6.0 * pixel)
   var parts = List<Html>()
   for sight_line in site.sight_lines {
     parts.push("""
@@ -139,24 +172,54 @@ fn markers(sheet: Sheet, pixel: F64) -> List<Html> {
 
   for sprinkler in site.sprinklers {
     at = sprinkler.at
-    parts.push("""
-      <circle cx="{at.x}" cy="{-at.y}" r="{sprinkler.clearance}" fill="white" stroke="{water}" stroke-width="{thin}"/>
-      <circle cx="{at.x}" cy="{-at.y}" r="{number(4.0 * pixel)}" fill="{water}"/>
-      """)
-  }
-
-  parts.push(
-    "<g stroke='{ink}' stroke-width='{number(pixel)}' stroke-dasharray='{dashes}'>{line(pegs.line())}</g>"
-  )
-  for (at, name) in [(pegs.a, "A"), (pegs.b, "B")] {
-    side = number(20.0 * pixel)
-    parts.push("""
-      <rect x="{number(F64(at.x) - 10.0 * pixel)}" y="{number(F64(-at.y) - 10.0 * pixel)}" width="{side}" height="{side}" fill="white" stroke="{ink}" stroke-width="{thin}"/>
-      <g font-weight="bold">{label(at, 15.0 * pixel, name)}</g>
-      """)
+    parts.push(
+      "<circle cx='{at.x}' cy='{-at.y}' r='{number(head_radius * pixel)}' fill='{water}'/>"
+    )
   }
 
   parts
+}
+
+fn pegs(sheet: Sheet, pixel: F64) -> Html {
+  (a, b) = (sheet.bed.pegs.a, sheet.bed.pegs.b)
+  taken = sheet.entries.map(entry => number_mark(sheet, entry, pixel))
+    + sheet.bed.site.sprinklers.map(sprinkler => Mark(sprinkler.at, head_radius * pixel))
+  tag_a = place_tag(a, b, taken + [Mark(b, peg_radius * pixel)], pixel)
+  tag_b = place_tag(b, a, taken + [Mark(a, peg_radius * pixel), tag_a], pixel)
+  """
+    <g stroke="{ink}" stroke-width="{number(pixel)}" stroke-dasharray="{number(6.0 * pixel)}">{line(sheet.bed.pegs.line())}</g>
+    {peg(a, tag_a, "A", pixel)}
+    {peg(b, tag_b, "B", pixel)}
+    """
+}
+
+// A peg's letter goes on the peg, unless it would hide something. Then it moves square to the pegs'
+// line until it's clear, which it will be in the margin, if not before.
+fn place_tag(own: Point, other: Point, taken: [Mark], pixel: F64) -> Mark {
+  start = Mark(own, tag_reach * pixel)
+  apart = own.distance(other)
+  var tag = start, moved = 0.0
+  while taken.any(mark => mark.overlaps(tag)) {
+    // It tries both sides at each distance.
+    moved = if moved > 0.0 { -moved } else { max(5.0 * pixel - moved, 25.0 * pixel) }
+    tag.x = start.x + moved * F64(own.y - other.y) / apart
+    tag.y = start.y + moved * F64(own.x - other.x) / apart
+  }
+
+  tag
+}
+
+// The ring and the line to it only show if the letter had to move.
+fn peg(at: Point, tag: Mark, letter: Str, pixel: F64) -> Html {
+  side = number(2.0 * tag.reach)
+  """
+    <g stroke="{paint}" stroke-width="{number(2.5 * pixel)}">
+    <circle cx="{at.x}" cy="{-at.y}" r="{number(peg_radius * pixel)}" fill="none"/>
+    <line x1="{at.x}" y1="{-at.y}" x2="{number(tag.x)}" y2="{number(tag.y)}"/>
+    <rect x="{number(tag.x - tag.reach)}" y="{number(tag.y - tag.reach)}" width="{side}" height="{side}" fill="white"/>
+    </g>
+    <g font-weight="bold">{label(tag, 15.0 * pixel, letter)}</g>
+    """
 }
 
 fn key(sheet: Sheet) -> List<Html> {
@@ -185,7 +248,9 @@ fn key(sheet: Sheet) -> List<Html> {
     <path d="M0 47h24" stroke="{paving}" stroke-width="14"/><text x="34" y="52">Path</text>
     <circle cx="12" cy="73" r="9" fill="white" stroke="{water}"/><circle cx="12" cy="73" r="4" fill="{water}"/>
     <text x="34" y="78">Sprinkler</text>
-    <path d="M0 99h24" stroke="{warning}" stroke-width="2.5" stroke-dasharray="6"/><text x="34" y="104">{sight_line_text}</text>
+    <circle cx="12" cy="99" r="{peg_radius}" fill="none" stroke="{paint}" stroke-width="2.5"/>
+    <text x="34" y="104">Peg, where its letter has had to move aside</text>
+    <path d="M0 151h24" stroke="{warning}" stroke-width="2.5" stroke-dasharray="6"/><text x="34" y="156">{sight_line_text}</text>
     </g>
     """)
   rows

@@ -159,7 +159,8 @@ def check_scale(root, bed):
     assert math.isclose(height / float(frame.get("height")), pixel, rel_tol=1e-3), "the map is out of scale"
     assert root.get("viewBox") == f"0 0 {root.get('width')} {root.get('height')}"
     assert not any(element.get("transform") for element in frame.iter()), "the map is moved or turned"
-    for at in bed["outline"] + bed["pegs"]:
+    letters = [label_position(shape) for shape in shapes_in(frame) if shape.text in ["A", "B"]]
+    for at in bed["outline"] + bed["pegs"] + letters:
         inset = min(at.real - left, left + width - at.real, -at.imag - top, top + height + at.imag)
         assert inset >= 10 * pixel, f"{at} is cut off"
 
@@ -201,9 +202,17 @@ def check_features(root, bed):
     assert list(zip(limits, areas, strict=True)) == bed["sightlines"], "a sight line is wrong"
 
     assert list(map(ends_of, drawn("line", ink))) == [tuple(bed["pegs"])], "the pegs' line is wrong"
-    boxes = [point(position(box) + (1 - 1j) * value(box, "width") / 2) for box in drawn("rect", ink)]
-    letters = [(shape.text, label_position(shape)) for shape in shapes if shape.text in ["A", "B"]]
-    assert boxes == bed["pegs"] and letters == list(zip("AB", bed["pegs"])), "a peg is wrong"
+
+    # Each peg has a ring, and a line from that to the box that has its letter.
+    paint = key_entry(key, r"Peg.*")[1].attributes["stroke"]
+    leaders = list(map(ends_of, drawn("line", paint)))
+    rings = [position(ring, "cx", "cy") for ring in drawn("circle", paint)]
+    assert rings == [start for start, _ in leaders] == bed["pegs"], "a peg is wrong"
+    boxes = [filled_area(box)[0] for box in drawn("rect", paint)]
+    letters = [shape for shape in shapes if shape.text in ["A", "B"]]
+    assert [letter.text for letter in letters] == ["A", "B"]
+    for (_, end), box, letter in zip(leaders, boxes, letters, strict=True):
+        assert abs(box - end) < 0.03 and abs(filled_area(letter)[0] - end) < 0.03, "a peg's letter is astray"
 
 
 def check_labels(root, plants, catalog):
