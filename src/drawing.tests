@@ -1,4 +1,5 @@
-import ./helpers { plain_bed, sheet_of, small_sheet }
+import ./helpers { at, plain_bed, rectangle, sheet_of, small_sheet }
+import ./site { SightLine }
 
 test "each plant is drawn once, at its spot and its full spread, under its label" {
   drawn = svg(small_sheet(), "Plan 1")
@@ -19,4 +20,26 @@ test "an empty bed can be drawn, whatever its shape" {
   (width, depth) = each((1, 1), (100_000_000, 1), (1, 100_000_000))
   drawn = svg(sheet_of(plain_bed(width, depth, small_sheet().bed.mix), []), "Plan 1")
   expect drawn.count("id='plant-") == 0 and drawn.contains("0 x Aloe")
+}
+
+// The drawing's shapes, without the order in the file, which can't be seen on paper.
+fn shapes_with(sight_lines: [SightLine]) -> List<Text> {
+  var bed = small_sheet().bed
+  bed.site.sight_lines = copy sight_lines
+  var shapes = List<Text>()
+  for shape in svg(sheet_of(bed, []), "Plan 1").split('<') { shapes.push(shape.trim()) }
+  shapes.sorted()
+}
+
+test "the drawing shows which sight line has which limit" {
+  (west, east) = (rectangle(at(0, 0), at(2000, 2000)), rectangle(at(6000, 0), at(8000, 2000)))
+  low_in_west = shapes_with([
+    SightLine { area: west, height_limit: 600 },
+    SightLine { area: east, height_limit: 900 },
+  ])
+  low_in_east = shapes_with([
+    SightLine { area: east, height_limit: 600 },
+    SightLine { area: west, height_limit: 900 },
+  ])
+  expect low_in_west != low_in_east
 }
