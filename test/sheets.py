@@ -196,10 +196,22 @@ def check_features(root, bed):
     heads = [[position(circle, "cx", "cy")] for circle in drawn("circle", water, "fill")]
     assert clearances == bed["sprinklers"] and heads == [at for _, at in clearances], "a sprinkler is wrong"
 
-    found, symbol = key_entry(key, r"No sight line|Sight line: nothing over (.*)")
-    limits = [round(1000 * float(limit)) for limit in re.findall(r"([\d.]+) m", found[1] or "")]
-    areas = map(corners_of, drawn("polygon", symbol.attributes["stroke"]))
-    assert list(zip(limits, areas, strict=True)) == bed["sightlines"], "a sight line is wrong"
+    # A reader finds an area's limit by matching its line with one in the key.
+    def look(shape, unit):
+        dashes = shape.attributes.get("stroke-dasharray", "").split()
+        return shape.attributes.get("stroke"), [round(float(dash) / unit) for dash in dashes]
+
+    def limits_for(area):
+        rows = [text for text in key if text.startswith("Sight line") and look(key[text], 1) == look(area, pixel)]
+        return [round(1000 * float(limit)) for row in rows for limit in re.findall(r"([\d.]+) m", row)]
+
+    areas = [shape for shape in shapes if shape.tag == "polygon" and "fill-opacity" in shape.attributes]
+    shown = [(*limits_for(area), corners_of(area)) for area in areas]
+    assert shown == bed["sightlines"], "a sight line is wrong"
+    assert ("No sight line" in key) == (not areas)
+    key_top = float(re.fullmatch(r"translate\(\d+ (\d+)\)", root.find(SVG + "g").get("transform"))[1])
+    rows = [float(text.get("y", 0)) for text in root.find(SVG + "g").iter(SVG + "text")]
+    assert key_top + max(rows) + 10 <= float(root.get("height")), "the key is cut off"
 
     assert list(map(ends_of, drawn("line", ink))) == [tuple(bed["pegs"])], "the pegs' line is wrong"
 
@@ -444,6 +456,7 @@ def crowded_drawings():
         (0, dict(pegs=[-5000j, 100 - 5000j])),
         (0, dict(sprinklers=[(1000, [10_000 + 1500j]), (1000, [10_800 + 1500j])])),
         (0, dict(sprinklers=[(1000, [10_000 + 2700j])])),
+        (0, dict(sightlines=[(100 * (i % 7), [3000 * i + z for z in [0, 2000, 2000j]]) for i in range(8)])),
     ]:
         run_and_check(catalog, [plain | changes], overlap, 0)
 
