@@ -1,9 +1,10 @@
 // The drawing of one bed, as SVG. The map inside it is in millimeters, with y turned over, since
 // SVG's runs down the page.
 import markup
-import ./geometry { Bounds, Point, Polygon, Segment }
+import ./geometry { Bounds, Length, Point, Polygon, Segment }
 import ./lines { meters }
 import ./sheet { Entry, Sheet }
+import ./site { Site }
 
 // These are in pixels.
 const page_width = 1120
@@ -39,7 +40,7 @@ pub fn svg(sheet: Sheet, stamp: Str) -> Text {
   view_box = [left, top, F64(page_width) * pixel, F64(map_height) * pixel].map(number).join(" ")
 
   key_top = heading_height + map_height + row_height
-  height = key_top + row_height * (max(bed.mix.size, 6) + 2)
+  height = key_top + row_height * (max(bed.mix.size, 5 + max(height_limits(bed.site).size, 1)) + 2)
   page: Html = """
     <svg xmlns="http://www.w3.org/2000/svg" width="{page_width}" height="{height}" viewBox="0 0 {page_width} {height}" font-family="sans-serif" font-size="14" fill="{ink}">
     <rect width="100%" height="100%" fill="white"/>
@@ -159,14 +160,26 @@ fn plant_number(sheet: Sheet, entry: Entry, pixel: F64) -> Html {
     """
 }
 
+// The sight lines' limits, each once, from the lowest.
+fn height_limits(site: Site) -> List<Length> {
+  Set.of(site.sight_lines.map(sight_line => sight_line.height_limit)).keys().sorted()
+}
+
+// Each limit's line has one more dot between its dashes than the last, which shows without color.
+fn dashes(rank: Size, pixel: F64) -> Text {
+  gap = number(3.0 * pixel)
+  "{number(9.0 * pixel)} {gap}" + " {number(2.0 * pixel)} {gap}".repeat(rank)
+}
+
 // What has to show above the leaves.
 fn markers(sheet: Sheet, pixel: F64) -> List<Html> {
   site = sheet.bed.site
-  dashes = number(6.0 * pixel)
+  limits = height_limits(site)
   var parts = List<Html>()
   for sight_line in site.sight_lines {
+    rank = limits.count(limit => limit < sight_line.height_limit)
     parts.push("""
-      <polygon points="{corners(sight_line.area)}" fill="{warning}" fill-opacity="0.07" stroke="{warning}" stroke-width="{number(2.5 * pixel)}" stroke-dasharray="{dashes}"/>
+      <polygon points="{corners(sight_line.area)}" fill="{warning}" fill-opacity="0.07" stroke="{warning}" stroke-width="{number(2.5 * pixel)}" stroke-dasharray="{dashes(rank, pixel)}"/>
       """)
   }
 
@@ -233,13 +246,6 @@ fn key(sheet: Sheet) -> List<Html> {
       """)
   }
 
-  limits = sheet.bed.site.sight_lines.map(sight_line => "{meters(sight_line.height_limit)} m")
-  sight_line_text = if limits.is_empty() {
-    "No sight line"
-  } else {
-    "Sight line: nothing over {limits.join(" / ")}"
-  }
-
   rows.push("""
     <g transform="translate(640 0)">
     <circle cx="12" cy="-5" r="10"/><text x="12" y="0" text-anchor="middle" fill="white" font-weight="bold">4</text>
@@ -250,9 +256,23 @@ fn key(sheet: Sheet) -> List<Html> {
     <text x="34" y="78">Sprinkler</text>
     <circle cx="12" cy="99" r="{peg_radius}" fill="none" stroke="{paint}" stroke-width="2.5"/>
     <text x="34" y="104">Peg, where its letter has had to move aside</text>
-    <path d="M0 151h24" stroke="{warning}" stroke-width="2.5" stroke-dasharray="6"/><text x="34" y="156">{sight_line_text}</text>
+    {sight_line_key(height_limits(sheet.bed.site))}
     </g>
     """)
+  rows
+}
+
+fn sight_line_key(limits: [Length]) -> List<Html> {
+  if limits.is_empty() { return ["<text x='34' y='156'>No sight line</text>"] }
+  var rows = List<Html>()
+  for rank, limit in limits {
+    y = 156 + row_height * rank
+    rows.push("""
+      <path d="M0 {y - 5}h90" stroke="{warning}" stroke-width="2.5" stroke-dasharray="{dashes(rank, 1.0)}"/>
+      <text x="100" y="{y}">Sight line: nothing over {meters(limit)} m</text>
+      """)
+  }
+
   rows
 }
 
