@@ -38,7 +38,8 @@ SPEC.md leaves these open. Each has the answer that the program gives today.
 - There's a warning for a plant with no room, a share that's off by over 5 points, and a clearly taller
   plant that's nearer on average than a shorter one. The sheets are still written, and the exit code is 0.
 - Spares are worked out for each plant over all the beds, and rounded up.
-- The same plan gives the same sheets. Each sheet has a code that's made from the plan's text.
+- The same plan gives the same sheets. Each sheet has a code that's made from the plan's text and from
+  where its plants went, so sheets that disagree have different codes, even after the program changes.
 - A folder that has a nursery order has all its sheets. Files with other names are left alone.
 - Names match whatever their case. A line that isn't understood is refused, and never skipped.
 - Lines end with LF or CR LF. Any other kind of line break within a line is refused, even in a comment.

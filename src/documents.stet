@@ -34,9 +34,16 @@ pub fn sheets_for(plan: Plan) -> List<Sheet> {
   plan.beds.map(bed => Sheet(bed, fill(bed, plan.overlap)))
 }
 
-// Printed on every sheet, so that paper from two versions of a plan can be told apart.
-pub fn stamp_of(plan_text: Str) -> Text {
-  "Plan code {codec.hex(sha256.sha256(plan_text)[..3])}. Use only with sheets that have the same code."
+// Printed on every sheet, so that paper from two versions of a plan can be told apart. It covers
+// the plants too, since another version of this program may lay out the same plan differently.
+pub fn stamp_of(plan_text: Str, sheets: [Sheet]) -> Text {
+  var content: Text = plan_text
+  for entry in sheets.flat_map(sheet => sheet.entries) {
+    stem = entry.plant.stem
+    content.add("\n{entry.label()} {entry.plant.species} {stem.x},{stem.y}")
+  }
+
+  "Plan code {codec.hex(sha256.sha256(content)[..3])}. Use only with sheets that have the same code."
 }
 
 pub fn documents_for(plan: Plan, sheets: [Sheet], stamp: Str) -> List<Document> {

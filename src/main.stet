@@ -23,7 +23,8 @@ claim before replace_documents(folder, documents, _) {
     folder == options.out.path() and any io.read_text(path, _) returned text {
       path == options.plan.path()
         and plan.parse(text) returns parsed
-        and documents == documents_for(parsed, sheets_for(parsed), stamp_of(text))
+        and documents
+          == documents_for(parsed, sheets_for(parsed), stamp_of(text, sheets_for(parsed)))
     }
   }
 }
@@ -46,7 +47,7 @@ fn main() -> u8 {
   }
 
   sheets = sheets_for(parsed)
-  documents = documents_for(parsed, sheets, stamp_of(text))
+  documents = documents_for(parsed, sheets, stamp_of(text, sheets))
   replace_documents(options.out.path(), documents, options.plan.path()) catch e {
     return match e {
       PlanInTheWay(file) =>

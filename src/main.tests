@@ -116,16 +116,17 @@ test "two runs at once leave the sheets of just one of them" with scenarios {
   with_tool(() => check_concurrent("two -o o", "one -o o"))
 }
 
+fn stamp_for(text: Str) -> Text { stamp_of(text, sheets_for(plan.parse(text))) }
+
 test "whatever fails, the sheets are of one plan, and complete if there's an order" with scenarios {
   with_tool(() => {
     expect run_command("two -o o").exit_code == 0
     simulate(() => { _ = run_command("one -o o") })
 
     found = sheet_names.filter_map(name => read_file("o/{name}"))
-    is_new = found.any(text => text.contains(stamp_of(one_bed)))
-    expect found.all(
-      text => text.contains(stamp_of(if is_new { one_bed } else { one_bed + second_bed }))
-    )
+    (new_stamp, old_stamp) = (stamp_for(one_bed), stamp_for(one_bed + second_bed))
+    is_new = found.any(text => text.contains(new_stamp))
+    expect found.all(text => text.contains(if is_new { new_stamp } else { old_stamp }))
     if read_file("o/nursery-order.txt") is not none {
       expect found.size == if is_new { 3 } else { 5 }
     }

@@ -391,10 +391,8 @@ def run_and_check(catalog, beds, overlap, spares):
     run = subprocess.run([os.environ["PROGRAM"], "plan.txt", "--out", "out"], capture_output=True, text=True)
     assert run.returncode == 0, run.stderr
     assert len(os.listdir("out")) == 2 * len(beds) + 1
-    code = hashlib.sha256(open("plan.txt", "rb").read()).hexdigest()[:6]
-    assert all(f"Plan code {code}." in open(f"out/{name}").read() for name in os.listdir("out"))
 
-    planted = Counter()
+    planted, content = Counter(), open("plan.txt").read()
     for number, bed in enumerate(beds, 1):
         drawn = read_drawing(f"out/bed-{number}-drawing.svg", bed, catalog)
         listed = read_list(f"out/bed-{number}-planting.txt", bed, catalog)
@@ -402,9 +400,14 @@ def run_and_check(catalog, beds, overlap, spares):
         for label, plant in drawn.items():
             assert plant.name == listed[label].name and abs(plant.at - listed[label].at) < 1, label
             check_site(plant, catalog[plant.name], bed)
+            species = [name for name, _ in bed["mix"]].index(plant.name)
+            content += f"\n{label} {species} {int(plant.at.real)},{int(plant.at.imag)}"
         check_spacing(drawn.values(), catalog, overlap)
         planted.update(plant.name for plant in drawn.values())
     check_order("out/nursery-order.txt", planted, catalog, spares)
+
+    code = hashlib.sha256(content.encode()).hexdigest()[:6]
+    assert all(f"Plan code {code}." in open(f"out/{name}").read() for name in os.listdir("out"))
     return sum(planted.values())
 
 
