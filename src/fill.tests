@@ -54,6 +54,23 @@ test "an island's tall plants are in the middle for most seeds, and not just for
   expect good >= 8
 }
 
+// Clumps interlock, so a few pairs are out of order. One seed says little, so this adds up several.
+test "a tall plant is seldom nearer than a short one, from however many sides the bed is viewed" {
+  sides = each(1..=4)
+  var pairs = 0, out_of_order = 0
+  for seed in 1..=6 {
+    bed = square_bed(sides, seed)
+    plants = fill(bed, 0).plants
+    short = plants.filter(plant => plant.species == 0).map(plant => bed.depth(plant.stem))
+    for tall in plants.filter(plant => plant.species == 1).map(plant => bed.depth(plant.stem)) {
+      pairs += short.size
+      out_of_order += short.count(depth => depth > tall)
+    }
+  }
+
+  expect 100 * out_of_order < 7 * pairs
+}
+
 test "plants stand in clumps of one species, each touching another of its clump" {
   layout = fill(border(1), 10)
   clumps = layout.plants.group_by(plant => plant.clump)
