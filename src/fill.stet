@@ -147,7 +147,10 @@ fn attempt(
     }
   }
 
-  for plant in copy layout.plants { fill_gaps_beside(edit layout, plant, edit rng) }
+  for plant in layout.plants.sorted_by(plant => bed.mix[plant.species].species.height) {
+    fill_gaps_beside(edit layout, plant, edit rng)
+  }
+
   layout
 }
 
@@ -229,9 +232,11 @@ fn next_spot(layout: Layout, species: Size, spots: [Spot], edit sweep: Sweep) ->
 
   deepest = try spots.get(sweep.next)
 
+  // On an island, a deep bay would take a clump out of the middle and up to the edge.
+  nearest = deepest.depth - min(0.6 * F64(reach), 0.2 * deepest.depth)
+
   sweep.next_apart = max(sweep.next_apart, sweep.next)
-  while spots.get(sweep.next_apart) is some(spot)
-      and spot.depth >= deepest.depth - 0.6 * F64(reach) {
+  while spots.get(sweep.next_apart) is some(spot) and spot.depth >= nearest {
     sweep.next_apart += 1
     if layout.has_room(spot.at, species)
         and not layout.has_near(spot.at, reach, other => other == species) {
