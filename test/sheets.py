@@ -388,7 +388,8 @@ def run_and_check(catalog, beds, overlap, spares):
     """Returns the number of plants."""
     with open("plan.txt", "w") as file:
         file.write(plan_text(catalog, beds, overlap, spares))
-    run = subprocess.run([os.environ["PROGRAM"], "plan.txt", "--out", "out"], capture_output=True, text=True)
+    command = [os.environ["PROGRAM"], "plan.txt", "--out", "out"]
+    run = subprocess.run(command, capture_output=True, text=True, timeout=60)
     assert run.returncode == 0, run.stderr
     assert len(os.listdir("out")) == 2 * len(beds) + 1
 
@@ -464,6 +465,25 @@ def crowded_drawings():
         run_and_check(catalog, [plain | changes], overlap, 0)
 
 
+def curved_verge():
+    """It's 1 m wide and follows a ring road, all in a sight line, so the grass can't go anywhere."""
+
+    def arc(radius):
+        return [point(cmath.rect(radius, math.tau * i / 160)) for i in range(41)]
+
+    catalog = {"Fountain grass": Species(150, 900, 6), "Gazania": Species(300, 200, 24)}
+    bed = dict(
+        outline=arc(200_000) + arc(199_000)[::-1],
+        view=arc(200_000),
+        pegs=[180_000j, 180_000],
+        paths=[],
+        sprinklers=[],
+        sightlines=[(600, [0, 300_000, 300_000j])],
+        mix=[("Fountain grass", 20), ("Gazania", 80)],
+    )
+    assert run_and_check(catalog, [bed], 0, 0) > 2000
+
+
 def large_bed():
     catalog = {"Hibiscus": Species(1200, 1800, 1), "Daylily": Species(500, 700, 6), "Gazania": Species(300, 200, 24)}
     outline = [0, 100_000, 100_000 + 30_000j, 50_000 + 40_000j, 30_000j]
@@ -483,4 +503,5 @@ if __name__ == "__main__":
     odd_beds(range(60))
     square_cornered_beds()
     crowded_drawings()
+    curved_verge()
     large_bed()
