@@ -1,6 +1,6 @@
-import ./geometry { Length }
+import ./geometry { Length, Polygon }
 import ./helpers { at, plain_bed, plant_of, rectangle }
-import ./site { SightLine }
+import ./site { SightLine, Site }
 import ./species { Spread }
 
 fn part(share: Int, spread: Spread, height: Length) -> Ingredient {
@@ -128,4 +128,25 @@ test "a low plant that's far wider than the bed doesn't slow the others down" {
   mix = [part(40, 100_000_000, 10), part(30, 500, 100), part(30, 200, 900)]
   layout = fill(plain_bed(3000, 2000, mix), 0)
   expect layout.count_of(0) == 0 and layout.count_of(1) > 0 and layout.count_of(2) > 0
+}
+
+type Far = Int where 1_000_000 <= it <= 2_000_000
+type Usual = Int where 300 <= it <= 1200
+
+// The work that a bed takes has to follow its ground, and not the rectangle around it, which here
+// is thousands of times as large. This fails by running out of time.
+test "a small bed with a long, thin spike is quick to fill" (
+  x: Far,
+  y: Far,
+  is_westward: Bool,
+  spread: Usual,
+  other_fits: Bool,
+) {
+  side = if is_westward { -1 } else { 1 }
+  corners: List<(Int, Int)> = [(0, 0), (2000, 0), (2000, 1990), (x, y), (1990, 2000), (0, 2000)]
+  outline = Polygon.through(corners.map(((east, north)) => at(side * east, north)))
+    else panic("it doesn't cross itself")
+  mix = [part(50, spread, 500), part(50, if other_fits { 400 } else { 2100 }, 500)]
+  layout = fill(Bed { ..plain_bed(2000, 2000, mix), site: Site { outline } }, 0)
+  expect layout.count_of(0) > 0
 }
