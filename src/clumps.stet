@@ -4,6 +4,7 @@ import random { Rng }
 import ./geometry { Bounds, Point }
 import ./layout { Layout, Plant, crowds }
 import ./plan { Bed }
+import ./scatter { Search }
 import ./species { Species }
 
 // How many directions are tried around each plant. More of them pack tighter, and take longer.
@@ -16,38 +17,18 @@ pub data Spot { at: Point, depth: F64 }
 
 // Returns a scatter of the spots where this species could stand in the empty bed, back to front.
 pub fn starting_spots(bed: Bed, species: Species, edit rng: Rng) -> List<Spot> {
-  coarse = scatter(bed, species, F64(species.spread) / 3.0, edit rng)
+  search = Search { site: bed.site, pegs: bed.pegs, species }
+  area = Bounds.around(bed.site.outline.corners())
+  coarse = search.scatter(area, species.spread.ceil_div(3), edit rng)
 
   // A plant that only just fits the bed has so few spots that a coarse scatter may miss them.
-  spots = if coarse.size >= 50 {
+  points = if coarse.size >= 50 {
     coarse
   } else {
-    scatter(bed, species, F64(species.spread) / 24.0, edit rng)
+    search.scatter(area, species.spread.ceil_div(24), edit rng)
   }
 
-  spots.sorted_by(spot => -spot.depth)
-}
-
-// Tries one random point in each square of a lattice.
-fn scatter(bed: Bed, species: Species, step: F64, edit rng: Rng) -> List<Spot> {
-  bounds = Bounds.around(bed.site.outline.corners())
-  var spots = List<Spot>(), y = F64(bounds.low.y)
-  while y < F64(bounds.high.y) {
-    var x = F64(bounds.low.x)
-    while x < F64(bounds.high.x) {
-      if Point.nearest(x + step * rng.float(), y + step * rng.float()) is some(point)
-          and bed.site.allows(point, species.spread, species.height)
-          and bed.pegs.markable_near(point) is some(at) {
-        spots.push(Spot { at, depth: bed.depth(at) })
-      }
-
-      x += step
-    }
-
-    y += step
-  }
-
-  spots
+  points.map(at => Spot { at, depth: bed.depth(at) }).sorted_by(spot => -spot.depth)
 }
 
 // Returns points all around a plant, where another of its kind would be about as close as allowed.

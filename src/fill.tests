@@ -31,27 +31,21 @@ test "a border is well covered, in the shares asked for, with taller plants fart
   expect mean_y(layout, 0) > mean_y(layout, 2) + 800
 }
 
-test "an island that's viewed from all around has its tall plants in the middle" {
-  plain = plain_bed(6000, 6000, [part(80, 400, 200), part(20, 600, 1500)])
-  layout = fill(Bed { ..plain, viewing_edges: plain.site.outline.edges }, 0)
-  tall = layout.plants.filter(plant => plant.species == 1)
-  expect tall.size > 10 and tall.all(plant => plant.stem.distance(at(3000, 3000)) < 2200.0)
-}
-
 // A square that's viewed from this many of its sides, with some tall plants among the short ones.
 fn square_bed(sides: Size, seed: Int) -> Bed {
   plain = plain_bed(6000, 6000, [part(80, 400, 200), part(20, 600, 1500)])
   Bed { ..plain, viewing_edges: copy plain.site.outline.edges[..sides], seed }
 }
 
-test "an island's tall plants are in the middle for most seeds, and not just for a lucky one" {
+test "an island that's viewed from all around has its tall plants in the middle, for most seeds" {
   var good = 0
   for seed in 1..=12 {
     tall = fill(square_bed(4, seed), 0).plants.filter(plant => plant.species == 1)
+    expect tall.size > 10
     if tall.all(plant => plant.stem.distance(at(3000, 3000)) < 2200.0) { good += 1 }
   }
 
-  expect good >= 8
+  expect good >= 9
 }
 
 // Clumps interlock, so a few pairs are out of order. One seed says little, so this adds up several.

@@ -263,3 +263,22 @@ pub fn Bounds.around(points: [Point]) -> Bounds {
 
   Bounds { low, high }
 }
+
+pub fn Bounds.longer_side(self) -> Int { max(@high.x - @low.x, @high.y - @low.y) }
+
+// Cuts across the longer side, at a whole number of steps from its start.
+pub fn Bounds.halves(self, step: Int) -> (Bounds, Bounds) {
+  require 0 < step < @longer_side()
+
+  offset = @longer_side().ceil_div(step) / 2 * step
+  var first = self, second = self
+  if @high.x - @low.x == @longer_side() {
+    first.high.x = @low.x + offset
+    second.low.x = first.high.x
+  } else {
+    first.high.y = @low.y + offset
+    second.low.y = first.high.y
+  }
+
+  (first, second)
+}

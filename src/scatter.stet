@@ -1,0 +1,41 @@
+// Finds spots where a species could stand in the empty bed.
+import random { Rng }
+import ./geometry { Bounds, Point }
+import ./pegs { Pegs }
+import ./site { Site }
+import ./species { Species }
+
+pub data Search { site: read Site, pegs: Pegs, species: read Species }
+
+// Tries one random point in each square of a lattice. It halves the area until it's down to such
+// squares, and drops each part that has no room, so a long verge costs no more than a compact bed.
+pub fn Search.scatter(self, area: Bounds, step: Int, edit rng: Rng) -> List<Point> {
+  require step > 0
+
+  if area.longer_side() <= step {
+    return if @random_spot(area, edit rng) is some(spot) { [spot] } else { [] }
+  }
+
+  if not @may_have_room(area) { return [] }
+  (first, second) = area.halves(step)
+  @scatter(first, step, edit rng) + @scatter(second, step, edit rng)
+}
+
+fn Search.allows(self, stem: Point) -> Bool { @site.allows(stem, @species.spread, @species.height) }
+
+fn Search.random_spot(self, area: Bounds, edit rng: Rng) -> Point? {
+  point = Point { x: rng.between(area.low.x, area.high.x), y: rng.between(area.low.y, area.high.y) }
+
+  if @allows(point) { @pegs.markable_near(point) } else { none }
+}
+
+// This is false only if no stem can stand in the area.
+fn Search.may_have_room(self, area: Bounds) -> Bool {
+  // A circle of this width around the middle holds the area, whichever way the middle was rounded.
+  across = area.low.distance_squared(area.high).isqrt() + 3
+  middle = Point { x: (area.low.x + area.high.x) / 2, y: (area.low.y + area.high.y) / 2 }
+  if across >= @species.spread { return not @site.outline.misses_circle(middle, across) }
+
+  // Wherever in the area it stood, the plant would cover this smaller circle.
+  @site.allows(middle, @species.spread - across, @species.height)
+}
