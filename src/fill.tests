@@ -108,6 +108,11 @@ test "a narrow strip is planted from end to end" {
   expect fill(plain_bed(10_000, 450, [part(100, 400, 300)]), 0).plants.size >= 20
 }
 
+test "a strip that's just as wide as its plant is planted from end to end" {
+  strip = plain_bed(10_000, each(500, 502, 505), [part(100, 500, 300)])
+  expect fill(strip, 0).plants.size >= 14
+}
+
 test "a tall, thin plant isn't used to fill gaps along the front" {
   layout = fill(plain_bed(8000, 3000, [part(30, 200, 1500), part(70, 450, 200)]), 10)
   expect layout.plants.all(plant => plant.species == 1 or plant.stem.y > 1000)
