@@ -1,6 +1,8 @@
-import ./geometry { Length, Polygon }
+import math { tau }
+import ./geometry { Length, Polygon, Segment }
 import ./helpers { at, plain_bed, plant_of, rectangle }
-import ./site { SightLine, Site }
+import ./pegs { Pegs }
+import ./site { SightLine, Site, Walkway }
 import ./species { Spread }
 
 fn part(share: Int, spread: Spread, height: Length) -> Ingredient {
@@ -113,6 +115,59 @@ test "a strip that's just as wide as its plant is planted from end to end" {
   expect fill(strip, 0).plants.size >= 14
 }
 
+type Usual = Int where 300 <= it <= 1200
+type Slack = Int where 8 <= it <= 100
+type Degrees = Int where 0 <= it < 360
+type Limit = outline | path | sight_line
+
+// The bed has an open end that's 4 plants square, and an arm that's 20 plants long.
+test "narrow ground is planted, whatever its direction and whatever makes it narrow" (
+  spread: Usual,
+  slack: Slack,
+  degrees: Degrees,
+  limit: Limit,
+  seed: u8,
+) {
+  (width, open, length) = (spread + slack, 4 * spread, 20 * spread)
+  var site = Site {
+    outline: turned_polygon(degrees, [(-open, 0), (length, 0), (length, open), (-open, open)]),
+  }
+
+  match limit {
+    :outline => site.outline = turned_polygon(degrees, [
+      (-open, 0),
+      (length, 0),
+      (length, width),
+      (0, width),
+      (0, open),
+      (-open, open),
+    ])
+    :path => {
+      (from, to) = (turned(degrees, 0, width + open), turned(degrees, length, width + open))
+      site.paths.push(Walkway { center_line: Segment { from, to }, width: 2 * open })
+    }
+    :sight_line => {
+      area = turned_polygon(degrees, [(0, width), (length, width), (length, open), (0, open)])
+      site.sight_lines.push(SightLine { area, height_limit: 0 })
+    }
+  }
+
+  pegs = Pegs { a: turned(degrees, 0, -length / 2), b: turned(degrees, length, -length / 2) }
+  bed = Bed { ..plain_bed(1, 1, [part(100, spread, 300)]), site, pegs, seed }
+  arm = Segment { from: at(0, 0), to: turned(degrees, length, 0) }
+  expect fill(bed, 0).plants.count(plant => arm.dot(plant.stem) > 0) >= 14
+}
+
+fn turned(degrees: Int, x: Int, y: Int) -> Point {
+  angle = tau * F64(degrees) / 360.0
+  (cos, sin) = (angle.cos(), angle.sin())
+  Point.nearest(F64(x) * cos - F64(y) * sin, F64(x) * sin + F64(y) * cos) else panic("it's nearby")
+}
+
+fn turned_polygon(degrees: Int, corners: [(Int, Int)]) -> Polygon {
+  Polygon.through(corners.map(((x, y)) => turned(degrees, x, y))) else panic("it's a simple shape")
+}
+
 test "a tall, thin plant isn't used to fill gaps along the front" {
   layout = fill(plain_bed(8000, 3000, [part(30, 200, 1500), part(70, 450, 200)]), 10)
   expect layout.plants.all(plant => plant.species == 1 or plant.stem.y > 1000)
@@ -130,7 +185,6 @@ test "a low plant that's far wider than the bed doesn't slow the others down" {
 }
 
 type Far = Int where 1_000_000 <= it <= 2_000_000
-type Usual = Int where 300 <= it <= 1200
 
 // The work that a bed takes has to follow its ground, and not the rectangle around it, which here
 // is thousands of times as large. This fails by running out of time.
