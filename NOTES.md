@@ -25,7 +25,8 @@ SPEC.md leaves these open. Each has the answer that the program gives today.
 - A spread may touch an edge, a path, a clearance or a sight line exactly.
 - A path has round ends and round outer corners.
 - Beds aren't checked against each other, since each has its own origin.
-- Stems go only where whole centimeters on the tape lead, and never within 10 cm of a peg.
+- Stems go only where whole centimeters on the tape lead, and never within 10 cm of a peg. So a
+  plant needs a few millimeters to spare, and an exact fit may get fewer plants, or none.
 - Where the tapes cross within 20 degrees of a straight line, the list also gives an offset from the
   pegs' line, and that's the one to use. There's a warning if most of a bed needs one.
 - On the drawing, a peg's letter is on the peg, unless it would hide something. Then a ring marks the

@@ -1,7 +1,7 @@
 // Where a clump may start, and how it grows from there.
 import math { tau }
 import random { Rng }
-import ./geometry { Bounds, Point }
+import ./geometry { Bounds, Point, max_length }
 import ./layout { Layout, Plant, crowds }
 import ./plan { Bed }
 import ./scatter { Search }
@@ -9,6 +9,9 @@ import ./species { Species }
 
 // How many directions are tried around each plant. More of them pack tighter, and take longer.
 const directions = 36
+
+// The ground is narrow where the site leaves fewer of those directions than this.
+const open_directions = 4
 
 // How much longer than wide a clump would be on open ground.
 const elongation = 1.5
@@ -21,7 +24,7 @@ pub fn starting_spots(bed: Bed, species: Species, edit rng: Rng) -> List<Spot> {
   area = Bounds.around(bed.site.outline.corners())
   coarse = search.scatter(area, species.spread.ceil_div(3), edit rng)
 
-  // A plant that only just fits the bed has so few spots that a coarse scatter may miss them.
+  // A plant that only just fits the bed needs a closer choice of spots, to fit among the others.
   points = if coarse.size >= 50 {
     coarse
   } else {
@@ -46,7 +49,27 @@ fn ring_around(layout: Layout, stem: Point, species: Size, edit rng: Rng) -> Lis
     ring.push(point)
   }
 
-  ring
+  search = Search { site: layout.site, pegs: layout.pegs, species: layout.species[species] }
+  if is_narrow(search, ring) { spots_along(search, stem, spacing, edit rng) } else { ring }
+}
+
+fn is_narrow(search: Search, ring: [Point]) -> Bool {
+  var open = 0
+  for point in ring {
+    if search.allows(point) { open += 1 }
+    if open == open_directions { return false }
+  }
+
+  true
+}
+
+// On narrow ground, a ring may miss the way on. This finds the spots that are up to half as far
+// again from the plant, nearest first.
+fn spots_along(search: Search, stem: Point, spacing: F64, edit rng: Rng) -> List<Point> {
+  reach = (1.5 * spacing).to_int_clamped(0, 2 * max_length)
+  search.scatter(Bounds.near(stem, reach), search.species.spread.ceil_div(24), edit rng)
+    .filter(spot => spacing <= spot.distance(stem) <= F64(reach))
+    .sorted_by(spot => spot.distance_squared(stem))
 }
 
 fn free_spot_near(layout: Layout, point: Point, species: Size) -> Point? {

@@ -264,6 +264,14 @@ pub fn Bounds.around(points: [Point]) -> Bounds {
   Bounds { low, high }
 }
 
+// The points that are within this reach on each side.
+pub fn Bounds.near(center: Point, reach: Diameter) -> Bounds {
+  Bounds {
+    low: Point { x: max(center.x - reach, -max_length), y: max(center.y - reach, -max_length) },
+    high: Point { x: min(center.x + reach, max_length), y: min(center.y + reach, max_length) },
+  }
+}
+
 pub fn Bounds.longer_side(self) -> Int { max(@high.x - @low.x, @high.y - @low.y) }
 
 // Cuts across the longer side, at a whole number of steps from its start.

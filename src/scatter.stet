@@ -5,15 +5,19 @@ import ./pegs { Pegs }
 import ./site { Site }
 import ./species { Species }
 
+// Any point of a square this small is moved to the markable spot that's in it, if there is one.
+const finest_side = 3
+
 pub data Search { site: read Site, pegs: Pegs, species: read Species }
 
-// Tries one random point in each square of a lattice. It halves the area until it's down to such
-// squares, and drops each part that has no room, so a long verge costs no more than a compact bed.
+// Returns a markable spot for each square of a lattice that has one. It halves the area until it's
+// down to such squares, and drops each part that has no room, so a long verge costs no more than a
+// compact bed.
 pub fn Search.scatter(self, area: Bounds, step: Int, edit rng: Rng) -> List<Point> {
   require step > 0
 
   if area.longer_side() <= step {
-    return if @random_spot(area, edit rng) is some(spot) { [spot] } else { [] }
+    return if @spot_in(area, edit rng) is some(spot) { [spot] } else { [] }
   }
 
   if not @may_have_room(area) { return [] }
@@ -21,12 +25,18 @@ pub fn Search.scatter(self, area: Bounds, step: Int, edit rng: Rng) -> List<Poin
   @scatter(first, step, edit rng) + @scatter(second, step, edit rng)
 }
 
-fn Search.allows(self, stem: Point) -> Bool { @site.allows(stem, @species.spread, @species.height) }
+pub fn Search.allows(self, stem: Point) -> Bool {
+  @site.allows(stem, @species.spread, @species.height)
+}
 
-fn Search.random_spot(self, area: Bounds, edit rng: Rng) -> Point? {
+// A random point will usually do, but in a narrow place only a thin line of them has room.
+fn Search.spot_in(self, area: Bounds, edit rng: Rng) -> Point? {
   point = Point { x: rng.between(area.low.x, area.high.x), y: rng.between(area.low.y, area.high.y) }
 
-  if @allows(point) { @pegs.markable_near(point) } else { none }
+  if @pegs.markable_near(point) is some(spot) and @allows(spot) { return spot }
+  if area.longer_side() <= finest_side or not @may_have_room(area) { return none }
+  (first, second) = area.halves(1)
+  @spot_in(first, edit rng) else @spot_in(second, edit rng)
 }
 
 // This is false only if no stem can stand in the area.
