@@ -66,6 +66,17 @@ test "a bed with no room is written, with a warning" with scenarios {
   })
 }
 
+test "a bed that's left nearly bare gets a warning" with scenarios {
+  with_tool(() => {
+    // The strip is on a slant and exactly as wide as the plant, so the tape leads to few spots.
+    slant = one_bed.replace("0,0 0.6,0 0.6,0.6 0,0.6", "0,0 8,6 7.7,6.4 -0.3,0.4")
+    write_file("slant", slant.replace("-1,-1 2,-1", "3,-3 10,2"))
+    ran = run_command("slant -o o")
+    expect ran.exit_code == 0
+    expect ran.stderr == "warning: Tub: the plants cover less than a third of the bed\n"
+  })
+}
+
 test "each kind of failure has its exit code" with scenarios {
   with_tool(() => {
     write_file("bad", one_bed.replace("100%", "90%"))
