@@ -384,6 +384,14 @@ def check_order(path, planted, catalog, spares):
     assert list(map(int, totals)) == [sum(int(row[column]) for row in rows) for column in [1, 3, 4, 5]]
 
 
+def check_bare_warning(is_warned, plants, bed, catalog):
+    """An empty bed has a warning for each of its plants instead."""
+    ring = [corner - bed["outline"][0] for corner in bed["outline"]]
+    ground = abs(sum((a.conjugate() * b).imag for a, b in zip(ring, ring[1:]))) / 2
+    leaves = sum(math.pi * catalog[plant.name].spread ** 2 / 4 for plant in plants)
+    assert is_warned == (0 < leaves < ground / 3), f"the plants cover {leaves / ground:.0%} of the bed"
+
+
 def run_and_check(catalog, beds, overlap, spares):
     """Returns the number of plants."""
     with open("plan.txt", "w") as file:
@@ -404,6 +412,7 @@ def run_and_check(catalog, beds, overlap, spares):
             species = [name for name, _ in bed["mix"]].index(plant.name)
             content += f"\n{label} {species} {int(plant.at.real)},{int(plant.at.imag)}"
         check_spacing(drawn.values(), catalog, overlap)
+        check_bare_warning(f"Bed {number - 1}: the plants cover less" in run.stderr, drawn.values(), bed, catalog)
         planted.update(plant.name for plant in drawn.values())
     check_order("out/nursery-order.txt", planted, catalog, spares)
 
