@@ -36,8 +36,9 @@ SPEC.md leaves these open. Each has the answer that the program gives today.
 - Plants whose heights are within a quarter of each other mingle.
 - Ground that a plant can't use goes to the shortest plants that fit. A small hole behind plants of
   over twice the height is left bare, unless it's in a sight line.
-- There's a warning for a plant with no room, a share that's off by over 5 points, and a clearly taller
-  plant that's nearer on average than a shorter one. The sheets are still written, and the exit code is 0.
+- There's a warning for a plant with no room, a share that's off by over 5 points, a clearly taller
+  plant whose stems are nearer on average than a shorter one's, and plants whose spreads add up to less
+  than a third of the outline. The sheets are still written, and the exit code is 0.
 - Spares are worked out for each plant over all the beds, and rounded up.
 - The same plan gives the same sheets. Each sheet has a code that's made from the plan's text and from
   where its plants went, so sheets that disagree have different codes, even after the program changes.

@@ -14,8 +14,9 @@ and for all the beds together, one nursery order in whole trays.
 | `nursery-order.txt` | The trays of each plant, with the number to plant and the spares in separate columns. |
 
 A run replaces the sheets that are already in the folder. It warns if a plant found no room or missed
-its share. It exits with 1 for a mistake in the plan, 2 for a wrong option or a plan that can't be
-read, and 3 if the sheets couldn't be saved. A bed of 20,000 plants takes about 2 seconds.
+its share, or if a bed is left mostly bare. It exits with 1 for a mistake in the plan, 2 for a wrong
+option or a plan that can't be read, and 3 if the sheets couldn't be saved. A bed of 20,000 plants takes
+about 2 seconds.
 
 ## The plan
 A plan is a text file with any number of plants and beds. Lengths need a unit, `cm` or `m`. Points are

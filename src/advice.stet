@@ -6,7 +6,15 @@ import ./sheet { Sheet }
 const share_tolerance = 5
 
 pub fn warnings(sheet: Sheet) -> List<Text> {
-  about_shares(sheet) + about_heights(sheet) + about_pegs(sheet)
+  about_cover(sheet) + about_shares(sheet) + about_heights(sheet) + about_pegs(sheet)
+}
+
+// Round plants cover half to three quarters of an ordinary bed. An empty bed is left to the
+// warnings about shares, which name each plant.
+fn about_cover(sheet: Sheet) -> List<Text> {
+  covered = sheet.layout.areas().sum()
+  if covered == 0.0 or 3.0 * covered >= sheet.bed.site.outline.area() { return [] }
+  ["the plants cover less than a third of the bed"]
 }
 
 fn about_shares(sheet: Sheet) -> List<Text> {
