@@ -67,7 +67,7 @@ fn is_narrow(search: Search, ring: [Point]) -> Bool {
 // again from the plant, nearest first.
 fn spots_along(search: Search, stem: Point, spacing: F64, edit rng: Rng) -> List<Point> {
   reach = (1.5 * spacing).to_int_clamped(0, 2 * max_length)
-  search.scatter(Bounds.near(stem, reach), search.species.spread.ceil_div(24), edit rng)
+  search.scatter(Bounds.near(stem, reach), search.species.spread.ceil_div(12), edit rng)
     .filter(spot => spacing <= spot.distance(stem) <= F64(reach))
     .sorted_by(spot => spot.distance_squared(stem))
 }
