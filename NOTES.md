@@ -12,6 +12,15 @@ SPEC.md leaves these open. Each has the answer that the program gives today.
 - **May a plant hang over the edge of the bed?** No, since what lies outside may be a path.
 - **What gives way when the shares or the order of heights can't be met?** They do, and the program
   warns. The rules below never give way.
+- **Does a path have round or square outer corners?** Round, as the drawing shows. Where the real paving
+  is square, leaves can reach over its corner by a fifth of the path's width. The other choice is to
+  keep the square clear at every bend. README.md says how to describe a square corner today.
+- **Should a sight line or a path apply to every bed that it crosses?** No. Each bed has its own origin,
+  so it has to be repeated, and there's no warning if it's left out, or misses its bed altogether. The
+  other choice is one origin for the whole site, which would also let beds be checked for overlaps.
+- **Should a drawing take more than one page?** No. It's one page that shows both pegs, so the numbers
+  get too small to print when the bed and its pegs span more than about 50 of its smallest plants. They
+  can still be zoomed on a screen. The other choice is pages at a fixed scale, with far pegs left off.
 
 ## Rules that must always hold
 1. No plant's full-grown spread crosses a path, leaves the bed or covers a sprinkler.
@@ -23,7 +32,7 @@ SPEC.md leaves these open. Each has the answer that the program gives today.
 
 ## Other rules that a user would notice
 - A spread may touch an edge, a path, a clearance or a sight line exactly.
-- A path has round ends and round outer corners.
+- A path has round ends.
 - Beds aren't checked against each other, since each has its own origin.
 - Stems go only where whole centimeters on the tape lead, and never within 10 cm of a peg. So a
   plant needs a few millimeters to spare, and an exact fit may get fewer plants, or none.
@@ -35,7 +44,8 @@ SPEC.md leaves these open. Each has the answer that the program gives today.
   75 cm, 3 under 1.5 m, and otherwise 1. Sizes vary, and more so where room is short.
 - Plants whose heights are within a quarter of each other mingle.
 - Ground that a plant can't use goes to the shortest plants that fit. A small hole behind plants of
-  over twice the height is left bare, unless it's in a sight line.
+  over twice the height is left bare, unless it's in a sight line. So is a gap among shorter plants
+  that only a clearly taller one would fit.
 - There's a warning for a plant with no room, a share that's off by over 5 points, a clearly taller
   plant whose stems are nearer on average than a shorter one's, and plants whose spreads add up to less
   than a third of the outline. The sheets are still written, and the exit code is 0.

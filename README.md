@@ -49,7 +49,10 @@ above.
       seed 2                        # optional: another number gives another arrangement
 
 A bed may have any number of `path`, `sprinkler` and `sightline` lines, or none. They apply to that bed
-alone, so repeat a sight line under each bed that it crosses.
+alone, so repeat a sight line under each bed that it crosses, measured from that bed's origin.
+
+A path's bends are round on the outside. For paving with a square corner, give each stretch its own
+`path` line, and run both on past the corner by half the width.
 
 ## What's proved, and what's only tested
 The proofs start from the plan as it has been read, and say nothing about a run that crashes or never
@@ -81,7 +84,8 @@ keeps these rules:
 
 **Only tested:**
 - Reading the plan, which includes refusing an outline that crosses or touches itself.
-- Telling which file names are those of sheets, and joining a name to the folder.
+- Telling which file names are those of sheets, joining a name to the folder, and never replacing the
+  plan itself.
 - Turning entries, readings and the order into SVG and text. test/sheets.py reads the files back for
   over 100 odd beds, follows the tapes, and checks the rules above and that the sheets agree plant for
   plant. It compares each drawing's outline, pegs, paths, sprinklers, sight lines, viewing edges, scale
@@ -89,6 +93,6 @@ keeps these rules:
   or a sprinkler. It doesn't render the drawing, so it only estimates how wide a text is.
 - That the two tapes meet within a millimeter of the spot on the drawing.
 - That beds are well filled, in clumps, close to their shares and with the taller plants behind. These
-  are aims, and a bed's shape can defeat them.
+  are aims, and a bed's shape can defeat them. The warnings about them are only tested too.
 - That the old sheets are all removed, and that a crash, a failing disk or two runs at once never leave
   sheets of two plans in the folder.
