@@ -1,5 +1,6 @@
 // These tests run the real main on a simulated machine.
 import server/scenarios { CommandResult, check_concurrent, read_file, run_command, write_file }
+import ./lines { meters }
 
 // Each bed has room for just one plant, which keeps the simulations quick.
 const one_bed = """
@@ -141,5 +142,70 @@ test "whatever fails, the sheets are of one plan, and complete if there's an ord
     if read_file("o/nursery-order.txt") is not none {
       expect found.size == if is_new { 3 } else { 5 }
     }
+  })
+}
+
+const alyssum = "plant Alyssum\nspread 20cm\nheight 10cm\ntray 24\n"
+
+// A 26 cm square with room for one plant. Its lower left corner is at (x, y), in millimeters.
+fn square_bed(name: Str, x: Int, y: Int, features: Str) -> Text {
+  (left, right, front, back) = (meters(x), meters(x + 260), meters(y), meters(y + 260))
+  """
+    bed {name}
+    outline {left},{front} {right},{front} {right},{back} {left},{back}
+    view {left},{front} {right},{front}
+    pegs {meters(x - 1000)},{meters(y - 1000)} {meters(x + 1000)},{meters(y - 1000)}
+    {features}
+    mix 100% Alyssum
+
+    """
+}
+
+fn run_plan(text: Str) -> CommandResult {
+  write_file("plan.txt", text)
+  run_command("plan.txt --out o")
+}
+
+test "nothing is planted on the outer corner of a bend" with scenarios {
+  beds = square_bed("Corner", 4740, 3000, "path 2m 0,4 4,4 4,8")
+    + square_bed("Loop", 4740, 3000, "path 2m 4,4 4,8 0,8 0,4 4,4")
+    + square_bed("Repeat", 4740, 3000, "path 2m 0,4 4,4 4,4 4,8")
+  with_tool(() => {
+    expect run_plan(alyssum + beds) == CommandResult {
+      stdout: """
+        Bed 1, Corner: 0 plants in 0 clumps
+        Bed 2, Loop: 0 plants in 0 clumps
+        Bed 3, Repeat: 0 plants in 0 clumps
+        Wrote 7 files to o
+
+        """,
+      stderr: """
+        warning: Corner: no room was found for Alyssum
+        warning: Loop: no room was found for Alyssum
+        warning: Repeat: no room was found for Alyssum
+
+        """,
+    }
+  })
+}
+
+test "a corner runs on by at most half the width, and separate paths have none" with scenarios {
+  beds = square_bed("Gentle", 10_800, -1060, "path 2m 0,0 10,0 18,6")
+    + square_bed("Sharp", 10_800, -1060, "path 2m 0,0 10,0 2,6")
+    + square_bed("Beyond", 11_500, -900, "path 2m 0,0 10,0 2,6")
+    + square_bed("Back", 10_800, -1060, "path 2m 0,0 10,0 5,0")
+    + square_bed("Apart", 4740, 3000, "path 2m 0,4 4,4\npath 2m 4,4 4,8")
+  with_tool(() => {
+    ran = run_plan(alyssum + beds)
+    expect ran.exit_code == 0
+    expect ran.stdout == """
+      Bed 1, Gentle: 1 plant in 1 clump
+      Bed 2, Sharp: 0 plants in 0 clumps
+      Bed 3, Beyond: 1 plant in 1 clump
+      Bed 4, Back: 0 plants in 0 clumps
+      Bed 5, Apart: 1 plant in 1 clump
+      Wrote 11 files to o
+
+      """
   })
 }
