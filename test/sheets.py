@@ -5,6 +5,7 @@ This shares no code with the program. Lengths are in millimeters.
 """
 import cmath
 import hashlib
+import itertools
 import math
 import os
 import random
@@ -82,12 +83,29 @@ def depth_inside(at, corners):
     return distance if abs(turned) > math.pi else -distance
 
 
+def outer_corners(width, line):
+    """Returns the paving on the outside of each bend, by following the two outer edges."""
+    points = [at for at, _ in itertools.groupby(line)]
+    if points[0] == points[-1]:
+        points += points[1:2]
+    corners = []
+    for before, bend, after in zip(points, points[1:], points[2:]):
+        if turn := cmath.phase((bend - before).conjugate() * (after - bend)):
+            ahead, onward = (step / abs(step) * width / 2 for step in [bend - before, after - bend])
+            outward, run_on = -1j if turn > 0 else 1j, min(1, math.tan(abs(turn) / 2))
+            steps = [0, ahead * outward, ahead * (outward + run_on), onward * (outward - run_on), onward * outward]
+            corners.append([bend + step for step in steps])
+    return corners
+
+
 def check_site(plant, kind, bed):
     radius = kind.spread / 2 - ROUNDING
     assert depth_inside(plant.at, bed["outline"]) >= radius, f"{plant} leaves the bed"
     assert all(abs(plant.at - peg) >= 100 for peg in bed["pegs"]), f"{plant} loosens a peg"
     for width, line in bed["paths"]:
         assert distance_to_line(plant.at, line) >= radius + width / 2, f"{plant} crosses a path"
+        for corner in outer_corners(width, line):
+            assert depth_inside(plant.at, corner) <= -radius, f"{plant} crosses a path's corner"
     for clearance, [head] in bed["sprinklers"]:
         assert abs(plant.at - head) >= radius + clearance, f"{plant} covers a sprinkler"
     for limit, area in bed["sightlines"]:
@@ -458,6 +476,25 @@ def square_cornered_beds():
         assert run_and_check(catalog, [bed], 0, 0) > 1500
 
 
+def winding_paths():
+    """Small plants come close to every corner, whether its bend is gentle, square, sharp or straight back."""
+    catalog = {"Alyssum": Species(200, 100, 24)}
+    rng = random.Random(1)
+
+    def bed(origin, width, line):
+        outline = [origin + at for at in [0, 8000, 8000 + 8000j, 8000j]]
+        plain = dict(outline=outline, view=outline[:2], pegs=outline[:2], sprinklers=[], sightlines=[])
+        return plain | dict(paths=[(width, [origin + at for at in line])], mix=[("Alyssum", 100)])
+
+    beds = [bed(0, 2000, [4000j, 4000 + 4000j, 4000 + 8000j])]
+    beds += [bed(99_992_000 * (1 - 1j), 3000, [4000j, 7500 + 4000j, 1000 + 7000j])]  # Its corner is past 100 km.
+    for _ in range(10):
+        line = [1500 * complex(rng.randint(1, 4), rng.randint(1, 4)) for _ in range(3)]
+        line += rng.choice([[], line[:1], line[1:2], [line[2], 4000]])
+        beds.append(bed(0, rng.randint(1000, 2500), line))
+    assert run_and_check(catalog, beds, 0, 0) > 400 * len(beds)
+
+
 def crowded_drawings():
     catalog = {"Agapanthus": Species(550, 800, 6), "Gazania": Species(300, 200, 24)}
     outline = [0, 25_000, 25_000 + 3000j, 3000j]
@@ -511,6 +548,7 @@ def large_bed():
 if __name__ == "__main__":
     odd_beds(range(60))
     square_cornered_beds()
+    winding_paths()
     crowded_drawings()
     curved_verge()
     large_bed()
