@@ -165,6 +165,27 @@ pub fn Polygon.through(corners: [Point]) -> Polygon? {
   Polygon { edges }
 }
 
+// The smallest convex outline that holds the points, counterclockwise. Returns none if they're all
+// in line.
+pub fn Polygon.around(points: [Point]) -> Polygon? {
+  eastward = points.sorted_by(point => (point.x, point.y))
+  Polygon.through(left_turns(eastward) + left_turns(eastward.reversed()))
+}
+
+// Drops points until a walk through the rest turns left at each.
+fn left_turns(points: [Point]) -> List<Point> {
+  var kept = List<Point>()
+  for point in points {
+    while kept.last_items(2) is [from, to] and Segment { from, to }.cross(point) <= 0 {
+      _ = kept.pop()
+    }
+
+    kept.push(point)
+  }
+
+  kept
+}
+
 pub fn Polygon.corners(self) -> List<Point> { @edges.map(edge => edge.from) }
 
 pub fn Polygon.area(self) -> F64 {
