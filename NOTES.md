@@ -12,9 +12,6 @@ SPEC.md leaves these open. Each has the answer that the program gives today.
 - **May a plant hang over the edge of the bed?** No, since what lies outside may be a path.
 - **What gives way when the shares or the order of heights can't be met?** They do, and the program
   warns. The rules below never give way.
-- **Does a path have round or square outer corners?** Round, as the drawing shows. Where the real paving
-  is square, leaves can reach over its corner by a fifth of the path's width. The other choice is to
-  keep the square clear at every bend. README.md says how to describe a square corner today.
 - **Should a sight line or a path apply to every bed that it crosses?** No. Each bed has its own origin,
   so it has to be repeated, and there's no warning if it's left out, or misses its bed altogether. The
   other choice is one origin for the whole site, which would also let beds be checked for overlaps.
@@ -23,7 +20,7 @@ SPEC.md leaves these open. Each has the answer that the program gives today.
   can still be zoomed on a screen. The other choice is pages at a fixed scale, with far pegs left off.
 
 ## Rules that must always hold
-1. No plant's full-grown spread crosses a path, leaves the bed or covers a sprinkler.
+1. No plant's full-grown spread crosses a path, corners included, leaves the bed or covers a sprinkler.
 2. No plant crowds a neighbor beyond the allowed overlap.
 3. No plant above the height limit reaches into a driveway's sight line.
 4. The drawing, the planting list and the order agree plant for plant.
@@ -31,8 +28,8 @@ SPEC.md leaves these open. Each has the answer that the program gives today.
 6. The tape measurements lead to the spot on the drawing, and to no other.
 
 ## Other rules that a user would notice
-- A spread may touch an edge, a path, a clearance or a sight line exactly.
-- A path has round ends.
+- A spread may touch an edge, a path, a clearance or a sight line exactly. At a path's corner it keeps
+  up to 5 mm away.
 - Beds aren't checked against each other, since each has its own origin.
 - Stems go only where whole centimeters on the tape lead, and never within 10 cm of a peg. So a
   plant needs a few millimeters to spare, and an exact fit may get fewer plants, or none.

@@ -51,8 +51,11 @@ above.
 A bed may have any number of `path`, `sprinkler` and `sightline` lines, or none. They apply to that bed
 alone, so repeat a sight line under each bed that it crosses, measured from that bed's origin.
 
-A path's bends are round on the outside. For paving with a square corner, give each stretch its own
-`path` line, and run both on past the corner by half the width.
+A path includes the outer corner of each bend. Its two outer edges run on until they meet, but each by
+at most half the path's width, and if they haven't met by then, a straight line joins their ends. So a
+path that doubles straight back is squared off. A `path` line that ends on its first point has a bend
+there too, and a point that's repeated straight after itself counts once. Separate `path` lines aren't
+joined, and a path's ends are round.
 
 ## What's proved, and what's only tested
 The proofs start from the plan as it has been read, and say nothing about a run that crashes or never
@@ -63,7 +66,8 @@ well it does. It's proved that no plant gets into a bed without this check, and 
 keeps these rules:
 - All the ground under its full-grown spread is in the bed, off every path and sprinkler's clearance,
   and outside any sight line that it's too tall for. "Inside" means that a walk straight up the page
-  crosses the outline an odd number of times.
+  crosses the outline an odd number of times. A path includes the shape that was worked out for each of
+  its corners. Working those out is only tested.
 - It overlaps no other plant in its bed by more than is allowed, and shares a hole with none.
 - Its stem is at least 10 cm from each peg. The two lengths that the gardener is to use are each right
   to a millimeter, and no other plant in the bed has the same reading.
@@ -84,6 +88,7 @@ keeps these rules:
 
 **Only tested:**
 - Reading the plan, which includes refusing an outline that crosses or touches itself.
+- Finding a path's bends, and that each one's shape holds its whole corner and under 5 mm more.
 - Telling which file names are those of sheets, joining a name to the folder, and never replacing the
   plan itself.
 - Turning entries, readings and the order into SVG and text. test/sheets.py reads the files back for

@@ -95,7 +95,7 @@ fn ground(sheet: Sheet, pixel: F64) -> Html {
 
   for path in site.paths {
     paths.push(
-      "<g stroke-width='{number(max(F64(path.width), pixel))}'>{line(path.center_line)}</g>"
+      "<g stroke-width='{number(max(F64(path.width), pixel))}'>{path.stretches.map(line)}</g>"
     )
   }
 

@@ -144,7 +144,7 @@ test "narrow ground is planted, whatever its direction and whatever makes it nar
     ])
     :path => {
       (from, to) = (turned(degrees, 0, width + open), turned(degrees, length, width + open))
-      site.paths.push(Walkway { center_line: Segment { from, to }, width: 2 * open })
+      site.paths.push(Walkway(2 * open, [from, to]))
     }
     :sight_line => {
       area = turned_polygon(degrees, [(0, width), (length, width), (length, open), (0, open)])

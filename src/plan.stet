@@ -105,7 +105,7 @@ fn parse_site(section: Section) -> Site {
   outline = Polygon.through(corners) else fail bad_shape(outline_lines[0])
   Site {
     outline,
-    paths: section.all("path").flat_map(parse_path),
+    paths: section.all("path").map(parse_path),
     sprinklers: section.all("sprinkler").flat_map(parse_sprinklers),
     sight_lines: section.all("sightline").map(parse_sight_line),
   }
@@ -115,10 +115,9 @@ fn bad_shape(line: Line) -> Mistake {
   line.mistake("the {line.keyword} has to enclose some ground without crossing or touching itself")
 }
 
-fn parse_path(line: Line) -> List<Walkway> {
+fn parse_path(line: Line) -> Walkway {
   (first, rest) = line.split()
-  width = first.length()
-  segments_through(rest.points(2)).map(center_line => Walkway { center_line, width })
+  Walkway(first.length(), rest.points(2))
 }
 
 fn parse_sprinklers(line: Line) -> List<Sprinkler> {

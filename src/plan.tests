@@ -28,10 +28,7 @@ test "every part of a plan is read" {
   sage = Species { name: "Sage", spread: 400, height: 300, tray_size: 12, clump_size: 4 }
   site = Site {
     outline: rectangle(at(0, 0), at(4000, 3000)),
-    paths: [
-      Walkway { center_line: Segment { from: at(2000, 0), to: at(2000, 1000) }, width: 900 },
-      Walkway { center_line: Segment { from: at(2000, 1000), to: at(3000, 3000) }, width: 900 },
-    ],
+    paths: [Walkway(900, [at(2000, 0), at(2000, 1000), at(3000, 3000)])],
     sprinklers: [
       Sprinkler { at: at(1000, 2000), clearance: 200 },
       Sprinkler { at: at(3000, 1000), clearance: 200 },

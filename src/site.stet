@@ -1,12 +1,26 @@
 // The fixed features of a bed, and the rules about where they let a plant go.
+import ./bend { Bend, bends_along }
 import ./geometry {
   Length, Point, Polygon, Segment, circle_is_on_one_side, circles_are_near, edges_stay_outside,
-  is_in_circle, is_inside, margin_is_kept, stays_outside,
+  is_in_circle, is_inside, margin_is_kept, segments_through, stays_outside,
 }
 import ./species { Spread }
 
-// One straight stretch of a path: the ground within half its width of its center line.
-pub data Walkway { center_line: Segment, width: Length }
+// A path: the ground within half its width of a stretch of its center line, and the outer corner of
+// each bend.
+pub type Walkway {
+  pub readonly width: Length,
+  pub readonly stretches: List<Segment>,
+  pub readonly bends: List<Bend>,
+}
+
+pub fn Walkway.new(width: Length, center_line: [Point]) -> Walkway {
+  Walkway {
+    width,
+    stretches: segments_through(center_line),
+    bends: bends_along(center_line, width),
+  }
+}
 
 pub data Sprinkler { at: Point, clearance: Length }
 pub data SightLine { area: Polygon, height_limit: Length }
@@ -22,9 +36,17 @@ pub spec fn stays_in_bed(site: Site, stem: Point, spread: Int) -> Bool {
   is_inside(site.outline, stem) and edges_stay_outside(site.outline, stem, spread)
 }
 
-// Every point of a center line is at least half the spread and half the width from the stem.
+// Every point of the center line is at least half the spread and half the width from the stem, and
+// the spread is outside every corner.
+pub spec fn keeps_off_path(path: Walkway, stem: Point, spread: Int) -> Bool {
+  (every stretch in path.stretches { stays_outside(stretch, stem, spread + path.width) })
+    and every bend in path.bends {
+      not is_inside(bend.kept_clear, stem) and edges_stay_outside(bend.kept_clear, stem, spread)
+    }
+}
+
 pub spec fn keeps_off_paths(site: Site, stem: Point, spread: Int) -> Bool {
-  every path in site.paths { stays_outside(path.center_line, stem, spread + path.width) }
+  every path in site.paths { keeps_off_path(path, stem, spread) }
 }
 
 pub spec fn keeps_off_sprinklers(site: Site, stem: Point, spread: Int) -> Bool {
@@ -67,9 +89,17 @@ pub proof fn leaves_do_no_harm(
     circle_is_on_one_side(site.outline, stem, spread, leaf)
   }
 
-  // It's on no path, and in no sprinkler's clearance.
-  claim every path in site.paths { stays_outside(path.center_line, leaf, path.width) } by {
-    margin_is_kept(path.center_line, stem, spread, leaf, path.width)
+  // It's on no path, corners included, and in no sprinkler's clearance.
+  claim every path in site.paths {
+    every stretch in path.stretches { stays_outside(stretch, leaf, path.width) }
+  } by {
+    margin_is_kept(stretch, stem, spread, leaf, path.width)
+  }
+
+  claim every path in site.paths {
+    every bend in path.bends { not is_inside(bend.kept_clear, leaf) }
+  } by {
+    circle_is_on_one_side(bend.kept_clear, stem, spread, leaf)
   }
 
   claim every sprinkler in site.sprinklers {
@@ -91,9 +121,16 @@ pub fn Site.allows(self, stem: Point, spread: Spread, height: Length) -> Bool {
   claim result == suits_site(self, stem, spread, height)
 
   @outline.surrounds_circle(stem, spread)
-    and @paths.all(path => path.center_line.misses_circle(stem, spread + path.width))
+    and @paths.all(path => path.is_clear_of(stem, spread))
     and @sprinklers.all(sprinkler => sprinkler.is_clear_of(stem, spread))
     and @sight_lines.all(sight_line => not sight_line.is_blocked_by(stem, spread, height))
+}
+
+fn Walkway.is_clear_of(self, stem: Point, spread: Spread) -> Bool {
+  claim result == keeps_off_path(self, stem, spread)
+
+  @stretches.all(stretch => stretch.misses_circle(stem, spread + @width))
+    and @bends.all(bend => bend.kept_clear.misses_circle(stem, spread))
 }
 
 fn Sprinkler.is_clear_of(self, stem: Point, spread: Spread) -> Bool {

@@ -8,11 +8,19 @@ test "a plant's spread may touch the bed's edge, but not cross it" {
 }
 
 test "a plant's spread may touch a path, but not cross it" {
-  path = Walkway { center_line: Segment { from: at(5000, 0), to: at(5000, 2000) }, width: 1000 }
+  path = Walkway(1000, [at(5000, 0), at(5000, 2000)])
   site = Site { ..open_bed(), paths: [path] }
   expect site.allows(each(at(4200, 1000), at(5800, 1000), at(5000, 2800)), 600, 500)
   expect not site.allows(each(at(4201, 1000), at(5799, 1000), at(5000, 2799)), 600, 500)
   expect not site.allows(at(5000, 1000), 100, 100)
+}
+
+test "a plant's spread stays off a path's outer corner, but may come within 5 mm of it" {
+  path = Walkway(2000, [at(0, 3000), at(4000, 3000), at(4000, 8000)])
+  site = Site { ..open_bed(), paths: [path] }
+  expect not site.allows(each(at(5099, 2100), at(4900, 1901), at(5059, 1920)), 200, 100)
+  expect not site.allows(at(4950, 2050), 20, 100)
+  expect site.allows(each(at(5105, 2100), at(4900, 1895), at(5063, 1916)), 200, 100)
 }
 
 test "a plant's spread stays out of a sprinkler's clearance" {
