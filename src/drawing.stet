@@ -97,6 +97,9 @@ fn ground(sheet: Sheet, pixel: F64) -> Html {
     paths.push(
       "<g stroke-width='{number(max(F64(path.width), pixel))}'>{path.stretches.map(line)}</g>"
     )
+    for bend in path.bends {
+      paths.push("<polygon points='{corners(bend.kept_clear)}' fill='{paving}' stroke='none'/>")
+    }
   }
 
   """

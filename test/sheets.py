@@ -209,6 +209,13 @@ def check_features(root, bed):
         assert abs(value(path, "stroke-width") - max(width, pixel)) < 0.01, "a path's width is wrong"
         assert path.attributes["stroke-linecap"] == "round"
 
+    paved = list(map(corners_of, drawn("polygon", key["Path"].attributes["stroke"], "fill")))
+    corners = [corner for width, line in bed["paths"] for corner in outer_corners(width, line)]
+    for shown, corner in zip(paved, corners, strict=True):
+        in_range = [at for at in corner if max(abs(at.real), abs(at.imag)) < 100_000_000]
+        assert all(depth_inside(at, shown) > 0 for at in in_range), "a path's corner is cut off"
+        assert all(depth_inside(at, corner) > -5 for at in shown), "a path's corner is too large"
+
     water = key["Sprinkler"].attributes["fill"]
     clearances = [(value(circle, "r"), [position(circle, "cx", "cy")]) for circle in drawn("circle", water)]
     heads = [[position(circle, "cx", "cy")] for circle in drawn("circle", water, "fill")]
@@ -285,7 +292,12 @@ def check_nothing_hidden(root, bed):
     frame = root.find(SVG + "svg")
     shapes = shapes_in(frame, {"fill": root.get("fill")})
     pixel = float(frame.get("viewBox").split()[2]) / float(frame.get("width"))
-    polygons = [shape for shape in shapes[1:] if shape.tag == "polygon"]  # The first shape is the soil.
+    paving, lawn = (read_key(root)[name].attributes["stroke"] for name in ["Path", "Viewing edge"])
+
+    # Only the soil, the clearances and the paths come before the viewing edges.
+    above = next(i for i, shape in enumerate(shapes) if shape.attributes.get("stroke") == lawn)
+    assert all(shape.attributes["fill"] in ["white", paving] or shape.tag == "line" for shape in shapes[1:above])
+    polygons = [shape for shape in shapes[above:] if shape.tag == "polygon"]
     assert all(shape.attributes["fill"] == "none" or value(shape, "fill-opacity") < 0.1 for shape in polygons)
 
     areas, cells, cell = {}, defaultdict(list), 8 * pixel
