@@ -140,9 +140,12 @@ spec fn is_unbroken(segments: [Segment]) -> Bool {
 }
 
 // A closed outline that doesn't cross or touch itself.
-pub type Polygon { pub readonly edges: List<Segment> }
+pub type Polygon { pub readonly edges: List<Segment>, bounds: Bounds }
   // There's no gap for a plant to slip out through.
   claim @edges.size >= 3 and is_unbroken(@edges) and @edges[@edges.size - 1].to == @edges[0].from
+  claim every edge in @edges {
+    is_within(edge.from, @bounds) and is_within(edge.to, @bounds)
+  }
 
 // Joins the corners in order, and the last to the first. A corner that's given twice running counts
 // once. Returns none if the outline encloses nothing, or crosses or touches itself.
@@ -162,7 +165,7 @@ pub fn Polygon.through(corners: [Point]) -> Polygon? {
     }
   }
 
-  Polygon { edges }
+  Polygon { edges, bounds: Bounds.around(ring) }
 }
 
 // The smallest convex outline that holds the points, counterclockwise. Returns none if they're all
@@ -266,15 +269,23 @@ pub fn Polygon.misses_circle(self, center: Point, diameter: Diameter) -> Bool {
   claim result == (not is_inside(self, center) and edges_stay_outside(self, center, diameter))
 
   proof circle_is_off_edges(self, center, diameter, center)
+  proof far_circle_is_outside(self, center, diameter)
 
-  not @encloses(center) and @edges_miss_circle(center, diameter)
+  // A curved path has a corner at each of its many points, and nearly all are far from a plant.
+  @bounds.is_far_from(center, diameter)
+    or (not @encloses(center) and @edges_miss_circle(center, diameter))
 }
 
 // The smallest upright rectangle around some points.
 pub data Bounds { low: Point, high: Point }
 
+spec fn is_within(point: Point, bounds: Bounds) -> Bool {
+  bounds.low.x <= point.x <= bounds.high.x and bounds.low.y <= point.y <= bounds.high.y
+}
+
 pub fn Bounds.around(points: [Point]) -> Bounds {
   require points.size > 0
+  claim every point in points { is_within(point, result) }
 
   var low = points[0], high = points[0]
   for point in points {
@@ -291,6 +302,12 @@ pub fn Bounds.near(center: Point, reach: Diameter) -> Bounds {
     low: Point { x: max(center.x - reach, -max_length), y: max(center.y - reach, -max_length) },
     high: Point { x: min(center.x + reach, max_length), y: min(center.y + reach, max_length) },
   }
+}
+
+// Whether the whole circle is beyond one of the four sides.
+fn Bounds.is_far_from(self, center: Point, diameter: Diameter) -> Bool {
+  2 * max(@low.x - center.x, center.x - @high.x) > diameter
+    or 2 * max(@low.y - center.y, center.y - @high.y) > diameter
 }
 
 pub fn Bounds.longer_side(self) -> Int { max(@high.x - @low.x, @high.y - @low.y) }

@@ -168,3 +168,61 @@ pub proof fn circle_is_on_one_side(polygon: Polygon, center: Point, diameter: In
     both_rays_agree(polygon, turn)
   }
 }
+
+// A circle that's beyond the rectangle around an outline is outside the outline.
+proof fn far_circle_is_outside(polygon: Polygon, center: Point, diameter: Diameter) {
+  require diameter > 0
+  claim if polygon.bounds.is_far_from(center, diameter) {
+    not is_inside(polygon, center) and edges_stay_outside(polygon, center, diameter)
+  }
+
+  if polygon.bounds.is_far_from(center, diameter) {
+    prove every edge in polygon.edges { stays_outside(edge, center, diameter) } by {
+      far_circle_misses_edge(edge, polygon.bounds, center, diameter)
+    }
+
+    // One of the two rays passes the rectangle by.
+    if center.y < polygon.bounds.low.y or center.y > polygon.bounds.high.y {
+      prove every edge in polygon.edges { not edge.passes_right_of(center) }
+      circle_is_off_edges(polygon, center, diameter, center)
+      both_rays_agree(polygon, center)
+    } else {
+      prove every edge in polygon.edges { not passes_above(edge, center) }
+    }
+  }
+}
+
+proof fn far_circle_misses_edge(edge: Segment, bounds: Bounds, center: Point, diameter: Diameter) {
+  require is_within(edge.from, bounds), is_within(edge.to, bounds)
+  require bounds.is_far_from(center, diameter)
+  claim stays_outside(edge, center, diameter)
+
+  prove every step: Int, steps: Int {
+    if steps > 0 and 0 <= step <= steps { is_outside_at(edge, step, steps, center, diameter) }
+  } by {
+    far_on_one_axis(center.x - edge.from.x, center.x - edge.to.x, step, steps, diameter)
+    far_on_one_axis(center.y - edge.from.y, center.y - edge.to.y, step, steps, diameter)
+  }
+}
+
+// If both ends are over half the diameter to one side, so is each point between them.
+proof fn far_on_one_axis(from: Int, to: Int, step: Int, steps: Int, diameter: Int) {
+  require 0 <= step <= steps, diameter >= 0
+  claim if 2 * min(from, to) > diameter or 2 * max(from, to) < -diameter {
+    4 * square(steps * from - step * (from - to)) >= steps * steps * diameter * diameter
+  }
+
+  gap = steps * from - step * (from - to)
+  if 2 * min(from, to) > diameter {
+    prove (steps - step) * (2 * from - diameter) + step * (2 * to - diameter) >= 0
+    square_is_no_less(2 * gap, steps * diameter)
+  } else if 2 * max(from, to) < -diameter {
+    prove (steps - step) * (-2 * from - diameter) + step * (-2 * to - diameter) >= 0
+    square_is_no_less(-2 * gap, steps * diameter)
+  }
+}
+
+proof fn square_is_no_less(a: Int, b: Int) {
+  require a >= b >= 0
+  claim square(a) >= square(b)
+}
