@@ -207,5 +207,68 @@ test "a corner runs on by at most half the width, and separate paths have none" 
       Wrote 11 files to o
 
       """
+    expect ran.stderr == """
+      warning: Gentle: the path on line 9 doesn't reach the bed
+      warning: Sharp: no room was found for Alyssum
+      warning: Beyond: the path on line 21 doesn't reach the bed
+      warning: Back: no room was found for Alyssum
+      warning: Apart: the path on line 33 doesn't reach the bed
+      warning: Apart: the path on line 34 doesn't reach the bed
+
+      """
+  })
+}
+
+// The features start on line 9.
+fn gate_with(features: Str) -> Text { alyssum + square_bed("Gate", 0, 0, features) }
+
+const gate_is_planted = "Bed 1, Gate: 1 plant in 1 clump\nWrote 3 files to o\n"
+
+test "a sight line or a sprinkler that misses its bed is warned of" with scenarios {
+  (feature, name) = each(
+    ("sightline 5cm 20,0 24,0 20,3", "the sightline"),
+    ("sprinkler 20cm -0.2,0.1 0.47,0.1", "sprinkler 2"),
+  )
+  with_tool(() => {
+    expect run_plan(gate_with(feature)) == CommandResult {
+      stdout: gate_is_planted,
+      stderr: "warning: Gate: {name} on line 9 doesn't reach the bed\n",
+    }
+  })
+}
+
+test "what touches the bed, or surrounds it, isn't warned of" with scenarios {
+  features = """
+    path 1m -2,-0.5 2,-0.5
+    sprinkler 20cm 0.46,0.1
+    sightline 60cm -5,-5 5,-5 0,5
+    sightline 5cm 0,0 0,1 -1,0
+    """
+  with_tool(() => {
+    expect run_plan(gate_with(features)) == CommandResult { stdout: gate_is_planted }
+  })
+}
+
+test "what misses the bed is listed in the plan's order, before other warnings" with scenarios {
+  features = """
+    sprinkler 20cm 9,9 0.1,0.1 5,5
+    sightline 60cm 20,0 24,0 20,3
+    # The next line is for another bed.
+    path 1m 5,5 6,6 7,5
+    sprinkler 0m 3,3
+    """
+  with_tool(() => {
+    expect run_plan(gate_with(features)) == CommandResult {
+      stdout: "Bed 1, Gate: 0 plants in 0 clumps\nWrote 3 files to o\n",
+      stderr: """
+        warning: Gate: sprinkler 1 on line 9 doesn't reach the bed
+        warning: Gate: sprinkler 3 on line 9 doesn't reach the bed
+        warning: Gate: the sightline on line 10 doesn't reach the bed
+        warning: Gate: the path on line 12 doesn't reach the bed
+        warning: Gate: sprinkler 1 on line 13 doesn't reach the bed
+        warning: Gate: no room was found for Alyssum
+
+        """,
+    }
   })
 }
