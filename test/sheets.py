@@ -422,15 +422,65 @@ def check_bare_warning(is_warned, plants, bed, catalog):
     assert is_warned == (0 < leaves < ground / 3), f"the plants cover {leaves / ground:.0%} of the bed"
 
 
-def run_and_check(catalog, beds, overlap, spares):
-    """Returns the number of plants."""
+def distance_to_area(line, corners):
+    """How near a line through some points comes to the ground inside an outline."""
+
+    def splits(a, b, c, d):
+        sides = [((at - a) * (b - a).conjugate()).imag for at in [c, d]]
+        return min(sides) < -ROUNDING * abs(b - a) and max(sides) > ROUNDING * abs(b - a)
+
+    edges = list(zip(corners, corners[1:] + corners[:1]))
+    if any(splits(*edge, *ends) and splits(*ends, *edge) for edge in edges for ends in zip(line, line[1:])):
+        return 0
+    return max(0, min([-depth_inside(at, corners) for at in line] + [distance_to_line(at, line) for at in corners]))
+
+
+def features_that_miss(bed, line_numbers):
+    """Names each feature that has no point in common with the bed, in the order that plan_text gives them."""
+    outline = bed["outline"]
+
+    def gap_to(area):
+        return min(distance_to_area(area + area[:1], outline), distance_to_area(outline[:1], area))
+
+    gaps = []
+    for width, line in bed["paths"]:
+        gap = min([distance_to_area(line, outline) - width / 2, *map(gap_to, outer_corners(width, line))])
+        gaps.append((f"the path on line {next(line_numbers)}", gap))
+    for clearance, [head] in bed["sprinklers"]:
+        gaps.append((f"sprinkler 1 on line {next(line_numbers)}", distance_to_area([head], outline) - clearance))
+    for _, area in bed["sightlines"]:
+        gaps.append((f"the sightline on line {next(line_numbers)}", gap_to(area)))
+    return [name for name, gap in gaps if gap > ROUNDING]
+
+
+def check_miss_warnings(warnings, beds):
+    lines = open("plan.txt").read().splitlines()
+    numbers = (i for i, line in enumerate(lines, 1) if line.split()[0] in ["path", "sprinkler", "sightline"])
+    expected = [
+        f"warning: Bed {i}: {name} doesn't reach the bed"
+        for i, bed in enumerate(beds)
+        for name in features_that_miss(bed, numbers)
+    ]
+    found = [warning for warning in warnings.splitlines() if "reach" in warning]
+    for wanted, given in itertools.zip_longest(expected, found):
+        assert wanted == given, f"expected {wanted}, and got {given}"
+
+
+def run_plan(catalog, beds, overlap, spares):
+    """Returns the warnings."""
     with open("plan.txt", "w") as file:
         file.write(plan_text(catalog, beds, overlap, spares))
     command = [os.environ["PROGRAM"], "plan.txt", "--out", "out"]
     run = subprocess.run(command, capture_output=True, text=True, timeout=60)
     assert run.returncode == 0, run.stderr
     assert len(os.listdir("out")) == 2 * len(beds) + 1
+    check_miss_warnings(run.stderr, beds)
+    return run.stderr
 
+
+def run_and_check(catalog, beds, overlap, spares):
+    """Returns the number of plants."""
+    warnings = run_plan(catalog, beds, overlap, spares)
     planted, content = Counter(), open("plan.txt").read()
     for number, bed in enumerate(beds, 1):
         drawn = read_drawing(f"out/bed-{number}-drawing.svg", bed, catalog)
@@ -442,7 +492,7 @@ def run_and_check(catalog, beds, overlap, spares):
             species = [name for name, _ in bed["mix"]].index(plant.name)
             content += f"\n{label} {species} {int(plant.at.real)},{int(plant.at.imag)}"
         check_spacing(drawn.values(), catalog, overlap)
-        check_bare_warning(f"Bed {number - 1}: the plants cover less" in run.stderr, drawn.values(), bed, catalog)
+        check_bare_warning(f"Bed {number - 1}: the plants cover less" in warnings, drawn.values(), bed, catalog)
         planted.update(plant.name for plant in drawn.values())
     check_order("out/nursery-order.txt", planted, catalog, spares)
 
@@ -507,6 +557,45 @@ def winding_paths():
     assert run_and_check(catalog, beds, 0, 0) > 400 * len(beds)
 
 
+def near_misses():
+    """On a small grid, many features touch their bed exactly, and on a fine one, many miss by under a millimeter."""
+    rng = random.Random(1)
+
+    def bed(origin, step, corners):
+        def place(grid_points):
+            return [origin + step * at for at in grid_points]
+
+        def near(center, reach):
+            return center + complex(rng.randint(-reach, reach), rng.randint(-reach, reach))
+
+        def line():
+            center = near(0, 9)
+            points = [near(center, 4) for _ in range(rng.randint(2, 4))]
+            return place(points + rng.choice([[], [], points[:1], points[-2:-1]]))
+
+        def triangle():
+            center, reach = near(0, 9), rng.choice([1, 4, 30])
+            a, b, c = (near(center, reach) for _ in range(3))
+            return place([a, b, c]) if ((b - a).conjugate() * (c - a)).imag else triangle()
+
+        outline = place(corners)
+        return dict(
+            outline=outline,
+            view=outline[:2],
+            pegs=outline[:2],
+            paths=[(step * rng.randint(0, 8), line()) for _ in range(500)],
+            sprinklers=[(step * rng.randint(0, 8), place([near(0, 9)])) for _ in range(150)],
+            sightlines=[(600, triangle()) for _ in range(150)],
+            mix=[("Baobab", 100)],
+        )
+
+    shapes = [[0, 1, 1 + 1j, 1j], [-4, -3j, 4, 3j], [-5 - 5j, 5 - 5j, 5 + 5j, 4 + 5j, 4 - 4j, -4 - 4j, -5 + 5j]]
+    grids = [(0, 1), (0, 1000), (99_999_950 * (1 - 1j), 1), (0, 2_500_000)]
+    beds = [bed(origin, step, corners) for origin, step in grids for corners in shapes]
+    misses = run_plan({"Baobab": Species(100_000_000, 100, 1)}, beds, 0, 0).count("reach")
+    assert 200 * len(beds) < misses < 600 * len(beds), "both answers have to be common"
+
+
 def crowded_drawings():
     catalog = {"Agapanthus": Species(550, 800, 6), "Gazania": Species(300, 200, 24)}
     outline = [0, 25_000, 25_000 + 3000j, 3000j]
@@ -561,6 +650,7 @@ if __name__ == "__main__":
     odd_beds(range(60))
     square_cornered_beds()
     winding_paths()
+    near_misses()
     crowded_drawings()
     curved_verge()
     large_bed()
