@@ -12,12 +12,6 @@ SPEC.md leaves these open. Each has the answer that the program gives today.
 - **May a plant hang over the edge of the bed?** No, since what lies outside may be a path.
 - **What gives way when the shares or the order of heights can't be met?** They do, and the program
   warns. The rules below never give way.
-- **Should a sight line or a path apply to every bed that it crosses?** No. Each bed has its own origin,
-  so it has to be repeated, and there's no warning if it's left out, or misses its bed altogether. The
-  other choice is one origin for the whole site, which would also let beds be checked for overlaps.
-- **Should a drawing take more than one page?** No. It's one page that shows both pegs, so the numbers
-  get too small to print when the bed and its pegs span more than about 50 of its smallest plants. They
-  can still be zoomed on a screen. The other choice is pages at a fixed scale, with far pegs left off.
 
 ## Rules that must always hold
 1. No plant's full-grown spread crosses a path, corners included, leaves the bed or covers a sprinkler.
@@ -26,11 +20,15 @@ SPEC.md leaves these open. Each has the answer that the program gives today.
 4. The drawing, the planting list and the order agree plant for plant.
 5. The order is in whole trays, never leaves us short, and shows the spares separately.
 6. The tape measurements lead to the spot on the drawing, and to no other.
+7. Every sight line, path and sprinkler that misses its bed is warned of, and no other.
 
 ## Other rules that a user would notice
 - A spread may touch an edge, a path, a clearance or a sight line exactly. At a path's corner it keeps
   up to 5 mm away.
-- Beds aren't checked against each other, since each has its own origin.
+- Whether a path reaches its bed goes by its true corners, without those 5 mm. A corner that's within a
+  millionth of a millimeter counts as touching.
+- A bed's drawing is one page that shows both pegs, so the numbers get too small to print when the bed
+  and its pegs span more than about 50 of its smallest plants. They can still be zoomed on a screen.
 - Stems go only where whole centimeters on the tape lead, and never within 10 cm of a peg. So a
   plant needs a few millimeters to spare, and an exact fit may get fewer plants, or none.
 - Where the tapes cross within 20 degrees of a straight line, the list also gives an offset from the

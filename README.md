@@ -49,7 +49,16 @@ above.
       seed 2                        # optional: another number gives another arrangement
 
 A bed may have any number of `path`, `sprinkler` and `sightline` lines, or none. They apply to that bed
-alone, so repeat a sight line under each bed that it crosses, measured from that bed's origin.
+alone, so repeat a sight line under each bed that it crosses, measured from that bed's origin. Beds
+aren't checked against each other, so **a forgotten sight line can't be noticed.**
+
+There's a warning for each sight line's area, each path with its width and corners, and each sprinkler
+head with its clearance, that has no point in common with its bed. Touching the outline counts as
+reaching it, and so does surrounding the bed. These come in the plan's order, before the bed's other
+warnings, and count a line's heads from 1. The sheets are still written, and the exit code is 0.
+
+    warning: Gate: the sightline on line 17 doesn't reach the bed
+    warning: Gate: sprinkler 2 on line 19 doesn't reach the bed
 
 A path includes the outer corner of each bend. Its two outer edges run on until they meet, but each by
 at most half the path's width, and if they haven't met by then, a straight line joins their ends. So a
@@ -89,6 +98,8 @@ keeps these rules:
 **Only tested:**
 - Reading the plan, which includes refusing an outline that crosses or touches itself.
 - Finding a path's bends, and that each one's shape holds its whole corner and under 5 mm more.
+- That every sight line, path and sprinkler that misses its bed is warned of, and no other.
+  test/sheets.py compares the warnings with its own geometry, for about 10,000 of them.
 - Telling which file names are those of sheets, joining a name to the folder, and never replacing the
   plan itself.
 - Turning entries, readings and the order into SVG and text. test/sheets.py reads the files back for

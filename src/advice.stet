@@ -1,12 +1,38 @@
-// What the head gardener should know about a layout that keeps the rules but falls short of the
-// plan.
+// What the head gardener should know about a likely slip in the plan, or a layout that keeps the
+// rules but falls short of it.
 import ./sheet { Sheet }
+import ./site { Site }
 
 // A share is reported if it's off by more than this many percentage points.
 const share_tolerance = 5
 
 pub fn warnings(sheet: Sheet) -> List<Text> {
-  about_cover(sheet) + about_shares(sheet) + about_heights(sheet) + about_pegs(sheet)
+  about_features(sheet.bed.site)
+    + about_cover(sheet)
+    + about_shares(sheet)
+    + about_heights(sheet)
+    + about_pegs(sheet)
+}
+
+// A feature that misses its bed may have been measured from another bed's origin.
+fn about_features(site: Site) -> List<Text> {
+  var strays = List<(Int, Text)>()
+  for path in site.paths {
+    if not path.reaches(site.outline) { strays.push((path.line_number, "the path")) }
+  }
+
+  for head in site.sprinklers {
+    if not head.reaches(site.outline) { strays.push((head.line_number, "sprinkler {head.place}")) }
+  }
+
+  for sight_line in site.sight_lines {
+    if not sight_line.reaches(site.outline) {
+      strays.push((sight_line.line_number, "the sightline"))
+    }
+  }
+
+  strays.sort_by(((line_number, _)) => line_number)
+  strays.map(((line_number, name)) => "{name} on line {line_number} doesn't reach the bed")
 }
 
 // Round plants cover half to three quarters of an ordinary bed. An empty bed is left to the

@@ -6,7 +6,15 @@ import ./geometry { Length, Point, Polygon, Segment, max_length, segments_throug
 // moves them by less, so none of the paving is lost.
 const padding = 1.0
 
+// A corner that's this many millimeters from a line touches it. That's several times the error of a
+// float at 100 km.
+const touching = 0.000_001
+
 pub type Bend {
+  incoming: Segment,
+  outgoing: Segment,
+  width: Length,
+
   // It holds all of the corner that a bed could be on, and under 5 mm more.
   pub readonly kept_clear: Polygon,
 }
@@ -41,7 +49,18 @@ fn Bend.new(incoming: Segment, outgoing: Segment, width: Length) -> Bend {
   for side in corner_sides(incoming, outgoing, width) { shape = side.cut(shape, padding) }
 
   points = shape.map(at => Point.nearest(at.x, at.y) else panic("it was cut from what's in range"))
-  Bend { kept_clear: Polygon.around(points) else panic("the padding gives it some ground") }
+  kept_clear = Polygon.around(points) else panic("the padding gives it some ground")
+  Bend { incoming, outgoing, width, kept_clear }
+}
+
+// Whether the corner itself, without the padding, has a point in common with any of the segments.
+pub fn Bend.meets_any(self, segments: [Segment]) -> Bool {
+  sides = corner_sides(@incoming, @outgoing, @width)
+  segments.any(segment => {
+    var shared_part: List<Vector> = [position(segment.from), position(segment.to)]
+    for side in sides { shared_part = side.cut(shared_part, touching) }
+    not shared_part.is_empty()
+  })
 }
 
 // The corner is the ground that's behind all of these.

@@ -34,12 +34,12 @@ fn shapes_with(sight_lines: [SightLine]) -> List<Text> {
 test "the drawing shows which sight line has which limit" {
   (west, east) = (rectangle(at(0, 0), at(2000, 2000)), rectangle(at(6000, 0), at(8000, 2000)))
   low_in_west = shapes_with([
-    SightLine { area: west, height_limit: 600 },
-    SightLine { area: east, height_limit: 900 },
+    SightLine { area: west, height_limit: 600, line_number: 1 },
+    SightLine { area: east, height_limit: 900, line_number: 1 },
   ])
   low_in_east = shapes_with([
-    SightLine { area: east, height_limit: 600 },
-    SightLine { area: west, height_limit: 900 },
+    SightLine { area: east, height_limit: 600, line_number: 1 },
+    SightLine { area: west, height_limit: 900, line_number: 1 },
   ])
   expect low_in_west != low_in_east
 }

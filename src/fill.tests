@@ -90,6 +90,7 @@ test "a sight line at the back is planted with what's low enough" {
   bed.site.sight_lines.push(SightLine {
     area: rectangle(at(0, 2500), at(2500, 4500)),
     height_limit: 600,
+    line_number: 1,
   })
 
   inside = fill(bed, 10).plants.filter(plant => plant.stem.x < 2500 and plant.stem.y > 2500)
@@ -144,11 +145,11 @@ test "narrow ground is planted, whatever its direction and whatever makes it nar
     ])
     :path => {
       (from, to) = (turned(degrees, 0, width + open), turned(degrees, length, width + open))
-      site.paths.push(Walkway(2 * open, [from, to]))
+      site.paths.push(Walkway(2 * open, [from, to], line_number: 1))
     }
     :sight_line => {
       area = turned_polygon(degrees, [(0, width), (length, width), (length, open), (0, open)])
-      site.sight_lines.push(SightLine { area, height_limit: 0 })
+      site.sight_lines.push(SightLine { area, height_limit: 0, line_number: 1 })
     }
   }
 

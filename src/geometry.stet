@@ -102,18 +102,24 @@ pub fn Segment.misses_circle(self, center: Point, diameter: Diameter) -> Bool {
 
   proof nearest_point_decides(self, center, diameter)
 
+  @against_circle(center, diameter) >= 0
+}
+
+// This is negative if the segment goes into the circle, 0 if it only touches the rim, and otherwise
+// positive.
+fn Segment.against_circle(self, center: Point, diameter: Diameter) -> i128 {
   along = @dot(center)
   length_squared = @from.distance_squared(@to)
   if along <= 0 {
-    return 4 * @from.distance_squared(center) >= diameter * diameter
+    return 4 * @from.distance_squared(center) - diameter * diameter
   }
 
   if along >= length_squared {
-    return 4 * @to.distance_squared(center) >= diameter * diameter
+    return 4 * @to.distance_squared(center) - diameter * diameter
   }
 
   across = i128(@cross(center))
-  4 * across * across >= i128(diameter * diameter) * length_squared
+  4 * across * across - i128(diameter * diameter) * length_squared
 }
 
 fn Segment.has(self, point: Point) -> Bool {
@@ -132,6 +138,14 @@ fn Segment.meets(self, other: Segment) -> Bool {
     or @has(other.to)
     or other.has(@from)
     or other.has(@to)
+}
+
+// Whether the segments are no more than half the width apart. Unless they meet, they're nearest at
+// one of the four ends.
+fn Segment.is_near(self, other: Segment, width: Diameter) -> Bool {
+  @meets(other)
+    or [other.from, other.to].any(end => @against_circle(end, width) <= 0)
+    or [@from, @to].any(end => other.against_circle(end, width) <= 0)
 }
 
 // Each segment starts where the one before it ends.
@@ -274,6 +288,16 @@ pub fn Polygon.misses_circle(self, center: Point, diameter: Diameter) -> Bool {
   // A curved path has a corner at each of its many points, and nearly all are far from a plant.
   @bounds.is_far_from(center, diameter)
     or (not @encloses(center) and @edges_miss_circle(center, diameter))
+}
+
+// Whether any point that's on or inside the outline is within half the width of the center line.
+pub fn Polygon.meets_strip(self, center_line: Segment, width: Diameter) -> Bool {
+  @encloses(center_line.from) or @edges.any(edge => edge.is_near(center_line, width))
+}
+
+// Whether the two have a point in common, on their outlines or inside them.
+pub fn Polygon.meets(self, other: Polygon) -> Bool {
+  other.encloses(@edges[0].from) or other.edges.any(edge => @meets_strip(edge, 0))
 }
 
 // The smallest upright rectangle around some points.

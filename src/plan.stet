@@ -117,19 +117,26 @@ fn bad_shape(line: Line) -> Mistake {
 
 fn parse_path(line: Line) -> Walkway {
   (first, rest) = line.split()
-  Walkway(first.length(), rest.points(2))
+  Walkway(first.length(), rest.points(2), line.number)
 }
 
 fn parse_sprinklers(line: Line) -> List<Sprinkler> {
   (first, rest) = line.split()
   clearance = first.length()
-  rest.points(1).map(at => Sprinkler { at, clearance })
+  heads = rest.points(1)
+  List.filled_by(heads.size, i => Sprinkler {
+    at: heads[i],
+    clearance,
+    line_number: line.number,
+    place: i + 1,
+  })
 }
 
 fn parse_sight_line(line: Line) -> SightLine {
   (first, rest) = line.split()
   height_limit = first.length()
-  SightLine { area: Polygon.through(rest.points(3)) else fail bad_shape(line), height_limit }
+  area = Polygon.through(rest.points(3)) else fail bad_shape(line)
+  SightLine { area, height_limit, line_number: line.number }
 }
 
 fn parse_pegs(line: Line) -> Pegs {

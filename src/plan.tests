@@ -28,12 +28,14 @@ test "every part of a plan is read" {
   sage = Species { name: "Sage", spread: 400, height: 300, tray_size: 12, clump_size: 4 }
   site = Site {
     outline: rectangle(at(0, 0), at(4000, 3000)),
-    paths: [Walkway(900, [at(2000, 0), at(2000, 1000), at(3000, 3000)])],
+    paths: [Walkway(900, [at(2000, 0), at(2000, 1000), at(3000, 3000)], 7)],
     sprinklers: [
-      Sprinkler { at: at(1000, 2000), clearance: 200 },
-      Sprinkler { at: at(3000, 1000), clearance: 200 },
+      Sprinkler { at: at(1000, 2000), clearance: 200, line_number: 8, place: 1 },
+      Sprinkler { at: at(3000, 1000), clearance: 200, line_number: 8, place: 2 },
     ],
-    sight_lines: [SightLine { area: rectangle(at(0, 0), at(1000, 1000)), height_limit: 600 }],
+    sight_lines: [
+      SightLine { area: rectangle(at(0, 0), at(1000, 1000)), height_limit: 600, line_number: 9 },
+    ],
   }
 
   bed = Bed {

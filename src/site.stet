@@ -12,18 +12,22 @@ pub type Walkway {
   pub readonly width: Length,
   pub readonly stretches: List<Segment>,
   pub readonly bends: List<Bend>,
+  pub readonly line_number: Int,
 }
 
-pub fn Walkway.new(width: Length, center_line: [Point]) -> Walkway {
+pub fn Walkway.new(width: Length, center_line: [Point], line_number: Int) -> Walkway {
   Walkway {
     width,
     stretches: segments_through(center_line),
     bends: bends_along(center_line, width),
+    line_number,
   }
 }
 
-pub data Sprinkler { at: Point, clearance: Length }
-pub data SightLine { area: Polygon, height_limit: Length }
+// `place` counts the heads on its line of the plan, from 1.
+pub data Sprinkler { at: Point, clearance: Length, line_number: Int, place: Int }
+
+pub data SightLine { area: Polygon, height_limit: Length, line_number: Int }
 
 pub data Site {
   outline: Polygon,
@@ -141,3 +145,16 @@ fn Sprinkler.is_clear_of(self, stem: Point, spread: Spread) -> Bool {
 fn SightLine.is_blocked_by(self, stem: Point, spread: Spread, height: Length) -> Bool {
   height > @height_limit and not @area.misses_circle(stem, spread)
 }
+
+// A feature reaches a bed if they have any point in common, even one on the outline.
+pub fn Walkway.reaches(self, outline: Polygon) -> Bool {
+  // A corner can't be wholly inside the bed unless its stretches reach it too.
+  @stretches.any(stretch => outline.meets_strip(stretch, @width))
+    or @bends.any(bend => bend.meets_any(outline.edges))
+}
+
+pub fn Sprinkler.reaches(self, outline: Polygon) -> Bool {
+  outline.meets_strip(Segment { from: @at, to: @at }, 2 * @clearance)
+}
+
+pub fn SightLine.reaches(self, outline: Polygon) -> Bool { outline.meets(@area) }

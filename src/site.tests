@@ -8,7 +8,7 @@ test "a plant's spread may touch the bed's edge, but not cross it" {
 }
 
 test "a plant's spread may touch a path, but not cross it" {
-  path = Walkway(1000, [at(5000, 0), at(5000, 2000)])
+  path = Walkway(1000, [at(5000, 0), at(5000, 2000)], line_number: 1)
   site = Site { ..open_bed(), paths: [path] }
   expect site.allows(each(at(4200, 1000), at(5800, 1000), at(5000, 2800)), 600, 500)
   expect not site.allows(each(at(4201, 1000), at(5799, 1000), at(5000, 2799)), 600, 500)
@@ -16,7 +16,7 @@ test "a plant's spread may touch a path, but not cross it" {
 }
 
 test "a plant's spread stays off a path's outer corner, but may come within 5 mm of it" {
-  path = Walkway(2000, [at(0, 3000), at(4000, 3000), at(4000, 8000)])
+  path = Walkway(2000, [at(0, 3000), at(4000, 3000), at(4000, 8000)], line_number: 1)
   site = Site { ..open_bed(), paths: [path] }
   expect not site.allows(each(at(5099, 2100), at(4900, 1901), at(5059, 1920)), 200, 100)
   expect not site.allows(at(4950, 2050), 20, 100)
@@ -24,13 +24,22 @@ test "a plant's spread stays off a path's outer corner, but may come within 5 mm
 }
 
 test "a plant's spread stays out of a sprinkler's clearance" {
-  site = Site { ..open_bed(), sprinklers: [Sprinkler { at: at(2000, 2000), clearance: 200 }] }
+  site = Site {
+    ..open_bed(),
+    sprinklers: [Sprinkler { at: at(2000, 2000), clearance: 200, line_number: 1, place: 1 }],
+  }
+
   expect site.allows(at(2300, 2400), 600, 500)
   expect not site.allows(at(2300, 2399), 600, 500)
 }
 
 test "only a plant above the limit is kept out of a sight line, leaves and all" {
-  sight_line = SightLine { area: rectangle(at(-1000, -1000), at(3000, 3000)), height_limit: 600 }
+  sight_line = SightLine {
+    area: rectangle(at(-1000, -1000), at(3000, 3000)),
+    height_limit: 600,
+    line_number: 1,
+  }
+
   site = Site { ..open_bed(), sight_lines: [sight_line] }
   expect site.allows(at(1500, 1500), 600, 600)
   expect not site.allows(each(at(1500, 1500), at(3299, 1500)), 600, 601)
@@ -38,7 +47,12 @@ test "only a plant above the limit is kept out of a sight line, leaves and all" 
 }
 
 test "a big plant can't swallow a small sight line" {
-  sight_line = SightLine { area: rectangle(at(5200, 2200), at(5300, 2300)), height_limit: 600 }
+  sight_line = SightLine {
+    area: rectangle(at(5200, 2200), at(5300, 2300)),
+    height_limit: 600,
+    line_number: 1,
+  }
+
   expect not Site { ..open_bed(), sight_lines: [sight_line] }.allows(at(5000, 2000), 3000, 2000)
 }
 
@@ -47,7 +61,7 @@ test "where sight lines overlap, the lower limit holds" {
   limits: List<Length> = each([900, 600], [600, 900])
   site = Site {
     ..open_bed(),
-    sight_lines: limits.map(height_limit => SightLine { area, height_limit }),
+    sight_lines: limits.map(height_limit => SightLine { area, height_limit, line_number: 1 }),
   }
 
   expect not site.allows(at(1500, 1500), 600, 700)
