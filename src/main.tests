@@ -272,3 +272,26 @@ test "what misses the bed is listed in the plan's order, before other warnings" 
     }
   })
 }
+
+test "a tree that's hard against the back edge isn't said to be too far forward" with scenarios {
+  border = """
+    plant Salvia
+    spread 50cm
+    height 70cm
+    tray 6
+    plant Jacaranda
+    spread 2m
+    height 4m
+    tray 1
+    bed Border
+    outline 0,0 2.04,0 2.04,1.48 2.5,1.48 2.5,2.04 0,2.04
+    view 0,0 2.04,0
+    pegs -1,-3 4,-3
+    mix 6% Salvia
+    mix 94% Jacaranda
+    """
+  with_tool(() => {
+    expect run_plan(border)
+      == CommandResult { stdout: "Bed 1, Border: 2 plants in 2 clumps\nWrote 3 files to o\n" }
+  })
+}
