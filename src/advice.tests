@@ -1,6 +1,7 @@
 import ./geometry { Polygon }
-import ./helpers { at, sheet_of, small_sheet }
+import ./helpers { at, close_pegs, plain_bed, plant_of, sheet_of, small_sheet }
 import ./layout { Plant }
+import ./plan { Bed, Ingredient }
 
 const bare = "the plants cover less than a third of the bed"
 
@@ -41,6 +42,35 @@ test "a tall species in front of a short one is reported" {
   ])
   expect about_heights(sheet)
     == ["Aloe is, on average, nearer to the viewing edge than the shorter Sage & <thyme>"]
+}
+
+// These are in centimeters, so that the tape leads to every stem.
+type Radius = Int where 5 <= it <= 150
+type Setback = Int where 0 <= it <= 300
+
+// The two stand side by side in a bed that's 6 m deep, with their leaves this far from its front.
+fn is_warned_of(tall: Radius, tall_front: Int, short: Radius, short_front: Int) -> Bool {
+  mix = [
+    Ingredient { species: plant_of("Tall", 20 * tall, 4000), share: 50 },
+    Ingredient { species: plant_of("Short", 20 * short, 500), share: 50 },
+  ]
+  sheet = sheet_of(Bed { ..plain_bed(6000, 6000, mix), pegs: close_pegs() }, [
+    Plant { stem: at(1500, 10 * (tall_front + tall)), species: 0, clump: 0 },
+    Plant { stem: at(4500, 10 * (short_front + short)), species: 1, clump: 1 },
+  ])
+  not about_heights(sheet).is_empty()
+}
+
+test "a tall plant that can go no farther back is never reported, whatever the spreads" (
+  tall: Radius,
+  short: Radius,
+  setback: Setback,
+) {
+  expect not is_warned_of(tall, 600 - 2 * tall, short, 600 - 2 * short - setback)
+}
+
+test "one that's wholly in front of a shorter one always is" (tall: Radius, short: Radius) {
+  expect is_warned_of(tall, 0, short, 2 * tall)
 }
 
 test "badly placed pegs are reported" {

@@ -422,6 +422,19 @@ def check_bare_warning(is_warned, plants, bed, catalog):
     assert is_warned == (0 < leaves < ground / 3), f"the plants cover {leaves / ground:.0%} of the bed"
 
 
+def check_height_warnings(warnings, bed_name, plants, bed, catalog):
+    depths = defaultdict(list)
+    for plant in plants:
+        depths[plant.name].append(distance_to_line(plant.at, bed["view"]))
+    stems = {name: sum(own) / len(own) for name, own in depths.items()}
+    far_sides = {name: stems[name] + catalog[name].spread / 2 for name in stems}
+    for tall, short in itertools.permutations(stems, 2):
+        is_forward = stems[tall] < stems[short] and far_sides[tall] < far_sides[short]
+        is_due = is_forward and catalog[tall].height > 1.25 * catalog[short].height
+        warning = f"{bed_name}: {tall} is, on average, nearer to the viewing edge than the shorter {short}\n"
+        assert (warning in warnings) == is_due, f"{'missing' if is_due else 'unfair'} warning: {warning}"
+
+
 def distance_to_area(line, corners):
     """How near a line through some points comes to the ground inside an outline."""
 
@@ -493,6 +506,7 @@ def run_and_check(catalog, beds, overlap, spares):
             content += f"\n{label} {species} {int(plant.at.real)},{int(plant.at.imag)}"
         check_spacing(drawn.values(), catalog, overlap)
         check_bare_warning(f"Bed {number - 1}: the plants cover less" in warnings, drawn.values(), bed, catalog)
+        check_height_warnings(warnings, f"Bed {number - 1}", drawn.values(), bed, catalog)
         planted.update(plant.name for plant in drawn.values())
     check_order("out/nursery-order.txt", planted, catalog, spares)
 
