@@ -42,8 +42,9 @@ SPEC.md leaves these open. Each has the answer that the program gives today.
   over twice the height is left bare, unless it's in a sight line. So is a gap among shorter plants
   that only a clearly taller one would fit.
 - There's a warning for a plant with no room, a share that's off by over 5 points, a clearly taller
-  plant whose stems are nearer on average than a shorter one's, and plants whose spreads add up to less
-  than a third of the outline. The sheets are still written, and the exit code is 0.
+  plant that's nearer on average than a shorter one, both by their stems and by the far sides of their
+  spreads, and plants whose spreads add up to less than a third of the outline. The sheets are still
+  written, and the exit code is 0.
 - Spares are worked out for each plant over all the beds, and rounded up.
 - The same plan gives the same sheets. Each sheet has a code that's made from the plan's text and from
   where its plants went, so sheets that disagree have different codes, even after the program changes.

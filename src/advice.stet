@@ -63,6 +63,8 @@ fn mean_depth(sheet: Sheet, species: Size) -> F64? {
   own.sum(plant => sheet.bed.depth(plant.stem)) / F64(own.size)
 }
 
+// A wide plant's stem can't go as far back as a narrow one's, so the far sides of their spreads
+// have to be out of order too.
 fn about_heights(sheet: Sheet) -> List<Text> {
   species = sheet.layout.species
   depths = List.filled_by(species.size, i => mean_depth(sheet, i))
@@ -72,7 +74,8 @@ fn about_heights(sheet: Sheet) -> List<Text> {
       if tall.is_clearly_taller(short)
           and depths[i] is some(tall_depth)
           and depths[j] is some(short_depth)
-          and tall_depth < short_depth {
+          and tall_depth < short_depth
+          and tall_depth + F64(tall.spread) / 2.0 < short_depth + F64(short.spread) / 2.0 {
         found.push(
           "{tall.name} is, on average, nearer to the viewing edge than the shorter {short.name}"
         )
