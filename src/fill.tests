@@ -39,11 +39,14 @@ fn square_bed(sides: Size, seed: Int) -> Bed {
   Bed { ..plain, viewing_edges: copy plain.site.outline.edges[..sides], seed }
 }
 
-test "an island that's viewed from all around has its tall plants in the middle, for most seeds" {
+test "an island that's viewed from all around has its tall plants in the middle" {
   var good = 0
   for seed in 1..=12 {
     tall = fill(square_bed(4, seed), 0).plants.filter(plant => plant.species == 1)
     expect tall.size > 10
+
+    // A tall plant against the edge would be 2.7 m or more from the center.
+    expect tall.all(plant => plant.stem.distance(at(3000, 3000)) <= 2500.0)
     if tall.all(plant => plant.stem.distance(at(3000, 3000)) < 2200.0) { good += 1 }
   }
 

@@ -295,3 +295,26 @@ test "a tree that's hard against the back edge isn't said to be too far forward"
       == CommandResult { stdout: "Bed 1, Border: 2 plants in 2 clumps\nWrote 3 files to o\n" }
   })
 }
+
+test "an island with its tall plants in the middle gets no warning" with scenarios {
+  island = """
+    plant Gazania
+    spread 40cm
+    height 20cm
+    tray 6
+    plant Canna
+    spread 60cm
+    height 1.5m
+    tray 6
+    bed Island
+    outline 0,0 6,0 6,6 0,6
+    view 0,0 6,0 6,6 0,6 0,0
+    pegs 0,-2 6,-2
+    mix 80% Gazania
+    mix 20% Canna
+    """
+  with_tool(() => {
+    expect run_plan(island)
+      == CommandResult { stdout: "Bed 1, Island: 162 plants in 20 clumps\nWrote 3 files to o\n" }
+  })
+}
