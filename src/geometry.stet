@@ -100,26 +100,41 @@ pub spec fn stays_outside(segment: Segment, center: Point, diameter: Int) -> Boo
 pub fn Segment.misses_circle(self, center: Point, diameter: Diameter) -> Bool {
   claim result == stays_outside(self, center, diameter)
 
+  bounds = Bounds {
+    low: Point { x: min(@from.x, @to.x), y: min(@from.y, @to.y) },
+    high: Point { x: max(@from.x, @to.x), y: max(@from.y, @to.y) },
+  }
+
+  if bounds.is_far_from(center, diameter) {
+    proof far_circle_misses_edge(self, bounds, center, diameter)
+    return true
+  }
+
   proof nearest_point_decides(self, center, diameter)
 
-  @against_circle(center, diameter) >= 0
-}
-
-// This is negative if the segment goes into the circle, 0 if it only touches the rim, and otherwise
-// positive.
-fn Segment.against_circle(self, center: Point, diameter: Diameter) -> i128 {
   along = @dot(center)
   length_squared = @from.distance_squared(@to)
   if along <= 0 {
-    return 4 * @from.distance_squared(center) - diameter * diameter
+    return 4 * @from.distance_squared(center) >= diameter * diameter
   }
 
   if along >= length_squared {
-    return 4 * @to.distance_squared(center) - diameter * diameter
+    return 4 * @to.distance_squared(center) >= diameter * diameter
   }
 
   across = i128(@cross(center))
-  4 * across * across - i128(diameter * diameter) * length_squared
+  4 * across * across >= i128(diameter * diameter) * length_squared
+}
+
+// Whether the segment goes into the circle, or touches its rim.
+fn Segment.reaches_circle(self, center: Point, diameter: Diameter) -> Bool {
+  length_squared = @from.distance_squared(@to)
+  if 0 < @dot(center) < length_squared {
+    across = i128(@cross(center))
+    return 4 * across * across <= i128(diameter * diameter) * length_squared
+  }
+
+  4 * min(@from.distance_squared(center), @to.distance_squared(center)) <= diameter * diameter
 }
 
 fn Segment.has(self, point: Point) -> Bool {
@@ -144,8 +159,8 @@ fn Segment.meets(self, other: Segment) -> Bool {
 // one of the four ends.
 fn Segment.is_near(self, other: Segment, width: Diameter) -> Bool {
   @meets(other)
-    or [other.from, other.to].any(end => @against_circle(end, width) <= 0)
-    or [@from, @to].any(end => other.against_circle(end, width) <= 0)
+    or [other.from, other.to].any(end => @reaches_circle(end, width))
+    or [@from, @to].any(end => other.reaches_circle(end, width))
 }
 
 // Each segment starts where the one before it ends.
