@@ -70,7 +70,6 @@ proof fn circle_is_off_segment(edge: Segment, center: Point, diameter: Int, poin
     } else {
       (step, steps) = (edge.dot(point), edge.from.distance_squared(edge.to))
       (x, y) = (center.x - point.x, center.y - point.y)
-      prove is_outside_at(edge, step, steps, center, diameter)
       gap_is_wide(edge, step, steps, center, diameter, steps * x, steps * y)
       between_is_inside(x, y, y, steps * y, steps, diameter)
     }
@@ -214,10 +213,8 @@ proof fn far_on_one_axis(from: Int, to: Int, step: Int, steps: Int, diameter: In
 
   gap = steps * from - step * (from - to)
   if 2 * min(from, to) > diameter {
-    prove (steps - step) * (2 * from - diameter) + step * (2 * to - diameter) >= 0
     square_is_no_less(2 * gap, steps * diameter)
   } else if 2 * max(from, to) < -diameter {
-    prove (steps - step) * (-2 * from - diameter) + step * (-2 * to - diameter) >= 0
     square_is_no_less(-2 * gap, steps * diameter)
   }
 }

@@ -162,7 +162,6 @@ proof fn runs_are_clumps(entries: [Entry], first: Int) {
 
   if entries.size > 0 {
     run = entries.chunks_by(entry => entry.clump_number)[0]
-    prove every i in 0..run.size { entries[i].clump_number == first }
     prove every i in 0..run.size {
       entries[i].number == i + 1 and entries[i].plant.species == entries[0].plant.species
     }

@@ -116,6 +116,7 @@ pub proof fn leaves_do_no_harm(
   claim every sight_line in site.sight_lines {
     height <= sight_line.height_limit or not is_inside(sight_line.area, leaf)
   } by {
+    // None of its edges comes between the stem and the leaf.
     circle_is_on_one_side(sight_line.area, stem, spread, leaf)
   }
 }
