@@ -104,9 +104,10 @@ keeps these rules:
   plan itself.
 - Turning entries, readings and the order into SVG and text. test/sheets.py reads the files back for
   over 100 odd beds, follows the tapes, and checks the rules above and that the sheets agree plant for
-  plant. It compares each drawing's outline, pegs, paths and their corners, sprinklers, sight lines, viewing edges, scale
-  bar, numbers and colors with the plan, and checks that no filled shape hides a number, a peg's letter
-  or a sprinkler. It doesn't render the drawing, so it only estimates how wide a text is.
+  plant. It compares each drawing's outline, pegs, paths and their corners, sprinklers, sight lines,
+  viewing edges, scale bar, numbers and colors with the plan, and checks that no filled shape hides a
+  number, a peg's letter or a sprinkler. It doesn't render the drawing, so it only estimates how wide a
+  text is.
 - That the two tapes meet within a millimeter of the spot on the drawing.
 - That beds are well filled, in clumps, close to their shares and with the taller plants behind. These
   are aims, and a bed's shape can defeat them. The warnings about them are only tested too.
