@@ -1,7 +1,7 @@
 # Notes
 
 ## Open questions
-SPEC.md leaves these open. Each has the answer that the program gives today.
+SPEC.md and the tickets leave these open. Each has the answer that the program gives today.
 
 - **Is a share a part of the ground, or of the number of plants?** Of the planted ground, by
   full-grown spread. By number, one shrub would count for no more than one seedling.
@@ -12,6 +12,8 @@ SPEC.md leaves these open. Each has the answer that the program gives today.
 - **May a plant hang over the edge of the bed?** No, since what lies outside may be a path.
 - **What gives way when the shares or the order of heights can't be met?** They do, and the program
   warns. The rules below never give way.
+- **May a pair's pegs be farther apart than the tape is long?** Yes, with no warning, since that
+  distance isn't a reading. It takes two lengths of tape to check it.
 
 ## Rules that must always hold
 1. No plant's full-grown spread crosses a path, corners included, leaves the bed or covers a sprinkler.
@@ -19,20 +21,33 @@ SPEC.md leaves these open. Each has the answer that the program gives today.
 3. No plant above the height limit reaches into a driveway's sight line.
 4. The drawing, the planting list and the order agree plant for plant.
 5. The order is in whole trays, never leaves us short, and shows the spares separately.
-6. The tape measurements lead to the spot on the drawing, and to no other.
+6. Every reading, taken from the pegs that it names, leads to its plant's spot on the drawing, and to
+   no other.
 7. Every sight line, path and sprinkler that misses its bed is warned of, and no other.
+8. No reading is longer than the tape.
+9. Each plant is in just one section, and that section's list and drawing agree plant for plant.
+10. Each clump is in one section, whose pair reaches all its plants and is the best for at least one.
 
 ## Other rules that a user would notice
 - A spread may touch an edge, a path, a clearance or a sight line exactly. At a path's corner it keeps
   up to 5 mm away.
 - Whether a path reaches its bed goes by its true corners, without those 5 mm. A corner that's within a
   millionth of a millimeter counts as touching.
-- A bed's drawing is one page that shows both pegs, so the numbers get too small to print when the bed
-  and its pegs span more than about 50 of its smallest plants. They can still be zoomed on a screen.
-- Stems go only where whole centimeters on the tape lead, and never within 10 cm of a peg. So a
+- A drawing is one page that shows its pegs, so the numbers get too small to print when the bed or the
+  section, with its pegs, spans more than about 50 of its smallest plants. They can still be zoomed on
+  a screen.
+- A section's drawing shows only its own two pegs. Its key has every plant of the mix, even with a count
+  of 0, while the list names only those to carry there. An empty section isn't on the list.
+- Reach, and which pair is best, go by the true distance to the stem, and not by the rounded reading.
+- Where a drift of one plant runs on beyond its pair's reach, the rest joins a clump of its kind that it
+  touches, or is listed as a new one. So there may be clumps of one or two plants there.
+- Unreached ground that's too small for a 10 cm circle may or may not be warned of. Ground under a path
+  counts. Unreached ground also counts as part of the bed in the warning about a third of it.
+- Stems go only where whole centimeters on the tape lead, and never within 10 cm of any peg. So a
   plant needs a few millimeters to spare, and an exact fit may get fewer plants, or none.
 - Where the tapes cross within 20 degrees of a straight line, the list also gives an offset from the
-  pegs' line, and that's the one to use. There's a warning if most of a bed needs one.
+  pegs' line, and that's the one to use. There's a warning if most of a bed's plants need one, each
+  by its own pair.
 - On the drawing, a peg's letter is on the peg, unless it would hide something. Then a ring marks the
   peg, and a line leads to the letter.
 - Without a `clump` line, a clump is about 15 plants for a spread under 30 cm, 9 under 45 cm, 6 under
