@@ -5,6 +5,7 @@ import ./plan { Bed, Ingredient }
 import ./sheet { Sheet }
 import ./site { Site }
 import ./species { Species, Spread, usual_clump_size }
+import ./survey { Pair, Survey, Tape }
 
 pub fn at(x: Coordinate, y: Coordinate) -> Point { Point { x, y } }
 
@@ -15,6 +16,21 @@ pub fn rectangle(low: Point, high: Point) -> Polygon {
 // These are so close together that every reading has an offset, so any point whose x and y are
 // whole centimeters is markable.
 pub fn close_pegs() -> Pegs { Pegs { a: at(-9000, -9000), b: at(-8990, -9000) } }
+
+// These are in meters.
+pub fn pair(a_x: Int, a_y: Int, b_x: Int, b_y: Int) -> Pegs {
+  Pegs { a: at(1000 * a_x, 1000 * a_y), b: at(1000 * b_x, 1000 * b_y) }
+}
+
+// The pairs are on lines 1, 2 and so on.
+pub fn survey_of(tape: Tape?, pairs: [Pegs]) -> Survey {
+  var survey = Survey(tape, Pair { pegs: pairs[0], line_number: 1 })
+  for i in 1..pairs.size {
+    expect survey.add(Pair { pegs: pairs[i], line_number: i + 1 })
+  }
+
+  survey
+}
 
 pub fn plant_of(name: Str, spread: Spread, height: Length) -> Species {
   Species { name, spread, height, tray_size: 6, clump_size: usual_clump_size(spread) }

@@ -1,4 +1,4 @@
-// Tape measurements from the two fixed pegs, A and B.
+// Tape measurements from one pair of fixed pegs, which are called A and B here.
 import ./geometry { Point, Segment, max_length }
 
 // Where the tapes cross at less than 20 degrees, a slip of 1 cm can move the spot by 6 cm or more.
@@ -27,7 +27,7 @@ pub data Offset { along: Int, out: Int }
 pub data Reading { from_a: Int, from_b: Int, side: Side, offset: Offset? }
 
 // The claims work these out for themselves, so that they share no slip with the geometry module.
-spec fn apart_squared(a: Point, b: Point) -> Int {
+pub spec fn apart_squared(a: Point, b: Point) -> Int {
   (a.x - b.x) * (a.x - b.x) + (a.y - b.y) * (a.y - b.y)
 }
 
@@ -127,6 +127,8 @@ pub fn Pegs.measure(self, point: Point) -> Reading {
 
   Reading { from_a: centimeters(to_a, 1), from_b: centimeters(to_b, 1), side, offset }
 }
+
+pub fn Pegs.needs_offset(self, point: Point) -> Bool { @measure(point).offset is not none }
 
 // Where a gardener who follows the reading ends up.
 fn Pegs.locate(self, reading: Reading) -> Point? {

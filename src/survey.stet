@@ -1,0 +1,117 @@
+// What a bed is set out with: its pairs of pegs, and the tapes. Each pair makes a section, which is
+// known here by its index.
+import ./geometry { Point, max_length }
+import ./pegs { Pegs, apart_squared }
+
+// There's one for each letter.
+pub const max_pegs = 26
+
+// The tapes' length, in millimeters.
+pub type Tape = Int where 0 < it <= max_length and it % 10 == 0
+
+pub data Pair { pegs: Pegs, line_number: Int }
+
+pub type Survey {
+  pub readonly tape: Tape?,
+  pub readonly pairs: List<Pair>,
+  pub readonly pegs: List<Point>,  // In the order of their letters.
+}
+  claim @pairs.size > 0 and @pegs.size <= max_pegs
+  claim every pair in @pairs { @pegs.has(pair.pegs.a) and @pegs.has(pair.pegs.b) }
+
+pub fn Survey.new(tape: Tape?, first: Pair) -> Survey {
+  Survey { tape, pairs: [first], pegs: [first.pegs.a, first.pegs.b] }
+}
+
+// Adds a section, and returns true, unless there are no letters left for its pegs.
+pub fn Survey.add(edit self, pair: Pair) -> Bool {
+  claim @pairs == if result { old @pairs + [pair] } else { old @pairs }
+
+  var pegs = copy @pegs
+  pegs.push_unique(pair.pegs.a)
+  pegs.push_unique(pair.pegs.b)
+  if pegs.size > max_pegs { return false }
+  @pegs = pegs
+  @pairs.push(pair)
+  true
+}
+
+pub fn Survey.letter(self, peg: Point) -> Char {
+  require @pegs.has(peg)
+
+  // A letter never stands for two pegs.
+  claim 0 <= Int(result) - 65 < @pegs.size and @pegs[Int(result) - 65] == peg
+
+  Char(u8('A') + u8(@pegs.find(peg) else panic("it's one of the pegs")))
+}
+
+pub fn Survey.letters(self, section: Size) -> (Char, Char) {
+  pegs = @pairs[section].pegs
+  (@letter(pegs.a), @letter(pegs.b))
+}
+
+spec fn to_farther(pegs: Pegs, spot: Point) -> Int {
+  max(apart_squared(pegs.a, spot), apart_squared(pegs.b, spot))
+}
+
+// Neither peg is farther away than the tape is long.
+pub spec fn is_in_reach(tape: Tape?, pegs: Pegs, spot: Point) -> Bool {
+  if tape is some(length) { to_farther(pegs, spot) <= length * length } else { true }
+}
+
+// The square of the distance to the farther peg.
+fn farther(pegs: Pegs, spot: Point) -> Int {
+  claim result == to_farther(pegs, spot)
+
+  max(pegs.a.distance_squared(spot), pegs.b.distance_squared(spot))
+}
+
+pub fn Survey.reaches(self, section: Size, spot: Point) -> Bool {
+  require section < @pairs.size
+  claim result == is_in_reach(@tape, @pairs[section].pegs, spot)
+
+  length = @tape else return true
+  farther(@pairs[section].pegs, spot) <= length * length
+}
+
+// One pair needs no offset where the other does. Failing that, its farther peg is nearer.
+spec fn is_better(one: Pegs, other: Pegs, spot: Point) -> Bool {
+  if one.needs_offset(spot) != other.needs_offset(spot) {
+    other.needs_offset(spot)
+  } else {
+    to_farther(one, spot) < to_farther(other, spot)
+  }
+}
+
+// Of the pairs that reach the spot, none is better than this one, and it's better than any earlier.
+pub spec fn is_best(survey: Survey, section: Int, spot: Point) -> Bool {
+  0 <= section < survey.pairs.size
+    and is_in_reach(survey.tape, survey.pairs[section].pegs, spot)
+    and every i, other in survey.pairs {
+      if is_in_reach(survey.tape, other.pegs, spot) {
+        not is_better(other.pegs, survey.pairs[section].pegs, spot)
+          and (i >= section or is_better(survey.pairs[section].pegs, other.pegs, spot))
+      }
+    }
+}
+
+// Returns the section of the spot's best pair, or none if no pair reaches it.
+pub fn Survey.best_at(self, spot: Point) -> Size? {
+  claim if result is some(section) {
+    is_best(self, section, spot)
+  } else {
+    every pair in @pairs { not is_in_reach(@tape, pair.pegs, spot) }
+  }
+
+  var best: Size? = none, best_rank = (true, 0)
+  for section, pair in @pairs {
+    if not @reaches(section, spot) { continue }
+    rank = (pair.pegs.needs_offset(spot), farther(pair.pegs, spot))
+    if best is none or rank < best_rank {
+      best = section
+      best_rank = rank
+    }
+  }
+
+  best
+}
