@@ -88,7 +88,7 @@ fn about_heights(sheet: Sheet) -> List<Text> {
 
 fn about_pegs(sheet: Sheet) -> List<Text> {
   plants = sheet.layout.plants
-  by_offset = plants.count(plant => sheet.bed.pegs.measure(plant.stem).offset is not none)
+  by_offset = plants.count(plant => sheet.layout.reading(plant).offset is not none)
   if 2 * by_offset <= plants.size { return [] }
   ["the tapes cross too flatly for most plants; set the pegs wide apart, and back from the bed"]
 }

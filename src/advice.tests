@@ -54,7 +54,7 @@ fn is_warned_of(tall: Radius, tall_front: Int, short: Radius, short_front: Int) 
     Ingredient { species: plant_of("Tall", 20 * tall, 4000), share: 50 },
     Ingredient { species: plant_of("Short", 20 * short, 500), share: 50 },
   ]
-  sheet = sheet_of(Bed { ..plain_bed(6000, 6000, mix), pegs: close_pegs() }, [
+  sheet = sheet_of(Bed { ..plain_bed(6000, 6000, mix), survey: close_pegs() }, [
     Plant { stem: at(1500, 10 * (tall_front + tall)), species: 0, clump: 0 },
     Plant { stem: at(4500, 10 * (short_front + short)), species: 1, clump: 1 },
   ])

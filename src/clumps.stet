@@ -10,7 +10,7 @@ import ./species { Species }
 // How many directions are tried around each plant. More of them pack tighter, and take longer.
 const directions = 36
 
-// The ground is narrow where the site leaves fewer of those directions than this.
+// The ground is narrow where the site and the tape leave fewer of those directions than this.
 const open_directions = 4
 
 // How much longer than wide a clump would be on open ground.
@@ -20,7 +20,7 @@ pub data Spot { at: Point, depth: F64 }
 
 // Returns a scatter of the spots where this species could stand in the empty bed, back to front.
 pub fn starting_spots(bed: Bed, species: Species, edit rng: Rng) -> List<Spot> {
-  search = Search { site: bed.site, pegs: bed.pegs, species }
+  search = Search { site: bed.site, survey: bed.survey, species }
   area = Bounds.around(bed.site.outline.corners())
   coarse = search.scatter(area, species.spread.ceil_div(3), edit rng)
 
@@ -49,7 +49,7 @@ fn ring_around(layout: Layout, stem: Point, species: Size, edit rng: Rng) -> Lis
     ring.push(point)
   }
 
-  search = Search { site: layout.site, pegs: layout.pegs, species: layout.species[species] }
+  search = Search { site: layout.site, survey: layout.survey, species: layout.species[species] }
   if is_narrow(search, ring) { spots_along(search, stem, spacing, edit rng) } else { ring }
 }
 
@@ -72,11 +72,18 @@ fn spots_along(search: Search, stem: Point, spacing: F64, edit rng: Rng) -> List
     .sorted_by(spot => spot.distance_squared(stem))
 }
 
-fn free_spot_near(layout: Layout, point: Point, species: Size) -> Point? {
+// A clump is in the section that's best for its first plant.
+pub fn first_of_clump(layout: Layout, stem: Point, species: Size) -> Plant {
+  section = layout.survey.best_at(stem) else panic("a starting spot is within reach")
+  Plant { stem, species, clump: layout.plants.size, section }
+}
+
+// Returns a spot for one more plant of the neighbor's clump.
+fn free_spot_near(layout: Layout, point: Point, neighbor: Plant) -> Point? {
   // Most points are taken, and this spares them the work of finding a markable spot.
-  if not layout.has_room(point, species) { return none }
-  stem = try layout.pegs.markable_near(point)
-  if layout.has_room(stem, species) { stem } else { none }
+  if not layout.has_room(point, neighbor.species) { return none }
+  stem = try layout.survey.markable_near(neighbor.section, point)
+  if layout.has_room(stem, neighbor.species) { stem } else { none }
 }
 
 fn add_checked(edit layout: Layout, plant: Plant) {
@@ -107,7 +114,7 @@ pub fn grow(edit layout: Layout, first: Plant, least: Int, most: Int, edit rng: 
 
   while size < most {
     candidate = candidates.pop(is_cheaper) else break
-    stem = free_spot_near(layout, candidate.at, first.species) else continue
+    stem = free_spot_near(layout, candidate.at, first) else continue
     if held_back.any(other => crowds(stem, spread, other, spread, layout.overlap)) { continue }
 
     held_back.push(stem)
@@ -128,7 +135,7 @@ pub fn grow(edit layout: Layout, first: Plant, least: Int, most: Int, edit rng: 
 // Adds plants to this one's clump, in any gaps that are right beside it.
 pub fn fill_gaps_beside(edit layout: Layout, plant: Plant, edit rng: Rng) {
   for point in ring_around(layout, plant.stem, plant.species, edit rng) {
-    stem = free_spot_near(layout, point, plant.species) else continue
+    stem = free_spot_near(layout, point, plant) else continue
     add_checked(edit layout, Plant { ..plant, stem })
   }
 }

@@ -6,7 +6,7 @@ fn sage() -> Species { plant_of("Sage", 400, 500) }
 
 fn empty(width: Coordinate, depth: Coordinate) -> (Bed, Layout) {
   bed = plain_bed(width, depth, [Ingredient { species: sage(), share: 100 }])
-  (bed, Layout(bed.site, bed.pegs, [sage()], 0))
+  (bed, Layout(bed.site, bed.survey, [sage()], 0))
 }
 
 test "starting spots run from the back to the front, even in a bed that's barely wide enough" {
@@ -41,7 +41,7 @@ test "a clump that has no room for its least size plants nothing" {
 test "a gap is filled from the clump beside it" {
   (bed, start) = empty(900, 500)
   var layout = start, rng = random.new(1)
-  stem = bed.pegs.markable_near(at(230, 250)) else panic("the pegs are well placed")
+  stem = bed.survey.start_near(at(230, 250)) else panic("the pegs are well placed")
   first = Plant { stem, species: 0, clump: 3 }
   expect layout.add(first)
   fill_gaps_beside(edit layout, first, edit rng)

@@ -31,7 +31,7 @@ fn color(species: Size, lightness: Int) -> Text {
 
 pub fn svg(sheet: Sheet, stamp: Str) -> Text {
   bed = sheet.bed
-  bounds = Bounds.around(bed.site.outline.corners() + [bed.pegs.a, bed.pegs.b])
+  bounds = Bounds.around(bed.site.outline.corners() + bed.survey.pegs)
   (width, depth) = (F64(bounds.high.x - bounds.low.x), F64(bounds.high.y - bounds.low.y))
   pixel = max(width / F64(page_width - 2 * margin), depth / F64(tallest_map))  // In millimeters.
   map_height = (depth / pixel).to_int_clamped(0, tallest_map) + 2 * margin
@@ -197,13 +197,14 @@ fn markers(sheet: Sheet, pixel: F64) -> List<Html> {
 }
 
 fn pegs(sheet: Sheet, pixel: F64) -> Html {
-  (a, b) = (sheet.bed.pegs.a, sheet.bed.pegs.b)
+  pair = sheet.bed.survey.pairs[0].pegs
+  (a, b) = (pair.a, pair.b)
   taken = sheet.entries.map(entry => number_mark(sheet, entry, pixel))
     + sheet.bed.site.sprinklers.map(sprinkler => Mark(sprinkler.at, head_radius * pixel))
   tag_a = place_tag(a, b, taken + [Mark(b, peg_radius * pixel)], pixel)
   tag_b = place_tag(b, a, taken + [Mark(a, peg_radius * pixel), tag_a], pixel)
   """
-    <g stroke="{ink}" stroke-width="{number(pixel)}" stroke-dasharray="{number(6.0 * pixel)}">{line(sheet.bed.pegs.line())}</g>
+    <g stroke="{ink}" stroke-width="{number(pixel)}" stroke-dasharray="{number(6.0 * pixel)}">{line(pair.line())}</g>
     {peg(a, tag_a, "A", pixel)}
     {peg(b, tag_b, "B", pixel)}
     """

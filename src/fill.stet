@@ -1,9 +1,9 @@
 // Fills a bed with clumps, from the back to the front. This is a search for a good-looking layout,
 // and no rule depends on it: the Layout refuses any plant that would break one.
 import random { Rng }
-import ./clumps { Spot, fill_gaps_beside, grow, starting_spots }
+import ./clumps { Spot, fill_gaps_beside, first_of_clump, grow, starting_spots }
 import ./geometry { Point, max_length }
-import ./layout { Layout, Overlap, Plant }
+import ./layout { Layout, Overlap }
 import ./plan { Bed, Ingredient }
 import ./species { usual_clump_size }
 
@@ -19,7 +19,7 @@ const smallest_clump = 3
 
 // The result's species are those of the bed's mix, in the same order.
 pub fn fill(bed: Bed, overlap: Overlap) -> Layout {
-  claim result.site == bed.site and result.pegs == bed.pegs and result.overlap == overlap
+  claim result.site == bed.site and result.survey == bed.survey and result.overlap == overlap
   claim result.species == bed.mix.map(ingredient => ingredient.species)
 
   var rng = random.new(bed.seed)
@@ -118,10 +118,10 @@ fn attempt(
   quotas: [Quota],
   edit rng: Rng,
 ) -> Layout {
-  claim result.site == bed.site and result.pegs == bed.pegs and result.overlap == overlap
+  claim result.site == bed.site and result.survey == bed.survey and result.overlap == overlap
   claim result.species == bed.mix.map(ingredient => ingredient.species)
 
-  var layout = Layout(bed.site, bed.pegs, bed.mix.map(ingredient => ingredient.species), overlap)
+  var layout = Layout(bed.site, bed.survey, bed.mix.map(ingredient => ingredient.species), overlap)
   var sweeps = List.filled_by(bed.mix.size, i => Sweep(bed.mix, bed.mix[i], quotas[i], spots[i]))
   shortest_first = List.filled_by(bed.mix.size, i => i).sorted_by(i => bed.mix[i].species.height)
 
@@ -173,7 +173,7 @@ fn plant_clump(
   while next_spot(layout, species, spots, edit sweep) is some(index) {
     if is_hidden(layout, bed, spots[index].at, species) { continue }
     if sweep.is_taking_leftovers and is_among_shorter(layout, spots[index].at, species) { continue }
-    first = Plant { stem: spots[index].at, species, clump: layout.plants.size }
+    first = first_of_clump(layout, spots[index].at, species)
     size = grow(edit layout, first, min(smallest_clump, most), most, edit rng)
     sweep.planted += size
     if size > 0 { return true }
@@ -182,7 +182,7 @@ fn plant_clump(
   // A small bed may have room for less than a clump.
   if sweep.planted > 0 { return false }
   spot = spots.first_where(spot => layout.has_room(spot.at, species)) else return false
-  first = Plant { stem: spot.at, species, clump: layout.plants.size }
+  first = first_of_clump(layout, spot.at, species)
   sweep.planted += grow(edit layout, first, 1, most, edit rng)
   sweep.planted > 0
 }

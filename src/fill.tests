@@ -1,7 +1,6 @@
 import math { tau }
 import ./geometry { Length, Polygon, Segment }
-import ./helpers { at, plain_bed, plant_of, rectangle }
-import ./pegs { Pegs }
+import ./helpers { at, one_pair, pair, plain_bed, plant_of, rectangle, survey_of }
 import ./site { SightLine, Site, Walkway }
 import ./species { Spread }
 
@@ -156,8 +155,8 @@ test "narrow ground is planted, whatever its direction and whatever makes it nar
     }
   }
 
-  pegs = Pegs { a: turned(degrees, 0, -length / 2), b: turned(degrees, length, -length / 2) }
-  bed = Bed { ..plain_bed(1, 1, [part(100, spread, 300)]), site, pegs, seed }
+  survey = one_pair(turned(degrees, 0, -length / 2), turned(degrees, length, -length / 2))
+  bed = Bed { ..plain_bed(1, 1, [part(100, spread, 300)]), site, survey, seed }
   arm = Segment { from: at(0, 0), to: turned(degrees, length, 0) }
   expect fill(bed, 0).plants.count(plant => arm.dot(plant.stem) > 0) >= 14
 }
@@ -206,4 +205,24 @@ test "a small bed with a long, thin spike is quick to fill" (
   mix = [part(50, spread, 500), part(50, if other_fits { 400 } else { 2100 }, 500)]
   layout = fill(Bed { ..plain_bed(2000, 2000, mix), site: Site { outline } }, 0)
   expect layout.count_of(0) > 0
+}
+
+// The bed is a kilometer square, so this also fails by running out of time.
+test "only the ground within the tape's reach is searched and planted, in the shares asked for" {
+  survey = survey_of(8000, [pair(500, -1, 504, -1)])
+  bed = Bed { ..plain_bed(1_000_000, 1_000_000, border(1).mix), survey }
+  layout = fill(bed, 10)
+  expect layout.plants.all(plant => survey.pegs.all(peg => peg.distance(plant.stem) <= 8000.0))
+
+  // The pair reaches 57 square meters of it.
+  got = layout.areas()
+  expect got.sum() > 0.7 * 57_000_000.0
+  for i, ingredient in bed.mix {
+    expect (100.0 * got[i] / got.sum() - F64(ingredient.share)).abs() < 5.0
+  }
+}
+
+test "a tape that reaches everywhere doesn't change the layout" {
+  taped = Bed { ..border(1), survey: survey_of(30_000, [pair(0, -2, 9, -2)]) }
+  expect fill(taped, 10).plants == fill(border(1), 10).plants
 }

@@ -15,7 +15,7 @@ pub fn rectangle(low: Point, high: Point) -> Polygon {
 
 // These are so close together that every reading has an offset, so any point whose x and y are
 // whole centimeters is markable.
-pub fn close_pegs() -> Pegs { Pegs { a: at(-9000, -9000), b: at(-8990, -9000) } }
+pub fn close_pegs() -> Survey { one_pair(at(-9000, -9000), at(-8990, -9000)) }
 
 // These are in meters.
 pub fn pair(a_x: Int, a_y: Int, b_x: Int, b_y: Int) -> Pegs {
@@ -32,6 +32,8 @@ pub fn survey_of(tape: Tape?, pairs: [Pegs]) -> Survey {
   survey
 }
 
+pub fn one_pair(a: Point, b: Point) -> Survey { survey_of(none, [Pegs { a, b }]) }
+
 pub fn plant_of(name: Str, spread: Spread, height: Length) -> Species {
   Species { name, spread, height, tray_size: 6, clump_size: usual_clump_size(spread) }
 }
@@ -42,7 +44,7 @@ pub fn plain_bed(width: Coordinate, depth: Coordinate, mix: [Ingredient]) -> Bed
     name: "Test",
     site: Site { outline: rectangle(at(0, 0), at(width, depth)) },
     viewing_edges: [Segment { from: at(0, 0), to: at(width, 0) }],
-    pegs: Pegs { a: at(0, -2000), b: at(width, -2000) },
+    survey: one_pair(at(0, -2000), at(width, -2000)),
     mix,
     seed: 1,
   }
@@ -50,7 +52,7 @@ pub fn plain_bed(width: Coordinate, depth: Coordinate, mix: [Ingredient]) -> Bed
 
 // A sheet for plants that were placed by hand.
 pub fn sheet_of(bed: Bed, plants: [Plant]) -> Sheet {
-  var layout = Layout(bed.site, bed.pegs, bed.mix.map(ingredient => ingredient.species), 0)
+  var layout = Layout(bed.site, bed.survey, bed.mix.map(ingredient => ingredient.species), 0)
   for plant in plants { expect layout.add(plant) }
   Sheet(bed, layout)
 }
@@ -61,7 +63,7 @@ pub fn small_sheet() -> Sheet {
     Ingredient { species: plant_of("Sage & <thyme>", 400, 300), share: 20 },
     Ingredient { species: plant_of("Aloe", 500, 800), share: 80 },
   ]
-  bed = Bed { ..plain_bed(8000, 4000, mix), pegs: Pegs { a: at(0, 0), b: at(8000, 0) } }
+  bed = Bed { ..plain_bed(8000, 4000, mix), survey: one_pair(at(0, 0), at(8000, 0)) }
   sheet_of(bed, [
     Plant { stem: at(4000, 200), species: 0, clump: 0 },
     Plant { stem: at(3499, 3002), species: 1, clump: 1 },

@@ -2,15 +2,17 @@
 // spots can't break the rules.
 import ./geometry { Length, Point }
 import ./grid { CellSize, Grid, Square, overlap }
-import ./pegs { Pegs, suits_tape }
+import ./pegs { Reading }
 import ./site { Site, suits_site }
 import ./species { Species, Spread }
+import ./survey { Survey, suits_section }
 
 // A percentage of the smaller plant's spread. Beyond half, its stem would be under its neighbor.
 pub type Overlap = Int where 0 <= it <= 50
 
-// `species` is an index into the layout's species. Plants of one clump have the same `clump`.
-pub data Plant { stem: Point, species: Size, clump: Size }
+// `species` is an index into the layout's species, and `section` into its survey's pairs. Plants of
+// one clump have the same `clump`.
+pub data Plant { stem: Point, species: Size, clump: Size, section: Size = 0 }
 
 // Two spreads overlap by (a + b) / 2 less the distance between the stems. This is that rule, times
 // 200 and squared.
@@ -47,7 +49,7 @@ proof fn one_side_is_enough(x: Int, y: Int, least: Int) {
 
 pub type Layout {
   pub readonly site: Site,
-  pub readonly pegs: Pegs,
+  pub readonly survey: Survey,
   pub readonly species: List<Species>,
   pub readonly overlap: Overlap,
   pub readonly plants: List<Plant>,
@@ -79,8 +81,8 @@ pub type Layout {
     every j, b in @plants { i == j or a.stem != b.stem }
   }
 
-  // Every stem is clear of the pegs, on a spot that the tape leads to.
-  claim every plant in @plants { suits_tape(@pegs, plant.stem) }
+  // Every stem is clear of the pegs, on a spot that its own pair reaches and leads to.
+  claim every plant in @plants { suits_section(@survey, plant.section, plant.stem) }
 
   claim @grid.squares.size == @plants.size
   claim every i, plant in @plants {
@@ -89,15 +91,15 @@ pub type Layout {
 
 pub fn Layout.new(
   take site: Site,
-  pegs: Pegs,
+  take survey: Survey,
   take species: List<Species>,
   allowed: Overlap,
 ) -> Layout {
   claim result.site == old site and result.species == old species and result.overlap == allowed
-  claim result.pegs == pegs and result.plants.is_empty()
+  claim result.survey == old survey and result.plants.is_empty()
 
   cell_size: CellSize = 2 * (species.map(kind => kind.spread).min() else 1)
-  Layout { site, pegs, species, overlap: allowed, plants: [], grid: Grid(cell_size) }
+  Layout { site, survey, species, overlap: allowed, plants: [], grid: Grid(cell_size) }
 }
 
 spec fn is_uncrowded(layout: Layout, stem: Point, spread: Int) -> Bool {
@@ -135,22 +137,30 @@ fn Layout.is_crowded(self, stem: Point, spread: Spread) -> Bool {
 
 // Adds the plant if the rules allow it, and returns whether they did.
 pub fn Layout.add(edit self, plant: Plant) -> Bool {
-  require plant.species < @species.size
-  claim result == ((old self).has_room(plant.stem, plant.species) and suits_tape(@pegs, plant.stem))
+  require plant.species < @species.size, plant.section < @survey.pairs.size
+  claim result
+    == ((old self).has_room(plant.stem, plant.species)
+      and suits_section(@survey, plant.section, plant.stem))
   claim @plants == if result { old @plants + [plant] } else { old @plants }
   claim @site == old @site and @species == old @species and @overlap == old @overlap
-  claim @pegs == old @pegs
+  claim @survey == old @survey
 
-  if not @has_room(plant.stem, plant.species) or not @pegs.is_markable(plant.stem) { return false }
+  if not @has_room(plant.stem, plant.species) { return false }
+  if not @survey.is_markable(plant.section, plant.stem) { return false }
   @grid.add(square_around(plant.stem, @species[plant.species].spread))
   @plants.push(plant)
   true
 }
 
+// How to find the plant from its own section's pegs.
+pub fn Layout.reading(self, plant: Plant) -> Reading {
+  @survey.pairs[plant.section].pegs.measure(plant.stem)
+}
+
 // The planting list never sends a gardener to the same place twice.
 pub proof fn readings_differ(layout: Layout, i: Size, j: Size) {
-  require i < j < layout.plants.size
-  claim layout.pegs.measure(layout.plants[i].stem) != layout.pegs.measure(layout.plants[j].stem)
+  require i < j < layout.plants.size, layout.plants[i].section == layout.plants[j].section
+  claim layout.reading(layout.plants[i]) != layout.reading(layout.plants[j])
 }
 
 // Whether `is_wanted` accepts the species of any plant whose leaves come within `reach` of the

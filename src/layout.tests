@@ -1,4 +1,4 @@
-import ./helpers { at, close_pegs, plant_of, rectangle }
+import ./helpers { at, close_pegs, one_pair, pair, plant_of, rectangle, survey_of }
 
 const small = 0
 const large = 1
@@ -32,11 +32,20 @@ test "a plant that the site doesn't allow is refused" {
 
 test "a stem that's between the tape's marks, or too near a peg, is refused" {
   var layout =
-    Layout(empty_layout(0).site, Pegs { a: at(0, 0), b: at(3000, 0) }, [plant_of("Moss", 1, 1)], 0)
+    Layout(empty_layout(0).site, one_pair(at(0, 0), at(3000, 0)), [plant_of("Moss", 1, 1)], 0)
   stem = each(at(0, 4001), at(2, 4000), at(1503, 0), at(0, 0), at(90, 0), at(3000, 0), at(3090, 0))
   expect layout.has_room(stem, 0)
   expect not layout.add(Plant { stem, species: 0, clump: 0 })
   for markable in [at(0, 4000), at(1500, 0), at(100, 0), at(3100, 0)] {
     expect layout.add(Plant { stem: markable, species: 0, clump: 0 })
+  }
+}
+
+test "a stem that its pair doesn't reach, or that's too near another pair's peg, is refused" {
+  survey = survey_of(5000, [pair(0, 0, 3, 0), pair(1, 0, 1, -9)])
+  var layout = Layout(empty_layout(0).site, survey, [plant_of("Moss", 1, 1)], 0)
+  expect not layout.add(Plant { stem: each(at(-2010, 0), at(1090, 0)), species: 0, clump: 0 })
+  for stem in [at(-2000, 0), at(1100, 0)] {
+    expect layout.add(Plant { stem, species: 0, clump: 0 })
   }
 }

@@ -129,7 +129,7 @@ type Centimeters = Decimal(1)
 // Writes a length the way that a plan would, without its unit.
 pub fn meters(length: Int) -> Text { Meters.units(length).text().without_trailing_zeros() }
 
-fn millimeters(text: Str) -> Int? {
+pub fn millimeters(text: Str) -> Int? {
   if text.strip_suffix("cm") is some(number) { return Centimeters.read(number)?.units }
   Meters.read(try text.strip_suffix("m"))?.units
 }

@@ -12,7 +12,7 @@ fn sheet_with(counts: [(Str, Int)]) -> Sheet {
     }
   }
 
-  sheet_of(Bed { ..plain_bed(100_000, 100_000, mix), pegs: close_pegs() }, plants)
+  sheet_of(Bed { ..plain_bed(100_000, 100_000, mix), survey: close_pegs() }, plants)
 }
 
 test "spares are rounded up to whole plants, and then to whole trays" {

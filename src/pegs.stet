@@ -7,7 +7,7 @@ const shallow_numerator = 658
 const shallow_denominator = 5625
 
 // A planting hole that's nearer to a peg than this many millimeters would loosen it.
-const peg_clearance = 100
+pub const peg_clearance = 100
 
 pub data Pegs { a: Point, b: Point } where a != b
 

@@ -2,10 +2,11 @@
 import unicode
 import ./geometry { Point, Polygon, Segment, segments_through }
 import ./layout { Overlap }
-import ./lines { Line, Mistake, Section, sections }
+import ./lines { Line, Mistake, Section, millimeters, sections }
 import ./pegs { Pegs }
 import ./site { SightLine, Site, Sprinkler, Walkway }
 import ./species { Count, Species, Spread, max_count, usual_clump_size }
+import ./survey { Pair, Survey, Tape }
 
 pub type Percent = Int where 0 <= it <= 100
 
@@ -18,7 +19,7 @@ pub data Bed {
   name: Text,
   site: Site,
   viewing_edges: List<Segment>,
-  pegs: Pegs,
+  survey: Survey,
   mix: List<Ingredient>,
   seed: Int,
 } where viewing_edges.size > 0, mix.size > 0
@@ -35,16 +36,18 @@ pub data Plan { overlap: Overlap, spares: Percent, beds: List<Bed> }
 pub fn parse(text: Str) -> Plan {
   found = sections(text)
   top = found[0]
-  top.allow_only(["overlap", "spares"])
+  top.allow_only(["overlap", "spares", "tape"])
   overlap = if top.at_most_one("overlap") is some(line) { line.percent(0, 50) } else { 0 }
   spares = if top.at_most_one("spares") is some(line) { line.percent(0, 100) } else { 0 }
+  tape: Tape? = if top.at_most_one("tape") is some(line) { parse_tape(line) } else { none }
 
   var catalog = Map<Text, Species>()
   for (heading, section) in headed(found, "plant") {
     catalog[unicode.name_key(heading.value)] = parse_species(heading, section)
   }
 
-  beds = headed(found, "bed").map(((heading, section)) => parse_bed(heading, section, catalog))
+  beds =
+    headed(found, "bed").map(((heading, section)) => parse_bed(heading, section, catalog, tape))
   if beds.is_empty() { fail Mistake { line: none, message: "the plan has no bed" } }
   Plan { overlap, spares, beds }
 }
@@ -63,6 +66,11 @@ fn headed(found: [Section], keyword: Str) -> List<(Line, Section)> {
   }
 
   chosen
+}
+
+fn parse_tape(line: Line) -> Tape {
+  if millimeters(line.value) is some(number) and Tape.of(number) is some(tape) { return tape }
+  fail line.expected("a length such as 30m, in whole centimeters from 1 cm to 100 km")
 }
 
 fn parse_species(heading: Line, section: Section) -> Species {
@@ -84,11 +92,11 @@ fn parse_species(heading: Line, section: Section) -> Species {
   }
 }
 
-fn parse_bed(heading: Line, section: Section, catalog: Map<Text, Species>) -> Bed {
+fn parse_bed(heading: Line, section: Section, catalog: Map<Text, Species>, tape: Tape?) -> Bed {
   section.allow_only(["outline", "view", "pegs", "path", "sprinkler", "sightline", "mix", "seed"])
   site = parse_site(section)
   viewing_edges = section.at_least_one("view").flat_map(line => segments_through(line.points(2)))
-  pegs = parse_pegs(section.one("pegs"))
+  survey = Survey(tape, parse_pegs(section.one("pegs")))
   mix = parse_mix(section, catalog)
   seed = if section.at_most_one("seed") is some(line) {
     line.whole_number(0, Int.max_value())
@@ -96,7 +104,7 @@ fn parse_bed(heading: Line, section: Section, catalog: Map<Text, Species>) -> Be
     1
   }
 
-  Bed { name: heading.value, site, viewing_edges, pegs, mix, seed }
+  Bed { name: heading.value, site, viewing_edges, survey, mix, seed }
 }
 
 fn parse_site(section: Section) -> Site {
@@ -139,10 +147,10 @@ fn parse_sight_line(line: Line) -> SightLine {
   SightLine { area, height_limit, line_number: line.number }
 }
 
-fn parse_pegs(line: Line) -> Pegs {
+fn parse_pegs(line: Line) -> Pair {
   [a, b] = line.points(0) else fail line.mistake("'pegs' needs exactly 2 points")
   if a == b { fail line.mistake("the two pegs are in the same place") }
-  Pegs { a, b }
+  Pair { pegs: Pegs { a, b }, line_number: line.number }
 }
 
 fn parse_mix(section: Section, catalog: Map<Text, Species>) -> List<Ingredient> {

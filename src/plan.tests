@@ -1,4 +1,4 @@
-import ./helpers { at, rectangle }
+import ./helpers { at, pair, rectangle }
 
 const valid = """
   overlap 10%
@@ -42,7 +42,7 @@ test "every part of a plan is read" {
     name: "Gate",
     site,
     viewing_edges: [Segment { from: at(0, 0), to: at(4000, 0) }],
-    pegs: Pegs { a: at(0, -1000), b: at(4000, -1000) },
+    survey: Survey(none, Pair { pegs: pair(0, -1, 4, -1), line_number: 6 }),
     mix: [Ingredient { species: aloe, share: 70 }, Ingredient { species: sage, share: 30 }],
     seed: 1,
   }
@@ -80,6 +80,15 @@ test "a mistake is refused, with its line" {
   expect mistake_after("spread 40cm", "spread 0m") == "17: a spread can't be 0"
   expect mistake_after("clump 4", "tray 4") == "20: 'tray' is given twice"
   expect parse("") fails Mistake { line: none, message: "the plan has no bed" }
+}
+
+test "a tape is whole centimeters, above 0, and is given once at the top" {
+  (written, length) = each(("30m", 30_000), ("1cm", 10), ("2.55m", 2550))
+  expect parse("tape {written}\n{valid}").beds[0].survey.tape == length
+  expect mistake_after("overlap 10%", "tape {each("0m", "-5m", "30.005m", "0.5cm", "30", "")}")
+    .starts_with("1: expected a length such as 30m, in whole centimeters from 1 cm to 100 km")
+  expect mistake_after("overlap 10%", "tape 5m\ntape 5m") == "2: 'tape' is given twice"
+  expect mistake_after("view", "tape 5m\nview").starts_with("5: 'tape' doesn't belong in a bed;")
 }
 
 test "a damaged plan is read or refused, and never panics" (position: u16, new_byte: u8?) {

@@ -16,7 +16,7 @@ const instructions = """
   """
 
 pub fn text(sheet: Sheet, stamp: Str) -> Text {
-  pegs = sheet.bed.pegs
+  pegs = sheet.bed.survey.pairs[0].pegs
   apart = (pegs.line().length() / 1000.0).to_fixed(2)
   var out = """
     PLANTING LIST: {sheet.bed.name}
@@ -33,7 +33,7 @@ pub fn text(sheet: Sheet, stamp: Str) -> Text {
     name = sheet.layout.species[clump[0].plant.species].name
     out.add("\nClump {clump[0].clump_number}: {clump.size} x {name}\n")
     out.add("{columns("Plant", "From A", "From B")}  Side\n")
-    for entry in clump { out.add("{row(entry, pegs.measure(entry.plant.stem))}\n") }
+    for entry in clump { out.add("{row(entry, sheet.layout.reading(entry.plant))}\n") }
   }
 
   out

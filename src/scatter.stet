@@ -1,14 +1,14 @@
 // Finds spots where a species could stand in the empty bed.
 import random { Rng }
 import ./geometry { Bounds, Point }
-import ./pegs { Pegs }
 import ./site { Site }
 import ./species { Species }
+import ./survey { Survey }
 
 // Any point of a square this small is moved to the markable spot that's in it, if there is one.
 const finest_side = 3
 
-pub data Search { site: read Site, pegs: Pegs, species: read Species }
+pub data Search { site: read Site, survey: read Survey, species: read Species }
 
 // Returns a markable spot for each square of a lattice that has one. It halves the area until it's
 // down to such squares, and drops each part that has no room, so a long verge costs no more than a
@@ -26,14 +26,14 @@ pub fn Search.scatter(self, area: Bounds, step: Int, edit rng: Rng) -> List<Poin
 }
 
 pub fn Search.allows(self, stem: Point) -> Bool {
-  @site.allows(stem, @species.spread, @species.height)
+  @site.allows(stem, @species.spread, @species.height) and @survey.may_reach_near(stem, 0)
 }
 
 // A random point will usually do, but in a narrow place only a thin line of them has room.
 fn Search.spot_in(self, area: Bounds, edit rng: Rng) -> Point? {
   point = Point { x: rng.between(area.low.x, area.high.x), y: rng.between(area.low.y, area.high.y) }
 
-  if @pegs.markable_near(point) is some(spot) and @allows(spot) { return spot }
+  if @survey.start_near(point) is some(spot) and @allows(spot) { return spot }
   if area.longer_side() <= finest_side or not @may_have_room(area) { return none }
   (first, second) = area.halves(1)
   @spot_in(first, edit rng) else @spot_in(second, edit rng)
@@ -44,6 +44,7 @@ fn Search.may_have_room(self, area: Bounds) -> Bool {
   // A circle of this width around the middle holds the area, whichever way the middle was rounded.
   across = area.low.distance_squared(area.high).isqrt() + 3
   middle = Point { x: (area.low.x + area.high.x) / 2, y: (area.low.y + area.high.y) / 2 }
+  if not @survey.may_reach_near(middle, across.ceil_div(2)) { return false }
   if across >= @species.spread { return not @site.outline.misses_circle(middle, across) }
 
   // Wherever in the area it stood, the plant would cover this smaller circle.

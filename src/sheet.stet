@@ -35,7 +35,7 @@ spec fn is_numbered(entries: [Entry]) -> Bool {
 // The sheets show the bed's features, pegs and mix, so the plants have to be held to the same ones.
 pub spec fn is_layout_of(layout: Layout, bed: Bed) -> Bool {
   layout.site == bed.site
-    and layout.pegs == bed.pegs
+    and layout.survey == bed.survey
     and layout.species == bed.mix.map(ingredient => ingredient.species)
 }
 

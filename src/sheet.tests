@@ -11,7 +11,7 @@ fn row_of(picks: [(Size, Size)]) -> Sheet {
     clump: picks[i].1,
   })
 
-  sheet_of(Bed { ..small_sheet().bed, pegs: close_pegs() }, plants)
+  sheet_of(Bed { ..small_sheet().bed, survey: close_pegs() }, plants)
 }
 
 test "two species that were given one clump are listed as two clumps" {

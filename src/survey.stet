@@ -1,7 +1,7 @@
 // What a bed is set out with: its pairs of pegs, and the tapes. Each pair makes a section, which is
 // known here by its index.
-import ./geometry { Point, max_length }
-import ./pegs { Pegs, apart_squared }
+import ./geometry { Diameter, Point, max_length }
+import ./pegs { Pegs, apart_squared, peg_clearance, suits_tape }
 
 // There's one for each letter.
 pub const max_pegs = 26
@@ -114,4 +114,46 @@ pub fn Survey.best_at(self, spot: Point) -> Size? {
   }
 
   best
+}
+
+// The section's pair reaches the spot and leads to it, and no peg of the bed is within 10 cm.
+pub spec fn suits_section(survey: Survey, section: Int, spot: Point) -> Bool {
+  0 <= section < survey.pairs.size
+    and is_in_reach(survey.tape, survey.pairs[section].pegs, spot)
+    and suits_tape(survey.pairs[section].pegs, spot)
+    and every peg in survey.pegs { apart_squared(peg, spot) >= 100 * 100 }
+}
+
+fn Survey.spares_pegs(self, spot: Point) -> Bool {
+  @pegs.all(peg => peg.distance_squared(spot) >= peg_clearance * peg_clearance)
+}
+
+// Whether a stem of this section may go here.
+pub fn Survey.is_markable(self, section: Size, spot: Point) -> Bool {
+  require section < @pairs.size
+  claim result == suits_section(self, section, spot)
+
+  @reaches(section, spot) and @spares_pegs(spot) and @pairs[section].pegs.is_markable(spot)
+}
+
+// Returns a spot close by where a stem of this section may go.
+pub fn Survey.markable_near(self, section: Size, point: Point) -> Point? {
+  require section < @pairs.size
+  claim if result is some(spot) { suits_section(self, section, spot) }
+
+  spot = try @pairs[section].pegs.markable_near(point)
+  if @reaches(section, spot) and @spares_pegs(spot) { spot } else { none }
+}
+
+// Returns a spot close by that's markable by its own best pair, so that a clump may start there.
+pub fn Survey.start_near(self, point: Point) -> Point? {
+  section = try @best_at(point)
+  spot = try @markable_near(section, point)
+  if @best_at(spot) == section { spot } else { none }
+}
+
+// This is false only if no pair reaches any of the ground that's within the radius.
+pub fn Survey.may_reach_near(self, center: Point, radius: Diameter) -> Bool {
+  length = @tape else return true
+  @pairs.any(pair => farther(pair.pegs, center) <= (length + radius) * (length + radius))
 }
