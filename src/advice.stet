@@ -1,5 +1,6 @@
 // What the head gardener should know about a likely slip in the plan, or a layout that keeps the
 // rules but falls short of it.
+import ./geometry { Bounds }
 import ./sheet { Sheet }
 import ./site { Site }
 
@@ -12,6 +13,7 @@ pub fn warnings(sheet: Sheet) -> List<Text> {
     + about_shares(sheet)
     + about_heights(sheet)
     + about_pegs(sheet)
+    + about_reach(sheet)
 }
 
 // A feature that misses its bed may have been measured from another bed's origin.
@@ -91,4 +93,13 @@ fn about_pegs(sheet: Sheet) -> List<Text> {
   by_offset = plants.count(plant => sheet.layout.reading(plant).offset is not none)
   if 2 * by_offset <= plants.size { return [] }
   ["the tapes cross too flatly for most plants; set the pegs wide apart, and back from the bed"]
+}
+
+fn about_reach(sheet: Sheet) -> List<Text> {
+  outline = sheet.bed.site.outline
+  if sheet.bed.survey.find_unreached(outline, Bounds.around(outline.corners())) is none {
+    return []
+  }
+
+  ["part of the bed is beyond the tape"]
 }

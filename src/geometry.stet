@@ -351,6 +351,17 @@ fn Bounds.is_far_from(self, center: Point, diameter: Diameter) -> Bool {
 
 pub fn Bounds.longer_side(self) -> Int { max(@high.x - @low.x, @high.y - @low.y) }
 
+pub fn Bounds.corners(self) -> [Point; 4] {
+  [@low, Point { x: @high.x, y: @low.y }, @high, Point { x: @low.x, y: @high.y }]
+}
+
+// Returns the middle, and the width of a circle there that holds the rectangle, whichever way the
+// middle was rounded.
+pub fn Bounds.circle_around(self) -> (Point, Diameter) {
+  middle = Point { x: (@low.x + @high.x) / 2, y: (@low.y + @high.y) / 2 }
+  (middle, @low.distance_squared(@high).isqrt() + 3)
+}
+
 // Cuts across the longer side, at a whole number of steps from its start.
 pub fn Bounds.halves(self, step: Int) -> (Bounds, Bounds) {
   require 0 < step < @longer_side()

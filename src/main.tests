@@ -318,3 +318,29 @@ test "an island with its tall plants in the middle gets no warning" with scenari
       == CommandResult { stdout: "Bed 1, Island: 162 plants in 20 clumps\nWrote 3 files to o\n" }
   })
 }
+
+// Two squares with room for one plant each, 20 m apart, and a thread of ground between them.
+fn verge(tape: Str, pegs: Str) -> Text {
+  """
+    tape {tape}
+    {alyssum}clump 1
+    bed Verge
+    outline 0,0 20.26,0 20.26,0.26 20,0.26 20,0.02 0.26,0.02 0.26,0.26 0,0.26
+    view 0,0 20.26,0
+    {pegs}
+    mix 100% Alyssum
+
+    """
+}
+
+const verge_is_bare = "warning: Verge: the plants cover less than a third of the bed\n"
+const verge_is_beyond = "warning: Verge: part of the bed is beyond the tape\n"
+
+test "ground that's beyond the tape is left bare, with a warning" with scenarios {
+  with_tool(() => {
+    expect run_plan(verge("5m", "pegs -1,-1 1,-1")) == CommandResult {
+      stdout: "Bed 1, Verge: 1 plant in 1 clump\nWrote 3 files to o\n",
+      stderr: verge_is_bare + verge_is_beyond,
+    }
+  })
+}

@@ -41,9 +41,7 @@ fn Search.spot_in(self, area: Bounds, edit rng: Rng) -> Point? {
 
 // This is false only if no stem can stand in the area.
 fn Search.may_have_room(self, area: Bounds) -> Bool {
-  // A circle of this width around the middle holds the area, whichever way the middle was rounded.
-  across = area.low.distance_squared(area.high).isqrt() + 3
-  middle = Point { x: (area.low.x + area.high.x) / 2, y: (area.low.y + area.high.y) / 2 }
+  (middle, across) = area.circle_around()
   if not @survey.may_reach_near(middle, across.ceil_div(2)) { return false }
   if across >= @species.spread { return not @site.outline.misses_circle(middle, across) }
 

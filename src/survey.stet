@@ -1,10 +1,13 @@
 // What a bed is set out with: its pairs of pegs, and the tapes. Each pair makes a section, which is
 // known here by its index.
-import ./geometry { Diameter, Point, max_length }
+import ./geometry { Bounds, Diameter, Point, Polygon, is_inside, is_off_edges, max_length }
 import ./pegs { Pegs, apart_squared, peg_clearance, suits_tape }
 
 // There's one for each letter.
 pub const max_pegs = 26
+
+// A circle that's 10 cm across holds the middle of any square this small that its center is in.
+const finest_side = 50
 
 // The tapes' length, in millimeters.
 pub type Tape = Int where 0 < it <= max_length and it % 10 == 0
@@ -156,4 +159,25 @@ pub fn Survey.start_near(self, point: Point) -> Point? {
 pub fn Survey.may_reach_near(self, center: Point, radius: Diameter) -> Bool {
   length = @tape else return true
   @pairs.any(pair => farther(pair.pegs, center) <= (length + radius) * (length + radius))
+}
+
+// Returns a point of the bed that no pair reaches. It finds one whenever the area holds the center
+// of a circle of such ground that's 10 cm across.
+pub fn Survey.find_unreached(self, outline: Polygon, area: Bounds) -> Point? {
+  claim if result is some(point) {
+    (is_inside(outline, point) or not is_off_edges(outline, point))
+      and every pair in @pairs { not is_in_reach(@tape, pair.pegs, point) }
+  }
+
+  // A pair that reaches the corners reaches all that's between them.
+  for section in 0..@pairs.size {
+    if area.corners().all(corner => @reaches(section, corner)) { return none }
+  }
+
+  (middle, across) = area.circle_around()
+  if outline.misses_circle(middle, across) { return none }
+  if outline.encloses(middle) and @best_at(middle) is none { return middle }
+  if area.longer_side() <= finest_side { return none }
+  (first, second) = area.halves(1)
+  @find_unreached(outline, first) else @find_unreached(outline, second)
 }
