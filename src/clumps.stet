@@ -35,8 +35,9 @@ pub fn starting_spots(bed: Bed, species: Species, edit rng: Rng) -> List<Spot> {
 }
 
 // Returns points all around a plant, where another of its kind would be about as close as allowed.
-fn ring_around(layout: Layout, stem: Point, species: Size, edit rng: Rng) -> List<Point> {
-  spacing = F64(layout.species[species].spread * (100 - layout.overlap)) / 100.0
+fn ring_around(layout: Layout, plant: Plant, edit rng: Rng) -> List<Point> {
+  (stem, species) = (plant.stem, layout.species[plant.species])
+  spacing = F64(species.spread * (100 - layout.overlap)) / 100.0
   first_angle = tau * rng.float()
   var ring = List<Point>()
   for i in 0..directions {
@@ -49,7 +50,7 @@ fn ring_around(layout: Layout, stem: Point, species: Size, edit rng: Rng) -> Lis
     ring.push(point)
   }
 
-  search = Search { site: layout.site, survey: layout.survey, species: layout.species[species] }
+  search = Search { site: layout.site, survey: layout.survey, species, section: plant.section }
   if is_narrow(search, ring) { spots_along(search, stem, spacing, edit rng) } else { ring }
 }
 
@@ -72,18 +73,38 @@ fn spots_along(search: Search, stem: Point, spacing: F64, edit rng: Rng) -> List
     .sorted_by(spot => spot.distance_squared(stem))
 }
 
-// A clump is in the section that's best for its first plant.
+// A clump is known by its first plant's index, and is in the section that's best for that plant.
 pub fn first_of_clump(layout: Layout, stem: Point, species: Size) -> Plant {
   section = layout.survey.best_at(stem) else panic("a starting spot is within reach")
   Plant { stem, species, clump: layout.plants.size, section }
 }
 
-// Returns a spot for one more plant of the neighbor's clump.
-fn free_spot_near(layout: Layout, point: Point, neighbor: Plant) -> Point? {
+// Returns one more plant of the neighbor's kind, close to the point. It's in the neighbor's clump
+// as far as their pair reaches. Beyond that it joins a clump that it touches, or else it starts
+// `new_clump`, so that the planting runs on across a seam as if there were none.
+fn plant_beside(layout: Layout, neighbor: Plant, point: Point, new_clump: Size) -> Plant? {
   // Most points are taken, and this spares them the work of finding a markable spot.
   if not layout.has_room(point, neighbor.species) { return none }
-  stem = try layout.survey.markable_near(neighbor.section, point)
-  if layout.has_room(stem, neighbor.species) { stem } else { none }
+
+  plant = if clump_to_join(layout, neighbor, point) is some(member) {
+    Plant { ..member, stem: try layout.survey.markable_near(member.section, point) }
+  } else {
+    stem = try layout.survey.start_near(point)
+    Plant { ..first_of_clump(layout, stem, neighbor.species), clump: new_clump }
+  }
+
+  if layout.has_room(plant.stem, plant.species) { plant } else { none }
+}
+
+// Returns a plant of the clump.
+fn clump_to_join(layout: Layout, neighbor: Plant, point: Point) -> Plant? {
+  if layout.survey.reaches(neighbor.section, point) { return neighbor }
+
+  // A little over half a spread allows for the gaps that there are within a clump.
+  reach = layout.species[neighbor.species].spread * 3 / 5
+  layout.find_near(point, reach, other => {
+    other.species == neighbor.species and layout.survey.reaches(other.section, point)
+  })
 }
 
 fn add_checked(edit layout: Layout, plant: Plant) {
@@ -92,7 +113,7 @@ fn add_checked(edit layout: Layout, plant: Plant) {
   }
 }
 
-data Candidate { at: Point, cost: F64 }
+data Candidate { at: Point, neighbor: Plant, cost: F64 }
 
 fn is_cheaper(a: Candidate, b: Candidate) -> Bool { a.cost < b.cost }
 
@@ -109,33 +130,39 @@ fn oval_cost(start: Point, angle: F64, point: Point) -> F64 {
 pub fn grow(edit layout: Layout, first: Plant, least: Int, most: Int, edit rng: Rng) -> Int {
   spread = layout.species[first.species].spread
   angle = tau * rng.float()
-  var candidates = Heap<Candidate>(), held_back = List<Point>(), size = 0
-  candidates.push(Candidate { at: first.stem, cost: 0.0 }, is_cheaper)
+  var candidates = Heap<Candidate>(), held_back = List<Plant>(), size = 0
+  candidates.push(Candidate { at: first.stem, neighbor: first, cost: 0.0 }, is_cheaper)
 
   while size < most {
     candidate = candidates.pop(is_cheaper) else break
-    stem = free_spot_near(layout, candidate.at, first) else continue
-    if held_back.any(other => crowds(stem, spread, other, spread, layout.overlap)) { continue }
+    index = layout.plants.size + held_back.size
+    plant = plant_beside(layout, candidate.neighbor, candidate.at, index) else continue
+    if held_back.any(other => crowds(plant.stem, spread, other.stem, spread, layout.overlap)) {
+      continue
+    }
 
-    held_back.push(stem)
+    held_back.push(plant)
     size += 1
     if size >= least {
-      for ready in held_back { add_checked(edit layout, Plant { ..first, stem: ready }) }
+      for ready in held_back { add_checked(edit layout, ready) }
       held_back.clear()
     }
 
-    for at in ring_around(layout, stem, first.species, edit rng) {
-      candidates.push(Candidate { at, cost: oval_cost(first.stem, angle, at) }, is_cheaper)
+    for at in ring_around(layout, plant, edit rng) {
+      candidates.push(
+        Candidate { at, neighbor: plant, cost: oval_cost(first.stem, angle, at) },
+        is_cheaper,
+      )
     }
   }
 
   if size >= least { size } else { 0 }
 }
 
-// Adds plants to this one's clump, in any gaps that are right beside it.
+// Adds more of this plant's kind, in any gaps that are right beside it.
 pub fn fill_gaps_beside(edit layout: Layout, plant: Plant, edit rng: Rng) {
-  for point in ring_around(layout, plant.stem, plant.species, edit rng) {
-    stem = free_spot_near(layout, point, plant) else continue
-    add_checked(edit layout, Plant { ..plant, stem })
+  for point in ring_around(layout, plant, edit rng) {
+    added = plant_beside(layout, plant, point, layout.plants.size) else continue
+    add_checked(edit layout, added)
   }
 }

@@ -1,8 +1,10 @@
 import math { tau }
 import ./geometry { Length, Polygon, Segment }
 import ./helpers { at, one_pair, pair, plain_bed, plant_of, rectangle, survey_of }
+import ./pegs { Pegs }
 import ./site { SightLine, Site, Walkway }
 import ./species { Spread }
+import ./survey { Tape }
 
 fn part(share: Int, spread: Spread, height: Length) -> Ingredient {
   Ingredient { species: plant_of("{spread} by {height}", spread, height), share }
@@ -225,4 +227,40 @@ test "only the ground within the tape's reach is searched and planted, in the sh
 test "a tape that reaches everywhere doesn't change the layout" {
   taped = Bed { ..border(1), survey: survey_of(30_000, [pair(0, -2, 9, -2)]) }
   expect fill(taped, 10).plants == fill(border(1), 10).plants
+}
+
+// Pairs that are `step` millimeters wide stand end to end, a little in front of a 24 m bed.
+fn pegged(bed: Bed, step: Int, tape: Tape?) -> Bed {
+  pairs =
+    List.filled_by(24_000 / step, i => Pegs { a: at(step * i, -500), b: at(step * (i + 1), -500) })
+  Bed { ..bed, survey: survey_of(tape, pairs) }
+}
+
+// The first tape only just reaches the back corners of each section.
+test "a bed in sections is as full as one that isn't, along the seams too, and in whole clumps" {
+  whole = plain_bed(24_000, 2000, border(1).mix)
+  tape: Tape? = each(3910, 5000, none)
+  layout = fill(pegged(Bed { ..whole, seed: each(1..=3) }, 3000, tape), 10)
+  expect layout.plants.group_by(plant => plant.section).size == 8
+  got = layout.areas()
+  expect got.sum() > 0.97 * fill(whole, 10).areas().sum()
+  for i, ingredient in whole.mix {
+    expect (100.0 * got[i] / got.sum() - F64(ingredient.share)).abs() < 3.0
+  }
+
+  // The bed is too shallow for the widest plant's stem to go far back, so this goes by the far
+  // sides.
+  far_sides = [2, 0, 1].map(i => mean_y(layout, i) + layout.species[i].spread / 2)
+  expect far_sides.is_sorted()
+
+  // Half of the ground is within 75 cm of a seam.
+  near_seams = layout.plants.filter(plant => (plant.stem.x + 750) % 3000 < 1500)
+  expect near_seams.sum(plant => layout.species[plant.species].area()) > 0.42 * got.sum()
+  expect layout.plants.size > 4 * layout.plants.group_by(plant => plant.clump).size
+}
+
+test "a strip is planted from end to end, even if no section has room for a clump" {
+  strip = plain_bed(24_000, each(505, 560), [part(100, 500, 300)])
+  plants = fill(pegged(strip, 1000, 1300), 0).plants
+  expect 10 * plants.size >= 9 * fill(strip, 0).plants.size
 }

@@ -5,7 +5,7 @@ import ./grid { CellSize, Grid, Square, overlap }
 import ./pegs { Reading }
 import ./site { Site, suits_site }
 import ./species { Species, Spread }
-import ./survey { Survey, suits_section }
+import ./survey { Survey, is_best, suits_section }
 
 // A percentage of the smaller plant's spread. Beyond half, its stem would be under its neighbor.
 pub type Overlap = Int where 0 <= it <= 50
@@ -54,6 +54,7 @@ pub type Layout {
   pub readonly overlap: Overlap,
   pub readonly plants: List<Plant>,
   grid: Grid,
+  firsts: Map<Size, Size>,  // The index of each clump's first plant.
 }
   claim every plant in @plants { plant.species < @species.size }
 
@@ -84,6 +85,20 @@ pub type Layout {
   // Every stem is clear of the pegs, on a spot that its own pair reaches and leads to.
   claim every plant in @plants { suits_section(@survey, plant.section, plant.stem) }
 
+  // Each clump is in one section, whose pair is the best for at least one of its plants.
+  claim every a in @plants {
+    every b in @plants { a.clump != b.clump or a.section == b.section }
+  }
+
+  claim every plant in @plants {
+    any first in @plants {
+      first.clump == plant.clump and is_best(@survey, plant.section, first.stem)
+    }
+  }
+
+  claim every plant in @plants { @firsts.has(plant.clump) }
+  claim every clump, i in @firsts { i < @plants.size and @plants[i].clump == clump }
+
   claim @grid.squares.size == @plants.size
   claim every i, plant in @plants {
     @grid.squares[i] == square_around(plant.stem, @species[plant.species].spread)
@@ -99,7 +114,15 @@ pub fn Layout.new(
   claim result.survey == old survey and result.plants.is_empty()
 
   cell_size: CellSize = 2 * (species.map(kind => kind.spread).min() else 1)
-  Layout { site, survey, species, overlap: allowed, plants: [], grid: Grid(cell_size) }
+  Layout {
+    site,
+    survey,
+    species,
+    overlap: allowed,
+    plants: [],
+    grid: Grid(cell_size),
+    firsts: Map(),
+  }
 }
 
 spec fn is_uncrowded(layout: Layout, stem: Point, spread: Int) -> Bool {
@@ -135,18 +158,27 @@ fn Layout.is_crowded(self, stem: Point, spread: Spread) -> Bool {
   })
 }
 
+// A plant goes in its clump's section. The first of a clump goes in the one that's best for it.
+fn Layout.section_for(self, plant: Plant) -> Size? {
+  first = @firsts.get(plant.clump) else return @survey.best_at(plant.stem)
+  @plants[first].section
+}
+
 // Adds the plant if the rules allow it, and returns whether they did.
 pub fn Layout.add(edit self, plant: Plant) -> Bool {
   require plant.species < @species.size, plant.section < @survey.pairs.size
   claim result
     == ((old self).has_room(plant.stem, plant.species)
-      and suits_section(@survey, plant.section, plant.stem))
+      and suits_section(@survey, plant.section, plant.stem)
+      and (old self).section_for(plant) == plant.section)
   claim @plants == if result { old @plants + [plant] } else { old @plants }
   claim @site == old @site and @species == old @species and @overlap == old @overlap
   claim @survey == old @survey
 
   if not @has_room(plant.stem, plant.species) { return false }
   if not @survey.is_markable(plant.section, plant.stem) { return false }
+  if @section_for(plant) != plant.section { return false }
+  if not @firsts.has(plant.clump) { @firsts[plant.clump] = @plants.size }
   @grid.add(square_around(plant.stem, @species[plant.species].spread))
   @plants.push(plant)
   true
@@ -163,14 +195,22 @@ pub proof fn readings_differ(layout: Layout, i: Size, j: Size) {
   claim layout.reading(layout.plants[i]) != layout.reading(layout.plants[j])
 }
 
-// Whether `is_wanted` accepts the species of any plant whose leaves come within `reach` of the
-// point.
-pub fn Layout.has_near(self, point: Point, reach: Length, is_wanted: fn(Size) -> Bool) -> Bool {
-  @grid.near(Square { center: point, reach }).any(index => {
+// Returns a plant that `is_wanted` accepts, and whose leaves come within `reach` of the point.
+pub fn Layout.find_near(self, point: Point, reach: Length, is_wanted: fn(Plant) -> Bool) -> Plant? {
+  for index in @grid.near(Square { center: point, reach }) {
     plant = @plants[index]
     diameter = 2 * reach + @species[plant.species].spread
-    is_wanted(plant.species) and 4 * plant.stem.distance_squared(point) <= diameter * diameter
-  })
+    if is_wanted(plant) and 4 * plant.stem.distance_squared(point) <= diameter * diameter {
+      return plant
+    }
+  }
+
+  none
+}
+
+// Whether there's such a plant of a species that `is_wanted` accepts.
+pub fn Layout.has_near(self, point: Point, reach: Length, is_wanted: fn(Size) -> Bool) -> Bool {
+  @find_near(point, reach, plant => is_wanted(plant.species)) is not none
 }
 
 pub fn Layout.count_of(self, species: Size) -> Size {

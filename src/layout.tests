@@ -49,3 +49,17 @@ test "a stem that its pair doesn't reach, or that's too near another pair's peg,
     expect layout.add(Plant { stem, species: 0, clump: 0 })
   }
 }
+
+test "a clump starts in the section that's best for it, and stays there" {
+  survey = survey_of(none, [pair(0, 0, -4, 0), pair(0, 0, 4, 0)])
+  var layout = Layout(empty_layout(0).site, survey, [plant_of("Moss", 1, 1)], 0)
+
+  // Both pairs lead to these spots, and they're nearer to the second.
+  first = Plant { stem: at(1000, 0), species: 0, clump: 0 }
+  expect not layout.add(first)
+  expect layout.add(Plant { ..first, section: 1 })
+
+  second = Plant { ..first, stem: at(-1000, 0) }
+  expect not layout.add(second)
+  expect layout.add(Plant { ..second, section: 1 })
+}

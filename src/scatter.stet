@@ -8,7 +8,13 @@ import ./survey { Survey }
 // Any point of a square this small is moved to the markable spot that's in it, if there is one.
 const finest_side = 3
 
-pub data Search { site: read Site, survey: read Survey, species: read Species }
+// A search for more of a clump has its `section`, whose pair is used wherever it reaches.
+pub data Search {
+  site: read Site,
+  survey: read Survey,
+  species: read Species,
+  section: Size? = none,
+}
 
 // Returns a markable spot for each square of a lattice that has one. It halves the area until it's
 // down to such squares, and drops each part that has no room, so a long verge costs no more than a
@@ -33,10 +39,18 @@ pub fn Search.allows(self, stem: Point) -> Bool {
 fn Search.spot_in(self, area: Bounds, edit rng: Rng) -> Point? {
   point = Point { x: rng.between(area.low.x, area.high.x), y: rng.between(area.low.y, area.high.y) }
 
-  if @survey.start_near(point) is some(spot) and @allows(spot) { return spot }
+  if @markable_near(point) is some(spot) and @allows(spot) { return spot }
   if area.longer_side() <= finest_side or not @may_have_room(area) { return none }
   (first, second) = area.halves(1)
   @spot_in(first, edit rng) else @spot_in(second, edit rng)
+}
+
+fn Search.markable_near(self, point: Point) -> Point? {
+  if @section is some(section) and @survey.reaches(section, point) {
+    return @survey.markable_near(section, point)
+  }
+
+  @survey.start_near(point)
 }
 
 // This is false only if no stem can stand in the area.
