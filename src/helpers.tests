@@ -71,3 +71,14 @@ pub fn small_sheet() -> Sheet {
     Plant { stem: at(4601, 2995), species: 1, clump: 1 },
   ])
 }
+
+// Three sections, of which the second is empty. The third has the clump that's farthest back.
+pub fn long_sheet() -> Sheet {
+  survey = survey_of(10_000, [pair(0, 0, 8, 0), pair(8, 0, 8, -9), pair(16, 0, 8, 0)])
+  sheet_of(Bed { ..plain_bed(16_000, 7000, small_sheet().bed.mix), survey }, [
+    Plant { stem: at(4000, 200), species: 0, clump: 0, section: 0 },
+    Plant { stem: at(12_000, 3000), species: 1, clump: 1, section: 2 },
+    Plant { stem: at(12_501, 3002), species: 1, clump: 1, section: 2 },
+    Plant { stem: at(4000, 1995), species: 1, clump: 3, section: 0 },
+  ])
+}

@@ -2,37 +2,72 @@
 import unicode
 import ./geometry { Point }
 import ./lines { meters }
-import ./pegs { Reading }
-import ./sheet { Entry, Sheet }
+import ./pegs { Pegs, Reading }
+import ./sheet { Entry, Sheet, count_among }
 
-const instructions = """
-  Hook a tape on each peg, and plant where the two distances meet. They meet in two
-  places, so stand at A, face B, and take the side that's given. A clump's first
-  plant is its middle. Work down the list, which goes from the back to the front.
-
-  Where a line has "along" and "out", the tapes cross too flatly to trust. Measure
-  along the line from A toward B (or back behind A, for a minus), and then out at a
-  right angle. Use the two distances only as a check.
+fn instructions(a: Char, b: Char) -> Text {
   """
+    Hook a tape on each peg, and plant where the two distances meet. They meet in two
+    places, so stand at {a}, face {b}, and take the side that's given. A clump's first
+    plant is its middle. Work down the list, which goes from the back to the front.
+
+    Where a line has "along" and "out", the tapes cross too flatly to trust. Measure
+    along the line from {a} toward {b} (or back behind {a}, for a minus), and then out at a
+    right angle. Use the two distances only as a check.
+    """
+}
 
 pub fn text(sheet: Sheet, stamp: Str) -> Text {
-  pegs = sheet.bed.survey.pairs[0].pegs
-  apart = (pegs.line().length() / 1000.0).to_fixed(2)
+  survey = sheet.bed.survey
   var out = """
     PLANTING LIST: {sheet.bed.name}
     {stamp}
 
     {summary(sheet)}
-    All lengths are in meters. Peg A is at ({place(pegs.a)}) and peg B at ({place(pegs.b)}), {apart} apart.
+    All lengths are in meters.
+    """
 
-    {instructions}
+  if not survey.has_sections() {
+    pegs = survey.pairs[0].pegs
+    out.add(" Peg A is at ({place(pegs.a)}) and peg B at ({place(pegs.b)}), {apart(pegs)} apart.\n")
+    return out + readings(sheet, 0)
+  }
+
+  out.add("\n")
+  for section in 0..survey.pairs.size {
+    if sheet.clumps_in(section).is_empty() { continue }
+    out.add(section_heading(sheet, section) + readings(sheet, section))
+  }
+
+  out
+}
+
+fn section_heading(sheet: Sheet, section: Size) -> Text {
+  pegs = sheet.bed.survey.pairs[section].pegs
+  (a, b) = sheet.bed.survey.letters(section)
+  var out = """
+
+    Section {section + 1}: pegs {a} ({place(pegs.a)}) and {b} ({place(pegs.b)}), {apart(pegs)} apart
+    Carry here:
 
     """
 
-  for clump in sheet.clumps() {
+  clumps = sheet.clumps_in(section)
+  for i, species in sheet.layout.species {
+    count = count_among(clumps, i)
+    if count > 0 { out.add("  {count} x {species.name}\n") }
+  }
+
+  out
+}
+
+fn readings(sheet: Sheet, section: Size) -> Text {
+  (a, b) = sheet.bed.survey.letters(section)
+  var out = "\n{instructions(a, b)}\n"
+  for clump in sheet.clumps_in(section) {
     name = sheet.layout.species[clump[0].plant.species].name
     out.add("\nClump {clump[0].clump_number}: {clump.size} x {name}\n")
-    out.add("{columns("Plant", "From A", "From B")}  Side\n")
+    out.add("{columns("Plant", "From {a}", "From {b}")}  Side\n")
     for entry in clump { out.add("{row(entry, sheet.layout.reading(entry.plant))}\n") }
   }
 
@@ -71,3 +106,5 @@ type TwoPlaces = Decimal(2)
 fn on_tape(centimeters: Int) -> Text { TwoPlaces.units(centimeters).text() }
 
 fn place(point: Point) -> Text { "{meters(point.x)},{meters(point.y)}" }
+
+fn apart(pegs: Pegs) -> Text { (pegs.line().length() / 1000.0).to_fixed(2) }

@@ -18,10 +18,13 @@ spec fn comes_before(a: Entry, b: Entry) -> Bool {
   a.clump_number < b.clump_number or (a.clump_number == b.clump_number and a.number < b.number)
 }
 
-// The entry is the next plant of the same clump and species, or the first plant of the next clump.
+// The entry is the next plant of the same clump, species and section, or the first plant of the
+// next clump.
 spec fn follows(entry: Entry, previous: Entry) -> Bool {
   if entry.clump_number == previous.clump_number {
-    entry.number == previous.number + 1 and entry.plant.species == previous.plant.species
+    entry.number == previous.number + 1
+      and entry.plant.species == previous.plant.species
+      and entry.plant.section == previous.plant.section
   } else {
     entry.clump_number == previous.clump_number + 1 and entry.number == 1
   }
@@ -82,14 +85,15 @@ proof fn counts_agree(entries: [Entry], plants: [Plant], species: Int) {
     == entries.count(entry => entry.plant.species == species)
 }
 
-// Clumps are numbered from the back, so that nobody has to step over what's already planted.
+// Clumps are numbered section by section, and in each from the back, so that nobody has to step
+// over what's already planted.
 fn in_planting_order(bed: Bed, plants: [Plant]) -> List<Plant> {
   claim is_permutation(result, plants)
 
   middles = middles_of_clumps(plants)
   plants.sorted_by(plant => {
     middle = middles[plant.clump]
-    (-bed.depth(middle), plant.clump, middle.distance_squared(plant.stem))
+    (plant.section, -bed.depth(middle), plant.clump, middle.distance_squared(plant.stem))
   })
 }
 
@@ -104,8 +108,10 @@ fn middles_of_clumps(plants: [Plant]) -> Map<Size, Point> {
   middles
 }
 
-// A clump is named after its first plant, so it can't hold two species.
-fn is_same_clump(a: Plant, b: Plant) -> Bool { a.clump == b.clump and a.species == b.species }
+// A clump is named after its first plant, so it can't hold two species or two sections.
+fn is_same_clump(a: Plant, b: Plant) -> Bool {
+  a.clump == b.clump and a.species == b.species and a.section == b.section
+}
 
 fn labeled(plants: [Plant]) -> List<Entry> {
   claim result.map(entry => entry.plant) == plants
@@ -135,12 +141,14 @@ fn labeled(plants: [Plant]) -> List<Entry> {
   entries
 }
 
-// The entries are the plants of this clump, numbered from 1, and they're all of one species.
+// The entries are the plants of this clump, numbered from 1, and they're all of one species and
+// section.
 spec fn is_clump(entries: [Entry], clump_number: Int) -> Bool {
   entries.size > 0 and every i, entry in entries {
     entry.clump_number == clump_number
       and entry.number == i + 1
       and entry.plant.species == entries[0].plant.species
+      and entry.plant.section == entries[0].plant.section
   }
 }
 
@@ -154,6 +162,19 @@ pub fn Sheet.clumps(self) -> List<[Entry]> {
   @entries.chunks_by(entry => entry.clump_number)
 }
 
+// A section's list, its drawing and its line in the report are all made from these.
+pub fn Sheet.clumps_in(self, section: Size) -> List<[Entry]> {
+  // They hold just the section's entries, each once and in order.
+  claim result.flat_map(clump => clump) == @entries.filter(entry => entry.plant.section == section)
+
+  @clumps().filter(clump => clump[0].plant.section == section)
+}
+
+// How many plants of this species the clumps have.
+pub fn count_among(clumps: [[Entry]], species: Size) -> Int {
+  clumps.sum(clump => clump.count(entry => entry.plant.species == species))
+}
+
 proof fn runs_are_clumps(entries: [Entry], first: Int) {
   require entries.is_empty() or (entries[0].clump_number == first and entries[0].number == 1)
   require every i in 1..entries.size { follows(entries[i], entries[i - 1]) }
@@ -163,7 +184,9 @@ proof fn runs_are_clumps(entries: [Entry], first: Int) {
   if entries.size > 0 {
     run = entries.chunks_by(entry => entry.clump_number)[0]
     prove every i in 0..run.size {
-      entries[i].number == i + 1 and entries[i].plant.species == entries[0].plant.species
+      entries[i].number == i + 1
+        and entries[i].plant.species == entries[0].plant.species
+        and entries[i].plant.section == entries[0].plant.section
     }
 
     runs_are_clumps(entries[run.size..], first + 1)

@@ -39,6 +39,9 @@ pub fn Survey.add(edit self, pair: Pair) -> Bool {
   true
 }
 
+// A bed with one pair is set out as a whole, and its sheets don't speak of sections.
+pub fn Survey.has_sections(self) -> Bool { @pairs.size > 1 }
+
 pub fn Survey.letter(self, peg: Point) -> Char {
   require @pegs.has(peg)
 
