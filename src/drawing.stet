@@ -15,6 +15,7 @@ const row_height = 26
 const head_radius = 4.0
 const peg_radius = 6.0
 const tag_reach = 10.0  // Half the side of the box around a peg's letter.
+const tag_step = 24     // Boxes that are this far apart have a small gap between them.
 
 const ink = "#2b2b2b"
 const soil = "#f3ecdf"
@@ -29,28 +30,46 @@ fn color(species: Size, lightness: Int) -> Text {
   "hsl({(205 + 137 * species) % 360}, 60%, {lightness}%)"
 }
 
+// The ground that the map shows. `pixel` is in millimeters, and `height` is in pixels.
+data Frame { left: F64, top: F64, pixel: F64, height: Int }
+
+fn Frame.around(bounds: Bounds) -> Frame {
+  (width, depth) = (F64(bounds.high.x - bounds.low.x), F64(bounds.high.y - bounds.low.y))
+  pixel = max(width / F64(page_width - 2 * margin), depth / F64(tallest_map))
+  Frame {
+    left: F64(bounds.low.x) - (F64(page_width) * pixel - width) / 2.0,
+    top: F64(-bounds.high.y) - F64(margin) * pixel,
+    pixel,
+    height: (depth / pixel).to_int_clamped(0, tallest_map) + 2 * margin,
+  }
+}
+
+fn Frame.view_box(self) -> Text {
+  [@left, @top, F64(page_width) * @pixel, F64(@height) * @pixel].map(number).join(" ")
+}
+
+// How far in from the nearest edge the mark's middle is. It's negative outside the frame.
+fn Frame.inset(self, mark: Mark) -> F64 {
+  (x, y) = (mark.x - @left, mark.y - @top)
+  min(min(x, F64(page_width) * @pixel - x), min(y, F64(@height) * @pixel - y))
+}
+
 pub fn svg(sheet: Sheet, stamp: Str) -> Text {
   bed = sheet.bed
-  bounds = Bounds.around(bed.site.outline.corners() + bed.survey.pegs)
-  (width, depth) = (F64(bounds.high.x - bounds.low.x), F64(bounds.high.y - bounds.low.y))
-  pixel = max(width / F64(page_width - 2 * margin), depth / F64(tallest_map))  // In millimeters.
-  map_height = (depth / pixel).to_int_clamped(0, tallest_map) + 2 * margin
-  left = F64(bounds.low.x) - (F64(page_width) * pixel - width) / 2.0
-  top = F64(-bounds.high.y) - F64(margin) * pixel
-  view_box = [left, top, F64(page_width) * pixel, F64(map_height) * pixel].map(number).join(" ")
-
-  key_top = heading_height + map_height + row_height
+  frame = Frame.around(Bounds.around(bed.site.outline.corners() + bed.survey.pegs))
+  pixel = frame.pixel
+  key_top = heading_height + frame.height + row_height
   height = key_top + row_height * (max(bed.mix.size, 5 + max(height_limits(bed.site).size, 1)) + 2)
   page: Html = """
     <svg xmlns="http://www.w3.org/2000/svg" width="{page_width}" height="{height}" viewBox="0 0 {page_width} {height}" font-family="sans-serif" font-size="14" fill="{ink}">
     <rect width="100%" height="100%" fill="white"/>
     <text x="{margin}" y="42" font-size="24" font-weight="bold">{bed.name}</text>
     <text x="{margin}" y="62">{stamp}</text>
-    <svg y="{heading_height}" width="{page_width}" height="{map_height}" viewBox="{view_box}" text-anchor="middle">
+    <svg y="{heading_height}" width="{page_width}" height="{frame.height}" viewBox="{frame.view_box()}" text-anchor="middle">
     {ground(sheet, pixel)}
     {sheet.clumps().map(entries => clump(sheet, entries, pixel))}
     {markers(sheet, pixel)}
-    {pegs(sheet, pixel)}
+    {pegs(sheet, frame)}
     {sheet.entries.map(entry => plant_number(sheet, entry, pixel))}
     </svg>
     <g transform="translate({margin} {key_top})">{key(sheet)}{scale_bar(pixel)}</g>
@@ -196,17 +215,34 @@ fn markers(sheet: Sheet, pixel: F64) -> List<Html> {
   parts
 }
 
-fn pegs(sheet: Sheet, pixel: F64) -> Html {
-  pair = sheet.bed.survey.pairs[0].pegs
-  (a, b) = (pair.a, pair.b)
-  taken = sheet.entries.map(entry => number_mark(sheet, entry, pixel))
+// Each pair's line, and each peg once with its letter.
+fn pegs(sheet: Sheet, frame: Frame) -> Html {
+  (survey, pixel) = (sheet.bed.survey, frame.pixel)
+  pairs = survey.pairs.map(pair => pair.pegs)
+  var partners = Map<Point, Point>()
+  for pair in pairs {
+    for (own, other) in [(pair.a, pair.b), (pair.b, pair.a)] {
+      if not partners.has(own) { partners[own] = other }
+    }
+  }
+
+  var taken = sheet.entries.map(entry => number_mark(sheet, entry, pixel))
     + sheet.bed.site.sprinklers.map(sprinkler => Mark(sprinkler.at, head_radius * pixel))
-  tag_a = place_tag(a, b, taken + [Mark(b, peg_radius * pixel)], pixel)
-  tag_b = place_tag(b, a, taken + [Mark(a, peg_radius * pixel), tag_a], pixel)
+  var parts = List<Html>()
+  for own, other in partners {
+    var obstacles = partners.keys().filter(at => at != own).map(at => Mark(at, peg_radius * pixel))
+    obstacles.extend(taken)
+    var tag = place_tag(own, other, obstacles, pixel)
+    if survey.has_sections() and frame.inset(tag) < tag.reach {
+      tag = nearest_clear(frame, Mark(own, tag.reach), obstacles) else tag
+    }
+
+    taken.push(tag)
+    parts.push("\n{peg(own, tag, "{survey.letter(own)}", pixel)}")
+  }
+
   """
-    <g stroke="{ink}" stroke-width="{number(pixel)}" stroke-dasharray="{number(6.0 * pixel)}">{line(pair.line())}</g>
-    {peg(a, tag_a, "A", pixel)}
-    {peg(b, tag_b, "B", pixel)}
+    <g stroke="{ink}" stroke-width="{number(pixel)}" stroke-dasharray="{number(6.0 * pixel)}">{pairs.map(pair => line(pair.line()))}</g>{parts}
     """
 }
 
@@ -224,6 +260,23 @@ fn place_tag(own: Point, other: Point, taken: [Mark], pixel: F64) -> Mark {
   }
 
   tag
+}
+
+// Many pegs' letters may crowd each other out of the margin. This finds room anywhere in the frame.
+fn nearest_clear(frame: Frame, start: Mark, taken: [Mark]) -> Mark? {
+  var places = List<Mark>()
+  for x in tag_step / 2..=page_width - tag_step / 2 by tag_step {
+    for y in tag_step / 2..=frame.height - tag_step / 2 by tag_step {
+      places.push(Mark {
+        ..start,
+        x: frame.left + F64(x) * frame.pixel,
+        y: frame.top + F64(y) * frame.pixel,
+      })
+    }
+  }
+
+  places.sort_by(place => (place.x - start.x).powi(2) + (place.y - start.y).powi(2))
+  places.first_where(place => not taken.any(mark => mark.overlaps(place)))
 }
 
 // The ring and the line to it only show if the letter had to move.

@@ -1,4 +1,5 @@
-import ./helpers { at, plain_bed, rectangle, sheet_of, small_sheet }
+import ./helpers { at, long_sheet, pair, plain_bed, rectangle, sheet_of, small_sheet, survey_of }
+import ./plan { Bed }
 import ./site { SightLine }
 
 test "each plant is drawn once, at its spot and its full spread, under its label" {
@@ -42,4 +43,31 @@ test "the drawing shows which sight line has which limit" {
     SightLine { area: west, height_limit: 900, line_number: 1 },
   ])
   expect low_in_west != low_in_east
+}
+
+test "a bed's drawing has every section's plants and line, and each peg once" {
+  drawn = svg(long_sheet(), "Plan 1")
+  expect drawn.count("id='plant-") == 4
+  expect ["A", "B", "C", "D"].all(letter => drawn.count(">{letter}</text>") == 1)
+  expect drawn.contains(
+    "<line x1='0' y1='0' x2='8000' y2='0'/><line x1='8000' y1='0' x2='8000' y2='9000'/><line x1='16000' y1='0' x2='8000' y2='0'/>"
+  )
+}
+
+test "26 pegs that crowd one corner all have their letters in the frame, and apart" {
+  survey = survey_of(none, List.filled_by(25, i => pair(i, -1, i + 1, -1)))
+  sheet = sheet_of(Bed { ..plain_bed(900_000, 3000, small_sheet().bed.mix), survey }, [])
+  frame = Frame.around(Bounds.around([at(0, -1000), at(900_000, 3000)]))
+  var tags = List<Mark>()
+  for shape in pegs(sheet, frame).xml().split('<').filter(shape => shape.starts_with("rect")) {
+    [_, x, _, y, ..] = shape.split('"').list() else panic("a box starts with its corner")
+    reach = tag_reach * frame.pixel
+    [left, top] =
+      [x, y].map(text => text.to_float() else panic("it's a number")) else panic("there are two")
+    tag = Mark { x: left + reach, y: top + reach, reach: reach - 0.01 }
+    expect frame.inset(tag) >= tag.reach and not tags.any(other => other.overlaps(tag))
+    tags.push(tag)
+  }
+
+  expect tags.size == 26
 }
