@@ -14,6 +14,7 @@ pub fn warnings(sheet: Sheet) -> List<Text> {
     + about_heights(sheet)
     + about_pegs(sheet)
     + about_reach(sheet)
+    + about_sections(sheet)
 }
 
 // A feature that misses its bed may have been measured from another bed's origin.
@@ -102,4 +103,16 @@ fn about_reach(sheet: Sheet) -> List<Text> {
   }
 
   ["part of the bed is beyond the tape"]
+}
+
+fn about_sections(sheet: Sheet) -> List<Text> {
+  if not sheet.bed.survey.has_sections() { return [] }
+  var found = List<Text>()
+  for section, pair in sheet.bed.survey.pairs {
+    if sheet.clumps_in(section).is_empty() {
+      found.push("the pegs on line {pair.line_number} measure no plant")
+    }
+  }
+
+  found
 }

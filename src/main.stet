@@ -8,6 +8,7 @@ import ./advice
 import ./documents { documents_for, sheets_for, stamp_of }
 import ./folder { PlanInTheWay, replace_documents }
 import ./plan
+import ./sheet { Entry, Sheet }
 
 // Fills planting beds with clumps, and writes drawings, tape measurements and a nursery order.
 data Options {
@@ -36,6 +37,21 @@ fn report(exit_code: u8, message: Str) -> u8 {
   exit_code
 }
 
+fn counts(clumps: [[Entry]]) -> Text {
+  plants = clumps.sum(clump => clump.size)
+  "{plants.with_noun("plant", "plants")} in {clumps.size.with_noun("clump", "clumps")}"
+}
+
+fn print_counts(bed_number: Int, sheet: Sheet) {
+  Console.print("Bed {bed_number}, {sheet.bed.name}: {counts(sheet.clumps())}")
+  survey = sheet.bed.survey
+  if not survey.has_sections() { return }
+  for section in 0..survey.pairs.size {
+    (a, b) = survey.letters(section)
+    Console.print("  Section {section + 1}, pegs {a} and {b}: {counts(sheet.clumps_in(section))}")
+  }
+}
+
 fn main() -> u8 {
   claim if result == 0 { replace_documents returned _ or cli.report called }
 
@@ -57,10 +73,7 @@ fn main() -> u8 {
   }
 
   for i, sheet in sheets {
-    plants = sheet.entries.size.with_noun("plant", "plants")
-    Console.print(
-      "Bed {i + 1}, {sheet.bed.name}: {plants} in {sheet.clumps().size.with_noun("clump", "clumps")}"
-    )
+    print_counts(i + 1, sheet)
     for warning in advice.warnings(sheet) { io.print_error("warning: {sheet.bed.name}: {warning}") }
   }
 

@@ -344,3 +344,140 @@ test "ground that's beyond the tape is left bare, with a warning" with scenarios
     }
   })
 }
+
+test "each pair plants what it reaches, and has a line in the report" with scenarios {
+  with_tool(() => {
+    expect run_plan(verge("5m", "pegs -1,-1 1,-1\npegs 19,-1 21,-1")) == CommandResult {
+      stdout: """
+        Bed 1, Verge: 2 plants in 2 clumps
+          Section 1, pegs A and B: 1 plant in 1 clump
+          Section 2, pegs C and D: 1 plant in 1 clump
+        Wrote 3 files to o
+
+        """,
+      stderr: verge_is_bare + verge_is_beyond,
+    }
+  })
+}
+
+test "a peg keeps its letter, and an empty section is reported and warned of" with scenarios {
+  with_tool(() => {
+    expect run_plan(verge("30m", "pegs 16,-3 24,-3\npegs 16,-3 4,-3\npegs -4,-3 4,-3"))
+      == CommandResult {
+        stdout: """
+          Bed 1, Verge: 2 plants in 2 clumps
+            Section 1, pegs A and B: 1 plant in 1 clump
+            Section 2, pegs A and C: 0 plants in 0 clumps
+            Section 3, pegs D and C: 1 plant in 1 clump
+          Wrote 3 files to o
+
+          """,
+        stderr: verge_is_bare + "warning: Verge: the pegs on line 11 measure no plant\n",
+      }
+  })
+}
+
+const lone_alyssum = alyssum + "clump 1\n"
+
+// A 26 cm square, with a `pegs` line for each pair.
+fn tub(name: Str, pairs: [Str]) -> Text {
+  """
+    bed {name}
+    outline 0,0 0.26,0 0.26,0.26 0,0.26
+    view 0,0 0.26,0
+    {pairs.map(pair => "pegs {pair}").join("\n")}
+    mix 100% Alyssum
+
+    """
+}
+
+test "a plant goes to the pair with no offset, or else the nearer, or else the first"
+    with scenarios {
+  beds = tub("Flat", ["-2,0 2,0", "-3,-4 3,-4"])
+    + tub("Near", ["-3,-4 3,-4", "-1,-1 1,-1"])
+    + tub("Tie", ["-1,-1 1,-1", "1,-1 -1,-1"])
+  with_tool(() => {
+    expect run_plan(lone_alyssum + beds) == CommandResult {
+      stdout: """
+        Bed 1, Flat: 1 plant in 1 clump
+          Section 1, pegs A and B: 0 plants in 0 clumps
+          Section 2, pegs C and D: 1 plant in 1 clump
+        Bed 2, Near: 1 plant in 1 clump
+          Section 1, pegs A and B: 0 plants in 0 clumps
+          Section 2, pegs C and D: 1 plant in 1 clump
+        Bed 3, Tie: 1 plant in 1 clump
+          Section 1, pegs A and B: 1 plant in 1 clump
+          Section 2, pegs B and A: 0 plants in 0 clumps
+        Wrote 7 files to o
+
+        """,
+      stderr: """
+        warning: Flat: the pegs on line 9 measure no plant
+        warning: Near: the pegs on line 15 measure no plant
+        warning: Tie: the pegs on line 22 measure no plant
+
+        """,
+    }
+  })
+}
+
+const too_flat =
+  "the tapes cross too flatly for most plants; set the pegs wide apart, and back from the bed"
+
+test "a pair that needs an offset is used where no other reaches" with scenarios {
+  with_tool(() => {
+    expect run_plan("tape 4m\n" + lone_alyssum + tub("Flat", ["-2,0 2,0", "-3,-4 3,-4"]))
+      == CommandResult {
+        stdout: """
+          Bed 1, Flat: 1 plant in 1 clump
+            Section 1, pegs A and B: 1 plant in 1 clump
+            Section 2, pegs C and D: 0 plants in 0 clumps
+          Wrote 3 files to o
+
+          """,
+        stderr: "warning: Flat: {too_flat}\nwarning: Flat: the pegs on line 11 measure no plant\n",
+      }
+  })
+}
+
+test "the warnings about the tape and about empty sections come last" with scenarios {
+  with_tool(() => {
+    ran = run_plan(verge("3m", "pegs 9,9 9,8\npegs -2,0 2,0\npegs 9,8 9,9"))
+    expect ran.stderr == """
+      {verge_is_bare}warning: Verge: {too_flat}
+      {verge_is_beyond}warning: Verge: the pegs on line 10 measure no plant
+      warning: Verge: the pegs on line 12 measure no plant
+
+      """
+  })
+}
+
+test "a stem keeps away from another pair's peg" with scenarios {
+  with_tool(() => {
+    expect run_plan(lone_alyssum + tub("Tub", ["-1,-1 1,-1", "0.13,0.13 9,0"])) == CommandResult {
+      stdout: """
+        Bed 1, Tub: 0 plants in 0 clumps
+          Section 1, pegs A and B: 0 plants in 0 clumps
+          Section 2, pegs C and D: 0 plants in 0 clumps
+        Wrote 3 files to o
+
+        """,
+      stderr: """
+        warning: Tub: no room was found for Alyssum
+        warning: Tub: the pegs on line 9 measure no plant
+        warning: Tub: the pegs on line 10 measure no plant
+
+        """,
+    }
+  })
+}
+
+test "a 27th peg is a mistake" with scenarios {
+  pairs = List.filled_by(13, i => "{2 * i},-1 {2 * i + 1},-1") + ["25,-1 27,-1"]
+  with_tool(() => {
+    expect run_plan(lone_alyssum + tub("Tub", pairs)) == CommandResult {
+      exit_code: 1,
+      stderr: "bedsheets: plan.txt:22: a bed can have at most 26 pegs, one for each letter\n",
+    }
+  })
+}

@@ -6,7 +6,7 @@ import ./lines { Line, Mistake, Section, millimeters, sections }
 import ./pegs { Pegs }
 import ./site { SightLine, Site, Sprinkler, Walkway }
 import ./species { Count, Species, Spread, max_count, usual_clump_size }
-import ./survey { Pair, Survey, Tape }
+import ./survey { Pair, Survey, Tape, max_pegs }
 
 pub type Percent = Int where 0 <= it <= 100
 
@@ -96,7 +96,7 @@ fn parse_bed(heading: Line, section: Section, catalog: Map<Text, Species>, tape:
   section.allow_only(["outline", "view", "pegs", "path", "sprinkler", "sightline", "mix", "seed"])
   site = parse_site(section)
   viewing_edges = section.at_least_one("view").flat_map(line => segments_through(line.points(2)))
-  survey = Survey(tape, parse_pegs(section.one("pegs")))
+  survey = parse_survey(section.at_least_one("pegs"), tape)
   mix = parse_mix(section, catalog)
   seed = if section.at_most_one("seed") is some(line) {
     line.whole_number(0, Int.max_value())
@@ -145,6 +145,17 @@ fn parse_sight_line(line: Line) -> SightLine {
   height_limit = first.length()
   area = Polygon.through(rest.points(3)) else fail bad_shape(line)
   SightLine { area, height_limit, line_number: line.number }
+}
+
+fn parse_survey(pegs_lines: [Line], tape: Tape?) -> Survey {
+  var survey = Survey(tape, parse_pegs(pegs_lines[0]))
+  for line in pegs_lines[1..] {
+    if not survey.add(parse_pegs(line)) {
+      fail line.mistake("a bed can have at most {max_pegs} pegs, one for each letter")
+    }
+  }
+
+  survey
 }
 
 fn parse_pegs(line: Line) -> Pair {
