@@ -13,13 +13,20 @@ pub data Document { name: Text, text: Text }
 pub const order_name = "nursery-order.txt"
 const drawing_suffix = "-drawing.svg"
 const list_suffix = "-planting.txt"
+const section_infix = "-section-"
 
 // Whether a run of this program could have written a file of this name.
 pub fn is_document_name(name: Str) -> Bool {
   if name == order_name { return true }
   rest = name.strip_prefix("bed-") else return false
-  number = rest.strip_suffix(drawing_suffix) else rest.strip_suffix(list_suffix) else return false
-  number.parse_digits(10) is not none and not number.starts_with("0")
+  if rest.strip_suffix(list_suffix) is some(bed) { return is_number(bed) }
+  numbers = rest.strip_suffix(drawing_suffix) else return false
+  (bed, section) = numbers.cut_text(section_infix)
+  is_number(bed) and if section is some(number) { is_number(number) } else { true }
+}
+
+fn is_number(text: Str) -> Bool {
+  text.parse_digits(10) is not none and not text.starts_with("0")
 }
 
 pub fn sheets_for(plan: Plan) -> List<Sheet> {
@@ -46,41 +53,47 @@ pub fn stamp_of(plan_text: Str, sheets: [Sheet]) -> Text {
   "Plan code {codec.hex(sha256.sha256(content)[..3])}. Use only with sheets that have the same code."
 }
 
-pub fn documents_for(plan: Plan, sheets: [Sheet], stamp: Str) -> List<Document> {
-  // Each bed has a drawing and a list under its own number, both of the same sheet.
-  claim result.size == 2 * sheets.size + 1
-  claim every i, sheet in sheets {
-    result[2 * i].name == "bed-{i + 1}-drawing.svg"
-      and result[2 * i].text == drawing.svg(sheet, stamp)
-      and result[2 * i + 1].name == "bed-{i + 1}-planting.txt"
-      and result[2 * i + 1].text == planting_list.text(sheet, stamp)
+// The sheets of one bed.
+fn documents_of(number: Int, sheet: Sheet, stamp: Str) -> List<Document> {
+  // It has a drawing and a list under its own number, both of the same sheet.
+  claim result.size >= 2
+  claim result[0].name == "bed-{number}-drawing.svg" and result[0].text == drawing.svg(sheet, stamp)
+  claim result[1].name == "bed-{number}-planting.txt"
+    and result[1].text == planting_list.text(sheet, stamp)
+
+  // If it has sections, there's a drawing for each that has plants.
+  claim result.size
+    == 2 + if sheet.bed.survey.has_sections() { sheet.planted_sections().size } else { 0 }
+  claim every i, document in result[2..] {
+    section = sheet.planted_sections()[i]
+    document.name == "bed-{number}-section-{section + 1}-drawing.svg"
+      and document.text == drawing.section_svg(sheet, section, stamp)
   }
 
+  whole: List<Document> = [
+    Document { name: "bed-{number}{drawing_suffix}", text: drawing.svg(sheet, stamp) },
+    Document { name: "bed-{number}{list_suffix}", text: planting_list.text(sheet, stamp) },
+  ]
+  if not sheet.bed.survey.has_sections() { return whole }
+  whole + sheet.planted_sections().map(section => Document {
+    name: "bed-{number}{section_infix}{section + 1}{drawing_suffix}",
+    text: drawing.section_svg(sheet, section, stamp),
+  })
+}
+
+pub fn documents_for(plan: Plan, sheets: [Sheet], stamp: Str) -> List<Document> {
+  // Each bed's sheets come in turn, under its own number.
+  claim result.size > 0
+  claim result[..result.size - 1]
+    == range_list(0, sheets.size).flat_map(i => documents_of(i + 1, sheets[i], stamp))
+
   // The order comes last. It counts those very sheets, with the plan's spares.
-  claim result[2 * sheets.size].name == "nursery-order.txt"
-  claim result[2 * sheets.size].text
+  claim result[result.size - 1].name == "nursery-order.txt"
+  claim result[result.size - 1].text
     == order.text(order.items_for(sheets, plan.spares), plan.spares, stamp)
 
   var documents = List<Document>()
-  for i, sheet in sheets {
-    invariant documents.size == 2 * i
-    invariant every k, done in sheets[..i] {
-      documents[2 * k].name == "bed-{k + 1}-drawing.svg"
-        and documents[2 * k].text == drawing.svg(done, stamp)
-        and documents[2 * k + 1].name == "bed-{k + 1}-planting.txt"
-        and documents[2 * k + 1].text == planting_list.text(done, stamp)
-    }
-
-    documents.push(Document {
-      name: "bed-{i + 1}{drawing_suffix}",
-      text: drawing.svg(sheet, stamp),
-    })
-
-    documents.push(Document {
-      name: "bed-{i + 1}{list_suffix}",
-      text: planting_list.text(sheet, stamp),
-    })
-  }
+  for i, sheet in sheets { documents.append(documents_of(i + 1, sheet, stamp)) }
 
   items = order.items_for(sheets, plan.spares)
   documents + [Document { name: order_name, text: order.text(items, plan.spares, stamp) }]

@@ -6,3 +6,17 @@ test "the code changes with the plan's text, and with the layout" {
   expect stamp_of("a", [sheet]) != stamp_of("b", [sheet])
   expect stamp_of("a", [sheet]) != stamp_of("a", [fewer])
 }
+
+test "only a section's drawing is named like one" {
+  expect is_document_name("bed-12-section-340-drawing.svg")
+  expect not is_document_name(
+    each(
+      "bed-1-section-2-planting.txt",
+      "bed-1-section-02-drawing.svg",
+      "bed-0-section-2-drawing.svg",
+      "bed-1-section--drawing.svg",
+      "bed-1-section-drawing.svg",
+      "bed-1-section-2-section-3-drawing.svg",
+    )
+  )
+}

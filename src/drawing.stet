@@ -1,10 +1,13 @@
-// The drawing of one bed, as SVG. The map inside it is in millimeters, with y turned over, since
-// SVG's runs down the page.
+// The drawing of a bed or a section, as SVG. The map inside it is in millimeters, with y turned
+// over, since SVG's runs down the page.
 import markup
 import ./geometry { Bounds, Length, Point, Polygon, Segment }
+import ./layout { Plant }
 import ./lines { meters }
-import ./sheet { Entry, Sheet }
+import ./pegs { Pegs }
+import ./sheet { Entry, Sheet, count_among }
 import ./site { Site }
+import ./species { Spread }
 
 // These are in pixels.
 const page_width = 1120
@@ -24,6 +27,10 @@ const water = "#1273c4"
 const warning = "#c62828"
 const lawn = "#2e7d32"
 const paint = "#6a1b9a"
+const pale_rim = "#d6d6d6"
+
+// The lightness of another section's plants.
+const pale = 94
 
 // Steps by the golden angle, so that any number of species get hues that are well apart.
 fn color(species: Size, lightness: Int) -> Text {
@@ -54,25 +61,66 @@ fn Frame.inset(self, mark: Mark) -> F64 {
   min(min(x, F64(page_width) * @pixel - x), min(y, F64(@height) * @pixel - y))
 }
 
+// What one drawing is of. The `neighbors` are plants of other sections.
+data View {
+  title: Text,
+  frame: Frame,
+  pairs: List<Pegs>,
+  clumps: List<[Entry]>,
+  neighbors: List<Plant> = [],
+}
+
 pub fn svg(sheet: Sheet, stamp: Str) -> Text {
   bed = sheet.bed
-  frame = Frame.around(Bounds.around(bed.site.outline.corners() + bed.survey.pegs))
-  pixel = frame.pixel
+  view = View {
+    title: bed.name,
+    frame: Frame.around(Bounds.around(bed.site.outline.corners() + bed.survey.pegs)),
+    pairs: bed.survey.pairs.map(pair => pair.pegs),
+    clumps: sheet.clumps(),
+  }
+
+  draw(sheet, view, stamp)
+}
+
+pub fn section_svg(sheet: Sheet, section: Size, stamp: Str) -> Text {
+  pair = sheet.bed.survey.pairs[section].pegs
+  (a, b) = sheet.bed.survey.letters(section)
+  clumps = sheet.clumps_in(section)
+  var shown: List<Point> = [pair.a, pair.b]
+  for entry in clumps.flat_map(entries => entries) {
+    shown.extend(Bounds.near(entry.plant.stem, spread_of(sheet, entry.plant).ceil_div(2)).corners())
+  }
+
+  frame = Frame.around(Bounds.around(shown))
+  neighbors = sheet.layout.plants.filter(plant => {
+    leaves = Mark(plant.stem, F64(spread_of(sheet, plant)) / 2.0)
+    plant.section != section and frame.inset(leaves) > -leaves.reach
+  })
+
+  title = "{sheet.bed.name}, section {section + 1}: pegs {a} and {b}"
+  draw(sheet, View { title, frame, pairs: [pair], clumps, neighbors }, stamp)
+}
+
+fn spread_of(sheet: Sheet, plant: Plant) -> Spread { sheet.layout.species[plant.species].spread }
+
+fn draw(sheet: Sheet, view: View, stamp: Str) -> Text {
+  (bed, frame, pixel) = (sheet.bed, view.frame, view.frame.pixel)
+  plant_rows = bed.mix.size + min(view.neighbors.size, 1)
   key_top = heading_height + frame.height + row_height
-  height = key_top + row_height * (max(bed.mix.size, 5 + max(height_limits(bed.site).size, 1)) + 2)
+  height = key_top + row_height * (max(plant_rows, 5 + max(height_limits(bed.site).size, 1)) + 2)
   page: Html = """
     <svg xmlns="http://www.w3.org/2000/svg" width="{page_width}" height="{height}" viewBox="0 0 {page_width} {height}" font-family="sans-serif" font-size="14" fill="{ink}">
     <rect width="100%" height="100%" fill="white"/>
-    <text x="{margin}" y="42" font-size="24" font-weight="bold">{bed.name}</text>
+    <text x="{margin}" y="42" font-size="24" font-weight="bold">{view.title}</text>
     <text x="{margin}" y="62">{stamp}</text>
     <svg y="{heading_height}" width="{page_width}" height="{frame.height}" viewBox="{frame.view_box()}" text-anchor="middle">
     {ground(sheet, pixel)}
-    {sheet.clumps().map(entries => clump(sheet, entries, pixel))}
+    {view.neighbors.map(plant => neighbor(sheet, plant, pixel))}{view.clumps.map(entries => clump(sheet, entries, pixel))}
     {markers(sheet, pixel)}
-    {pegs(sheet, frame)}
-    {sheet.entries.map(entry => plant_number(sheet, entry, pixel))}
+    {pegs(sheet, view)}
+    {view.clumps.flat_map(entries => entries).map(entry => plant_number(sheet, entry, pixel))}
     </svg>
-    <g transform="translate({margin} {key_top})">{key(sheet)}{scale_bar(pixel)}</g>
+    <g transform="translate({margin} {key_top})">{key(sheet, view)}{scale_bar(pixel)}</g>
     </svg>
 
     """
@@ -130,6 +178,14 @@ fn ground(sheet: Sheet, pixel: F64) -> Html {
     """
 }
 
+fn neighbor(sheet: Sheet, plant: Plant, pixel: F64) -> Html {
+  (at, spread) = (plant.stem, F64(spread_of(sheet, plant)))
+  """
+    <circle cx="{at.x}" cy="{-at.y}" r="{number(spread / 2.0)}" fill="{color(plant.species, pale)}" stroke="{pale_rim}" stroke-width="{number(min(pixel, spread / 24.0))}"/>
+
+    """
+}
+
 // The plants are drawn over dark rims, so that only the outside of the whole clump is outlined.
 fn clump(sheet: Sheet, entries: [Entry], pixel: F64) -> Html {
   species = entries[0].plant.species
@@ -160,7 +216,7 @@ fn clump(sheet: Sheet, entries: [Entry], pixel: F64) -> Html {
 
 // A number keeps to a circle that its neighbors' numbers can't reach, however the leaves overlap.
 fn number_mark(sheet: Sheet, entry: Entry, pixel: F64) -> Mark {
-  spread = F64(sheet.layout.species[entry.plant.species].spread)
+  spread = F64(spread_of(sheet, entry.plant))
   spacing = spread * F64(100 - sheet.layout.overlap) / 100.0
   Mark(entry.plant.stem, min(min(0.42 * spread, spacing / 2.0), 14.0 * pixel))
 }
@@ -216,17 +272,18 @@ fn markers(sheet: Sheet, pixel: F64) -> List<Html> {
 }
 
 // Each pair's line, and each peg once with its letter.
-fn pegs(sheet: Sheet, frame: Frame) -> Html {
-  (survey, pixel) = (sheet.bed.survey, frame.pixel)
-  pairs = survey.pairs.map(pair => pair.pegs)
+fn pegs(sheet: Sheet, view: View) -> Html {
+  (survey, frame, pixel) = (sheet.bed.survey, view.frame, view.frame.pixel)
   var partners = Map<Point, Point>()
-  for pair in pairs {
+  for pair in view.pairs {
     for (own, other) in [(pair.a, pair.b), (pair.b, pair.a)] {
       if not partners.has(own) { partners[own] = other }
     }
   }
 
-  var taken = sheet.entries.map(entry => number_mark(sheet, entry, pixel))
+  var taken = view.clumps
+      .flat_map(entries => entries)
+      .map(entry => number_mark(sheet, entry, pixel))
     + sheet.bed.site.sprinklers.map(sprinkler => Mark(sprinkler.at, head_radius * pixel))
   var parts = List<Html>()
   for own, other in partners {
@@ -242,7 +299,7 @@ fn pegs(sheet: Sheet, frame: Frame) -> Html {
   }
 
   """
-    <g stroke="{ink}" stroke-width="{number(pixel)}" stroke-dasharray="{number(6.0 * pixel)}">{pairs.map(pair => line(pair.line()))}</g>{parts}
+    <g stroke="{ink}" stroke-width="{number(pixel)}" stroke-dasharray="{number(6.0 * pixel)}">{view.pairs.map(pair => line(pair.line()))}</g>{parts}
     """
 }
 
@@ -292,13 +349,22 @@ fn peg(at: Point, tag: Mark, letter: Str, pixel: F64) -> Html {
     """
 }
 
-fn key(sheet: Sheet) -> List<Html> {
+fn key(sheet: Sheet, view: View) -> List<Html> {
   var rows = List<Html>()
   for i, species in sheet.layout.species {
     y = row_height * i
     rows.push("""
       <circle cx="10" cy="{y - 5}" r="10" fill="{color(i, 76)}" stroke="{ink}"/>
-      <text x="28" y="{y}">{sheet.layout.count_of(i)} x {species.name}, {meters(species.height)} m tall</text>
+      <text x="28" y="{y}">{count_among(view.clumps, i)} x {species.name}, {meters(species.height)} m tall</text>
+
+      """)
+  }
+
+  if not view.neighbors.is_empty() {
+    y = row_height * sheet.layout.species.size
+    rows.push("""
+      <circle cx="10" cy="{y - 5}" r="10" fill="{color(view.neighbors[0].species, pale)}" stroke="{pale_rim}"/>
+      <text x="28" y="{y}">Pale plants are in other sections</text>
 
       """)
   }

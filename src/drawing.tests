@@ -58,8 +58,9 @@ test "26 pegs that crowd one corner all have their letters in the frame, and apa
   survey = survey_of(none, List.filled_by(25, i => pair(i, -1, i + 1, -1)))
   sheet = sheet_of(Bed { ..plain_bed(900_000, 3000, small_sheet().bed.mix), survey }, [])
   frame = Frame.around(Bounds.around([at(0, -1000), at(900_000, 3000)]))
+  view = View { title: "", frame, pairs: survey.pairs.map(line => line.pegs), clumps: [] }
   var tags = List<Mark>()
-  for shape in pegs(sheet, frame).xml().split('<').filter(shape => shape.starts_with("rect")) {
+  for shape in pegs(sheet, view).xml().split('<').filter(shape => shape.starts_with("rect")) {
     [_, x, _, y, ..] = shape.split('"').list() else panic("a box starts with its corner")
     reach = tag_reach * frame.pixel
     [left, top] =
@@ -70,4 +71,24 @@ test "26 pegs that crowd one corner all have their letters in the frame, and apa
   }
 
   expect tags.size == 26
+}
+
+test "a section's drawing labels and counts only its own plants, and has only its own pegs" {
+  drawn = section_svg(long_sheet(), 2, "Plan 1")
+  expect drawn.contains(">Test, section 3: pegs D and B<") and drawn.contains(">Plan 1<")
+  expect drawn.count("id='plant-") == 2
+  expect drawn.contains("<circle id='plant-3.2' cx='12501' cy='-3002' r='250'>")
+  expect drawn.contains(">0 x Sage") and drawn.contains(">2 x Aloe")
+  expect ["A", "B", "C", "D"].map(letter => drawn.count(">{letter}</text>")) == [0, 1, 0, 1]
+
+  // The first section's plants are out of the frame.
+  expect not drawn.contains("Pale")
+}
+
+test "a plant of another section that's in the frame is pale, and has no number" {
+  other = Plant { stem: at(8300, 400), species: 0, clump: 4, section: 2 }
+  sheet = sheet_of(long_sheet().bed, long_sheet().layout.plants + [other])
+  drawn = section_svg(sheet, 0, "Plan 1")
+  expect drawn.contains(`<circle cx="8300" cy="-400" r="200" fill="hsl(205, 60%, 94%)"`)
+  expect drawn.count("id='plant-") == 2 and drawn.contains(">1 x Sage") and drawn.contains("Pale")
 }

@@ -352,7 +352,7 @@ test "each pair plants what it reaches, and has a line in the report" with scena
         Bed 1, Verge: 2 plants in 2 clumps
           Section 1, pegs A and B: 1 plant in 1 clump
           Section 2, pegs C and D: 1 plant in 1 clump
-        Wrote 3 files to o
+        Wrote 5 files to o
 
         """,
       stderr: verge_is_bare + verge_is_beyond,
@@ -369,7 +369,7 @@ test "a peg keeps its letter, and an empty section is reported and warned of" wi
             Section 1, pegs A and B: 1 plant in 1 clump
             Section 2, pegs A and C: 0 plants in 0 clumps
             Section 3, pegs D and C: 1 plant in 1 clump
-          Wrote 3 files to o
+          Wrote 5 files to o
 
           """,
         stderr: verge_is_bare + "warning: Verge: the pegs on line 11 measure no plant\n",
@@ -408,7 +408,7 @@ test "a plant goes to the pair with no offset, or else the nearer, or else the f
         Bed 3, Tie: 1 plant in 1 clump
           Section 1, pegs A and B: 1 plant in 1 clump
           Section 2, pegs B and A: 0 plants in 0 clumps
-        Wrote 7 files to o
+        Wrote 10 files to o
 
         """,
       stderr: """
@@ -432,7 +432,7 @@ test "a pair that needs an offset is used where no other reaches" with scenarios
           Bed 1, Flat: 1 plant in 1 clump
             Section 1, pegs A and B: 1 plant in 1 clump
             Section 2, pegs C and D: 0 plants in 0 clumps
-          Wrote 3 files to o
+          Wrote 4 files to o
 
           """,
         stderr: "warning: Flat: {too_flat}\nwarning: Flat: the pegs on line 11 measure no plant\n",
@@ -479,5 +479,29 @@ test "a 27th peg is a mistake" with scenarios {
       exit_code: 1,
       stderr: "bedsheets: plan.txt:22: a bed can have at most 26 pegs, one for each letter\n",
     }
+  })
+}
+
+test "a section with plants has a drawing with the plan's code, until the next run" with scenarios {
+  text = lone_alyssum + tub("Near", ["-3,-4 3,-4", "-1,-1 1,-1"])
+  with_tool(() => {
+    expect run_plan(text).exit_code == 0
+    expect read_file("o/bed-1-section-1-drawing.svg") is none
+    expect has("o/bed-1-section-2-drawing.svg", stamp_for(text))
+    expect run_command("one -o o").exit_code == 0
+    expect read_file("o/bed-1-section-2-drawing.svg") is none
+  })
+}
+
+test "the plan is never removed as a section's drawing" with scenarios {
+  (path, text) = ("o/bed-1-section-2-drawing.svg", lone_alyssum + tub("Tub", ["-1,-1 1,-1"]))
+  with_tool(() => {
+    write_file(path, text)
+    expect run_command("{path} --out o") == CommandResult {
+      exit_code: 2,
+      stderr: "bedsheets: the plan would be replaced, since bed-1-section-2-drawing.svg is a sheet's name\n",
+    }
+
+    expect read_file(path) == text
   })
 }

@@ -34,8 +34,7 @@ pub fn text(sheet: Sheet, stamp: Str) -> Text {
   }
 
   out.add("\n")
-  for section in 0..survey.pairs.size {
-    if sheet.clumps_in(section).is_empty() { continue }
+  for section in sheet.planted_sections() {
     out.add(section_heading(sheet, section) + readings(sheet, section))
   }
 

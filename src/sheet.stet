@@ -170,9 +170,19 @@ pub fn Sheet.clumps_in(self, section: Size) -> List<[Entry]> {
   @clumps().filter(clump => clump[0].plant.section == section)
 }
 
+pub fn Sheet.planted_sections(self) -> List<Size> {
+  claim every section in 0..@bed.survey.pairs.size {
+    result.has(section) == @entries.any(entry => entry.plant.section == section)
+  }
+
+  List
+    .filled_by(@bed.survey.pairs.size, section => Size(section))
+    .filter(section => @entries.any(entry => entry.plant.section == section))
+}
+
 // How many plants of this species the clumps have.
 pub fn count_among(clumps: [[Entry]], species: Size) -> Int {
-  clumps.sum(clump => clump.count(entry => entry.plant.species == species))
+  clumps.flat_map(clump => clump).count(entry => entry.plant.species == species)
 }
 
 proof fn runs_are_clumps(entries: [Entry], first: Int) {
