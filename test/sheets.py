@@ -10,6 +10,7 @@ import math
 import os
 import random
 import re
+import string
 import subprocess
 import xml.etree.ElementTree as xml
 from collections import Counter, defaultdict, namedtuple
@@ -52,15 +53,21 @@ def random_bed(rng, names):
     )
 
 
-def plan_text(catalog, beds, overlap, spares):
+def pairs_of(bed):
+    """A bed's "pegs" are in the order of their letters. It needs "pairs" only if there are more than two."""
+    return bed.get("pairs", [tuple(bed["pegs"])])
+
+
+def plan_text(catalog, beds, overlap, spares, tape=None):
     def points(zs):
         return " ".join(f"{z.real / 1000:.3f},{z.imag / 1000:.3f}" for z in zs)
 
-    lines = [f"overlap {overlap}%", f"spares {spares}%"]
+    lines = [f"overlap {overlap}%", f"spares {spares}%"] + ([f"tape {tape // 10}cm"] if tape else [])
     for name, kind in catalog.items():
         lines += [f"plant {name}", f"spread {kind.spread / 10}cm", f"height {kind.height / 1000}m", f"tray {kind.tray}"]
     for i, bed in enumerate(beds):
-        lines += [f"bed Bed {i}"] + [f"{key} {points(bed[key])}" for key in ["outline", "view", "pegs"]]
+        lines += [f"bed Bed {i}"] + [f"{key} {points(bed[key])}" for key in ["outline", "view"]]
+        lines += [f"pegs {points(pair)}" for pair in pairs_of(bed)]
         for key in ["path", "sprinkler", "sightline"]:
             lines += [f"{key} {length / 1000}m {points(zs)}" for length, zs in bed[key + "s"]]
         lines += [f"mix {share}% {name}" for name, share in bed["mix"]]
@@ -144,6 +151,10 @@ def position(shape, x="x", y="y"):
     return complex(value(shape, x), -value(shape, y))
 
 
+def is_letter(shape):
+    return shape.tag == "text" and shape.text.isalpha()
+
+
 def label_position(text):
     """Returns the middle of a label, which is above its baseline."""
     return point(position(text) + 0.35j * value(text, "font-size"))
@@ -177,8 +188,8 @@ def check_scale(root, bed):
     assert math.isclose(height / float(frame.get("height")), pixel, rel_tol=1e-3), "the map is out of scale"
     assert root.get("viewBox") == f"0 0 {root.get('width')} {root.get('height')}"
     assert not any(element.get("transform") for element in frame.iter()), "the map is moved or turned"
-    letters = [label_position(shape) for shape in shapes_in(frame) if shape.text in ["A", "B"]]
-    for at in bed["outline"] + bed["pegs"] + letters:
+    letters = [label_position(shape) for shape in shapes_in(frame) if is_letter(shape)]
+    for at in bed.get("framed", bed["outline"]) + bed["pegs"] + letters:
         inset = min(at.real - left, left + width - at.real, -at.imag - top, top + height + at.imag)
         assert inset >= 10 * pixel, f"{at} is cut off"
 
@@ -238,7 +249,7 @@ def check_features(root, bed):
     rows = [float(text.get("y", 0)) for text in root.find(SVG + "g").iter(SVG + "text")]
     assert key_top + max(rows) + 10 <= float(root.get("height")), "the key is cut off"
 
-    assert list(map(ends_of, drawn("line", ink))) == [tuple(bed["pegs"])], "the pegs' line is wrong"
+    assert list(map(ends_of, drawn("line", ink))) == pairs_of(bed), "a pair's line is wrong"
 
     # Each peg has a ring, and a line from that to the box that has its letter.
     paint = key_entry(key, r"Peg.*")[1].attributes["stroke"]
@@ -246,8 +257,8 @@ def check_features(root, bed):
     rings = [position(ring, "cx", "cy") for ring in drawn("circle", paint)]
     assert rings == [start for start, _ in leaders] == bed["pegs"], "a peg is wrong"
     boxes = [filled_area(box)[0] for box in drawn("rect", paint)]
-    letters = [shape for shape in shapes if shape.text in ["A", "B"]]
-    assert [letter.text for letter in letters] == ["A", "B"]
+    letters = [shape for shape in shapes if is_letter(shape)]
+    assert [letter.text for letter in letters] == list(bed.get("letters", string.ascii_uppercase[: len(rings)]))
     for (_, end), box, letter in zip(leaders, boxes, letters, strict=True):
         assert abs(box - end) < 0.03 and abs(filled_area(letter)[0] - end) < 0.03, "a peg's letter is astray"
 
@@ -371,12 +382,12 @@ def follow_tapes(row, a, b):
     return found[1], at
 
 
-def check_summary(summary, plants, bed, catalog):
-    found = re.search(r"Peg A is at \((\S+),(\S+)\) and peg B at \((\S+),(\S+)\), (\S+) apart", summary)
-    ax, ay, bx, by, apart = (round(1000 * float(number)) for number in found.groups())
-    a, b = bed["pegs"]
+def check_pegs(text, pattern, a, b):
+    ax, ay, bx, by, apart = (round(1000 * float(number)) for number in re.search(pattern, text).groups())
     assert (a, b) == (complex(ax, ay), complex(bx, by)) and abs(abs(b - a) - apart) <= 5 + ROUNDING
 
+
+def check_summary(summary, plants, bed, catalog):
     rows = re.findall(r"^(.*?)  +(\S+) +(\S+) +(\d+) +\d+% +(\d+)%$", summary, re.M)
     counts = Counter(plant.name for plant in plants.values())
     assert [(row[0], int(row[4])) for row in rows] == bed["mix"] and counts.keys() <= dict(bed["mix"]).keys()
@@ -386,17 +397,23 @@ def check_summary(summary, plants, bed, catalog):
     assert re.search(r"^Total +(\d+)$", summary, re.M)[1] == str(len(plants))
 
 
-def read_list(path, bed, catalog):
+def read_clumps(clumps, a, b):
     plants = {}
-    summary, *clumps = open(path).read().split("\nClump ")
     for clump in clumps:
         heading, _, *rows = clump.splitlines()
         number, count, name = re.fullmatch(r"(\d+): (\d+) x (.*)", heading).groups()
         assert len(rows) == int(count)
         for i, row in enumerate(rows):
-            label, at = follow_tapes(row, *bed["pegs"])
+            label, at = follow_tapes(row, a, b)
             assert label == f"{number}.{i + 1}" and label not in plants
             plants[label] = Plant(name, at)
+    return plants
+
+
+def read_list(path, bed, catalog):
+    summary, *clumps = open(path).read().split("\nClump ")
+    plants = read_clumps(clumps, *bed["pegs"])
+    check_pegs(summary, r"Peg A is at \((\S+),(\S+)\) and peg B at \((\S+),(\S+)\), (\S+) apart", *bed["pegs"])
     check_summary(summary, plants, bed, catalog)
     return plants
 
