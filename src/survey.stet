@@ -109,6 +109,11 @@ pub fn Survey.best_at(self, spot: Point) -> Size? {
     every pair in @pairs { not is_in_reach(@tape, pair.pegs, spot) }
   }
 
+  // The search asks this of every spot that it tries, and one pair needs no ranking.
+  if not @has_sections() {
+    return if @reaches(0, spot) { 0 } else { none }
+  }
+
   var best: Size? = none, best_rank = (true, 0)
   for section, pair in @pairs {
     if not @reaches(section, spot) { continue }
