@@ -2,7 +2,7 @@
 // spots can't break the rules.
 import ./geometry { Length, Point }
 import ./grid { CellSize, Grid, Square, overlap }
-import ./pegs { Reading }
+import ./pegs { Reading, fits_on, reading_fits }
 import ./site { Site, suits_site }
 import ./species { Species, Spread }
 import ./survey { Survey, is_best, suits_section }
@@ -193,6 +193,16 @@ pub fn Layout.reading(self, plant: Plant) -> Reading {
 pub proof fn readings_differ(layout: Layout, i: Size, j: Size) {
   require i < j < layout.plants.size, layout.plants[i].section == layout.plants[j].section
   claim layout.reading(layout.plants[i]) != layout.reading(layout.plants[j])
+}
+
+// No gardener runs out of tape, for a distance or for an offset.
+pub proof fn readings_fit_the_tape(layout: Layout, i: Size) {
+  require i < layout.plants.size
+  claim if layout.survey.tape is some(tape) { fits_on(tape, layout.reading(layout.plants[i])) }
+
+  if layout.survey.tape is some(tape) {
+    reading_fits(layout.survey.pairs[layout.plants[i].section].pegs, layout.plants[i].stem, tape)
+  }
 }
 
 // Returns a plant that `is_wanted` accepts, and whose leaves come within `reach` of the point.

@@ -128,6 +128,40 @@ pub fn Pegs.measure(self, point: Point) -> Reading {
   Reading { from_a: centimeters(to_a, 1), from_b: centimeters(to_b, 1), side, offset }
 }
 
+// Every length in the reading is at most this many millimeters.
+pub spec fn fits_on(tape: Int, reading: Reading) -> Bool {
+  10 * max(reading.from_a, reading.from_b) <= tape
+    and if reading.offset is some(offset) {
+      10 * max(offset.along.abs(), offset.out) <= tape
+    } else {
+      true
+    }
+}
+
+// Rounding can't take a length past the end of a tape that's whole centimeters.
+pub proof fn reading_fits(pegs: Pegs, point: Point, tape: Int) {
+  require tape > 0, tape % 10 == 0
+  require apart_squared(pegs.a, point) <= tape * tape, apart_squared(pegs.b, point) <= tape * tape
+  claim fits_on(tape, pegs.measure(point))
+
+  reading = pegs.measure(point)
+  rounds_within(reading.from_a, apart_squared(pegs.a, point), 1, tape)
+  rounds_within(reading.from_b, apart_squared(pegs.b, point), 1, tape)
+  if reading.offset is some(offset) {
+    (along, out, scale) = (ahead(pegs, point), leftward(pegs, point), apart_squared(pegs.a, pegs.b))
+    prove along * along + out * out == apart_squared(pegs.a, point) * scale
+    prove along * along + out * out <= tape * tape * scale
+    rounds_within(offset.along.abs(), along * along, scale, tape)
+    rounds_within(offset.out, out * out, scale, tape)
+  }
+}
+
+proof fn rounds_within(centimeters: Int, squared: Int, scale: Int, tape: Int) {
+  require tape > 0, tape % 10 == 0, scale > 0
+  require is_within(5, centimeters, squared, scale), squared <= tape * tape * scale
+  claim 10 * centimeters <= tape
+}
+
 pub fn Pegs.needs_offset(self, point: Point) -> Bool { @measure(point).offset is not none }
 
 // Where a gardener who follows the reading ends up.

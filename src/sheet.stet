@@ -167,7 +167,17 @@ pub fn Sheet.clumps_in(self, section: Size) -> List<[Entry]> {
   // They hold just the section's entries, each once and in order.
   claim result.flat_map(clump => clump) == @entries.filter(entry => entry.plant.section == section)
 
-  @clumps().filter(clump => clump[0].plant.section == section)
+  var chosen = List<[Entry]>()
+  clumps = @clumps()
+  for done, next in clumps {
+    invariant chosen.flat_map(clump => clump)
+      == clumps[..done].flat_map(clump => clump).filter(entry => entry.plant.section == section)
+
+    prove every entry in next { entry.plant.section == next[0].plant.section }
+    if next[0].plant.section == section { chosen.push(next) }
+  }
+
+  chosen
 }
 
 pub fn Sheet.planted_sections(self) -> List<Size> {

@@ -90,15 +90,19 @@ spec fn is_better(one: Pegs, other: Pegs, spot: Point) -> Bool {
 }
 
 // Of the pairs that reach the spot, none is better than this one, and it's better than any earlier.
-pub spec fn is_best(survey: Survey, section: Int, spot: Point) -> Bool {
-  0 <= section < survey.pairs.size
-    and is_in_reach(survey.tape, survey.pairs[section].pegs, spot)
-    and every i, other in survey.pairs {
-      if is_in_reach(survey.tape, other.pegs, spot) {
-        not is_better(other.pegs, survey.pairs[section].pegs, spot)
-          and (i >= section or is_better(survey.pairs[section].pegs, other.pegs, spot))
+spec fn is_best_of(tape: Tape?, pairs: [Pair], section: Int, spot: Point) -> Bool {
+  0 <= section < pairs.size
+    and is_in_reach(tape, pairs[section].pegs, spot)
+    and every i, other in pairs {
+      if is_in_reach(tape, other.pegs, spot) {
+        not is_better(other.pegs, pairs[section].pegs, spot)
+          and (i >= section or is_better(pairs[section].pegs, other.pegs, spot))
       }
     }
+}
+
+pub spec fn is_best(survey: Survey, section: Int, spot: Point) -> Bool {
+  is_best_of(survey.tape, survey.pairs, section, spot)
 }
 
 // Returns the section of the spot's best pair, or none if no pair reaches it.
@@ -116,6 +120,15 @@ pub fn Survey.best_at(self, spot: Point) -> Size? {
 
   var best: Size? = none, best_rank = (true, 0)
   for section, pair in @pairs {
+    invariant if best is some(chosen) {
+      chosen < section
+        and is_best_of(@tape, @pairs[..section], chosen, spot)
+        and best_rank
+          == (@pairs[chosen].pegs.needs_offset(spot), farther(@pairs[chosen].pegs, spot))
+    } else {
+      every earlier in @pairs[..section] { not is_in_reach(@tape, earlier.pegs, spot) }
+    }
+
     if not @reaches(section, spot) { continue }
     rank = (pair.pegs.needs_offset(spot), farther(pair.pegs, spot))
     if best is none or rank < best_rank {
