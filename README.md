@@ -2,7 +2,8 @@
 
 Fills odd-shaped planting beds with natural-looking clumps, with the taller plants farther from the
 viewing edge. For each bed it writes a drawing and a planting list of tape distances from two pegs,
-and for all the beds together, one nursery order in whole trays.
+and for all the beds together, one nursery order in whole trays. A long bed is set out in sections, each
+from its own pair of pegs.
 
     stet release -o out/bedsheets
     out/bedsheets examples/office-park.txt --out tmp/sheets
@@ -10,7 +11,8 @@ and for all the beds together, one nursery order in whole trays.
 | File | What it holds |
 |-|-|
 | `bed-1-drawing.svg`, … | Every plant at its full-grown spread, with its clump and number. Open or print it from a browser. |
-| `bed-1-planting.txt`, … | Each clump's plants, middle first, with their distances from pegs A and B and the side of the pegs' line. |
+| `bed-1-section-2-drawing.svg`, … | The same for one section of a long bed, at a larger scale. |
+| `bed-1-planting.txt`, … | Each clump's plants, middle first, with their distances from its two pegs and the side of the pegs' line. |
 | `nursery-order.txt` | The trays of each plant, with the number to plant and the spares in separate columns. |
 
 A run replaces the sheets that are already in the folder. It warns if a plant found no room or missed
@@ -25,6 +27,7 @@ above.
 
     overlap 10%        # of the smaller of two neighbors' spreads, up to 50%; 0% if left out
     spares 5%          # to order on top of what's planted, up to 100%; 0% if left out
+    tape 30m           # optional: the tapes' length, in whole centimeters
 
     plant Agapanthus
       spread 55cm      # full-grown width
@@ -66,6 +69,56 @@ path that doubles straight back is squared off. A `path` line that ends on its f
 there too, and a point that's repeated straight after itself counts once. Separate `path` lines aren't
 joined, and a path's ends are round.
 
+## Long beds
+A bed may have several `pegs` lines, each with one pair. Each makes a section, numbered from 1. The pegs
+are lettered as they first appear, up to 26 in a bed, and a point that comes again keeps its letter.
+This is from examples/driveway.txt:
+
+    tape 30m
+
+    bed Driveway
+      outline 0,0 40,0 40,3 0,3
+      view 0,0 40,0
+      pegs 0,-3 8,-3     # section 1: A and B
+      pegs 8,-3 16,-3    # section 2: B and C
+      pegs 16,-3 24,-3
+      pegs 24,-3 32,-3
+      pegs 32,-3 40,-3
+      …
+
+The report has a line for each section:
+
+    Bed 1, Driveway: 638 plants in 95 clumps
+      Section 1, pegs A and B: 152 plants in 22 clumps
+      Section 2, pegs B and C: 105 plants in 16 clumps
+      …
+
+A pair reaches a spot if neither peg is farther away than the tape is long. Without a `tape` line, it
+reaches everywhere. Of the pairs that reach a spot, the best is one that needs no offset there, then the
+one whose farther peg is nearest, then the earliest. Each clump is in one section, whose pair reaches all
+its plants and is the best for at least one. The bed is still filled as one, and shares, heights and the
+order go by the whole bed.
+
+The list goes section by section, and from back to front in each, with clump numbers that run on through
+the bed. Sides and offsets go from a line's first peg, facing its second. A section with plants starts
+like this:
+
+    Section 2: pegs B (8,-3) and C (16,-3), 8.00 apart
+    Carry here:
+      8 x Bird of paradise
+      26 x Agapanthus
+      71 x Gazania
+
+It also gets its own drawing, where other sections' plants are pale and unnumbered. The bed's drawing
+has every plant, every peg and each pair's line.
+
+No stem goes where no pair reaches. The first of these warnings is given whenever such ground could hold
+a circle 10 cm across, and the second for each empty section of a bed with several. They follow the
+bed's other warnings.
+
+    warning: Verge: part of the bed is beyond the tape
+    warning: Verge: the pegs on line 12 measure no plant
+
 ## What's proved, and what's only tested
 The proofs start from the plan as it has been read, and say nothing about a run that crashes or never
 ends. `stet prove --list-claims` lists them.
@@ -78,22 +131,28 @@ keeps these rules:
   crosses the outline an odd number of times. A path includes the shape that was worked out for each of
   its corners. Working those out is only tested.
 - It overlaps no other plant in its bed by more than is allowed, and shares a hole with none.
-- Its stem is at least 10 cm from each peg. The two lengths that the gardener is to use are each right
-  to a millimeter, and no other plant in the bed has the same reading.
+- Its stem is at least 10 cm from every peg of the bed. The two lengths that the gardener is to use are
+  each right to a millimeter, from its section's pegs, and no other plant in the section has the same
+  reading.
+- Its section's pair reaches it, and no length in its reading is longer than the tape.
+- It's in the same section as the rest of its clump, and that pair is the best for at least one of them.
+  That the list keeps those plants together, as one clump, is only tested.
 
 **Proved:**
 - A reading's distances and any offset are right to the nearest centimeter, and its side is right. It
   has an offset wherever the tapes cross within 20 degrees of a straight line (to a hundredth of a
   degree).
-- Each bed's drawing and list are made from one set of entries, with one for each plant and no label
-  used twice. The plants were checked against the same features and pegs that those sheets are given.
-- The clumps hold every entry once, and each clump is of one species. The totals for each species are
-  those of the entries.
+- A peg's letter stands for no other peg of its bed.
+- Each bed's drawings and list are made from one set of entries, with one for each plant and no label
+  used twice. The plants were checked against the same features, pegs and tape that those sheets are
+  given.
+- The clumps hold every entry once, and each clump is of one species and one section. A section's clumps
+  hold just that section's entries. The totals in the list's summary are those of the entries.
 - The order counts those same entries, for each species once and exactly, in the fewest whole trays that
   cover them and the plan's spares. What's ordered is what's planted plus the spares.
-- A run that makes sheets and exits with 0 has saved a drawing and a list for every bed of the plan, and
-  that order, in the folder that was named. It saves no other file, and removes only files that are
-  named like sheets.
+- A run that makes sheets and exits with 0 has saved a drawing and a list for every bed of the plan, a
+  drawing for each section with plants in a bed with several, and that order, in the folder that was
+  named. It saves no other file, and removes only files that are named like sheets.
 
 **Only tested:**
 - Reading the plan, which includes refusing an outline that crosses or touches itself.
@@ -108,6 +167,9 @@ keeps these rules:
   viewing edges, scale bar, numbers and colors with the plan, and checks that no filled shape hides a
   number, a peg's letter or a sprinkler. It doesn't render the drawing, so it only estimates how wide a
   text is.
+- The same for sections: their headings, letters, order, counts and drawings, and the report.
+  test/sections.py reads those back for over 50 beds, and follows each reading from the pegs that it names.
+- That ground beyond the tape is warned of, and that no seam between sections is left bare.
 - That the two tapes meet within a millimeter of the spot on the drawing.
 - That beds are well filled, in clumps, close to their shares and with the taller plants behind. These
   are aims, and a bed's shape can defeat them. The warnings about them are only tested too.

@@ -57,7 +57,7 @@ pub type Sheet {
 
   claim is_numbered(@entries)
 
-  // The totals in the drawing's key and in the list's summary are those of the entries.
+  // The totals in the list's summary are those of the entries.
   claim every species in 0..@layout.species.size {
     @layout.count_of(species) == @entries.count(entry => entry.plant.species == species)
   }

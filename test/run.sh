@@ -1,5 +1,5 @@
 #!/bin/sh
-# Runs the built program, $PROGRAM, on the example in README.md. It starts in an empty folder.
+# Runs the built program, $PROGRAM, on the examples in README.md. It starts in an empty folder.
 set -eu
 
 plan="$(dirname "$0")/../examples/office-park.txt"
@@ -11,6 +11,10 @@ diff /dev/null warnings
 # The same plan always gives the same sheets.
 "$PROGRAM" "$plan" --out second > printed
 diff -r first second
+
+"$PROGRAM" "$(dirname "$0")/../examples/driveway.txt" --out long > printed 2> warnings
+grep -q '^  Section 2, pegs B and C: ' printed
+diff /dev/null warnings
 
 code=0
 "$PROGRAM" missing --out third 2> errors || code=$?
