@@ -150,7 +150,6 @@ pub proof fn reading_fits(pegs: Pegs, point: Point, tape: Int) {
   if reading.offset is some(offset) {
     (along, out, scale) = (ahead(pegs, point), leftward(pegs, point), apart_squared(pegs.a, pegs.b))
     prove along * along + out * out == apart_squared(pegs.a, point) * scale
-    prove along * along + out * out <= tape * tape * scale
     rounds_within(offset.along.abs(), along * along, scale, tape)
     rounds_within(offset.out, out * out, scale, tape)
   }
