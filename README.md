@@ -168,7 +168,8 @@ keeps these rules:
   number, a peg's letter or a sprinkler. It doesn't render the drawing, so it only estimates how wide a
   text is.
 - The same for sections: their headings, letters, order, counts and drawings, and the report.
-  test/sections.py reads those back for over 50 beds, and follows each reading from the pegs that it names.
+  test/sections.py reads those back for over 50 beds, and follows each reading from the pegs that it
+  names.
 - That ground beyond the tape is warned of, and that no seam between sections is left bare.
 - That the two tapes meet within a millimeter of the spot on the drawing.
 - That beds are well filled, in clumps, close to their shares and with the taller plants behind. These
