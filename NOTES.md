@@ -12,8 +12,9 @@ SPEC.md and the tickets leave these open. Each has the answer that the program g
 - **May a plant hang over the edge of the bed?** No, since what lies outside may be a path.
 - **What gives way when the shares or the order of heights can't be met?** They do, and the program
   warns. The rules below never give way.
-- **May a pair's pegs be farther apart than the tape is long?** Yes, with no warning, since that
-  distance isn't a reading. It takes two lengths of tape to check it.
+- **What if a substitute is too wide or too tall for one of the original's spots?** The substitution
+  can't be made, so it's a mistake in the plan: rules 1 to 3 hold for substitutes too, and no plant may
+  move. A larger substitute is accepted if it keeps those rules in every spot.
 
 ## Rules that must always hold
 1. No plant's full-grown spread crosses a path, corners included, leaves the bed or covers a sprinkler.
@@ -27,6 +28,8 @@ SPEC.md and the tickets leave these open. Each has the answer that the program g
 8. No reading is longer than the tape.
 9. Each plant is in just one section, and that section's list and drawing agree plant for plant.
 10. Each clump is in one section, whose pair reaches all its plants and is the best for at least one.
+11. A substitution never moves a plant or changes a reading.
+12. A plan without `substitute` gives exactly the sheets that it gave before there were substitutes.
 
 ## Other rules that a user would notice
 - A spread may touch an edge, a path, a clearance or a sight line exactly. At a path's corner it keeps
@@ -38,6 +41,7 @@ SPEC.md and the tickets leave these open. Each has the answer that the program g
   a screen.
 - A section's drawing shows only its own two pegs. Its key has every plant of the mix, even with a count
   of 0, while the list names only those to carry there. An empty section isn't on the list.
+- A pair's pegs may be farther apart than the tape is long, with no warning.
 - Reach, and which pair is best, go by the true distance to the stem, and not by the rounded reading.
 - Where a drift of one plant runs on beyond its pair's reach, the rest joins a clump of its kind that it
   touches, or is listed as a new one. So there may be clumps of one or two plants there.
@@ -60,6 +64,12 @@ SPEC.md and the tickets leave these open. Each has the answer that the program g
   plant that's nearer on average than a shorter one, both by their stems and by the far sides of their
   spreads, and plants whose spreads add up to less than a third of the outline. The sheets are still
   written, and the exit code is 0.
+- A plan's substitutions are judged together, so a narrower substitute can make room for a wider one.
+  Only the first misfit that's found is reported. Where two plants would crowd each other, the line
+  that's blamed is that of a substitute that's wider than its original.
+- A substitute's row comes where the first of the plants that it stands for, or itself, is in the mix.
+- Where an original found no room, its substitute gets no spots either, and the warning names the
+  substitute.
 - Spares are worked out for each plant over all the beds, and rounded up.
 - The same plan gives the same sheets. Each sheet has a code that's made from the plan's text and from
   where its plants went, so sheets that disagree have different codes, even after the program changes.
