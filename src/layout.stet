@@ -3,7 +3,7 @@
 import ./geometry { Length, Point }
 import ./grid { CellSize, Grid, Square, overlap }
 import ./pegs { Reading, fits_on, reading_fits }
-import ./site { Site, suits_site }
+import ./site { Harm, Site, suits_site }
 import ./species { Species, Spread }
 import ./survey { Survey, is_best, suits_section }
 
@@ -104,6 +104,10 @@ pub type Layout {
     @grid.squares[i] == square_around(plant.stem, @species[plant.species].spread)
   }
 
+fn cell_size_for(species: [Species]) -> CellSize {
+  2 * (species.map(kind => kind.spread).min() else 1)
+}
+
 pub fn Layout.new(
   take site: Site,
   take survey: Survey,
@@ -113,7 +117,7 @@ pub fn Layout.new(
   claim result.site == old site and result.species == old species and result.overlap == allowed
   claim result.survey == old survey and result.plants.is_empty()
 
-  cell_size: CellSize = 2 * (species.map(kind => kind.spread).min() else 1)
+  cell_size = cell_size_for(species)
   Layout {
     site,
     survey,
@@ -182,6 +186,47 @@ pub fn Layout.add(edit self, plant: Plant) -> Bool {
   @grid.add(square_around(plant.stem, @species[plant.species].spread))
   @plants.push(plant)
   true
+}
+
+// Why a layout can't be replanted. The plants are those of the old layout.
+pub type Misfit = harms(Plant, Harm) | crowded(Plant, Plant)
+
+// `new_indexes` has an index into the new species for each of the old.
+pub fn Plant.replanted(self, new_indexes: [Size]) -> Plant {
+  require @species < new_indexes.size
+
+  Plant { ..self, species: new_indexes[@species] }
+}
+
+// Puts other species in the same holes. Each plant is checked afresh, at its new size.
+pub fn Layout.replanted(self, species: [Species], new_indexes: [Size]) -> Layout {
+  require new_indexes.size == @species.size, new_indexes.all(index => index < species.size)
+  claim if succeeds {
+    result.plants == @plants.map(plant => plant.replanted(new_indexes))
+      and result.species == species
+      and result.site == @site
+      and result.survey == @survey
+      and result.overlap == @overlap
+  }
+
+  // The stems are no closer than they were, so a tiny newcomer needs no finer grid.
+  grid = Grid(max(cell_size_for(@species), cell_size_for(species)))
+  var layout = Layout { ..self, species: copy species, plants: [], grid, firsts: Map() }
+  for plant in @plants {
+    if layout.add(plant.replanted(new_indexes)) { continue }
+    kind = species[new_indexes[plant.species]]
+    if @site.harm_from(plant.stem, kind.spread, kind.height) is some(harm) {
+      fail Misfit.harms(plant, harm)
+    }
+
+    neighbor = layout.plants.find_where(other => {
+      crowds(plant.stem, kind.spread, other.stem, species[other.species].spread, @overlap)
+    }) else panic("nothing but its size has changed")
+
+    fail Misfit.crowded(plant, @plants[neighbor])
+  }
+
+  layout
 }
 
 // How to find the plant from its own section's pegs.

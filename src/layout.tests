@@ -63,3 +63,31 @@ test "a clump starts in the section that's best for it, and stays there" {
   expect not layout.add(second)
   expect layout.add(Plant { ..second, section: 1 })
 }
+
+// The two have 10 cm between their leaves.
+fn thyme_and_hibiscus() -> Layout {
+  var layout = empty_layout(0)
+  expect layout.add(Plant { stem: at(0, 0), species: small, clump: 0 })
+  expect layout.add(Plant { stem: at(0, 1200), species: large, clump: 1 })
+  layout
+}
+
+test "other species take the same holes, if they fit at their new sizes" {
+  (first, second) = each((400, 2000), (200, 2200), (2200, 200), (1, 2000))
+  species = [plant_of("Second", second, 100), plant_of("First", first, 100)]
+  expect thyme_and_hibiscus().replanted(species, [1, 0]).plants == [
+    Plant { stem: at(0, 0), species: 1, clump: 0 },
+    Plant { stem: at(0, 1200), species: 0, clump: 1 },
+  ]
+}
+
+test "a layout isn't replanted with what's too wide for a neighbor or for the site" {
+  layout = thyme_and_hibiscus()
+  (thyme, hibiscus) = (layout.plants[0], layout.plants[1])
+  expect layout.replanted([plant_of("Sage", 1201, 100)], [0, 0]) fails Misfit.crowded(
+    hibiscus, thyme,
+  )
+  expect layout.replanted([plant_of("Fig", 10_001, 100)], [0, 0]) fails Misfit.harms(
+    thyme, :leaves_bed,
+  )
+}

@@ -121,14 +121,32 @@ pub proof fn leaves_do_no_harm(
   }
 }
 
+pub table Harm      | phrase: Str {
+  leaves_bed        | "leave the bed"
+  crosses_path      | "cross a path"
+  covers_sprinkler  | "cover a sprinkler"
+  blocks_sight_line | "block a sight line"
+}
+
+// The first rule that a plant of this full-grown size would break here, leaving other plants aside.
+pub fn Site.harm_from(self, stem: Point, spread: Spread, height: Length) -> Harm? {
+  claim (result is none) == suits_site(self, stem, spread, height)
+
+  if not @outline.surrounds_circle(stem, spread) { return :leaves_bed }
+  if not @paths.all(path => path.is_clear_of(stem, spread)) { return :crosses_path }
+  if not @sprinklers.all(head => head.is_clear_of(stem, spread)) { return :covers_sprinkler }
+  if @sight_lines.any(area => area.is_blocked_by(stem, spread, height)) {
+    return :blocks_sight_line
+  }
+
+  none
+}
+
 // Whether a plant of this full-grown size may stand here, leaving other plants aside.
 pub fn Site.allows(self, stem: Point, spread: Spread, height: Length) -> Bool {
   claim result == suits_site(self, stem, spread, height)
 
-  @outline.surrounds_circle(stem, spread)
-    and @paths.all(path => path.is_clear_of(stem, spread))
-    and @sprinklers.all(sprinkler => sprinkler.is_clear_of(stem, spread))
-    and @sight_lines.all(sight_line => not sight_line.is_blocked_by(stem, spread, height))
+  @harm_from(stem, spread, height) is none
 }
 
 fn Walkway.is_clear_of(self, stem: Point, spread: Spread) -> Bool {
