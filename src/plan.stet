@@ -31,6 +31,8 @@ pub fn Bed.depth(self, point: Point) -> F64 {
   nearest
 }
 
+pub data Substitution { original: Species, substitute: Species, line_number: Int }
+
 pub data Plan { overlap: Overlap, spares: Percent, beds: List<Bed> }
 
 pub fn parse(text: Str) -> Plan {

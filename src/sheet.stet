@@ -1,7 +1,8 @@
 // A filled bed with a label on each plant. The drawing and the planting list are both made from it.
 import ./geometry { Point }
 import ./layout { Layout, Plant }
-import ./plan { Bed }
+import ./plan { Bed, Ingredient }
+import ./species { Species }
 
 // Plant 4.1 is the one in the middle of clump 4, and 4.2 is the next nearest to the middle.
 pub data Entry { plant: Plant, clump_number: Int, number: Int }
@@ -74,6 +75,30 @@ pub fn Sheet.new(take bed: Bed, take layout: Layout) -> Sheet {
   }
 
   Sheet { bed, layout, entries }
+}
+
+// The same bed with another mix in its holes. `new_indexes` has an index into that mix for each of
+// the old one's plants. It fails with a Misfit if a plant would break a rule.
+pub fn Sheet.replanted(self, mix: [Ingredient], new_indexes: [Size]) -> Sheet {
+  require new_indexes.size == @bed.mix.size, new_indexes.all(index => index < mix.size)
+  claim if succeeds {
+    result.bed == Bed { ..@bed, mix: copy mix }
+      and result.layout.overlap == @layout.overlap
+      and result.entries
+        == @entries.map(entry => Entry { ..entry, plant: entry.plant.replanted(new_indexes) })
+  }
+
+  Sheet {
+    bed: Bed { ..@bed, mix: copy mix },
+    layout: @layout.replanted(mix.map(ingredient => ingredient.species), new_indexes),
+    entries: @entries.map(entry => Entry { ..entry, plant: entry.plant.replanted(new_indexes) }),
+  }
+}
+
+pub fn Sheet.species_of(self, plant: Plant) -> read Species { @layout.species[plant.species] }
+
+pub fn Sheet.label_of(self, plant: Plant) -> Text {
+  (@entries.first_where(entry => entry.plant == plant) else panic("it's on this sheet")).label()
 }
 
 proof fn counts_agree(entries: [Entry], plants: [Plant], species: Int) {
