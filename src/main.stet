@@ -7,8 +7,11 @@ import io
 import ./advice
 import ./documents { documents_for, sheets_for, stamp_of }
 import ./folder { PlanInTheWay, replace_documents }
+import ./lines { Mistake }
+import ./order
 import ./plan
 import ./sheet { Entry, Sheet }
+import ./substitution { with_substitutes }
 
 // Fills planting beds with clumps, and writes drawings, tape measurements and a nursery order.
 data Options {
@@ -18,14 +21,15 @@ data Options {
 
 Options is cli.Cli { plan as "PLAN", out as "-o --out DIR" }
 
-// What's saved is every sheet of the plan that was named, in the folder that was named.
+// What's saved is every sheet of the plan that was named, with its substitutes, in the folder that
+// was named.
 claim before replace_documents(folder, documents, _) {
   any cli.read<Options>(_, _, _, _, _) returned options {
     folder == options.out.path() and any io.read_text(path, _) returned text {
       path == options.plan.path()
         and plan.parse(text) returns parsed
-        and documents
-          == documents_for(parsed, sheets_for(parsed), stamp_of(text, sheets_for(parsed)))
+        and with_substitutes(sheets_for(parsed), parsed.substitutions) returns sheets
+        and documents == documents_for(parsed, sheets, stamp_of(text, sheets))
     }
   }
 }
@@ -35,6 +39,11 @@ claim never uses files except [io.read_text, replace_documents]
 fn report(exit_code: u8, message: Str) -> u8 {
   io.print_error("bedsheets: {message}")
   exit_code
+}
+
+fn report_mistake(plan_name: Str, mistake: Mistake) -> u8 {
+  line = if mistake.line is some(number) { ":{number}" } else { "" }
+  report(1, "{plan_name}{line}: {mistake.message}")
 }
 
 fn counts(clumps: [[Entry]]) -> Text {
@@ -57,12 +66,12 @@ fn main() -> u8 {
 
   options = cli.read<Options>("bedsheets") catch e { return cli.report(e) }
   text = io.read_text(options.plan.path()) catch e { return report(2, "{e.unquoted()}") }
-  parsed = plan.parse(text) catch mistake {
-    line = if mistake.line is some(number) { ":{number}" } else { "" }
-    return report(1, "{options.plan.text()}{line}: {mistake.message}")
+  parsed = plan.parse(text) catch e { return report_mistake(options.plan.text(), e) }
+  laid_out = sheets_for(parsed)
+  sheets = with_substitutes(laid_out, parsed.substitutions) catch e {
+    return report_mistake(options.plan.text(), e)
   }
 
-  sheets = sheets_for(parsed)
   documents = documents_for(parsed, sheets, stamp_of(text, sheets))
   replace_documents(options.out.path(), documents, options.plan.path()) catch e {
     return match e {
@@ -75,6 +84,11 @@ fn main() -> u8 {
   for i, sheet in sheets {
     print_counts(i + 1, sheet)
     for warning in advice.warnings(sheet) { io.print_error("warning: {sheet.bed.name}: {warning}") }
+  }
+
+  for line in parsed.substitutions {
+    count = order.count_in(laid_out, line.original)
+    Console.print("Substituted {count} x {line.substitute.name} for {line.original.name}")
   }
 
   Console.print("Wrote {documents.size} files to {options.out.text()}")

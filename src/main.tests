@@ -296,23 +296,24 @@ test "a tree that's hard against the back edge isn't said to be too far forward"
   })
 }
 
+const island = """
+  plant Gazania
+  spread 40cm
+  height 20cm
+  tray 6
+  plant Canna
+  spread 60cm
+  height 1.5m
+  tray 6
+  bed Island
+  outline 0,0 6,0 6,6 0,6
+  view 0,0 6,0 6,6 0,6 0,0
+  pegs 0,-2 6,-2
+  mix 80% Gazania
+  mix 20% Canna
+  """
+
 test "an island with its tall plants in the middle gets no warning" with scenarios {
-  island = """
-    plant Gazania
-    spread 40cm
-    height 20cm
-    tray 6
-    plant Canna
-    spread 60cm
-    height 1.5m
-    tray 6
-    bed Island
-    outline 0,0 6,0 6,6 0,6
-    view 0,0 6,0 6,6 0,6 0,0
-    pegs 0,-2 6,-2
-    mix 80% Gazania
-    mix 20% Canna
-    """
   with_tool(() => {
     expect run_plan(island)
       == CommandResult { stdout: "Bed 1, Island: 162 plants in 20 clumps\nWrote 3 files to o\n" }
@@ -503,5 +504,152 @@ test "the plan is never removed as a section's drawing" with scenarios {
     }
 
     expect read_file(path) == text
+  })
+}
+
+const lobelia = "plant Lobelia\nspread 20cm\nheight 10cm\ntray 2\n"
+const viola = "plant Viola\nspread 20cm\nheight 15cm\ntray 12\n"
+
+fn plain_tub(name: Str) -> Text { tub(name, ["-1,-1 1,-1"]) }
+
+test "a substitute is on every sheet, and its original is on none" with scenarios {
+  with_tool(() => {
+    expect run_plan("{alyssum}substitute Lobelia\n{lobelia}{plain_tub("Tub")}") == CommandResult {
+      stdout: """
+        Bed 1, Tub: 1 plant in 1 clump
+        Substituted 1 x Lobelia for Alyssum
+        Wrote 3 files to o
+
+        """,
+    }
+
+    path = "o/" + each("bed-1-drawing.svg", "bed-1-planting.txt", "nursery-order.txt")
+    expect has(path, "Lobelia") and not has(path, "Alyssum")
+  })
+}
+
+test "plants may share a substitute, and each line is counted over all the beds" with scenarios {
+  plants = "{lobelia}{viola}substitute LOBELIA\n{alyssum}substitute lobelia\n"
+    + "{viola.replace("Viola", "Pansy")}substitute Lobelia\n"
+  beds = plain_tub("North") + plain_tub("South").replace("Alyssum", "Lobelia") + plain_tub("East")
+  with_tool(() => {
+    expect run_plan(plants + beds) == CommandResult {
+      stdout: """
+        Bed 1, North: 1 plant in 1 clump
+        Bed 2, South: 1 plant in 1 clump
+        Bed 3, East: 1 plant in 1 clump
+        Substituted 0 x Lobelia for Viola
+        Substituted 2 x Lobelia for Alyssum
+        Substituted 0 x Lobelia for Pansy
+        Wrote 7 files to o
+
+        """,
+    }
+
+    expect has(
+      "o/nursery-order.txt",
+      "Spares\nLobelia      2         2        4         3       1\nTotal",
+    )
+  })
+}
+
+test "a substitute keeps its original's sections" with scenarios {
+  grass = "plant Dwarf mondo grass\nspread 15cm\nheight 8cm\ntray 40\n"
+  text = verge("5m", "pegs -1,-1 1,-1\npegs 19,-1 21,-1")
+    .replace("bed Verge", "substitute Dwarf mondo grass\n{grass}bed Verge")
+  with_tool(() => {
+    expect run_plan(text) == CommandResult {
+      stdout: """
+        Bed 1, Verge: 2 plants in 2 clumps
+          Section 1, pegs A and B: 1 plant in 1 clump
+          Section 2, pegs C and D: 1 plant in 1 clump
+        Substituted 2 x Dwarf mondo grass for Alyssum
+        Wrote 5 files to o
+
+        """,
+      stderr: verge_is_bare + verge_is_beyond,
+    }
+  })
+}
+
+test "the shares and the warnings go by a narrower substitute's own spread" with scenarios {
+  dahlia = "plant Dahlia\nspread 40cm\nheight 1.2m\ntray 5\n"
+  with_tool(() => {
+    expect run_plan(island.replace("bed ", "substitute Dahlia\n{dahlia}bed ")) == CommandResult {
+      stdout: """
+        Bed 1, Island: 162 plants in 20 clumps
+        Substituted 16 x Dahlia for Canna
+        Wrote 3 files to o
+
+        """,
+      stderr: """
+        warning: Island: Gazania got 90% of the planted ground, not 80%
+        warning: Island: Dahlia got 10% of the planted ground, not 20%
+
+        """,
+    }
+
+    expect has("o/bed-1-planting.txt", "Dahlia      0.4     1.2        16    10%        20%\n")
+    expect has("o/nursery-order.txt", "Dahlia       4         5       20        16       4\n")
+  })
+}
+
+test "a substitute that's already in the mix has one row, with both shares" with scenarios {
+  with_tool(() => {
+    expect run_plan(island.replace("bed ", "substitute Gazania\nbed ")) == CommandResult {
+      stdout: """
+        Bed 1, Island: 162 plants in 20 clumps
+        Substituted 16 x Gazania for Canna
+        Wrote 3 files to o
+
+        """,
+    }
+
+    expect has(
+      "o/bed-1-planting.txt",
+      "Asked for\nGazania     0.4     0.2       162   100%       100%\nTotal",
+    )
+    expect has(
+      "o/nursery-order.txt",
+      "Spares\nGazania     27         6      162       162       0\nTotal",
+    )
+  })
+}
+
+test "a substitute gets no spot where its original found no room" with scenarios {
+  wide = alyssum.replace("20cm", "1m")
+  with_tool(() => {
+    expect run_plan("{wide}substitute Lobelia\n{lobelia}{plain_tub("Tub")}") == CommandResult {
+      stdout: """
+        Bed 1, Tub: 0 plants in 0 clumps
+        Substituted 0 x Lobelia for Alyssum
+        Wrote 3 files to o
+
+        """,
+      stderr: "warning: Tub: no room was found for Lobelia\n",
+    }
+  })
+}
+
+test "a substitution that can't be made leaves the old sheets as they were" with scenarios {
+  has_its_own = "can't be a substitute, since it has a 'substitute' line"
+  (lines, message) = each(
+    ("Nemesia\n{lobelia}", "there's no plant called 'Nemesia'"),
+    (
+      "Lobelia\n{lobelia}substitute Viola\n{viola.replace("15cm", "10cm")}",
+      "'Lobelia' {has_its_own}",
+    ),
+    ("Alyssum\n", "'Alyssum' {has_its_own}"),
+    (
+      "Lobelia\n{lobelia.replace("20cm", "27cm")}",
+      "'Lobelia' can't replace 'Alyssum' in Tub: plant 1.1 would leave the bed",
+    ),
+  )
+  with_tool(() => {
+    expect run_command("two -o o").exit_code == 0
+    before = sheet_names.map(name => read_file("o/{name}"))
+    expect run_plan("{alyssum}substitute {lines}{plain_tub("Tub")}")
+      == CommandResult { exit_code: 1, stderr: "bedsheets: plan.txt:5: {message}\n" }
+    expect sheet_names.map(name => read_file("o/{name}")) == before
   })
 }

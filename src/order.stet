@@ -35,13 +35,13 @@ fn Item.new(species: Species, planted: Int, spares: Percent) -> Item {
 }
 
 // How many of this species are on the drawings and the lists.
-spec fn plants_in(sheets: [Sheet], species: Species) -> Int {
+pub spec fn plants_in(sheets: [Sheet], species: Species) -> Int {
   sheets.sum(
     sheet => sheet.entries.count(entry => sheet.layout.species.get(entry.plant.species) == species)
   )
 }
 
-fn count_in(sheets: [Sheet], species: Species) -> Int {
+pub fn count_in(sheets: [Sheet], species: Species) -> Int {
   claim result == plants_in(sheets, species)
 
   sheets.sum(

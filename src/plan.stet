@@ -33,7 +33,12 @@ pub fn Bed.depth(self, point: Point) -> F64 {
 
 pub data Substitution { original: Species, substitute: Species, line_number: Int }
 
-pub data Plan { overlap: Overlap, spares: Percent, beds: List<Bed> }
+pub data Plan {
+  overlap: Overlap,
+  spares: Percent,
+  beds: List<Bed>,
+  substitutions: List<Substitution> = [],
+}
 
 pub fn parse(text: Str) -> Plan {
   found = sections(text)
@@ -44,14 +49,18 @@ pub fn parse(text: Str) -> Plan {
   tape: Tape? = if top.at_most_one("tape") is some(line) { parse_tape(line) } else { none }
 
   var catalog = Map<Text, Species>()
+  var substitute_lines = Map<Text, Line>()
   for (heading, section) in headed(found, "plant") {
-    catalog[unicode.name_key(heading.value)] = parse_species(heading, section)
+    key = unicode.name_key(heading.value)
+    catalog[key] = parse_species(heading, section)
+    if section.at_most_one("substitute") is some(line) { substitute_lines[key] = line }
   }
 
+  substitutions = parse_substitutions(substitute_lines, catalog)
   beds =
     headed(found, "bed").map(((heading, section)) => parse_bed(heading, section, catalog, tape))
   if beds.is_empty() { fail Mistake { line: none, message: "the plan has no bed" } }
-  Plan { overlap, spares, beds }
+  Plan { overlap, spares, beds, substitutions }
 }
 
 // Returns the sections of one kind, which must have different names.
@@ -76,7 +85,7 @@ fn parse_tape(line: Line) -> Tape {
 }
 
 fn parse_species(heading: Line, section: Section) -> Species {
-  section.allow_only(["spread", "height", "tray", "clump"])
+  section.allow_only(["spread", "height", "tray", "clump", "substitute"])
   spread_line = section.one("spread")
   spread = Spread.of(spread_line.length()) else fail spread_line.mistake("a spread can't be 0")
   clump_size: Count = if section.at_most_one("clump") is some(line) {
@@ -92,6 +101,32 @@ fn parse_species(heading: Line, section: Section) -> Species {
     tray_size: section.one("tray").whole_number(1, max_count),
     clump_size,
   }
+}
+
+fn species_named(line: Line, catalog: Map<Text, Species>) -> Species {
+  catalog.get(unicode.name_key(line.name()))
+    else fail line.mistake("there's no plant called '{line.value}'")
+}
+
+// Each line is under its own plant's key in the catalog.
+fn parse_substitutions(lines: Map<Text, Line>, catalog: Map<Text, Species>) -> List<Substitution> {
+  var substitutions = List<Substitution>()
+  for key, line in lines {
+    substitute = species_named(line, catalog)
+    if lines.has(unicode.name_key(substitute.name)) {
+      fail line.mistake(
+        "'{substitute.name}' can't be a substitute, since it has a 'substitute' line"
+      )
+    }
+
+    substitutions.push(Substitution {
+      original: catalog[key],
+      substitute,
+      line_number: line.number,
+    })
+  }
+
+  substitutions
 }
 
 fn parse_bed(heading: Line, section: Section, catalog: Map<Text, Species>, tape: Tape?) -> Bed {
@@ -171,8 +206,7 @@ fn parse_mix(section: Section, catalog: Map<Text, Species>) -> List<Ingredient> 
   for line in section.at_least_one("mix") {
     (first, rest) = line.split()
     share = first.percent(1, 100)
-    species = catalog.get(unicode.name_key(rest.name()))
-      else fail line.mistake("there's no plant called '{rest.value}'")
+    species = species_named(rest, catalog)
     if mix.any(other => other.species.name == species.name) {
       fail line.mistake("'{species.name}' is already in this mix")
     }

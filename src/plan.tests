@@ -91,6 +91,24 @@ test "a tape is whole centimeters, above 0, and is given once at the top" {
   expect mistake_after("view", "tape 5m\nview").starts_with("5: 'tape' doesn't belong in a bed;")
 }
 
+test "a plant may name one other as its substitute, in any case" {
+  plan = parse(valid.replace("tray 6", "tray 6\nsubstitute SAGE"))
+  (aloe, sage) = (plan.beds[0].mix[0].species, plan.beds[0].mix[1].species)
+  expect plan.substitutions == [Substitution { original: aloe, substitute: sage, line_number: 16 }]
+  expect mistake_after("clump 4", "substitute") == "20: expected a name"
+  expect mistake_after("clump 4", "substitute Aloe vera\nsubstitute Aloe vera")
+    == "21: 'substitute' is given twice"
+  expect mistake_after("view", "substitute Sage\nview")
+    .starts_with("5: 'substitute' doesn't belong in a bed;")
+}
+
+test "a substitute is checked even if its original is in no mix" {
+  fig = "plant Fig\nspread 1m\nheight 1m\ntray 1\nsubstitute"
+  expect mistake_after("clump 4", "{fig} Sedge") == "24: there's no plant called 'Sedge'"
+  expect mistake_after("clump 4", "substitute aloe vera\n{fig} sage")
+    == "25: 'Sage' can't be a substitute, since it has a 'substitute' line"
+}
+
 test "a damaged plan is read or refused, and never panics" (position: u16, new_byte: u8?) {
   var bytes = copy valid.bytes
   index = Int(position) % bytes.size

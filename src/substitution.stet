@@ -11,7 +11,11 @@ pub fn planted_for(species: Species, substitutions: [Substitution]) -> Species {
 }
 
 // Fails with a Mistake if a substitute doesn't fit one of its holes.
-pub fn substituted(sheet: Sheet, substitutions: [Substitution]) -> Sheet {
+pub fn with_substitutes(sheets: [Sheet], substitutions: [Substitution]) -> List<Sheet> {
+  sheets.map(sheet => substituted(sheet, substitutions))
+}
+
+fn substituted(sheet: Sheet, substitutions: [Substitution]) -> Sheet {
   planted = sheet.layout.species.map(species => planted_for(species, substitutions))
   if planted == sheet.layout.species { return sheet }
 
