@@ -209,6 +209,16 @@ pub fn Layout.replanted(self, species: [Species], new_indexes: [Size]) -> Layout
       and result.overlap == @overlap
   }
 
+  // It's refused only if a plant would break a rule.
+  claim if fails {
+    any i, a in @plants {
+      new = species[new_indexes[a.species]]
+      not suits_site(@site, a.stem, new.spread, new.height) or any b in @plants[..i] {
+        not have_room(a.stem, new.spread, b.stem, species[new_indexes[b.species]].spread, @overlap)
+      }
+    }
+  }
+
   // The stems are no closer than they were, so a tiny newcomer needs no finer grid.
   grid = Grid(max(cell_size_for(@species), cell_size_for(species)))
   var layout = Layout { ..self, species: copy species, plants: [], grid, firsts: Map() }

@@ -88,11 +88,33 @@ pub fn Sheet.replanted(self, mix: [Ingredient], new_indexes: [Size]) -> Sheet {
         == @entries.map(entry => Entry { ..entry, plant: entry.plant.replanted(new_indexes) })
   }
 
-  Sheet {
-    bed: Bed { ..@bed, mix: copy mix },
-    layout: @layout.replanted(mix.map(ingredient => ingredient.species), new_indexes),
-    entries: @entries.map(entry => Entry { ..entry, plant: entry.plant.replanted(new_indexes) }),
+  layout = @layout.replanted(mix.map(ingredient => ingredient.species), new_indexes)
+  entries = @entries.map(entry => Entry { ..entry, plant: entry.plant.replanted(new_indexes) })
+  prove is_permutation(entries.map(entry => entry.plant), layout.plants) by {
+    stays_permutation(@entries.map(entry => entry.plant), @layout.plants, new_indexes)
+    prove layout.plants == replanted_all(@layout.plants, new_indexes)
+    prove entries.map(entry => entry.plant)
+      == replanted_all(@entries.map(entry => entry.plant), new_indexes)
   }
+
+  prove every species in 0..layout.species.size {
+    layout.count_of(species) == entries.count(entry => entry.plant.species == species)
+  } by {
+    counts_agree(entries, layout.plants, species)
+  }
+
+  Sheet { bed: Bed { ..@bed, mix: copy mix }, layout, entries }
+}
+
+spec fn replanted_all(plants: [Plant], new_indexes: [Size]) -> [Plant] {
+  plants.map(plant => Plant { ..plant, species: new_indexes.get(plant.species) else 0 })
+}
+
+proof fn stays_permutation(a: [Plant], b: [Plant], new_indexes: [Size]) {
+  require is_permutation(a, b)
+  claim is_permutation(replanted_all(a, new_indexes), replanted_all(b, new_indexes))
+
+  permutation_map(a, b, plant => Plant { ..plant, species: new_indexes.get(plant.species) else 0 })
 }
 
 pub fn Sheet.species_of(self, plant: Plant) -> read Species { @layout.species[plant.species] }

@@ -1,21 +1,77 @@
 // Puts substitutes in their originals' holes, once the beds have been laid out for the originals.
-import ./layout { Misfit, Plant, crowds }
+import ./layout { Layout, Misfit, Plant, crowds, have_room }
 import ./lines { Mistake }
-import ./plan { Ingredient, Substitution }
+import ./plan { Bed, Ingredient, Substitution }
 import ./sheet { Sheet }
+import ./site { suits_site }
 import ./species { Species }
 
 // What goes in the holes that were dug for this species.
-pub fn planted_for(species: Species, substitutions: [Substitution]) -> Species {
+fn planted_for(species: Species, substitutions: [Substitution]) -> Species {
+  claim if substitutions.any(line => line.original == species) {
+    any line in substitutions { line.original == species and line.substitute == result }
+  } else {
+    result == species
+  }
+
   substitutions.first_where(line => line.original == species)?.substitute else species
+}
+
+// Only the mix and the plants' species differ. Every plant keeps its label, spot, clump and
+// section.
+spec fn has_same_holes(before: Sheet, after: Sheet, substitutions: [Substitution]) -> Bool {
+  after.bed == Bed { ..before.bed, mix: after.bed.mix }
+    and after.layout.overlap == before.layout.overlap
+    and after.entries.size == before.entries.size
+    and every i, was in before.entries {
+      now = after.entries[i]
+      now.clump_number == was.clump_number
+        and now.number == was.number
+        and now.plant == Plant { ..was.plant, species: now.plant.species }
+        and after.layout.species.get(now.plant.species) is some(planted)
+        and before.layout.species.get(was.plant.species) is some(original)
+        and planted == planted_for(original, substitutions)
+    }
+}
+
+// With every substitute in place, some plant would break a rule of the site or crowd another.
+spec fn has_misfit(layout: Layout, substitutions: [Substitution]) -> Bool {
+  any i, a in layout.plants {
+    new = planted_for(layout.species[a.species], substitutions)
+    not suits_site(layout.site, a.stem, new.spread, new.height) or any b in layout.plants[..i] {
+      other = planted_for(layout.species[b.species], substitutions)
+      not have_room(a.stem, new.spread, b.stem, other.spread, layout.overlap)
+    }
+  }
 }
 
 // Fails with a Mistake if a substitute doesn't fit one of its holes.
 pub fn with_substitutes(sheets: [Sheet], substitutions: [Substitution]) -> List<Sheet> {
+  claim if substitutions.is_empty() { succeeds and identical(result, sheets) }
+  claim if fails {
+    any sheet in sheets { has_misfit(sheet.layout, substitutions) }
+  }
+
+  claim if succeeds {
+    result.size == sheets.size
+      and every i, sheet in result { has_same_holes(sheets[i], sheet, substitutions) }
+  }
+
   sheets.map(sheet => substituted(sheet, substitutions))
 }
 
+// Whoever has dug the holes from the old list will find the same readings on the new one.
+pub proof fn readings_stay(before: Sheet, after: Sheet, substitutions: [Substitution], i: Size) {
+  require has_same_holes(before, after, substitutions), i < before.entries.size
+  claim after.layout.reading(after.entries[i].plant)
+    == before.layout.reading(before.entries[i].plant)
+}
+
 fn substituted(sheet: Sheet, substitutions: [Substitution]) -> Sheet {
+  claim if substitutions.is_empty() { succeeds and identical(result, sheet) }
+  claim if fails { has_misfit(sheet.layout, substitutions) }
+  claim if succeeds { has_same_holes(sheet, result, substitutions) }
+
   planted = sheet.layout.species.map(species => planted_for(species, substitutions))
   if planted == sheet.layout.species { return sheet }
 
@@ -24,10 +80,28 @@ fn substituted(sheet: Sheet, substitutions: [Substitution]) -> Sheet {
   sheet.replanted(mix, new_indexes) catch misfit { fail blame(sheet, substitutions, misfit) }
 }
 
+spec fn asked_for(species: Species, mix: [Ingredient], substitutions: [Substitution]) -> Int {
+  mix.sum(row => if planted_for(row.species, substitutions) == species { row.share } else { 0 })
+}
+
 // The mix as it will be planted, with each species once.
 fn merged(mix: [Ingredient], substitutions: [Substitution]) -> List<Ingredient> {
+  claim every i, a in result {
+    every j, b in result { i == j or a.species != b.species }
+  }
+
+  claim every row in result { row.share == asked_for(row.species, mix, substitutions) }
+
   var rows = List<Ingredient>()
-  for ingredient in mix {
+  for done, ingredient in mix {
+    invariant every row in rows {
+      row.share == asked_for(row.species, mix[..done], substitutions)
+    }
+
+    invariant every species: Species {
+      rows.any(row => row.species == species) or asked_for(species, mix[..done], substitutions) == 0
+    }
+
     species = planted_for(ingredient.species, substitutions)
     if rows.find_where(row => row.species == species) is some(i) {
       rows[i].share += ingredient.share
