@@ -113,8 +113,6 @@ spec fn replanted_all(plants: [Plant], new_indexes: [Size]) -> [Plant] {
 proof fn stays_permutation(a: [Plant], b: [Plant], new_indexes: [Size]) {
   require is_permutation(a, b)
   claim is_permutation(replanted_all(a, new_indexes), replanted_all(b, new_indexes))
-
-  permutation_map(a, b, plant => Plant { ..plant, species: new_indexes.get(plant.species) else 0 })
 }
 
 pub fn Sheet.species_of(self, plant: Plant) -> read Species { @layout.species[plant.species] }

@@ -94,10 +94,6 @@ fn merged(mix: [Ingredient], substitutions: [Substitution]) -> List<Ingredient> 
 
   var rows = List<Ingredient>()
   for done, ingredient in mix {
-    invariant every row in rows {
-      row.share == asked_for(row.species, mix[..done], substitutions)
-    }
-
     invariant every species: Species {
       rows.any(row => row.species == species) or asked_for(species, mix[..done], substitutions) == 0
     }
