@@ -3,7 +3,7 @@
 Fills odd-shaped planting beds with natural-looking clumps, with the taller plants farther from the
 viewing edge. For each bed it writes a drawing and a planting list of tape distances from two pegs,
 and for all the beds together, one nursery order in whole trays. A long bed is set out in sections, each
-from its own pair of pegs.
+from its own pair of pegs. If the nursery runs out of a plant, a substitute can take its holes.
 
     stet release -o out/bedsheets
     out/bedsheets examples/office-park.txt --out tmp/sheets
@@ -119,13 +119,51 @@ bed's other warnings.
     warning: Verge: part of the bed is beyond the tape
     warning: Verge: the pegs on line 12 measure no plant
 
+## Substitutes
+A plant may have one `substitute` line. It names another plant, defined anywhere in the plan. This is
+from examples/island.txt:
+
+    plant Canna
+      spread 60cm
+      height 1.5m
+      tray 6
+      substitute Dahlia
+
+    plant Dahlia
+      spread 55cm
+      height 1.2m
+      tray 5
+
+Leave the `mix` lines as they are. Every bed is laid out just as it would be without the line, and then
+Dahlia takes Canna's spots, with the same labels, readings, clumps and sections. The drawings, the lists
+and the order show Dahlia with its own spread, height and tray, and Canna is on none of them. The shares
+obtained and the warnings describe the bed as it will now be planted, and the sheets have a new code.
+
+Several plants may share a substitute, and it may already be in a mix. It then has one row in each
+summary, key, count to carry and order. The shares asked for are added up, spares go by the combined
+count, and clumps stay separate.
+
+After the beds, the report has a line for each `substitute` line, in the plan's order. It counts over all
+the beds, even if that's 0:
+
+    Bed 1, Island: 162 plants in 20 clumps
+    Substituted 16 x Dahlia for Canna
+
+A substitution that can't be made is a mistake in the plan, and no sheet is written or removed. That
+includes an unknown name, and a substitute that has a `substitute` line itself. It also includes **a
+substitute that's too wide or too tall for any one of its spots,** so that it would leave the bed, cross a
+path, cover a sprinkler, block a sight line or crowd a neighbor beyond the allowed overlap. If the dahlias
+above were 70 cm wide:
+
+    bedsheets: island.txt:11: 'Dahlia' can't replace 'Canna' in Island: plant 1.3 would crowd plant 1.1 (Dahlia)
+
 ## What's proved, and what's only tested
 The proofs start from the plan as it has been read, and say nothing about a run that crashes or never
 ends. `stet prove --list-claims` lists them.
 
 **Checked for each plant as it's placed.** A search chooses the spots, and nothing is proved about how
-well it does. It's proved that no plant gets into a bed without this check, and that one which passes
-keeps these rules:
+well it does. A substitute is checked afresh, at its own size. It's proved that no plant gets into a bed
+without this check, and that one which passes keeps these rules:
 - All the ground under its full-grown spread is in the bed, off every path and sprinkler's clearance,
   and outside any sight line that it's too tall for. "Inside" means that a walk straight up the page
   crosses the outline an odd number of times. A path includes the shape that was worked out for each of
@@ -150,6 +188,11 @@ keeps these rules:
   hold just that section's entries. The totals in the list's summary are those of the entries.
 - The order counts those same entries, for each species once and exactly, in the fewest whole trays that
   cover them and the plan's spares. What's ordered is what's planted plus the spares.
+- Once the beds are laid out, substitution changes no plant's label, spot, clump, section or reading. Each
+  of an original's spots gets its substitute, and every other plant stays what it was. A plan with no
+  substitutes keeps its beds just as they were laid out.
+- A substitute is refused as a misfit only if some plant would then break one of the rules about the
+  site or the overlap. No sheet is saved or removed after that, or after any other mistake in the plan.
 - A run that makes sheets and exits with 0 has saved a drawing and a list for every bed of the plan, a
   drawing for each section with plants in a bed with several, and that order, in the folder that was
   named. It saves no other file, and removes only files that are named like sheets.
@@ -170,6 +213,9 @@ keeps these rules:
 - The same for sections: their headings, letters, order, counts and drawings, and the report.
   test/sections.py reads those back for over 50 beds, and follows each reading from the pegs that it
   names.
+- That `substitute` lines don't affect how a bed is first laid out, that the sheets show the merged rows
+  and shares and never the original, the report's lines, and which line and plant a refusal names.
+  test/substitutes.py runs over 80 plans with and without those lines, and compares their files.
 - That ground beyond the tape is warned of, and that no seam between sections is left bare.
 - That the two tapes meet within a millimeter of the spot on the drawing.
 - That beds are well filled, in clumps, close to their shares and with the taller plants behind. These

@@ -16,6 +16,10 @@ diff -r first second
 grep -q '^  Section 2, pegs B and C: ' printed
 diff /dev/null warnings
 
+"$PROGRAM" "$(dirname "$0")/../examples/island.txt" --out island > printed 2> warnings
+grep -qx 'Substituted 16 x Dahlia for Canna' printed
+diff /dev/null warnings
+
 code=0
 "$PROGRAM" missing --out third 2> errors || code=$?
 test "$code" = 2
