@@ -158,44 +158,44 @@ above were 70 cm wide:
     bedsheets: island.txt:11: 'Dahlia' can't replace 'Canna' in Island: plant 1.3 would crowd plant 1.1 (Dahlia)
 
 ## What's proved, and what's only tested
-The proofs start from the plan as it has been read, and say nothing about a run that crashes or never
-ends. `stet prove --list-claims` lists them.
+The proofs start once the plan has been read, and stop before its plants and numbers are turned into
+drawings and text. **Reading the plan, and what's printed on the sheets, are only tested.** The proofs say
+nothing about a run that crashes or never ends. `stet prove --list-claims` lists them.
 
 **Checked for each plant as it's placed.** A search chooses the spots, and nothing is proved about how
-well it does. A substitute is checked afresh, at its own size. It's proved that no plant gets into a bed
-without this check, and that one which passes keeps these rules:
+much of the bed it fills. It's proved that every plant is checked, a substitute at its own size, and that
+one which passes keeps these rules:
 - All the ground under its full-grown spread is in the bed, off every path and sprinkler's clearance,
-  and outside any sight line that it's too tall for. "Inside" means that a walk straight up the page
-  crosses the outline an odd number of times. A path includes the shape that was worked out for each of
-  its corners. Working those out is only tested.
+  and outside any sight line that it's too tall for. Working out the shape of a path's corners is only
+  tested.
 - It overlaps no other plant in its bed by more than is allowed, and shares a hole with none.
-- Its stem is at least 10 cm from every peg of the bed. The two lengths that the gardener is to use are
-  each right to a millimeter, from its section's pegs, and no other plant in the section has the same
-  reading.
+- Its stem is at least 10 cm from every peg of the bed.
+- The two lengths that the gardener is to use are each right to a millimeter, from its section's pegs.
+  No other plant in the section has the same reading.
 - Its section's pair reaches it, and no length in its reading is longer than the tape.
 - It's in the same section as the rest of its clump, and that pair is the best for at least one of them.
   That the list keeps those plants together, as one clump, is only tested.
 
 **Proved:**
-- A reading's distances and any offset are right to the nearest centimeter, and its side is right. It
-  has an offset wherever the tapes cross within 20 degrees of a straight line (to a hundredth of a
-  degree).
+- A reading gives the right side of the pegs' line. It has an offset wherever the tapes cross within 20
+  degrees of a straight line (to a hundredth of a degree). The distances that are then given only as a
+  check are right to the nearest centimeter.
 - A peg's letter stands for no other peg of its bed.
-- Each bed's drawings and list are made from one set of entries, with one for each plant and no label
-  used twice. The plants were checked against the same features, pegs and tape that those sheets are
-  given.
-- The clumps hold every entry once, and each clump is of one species and one section. A section's clumps
-  hold just that section's entries. The totals in the list's summary are those of the entries.
-- The order counts those same entries, for each species once and exactly, in the fewest whole trays that
-  cover them and the plan's spares. What's ordered is what's planted plus the spares.
+- A bed's drawings and list are made from the same plants, each with a label of its own. They're given
+  the same outline, paths, sprinklers, sight lines and pegs that those plants were checked against.
+- Each plant is in just one clump and one section, and each clump is of one kind of plant. The counts
+  for the list's summary are of those same plants.
+- The order counts those plants exactly, over all the beds, with each kind once. It has the fewest whole
+  trays that cover them and the plan's spares. What's ordered is what's planted plus the spares.
 - Once the beds are laid out, substitution changes no plant's label, spot, clump, section or reading. Each
   of an original's spots gets its substitute, and every other plant stays what it was. A plan with no
   substitutes keeps its beds just as they were laid out.
-- A substitute is refused as a misfit only if some plant would then break one of the rules about the
-  site or the overlap. No sheet is saved or removed after that, or after any other mistake in the plan.
-- A run that makes sheets and exits with 0 has saved a drawing and a list for every bed of the plan, a
-  drawing for each section with plants in a bed with several, and that order, in the folder that was
-  named. It saves no other file, and removes only files that are named like sheets.
+- A substitute is refused for its size only if some plant would then leave the bed, cross a path, cover
+  a sprinkler, block a sight line or crowd a neighbor.
+- No sheet is saved or removed if the plan is refused, for that or any other mistake.
+- A run that makes sheets and exits with 0 has saved them all in the folder that was named: each bed's
+  drawing and list, a drawing for each planted section of a bed with several, and the order. It saves no
+  other file, and removes only files that are named like sheets.
 
 **Only tested:**
 - Reading the plan, which includes refusing an outline that crosses or touches itself.
@@ -204,7 +204,7 @@ without this check, and that one which passes keeps these rules:
   test/sheets.py compares the warnings with its own geometry, for about 10,000 of them.
 - Telling which file names are those of sheets, joining a name to the folder, and never replacing the
   plan itself.
-- Turning entries, readings and the order into SVG and text. test/sheets.py reads the files back for
+- Turning plants, readings and the order into SVG and text. test/sheets.py reads the files back for
   over 100 odd beds, follows the tapes, and checks the rules above and that the sheets agree plant for
   plant. It compares each drawing's outline, pegs, paths and their corners, sprinklers, sight lines,
   viewing edges, scale bar, numbers and colors with the plan, and checks that no filled shape hides a
