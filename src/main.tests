@@ -653,3 +653,37 @@ test "a substitution that can't be made leaves the old sheets as they were" with
     expect sheet_names.map(name => read_file("o/{name}")) == before
   })
 }
+
+// A plant that stands alone, so that each tub's count is certain.
+fn lone(name: Str, spread: Str, height: Str) -> Text {
+  "plant {name}\nspread {spread}\nheight {height}\ntray 6\nclump 1\n"
+}
+
+test "three tubs that are seen from both ends have the tall plant in the middle" with scenarios {
+  dahlia = "plant Dahlia\nspread 40cm\nheight 1.2m\ntray 5\n"
+  tubs = """
+    bed Island
+    outline 0,0 6,0 6,0.52 5.48,0.52 5.48,0.02 3.36,0.02 3.36,0.72 2.64,0.72 2.64,0.02 0.52,0.02
+    outline 0.52,0.52 0,0.52
+    view 0,0 0,0.52
+    view 6,0 6,0.52
+    pegs 0,-2 6,-2
+    mix 47% Gazania
+    mix 53% Canna
+    """
+  bare = "warning: Island: the plants cover less than a third of the bed\n"
+  shares = "warning: Island: Gazania got 67% of the planted ground, not 47%\n"
+    + "warning: Island: Dahlia got 33% of the planted ground, not 53%\n"
+  (lines, report, stderr) = each(
+    ("", "", ""),
+    ("substitute Dahlia\n{dahlia}", "Substituted 1 x Dahlia for Canna\n", bare + shares),
+    ("substitute Gazania\n", "Substituted 1 x Gazania for Canna\n", bare),
+  )
+  with_tool(() => {
+    plants = lone("Gazania", "40cm", "20cm") + lone("Canna", "60cm", "1.5m")
+    expect run_plan(plants + lines + tubs) == CommandResult {
+      stdout: "Bed 1, Island: 3 plants in 3 clumps\n{report}Wrote 3 files to o\n",
+      stderr,
+    }
+  })
+}
