@@ -1,14 +1,10 @@
-import math { tau }
 import ./geometry { Length, Polygon, Segment }
-import ./helpers { at, one_pair, pair, plain_bed, plant_of, rectangle, survey_of }
+import ./helpers {
+  at, one_pair, pair, part, plain_bed, rectangle, survey_of, turned, turned_polygon,
+}
 import ./pegs { Pegs }
 import ./site { SightLine, Site, Walkway }
-import ./species { Spread }
 import ./survey { Tape }
-
-fn part(share: Int, spread: Spread, height: Length) -> Ingredient {
-  Ingredient { species: plant_of("{spread} by {height}", spread, height), share }
-}
 
 // The mix is in no order of height.
 fn border(seed: Int) -> Bed {
@@ -161,16 +157,6 @@ test "narrow ground is planted, whatever its direction and whatever makes it nar
   bed = Bed { ..plain_bed(1, 1, [part(100, spread, 300)]), site, survey, seed }
   arm = Segment { from: at(0, 0), to: turned(degrees, length, 0) }
   expect fill(bed, 0).plants.count(plant => arm.dot(plant.stem) > 0) >= 14
-}
-
-fn turned(degrees: Int, x: Int, y: Int) -> Point {
-  angle = tau * F64(degrees) / 360.0
-  (cos, sin) = (angle.cos(), angle.sin())
-  Point.nearest(F64(x) * cos - F64(y) * sin, F64(x) * sin + F64(y) * cos) else panic("it's nearby")
-}
-
-fn turned_polygon(degrees: Int, corners: [(Int, Int)]) -> Polygon {
-  Polygon.through(corners.map(((x, y)) => turned(degrees, x, y))) else panic("it's a simple shape")
 }
 
 test "a tall, thin plant isn't used to fill gaps along the front" {

@@ -1,3 +1,4 @@
+import math { tau }
 import ./geometry { Coordinate, Length, Point, Polygon, Segment }
 import ./layout { Layout, Plant }
 import ./pegs { Pegs }
@@ -11,6 +12,16 @@ pub fn at(x: Coordinate, y: Coordinate) -> Point { Point { x, y } }
 
 pub fn rectangle(low: Point, high: Point) -> Polygon {
   Polygon.through([low, at(high.x, low.y), high, at(low.x, high.y)]) else panic("it has no area")
+}
+
+pub fn turned(degrees: Int, x: Int, y: Int) -> Point {
+  angle = tau * F64(degrees) / 360.0
+  (cos, sin) = (angle.cos(), angle.sin())
+  Point.nearest(F64(x) * cos - F64(y) * sin, F64(x) * sin + F64(y) * cos) else panic("it's nearby")
+}
+
+pub fn turned_polygon(degrees: Int, corners: [(Int, Int)]) -> Polygon {
+  Polygon.through(corners.map(((x, y)) => turned(degrees, x, y))) else panic("it's a simple shape")
 }
 
 // These are so close together that every reading has an offset, so any point whose x and y are
@@ -36,6 +47,10 @@ pub fn one_pair(a: Point, b: Point) -> Survey { survey_of(none, [Pegs { a, b }])
 
 pub fn plant_of(name: Str, spread: Spread, height: Length) -> Species {
   Species { name, spread, height, tray_size: 6, clump_size: usual_clump_size(spread) }
+}
+
+pub fn part(share: Int, spread: Spread, height: Length) -> Ingredient {
+  Ingredient { species: plant_of("{spread} by {height}", spread, height), share }
 }
 
 // A rectangle that's viewed from its side along y = 0.

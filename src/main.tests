@@ -687,3 +687,27 @@ test "three tubs that are seen from both ends have the tall plant in the middle"
     }
   })
 }
+
+test "tubs at the front get the low plant, though the tall one would fit them too" with scenarios {
+  text = """
+    plant Verbena
+    spread 35cm
+    height 1.5m
+    tray 6
+    plant Juniper
+    spread 90cm
+    height 30cm
+    tray 6
+    bed Border
+    outline 0,0 11.02,0 11.02,1.02 10,1.02 10,0.02 6.02,0.02 6.02,1.02 5,1.02 5,0.02 3.02,0.02
+    outline 3.02,3 3.47,3 3.47,3.47 3,3.47 3,0.02 1.02,0.02 1.02,1.02 0,1.02
+    view 0,0 11.02,0
+    pegs 0,-5 11,-5
+    mix 5% Verbena
+    mix 95% Juniper
+    """
+  with_tool(() => {
+    expect run_plan(text)
+      == CommandResult { stdout: "Bed 1, Border: 4 plants in 4 clumps\nWrote 3 files to o\n" }
+  })
+}
