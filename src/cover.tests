@@ -150,6 +150,13 @@ test "the shortest plant takes every gap that it fits, unless a far taller plant
   expect openings(layout, shortest).first_where(stem => stem.y + 60 < front) is none
 }
 
+test "a hedge is planted in the bays that two paths cut off" {
+  var hedge = border(24_000, 1500, 8000, [part(100, 1200, 1800)], each(1..=10))
+  hedge.site.paths = [3000, 6500].map(x => Walkway(1000, [at(x, 0), at(x, 1500)], line_number: 1))
+  stems = fill(hedge, 0).plants.map(plant => plant.stem.x)
+  expect stems.any(x => x < 3000) and stems.any(x => 3000 < x < 6500)
+}
+
 test "a border's gaps are filled without dotting it with strays" (seed: u32) {
   var rng = random.new(seed)
   mix = [30, 30, 40].map(share => part(share, rng.between(250, 740), rng.between(100, 2000)))

@@ -711,3 +711,49 @@ test "tubs at the front get the low plant, though the tall one would fit them to
       == CommandResult { stdout: "Bed 1, Border: 4 plants in 4 clumps\nWrote 3 files to o\n" }
   })
 }
+
+test "each quarter of a court gets its shrub" with scenarios {
+  text = """
+    plant Hibiscus
+    spread 1.2m
+    height 1.8m
+    tray 1
+    bed Court
+    outline 0,0 5,0 5,5 0,5
+    view 0,0 5,0
+    pegs 0,-3 5,-3
+    path 1m 2.5,0 2.5,5
+    path 1m 0,2.5 5,2.5
+    mix 100% Hibiscus
+    """
+  with_tool(() => {
+    expect run_plan(text) == CommandResult {
+      stdout: "Bed 1, Court: 4 plants in 4 clumps\nWrote 3 files to o\n",
+      stderr: "warning: Court: the plants cover less than a third of the bed\n",
+    }
+  })
+}
+
+test "each tub is planted, in whichever section it is" with scenarios {
+  tubs = """
+    bed Verge
+    outline 0,0 20.32,0 20.32,0.32 20,0.32 20,0.02 2.32,0.02 2.32,0.32 2,0.32 2,0.02 0.32,0.02
+    outline 0.32,0.32 0,0.32
+    view 0,0 20.32,0
+    pegs -1,-2 3,-2
+    pegs 19,-1 21,-1
+    mix 100% Alyssum
+    """
+  with_tool(() => {
+    expect run_plan("tape 5m\n" + alyssum + tubs) == CommandResult {
+      stdout: """
+        Bed 1, Verge: 3 plants in 3 clumps
+          Section 1, pegs A and B: 2 plants in 2 clumps
+          Section 2, pegs C and D: 1 plant in 1 clump
+        Wrote 5 files to o
+
+        """,
+      stderr: verge_is_bare,
+    }
+  })
+}
