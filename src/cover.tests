@@ -157,6 +157,71 @@ test "a hedge is planted in the bays that two paths cut off" {
   expect stems.any(x => x < 3000) and stems.any(x => 3000 < x < 6500)
 }
 
+type Cut = paths | sprinklers | outline
+type Degrees = Int where 0 <= it < 360
+
+// Returns where each of some bays starts and ends. Some have only 5 cm to spare for this spread.
+fn bays_along(count: Int, spread: Int, gap: Int, edit rng: Rng) -> List<(Int, Int)> {
+  var bays = List<(Int, Int)>(), start = 0
+  for _ in 0..count {
+    end = start + spread + 104 + if rng.chance(0.4) { 0 } else { rng.below(2000) }
+    bays.push((start, end))
+    start = end + gap
+  }
+
+  bays
+}
+
+// The bays are in columns and rows. With sprinklers or the outline between them, there's one row.
+test "every bay that a plant fits is planted, whatever cuts it off" (
+  cut: Cut,
+  degrees: Degrees,
+  seed: u32,
+) {
+  var rng = random.new(seed)
+  mix = any_mix(edit rng)
+  spread = mix.map(row => row.species.spread).min() else panic("a bed has a mix")
+  gap = 2 * rng.between(10, 400)
+  columns = bays_along(4, spread, gap, edit rng)
+  rows = bays_along(if cut is :paths { 3 } else { 1 }, spread, gap, edit rng)
+  (width, depth) = (columns[3].1, rows[rows.size - 1].1)
+
+  var corners: List<(Int, Int)> = [(width, depth), (width, 0), (0, 0), (0, depth)]
+  var paths = List<Walkway>(), sprinklers = List<Sprinkler>()
+  for (_, end) in columns[..3] {
+    x = end + gap / 2
+    match cut {
+      :paths => paths.push(Walkway(gap, [turned(degrees, x, 0), turned(degrees, x, depth)], 1))
+      :sprinklers => for y in 0..depth by 150 {
+        sprinklers.push(Sprinkler {
+          at: turned(degrees, x, y),
+          clearance: gap / 2,
+          line_number: 1,
+          place: 1,
+        })
+      }
+      :outline => corners.extend([(end, depth), (end, 20), (end + gap, 20), (end + gap, depth)])
+    }
+  }
+
+  for (_, end) in rows[..rows.size - 1] {
+    y = end + gap / 2
+    paths.push(Walkway(gap, [turned(degrees, 0, y), turned(degrees, width, y)], 1))
+  }
+
+  bed = Bed {
+    ..border(width, depth, 3000, mix, seed),
+    site: Site { outline: turned_polygon(degrees, corners), paths, sprinklers },
+  }
+
+  stems = fill(bed, 0).plants.map(plant => turned(-degrees, plant.stem.x, plant.stem.y))
+  for (left, right) in columns {
+    for (front, back) in rows {
+      expect stems.any(stem => left < stem.x < right and front < stem.y < back)
+    }
+  }
+}
+
 test "a border's gaps are filled without dotting it with strays" (seed: u32) {
   var rng = random.new(seed)
   mix = [30, 30, 40].map(share => part(share, rng.between(250, 740), rng.between(100, 2000)))
