@@ -222,6 +222,16 @@ test "every bay that a plant fits is planted, whatever cuts it off" (
   }
 }
 
+test "a wide strip behind trees gets the ground cover, even if the shares give way" {
+  mix = [part(60, 4000, 5000), part(40, 300, 200)]
+  var bed = border(21_000, 11_000, 5000, mix, each(1..=3))
+  bed.site.paths = [Walkway(1000, [at(0, 7500), at(21_000, 7500)], line_number: 1)]
+  behind = fill(bed, 0).plants.filter(plant => plant.stem.y > 8000)
+  for meter in 0..21 {
+    expect behind.count(plant => plant.stem.x / 1000 == meter) > 20
+  }
+}
+
 test "a border's gaps are filled without dotting it with strays" (seed: u32) {
   var rng = random.new(seed)
   mix = [30, 30, 40].map(share => part(share, rng.between(250, 740), rng.between(100, 2000)))

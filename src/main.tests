@@ -757,3 +757,22 @@ test "each tub is planted, in whichever section it is" with scenarios {
     }
   })
 }
+
+test "both tubs behind a tree are planted" with scenarios {
+  tree = "plant Frangipani\nspread 2m\nheight 4m\ntray 1\n"
+  bed = """
+    bed Border
+    outline 0,0 2.12,0 2.12,3.44 1.4,3.44 1.4,2.72 0.72,2.72 0.72,3.44 0,3.44
+    view 0,0 2.12,0
+    pegs -1,-3 4,-3
+    path 60cm 0,2.42 2.12,2.42
+    mix 85% Frangipani
+    mix 15% Lavender
+    """
+  with_tool(() => {
+    expect run_plan(tree + lone("Lavender", "60cm", "50cm") + bed) == CommandResult {
+      stdout: "Bed 1, Border: 3 plants in 3 clumps\nWrote 3 files to o\n",
+      stderr: "warning: Border: Frangipani is, on average, nearer to the viewing edge than the shorter Lavender\n",
+    }
+  })
+}
