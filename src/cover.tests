@@ -232,6 +232,41 @@ test "a wide strip behind trees gets the ground cover, even if the shares give w
   }
 }
 
+// The gaps that a plant's kind leaves are within a spread and a quarter of it, even in a corner.
+fn is_in_gap_among_shorter(layout: Layout, stem: Point, species: Size) -> Bool {
+  own = layout.species[species]
+  layout.plants.any(plant => {
+    other = layout.species[plant.species]
+    own.is_clearly_taller(other)
+      and other.spread > own.spread
+      and distance_to_spread(layout, plant, stem) <= 1.25 * F64(other.spread)
+  })
+}
+
+test "wherever a plant still fits, it's within 50 cm of another, or in a gap among shorter ones" (
+  seed: u32,
+) {
+  layout = any_layout(seed)
+  for species in 0..layout.species.size {
+    bare = openings(layout, species).first_where(stem => {
+      layout.plants.all(plant => distance_to_spread(layout, plant, stem) > 500.0)
+        and not is_in_gap_among_shorter(layout, stem, species)
+    })
+
+    expect bare is none
+  }
+}
+
+// The tall plant's share is used up at the back, and the arm is at the front.
+test "an arm that only a tall plant fits is no gap among the shorter ones beside it" {
+  var bed =
+    border(9000, 6000, 6000, [part(10, 300, 1500), part(90, each(900, 2000), 300)], each(1..=3))
+  corners = [at(0, 0), at(9000, 0), at(9000, 500), at(6000, 500), at(6000, 6000), at(0, 6000)]
+  bed.site.outline = Polygon.through(corners) else panic("it doesn't cross itself")
+  stems = fill(bed, 0).plants.map(plant => plant.stem)
+  for x in 7000..=8800 by 100 { expect stems.any(stem => stem.distance(at(x, 250)) <= 650.0) }
+}
+
 test "a border's gaps are filled without dotting it with strays" (seed: u32) {
   var rng = random.new(seed)
   mix = [30, 30, 40].map(share => part(share, rng.between(250, 740), rng.between(100, 2000)))
