@@ -16,6 +16,9 @@ const open_directions = 4
 // How much longer than wide a clump would be on open ground.
 const elongation = 1.5
 
+// Fewer plants than this look like strays, and not like a clump.
+const smallest_clump = 3
+
 pub data Spot { at: Point, depth: F64 }
 
 // Returns a scatter of the spots where this species could stand in the empty bed, back to front.
@@ -159,10 +162,40 @@ pub fn grow(edit layout: Layout, first: Plant, least: Int, most: Int, edit rng: 
   if size >= least { size } else { 0 }
 }
 
-// Adds more of this plant's kind, in any gaps that are right beside it.
-pub fn fill_gaps_beside(edit layout: Layout, plant: Plant, edit rng: Rng) {
+// Adds more of this plant's kind, in any gaps that are right beside it. Returns how many.
+pub fn fill_gaps_beside(
+  edit layout: Layout,
+  plant: Plant,
+  edit rng: Rng,
+  is_wanted: fn(Layout, Plant) -> Bool,
+) -> Int {
+  var count = 0
   for point in ring_around(layout, plant, edit rng) {
     added = plant_beside(layout, plant, point, layout.plants.size) else continue
+    if not is_wanted(layout, added) { continue }
     add_checked(edit layout, added)
+    count += 1
   }
+
+  count
+}
+
+// Plants a clump of up to `most` plants at a free spot, and returns how many it planted. Where
+// there's room for only one or two, they need a clump to join, or else a bay to themselves.
+pub fn plant_at(edit layout: Layout, spot: Point, species: Size, most: Int, edit rng: Rng) -> Int {
+  first = first_of_clump(layout, spot, species)
+  size = grow(edit layout, first, min(smallest_clump, most), most, edit rng)
+  if size > 0 { return size }
+
+  reach = layout.species[species].spread
+  if layout.find_near(spot, 3 * reach / 4, other => other.species == species) is some(member) {
+    joined = fill_gaps_beside(edit layout, member, edit rng, (_, plant) => {
+      plant.stem.distance(spot) < F64(reach)
+    })
+
+    if joined > 0 { return joined }
+  }
+
+  if layout.has_neighbor(spot, species, reach, _ => true) { return 0 }
+  grow(edit layout, first, 1, most, edit rng)
 }

@@ -1,6 +1,7 @@
 import ./geometry { Coordinate }
 import ./helpers { at, plain_bed, plant_of }
 import ./plan { Ingredient }
+import ./site { Walkway }
 
 fn sage() -> Species { plant_of("Sage", 400, 500) }
 
@@ -41,9 +42,32 @@ test "a clump that has no room for its least size plants nothing" {
 test "a gap is filled from the clump beside it" {
   (bed, start) = empty(900, 500)
   var layout = start, rng = random.new(1)
-  stem = bed.survey.start_near(at(230, 250)) else panic("the pegs are well placed")
-  first = Plant { stem, species: 0, clump: 3 }
+  first = Plant { stem: spot_near(bed, 230), species: 0, clump: 3 }
   expect layout.add(first)
-  fill_gaps_beside(edit layout, first, edit rng)
+  expect fill_gaps_beside(edit layout, first, edit rng, (_, _) => true) == 1
   expect layout.plants.map(plant => plant.clump) == [3, 3]
+}
+
+test "a plant that has no room for a clump joins its own kind, and doesn't stand by another" {
+  (bed, _) = empty(1000, 500)
+  var layout = Layout(bed.site, bed.survey, [sage(), plant_of("Aloe", 400, 500)], 0)
+  var rng = random.new(1)
+  (left, right) = (spot_near(bed, 230), spot_near(bed, 700))
+  expect layout.add(Plant { stem: left, species: 0, clump: 3 })
+  expect plant_at(edit layout, right, 1, 9, edit rng) == 0
+  expect plant_at(edit layout, right, 0, 9, edit rng) == 1
+  expect layout.plants.map(plant => plant.clump) == [3, 3]
+}
+
+test "it stands alone if a path cuts it off from the other" {
+  var bed = empty(1000, 500).0
+  bed.site.paths = [Walkway(20, [at(470, 0), at(470, 500)], line_number: 1)]
+  var layout = Layout(bed.site, bed.survey, [sage(), plant_of("Aloe", 400, 500)], 0)
+  var rng = random.new(1)
+  expect layout.add(Plant { stem: spot_near(bed, 230), species: 0, clump: 0 })
+  expect plant_at(edit layout, spot_near(bed, 700), 1, 9, edit rng) == 1
+}
+
+fn spot_near(bed: Bed, x: Coordinate) -> Point {
+  bed.survey.start_near(at(x, 250)) else panic("the pegs are well placed")
 }

@@ -1,7 +1,7 @@
 // Fills a bed with clumps, from the back to the front. This is a search for a good-looking layout,
 // and no rule depends on it: the Layout refuses any plant that would break one.
 import random { Rng }
-import ./clumps { Spot, fill_gaps_beside, first_of_clump, grow, starting_spots }
+import ./clumps { Spot, fill_gaps_beside, first_of_clump, grow, plant_at, starting_spots }
 import ./geometry { Point, max_length }
 import ./layout { Layout, Overlap }
 import ./plan { Bed, Ingredient }
@@ -13,9 +13,6 @@ const attempts = 8
 
 // The search ends early once no more than this fraction of the planted ground is misplaced.
 const close_enough = 0.01
-
-// Fewer plants than this look like strays, and not like a clump.
-const smallest_clump = 3
 
 // The result's species are those of the bed's mix, in the same order.
 pub fn fill(bed: Bed, overlap: Overlap) -> Layout {
@@ -148,7 +145,7 @@ fn attempt(
   }
 
   for plant in layout.plants.sorted_by(plant => bed.mix[plant.species].species.height) {
-    fill_gaps_beside(edit layout, plant, edit rng)
+    _ = fill_gaps_beside(edit layout, plant, edit rng, (_, _) => true)
   }
 
   layout
@@ -173,13 +170,12 @@ fn plant_clump(
   while next_spot(layout, species, spots, edit sweep) is some(index) {
     if is_hidden(layout, bed, spots[index].at, species) { continue }
     if sweep.is_taking_leftovers and is_among_shorter(layout, spots[index].at, species) { continue }
-    first = first_of_clump(layout, spots[index].at, species)
-    size = grow(edit layout, first, min(smallest_clump, most), most, edit rng)
+    size = plant_at(edit layout, spots[index].at, species, most, edit rng)
     sweep.planted += size
     if size > 0 { return true }
   }
 
-  // A small bed may have room for less than a clump.
+  // A species that has no place yet takes any that it can get.
   if sweep.planted > 0 { return false }
   spot = spots.first_where(spot => layout.has_room(spot.at, species)) else return false
   first = first_of_clump(layout, spot.at, species)

@@ -265,7 +265,7 @@ pub fn Layout.find_near(self, point: Point, reach: Length, is_wanted: fn(Plant) 
   for index in @grid.near(Square { center: point, reach }) {
     plant = @plants[index]
     diameter = 2 * reach + @species[plant.species].spread
-    if is_wanted(plant) and 4 * plant.stem.distance_squared(point) <= diameter * diameter {
+    if 4 * plant.stem.distance_squared(point) <= diameter * diameter and is_wanted(plant) {
       return plant
     }
   }
@@ -276,6 +276,24 @@ pub fn Layout.find_near(self, point: Point, reach: Length, is_wanted: fn(Plant) 
 // Whether there's such a plant of a species that `is_wanted` accepts.
 pub fn Layout.has_near(self, point: Point, reach: Length, is_wanted: fn(Size) -> Bool) -> Bool {
   @find_near(point, reach, plant => is_wanted(plant.species)) is not none
+}
+
+// Whether nothing cuts a plant of this species at the spot off from the other one.
+pub fn Layout.shares_bay(self, spot: Point, species: Size, other: Plant) -> Bool {
+  width = min(@species[species].spread, @species[other.species].spread)
+  @site.has_passage(spot, other.stem, width)
+}
+
+// Like `has_near`, but only for the plants that would share a bay with one of this species.
+pub fn Layout.has_neighbor(
+  self,
+  spot: Point,
+  species: Size,
+  reach: Length,
+  is_wanted: fn(Size) -> Bool,
+) -> Bool {
+  @find_near(spot, reach, plant => is_wanted(plant.species) and @shares_bay(spot, species, plant))
+    is not none
 }
 
 pub fn Layout.count_of(self, species: Size) -> Size {

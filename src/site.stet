@@ -149,6 +149,20 @@ pub fn Site.allows(self, stem: Point, spread: Spread, height: Length) -> Bool {
   @harm_from(stem, spread, height) is none
 }
 
+// Whether no path, sprinkler or edge of the bed pinches the straight way between two stems to less
+// than about this width.
+pub fn Site.has_passage(self, from: Point, to: Point, width: Spread) -> Bool {
+  length = from.distance_squared(to).isqrt()
+  if length <= max(width / 4, 1) { return true }
+
+  // In open ground, one wide circle holds the whole way.
+  middle = Point { x: (from.x + to.x) / 2, y: (from.y + to.y) / 2 }
+  if Spread.of(width + length) is some(whole) and @allows(middle, whole, height: 0) { return true }
+  @allows(middle, width, height: 0)
+    and @has_passage(from, middle, width)
+    and @has_passage(middle, to, width)
+}
+
 fn Walkway.is_clear_of(self, stem: Point, spread: Spread) -> Bool {
   claim result == keeps_off_path(self, stem, spread)
 

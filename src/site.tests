@@ -66,3 +66,18 @@ test "where sight lines overlap, the lower limit holds" {
 
   expect not site.allows(at(1500, 1500), 600, 700)
 }
+
+test "a way between two stems is cut by a narrow place, wherever it is, but not by a sight line" {
+  x = each(1400, 3333, 5000, 8600)
+  heads =
+    [1600, 2400].map(y => Sprinkler { at: at(x, y), clearance: 100, line_number: 1, place: 1 })
+  area = rectangle(at(2000, 0), at(3000, 4000))
+  site = Site {
+    ..open_bed(),
+    sprinklers: heads,
+    sight_lines: [SightLine { area, height_limit: 0, line_number: 1 }],
+  }
+
+  expect site.has_passage(at(1000, 2000), at(9000, 2000), 600)
+  expect not site.has_passage(at(1000, 2000), at(9000, 2000), 630)
+}
