@@ -40,7 +40,7 @@ pub fn starting_spots(bed: Bed, species: Species, edit rng: Rng) -> List<Spot> {
 // Returns points all around a plant, where another of its kind would be about as close as allowed.
 fn ring_around(layout: Layout, plant: Plant, edit rng: Rng) -> List<Point> {
   (stem, species) = (plant.stem, layout.species[plant.species])
-  spacing = F64(species.spread * (100 - layout.overlap)) / 100.0
+  spacing = layout.spacing(plant.species, plant.species)
   first_angle = tau * rng.float()
   var ring = List<Point>()
   for i in 0..directions {
@@ -130,7 +130,14 @@ fn oval_cost(start: Point, angle: F64, point: Point) -> F64 {
 
 // Grows a new clump of up to `most` plants outward from `first`, and returns how many it planted.
 // If there's no room for `least`, it plants none.
-pub fn grow(edit layout: Layout, first: Plant, least: Int, most: Int, edit rng: Rng) -> Int {
+pub fn grow(
+  edit layout: Layout,
+  first: Plant,
+  least: Int,
+  most: Int,
+  edit rng: Rng,
+  is_wanted: fn(Layout, Plant) -> Bool,
+) -> Int {
   spread = layout.species[first.species].spread
   angle = tau * rng.float()
   var candidates = Heap<Candidate>(), held_back = List<Plant>(), size = 0
@@ -144,6 +151,7 @@ pub fn grow(edit layout: Layout, first: Plant, least: Int, most: Int, edit rng: 
       continue
     }
 
+    if not is_wanted(layout, plant) { continue }
     held_back.push(plant)
     size += 1
     if size >= least {
@@ -180,22 +188,35 @@ pub fn fill_gaps_beside(
   count
 }
 
+// Clumps vary by up to a third from their usual size.
+pub fn clump_size(species: Species, edit rng: Rng) -> Int {
+  usual = species.clump_size
+  rng.between(usual - usual / 3, usual + usual / 3)
+}
+
 // Plants a clump of up to `most` plants at a free spot, and returns how many it planted. Where
 // there's room for only one or two, they need a clump to join, or else a bay to themselves.
-pub fn plant_at(edit layout: Layout, spot: Point, species: Size, most: Int, edit rng: Rng) -> Int {
+pub fn plant_at(
+  edit layout: Layout,
+  spot: Point,
+  species: Size,
+  most: Int,
+  edit rng: Rng,
+  is_wanted: fn(Layout, Plant) -> Bool,
+) -> Int {
   first = first_of_clump(layout, spot, species)
-  size = grow(edit layout, first, min(smallest_clump, most), most, edit rng)
+  size = grow(edit layout, first, min(smallest_clump, most), most, edit rng, is_wanted)
   if size > 0 { return size }
 
   reach = layout.species[species].spread
   if layout.find_near(spot, 3 * reach / 4, other => other.species == species) is some(member) {
-    joined = fill_gaps_beside(edit layout, member, edit rng, (_, plant) => {
-      plant.stem.distance(spot) < F64(reach)
+    joined = fill_gaps_beside(edit layout, member, edit rng, (now, plant) => {
+      plant.stem.distance(spot) < F64(reach) and is_wanted(now, plant)
     })
 
     if joined > 0 { return joined }
   }
 
   if layout.has_neighbor(spot, species, reach, _ => true) { return 0 }
-  grow(edit layout, first, 1, most, edit rng)
+  grow(edit layout, first, 1, most, edit rng, is_wanted)
 }

@@ -1,9 +1,10 @@
 // Fills a bed with clumps, from the back to the front. This is a search for a good-looking layout,
-// and no rule depends on it: the Layout refuses any plant that would break one.
+// which can't put a plant where it would break a rule, since the Layout would refuse it.
 import random { Rng }
-import ./clumps { Spot, fill_gaps_beside, first_of_clump, grow, plant_at, starting_spots }
+import ./clumps { Spot, clump_size, first_of_clump, grow, plant_at, starting_spots }
 import ./geometry { Point, max_length }
 import ./layout { Layout, Overlap }
+import ./leftovers { is_hidden, plant_leftovers }
 import ./plan { Bed, Ingredient }
 import ./species { usual_clump_size }
 
@@ -79,7 +80,6 @@ data Sweep {
 
   wanted: Int,
   planted: Int = 0,
-  is_taking_leftovers: Bool = false,
 
   // Indexes into its starting spots. Those before `next` are of no more use, and nor are those
   // before `next_apart` to a clump that's to stand apart from others of its kind.
@@ -120,13 +120,12 @@ fn attempt(
 
   var layout = Layout(bed.site, bed.survey, bed.mix.map(ingredient => ingredient.species), overlap)
   var sweeps = List.filled_by(bed.mix.size, i => Sweep(bed.mix, bed.mix[i], quotas[i], spots[i]))
-  shortest_first = List.filled_by(bed.mix.size, i => i).sorted_by(i => bed.mix[i].species.height)
 
   // Each species takes its turns until it has its quota, or there's no room for it.
-  var waiting = shortest_first.reversed()
+  var waiting = layout.shortest_first().reversed()
   while waiting.find_min_by(i => sweeps[i].due()) is some(turn) {
     i = waiting[turn]
-    most = min(clump_size(bed, i, edit rng), sweeps[i].wanted - sweeps[i].planted)
+    most = min(clump_size(layout.species[i], edit rng), sweeps[i].wanted - sweeps[i].planted)
     has_room = plant_clump(edit layout, bed, i, spots[i], edit sweeps[i], most, edit rng)
 
     // The last few of a quota would be strays.
@@ -135,26 +134,8 @@ fn attempt(
     if is_done or not has_room { _ = waiting.remove(turn) }
   }
 
-  // Whatever ground is left goes to the shortest plants that fit, since they hide nothing.
-  for i in shortest_first {
-    sweeps[i] = Sweep { ..sweeps[i], is_taking_leftovers: true, next: 0 }
-    loop {
-      most = clump_size(bed, i, edit rng)
-      if not plant_clump(edit layout, bed, i, spots[i], edit sweeps[i], most, edit rng) { break }
-    }
-  }
-
-  for plant in layout.plants.sorted_by(plant => bed.mix[plant.species].species.height) {
-    _ = fill_gaps_beside(edit layout, plant, edit rng, (_, _) => true)
-  }
-
+  plant_leftovers(edit layout, bed, spots, edit rng)
   layout
-}
-
-// Clumps vary by up to a third from their usual size.
-fn clump_size(bed: Bed, species: Size, edit rng: Rng) -> Int {
-  usual = bed.mix[species].species.clump_size
-  rng.between(usual - usual / 3, usual + usual / 3)
 }
 
 // Plants a clump of up to `most` plants as far back as there's room. Returns false if there's none.
@@ -169,8 +150,7 @@ fn plant_clump(
 ) -> Bool {
   while next_spot(layout, species, spots, edit sweep) is some(index) {
     if is_hidden(layout, bed, spots[index].at, species) { continue }
-    if sweep.is_taking_leftovers and is_among_shorter(layout, spots[index].at, species) { continue }
-    size = plant_at(edit layout, spots[index].at, species, most, edit rng)
+    size = plant_at(edit layout, spots[index].at, species, most, edit rng, (_, _) => true)
     sweep.planted += size
     if size > 0 { return true }
   }
@@ -179,40 +159,8 @@ fn plant_clump(
   if sweep.planted > 0 { return false }
   spot = spots.first_where(spot => layout.has_room(spot.at, species)) else return false
   first = first_of_clump(layout, spot.at, species)
-  sweep.planted += grow(edit layout, first, 1, most, edit rng)
+  sweep.planted += grow(edit layout, first, 1, most, edit rng, (_, _) => true)
   sweep.planted > 0
-}
-
-// Whether a plant of over twice the height stands close in front of this spot. A hole behind the
-// shrubs is better left to mulch, but a sight line is seen from the driveway.
-fn is_hidden(layout: Layout, bed: Bed, spot: Point, species: Size) -> Bool {
-  if bed.site.sight_lines.any(sight_line => sight_line.area.encloses(spot)) { return false }
-
-  own = layout.species[species]
-  widest = layout.species.filter(other => other.towers_over(own)).map(other => other.spread).max()
-    else return false
-  edge =
-    bed.viewing_edges.min_by(edge => edge.distance(spot)) else panic("a bed has a viewing edge")
-  for step in 2..=6 {
-    ahead = edge.approach(spot, F64(own.spread + step * widest / 4)) else break
-    if layout.has_near(ahead, own.spread, other => layout.species[other].towers_over(own)) {
-      return true
-    }
-  }
-
-  false
-}
-
-// Whether this is one of the gaps that shorter plants left between them, where a tall one would
-// stick up.
-fn is_among_shorter(layout: Layout, spot: Point, species: Size) -> Bool {
-  own = layout.species[species]
-  shorter = layout.species.filter(other => own.is_clearly_taller(other))
-  widest = shorter.map(other => other.spread).max() else return false
-
-  // Such gaps grow with the plants around them, but past a point they're room for a real drift.
-  reach = min(max(widest, own.spread), 8 * own.spread)
-  layout.has_near(spot, reach, other => own.is_clearly_taller(layout.species[other]))
 }
 
 // Takes the deepest free spot, or one a little nearer that's away from clumps of the same species.

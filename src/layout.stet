@@ -296,6 +296,16 @@ pub fn Layout.has_neighbor(
     is not none
 }
 
+// How near the stems of these two species may be.
+pub fn Layout.spacing(self, one: Size, other: Size) -> F64 {
+  (a, b) = (@species[one].spread, @species[other].spread)
+  F64(a + b) / 2.0 - F64(@overlap * min(a, b)) / 100.0
+}
+
+pub fn Layout.shortest_first(self) -> List<Size> {
+  List.filled_by(@species.size, i => Size(i)).sorted_by(i => @species[i].height)
+}
+
 pub fn Layout.count_of(self, species: Size) -> Size {
   @plants.count(plant => plant.species == species)
 }

@@ -36,7 +36,7 @@ pub fn Search.allows(self, stem: Point) -> Bool {
 }
 
 // A random point will usually do, but in a narrow place only a thin line of them has room.
-fn Search.spot_in(self, area: Bounds, edit rng: Rng) -> Point? {
+pub fn Search.spot_in(self, area: Bounds, edit rng: Rng) -> Point? {
   point = Point { x: rng.between(area.low.x, area.high.x), y: rng.between(area.low.y, area.high.y) }
 
   if @markable_near(point) is some(spot) and @allows(spot) { return spot }

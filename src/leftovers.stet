@@ -1,0 +1,124 @@
+// Plants the ground that's left once each species has had its share. It goes to the shortest plant
+// that fits, since that hides nothing. All that stays bare is a hole behind much taller
+// plants, and a gap among shorter ones where a tall one would stick up.
+import random { Rng }
+import ./clumps { Spot, clump_size, first_of_clump, grow, plant_at }
+import ./geometry { Bounds, Point, max_length }
+import ./grid { Grid, Square }
+import ./layout { Layout, Plant }
+import ./plan { Bed }
+import ./scatter { Search }
+
+// A stem in a small hole is within this of a spread, which is a little under 50 cm.
+const small_hole = 440
+
+// One species' turn at the leftovers, which comes after those of all that are shorter.
+data Turn {
+  species: Size,
+  shortest_first: [Size],
+
+  // If the species may stick up, this has the ground around each plant that was there before the
+  // turn. If the turn's own plants counted, each would let in the next, and they could creep
+  // through the gaps to the front.
+  settled: read Grid,
+}
+
+// `spots` has each species' starting spots.
+pub fn plant_leftovers(edit layout: Layout, bed: Bed, spots: [List<Spot>], edit rng: Rng) {
+  shortest_first = layout.shortest_first()
+  narrowest = layout.species.map(kind => kind.spread).min() else panic("a bed has a mix")
+  var settled = Grid(2 * (narrowest + small_hole))
+  for species in shortest_first {
+    if may_stick_up(layout, species) {
+      for plant in layout.plants[settled.squares.size..] {
+        settled.add(ground_around(layout, plant))
+      }
+    }
+
+    turn = Turn { species, shortest_first, settled }
+    for spot in spots[species] {
+      if not layout.has_room(spot.at, species) { continue }
+      taker = turn.taker_at(layout, spot.at) else continue
+      if is_hidden(layout, bed, spot.at, taker) { continue }
+      turn.plant(edit layout, spot.at, taker, edit rng)
+    }
+  }
+}
+
+// The species that gets the ground at a spot where this one has room, or none if it's a gap among
+// shorter plants.
+fn Turn.taker_at(self, layout: Layout, spot: Point) -> Size? {
+  if may_stick_up(layout, @species) and @is_among_shorter(layout, spot) { return none }
+  try @shortest_first.first_where(species => layout.has_room(spot, species))
+}
+
+fn Turn.wants(self, layout: Layout, plant: Plant) -> Bool {
+  @taker_at(layout, plant.stem) == plant.species
+}
+
+// Plants at least one.
+fn Turn.plant(self, edit layout: Layout, spot: Point, taker: Size, edit rng: Rng) {
+  most = clump_size(layout.species[taker], edit rng)
+  if plant_at(edit layout, spot, taker, most, edit rng, (now, plant) => @wants(now, plant)) > 0 {
+    return
+  }
+
+  first = first_of_clump(layout, spot, taker)
+  size = grow(edit layout, first, 1, most, edit rng, (now, plant) => @wants(now, plant))
+  if size == 0 { panic("the spot is free, and wanted") }
+}
+
+// Only a wider plant leaves gaps that this one fits and it doesn't.
+fn may_stick_up(layout: Layout, species: Size) -> Bool {
+  own = layout.species[species]
+  layout.species.any(other => own.is_clearly_taller(other) and other.spread > own.spread)
+}
+
+// Even in a square corner, a gap that's too small for another of its kind ends within this.
+fn ground_around(layout: Layout, plant: Plant) -> Square {
+  spread = layout.species[plant.species].spread
+  Square { center: plant.stem, reach: min(7 * spread / 4 + small_hole, max_length) }
+}
+
+fn distance_to_leaves(layout: Layout, plant: Plant, spot: Point) -> F64 {
+  plant.stem.distance(spot) - F64(layout.species[plant.species].spread) / 2.0
+}
+
+// Whether the nearest plant in this spot's bay is clearly shorter, and this is one of the gaps that
+// its kind leaves.
+fn Turn.is_among_shorter(self, layout: Layout, spot: Point) -> Bool {
+  around = @settled.near(Square { center: spot, reach: 0 })
+    .filter(i => layout.plants[i].stem.distance(spot) <= F64(@settled.squares[i].reach))
+    .map(i => layout.plants[i])
+    .sorted_by(plant => distance_to_leaves(layout, plant, spot))
+  nearest = around.first_where(plant => layout.shares_bay(spot, @species, plant)) else return false
+  shorter = layout.species[nearest.species]
+  if not layout.species[@species].is_clearly_taller(shorter) { return false }
+  if distance_to_leaves(layout, nearest, spot) <= F64(small_hole) { return true }
+
+  // Ground that would be too narrow for them even in the empty bed is no gap of theirs.
+  var rng = random.new(0)
+  area = Bounds.near(spot, 3 * shorter.spread / 4)
+  Search { site: layout.site, survey: layout.survey, species: shorter }.spot_in(area, edit rng)
+    is not none
+}
+
+// Whether a plant of over twice the height stands close in front of this spot. A hole behind the
+// shrubs is better left to mulch, but a sight line is seen from the driveway.
+pub fn is_hidden(layout: Layout, bed: Bed, spot: Point, species: Size) -> Bool {
+  if bed.site.sight_lines.any(sight_line => sight_line.area.encloses(spot)) { return false }
+
+  own = layout.species[species]
+  widest = layout.species.filter(other => other.towers_over(own)).map(other => other.spread).max()
+    else return false
+  edge =
+    bed.viewing_edges.min_by(edge => edge.distance(spot)) else panic("a bed has a viewing edge")
+  for step in 2..=6 {
+    ahead = edge.approach(spot, F64(own.spread + step * widest / 4)) else break
+    if layout.has_near(ahead, own.spread, other => layout.species[other].towers_over(own)) {
+      return true
+    }
+  }
+
+  false
+}
