@@ -1,5 +1,5 @@
 // Plants the ground that's left once each species has had its share. It goes to the shortest plant
-// that fits, since that hides nothing. All that stays bare is a hole behind much taller
+// that fits, since that hides nothing. All that stays bare is a small hole behind much taller
 // plants, and a gap among shorter ones where a tall one would stick up.
 import random { Rng }
 import ./clumps { Spot, clump_size, first_of_clump, grow, plant_at }
@@ -14,6 +14,7 @@ const small_hole = 440
 
 // One species' turn at the leftovers, which comes after those of all that are shorter.
 data Turn {
+  bed: read Bed,
   species: Size,
   shortest_first: [Size],
 
@@ -35,11 +36,11 @@ pub fn plant_leftovers(edit layout: Layout, bed: Bed, spots: [List<Spot>], edit 
       }
     }
 
-    turn = Turn { species, shortest_first, settled }
+    turn = Turn { bed, species, shortest_first, settled }
     for spot in spots[species] {
       if not layout.has_room(spot.at, species) { continue }
       taker = turn.taker_at(layout, spot.at) else continue
-      if is_hidden(layout, bed, spot.at, taker) { continue }
+      if turn.is_small_hole(layout, spot.at, taker) { continue }
       turn.plant(edit layout, spot.at, taker, edit rng)
     }
   }
@@ -54,6 +55,13 @@ fn Turn.taker_at(self, layout: Layout, spot: Point) -> Size? {
 
 fn Turn.wants(self, layout: Layout, plant: Plant) -> Bool {
   @taker_at(layout, plant.stem) == plant.species
+}
+
+// Whether the spot is hidden, and close to another kind of plant in its own bay. A clump may run on
+// into such a hole, but none starts there.
+fn Turn.is_small_hole(self, layout: Layout, spot: Point, taker: Size) -> Bool {
+  is_hidden(layout, @bed, spot, taker)
+    and layout.has_neighbor(spot, @species, small_hole, other => other != taker)
 }
 
 // Plants at least one.
