@@ -146,7 +146,7 @@ count, and clumps stay separate.
 After the beds, the report has a line for each `substitute` line, in the plan's order. It counts over all
 the beds, even if that's 0:
 
-    Bed 1, Island: 164 plants in 20 clumps
+    Bed 1, Island: 161 plants in 20 clumps
     Substituted 16 x Dahlia for Canna
 
 A substitution that can't be made is a mistake in the plan, and no sheet is written or removed. That

@@ -138,16 +138,24 @@ test "a tall plant never gets the gaps that wider, shorter ones leave at the fro
   expect layout.plants.filter(plant => plant.species == 0 and plant.stem.y < depth / 4).is_empty()
 }
 
-test "the shortest plant takes every gap that it fits, unless a far taller plant is in front" (
-  seed: u32,
-) {
-  layout = any_layout(seed)
+// Returns a stem where the shortest plant would fit, and no far taller plant is in front.
+fn gap_in_view(layout: Layout) -> Point? {
   shortest = layout.species.find_min_by(kind => kind.height) else panic("a bed has a mix")
   fronts = layout.plants
     .filter(plant => layout.species[plant.species].height > 2 * layout.species[shortest].height)
     .map(plant => plant.stem.y - layout.species[plant.species].spread / 2)
   front = fronts.min() else Int.max_value()
-  expect openings(layout, shortest).first_where(stem => stem.y + 60 < front) is none
+  try openings(layout, shortest).first_where(stem => stem.y + 60 < front)
+}
+
+test "the shortest plant takes every gap that it fits, unless a far taller plant is in front" (
+  seed: u32,
+) {
+  expect gap_in_view(any_layout(seed)) is none
+}
+
+test "it takes one that lies between the starting spots" {
+  expect gap_in_view(any_layout(370)) is none
 }
 
 test "a hedge is planted in the bays that two paths cut off" {

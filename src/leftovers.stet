@@ -7,9 +7,17 @@ import ./geometry { Bounds, Point, max_length }
 import ./grid { Grid, Square }
 import ./layout { Layout, Plant }
 import ./plan { Bed }
-import ./scatter { Search }
+import ./scatter { Search, finest_side }
 
-// A stem in a small hole is within this of a spread, which is a little under 50 cm.
+// A plant that fits with 5 cm to spare has to be found. Looking for less leaves a choice of spots
+// that the tape leads to.
+const margin = 30
+
+// One spot decides whether a square of this side is in a small hole. No point of it is over 6 cm
+// from that spot, since the move from its middle to a markable spot is under 3 cm.
+const deciding_side = 40
+
+// A stem in a small hole is within 50 cm of a spread. This allows for those 6 cm.
 const small_hole = 440
 
 // One species' turn at the leftovers, which comes after those of all that are shorter.
@@ -43,6 +51,8 @@ pub fn plant_leftovers(edit layout: Layout, bed: Bed, spots: [List<Spot>], edit 
       if turn.is_small_hole(layout, spot.at, taker) { continue }
       turn.plant(edit layout, spot.at, taker, edit rng)
     }
+
+    turn.search(edit layout, Bounds.around(bed.site.outline.corners()), edit rng)
   }
 }
 
@@ -64,6 +74,35 @@ fn Turn.is_small_hole(self, layout: Layout, spot: Point, taker: Size) -> Bool {
     and layout.has_neighbor(spot, @species, small_hole, other => other != taker)
 }
 
+// Starting spots are too far apart to find every gap. This halves the area, drops each part that
+// has no room, and plants what remains, even with a clump of one.
+fn Turn.search(self, edit layout: Layout, area: Bounds, edit rng: Rng) {
+  side = area.longer_side()
+  (middle, _) = area.circle_around()
+  while @may_have_room(layout, area) {
+    // A gap among shorter plants has no exact limit, so a wide plant judges it in larger squares.
+    if side <= max(deciding_side, layout.species[@species].spread / 3)
+        and layout.survey.start_near(middle) is some(spot)
+        and layout.has_room(spot, @species) {
+      taker = @taker_at(layout, spot) else return
+      if not @is_small_hole(layout, spot, taker) {
+        @plant(edit layout, spot, taker, edit rng)
+        continue
+      }
+
+      if side <= deciding_side { return }
+    }
+
+    if side > finest_side {
+      (first, second) = area.halves(1)
+      @search(edit layout, first, edit rng)
+      @search(edit layout, second, edit rng)
+    }
+
+    return
+  }
+}
+
 // Plants at least one.
 fn Turn.plant(self, edit layout: Layout, spot: Point, taker: Size, edit rng: Rng) {
   most = clump_size(layout.species[taker], edit rng)
@@ -74,6 +113,19 @@ fn Turn.plant(self, edit layout: Layout, spot: Point, taker: Size, edit rng: Rng
   first = first_of_clump(layout, spot, taker)
   size = grow(edit layout, first, 1, most, edit rng, (now, plant) => @wants(now, plant))
   if size == 0 { panic("the spot is free, and wanted") }
+}
+
+// This is false only if no stem in the area would have the margin all round.
+fn Turn.may_have_room(self, layout: Layout, area: Bounds) -> Bool {
+  kind = layout.species[@species]
+  empty_bed = Search { site: layout.site, survey: layout.survey, species: kind }
+  if not empty_bed.may_have_room(area, margin) { return false }
+
+  (middle, across) = area.circle_around()
+  layout.find_near(middle, max(kind.spread - across, 0) / 2, other => {
+    other.stem.distance(middle) + F64(across) / 2.0
+      < layout.spacing(@species, other.species) + F64(margin)
+  }) is none
 }
 
 // Only a wider plant leaves gaps that this one fits and it doesn't.

@@ -316,7 +316,7 @@ const island = """
 test "an island with its tall plants in the middle gets no warning" with scenarios {
   with_tool(() => {
     expect run_plan(island)
-      == CommandResult { stdout: "Bed 1, Island: 164 plants in 20 clumps\nWrote 3 files to o\n" }
+      == CommandResult { stdout: "Bed 1, Island: 161 plants in 20 clumps\nWrote 3 files to o\n" }
   })
 }
 
@@ -577,7 +577,7 @@ test "the shares and the warnings go by a narrower substitute's own spread" with
   with_tool(() => {
     expect run_plan(island.replace("bed ", "substitute Dahlia\n{dahlia}bed ")) == CommandResult {
       stdout: """
-        Bed 1, Island: 164 plants in 20 clumps
+        Bed 1, Island: 161 plants in 20 clumps
         Substituted 16 x Dahlia for Canna
         Wrote 3 files to o
 
@@ -598,7 +598,7 @@ test "a substitute that's already in the mix has one row, with both shares" with
   with_tool(() => {
     expect run_plan(island.replace("bed ", "substitute Gazania\nbed ")) == CommandResult {
       stdout: """
-        Bed 1, Island: 164 plants in 20 clumps
+        Bed 1, Island: 161 plants in 20 clumps
         Substituted 16 x Gazania for Canna
         Wrote 3 files to o
 
@@ -607,11 +607,11 @@ test "a substitute that's already in the mix has one row, with both shares" with
 
     expect has(
       "o/bed-1-planting.txt",
-      "Asked for\nGazania     0.4     0.2       164   100%       100%\nTotal",
+      "Asked for\nGazania     0.4     0.2       161   100%       100%\nTotal",
     )
     expect has(
       "o/nursery-order.txt",
-      "Spares\nGazania     28         6      168       164       4\nTotal",
+      "Spares\nGazania     27         6      162       161       1\nTotal",
     )
   })
 }

@@ -1,12 +1,12 @@
 // Finds spots where a species could stand in the empty bed.
 import random { Rng }
-import ./geometry { Bounds, Point }
+import ./geometry { Bounds, Length, Point, max_length }
 import ./site { Site }
 import ./species { Species }
 import ./survey { Survey }
 
 // Any point of a square this small is moved to the markable spot that's in it, if there is one.
-const finest_side = 3
+pub const finest_side = 3
 
 // A search for more of a clump has its `section`, whose pair is used wherever it reaches.
 pub data Search {
@@ -53,12 +53,13 @@ fn Search.markable_near(self, point: Point) -> Point? {
   @survey.start_near(point)
 }
 
-// This is false only if no stem can stand in the area.
-fn Search.may_have_room(self, area: Bounds) -> Bool {
+// This is false only if no stem can stand in the area, with this margin around its spread.
+pub fn Search.may_have_room(self, area: Bounds, margin: Length = 0) -> Bool {
   (middle, across) = area.circle_around()
   if not @survey.may_reach_near(middle, across.ceil_div(2)) { return false }
-  if across >= @species.spread { return not @site.outline.misses_circle(middle, across) }
+  width = min(@species.spread + 2 * margin, max_length)
+  if across >= width { return not @site.outline.misses_circle(middle, across) }
 
-  // Wherever in the area it stood, the plant would cover this smaller circle.
-  @site.allows(middle, @species.spread - across, @species.height)
+  // Wherever in the area it stood, the plant and its margin would cover this smaller circle.
+  @site.allows(middle, width - across, @species.height)
 }
