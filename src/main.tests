@@ -776,3 +776,40 @@ test "both tubs behind a tree are planted" with scenarios {
     }
   })
 }
+
+const hidden_lavender = "warning: Border: Salvia (for Gazania) is, on average, nearer to the viewing edge than the shorter Lavender\n"
+
+test "a tall substitute at the front is warned of, though its kind is at the back too"
+    with scenarios {
+  plants = lone("Salvia", "40cm", "1.5m")
+    + lone("Lavender", "40cm", "50cm")
+    + lone("Gazania", "40cm", "20cm")
+  tubs = """
+    bed Border
+    outline 0,0 0.52,0 0.52,0.52 0.02,0.52 0.02,2 0.52,2 0.52,2.52 0.02,2.52 0.02,6 0.52,6
+    outline 0.52,6.52 0,6.52
+    view 0,0 0.52,0
+    pegs -3,0 -3,6
+    mix 34% Salvia
+    mix 33% Lavender
+    mix 33% Gazania
+    """
+  border = """
+    bed Border
+    outline 0,0 10,0 10,5 0,5
+    view 0,0 10,0
+    pegs 0,-4 10,-4
+    mix 50% Salvia
+    mix 30% Lavender
+    mix 20% Gazania
+    """
+  with_tool(() => {
+    expect run_plan("{plants}substitute Salvia\n{tubs}") == CommandResult {
+      stdout: "Bed 1, Border: 3 plants in 3 clumps\nSubstituted 1 x Salvia for Gazania\nWrote 3 files to o\n",
+      stderr: hidden_lavender,
+    }
+
+    ran = run_plan("{plants.replace("clump 1\n", "")}substitute Salvia\n{border}")
+    expect ran.exit_code == 0 and ran.stderr == hidden_lavender
+  })
+}
