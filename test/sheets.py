@@ -439,17 +439,23 @@ def check_bare_warning(is_warned, plants, bed, catalog):
     assert is_warned == (0 < leaves < ground / 3), f"the plants cover {leaves / ground:.0%} of the bed"
 
 
-def check_height_warnings(warnings, bed_name, plants, bed, catalog):
+def check_height_warnings(warnings, bed_name, plants, bed, catalog, swaps={}):
+    """The plants are named as in the mix lines, and `swaps` gives their substitutes."""
     depths = defaultdict(list)
     for plant in plants:
         depths[plant.name].append(distance_to_line(plant.at, bed["view"]))
-    stems = {name: sum(own) / len(own) for name, own in depths.items()}
-    far_sides = {name: stems[name] + catalog[name].spread / 2 for name in stems}
-    for tall, short in itertools.permutations(stems, 2):
-        is_forward = stems[tall] < stems[short] and far_sides[tall] < far_sides[short]
-        is_due = is_forward and catalog[tall].height > 1.25 * catalog[short].height
-        warning = f"{bed_name}: {tall} is, on average, nearer to the viewing edge than the shorter {short}\n"
-        assert (warning in warnings) == is_due, f"{'missing' if is_due else 'unfair'} warning: {warning}"
+    stems = {name: sum(depths[name]) / len(depths[name]) for name, _ in bed["mix"] if name in depths}
+    kinds = {name: catalog[swaps.get(name, name)] for name in stems}
+    shown = {name: f"{swaps[name]} (for {name})" if name in swaps else name for name in stems}
+    far_sides = {name: stems[name] + kinds[name].spread / 2 for name in stems}
+    expected = [
+        f"{shown[tall]} is, on average, nearer to the viewing edge than the shorter {shown[short]}"
+        for tall, short in itertools.permutations(stems, 2)
+        if stems[tall] < stems[short] and far_sides[tall] < far_sides[short]
+        if kinds[tall].height > 1.25 * kinds[short].height
+    ]
+    found = re.findall(rf"^warning: {bed_name}: (.* on average, .*)", warnings, re.M)
+    assert found == expected, f"expected {expected}, and got {found}"
 
 
 def distance_to_area(line, corners):

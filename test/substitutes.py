@@ -59,7 +59,6 @@ def check_bed(number, bed, plants, catalog, overlap, tape, warnings):
 
     name = f"Bed {number - 1}"
     sheets.check_bare_warning(f"{name}: the plants cover less" in warnings, plants.values(), bed, catalog)
-    sheets.check_height_warnings(warnings, name, plants.values(), bed, catalog)
     ground = [catalog[plant.name].spread ** 2 for plant in plants.values()]
     for kind, asked in bed["mix"]:
         own = sum(catalog[kind].spread ** 2 for plant in plants.values() if plant.name == kind)
@@ -109,15 +108,18 @@ def run_and_check(catalog, beds, swaps, overlap, tape):
         return check_refusal(ran.stderr, text, beds, before, catalog, swaps, overlap)
 
     assert ran.returncode == 0 and files().keys() == old_files.keys(), ran.stderr
+    other_warnings = re.sub(r".* on average, .*", "", ran.stderr)
     for name, content in files().items():
         assert readings(content) == readings(old_files[name]), "a reading has changed"
-        assert not any(old in content or old in ran.stderr for old in swaps), "an original is still there"
+        assert not any(old in content or old in other_warnings for old in swaps), "an original is still there"
     [code] = {re.search(r"Plan code \w+", content)[0] for content in files().values()}
     assert code not in old_files["nursery-order.txt"]
 
     after = [{label: Plant(swaps.get(p.name, p.name), p.at) for label, p in plants.items()} for plants in before]
     for number, (bed, plants) in enumerate(zip(beds, after), 1):
         check_bed(number, as_planted(bed, swaps), plants, catalog, overlap, tape, ran.stderr)
+        originals = before[number - 1].values()
+        sheets.check_height_warnings(ran.stderr, f"Bed {number - 1}", originals, bed, catalog, swaps)
     was, now = (Counter(p.name for plants in version for p in plants.values()) for version in [before, after])
     sheets.check_order("out/nursery-order.txt", now, catalog, SPARES)
 
