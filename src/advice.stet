@@ -1,17 +1,21 @@
 // What the head gardener should know about a likely slip in the plan, or a layout that keeps the
 // rules but falls short of it.
 import ./geometry { Bounds }
+import ./plan { Substitution }
 import ./sheet { Sheet }
 import ./site { Site }
+import ./species { Species }
+import ./substitution { planted_for }
 
 // A share is reported if it's off by more than this many percentage points.
 const share_tolerance = 5
 
-pub fn warnings(sheet: Sheet) -> List<Text> {
+// `laid_out` is the same sheet as it was before the substitutions.
+pub fn warnings(sheet: Sheet, laid_out: Sheet, substitutions: [Substitution]) -> List<Text> {
   about_features(sheet.bed.site)
     + about_cover(sheet)
     + about_shares(sheet)
-    + about_heights(sheet)
+    + about_heights(laid_out, substitutions)
     + about_pegs(sheet)
     + about_reach(sheet)
     + about_sections(sheet)
@@ -66,11 +70,18 @@ fn mean_depth(sheet: Sheet, species: Size) -> F64? {
   own.sum(plant => sheet.bed.depth(plant.stem)) / F64(own.size)
 }
 
-// A wide plant's stem can't go as far back as a narrow one's, so the far sides of their spreads
-// have to be out of order too.
-fn about_heights(sheet: Sheet) -> List<Text> {
-  species = sheet.layout.species
-  depths = List.filled_by(species.size, i => mean_depth(sheet, i))
+fn name_in_mix(planted: Species, original: Species) -> Text {
+  if planted == original { planted.name } else { "{planted.name} (for {original.name})" }
+}
+
+// Each line of the mix is judged by its own spots, so that a substitute at the front isn't averaged
+// with its kind at the back. A wide plant's stem can't go as far back as a narrow one's, so the far
+// sides of their spreads have to be out of order too.
+fn about_heights(laid_out: Sheet, substitutions: [Substitution]) -> List<Text> {
+  originals = laid_out.layout.species
+  species = originals.map(original => planted_for(original, substitutions))
+  names = List.filled_by(species.size, i => name_in_mix(species[i], originals[i]))
+  depths = List.filled_by(species.size, i => mean_depth(laid_out, i))
   var found = List<Text>()
   for i, tall in species {
     for j, short in species {
@@ -80,7 +91,7 @@ fn about_heights(sheet: Sheet) -> List<Text> {
           and tall_depth < short_depth
           and tall_depth + F64(tall.spread) / 2.0 < short_depth + F64(short.spread) / 2.0 {
         found.push(
-          "{tall.name} is, on average, nearer to the viewing edge than the shorter {short.name}"
+          "{names[i]} is, on average, nearer to the viewing edge than the shorter {names[j]}"
         )
       }
     }

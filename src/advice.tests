@@ -5,8 +5,10 @@ import ./plan { Bed, Ingredient }
 
 const bare = "the plants cover less than a third of the bed"
 
+fn plain_warnings(sheet: Sheet) -> List<Text> { warnings(sheet, sheet, []) }
+
 test "a layout that follows its plan has no warnings, unless it leaves the bed bare" {
-  expect warnings(small_sheet()) == [bare]
+  expect plain_warnings(small_sheet()) == [bare]
 
   var snug = small_sheet().bed
   snug.site.outline = Polygon.through([
@@ -23,12 +25,12 @@ test "a layout that follows its plan has no warnings, unless it leaves the bed b
     at(3995, 500),
     at(3750, 500),
   ]) else panic("it doesn't cross itself")
-  expect warnings(sheet_of(snug, small_sheet().layout.plants)).is_empty()
+  expect plain_warnings(sheet_of(snug, small_sheet().layout.plants)).is_empty()
 }
 
 test "a missing species and a missed share are reported" {
   sheet = sheet_of(small_sheet().bed, [Plant { stem: at(4000, 3000), species: 1, clump: 0 }])
-  expect warnings(sheet) == [
+  expect plain_warnings(sheet) == [
     bare,
     "no room was found for Sage & <thyme>",
     "Aloe got 100% of the planted ground, not 80%",
@@ -40,8 +42,20 @@ test "a tall species in front of a short one is reported" {
     Plant { stem: at(4000, 3000), species: 0, clump: 0 },
     Plant { stem: at(4000, 1995), species: 1, clump: 1 },
   ])
-  expect about_heights(sheet)
+  expect about_heights(sheet, [])
     == ["Aloe is, on average, nearer to the viewing edge than the shorter Sage & <thyme>"]
+}
+
+test "a substitute goes by its own height, and is named with its original on either side" {
+  sheet = small_sheet()
+  [sage, aloe] = sheet.layout.species[..] else panic("it has two")
+  reed = Substitution { original: sage, substitute: plant_of("Reed", 400, 700), line_number: 1 }
+  moss = Substitution { original: aloe, substitute: plant_of("Moss", 500, 50), line_number: 2 }
+  nearer = "is, on average, nearer to the viewing edge than the shorter"
+  expect about_heights(sheet, [reed]).is_empty()
+  expect about_heights(sheet, [moss]) == ["Sage & <thyme> {nearer} Moss (for Aloe)"]
+  expect about_heights(sheet, [reed, moss])
+    == ["Reed (for Sage & <thyme>) {nearer} Moss (for Aloe)"]
 }
 
 // These are in centimeters, so that the tape leads to every stem.
@@ -58,7 +72,7 @@ fn is_warned_of(tall: Radius, tall_front: Int, short: Radius, short_front: Int) 
     Plant { stem: at(1500, 10 * (tall_front + tall)), species: 0, clump: 0 },
     Plant { stem: at(4500, 10 * (short_front + short)), species: 1, clump: 1 },
   ])
-  not about_heights(sheet).is_empty()
+  not about_heights(sheet, []).is_empty()
 }
 
 test "a tall plant that can go no farther back is never reported, whatever the spreads" (

@@ -83,7 +83,9 @@ fn main() -> u8 {
 
   for i, sheet in sheets {
     print_counts(i + 1, sheet)
-    for warning in advice.warnings(sheet) { io.print_error("warning: {sheet.bed.name}: {warning}") }
+    for warning in advice.warnings(sheet, laid_out[i], parsed.substitutions) {
+      io.print_error("warning: {sheet.bed.name}: {warning}")
+    }
   }
 
   for line in parsed.substitutions {

@@ -7,7 +7,7 @@ import ./site { suits_site }
 import ./species { Species }
 
 // What goes in the holes that were dug for this species.
-fn planted_for(species: Species, substitutions: [Substitution]) -> Species {
+pub fn planted_for(species: Species, substitutions: [Substitution]) -> Species {
   claim if substitutions.any(line => line.original == species) {
     any line in substitutions { line.original == species and line.substitute == result }
   } else {
