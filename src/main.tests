@@ -813,3 +813,57 @@ test "a tall substitute at the front is warned of, though its kind is at the bac
     expect ran.exit_code == 0 and ran.stderr == hidden_lavender
   })
 }
+
+const stray_view = "warning: Gate: the view on line 8 is over 1 m from the bed\n"
+
+test "a view line is warned of if it's over 1 m from the bed" with scenarios {
+  (views, stderr) = each(
+    ("view 0,0 0.26,0\nview -5,1.261 5,1.261", stray_view),
+    ("view -5,-1 5,-1\nview 0.1,0.13 0.2,0.13", ""),
+  )
+  with_tool(() => {
+    expect run_plan(alyssum + plain_tub("Gate").replace("view 0,0 0.26,0", views))
+      == CommandResult { stdout: gate_is_planted, stderr }
+  })
+}
+
+test "a stray view is listed once, in the plan's order, among what misses the bed" with scenarios {
+  features = """
+    sprinkler 20cm 9,9
+    view -5,-5 5,-5 5,5 -5,5 -5,-5
+    view 9,9 5,5 0,1 0,9
+    path 1m 5,5 6,6
+    """
+  with_tool(() => {
+    expect run_plan(gate_with(features)) == CommandResult {
+      stdout: gate_is_planted,
+      stderr: """
+        warning: Gate: sprinkler 1 on line 9 doesn't reach the bed
+        warning: Gate: the view on line 10 is over 1 m from the bed
+        warning: Gate: the path on line 12 doesn't reach the bed
+
+        """,
+    }
+  })
+}
+
+test "a stray view line still counts" with scenarios {
+  bed = """
+    bed Gate
+    outline 0,0 8,0 8,3 0,3
+    view 20,30 28,30
+    pegs 0,-4 8,-4
+    mix 50% Hibiscus
+    mix 50% Gazania
+    """
+  text = lone("Hibiscus", "1.2m", "1.8m") + lone("Gazania", "30cm", "20cm") + bed
+  with_tool(() => {
+    ran = run_plan(text)
+    expect ran.exit_code == 0 and ran.stderr == stray_view.replace("line 8", "line 13")
+    expect has("o/bed-1-drawing.svg", "<line x1='20000' y1='-30000' x2='28000' y2='-30000'/>")
+  })
+
+  plants = sheets_for(plan.parse(text))[0].layout.plants
+  shrubs = plants.filter(plant => plant.species == 0)
+  expect shrubs.sum(plant => plant.stem.y) < 1500 * shrubs.size
+}
