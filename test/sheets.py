@@ -70,6 +70,7 @@ def plan_text(catalog, beds, overlap, spares, tape=None):
         lines += [f"pegs {points(pair)}" for pair in pairs_of(bed)]
         for key in ["path", "sprinkler", "sightline"]:
             lines += [f"{key} {length / 1000}m {points(zs)}" for length, zs in bed[key + "s"]]
+        lines += [f"view {points(zs)}" for zs in bed.get("more_views", [])]
         lines += [f"mix {share}% {name}" for name, share in bed["mix"]]
     return "\n".join(lines)
 
@@ -472,32 +473,35 @@ def distance_to_area(line, corners):
 
 
 def features_that_miss(bed, line_numbers):
-    """Names each feature that has no point in common with the bed, in the order that plan_text gives them."""
+    """Gives the warning for each feature that's too far from the bed, in the order that plan_text gives them."""
     outline = bed["outline"]
 
     def gap_to(area):
         return min(distance_to_area(area + area[:1], outline), distance_to_area(outline[:1], area))
 
-    gaps = []
+    def view(line):
+        return f"the view on line {next(line_numbers)} is over 1 m from the bed", distance_to_area(line, outline) - 1000
+
+    def feature(name, gap):
+        return f"{name} on line {next(line_numbers)} doesn't reach the bed", gap
+
+    gaps = [view(bed["view"])]
     for width, line in bed["paths"]:
         gap = min([distance_to_area(line, outline) - width / 2, *map(gap_to, outer_corners(width, line))])
-        gaps.append((f"the path on line {next(line_numbers)}", gap))
+        gaps.append(feature("the path", gap))
     for clearance, [head] in bed["sprinklers"]:
-        gaps.append((f"sprinkler 1 on line {next(line_numbers)}", distance_to_area([head], outline) - clearance))
+        gaps.append(feature("sprinkler 1", distance_to_area([head], outline) - clearance))
     for _, area in bed["sightlines"]:
-        gaps.append((f"the sightline on line {next(line_numbers)}", gap_to(area)))
-    return [name for name, gap in gaps if gap > ROUNDING]
+        gaps.append(feature("the sightline", gap_to(area)))
+    gaps += map(view, bed.get("more_views", []))
+    return [warning for warning, gap in gaps if gap > ROUNDING]
 
 
 def check_miss_warnings(warnings, beds):
     lines = open("plan.txt").read().splitlines()
-    numbers = (i for i, line in enumerate(lines, 1) if line.split()[0] in ["path", "sprinkler", "sightline"])
-    expected = [
-        f"warning: Bed {i}: {name} doesn't reach the bed"
-        for i, bed in enumerate(beds)
-        for name in features_that_miss(bed, numbers)
-    ]
-    found = [warning for warning in warnings.splitlines() if "reach" in warning]
+    numbers = (i for i, line in enumerate(lines, 1) if line.split()[0] in ["view", "path", "sprinkler", "sightline"])
+    expected = [f"warning: Bed {i}: {miss}" for i, bed in enumerate(beds) for miss in features_that_miss(bed, numbers)]
+    found = [warning for warning in warnings.splitlines() if "reach" in warning or "the view on" in warning]
     for wanted, given in itertools.zip_longest(expected, found):
         assert wanted == given, f"expected {wanted}, and got {given}"
 
@@ -623,14 +627,16 @@ def near_misses():
             paths=[(step * rng.randint(0, 8), line()) for _ in range(500)],
             sprinklers=[(step * rng.randint(0, 8), place([near(0, 9)])) for _ in range(150)],
             sightlines=[(600, triangle()) for _ in range(150)],
+            more_views=[[at - 1000 for at in line()] for _ in range(150)],
             mix=[("Baobab", 100)],
         )
 
     shapes = [[0, 1, 1 + 1j, 1j], [-4, -3j, 4, 3j], [-5 - 5j, 5 - 5j, 5 + 5j, 4 + 5j, 4 - 4j, -4 - 4j, -5 + 5j]]
     grids = [(0, 1), (0, 1000), (99_999_950 * (1 - 1j), 1), (0, 2_500_000)]
     beds = [bed(origin, step, corners) for origin, step in grids for corners in shapes]
-    misses = run_plan({"Baobab": Species(100_000_000, 100, 1)}, beds, 0, 0).count("reach")
-    assert 200 * len(beds) < misses < 600 * len(beds), "both answers have to be common"
+    warnings = run_plan({"Baobab": Species(100_000_000, 100, 1)}, beds, 0, 0)
+    assert 200 * len(beds) < warnings.count("reach") < 600 * len(beds), "both answers have to be common"
+    assert 30 * len(beds) < warnings.count("the view on") < 120 * len(beds), "both answers have to be common"
 
 
 def crowded_drawings():
