@@ -1,18 +1,20 @@
 // What the head gardener should know about a likely slip in the plan, or a layout that keeps the
 // rules but falls short of it.
 import ./geometry { Bounds }
-import ./plan { Substitution }
+import ./plan { Bed, Substitution }
 import ./sheet { Sheet }
-import ./site { Site }
 import ./species { Species }
 import ./substitution { planted_for }
 
 // A share is reported if it's off by more than this many percentage points.
 const share_tolerance = 5
 
+// A view line is reported if it's over this many millimeters from its bed.
+const view_tolerance = 1000
+
 // `laid_out` is the same sheet as it was before the substitutions.
 pub fn warnings(sheet: Sheet, laid_out: Sheet, substitutions: [Substitution]) -> List<Text> {
-  about_features(sheet.bed.site)
+  about_features(sheet.bed)
     + about_cover(sheet)
     + about_shares(sheet)
     + about_heights(laid_out, substitutions)
@@ -22,24 +24,37 @@ pub fn warnings(sheet: Sheet, laid_out: Sheet, substitutions: [Substitution]) ->
 }
 
 // A feature that misses its bed may have been measured from another bed's origin.
-fn about_features(site: Site) -> List<Text> {
+fn about_features(bed: Bed) -> List<Text> {
+  site = bed.site
   var strays = List<(Int, Text)>()
   for path in site.paths {
-    if not path.reaches(site.outline) { strays.push((path.line_number, "the path")) }
+    if not path.reaches(site.outline) { strays.push(missing("the path", path.line_number)) }
   }
 
   for head in site.sprinklers {
-    if not head.reaches(site.outline) { strays.push((head.line_number, "sprinkler {head.place}")) }
+    if not head.reaches(site.outline) {
+      strays.push(missing("sprinkler {head.place}", head.line_number))
+    }
   }
 
   for sight_line in site.sight_lines {
     if not sight_line.reaches(site.outline) {
-      strays.push((sight_line.line_number, "the sightline"))
+      strays.push(missing("the sightline", sight_line.line_number))
+    }
+  }
+
+  for line_number, edges in bed.viewing_edges.group_by(edge => edge.line_number) {
+    if not edges.any(edge => site.outline.meets_strip(edge.segment, 2 * view_tolerance)) {
+      strays.push((line_number, "the view on line {line_number} is over 1 m from the bed"))
     }
   }
 
   strays.sort_by(((line_number, _)) => line_number)
-  strays.map(((line_number, name)) => "{name} on line {line_number} doesn't reach the bed")
+  strays.map(((_, warning)) => warning)
+}
+
+fn missing(name: Str, line_number: Int) -> (Int, Text) {
+  (line_number, "{name} on line {line_number} doesn't reach the bed")
 }
 
 // Round plants cover half to three quarters of an ordinary bed. An empty bed is left to the

@@ -173,7 +173,7 @@ fn ground(sheet: Sheet, pixel: F64) -> Html {
     <polygon points="{corners(site.outline)}" fill="{soil}"/>
     <g fill="white" stroke="{water}" stroke-width="{number(1.5 * pixel)}">{clearances}</g>
     <g stroke="{paving}" stroke-linecap="round">{paths}</g>
-    <g stroke="{lawn}" stroke-width="{number(7.0 * pixel)}" stroke-linecap="round">{sheet.bed.viewing_edges.map(line)}</g>
+    <g stroke="{lawn}" stroke-width="{number(7.0 * pixel)}" stroke-linecap="round">{sheet.bed.viewing_edges.map(edge => line(edge.segment))}</g>
     <polygon points="{corners(site.outline)}" fill="none" stroke="{ink}" stroke-width="{number(1.5 * pixel)}"/>
     """
 }

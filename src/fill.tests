@@ -3,6 +3,7 @@ import ./helpers {
   at, one_pair, pair, part, plain_bed, rectangle, survey_of, turned, turned_polygon,
 }
 import ./pegs { Pegs }
+import ./plan { ViewingEdge }
 import ./site { SightLine, Site, Walkway }
 import ./survey { Tape }
 
@@ -33,7 +34,8 @@ test "a border is well covered, in the shares asked for, with taller plants fart
 // A square that's viewed from this many of its sides, with some tall plants among the short ones.
 fn square_bed(sides: Size, seed: Int) -> Bed {
   plain = plain_bed(6000, 6000, [part(80, 400, 200), part(20, 600, 1500)])
-  Bed { ..plain, viewing_edges: copy plain.site.outline.edges[..sides], seed }
+  edges = plain.site.outline.edges[..sides].map(segment => ViewingEdge { segment, line_number: 1 })
+  Bed { ..plain, viewing_edges: edges, seed }
 }
 
 test "an island that's viewed from all around has its tall plants in the middle" {

@@ -2,7 +2,7 @@ import math { tau }
 import ./geometry { Coordinate, Length, Point, Polygon, Segment }
 import ./layout { Layout, Plant }
 import ./pegs { Pegs }
-import ./plan { Bed, Ingredient }
+import ./plan { Bed, Ingredient, ViewingEdge }
 import ./sheet { Sheet }
 import ./site { Site }
 import ./species { Species, Spread, usual_clump_size }
@@ -58,7 +58,9 @@ pub fn plain_bed(width: Coordinate, depth: Coordinate, mix: [Ingredient]) -> Bed
   Bed {
     name: "Test",
     site: Site { outline: rectangle(at(0, 0), at(width, depth)) },
-    viewing_edges: [Segment { from: at(0, 0), to: at(width, 0) }],
+    viewing_edges: [
+      ViewingEdge { segment: Segment { from: at(0, 0), to: at(width, 0) }, line_number: 1 },
+    ],
     survey: one_pair(at(0, -2000), at(width, -2000)),
     mix,
     seed: 1,

@@ -171,10 +171,10 @@ pub fn is_hidden(layout: Layout, bed: Bed, spot: Point, species: Size) -> Bool {
   own = layout.species[species]
   widest = layout.species.filter(other => other.towers_over(own)).map(other => other.spread).max()
     else return false
-  edge =
-    bed.viewing_edges.min_by(edge => edge.distance(spot)) else panic("a bed has a viewing edge")
+  edge = bed.viewing_edges.min_by(edge => edge.segment.distance(spot))
+    else panic("a bed has a viewing edge")
   for step in 2..=6 {
-    ahead = edge.approach(spot, F64(own.spread + step * widest / 4)) else break
+    ahead = edge.segment.approach(spot, F64(own.spread + step * widest / 4)) else break
     if layout.has_near(ahead, own.spread, other => layout.species[other].towers_over(own)) {
       return true
     }

@@ -15,10 +15,13 @@ pub data Ingredient { species: Species, share: Percent }
 
 pub fn Ingredient.part_of(self, whole: F64) -> F64 { whole * F64(@share) / 100.0 }
 
+// One stretch of a `view` line.
+pub data ViewingEdge { segment: Segment, line_number: Int }
+
 pub data Bed {
   name: Text,
   site: Site,
-  viewing_edges: List<Segment>,
+  viewing_edges: List<ViewingEdge>,
   survey: Survey,
   mix: List<Ingredient>,
   seed: Int,
@@ -27,7 +30,7 @@ pub data Bed {
 // How far the point is from the nearest viewing edge, in millimeters.
 pub fn Bed.depth(self, point: Point) -> F64 {
   var nearest = F64.infinity()
-  for edge in @viewing_edges { nearest = min(nearest, edge.distance(point)) }
+  for edge in @viewing_edges { nearest = min(nearest, edge.segment.distance(point)) }
   nearest
 }
 
@@ -132,7 +135,7 @@ fn parse_substitutions(lines: Map<Text, Line>, catalog: Map<Text, Species>) -> L
 fn parse_bed(heading: Line, section: Section, catalog: Map<Text, Species>, tape: Tape?) -> Bed {
   section.allow_only(["outline", "view", "pegs", "path", "sprinkler", "sightline", "mix", "seed"])
   site = parse_site(section)
-  viewing_edges = section.at_least_one("view").flat_map(line => segments_through(line.points(2)))
+  viewing_edges = section.at_least_one("view").flat_map(parse_view)
   survey = parse_survey(section.at_least_one("pegs"), tape)
   mix = parse_mix(section, catalog)
   seed = if section.at_most_one("seed") is some(line) {
@@ -142,6 +145,10 @@ fn parse_bed(heading: Line, section: Section, catalog: Map<Text, Species>, tape:
   }
 
   Bed { name: heading.value, site, viewing_edges, survey, mix, seed }
+}
+
+fn parse_view(line: Line) -> List<ViewingEdge> {
+  segments_through(line.points(2)).map(segment => ViewingEdge { segment, line_number: line.number })
 }
 
 fn parse_site(section: Section) -> Site {

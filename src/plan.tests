@@ -41,7 +41,9 @@ test "every part of a plan is read" {
   bed = Bed {
     name: "Gate",
     site,
-    viewing_edges: [Segment { from: at(0, 0), to: at(4000, 0) }],
+    viewing_edges: [
+      ViewingEdge { segment: Segment { from: at(0, 0), to: at(4000, 0) }, line_number: 5 },
+    ],
     survey: Survey(none, Pair { pegs: pair(0, -1, 4, -1), line_number: 6 }),
     mix: [Ingredient { species: aloe, share: 70 }, Ingredient { species: sage, share: 30 }],
     seed: 1,
