@@ -12,9 +12,12 @@ SPEC.md and the tickets leave these open. Each has the answer that the program g
 - **May a plant hang over the edge of the bed?** No, since what lies outside may be a path.
 - **What gives way when the shares or the order of heights can't be met?** They do, and the program
   warns. The rules below never give way.
-- **What if a substitute is too wide or too tall for one of the original's spots?** The substitution
-  can't be made, so it's a mistake in the plan: rules 1 to 3 hold for substitutes too, and no plant may
-  move. A larger substitute is accepted if it keeps those rules in every spot.
+- **What counts as a gap among shorter plants?** Ground whose nearest plant, in the same bay, is clearly
+  shorter, where the mix has a shorter plant that's also wider. It has to be within about 50 cm of that
+  plant's spread, or else close to ground that its kind could use in the empty bed. So an empty bay, or
+  an arm that's too narrow for the shorter plant, gets the taller one, even at the front.
+- **Does a plant's own share count as spare ground?** No. A tall plant with a large share of a shallow
+  bed can still come near the viewing edge, and more so if a low one has had to take ground behind it.
 
 ## Rules that must always hold
 1. No plant's full-grown spread crosses a path, corners included, leaves the bed or covers a sprinkler.
@@ -24,12 +27,15 @@ SPEC.md and the tickets leave these open. Each has the answer that the program g
 5. The order is in whole trays, never leaves us short, and shows the spares separately.
 6. Every reading, taken from the pegs that it names, leads to its plant's spot on the drawing, and to
    no other.
-7. Every sight line, path and sprinkler that misses its bed is warned of, and no other.
+7. Every sight line, path and sprinkler that misses its bed is warned of, and every view line that's over
+   1 m from it, and no other.
 8. No reading is longer than the tape.
 9. Each plant is in just one section, and that section's list and drawing agree plant for plant.
 10. Each clump is in one section, whose pair reaches all its plants and is the best for at least one.
 11. A substitution never moves a plant or changes a reading.
-12. A plan without `substitute` gives exactly the sheets that it gave before there were substitutes.
+12. Whatever the seed, no bay or stretch of ground is left bare beyond the limits in README.md.
+13. Spare ground at the front never goes to a clearly taller plant where a shorter one fits.
+14. Beds are planted in clumps.
 
 ## Other rules that a user would notice
 - A spread may touch an edge, a path, a clearance or a sight line exactly. At a path's corner it keeps
@@ -57,9 +63,11 @@ SPEC.md and the tickets leave these open. Each has the answer that the program g
 - Without a `clump` line, a clump is about 15 plants for a spread under 30 cm, 9 under 45 cm, 6 under
   75 cm, 3 under 1.5 m, and otherwise 1. Sizes vary, and more so where room is short.
 - Plants whose heights are within a quarter of each other mingle.
-- Ground that a plant can't use goes to the shortest plants that fit. A small hole behind plants of
-  over twice the height is left bare, unless it's in a sight line. So is a gap among shorter plants
-  that only a clearly taller one would fit.
+- A small hole is left bare only behind plants of over twice the height, and never in a sight line. A
+  larger one is filled to its edges.
+- Where there's room for only one or two plants, they usually join a clump of their kind that they touch.
+  Otherwise they're a clump of their own.
+- A gap or a bay with less than 5 cm to spare may or may not be planted.
 - There's a warning for a plant with no room, a share that's off by over 5 points, a clearly taller
   plant that's nearer on average than a shorter one, both by their stems and by the far sides of their
   spreads, and plants whose spreads add up to less than a third of the outline. The sheets are still

@@ -57,9 +57,12 @@ aren't checked against each other, so **a forgotten sight line can't be noticed.
 
 There's a warning for each sight line's area, each path with its width and corners, and each sprinkler
 head with its clearance, that has no point in common with its bed. Touching the outline counts as
-reaching it, and so does surrounding the bed. These come in the plan's order, before the bed's other
-warnings, and count a line's heads from 1. The sheets are still written, and the exit code is 0.
+reaching it, and so does surrounding the bed. There's also one for each `view` line whose nearest point
+is **over 1 m** from the ground inside the outline, though the line still counts. These come in the plan's
+order, before the bed's other warnings, and count a line's heads from 1. The sheets are still written,
+and the exit code is 0.
 
+    warning: Gate: the view on line 14 is over 1 m from the bed
     warning: Gate: the sightline on line 17 doesn't reach the bed
     warning: Gate: sprinkler 2 on line 19 doesn't reach the bed
 
@@ -68,6 +71,17 @@ at most half the path's width, and if they haven't met by then, a straight line 
 path that doubles straight back is squared off. A `path` line that ends on its first point has a bend
 there too, and a point that's repeated straight after itself counts once. Separate `path` lines aren't
 joined, and a path's ends are round.
+
+## Spare ground
+Each plant first gets its share, from the back of the bed to the front. The ground that's left goes to
+the shortest plant that fits, even just one or two, and even if the shares then give way. Whatever the
+seed:
+- Every bay that paths, sprinklers or the outline cut off is planted, if a plant fits there with **5 cm to
+  spare** all round.
+- Wherever a plant of the mix would still fit with 5 cm to spare, its stem there is **within 50 cm** of
+  another plant's spread. That's the limit of a small hole, which may be left behind much taller plants.
+- The only exception is a gap among shorter plants that only a clearly taller one fits, which stays bare.
+  Clearly taller means by over a quarter.
 
 ## Long beds
 A bed may have several `pegs` lines, each with one pair. Each makes a section, numbered from 1. The pegs
@@ -88,9 +102,9 @@ This is from examples/driveway.txt:
 
 The report has a line for each section:
 
-    Bed 1, Driveway: 638 plants in 95 clumps
-      Section 1, pegs A and B: 152 plants in 22 clumps
-      Section 2, pegs B and C: 105 plants in 16 clumps
+    Bed 1, Driveway: 639 plants in 100 clumps
+      Section 1, pegs A and B: 141 plants in 18 clumps
+      Section 2, pegs B and C: 118 plants in 19 clumps
       …
 
 A pair reaches a spot if neither peg is farther away than the tape is long. Without a `tape` line, it
@@ -106,8 +120,8 @@ like this:
     Section 2: pegs B (8,-3) and C (16,-3), 8.00 apart
     Carry here:
       8 x Bird of paradise
-      26 x Agapanthus
-      71 x Gazania
+      27 x Agapanthus
+      83 x Gazania
 
 It also gets its own drawing, where other sections' plants are pale and unnumbered. The bed's drawing
 has every plant, every peg and each pair's line.
@@ -141,7 +155,10 @@ obtained and the warnings describe the bed as it will now be planted, and the sh
 
 Several plants may share a substitute, and it may already be in a mix. It then has one row in each
 summary, key, count to carry and order. The shares asked for are added up, spares go by the combined
-count, and clumps stay separate.
+count, and clumps stay separate. But the warning about heights judges each `mix` line's spots separately,
+at the size that will be planted, and names a substitute with its original:
+
+    warning: Border: Salvia (for Gazania) is, on average, nearer to the viewing edge than the shorter Lavender
 
 After the beds, the report has a line for each `substitute` line, in the plan's order. It counts over all
 the beds, even if that's 0:
@@ -155,7 +172,7 @@ substitute that's too wide or too tall for any one of its spots,** so that it wo
 path, cover a sprinkler, block a sight line or crowd a neighbor beyond the allowed overlap. If the dahlias
 above were 70 cm wide:
 
-    bedsheets: island.txt:11: 'Dahlia' can't replace 'Canna' in Island: plant 1.3 would crowd plant 1.1 (Dahlia)
+    bedsheets: island.txt:11: 'Dahlia' can't replace 'Canna' in Island: plant 1.4 would crowd plant 1.1 (Dahlia)
 
 ## What's proved, and what's only tested
 The proofs start once the plan has been read, and stop before its plants and numbers are turned into
@@ -200,8 +217,9 @@ one which passes keeps these rules:
 **Only tested:**
 - Reading the plan, which includes refusing an outline that crosses or touches itself.
 - Finding a path's bends, and that each one's shape holds its whole corner and under 5 mm more.
-- That every sight line, path and sprinkler that misses its bed is warned of, and no other.
-  test/sheets.py compares the warnings with its own geometry, for about 10,000 of them.
+- That every sight line, path and sprinkler that misses its bed is warned of, and every view that's over
+  1 m from it, and no other. test/sheets.py compares the warnings with its own geometry, for over 10,000
+  of them.
 - Telling which file names are those of sheets, joining a name to the folder, and never replacing the
   plan itself.
 - Turning plants, readings and the order into SVG and text. test/sheets.py reads the files back for
@@ -218,6 +236,8 @@ one which passes keeps these rules:
   test/substitutes.py runs over 80 plans with and without those lines, and compares their files.
 - That ground beyond the tape is warned of, and that no seam between sections is left bare.
 - That the two tapes meet within a millimeter of the spot on the drawing.
+- The rules for spare ground. src/cover.tests draws odd beds and mixes, and tries every point of a 4 cm
+  lattice for room that was missed. It also looks for empty bays, and for tall plants in gaps at the front.
 - That beds are well filled, in clumps, close to their shares and with the taller plants behind. These
   are aims, and a bed's shape can defeat them. The warnings about them are only tested too.
 - That the old sheets are all removed, and that a crash, a failing disk or two runs at once never leave
