@@ -63,8 +63,7 @@ SPEC.md and the tickets leave these open. Each has the answer that the program g
 - Without a `clump` line, a clump is about 15 plants for a spread under 30 cm, 9 under 45 cm, 6 under
   75 cm, 3 under 1.5 m, and otherwise 1. Sizes vary, and more so where room is short.
 - Plants whose heights are within a quarter of each other mingle.
-- A small hole is left bare only behind plants of over twice the height, and never in a sight line. A
-  larger one is filled to its edges.
+- A small hole is left bare only behind plants of over twice the height, and never in a sight line.
 - Where there's room for only one or two plants, they usually join a clump of their kind that they touch.
   Otherwise they're a clump of their own.
 - A gap or a bay with less than 5 cm to spare may or may not be planted.
