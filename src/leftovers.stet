@@ -13,12 +13,9 @@ import ./scatter { Search, finest_side }
 // that the tape leads to.
 const margin = 30
 
-// One spot decides whether a square of this side is in a small hole. No point of it is over 6 cm
-// from that spot, since the move from its middle to a markable spot is under 3 cm.
-const deciding_side = 40
-
-// A stem in a small hole is within 50 cm of a spread. This allows for those 6 cm.
-const small_hole = 440
+// A stem in a small hole is within 50 cm of a spread. This allows for the move to a markable spot,
+// which is under 3 cm.
+const small_hole = 470
 
 // One species' turn at the leftovers, which comes after those of all that are shorter.
 data Turn {
@@ -48,7 +45,7 @@ pub fn plant_leftovers(edit layout: Layout, bed: Bed, spots: [List<Spot>], edit 
     for spot in spots[species] {
       if not layout.has_room(spot.at, species) { continue }
       taker = turn.taker_at(layout, spot.at) else continue
-      if turn.is_small_hole(layout, spot.at, taker) { continue }
+      if turn.is_small_hole(layout, spot.at, 0, taker) { continue }
       turn.plant(edit layout, spot.at, taker, edit rng)
     }
 
@@ -67,39 +64,32 @@ fn Turn.wants(self, layout: Layout, plant: Plant) -> Bool {
   @taker_at(layout, plant.stem) == plant.species
 }
 
-// Whether the spot is hidden, and close to another kind of plant in its own bay. A clump may run on
-// into such a hole, but none starts there.
-fn Turn.is_small_hole(self, layout: Layout, spot: Point, taker: Size) -> Bool {
-  is_hidden(layout, @bed, spot, taker)
-    and layout.has_neighbor(spot, @species, small_hole, other => other != taker)
+// Whether the spot is hidden, and all within the radius is close to another kind of plant in its
+// own bay. A clump may run on into such a hole, but none starts there.
+fn Turn.is_small_hole(self, layout: Layout, spot: Point, radius: Int, taker: Size) -> Bool {
+  radius < small_hole
+    and is_hidden(layout, @bed, spot, taker)
+    and layout.has_neighbor(spot, @species, small_hole - radius, other => other != taker)
 }
 
 // Starting spots are too far apart to find every gap. This halves the area, drops each part that
 // has no room, and plants what remains, even with a clump of one.
 fn Turn.search(self, edit layout: Layout, area: Bounds, edit rng: Rng) {
-  side = area.longer_side()
-  (middle, _) = area.circle_around()
-  while @may_have_room(layout, area) {
-    // A gap among shorter plants has no exact limit, so a wide plant judges it in larger squares.
-    if side <= max(deciding_side, layout.species[@species].spread / 3)
-        and layout.survey.start_near(middle) is some(spot)
-        and layout.has_room(spot, @species) {
-      taker = @taker_at(layout, spot) else return
-      if not @is_small_hole(layout, spot, taker) {
-        @plant(edit layout, spot, taker, edit rng)
-        continue
-      }
+  if not @may_have_room(layout, area) { return }
 
-      if side <= deciding_side { return }
-    }
-
-    if side > finest_side {
-      (first, second) = area.halves(1)
-      @search(edit layout, first, edit rng)
-      @search(edit layout, second, edit rng)
-    }
-
-    return
+  // One spot speaks for a part that's too small to have stems in two bays.
+  (middle, across) = area.circle_around()
+  if 2 * across <= layout.species[@species].spread + 2 * margin
+      and layout.survey.start_near(middle) is some(spot)
+      and layout.has_room(spot, @species) {
+    taker = @taker_at(layout, spot) else return
+    if @is_small_hole(layout, spot, across.ceil_div(2), taker) { return }
+    @plant(edit layout, spot, taker, edit rng)
+    @search(edit layout, area, edit rng)
+  } else if area.longer_side() > finest_side {
+    (first, second) = area.halves(1)
+    @search(edit layout, first, edit rng)
+    @search(edit layout, second, edit rng)
   }
 }
 
