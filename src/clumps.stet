@@ -3,6 +3,7 @@ import math { tau }
 import random { Rng }
 import ./geometry { Bounds, Point, max_length }
 import ./layout { Layout, Plant, crowds }
+import ./nearby
 import ./plan { Bed }
 import ./scatter { Search }
 import ./species { Species }
@@ -105,7 +106,7 @@ fn clump_to_join(layout: Layout, neighbor: Plant, point: Point) -> Plant? {
 
   // A little over half a spread allows for the gaps that there are within a clump.
   reach = layout.species[neighbor.species].spread * 3 / 5
-  layout.find_near(point, reach, other => {
+  nearby.in_any_bay(layout, point, reach, other => {
     other.species == neighbor.species and layout.survey.reaches(other.section, point)
   })
 }
@@ -209,7 +210,8 @@ pub fn plant_at(
   if size > 0 { return size }
 
   reach = layout.species[species].spread
-  if layout.find_near(spot, 3 * reach / 4, other => other.species == species) is some(member) {
+  if nearby.in_any_bay(layout, spot, 3 * reach / 4, other => other.species == species)
+      is some(member) {
     joined = fill_gaps_beside(edit layout, member, edit rng, (now, plant) => {
       plant.stem.distance(spot) < F64(reach) and is_wanted(now, plant)
     })
@@ -217,6 +219,6 @@ pub fn plant_at(
     if joined > 0 { return joined }
   }
 
-  if layout.has_neighbor(spot, species, reach, _ => true) { return 0 }
+  if nearby.in_same_bay(layout, spot, species, reach, _ => true) is not none { return 0 }
   grow(edit layout, first, 1, most, edit rng, is_wanted)
 }

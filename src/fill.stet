@@ -4,7 +4,8 @@ import random { Rng }
 import ./clumps { Spot, clump_size, first_of_clump, grow, plant_at, starting_spots }
 import ./geometry { Point, max_length }
 import ./layout { Layout, Overlap }
-import ./leftovers { is_hidden, plant_leftovers }
+import ./leftovers { plant_leftovers }
+import ./nearby { is_hidden }
 import ./plan { Bed, Ingredient }
 import ./species { usual_clump_size }
 
@@ -183,7 +184,7 @@ fn next_spot(layout: Layout, species: Size, spots: [Spot], edit sweep: Sweep) ->
   while spots.get(sweep.next_apart) is some(spot) and spot.depth >= nearest {
     sweep.next_apart += 1
     if layout.has_room(spot.at, species)
-        and not layout.has_near(spot.at, reach, other => other == species) {
+        and nearby.in_any_bay(layout, spot.at, reach, other => other.species == species) is none {
       return sweep.next_apart - 1
     }
   }

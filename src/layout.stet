@@ -53,7 +53,7 @@ pub type Layout {
   pub readonly species: List<Species>,
   pub readonly overlap: Overlap,
   pub readonly plants: List<Plant>,
-  grid: Grid,
+  pub readonly grid: Grid,  // It has a square around each plant, under the same index.
   firsts: Map<Size, Size>,  // The index of each clump's first plant.
 }
   claim every plant in @plants { plant.species < @species.size }
@@ -258,42 +258,6 @@ pub proof fn readings_fit_the_tape(layout: Layout, i: Size) {
   if layout.survey.tape is some(tape) {
     reading_fits(layout.survey.pairs[layout.plants[i].section].pegs, layout.plants[i].stem, tape)
   }
-}
-
-// Returns a plant that `is_wanted` accepts, and whose leaves come within `reach` of the point.
-pub fn Layout.find_near(self, point: Point, reach: Length, is_wanted: fn(Plant) -> Bool) -> Plant? {
-  for index in @grid.near(Square { center: point, reach }) {
-    plant = @plants[index]
-    diameter = 2 * reach + @species[plant.species].spread
-    if 4 * plant.stem.distance_squared(point) <= diameter * diameter and is_wanted(plant) {
-      return plant
-    }
-  }
-
-  none
-}
-
-// Whether there's such a plant of a species that `is_wanted` accepts.
-pub fn Layout.has_near(self, point: Point, reach: Length, is_wanted: fn(Size) -> Bool) -> Bool {
-  @find_near(point, reach, plant => is_wanted(plant.species)) is not none
-}
-
-// Whether nothing cuts a plant of this species at the spot off from the other one.
-pub fn Layout.shares_bay(self, spot: Point, species: Size, other: Plant) -> Bool {
-  width = min(@species[species].spread, @species[other.species].spread)
-  @site.has_passage(spot, other.stem, width)
-}
-
-// Like `has_near`, but only for the plants that would share a bay with one of this species.
-pub fn Layout.has_neighbor(
-  self,
-  spot: Point,
-  species: Size,
-  reach: Length,
-  is_wanted: fn(Size) -> Bool,
-) -> Bool {
-  @find_near(spot, reach, plant => is_wanted(plant.species) and @shares_bay(spot, species, plant))
-    is not none
 }
 
 // How near the stems of these two species may be.

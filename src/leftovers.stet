@@ -6,6 +6,7 @@ import ./clumps { Spot, clump_size, first_of_clump, grow, plant_at }
 import ./geometry { Bounds, Point, max_length }
 import ./grid { Grid, Square }
 import ./layout { Layout, Plant }
+import ./nearby { is_hidden, shares_bay }
 import ./plan { Bed }
 import ./scatter { Search, finest_side }
 
@@ -67,9 +68,9 @@ fn Turn.wants(self, layout: Layout, plant: Plant) -> Bool {
 // Whether the spot is hidden, and all within the radius is close to another kind of plant in its
 // own bay. A clump may run on into such a hole, but none starts there.
 fn Turn.is_small_hole(self, layout: Layout, spot: Point, radius: Int, taker: Size) -> Bool {
-  radius < small_hole
-    and is_hidden(layout, @bed, spot, taker)
-    and layout.has_neighbor(spot, @species, small_hole - radius, other => other != taker)
+  if radius >= small_hole or not is_hidden(layout, @bed, spot, taker) { return false }
+  reach = small_hole - radius
+  nearby.in_same_bay(layout, spot, @species, reach, other => other.species != taker) is not none
 }
 
 // Starting spots are too far apart to find every gap. This halves the area, drops each part that
@@ -112,7 +113,7 @@ fn Turn.may_have_room(self, layout: Layout, area: Bounds) -> Bool {
   if not empty_bed.may_have_room(area, margin) { return false }
 
   (middle, across) = area.circle_around()
-  layout.find_near(middle, max(kind.spread - across, 0) / 2, other => {
+  nearby.in_any_bay(layout, middle, max(kind.spread - across, 0) / 2, other => {
     other.stem.distance(middle) + F64(across) / 2.0
       < layout.spacing(@species, other.species) + F64(margin)
   }) is none
@@ -141,7 +142,7 @@ fn Turn.is_among_shorter(self, layout: Layout, spot: Point) -> Bool {
     .filter(i => layout.plants[i].stem.distance(spot) <= F64(@settled.squares[i].reach))
     .map(i => layout.plants[i])
     .sorted_by(plant => distance_to_leaves(layout, plant, spot))
-  nearest = around.first_where(plant => layout.shares_bay(spot, @species, plant)) else return false
+  nearest = around.first_where(plant => shares_bay(layout, spot, @species, plant)) else return false
   shorter = layout.species[nearest.species]
   if not layout.species[@species].is_clearly_taller(shorter) { return false }
   if distance_to_leaves(layout, nearest, spot) <= F64(small_hole) { return true }
@@ -151,24 +152,4 @@ fn Turn.is_among_shorter(self, layout: Layout, spot: Point) -> Bool {
   area = Bounds.near(spot, 3 * shorter.spread / 4)
   Search { site: layout.site, survey: layout.survey, species: shorter }.spot_in(area, edit rng)
     is not none
-}
-
-// Whether a plant of over twice the height stands close in front of this spot. A hole behind the
-// shrubs is better left to mulch, but a sight line is seen from the driveway.
-pub fn is_hidden(layout: Layout, bed: Bed, spot: Point, species: Size) -> Bool {
-  if bed.site.sight_lines.any(sight_line => sight_line.area.encloses(spot)) { return false }
-
-  own = layout.species[species]
-  widest = layout.species.filter(other => other.towers_over(own)).map(other => other.spread).max()
-    else return false
-  edge = bed.viewing_edges.min_by(edge => edge.segment.distance(spot))
-    else panic("a bed has a viewing edge")
-  for step in 2..=6 {
-    ahead = edge.segment.approach(spot, F64(own.spread + step * widest / 4)) else break
-    if layout.has_near(ahead, own.spread, other => layout.species[other].towers_over(own)) {
-      return true
-    }
-  }
-
-  false
 }
