@@ -78,7 +78,7 @@ fn spots_along(search: Search, stem: Point, spacing: F64, edit rng: Rng) -> List
 }
 
 // A clump is known by its first plant's index, and is in the section that's best for that plant.
-pub fn first_of_clump(layout: Layout, stem: Point, species: Size) -> Plant {
+fn first_of_clump(layout: Layout, stem: Point, species: Size) -> Plant {
   section = layout.survey.best_at(stem) else panic("a starting spot is within reach")
   Plant { stem, species, clump: layout.plants.size, section }
 }
@@ -129,15 +129,19 @@ fn oval_cost(start: Point, angle: F64, point: Point) -> F64 {
   along * along + across * across
 }
 
+// A caller that holds some ground back passes its own `is_wanted`, which is asked about each plant
+// before it's added.
+pub fn always_wanted(_layout: Layout, _plant: Plant) -> Bool { true }
+
 // Grows a new clump of up to `most` plants outward from `first`, and returns how many it planted.
 // If there's no room for `least`, it plants none.
-pub fn grow(
+fn grow(
   edit layout: Layout,
   first: Plant,
   least: Int,
   most: Int,
   edit rng: Rng,
-  is_wanted: fn(Layout, Plant) -> Bool,
+  is_wanted: fn(Layout, Plant) -> Bool = always_wanted,
 ) -> Int {
   spread = layout.species[first.species].spread
   angle = tau * rng.float()
@@ -172,11 +176,11 @@ pub fn grow(
 }
 
 // Adds more of this plant's kind, in any gaps that are right beside it. Returns how many.
-pub fn fill_gaps_beside(
+fn fill_gaps_beside(
   edit layout: Layout,
   plant: Plant,
   edit rng: Rng,
-  is_wanted: fn(Layout, Plant) -> Bool,
+  is_wanted: fn(Layout, Plant) -> Bool = always_wanted,
 ) -> Int {
   var count = 0
   for point in ring_around(layout, plant, edit rng) {
@@ -195,15 +199,28 @@ pub fn clump_size(species: Species, edit rng: Rng) -> Int {
   rng.between(usual - usual / 3, usual + usual / 3)
 }
 
-// Plants a clump of up to `most` plants at a free spot, and returns how many it planted. Where
-// there's room for only one or two, they need a clump to join, or else a bay to themselves.
-pub fn plant_at(
+// Plants a clump of up to `most` plants at a free spot, even if there's room for only one, and
+// returns how many it planted.
+pub fn plant_allowing_strays(
   edit layout: Layout,
   spot: Point,
   species: Size,
   most: Int,
   edit rng: Rng,
-  is_wanted: fn(Layout, Plant) -> Bool,
+  is_wanted: fn(Layout, Plant) -> Bool = always_wanted,
+) -> Int {
+  grow(edit layout, first_of_clump(layout, spot, species), 1, most, edit rng, is_wanted)
+}
+
+// The same, but where there's room for only one or two, it plants them only if they can join a
+// clump of their kind, or have that part of the bay to themselves.
+pub fn plant_avoiding_strays(
+  edit layout: Layout,
+  spot: Point,
+  species: Size,
+  most: Int,
+  edit rng: Rng,
+  is_wanted: fn(Layout, Plant) -> Bool = always_wanted,
 ) -> Int {
   first = first_of_clump(layout, spot, species)
   size = grow(edit layout, first, min(smallest_clump, most), most, edit rng, is_wanted)
@@ -220,5 +237,5 @@ pub fn plant_at(
   }
 
   if nearby.in_same_bay(layout, spot, species, reach, _ => true) is not none { return 0 }
-  grow(edit layout, first, 1, most, edit rng, is_wanted)
+  plant_allowing_strays(edit layout, spot, species, most, edit rng, is_wanted)
 }

@@ -22,7 +22,7 @@ test "a clump is compact, and each plant stands beside an earlier one" {
   (bed, start) = empty(8000, 8000)
   var layout = start, rng = random.new(each(1..6))
   first = Plant { stem: at(4000, 4000), species: 0, clump: 7 }
-  expect grow(edit layout, first, 3, 9, edit rng, (_, _) => true) == 9
+  expect grow(edit layout, first, 3, 9, edit rng) == 9
   expect layout.plants.size == 9
   for i, plant in layout.plants {
     expect plant.clump == 7 and plant.stem.distance(first.stem) < 1000.0
@@ -34,9 +34,9 @@ test "a clump that has no room for its least size plants nothing" {
   (bed, start) = empty(900, 500)
   var layout = start, rng = random.new(1)
   first = Plant { stem: at(230, 250), species: 0, clump: 0 }
-  expect grow(edit layout, first, 3, 9, edit rng, (_, _) => true) == 0
+  expect grow(edit layout, first, 3, 9, edit rng) == 0
   expect layout.plants.is_empty()
-  expect grow(edit layout, first, 2, 9, edit rng, (_, _) => true) == 2
+  expect grow(edit layout, first, 2, 9, edit rng) == 2
 }
 
 test "a gap is filled from the clump beside it" {
@@ -44,7 +44,7 @@ test "a gap is filled from the clump beside it" {
   var layout = start, rng = random.new(1)
   first = Plant { stem: spot_near(bed, 230), species: 0, clump: 3 }
   expect layout.add(first)
-  expect fill_gaps_beside(edit layout, first, edit rng, (_, _) => true) == 1
+  expect fill_gaps_beside(edit layout, first, edit rng) == 1
   expect layout.plants.map(plant => plant.clump) == [3, 3]
 }
 
@@ -54,8 +54,8 @@ test "a plant that has no room for a clump joins its own kind, and doesn't stand
   var rng = random.new(1)
   (left, right) = (spot_near(bed, 230), spot_near(bed, 700))
   expect layout.add(Plant { stem: left, species: 0, clump: 3 })
-  expect plant_at(edit layout, right, 1, 9, edit rng, (_, _) => true) == 0
-  expect plant_at(edit layout, right, 0, 9, edit rng, (_, _) => true) == 1
+  expect plant_avoiding_strays(edit layout, right, 1, 9, edit rng) == 0
+  expect plant_avoiding_strays(edit layout, right, 0, 9, edit rng) == 1
   expect layout.plants.map(plant => plant.clump) == [3, 3]
 }
 
@@ -65,7 +65,7 @@ test "it stands alone if a path cuts it off from the other" {
   var layout = Layout(bed.site, bed.survey, [sage(), plant_of("Aloe", 400, 500)], 0)
   var rng = random.new(1)
   expect layout.add(Plant { stem: spot_near(bed, 230), species: 0, clump: 0 })
-  expect plant_at(edit layout, spot_near(bed, 700), 1, 9, edit rng, (_, _) => true) == 1
+  expect plant_avoiding_strays(edit layout, spot_near(bed, 700), 1, 9, edit rng) == 1
 }
 
 fn spot_near(bed: Bed, x: Coordinate) -> Point {

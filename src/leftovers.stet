@@ -2,7 +2,7 @@
 // that fits, since that hides nothing. All that stays bare is a small hole behind much taller
 // plants, and a gap among shorter ones where a tall one would stick up.
 import random { Rng }
-import ./clumps { Spot, clump_size, first_of_clump, grow, plant_at }
+import ./clumps { Spot, clump_size, plant_allowing_strays, plant_avoiding_strays }
 import ./geometry { Bounds, Point, max_length }
 import ./grid { Grid, Square }
 import ./layout { Layout, Plant }
@@ -47,7 +47,7 @@ pub fn plant_leftovers(edit layout: Layout, bed: Bed, spots: [List<Spot>], edit 
       if not layout.has_room(spot.at, species) { continue }
       taker = turn.taker_at(layout, spot.at) else continue
       if turn.is_small_hole(layout, spot.at, 0, taker) { continue }
-      turn.plant(edit layout, spot.at, taker, edit rng)
+      turn.plant_at_least_one(edit layout, spot.at, taker, edit rng)
     }
 
     turn.search(edit layout, Bounds.around(bed.site.outline.corners()), edit rng)
@@ -85,7 +85,7 @@ fn Turn.search(self, edit layout: Layout, area: Bounds, edit rng: Rng) {
       and layout.has_room(spot, @species) {
     taker = @taker_at(layout, spot) else return
     if @is_small_hole(layout, spot, across.ceil_div(2), taker) { return }
-    @plant(edit layout, spot, taker, edit rng)
+    @plant_at_least_one(edit layout, spot, taker, edit rng)
     @search(edit layout, area, edit rng)
   } else if area.longer_side() > finest_side {
     (first, second) = area.halves(1)
@@ -94,16 +94,19 @@ fn Turn.search(self, edit layout: Layout, area: Bounds, edit rng: Rng) {
   }
 }
 
-// Plants at least one.
-fn Turn.plant(self, edit layout: Layout, spot: Point, taker: Size, edit rng: Rng) {
+// Strays are better than bare ground here, and `search` relies on the spot being taken.
+fn Turn.plant_at_least_one(self, edit layout: Layout, spot: Point, taker: Size, edit rng: Rng) {
   most = clump_size(layout.species[taker], edit rng)
-  if plant_at(edit layout, spot, taker, most, edit rng, (now, plant) => @wants(now, plant)) > 0 {
-    return
-  }
+  clumped = plant_avoiding_strays(edit layout, spot, taker, most, edit rng, (now, plant) => {
+    @wants(now, plant)
+  })
 
-  first = first_of_clump(layout, spot, taker)
-  size = grow(edit layout, first, 1, most, edit rng, (now, plant) => @wants(now, plant))
-  if size == 0 { panic("the spot is free, and wanted") }
+  if clumped > 0 { return }
+  strays = plant_allowing_strays(edit layout, spot, taker, most, edit rng, (now, plant) => {
+    @wants(now, plant)
+  })
+
+  if strays == 0 { panic("the spot is free, and wanted") }
 }
 
 // This is false only if no stem in the area would have the margin all round.
