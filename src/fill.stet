@@ -13,6 +13,14 @@ import ./shares { Quota, plant_shares }
 // numbers.
 const attempts = 8
 
+// The first attempt's guess at how much of a bed its plants will cover. Round plants that don't
+// overlap cover half to three quarters of an ordinary one.
+const usual_cover = 0.6
+
+// The next attempt makes up only this part of a species' error. Ground that one species gains is
+// another's loss, so making up all of it would overshoot.
+const correction = 0.8
+
 // The search ends early once no more than this fraction of the planted ground is misplaced.
 const close_enough = 0.01
 
@@ -37,14 +45,14 @@ pub fn fill(bed: Bed, overlap: Overlap) -> Layout {
 
 fn first_quotas(bed: Bed, overlap: Overlap) -> List<Quota> {
   spacing = F64(100 - overlap) / 100.0
-  covered = 0.6 * bed.site.outline.area() / (spacing * spacing)
+  covered = usual_cover * bed.site.outline.area() / (spacing * spacing)
   bed.mix.map(ingredient => Quota { area: ingredient.part_of(covered) })
 }
 
 fn corrected(quotas: [Quota], mix: [Ingredient], layout: Layout) -> List<Quota> {
   got = layout.areas()
   List.filled_by(mix.size, i => Quota {
-    area: min(quotas[i].area, got[i]) + 0.8 * (mix[i].part_of(got.sum()) - got[i]),
+    area: min(quotas[i].area, got[i]) + correction * (mix[i].part_of(got.sum()) - got[i]),
     goes_first: quotas[i].goes_first or layout.count_of(i) == 0,
   })
 }

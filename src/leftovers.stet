@@ -18,6 +18,10 @@ const margin = 30
 // which is under 3 cm.
 const small_hole = 470
 
+// Ground that's within this many millimeters of a shorter plant's spread is among its kind, however
+// narrow it is.
+const beside_shorter = 470
+
 // One species' turn at the leftovers, which comes after those of all that are shorter.
 data Turn {
   bed: read Bed,
@@ -34,7 +38,7 @@ data Turn {
 pub fn plant_leftovers(edit layout: Layout, bed: Bed, spots: [List<Spot>], edit rng: Rng) {
   shortest_first = layout.shortest_first()
   narrowest = layout.species.map(kind => kind.spread).min() else panic("a bed has a mix")
-  var settled = Grid(2 * (narrowest + small_hole))
+  var settled = Grid(2 * (narrowest + beside_shorter))
   for species in shortest_first {
     if may_stick_up(layout, species) {
       for plant in layout.plants[settled.squares.size..] {
@@ -131,7 +135,7 @@ fn may_stick_up(layout: Layout, species: Size) -> Bool {
 // Even in a square corner, a gap that's too small for another of its kind ends within this.
 fn ground_around(layout: Layout, plant: Plant) -> Square {
   spread = layout.species[plant.species].spread
-  Square { center: plant.stem, reach: min(7 * spread / 4 + small_hole, max_length) }
+  Square { center: plant.stem, reach: min(7 * spread / 4 + beside_shorter, max_length) }
 }
 
 fn distance_to_leaves(layout: Layout, plant: Plant, spot: Point) -> F64 {
@@ -148,11 +152,9 @@ fn Turn.is_among_shorter(self, layout: Layout, spot: Point) -> Bool {
   nearest = around.first_where(plant => shares_bay(layout, spot, @species, plant)) else return false
   shorter = layout.species[nearest.species]
   if not layout.species[@species].is_clearly_taller(shorter) { return false }
-  if distance_to_leaves(layout, nearest, spot) <= F64(small_hole) { return true }
+  if distance_to_leaves(layout, nearest, spot) <= F64(beside_shorter) { return true }
 
   // Ground that would be too narrow for them even in the empty bed is no gap of theirs.
-  var rng = random.new(0)
-  area = Bounds.near(spot, 3 * shorter.spread / 4)
-  Search { site: layout.site, survey: layout.survey, species: shorter }.spot_in(area, edit rng)
-    is not none
+  empty_bed = Search { site: layout.site, survey: layout.survey, species: shorter }
+  empty_bed.has_spot_in(Bounds.near(spot, 3 * shorter.spread / 4))
 }

@@ -36,13 +36,20 @@ pub fn Search.allows(self, stem: Point) -> Bool {
 }
 
 // A random point will usually do, but in a narrow place only a thin line of them has room.
-pub fn Search.spot_in(self, area: Bounds, edit rng: Rng) -> Point? {
+fn Search.spot_in(self, area: Bounds, edit rng: Rng) -> Point? {
   point = Point { x: rng.between(area.low.x, area.high.x), y: rng.between(area.low.y, area.high.y) }
 
   if @markable_near(point) is some(spot) and @allows(spot) { return spot }
   if area.longer_side() <= finest_side or not @may_have_room(area) { return none }
   (first, second) = area.halves(1)
   @spot_in(first, edit rng) else @spot_in(second, edit rng)
+}
+
+// The seed is fixed, though any would do, so that asking twice gives the same answer and uses up
+// none of the bed's random numbers.
+pub fn Search.has_spot_in(self, area: Bounds) -> Bool {
+  var rng = random.new(0)
+  @spot_in(area, edit rng) is not none
 }
 
 fn Search.markable_near(self, point: Point) -> Point? {
