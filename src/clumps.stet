@@ -87,7 +87,7 @@ fn first_of_clump(layout: Layout, stem: Point, species: Size) -> Plant {
 // as far as their pair reaches. Beyond that it joins a clump that it touches, or else it starts
 // `new_clump`, so that the planting runs on across a seam as if there were none.
 fn plant_beside(layout: Layout, neighbor: Plant, point: Point, new_clump: Size) -> Plant? {
-  // Most points are taken, and this spares them the work of finding a markable spot.
+  // Most points are taken, and this saves the work of finding a markable spot.
   if not layout.has_room(point, neighbor.species) { return none }
 
   plant = if clump_to_join(layout, neighbor, point) is some(member) {

@@ -62,7 +62,7 @@ fn Frame.inset(self, mark: Mark) -> F64 {
 }
 
 // What one drawing is of. The `neighbors` are plants of other sections.
-data View {
+data Subject {
   title: Text,
   frame: Frame,
   pairs: List<Pegs>,
@@ -72,14 +72,14 @@ data View {
 
 pub fn svg(sheet: Sheet, stamp: Str) -> Text {
   bed = sheet.bed
-  view = View {
+  subject = Subject {
     title: bed.name,
     frame: Frame.around(Bounds.around(bed.site.outline.corners() + bed.survey.pegs)),
     pairs: bed.survey.pairs.map(pair => pair.pegs),
     clumps: sheet.clumps(),
   }
 
-  draw(sheet, view, stamp)
+  draw(sheet, subject, stamp)
 }
 
 pub fn section_svg(sheet: Sheet, section: Size, stamp: Str) -> Text {
@@ -98,29 +98,29 @@ pub fn section_svg(sheet: Sheet, section: Size, stamp: Str) -> Text {
   })
 
   title = "{sheet.bed.name}, section {section + 1}: pegs {a} and {b}"
-  draw(sheet, View { title, frame, pairs: [pair], clumps, neighbors }, stamp)
+  draw(sheet, Subject { title, frame, pairs: [pair], clumps, neighbors }, stamp)
 }
 
 fn spread_of(sheet: Sheet, plant: Plant) -> Spread { sheet.layout.species[plant.species].spread }
 
-fn draw(sheet: Sheet, view: View, stamp: Str) -> Text {
-  (bed, frame, pixel) = (sheet.bed, view.frame, view.frame.pixel)
-  plant_rows = bed.mix.size + min(view.neighbors.size, 1)
+fn draw(sheet: Sheet, subject: Subject, stamp: Str) -> Text {
+  (bed, frame, pixel) = (sheet.bed, subject.frame, subject.frame.pixel)
+  plant_rows = bed.mix.size + min(subject.neighbors.size, 1)
   key_top = heading_height + frame.height + row_height
   height = key_top + row_height * (max(plant_rows, 5 + max(height_limits(bed.site).size, 1)) + 2)
   page: Html = """
     <svg xmlns="http://www.w3.org/2000/svg" width="{page_width}" height="{height}" viewBox="0 0 {page_width} {height}" font-family="sans-serif" font-size="14" fill="{ink}">
     <rect width="100%" height="100%" fill="white"/>
-    <text x="{margin}" y="42" font-size="24" font-weight="bold">{view.title}</text>
+    <text x="{margin}" y="42" font-size="24" font-weight="bold">{subject.title}</text>
     <text x="{margin}" y="62">{stamp}</text>
     <svg y="{heading_height}" width="{page_width}" height="{frame.height}" viewBox="{frame.view_box()}" text-anchor="middle">
     {ground(sheet, pixel)}
-    {view.neighbors.map(plant => neighbor(sheet, plant, pixel))}{view.clumps.map(entries => clump(sheet, entries, pixel))}
+    {subject.neighbors.map(plant => neighbor(sheet, plant, pixel))}{subject.clumps.map(entries => clump(sheet, entries, pixel))}
     {markers(sheet, pixel)}
-    {pegs(sheet, view)}
-    {view.clumps.flat_map(entries => entries).map(entry => plant_number(sheet, entry, pixel))}
+    {pegs(sheet, subject)}
+    {subject.clumps.flat_map(entries => entries).map(entry => plant_number(sheet, entry, pixel))}
     </svg>
-    <g transform="translate({margin} {key_top})">{key(sheet, view)}{scale_bar(pixel)}</g>
+    <g transform="translate({margin} {key_top})">{key(sheet, subject)}{scale_bar(pixel)}</g>
     </svg>
 
     """
@@ -142,7 +142,7 @@ data Mark { x: F64, y: F64, reach: F64 }
 
 fn Mark.new(at: Point, reach: F64) -> Mark { Mark { x: F64(at.x), y: F64(-at.y), reach } }
 
-fn Mark.overlaps(self, other: Mark) -> Bool {
+fn Mark.collides_with(self, other: Mark) -> Bool {
   max((@x - other.x).abs(), (@y - other.y).abs()) < @reach + other.reach
 }
 
@@ -272,16 +272,16 @@ fn markers(sheet: Sheet, pixel: F64) -> List<Html> {
 }
 
 // Each pair's line, and each peg once with its letter.
-fn pegs(sheet: Sheet, view: View) -> Html {
-  (survey, frame, pixel) = (sheet.bed.survey, view.frame, view.frame.pixel)
+fn pegs(sheet: Sheet, subject: Subject) -> Html {
+  (survey, frame, pixel) = (sheet.bed.survey, subject.frame, subject.frame.pixel)
   var partners = Map<Point, Point>()
-  for pair in view.pairs {
+  for pair in subject.pairs {
     for (own, other) in [(pair.a, pair.b), (pair.b, pair.a)] {
       if not partners.has(own) { partners[own] = other }
     }
   }
 
-  var taken = view.clumps
+  var taken = subject.clumps
       .flat_map(entries => entries)
       .map(entry => number_mark(sheet, entry, pixel))
     + sheet.bed.site.sprinklers.map(sprinkler => Mark(sprinkler.at, head_radius * pixel))
@@ -299,7 +299,7 @@ fn pegs(sheet: Sheet, view: View) -> Html {
   }
 
   """
-    <g stroke="{ink}" stroke-width="{number(pixel)}" stroke-dasharray="{number(6.0 * pixel)}">{view.pairs.map(pair => line(pair.line()))}</g>{parts}
+    <g stroke="{ink}" stroke-width="{number(pixel)}" stroke-dasharray="{number(6.0 * pixel)}">{subject.pairs.map(pair => line(pair.line()))}</g>{parts}
     """
 }
 
@@ -309,7 +309,7 @@ fn place_tag(own: Point, other: Point, taken: [Mark], pixel: F64) -> Mark {
   start = Mark(own, tag_reach * pixel)
   apart = own.distance(other)
   var tag = start, moved = 0.0
-  while taken.any(mark => mark.overlaps(tag)) {
+  while taken.any(mark => mark.collides_with(tag)) {
     // It tries both sides at each distance.
     moved = if moved > 0.0 { -moved } else { max(5.0 * pixel - moved, 25.0 * pixel) }
     tag.x = start.x + moved * F64(own.y - other.y) / apart
@@ -333,7 +333,7 @@ fn nearest_clear(frame: Frame, start: Mark, taken: [Mark]) -> Mark? {
   }
 
   places.sort_by(place => (place.x - start.x).powi(2) + (place.y - start.y).powi(2))
-  places.first_where(place => not taken.any(mark => mark.overlaps(place)))
+  places.first_where(place => not taken.any(mark => mark.collides_with(place)))
 }
 
 // The ring and the line to it only show if the letter had to move.
@@ -349,21 +349,21 @@ fn peg(at: Point, tag: Mark, letter: Str, pixel: F64) -> Html {
     """
 }
 
-fn key(sheet: Sheet, view: View) -> List<Html> {
+fn key(sheet: Sheet, subject: Subject) -> List<Html> {
   var rows = List<Html>()
   for i, species in sheet.layout.species {
     y = row_height * i
     rows.push("""
       <circle cx="10" cy="{y - 5}" r="10" fill="{color(i, 76)}" stroke="{ink}"/>
-      <text x="28" y="{y}">{count_among(view.clumps, i)} x {species.name}, {meters(species.height)} m tall</text>
+      <text x="28" y="{y}">{count_among(subject.clumps, i)} x {species.name}, {meters(species.height)} m tall</text>
 
       """)
   }
 
-  if not view.neighbors.is_empty() {
+  if not subject.neighbors.is_empty() {
     y = row_height * sheet.layout.species.size
     rows.push("""
-      <circle cx="10" cy="{y - 5}" r="10" fill="{color(view.neighbors[0].species, pale)}" stroke="{pale_rim}"/>
+      <circle cx="10" cy="{y - 5}" r="10" fill="{color(subject.neighbors[0].species, pale)}" stroke="{pale_rim}"/>
       <text x="28" y="{y}">Pale plants are in other sections</text>
 
       """)

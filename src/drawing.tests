@@ -58,15 +58,15 @@ test "26 pegs that crowd one corner all have their letters in the frame, and apa
   survey = survey_of(none, List.filled_by(25, i => pair(i, -1, i + 1, -1)))
   sheet = sheet_of(Bed { ..plain_bed(900_000, 3000, small_sheet().bed.mix), survey }, [])
   frame = Frame.around(Bounds.around([at(0, -1000), at(900_000, 3000)]))
-  view = View { title: "", frame, pairs: survey.pairs.map(line => line.pegs), clumps: [] }
+  subject = Subject { title: "", frame, pairs: survey.pairs.map(line => line.pegs), clumps: [] }
   var tags = List<Mark>()
-  for shape in pegs(sheet, view).xml().split('<').filter(shape => shape.starts_with("rect")) {
+  for shape in pegs(sheet, subject).xml().split('<').filter(shape => shape.starts_with("rect")) {
     [_, x, _, y, ..] = shape.split('"').list() else panic("a box starts with its corner")
     reach = tag_reach * frame.pixel
     [left, top] =
       [x, y].map(text => text.to_float() else panic("it's a number")) else panic("there are two")
     tag = Mark { x: left + reach, y: top + reach, reach: reach - 0.01 }
-    expect frame.inset(tag) >= tag.reach and not tags.any(other => other.overlaps(tag))
+    expect frame.inset(tag) >= tag.reach and not tags.any(other => other.collides_with(tag))
     tags.push(tag)
   }
 

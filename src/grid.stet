@@ -1,4 +1,4 @@
-// Finds the squares that may overlap a given one, without looking at them all.
+// Finds the squares that may meet a given one, without looking at them all.
 import ./geometry { Length, Point }
 
 pub type CellSize = Int where it >= 1
@@ -6,7 +6,7 @@ pub type CellSize = Int where it >= 1
 // An upright square that reaches this far from its center on each side.
 pub data Square { center: Point, reach: Length }
 
-pub spec fn overlap(a: Square, b: Square) -> Bool {
+pub spec fn squares_meet(a: Square, b: Square) -> Bool {
   (a.center.x - b.center.x).abs() <= a.reach + b.reach
     and (a.center.y - b.center.y).abs() <= a.reach + b.reach
 }
@@ -87,16 +87,16 @@ fn list_in(edit cells: Map<Cell, List<Size>>, chosen: [Cell], index: Size) {
   }
 }
 
-// Returns the indexes of the squares that overlap this one, with some others and some repeats.
+// Returns the indexes of the squares that meet this one, with some others and some repeats.
 pub fn Grid.near(self, square: Square) -> List<Size> {
   claim every index, other in @squares {
-    if overlap(square, other) { result.has(index) }
+    if squares_meet(square, other) { result.has(index) }
   }
 
   chosen = square.span(@cell_size).cells()
   found = listed_in(@cells, chosen)
   prove every index, other in @squares {
-    if overlap(square, other) { found.has(index) }
+    if squares_meet(square, other) { found.has(index) }
   } by {
     share_a_cell(square, other, @cell_size)
   }
@@ -122,7 +122,7 @@ fn listed_in(cells: Map<Cell, List<Size>>, chosen: [Cell]) -> List<Size> {
 spec fn first_shared(a: Span, b: Span) -> Cell { (max(a.left, b.left), max(a.bottom, b.bottom)) }
 
 proof fn share_a_cell(a: Square, b: Square, cell_size: CellSize) {
-  claim if overlap(a, b) {
+  claim if squares_meet(a, b) {
     cell = first_shared(a.span(cell_size), b.span(cell_size))
     covers(a.span(cell_size), cell) and covers(b.span(cell_size), cell)
   }

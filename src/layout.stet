@@ -1,7 +1,7 @@
 // The plants of one bed. A plant can only be added through `Layout.add`, so whatever chooses the
 // spots can't break the rules.
 import ./geometry { Length, Point }
-import ./grid { CellSize, Grid, Square, overlap }
+import ./grid { CellSize, Grid, Square, squares_meet }
 import ./pegs { Reading, fits_on, reading_fits }
 import ./site { Harm, Site, suits_site }
 import ./species { Species, Spread }
@@ -36,7 +36,7 @@ fn square_around(stem: Point, spread: Spread) -> Square {
 }
 
 proof fn apart_have_room(a: Point, a_spread: Spread, b: Point, b_spread: Spread, allowed: Overlap) {
-  claim overlap(square_around(a, a_spread), square_around(b, b_spread))
+  claim squares_meet(square_around(a, a_spread), square_around(b, b_spread))
     or have_room(a, a_spread, b, b_spread, allowed)
 
   least = 100 * (a_spread + b_spread) - 2 * allowed * min(a_spread, b_spread)

@@ -8,7 +8,7 @@ import ./grid { Grid, Square }
 import ./layout { Layout, Plant }
 import ./nearby { is_hidden, shares_bay }
 import ./plan { Bed }
-import ./scatter { Search, finest_side }
+import ./scatter { Search, one_spot_side }
 
 // A plant that fits with 5 cm to spare has to be found. Looking for less leaves a choice of spots
 // that the tape leads to.
@@ -91,7 +91,7 @@ fn Turn.search(self, edit layout: Layout, area: Bounds, edit rng: Rng) {
     if @is_small_hole(layout, spot, across.ceil_div(2), taker) { return }
     @plant_at_least_one(edit layout, spot, taker, edit rng)
     @search(edit layout, area, edit rng)
-  } else if area.longer_side() > finest_side {
+  } else if area.longer_side() > one_spot_side {
     (first, second) = area.halves(1)
     @search(edit layout, first, edit rng)
     @search(edit layout, second, edit rng)

@@ -7,12 +7,12 @@ pub data Mistake { line: Int?, message: Text }
 pub data Line { number: Int, keyword: Text, value: Text }
 
 // A `plant` or `bed` line, and the lines below it. Those before the first have no heading.
-pub data Section { heading: Line?, lines: List<Line> }
+pub data Block { heading: Line?, lines: List<Line> }
 
 pub fn Line.mistake(self, message: Str) -> Mistake { Mistake { line: @number, message } }
 
-pub fn sections(text: Str) -> List<Section> {
-  var found = List<Section>(), current = Section { heading: none, lines: [] }
+pub fn blocks(text: Str) -> List<Block> {
+  var found = List<Block>(), current = Block { heading: none, lines: [] }
   for index, raw in text.trim_prefix("\u{feff}").lines() {
     if raw.trim().chars.any(looks_like_line_break) {
       fail Mistake {
@@ -29,7 +29,7 @@ pub fn sections(text: Str) -> List<Section> {
     }
 
     if line.keyword is "plant" | "bed" {
-      found.push(replace(edit current, Section { heading: line, lines: [] }))
+      found.push(replace(edit current, Block { heading: line, lines: [] }))
     } else {
       current.lines.push(line)
     }
@@ -58,12 +58,10 @@ fn looks_like_line_break(c: Char) -> Bool {
 // An SVG file can't hold the last two.
 fn is_unprintable(c: Char) -> Bool { c.is_unsafe_to_print() or c is '\u{fffe}' | '\u{ffff}' }
 
-pub fn Section.mistake(self, message: Str) -> Mistake {
-  Mistake { line: @heading?.number, message }
-}
+pub fn Block.mistake(self, message: Str) -> Mistake { Mistake { line: @heading?.number, message } }
 
 // A misspelled line has to be refused, since it may be a path or a sight line.
-pub fn Section.allow_only(self, keywords: [Str]) {
+pub fn Block.allow_only(self, keywords: [Str]) {
   stray = @lines.first_where(line => not keywords.has(line.keyword)) else return
   place = if @heading is some(heading) { "in a {heading.keyword}" } else { "at the top" }
   fail stray.mistake(
@@ -71,25 +69,25 @@ pub fn Section.allow_only(self, keywords: [Str]) {
   )
 }
 
-pub fn Section.all(self, keyword: Str) -> List<Line> {
+pub fn Block.all(self, keyword: Str) -> List<Line> {
   @lines.filter(line => line.keyword == keyword)
 }
 
-pub fn Section.at_most_one(self, keyword: Str) -> Line? {
+pub fn Block.at_most_one(self, keyword: Str) -> Line? {
   found = @all(keyword)
   if found.get(1) is some(second) { fail second.mistake("'{keyword}' is given twice") }
   found.first()
 }
 
-pub fn Section.at_least_one(self, keyword: Str) -> List<Line> {
+pub fn Block.at_least_one(self, keyword: Str) -> List<Line> {
   found = @all(keyword)
   if found.is_empty() { fail @missing(keyword) }
   found
 }
 
-pub fn Section.one(self, keyword: Str) -> Line { @at_most_one(keyword) else fail @missing(keyword) }
+pub fn Block.one(self, keyword: Str) -> Line { @at_most_one(keyword) else fail @missing(keyword) }
 
-fn Section.missing(self, keyword: Str) -> Mistake { @mistake("the '{keyword}' line is missing") }
+fn Block.missing(self, keyword: Str) -> Mistake { @mistake("the '{keyword}' line is missing") }
 
 // Splits off the first word, as in "30%" and "Agapanthus".
 pub fn Line.split(self) -> (Line, Line) {

@@ -4,9 +4,9 @@ fn line_of(value: Str) -> Line { Line { number: 7, keyword: "path", value } }
 
 test "lines are grouped under their headings, without comments or blank lines" {
   text = "\u{feff}spares 5% # a few\r\n\n#old\nBed  Gate #2\n\tview 0,0   1,0\n"
-  expect sections(text) == [
-    Section { heading: none, lines: [Line { number: 1, keyword: "spares", value: "5%" }] },
-    Section {
+  expect blocks(text) == [
+    Block { heading: none, lines: [Line { number: 1, keyword: "spares", value: "5%" }] },
+    Block {
       heading: Line { number: 4, keyword: "bed", value: "Gate #2" },
       lines: [Line { number: 5, keyword: "view", value: "0,0 1,0" }],
     },
@@ -14,20 +14,17 @@ test "lines are grouped under their headings, without comments or blank lines" {
 }
 
 test "a character that would spoil a sheet is refused" {
-  expect sections(each("\nbed a\u{1b}[2J", "\nbed \u{ffff}", "\n\u{0}")) fails Mistake {
-    line: 2,
-    ..,
-  }
+  expect blocks(each("\nbed a\u{1b}[2J", "\nbed \u{ffff}", "\n\u{0}")) fails Mistake { line: 2, .. }
 }
 
 test "a line can't hide behind a comment or a name, after an odd kind of line break" {
   before = each("# the driveway", "view 0,0 1,0 # the front", "bed Gate")
   odd_break = each("\r", "\u{b}", "\u{c}", "\u{85}", "\u{2028}", "\u{2029}")
-  expect sections("\n{before}{odd_break}sightline 60cm 0,0 3,0 0,2\n") fails Mistake { line: 2, .. }
+  expect blocks("\n{before}{odd_break}sightline 60cm 0,0 3,0 0,2\n") fails Mistake { line: 2, .. }
 }
 
 test "a stray carriage return at the end of a line hides nothing" {
-  expect sections("spares 5% # a few\r\r\n") == sections("spares 5%")
+  expect blocks("spares 5% # a few\r\r\n") == blocks("spares 5%")
 }
 
 test "a length has a unit" {

@@ -191,14 +191,14 @@ spec fn leads_to(pegs: Pegs, reading: Reading, point: Point) -> Bool {
 }
 
 // The point is at least 10 cm from each peg.
-spec fn spares_pegs(pegs: Pegs, point: Point) -> Bool {
+spec fn keeps_off_pegs(pegs: Pegs, point: Point) -> Bool {
   apart_squared(pegs.a, point) >= 100 * 100 and apart_squared(pegs.b, point) >= 100 * 100
 }
 
 // A stem may go here. The last part says that no other such point has the same reading.
 pub spec fn suits_tape(pegs: Pegs, point: Point) -> Bool {
   opaque
-  spares_pegs(pegs, point)
+  keeps_off_pegs(pegs, point)
     and leads_to(pegs, pegs.measure(point), point)
     and pegs.locate(pegs.measure(point)) == point
 }

@@ -2,7 +2,7 @@
 import unicode
 import ./geometry { Point, Polygon, Segment, segments_through }
 import ./layout { Overlap }
-import ./lines { Line, Mistake, Section, millimeters, sections }
+import ./lines { Block, Line, Mistake, blocks, millimeters }
 import ./pegs { Pegs }
 import ./site { SightLine, Site, Sprinkler, Walkway }
 import ./species { Count, Species, Spread, max_count, usual_clump_size }
@@ -44,7 +44,7 @@ pub data Plan {
 }
 
 pub fn parse(text: Str) -> Plan {
-  found = sections(text)
+  found = blocks(text)
   top = found[0]
   top.allow_only(["overlap", "spares", "tape"])
   overlap = if top.at_most_one("overlap") is some(line) { line.percent(0, 50) } else { 0 }
@@ -53,30 +53,29 @@ pub fn parse(text: Str) -> Plan {
 
   var catalog = Map<Text, Species>()
   var substitute_lines = Map<Text, Line>()
-  for (heading, section) in headed(found, "plant") {
+  for (heading, block) in headed(found, "plant") {
     key = unicode.name_key(heading.value)
-    catalog[key] = parse_species(heading, section)
-    if section.at_most_one("substitute") is some(line) { substitute_lines[key] = line }
+    catalog[key] = parse_species(heading, block)
+    if block.at_most_one("substitute") is some(line) { substitute_lines[key] = line }
   }
 
   substitutions = parse_substitutions(substitute_lines, catalog)
-  beds =
-    headed(found, "bed").map(((heading, section)) => parse_bed(heading, section, catalog, tape))
+  beds = headed(found, "bed").map(((heading, block)) => parse_bed(heading, block, catalog, tape))
   if beds.is_empty() { fail Mistake { line: none, message: "the plan has no bed" } }
   Plan { overlap, spares, beds, substitutions }
 }
 
-// Returns the sections of one kind, which must have different names.
-fn headed(found: [Section], keyword: Str) -> List<(Line, Section)> {
-  var chosen = List<(Line, Section)>(), names = Set<Text>()
-  for section in found {
-    heading = section.heading else continue
+// Returns the blocks of one kind, which must have different names.
+fn headed(found: [Block], keyword: Str) -> List<(Line, Block)> {
+  var chosen = List<(Line, Block)>(), names = Set<Text>()
+  for block in found {
+    heading = block.heading else continue
     if heading.keyword != keyword { continue }
     if not names.add(unicode.name_key(heading.name())) {
       fail heading.mistake("there's already a {keyword} called '{heading.value}'")
     }
 
-    chosen.push((heading, section))
+    chosen.push((heading, block))
   }
 
   chosen
@@ -87,11 +86,11 @@ fn parse_tape(line: Line) -> Tape {
   fail line.expected("a length such as 30m, in whole centimeters from 1 cm to 100 km")
 }
 
-fn parse_species(heading: Line, section: Section) -> Species {
-  section.allow_only(["spread", "height", "tray", "clump", "substitute"])
-  spread_line = section.one("spread")
+fn parse_species(heading: Line, block: Block) -> Species {
+  block.allow_only(["spread", "height", "tray", "clump", "substitute"])
+  spread_line = block.one("spread")
   spread = Spread.of(spread_line.length()) else fail spread_line.mistake("a spread can't be 0")
-  clump_size: Count = if section.at_most_one("clump") is some(line) {
+  clump_size: Count = if block.at_most_one("clump") is some(line) {
     line.whole_number(1, max_count)
   } else {
     usual_clump_size(spread)
@@ -100,8 +99,8 @@ fn parse_species(heading: Line, section: Section) -> Species {
   Species {
     name: heading.value,
     spread,
-    height: section.one("height").length(),
-    tray_size: section.one("tray").whole_number(1, max_count),
+    height: block.one("height").length(),
+    tray_size: block.one("tray").whole_number(1, max_count),
     clump_size,
   }
 }
@@ -132,13 +131,13 @@ fn parse_substitutions(lines: Map<Text, Line>, catalog: Map<Text, Species>) -> L
   substitutions
 }
 
-fn parse_bed(heading: Line, section: Section, catalog: Map<Text, Species>, tape: Tape?) -> Bed {
-  section.allow_only(["outline", "view", "pegs", "path", "sprinkler", "sightline", "mix", "seed"])
-  site = parse_site(section)
-  viewing_edges = section.at_least_one("view").flat_map(parse_view)
-  survey = parse_survey(section.at_least_one("pegs"), tape)
-  mix = parse_mix(section, catalog)
-  seed = if section.at_most_one("seed") is some(line) {
+fn parse_bed(heading: Line, block: Block, catalog: Map<Text, Species>, tape: Tape?) -> Bed {
+  block.allow_only(["outline", "view", "pegs", "path", "sprinkler", "sightline", "mix", "seed"])
+  site = parse_site(block)
+  viewing_edges = block.at_least_one("view").flat_map(parse_view)
+  survey = parse_survey(block.at_least_one("pegs"), tape)
+  mix = parse_mix(block, catalog)
+  seed = if block.at_most_one("seed") is some(line) {
     line.whole_number(0, Int.max_value())
   } else {
     1
@@ -151,15 +150,15 @@ fn parse_view(line: Line) -> List<ViewingEdge> {
   segments_through(line.points(2)).map(segment => ViewingEdge { segment, line_number: line.number })
 }
 
-fn parse_site(section: Section) -> Site {
-  outline_lines = section.at_least_one("outline")
+fn parse_site(block: Block) -> Site {
+  outline_lines = block.at_least_one("outline")
   corners = outline_lines.flat_map(line => line.points(1))
   outline = Polygon.through(corners) else fail bad_shape(outline_lines[0])
   Site {
     outline,
-    paths: section.all("path").map(parse_path),
-    sprinklers: section.all("sprinkler").flat_map(parse_sprinklers),
-    sight_lines: section.all("sightline").map(parse_sight_line),
+    paths: block.all("path").map(parse_path),
+    sprinklers: block.all("sprinkler").flat_map(parse_sprinklers),
+    sight_lines: block.all("sightline").map(parse_sight_line),
   }
 }
 
@@ -208,9 +207,9 @@ fn parse_pegs(line: Line) -> Pair {
   Pair { pegs: Pegs { a, b }, line_number: line.number }
 }
 
-fn parse_mix(section: Section, catalog: Map<Text, Species>) -> List<Ingredient> {
+fn parse_mix(block: Block, catalog: Map<Text, Species>) -> List<Ingredient> {
   var mix = List<Ingredient>()
-  for line in section.at_least_one("mix") {
+  for line in block.at_least_one("mix") {
     (first, rest) = line.split()
     share = first.percent(1, 100)
     species = species_named(rest, catalog)
@@ -223,7 +222,7 @@ fn parse_mix(section: Section, catalog: Map<Text, Species>) -> List<Ingredient> 
 
   total = mix.sum(ingredient => ingredient.share)
   if total != 100 {
-    fail section.mistake("this bed's shares add up to {total}%, not 100%")
+    fail block.mistake("this bed's shares add up to {total}%, not 100%")
   }
 
   mix

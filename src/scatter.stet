@@ -6,7 +6,7 @@ import ./species { Species }
 import ./survey { Survey }
 
 // Any point of a square this small is moved to the markable spot that's in it, if there is one.
-pub const finest_side = 3
+pub const one_spot_side = 3
 
 // A search for more of a clump has its `section`, whose pair is used wherever it reaches.
 pub data Search {
@@ -40,7 +40,7 @@ fn Search.spot_in(self, area: Bounds, edit rng: Rng) -> Point? {
   point = Point { x: rng.between(area.low.x, area.high.x), y: rng.between(area.low.y, area.high.y) }
 
   if @markable_near(point) is some(spot) and @allows(spot) { return spot }
-  if area.longer_side() <= finest_side or not @may_have_room(area) { return none }
+  if area.longer_side() <= one_spot_side or not @may_have_room(area) { return none }
   (first, second) = area.halves(1)
   @spot_in(first, edit rng) else @spot_in(second, edit rng)
 }

@@ -7,7 +7,7 @@ import ./pegs { Pegs, apart_squared, peg_clearance, suits_tape }
 pub const max_pegs = 26
 
 // A circle that's 10 cm across holds the middle of any square this small that its center is in.
-const finest_side = 50
+const unreached_side = 50
 
 // The tapes' length, in millimeters.
 pub type Tape = Int where 0 < it <= max_length and it % 10 == 0
@@ -148,7 +148,7 @@ pub spec fn suits_section(survey: Survey, section: Int, spot: Point) -> Bool {
     and every peg in survey.pegs { apart_squared(peg, spot) >= 100 * 100 }
 }
 
-fn Survey.spares_pegs(self, spot: Point) -> Bool {
+fn Survey.is_clear_of_pegs(self, spot: Point) -> Bool {
   @pegs.all(peg => peg.distance_squared(spot) >= peg_clearance * peg_clearance)
 }
 
@@ -157,7 +157,7 @@ pub fn Survey.is_markable(self, section: Size, spot: Point) -> Bool {
   require section < @pairs.size
   claim result == suits_section(self, section, spot)
 
-  @reaches(section, spot) and @spares_pegs(spot) and @pairs[section].pegs.is_markable(spot)
+  @reaches(section, spot) and @is_clear_of_pegs(spot) and @pairs[section].pegs.is_markable(spot)
 }
 
 // Returns a spot close by where a stem of this section may go.
@@ -166,7 +166,7 @@ pub fn Survey.markable_near(self, section: Size, point: Point) -> Point? {
   claim if result is some(spot) { suits_section(self, section, spot) }
 
   spot = try @pairs[section].pegs.markable_near(point)
-  if @reaches(section, spot) and @spares_pegs(spot) { spot } else { none }
+  if @reaches(section, spot) and @is_clear_of_pegs(spot) { spot } else { none }
 }
 
 // Returns a spot close by that's markable by its own best pair, so that a clump may start there.
@@ -198,7 +198,7 @@ pub fn Survey.find_unreached(self, outline: Polygon, area: Bounds) -> Point? {
   (middle, across) = area.circle_around()
   if outline.misses_circle(middle, across) { return none }
   if outline.encloses(middle) and @best_at(middle) is none { return middle }
-  if area.longer_side() <= finest_side { return none }
+  if area.longer_side() <= unreached_side { return none }
   (first, second) = area.halves(1)
   @find_unreached(outline, first) else @find_unreached(outline, second)
 }
