@@ -2,7 +2,7 @@
 // rules but falls short of it.
 import ./geometry { Bounds }
 import ./plan { Bed, Substitution }
-import ./sheet { Sheet }
+import ./planting { Planting }
 import ./species { Species }
 import ./substitution { planted_for }
 
@@ -12,15 +12,19 @@ const share_tolerance = 5
 // A view line is reported if it's over this many millimeters from its bed.
 const view_tolerance = 1000
 
-// `laid_out` is the same sheet as it was before the substitutions.
-pub fn warnings(sheet: Sheet, laid_out: Sheet, substitutions: [Substitution]) -> List<Text> {
-  about_features(sheet.bed)
-    + about_cover(sheet)
-    + about_shares(sheet)
+// `laid_out` is the same planting as it was before the substitutions.
+pub fn warnings(
+  planting: Planting,
+  laid_out: Planting,
+  substitutions: [Substitution],
+) -> List<Text> {
+  about_features(planting.bed)
+    + about_cover(planting)
+    + about_shares(planting)
     + about_heights(laid_out, substitutions)
-    + about_pegs(sheet)
-    + about_reach(sheet)
-    + about_sections(sheet)
+    + about_pegs(planting)
+    + about_reach(planting)
+    + about_sections(planting)
 }
 
 // A feature that misses its bed may have been measured from another bed's origin.
@@ -59,30 +63,30 @@ fn missing(name: Str, line_number: Int) -> (Int, Text) {
 
 // Round plants cover half to three quarters of an ordinary bed. An empty bed is left to the
 // warnings about shares, which name each plant.
-fn about_cover(sheet: Sheet) -> List<Text> {
-  covered = sheet.layout.areas().sum()
-  if covered == 0.0 or 3.0 * covered >= sheet.bed.site.outline.area() { return [] }
+fn about_cover(planting: Planting) -> List<Text> {
+  covered = planting.layout.areas().sum()
+  if covered == 0.0 or 3.0 * covered >= planting.bed.site.outline.area() { return [] }
   ["the plants cover less than a third of the bed"]
 }
 
-fn about_shares(sheet: Sheet) -> List<Text> {
+fn about_shares(planting: Planting) -> List<Text> {
   var found = List<Text>()
-  for i, ingredient in sheet.bed.mix {
+  for i, ingredient in planting.bed.mix {
     name = ingredient.species.name
-    if sheet.layout.count_of(i) == 0 {
+    if planting.layout.count_of(i) == 0 {
       found.push("no room was found for {name}")
-    } else if (sheet.share(i) - ingredient.share).abs() > share_tolerance {
-      found.push("{name} got {sheet.share(i)}% of the planted ground, not {ingredient.share}%")
+    } else if (planting.share(i) - ingredient.share).abs() > share_tolerance {
+      found.push("{name} got {planting.share(i)}% of the planted ground, not {ingredient.share}%")
     }
   }
 
   found
 }
 
-fn mean_depth(sheet: Sheet, species: Size) -> F64? {
-  own = sheet.layout.plants.filter(plant => plant.species == species)
+fn mean_depth(planting: Planting, species: Size) -> F64? {
+  own = planting.layout.plants.filter(plant => plant.species == species)
   if own.is_empty() { return none }
-  own.sum(plant => sheet.bed.depth(plant.stem)) / F64(own.size)
+  own.sum(plant => planting.bed.depth(plant.stem)) / F64(own.size)
 }
 
 fn name_in_mix(planted: Species, original: Species) -> Text {
@@ -92,7 +96,7 @@ fn name_in_mix(planted: Species, original: Species) -> Text {
 // Each line of the mix is judged by its own spots, so that a substitute at the front isn't averaged
 // with its kind at the back. A wide plant's stem can't go as far back as a narrow one's, so the far
 // sides of their spreads have to be out of order too.
-fn about_heights(laid_out: Sheet, substitutions: [Substitution]) -> List<Text> {
+fn about_heights(laid_out: Planting, substitutions: [Substitution]) -> List<Text> {
   originals = laid_out.layout.species
   species = originals.map(original => planted_for(original, substitutions))
   names = List.filled_by(species.size, i => name_in_mix(species[i], originals[i]))
@@ -115,27 +119,27 @@ fn about_heights(laid_out: Sheet, substitutions: [Substitution]) -> List<Text> {
   found
 }
 
-fn about_pegs(sheet: Sheet) -> List<Text> {
-  plants = sheet.layout.plants
-  by_offset = plants.count(plant => sheet.layout.reading(plant).offset is not none)
+fn about_pegs(planting: Planting) -> List<Text> {
+  plants = planting.layout.plants
+  by_offset = plants.count(plant => planting.layout.reading(plant).offset is not none)
   if 2 * by_offset <= plants.size { return [] }
   ["the tapes cross too flatly for most plants; set the pegs wide apart, and back from the bed"]
 }
 
-fn about_reach(sheet: Sheet) -> List<Text> {
-  outline = sheet.bed.site.outline
-  if sheet.bed.survey.find_unreached(outline, Bounds.around(outline.corners())) is none {
+fn about_reach(planting: Planting) -> List<Text> {
+  outline = planting.bed.site.outline
+  if planting.bed.survey.find_unreached(outline, Bounds.around(outline.corners())) is none {
     return []
   }
 
   ["part of the bed is beyond the tape"]
 }
 
-fn about_sections(sheet: Sheet) -> List<Text> {
-  if not sheet.bed.survey.has_sections() { return [] }
+fn about_sections(planting: Planting) -> List<Text> {
+  if not planting.bed.survey.has_sections() { return [] }
   var found = List<Text>()
-  for section, pair in sheet.bed.survey.pairs {
-    if sheet.clumps_in(section).is_empty() {
+  for section, pair in planting.bed.survey.pairs {
+    if planting.clumps_in(section).is_empty() {
       found.push("the pegs on line {pair.line_number} measure no plant")
     }
   }

@@ -6,7 +6,7 @@ import ./fill { fill }
 import ./order
 import ./plan { Plan }
 import ./planting_list
-import ./sheet { Sheet, is_layout_of }
+import ./planting { Planting, is_layout_of }
 
 pub data Document { name: Text, text: Text }
 
@@ -29,23 +29,23 @@ fn is_number(text: Str) -> Bool {
   text.parse_digits(10) is not none and not text.starts_with("0")
 }
 
-pub fn sheets_for(plan: Plan) -> List<Sheet> {
+pub fn plantings_for(plan: Plan) -> List<Planting> {
   // Each bed is held to its own features, pegs and plants, and to the plan's overlap.
   claim result.size == plan.beds.size
-  claim every i, sheet in result {
-    sheet.bed == plan.beds[i]
-      and is_layout_of(sheet.layout, plan.beds[i])
-      and sheet.layout.overlap == plan.overlap
+  claim every i, planting in result {
+    planting.bed == plan.beds[i]
+      and is_layout_of(planting.layout, plan.beds[i])
+      and planting.layout.overlap == plan.overlap
   }
 
-  plan.beds.map(bed => Sheet(bed, fill(bed, plan.overlap)))
+  plan.beds.map(bed => Planting(bed, fill(bed, plan.overlap)))
 }
 
 // Printed on every sheet, so that paper from two versions of a plan can be told apart. It covers
 // the plants too, since another version of this program may lay out the same plan differently.
-pub fn stamp_of(plan_text: Str, sheets: [Sheet]) -> Text {
+pub fn stamp_of(plan_text: Str, plantings: [Planting]) -> Text {
   var content: Text = plan_text
-  for entry in sheets.flat_map(sheet => sheet.entries) {
+  for entry in plantings.flat_map(planting => planting.entries) {
     stem = entry.plant.stem
     content.add("\n{entry.label()} {entry.plant.species} {stem.x},{stem.y}")
   }
@@ -54,47 +54,48 @@ pub fn stamp_of(plan_text: Str, sheets: [Sheet]) -> Text {
 }
 
 // The sheets of one bed.
-fn documents_of(number: Int, sheet: Sheet, stamp: Str) -> List<Document> {
-  // It has a drawing and a list under its own number, both of the same sheet.
+fn documents_of(number: Int, planting: Planting, stamp: Str) -> List<Document> {
+  // It has a drawing and a list under its own number, both of the same planting.
   claim result.size >= 2
-  claim result[0].name == "bed-{number}-drawing.svg" and result[0].text == drawing.svg(sheet, stamp)
+  claim result[0].name == "bed-{number}-drawing.svg"
+    and result[0].text == drawing.svg(planting, stamp)
   claim result[1].name == "bed-{number}-planting.txt"
-    and result[1].text == planting_list.text(sheet, stamp)
+    and result[1].text == planting_list.text(planting, stamp)
 
   // If it has sections, there's a drawing for each that has plants.
   claim result.size
-    == 2 + if sheet.bed.survey.has_sections() { sheet.planted_sections().size } else { 0 }
+    == 2 + if planting.bed.survey.has_sections() { planting.planted_sections().size } else { 0 }
   claim every i, document in result[2..] {
-    section = sheet.planted_sections()[i]
+    section = planting.planted_sections()[i]
     document.name == "bed-{number}-section-{section + 1}-drawing.svg"
-      and document.text == drawing.section_svg(sheet, section, stamp)
+      and document.text == drawing.section_svg(planting, section, stamp)
   }
 
   whole: List<Document> = [
-    Document { name: "bed-{number}{drawing_suffix}", text: drawing.svg(sheet, stamp) },
-    Document { name: "bed-{number}{list_suffix}", text: planting_list.text(sheet, stamp) },
+    Document { name: "bed-{number}{drawing_suffix}", text: drawing.svg(planting, stamp) },
+    Document { name: "bed-{number}{list_suffix}", text: planting_list.text(planting, stamp) },
   ]
-  if not sheet.bed.survey.has_sections() { return whole }
-  whole + sheet.planted_sections().map(section => Document {
+  if not planting.bed.survey.has_sections() { return whole }
+  whole + planting.planted_sections().map(section => Document {
     name: "bed-{number}{section_infix}{section + 1}{drawing_suffix}",
-    text: drawing.section_svg(sheet, section, stamp),
+    text: drawing.section_svg(planting, section, stamp),
   })
 }
 
-pub fn documents_for(plan: Plan, sheets: [Sheet], stamp: Str) -> List<Document> {
+pub fn documents_for(plan: Plan, plantings: [Planting], stamp: Str) -> List<Document> {
   // Each bed's sheets come in turn, under its own number.
   claim result.size > 0
   claim result[..result.size - 1]
-    == range_list(0, sheets.size).flat_map(i => documents_of(i + 1, sheets[i], stamp))
+    == range_list(0, plantings.size).flat_map(i => documents_of(i + 1, plantings[i], stamp))
 
-  // The order comes last. It counts those very sheets, with the plan's spares.
+  // The order comes last. It counts those very plantings, with the plan's spares.
   claim result[result.size - 1].name == "nursery-order.txt"
   claim result[result.size - 1].text
-    == order.text(order.items_for(sheets, plan.spares), plan.spares, stamp)
+    == order.text(order.items_for(plantings, plan.spares), plan.spares, stamp)
 
   var documents = List<Document>()
-  for i, sheet in sheets { documents.append(documents_of(i + 1, sheet, stamp)) }
+  for i, planting in plantings { documents.append(documents_of(i + 1, planting, stamp)) }
 
-  items = order.items_for(sheets, plan.spares)
+  items = order.items_for(plantings, plan.spares)
   documents + [Document { name: order_name, text: order.text(items, plan.spares, stamp) }]
 }

@@ -1,10 +1,10 @@
-import ./helpers { sheet_of, small_sheet }
+import ./helpers { planting_of, small_planting }
 
 test "the code changes with the plan's text, and with the layout" {
-  sheet = small_sheet()
-  fewer = sheet_of(sheet.bed, sheet.layout.plants[1..])
-  expect stamp_of("a", [sheet]) != stamp_of("b", [sheet])
-  expect stamp_of("a", [sheet]) != stamp_of("a", [fewer])
+  planting = small_planting()
+  fewer = planting_of(planting.bed, planting.layout.plants[1..])
+  expect stamp_of("a", [planting]) != stamp_of("b", [planting])
+  expect stamp_of("a", [planting]) != stamp_of("a", [fewer])
 }
 
 test "only a section's drawing is named like one" {

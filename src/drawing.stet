@@ -5,7 +5,7 @@ import ./geometry { Bounds, Length, Point, Polygon, Segment }
 import ./layout { Plant }
 import ./lines { meters }
 import ./pegs { Pegs }
-import ./sheet { Entry, Sheet, count_among }
+import ./planting { Entry, Planting, count_among }
 import ./site { Site }
 import ./species { Spread }
 
@@ -70,41 +70,45 @@ data Subject {
   neighbors: List<Plant> = [],
 }
 
-pub fn svg(sheet: Sheet, stamp: Str) -> Text {
-  bed = sheet.bed
+pub fn svg(planting: Planting, stamp: Str) -> Text {
+  bed = planting.bed
   subject = Subject {
     title: bed.name,
     frame: Frame.around(Bounds.around(bed.site.outline.corners() + bed.survey.pegs)),
     pairs: bed.survey.pairs.map(pair => pair.pegs),
-    clumps: sheet.clumps(),
+    clumps: planting.clumps(),
   }
 
-  draw(sheet, subject, stamp)
+  draw(planting, subject, stamp)
 }
 
-pub fn section_svg(sheet: Sheet, section: Size, stamp: Str) -> Text {
-  pair = sheet.bed.survey.pairs[section].pegs
-  (a, b) = sheet.bed.survey.letters(section)
-  clumps = sheet.clumps_in(section)
+pub fn section_svg(planting: Planting, section: Size, stamp: Str) -> Text {
+  pair = planting.bed.survey.pairs[section].pegs
+  (a, b) = planting.bed.survey.letters(section)
+  clumps = planting.clumps_in(section)
   var shown: List<Point> = [pair.a, pair.b]
   for entry in clumps.flat_map(entries => entries) {
-    shown.extend(Bounds.near(entry.plant.stem, spread_of(sheet, entry.plant).ceil_div(2)).corners())
+    shown.extend(
+      Bounds.near(entry.plant.stem, spread_of(planting, entry.plant).ceil_div(2)).corners()
+    )
   }
 
   frame = Frame.around(Bounds.around(shown))
-  neighbors = sheet.layout.plants.filter(plant => {
-    leaves = Mark(plant.stem, F64(spread_of(sheet, plant)) / 2.0)
+  neighbors = planting.layout.plants.filter(plant => {
+    leaves = Mark(plant.stem, F64(spread_of(planting, plant)) / 2.0)
     plant.section != section and frame.inset(leaves) > -leaves.reach
   })
 
-  title = "{sheet.bed.name}, section {section + 1}: pegs {a} and {b}"
-  draw(sheet, Subject { title, frame, pairs: [pair], clumps, neighbors }, stamp)
+  title = "{planting.bed.name}, section {section + 1}: pegs {a} and {b}"
+  draw(planting, Subject { title, frame, pairs: [pair], clumps, neighbors }, stamp)
 }
 
-fn spread_of(sheet: Sheet, plant: Plant) -> Spread { sheet.layout.species[plant.species].spread }
+fn spread_of(planting: Planting, plant: Plant) -> Spread {
+  planting.layout.species[plant.species].spread
+}
 
-fn draw(sheet: Sheet, subject: Subject, stamp: Str) -> Text {
-  (bed, frame, pixel) = (sheet.bed, subject.frame, subject.frame.pixel)
+fn draw(planting: Planting, subject: Subject, stamp: Str) -> Text {
+  (bed, frame, pixel) = (planting.bed, subject.frame, subject.frame.pixel)
   plant_rows = bed.mix.size + min(subject.neighbors.size, 1)
   key_top = heading_height + frame.height + row_height
   height = key_top + row_height * (max(plant_rows, 5 + max(height_limits(bed.site).size, 1)) + 2)
@@ -114,13 +118,13 @@ fn draw(sheet: Sheet, subject: Subject, stamp: Str) -> Text {
     <text x="{margin}" y="42" font-size="24" font-weight="bold">{subject.title}</text>
     <text x="{margin}" y="62">{stamp}</text>
     <svg y="{heading_height}" width="{page_width}" height="{frame.height}" viewBox="{frame.view_box()}" text-anchor="middle">
-    {ground(sheet, pixel)}
-    {subject.neighbors.map(plant => neighbor(sheet, plant, pixel))}{subject.clumps.map(entries => clump(sheet, entries, pixel))}
-    {markers(sheet, pixel)}
-    {pegs(sheet, subject)}
-    {subject.clumps.flat_map(entries => entries).map(entry => plant_number(sheet, entry, pixel))}
+    {ground(planting, pixel)}
+    {subject.neighbors.map(plant => neighbor(planting, plant, pixel))}{subject.clumps.map(entries => clump(planting, entries, pixel))}
+    {markers(planting, pixel)}
+    {pegs(planting, subject)}
+    {subject.clumps.flat_map(entries => entries).map(entry => plant_number(planting, entry, pixel))}
     </svg>
-    <g transform="translate({margin} {key_top})">{key(sheet, subject)}{scale_bar(pixel)}</g>
+    <g transform="translate({margin} {key_top})">{key(planting, subject)}{scale_bar(pixel)}</g>
     </svg>
 
     """
@@ -152,8 +156,8 @@ fn label(mark: Mark, size: F64, text: Str) -> Html {
 }
 
 // What lies under the plants.
-fn ground(sheet: Sheet, pixel: F64) -> Html {
-  site = sheet.bed.site
+fn ground(planting: Planting, pixel: F64) -> Html {
+  site = planting.bed.site
   var clearances = List<Html>(), paths = List<Html>()
   for sprinkler in site.sprinklers {
     at = sprinkler.at
@@ -173,13 +177,13 @@ fn ground(sheet: Sheet, pixel: F64) -> Html {
     <polygon points="{corners(site.outline)}" fill="{soil}"/>
     <g fill="white" stroke="{water}" stroke-width="{number(1.5 * pixel)}">{clearances}</g>
     <g stroke="{paving}" stroke-linecap="round">{paths}</g>
-    <g stroke="{lawn}" stroke-width="{number(7.0 * pixel)}" stroke-linecap="round">{sheet.bed.viewing_edges.map(edge => line(edge.segment))}</g>
+    <g stroke="{lawn}" stroke-width="{number(7.0 * pixel)}" stroke-linecap="round">{planting.bed.viewing_edges.map(edge => line(edge.segment))}</g>
     <polygon points="{corners(site.outline)}" fill="none" stroke="{ink}" stroke-width="{number(1.5 * pixel)}"/>
     """
 }
 
-fn neighbor(sheet: Sheet, plant: Plant, pixel: F64) -> Html {
-  (at, spread) = (plant.stem, F64(spread_of(sheet, plant)))
+fn neighbor(planting: Planting, plant: Plant, pixel: F64) -> Html {
+  (at, spread) = (plant.stem, F64(spread_of(planting, plant)))
   """
     <circle cx="{at.x}" cy="{-at.y}" r="{number(spread / 2.0)}" fill="{color(plant.species, pale)}" stroke="{pale_rim}" stroke-width="{number(min(pixel, spread / 24.0))}"/>
 
@@ -187,9 +191,9 @@ fn neighbor(sheet: Sheet, plant: Plant, pixel: F64) -> Html {
 }
 
 // The plants are drawn over dark rims, so that only the outside of the whole clump is outlined.
-fn clump(sheet: Sheet, entries: [Entry], pixel: F64) -> Html {
+fn clump(planting: Planting, entries: [Entry], pixel: F64) -> Html {
   species = entries[0].plant.species
-  kind = sheet.layout.species[species]
+  kind = planting.layout.species[species]
   spread = F64(kind.spread)
   radius = number(spread / 2.0)
   line_width = min(pixel, spread / 24.0)
@@ -215,15 +219,15 @@ fn clump(sheet: Sheet, entries: [Entry], pixel: F64) -> Html {
 }
 
 // A number keeps to a circle that its neighbors' numbers can't reach, however the leaves overlap.
-fn number_mark(sheet: Sheet, entry: Entry, pixel: F64) -> Mark {
-  spread = F64(spread_of(sheet, entry.plant))
-  spacing = spread * F64(100 - sheet.layout.overlap) / 100.0
+fn number_mark(planting: Planting, entry: Entry, pixel: F64) -> Mark {
+  spread = F64(spread_of(planting, entry.plant))
+  spacing = spread * F64(100 - planting.layout.overlap) / 100.0
   Mark(entry.plant.stem, min(min(0.42 * spread, spacing / 2.0), 14.0 * pixel))
 }
 
 // These go on last, so that nothing hides one. The first plant shows its clump's number.
-fn plant_number(sheet: Sheet, entry: Entry, pixel: F64) -> Html {
-  mark = number_mark(sheet, entry, pixel)
+fn plant_number(planting: Planting, entry: Entry, pixel: F64) -> Html {
+  mark = number_mark(planting, entry, pixel)
   text = "{if entry.number == 1 { entry.clump_number } else { entry.number }}"
   size = mark.reach * 2.5 / F64(max(text.size, 2))
   if entry.number > 1 {
@@ -250,8 +254,8 @@ fn dashes(rank: Size, pixel: F64) -> Text {
 }
 
 // What has to show above the leaves.
-fn markers(sheet: Sheet, pixel: F64) -> List<Html> {
-  site = sheet.bed.site
+fn markers(planting: Planting, pixel: F64) -> List<Html> {
+  site = planting.bed.site
   limits = height_limits(site)
   var parts = List<Html>()
   for sight_line in site.sight_lines {
@@ -272,8 +276,8 @@ fn markers(sheet: Sheet, pixel: F64) -> List<Html> {
 }
 
 // Each pair's line, and each peg once with its letter.
-fn pegs(sheet: Sheet, subject: Subject) -> Html {
-  (survey, frame, pixel) = (sheet.bed.survey, subject.frame, subject.frame.pixel)
+fn pegs(planting: Planting, subject: Subject) -> Html {
+  (survey, frame, pixel) = (planting.bed.survey, subject.frame, subject.frame.pixel)
   var partners = Map<Point, Point>()
   for pair in subject.pairs {
     for (own, other) in [(pair.a, pair.b), (pair.b, pair.a)] {
@@ -283,8 +287,8 @@ fn pegs(sheet: Sheet, subject: Subject) -> Html {
 
   var taken = subject.clumps
       .flat_map(entries => entries)
-      .map(entry => number_mark(sheet, entry, pixel))
-    + sheet.bed.site.sprinklers.map(sprinkler => Mark(sprinkler.at, head_radius * pixel))
+      .map(entry => number_mark(planting, entry, pixel))
+    + planting.bed.site.sprinklers.map(sprinkler => Mark(sprinkler.at, head_radius * pixel))
   var parts = List<Html>()
   for own, other in partners {
     var obstacles = partners.keys().filter(at => at != own).map(at => Mark(at, peg_radius * pixel))
@@ -349,9 +353,9 @@ fn peg(at: Point, tag: Mark, letter: Str, pixel: F64) -> Html {
     """
 }
 
-fn key(sheet: Sheet, subject: Subject) -> List<Html> {
+fn key(planting: Planting, subject: Subject) -> List<Html> {
   var rows = List<Html>()
-  for i, species in sheet.layout.species {
+  for i, species in planting.layout.species {
     y = row_height * i
     rows.push("""
       <circle cx="10" cy="{y - 5}" r="10" fill="{color(i, 76)}" stroke="{ink}"/>
@@ -361,7 +365,7 @@ fn key(sheet: Sheet, subject: Subject) -> List<Html> {
   }
 
   if not subject.neighbors.is_empty() {
-    y = row_height * sheet.layout.species.size
+    y = row_height * planting.layout.species.size
     rows.push("""
       <circle cx="10" cy="{y - 5}" r="10" fill="{color(subject.neighbors[0].species, pale)}" stroke="{pale_rim}"/>
       <text x="28" y="{y}">Pale plants are in other sections</text>
@@ -379,7 +383,7 @@ fn key(sheet: Sheet, subject: Subject) -> List<Html> {
     <text x="34" y="78">Sprinkler</text>
     <circle cx="12" cy="99" r="{peg_radius}" fill="none" stroke="{paint}" stroke-width="2.5"/>
     <text x="34" y="104">Peg, where its letter has had to move aside</text>
-    {sight_line_key(height_limits(sheet.bed.site))}
+    {sight_line_key(height_limits(planting.bed.site))}
     </g>
     """)
   rows

@@ -1,9 +1,11 @@
-import ./helpers { at, long_sheet, pair, plain_bed, rectangle, sheet_of, small_sheet, survey_of }
+import ./helpers {
+  at, long_planting, pair, plain_bed, rectangle, planting_of, small_planting, survey_of,
+}
 import ./plan { Bed }
 import ./site { SightLine }
 
 test "each plant is drawn once, at its spot and its full spread, under its label" {
-  drawn = svg(small_sheet(), "Plan 1")
+  drawn = svg(small_planting(), "Plan 1")
   expect drawn.count("id='plant-") == 4
   expect drawn.contains(
     "<circle id='plant-1.2' cx='3499' cy='-3002' r='250'><title>1.2 Aloe</title>"
@@ -13,22 +15,22 @@ test "each plant is drawn once, at its spot and its full spread, under its label
 }
 
 test "a name can't break the markup" {
-  drawn = svg(small_sheet(), "Plan 1")
+  drawn = svg(small_planting(), "Plan 1")
   expect drawn.contains("1 x Sage &amp; &lt;thyme&gt;") and not drawn.contains("<thyme>")
 }
 
 test "an empty bed can be drawn, whatever its shape" {
   (width, depth) = each((1, 1), (100_000_000, 1), (1, 100_000_000))
-  drawn = svg(sheet_of(plain_bed(width, depth, small_sheet().bed.mix), []), "Plan 1")
+  drawn = svg(planting_of(plain_bed(width, depth, small_planting().bed.mix), []), "Plan 1")
   expect drawn.count("id='plant-") == 0 and drawn.contains("0 x Aloe")
 }
 
 // The drawing's shapes, without the order in the file, which can't be seen on paper.
 fn shapes_with(sight_lines: [SightLine]) -> List<Text> {
-  var bed = small_sheet().bed
+  var bed = small_planting().bed
   bed.site.sight_lines = copy sight_lines
   var shapes = List<Text>()
-  for shape in svg(sheet_of(bed, []), "Plan 1").split('<') { shapes.push(shape.trim()) }
+  for shape in svg(planting_of(bed, []), "Plan 1").split('<') { shapes.push(shape.trim()) }
   shapes.sorted()
 }
 
@@ -46,7 +48,7 @@ test "the drawing shows which sight line has which limit" {
 }
 
 test "a bed's drawing has every section's plants and line, and each peg once" {
-  drawn = svg(long_sheet(), "Plan 1")
+  drawn = svg(long_planting(), "Plan 1")
   expect drawn.count("id='plant-") == 4
   expect ["A", "B", "C", "D"].all(letter => drawn.count(">{letter}</text>") == 1)
   expect drawn.contains(
@@ -56,11 +58,11 @@ test "a bed's drawing has every section's plants and line, and each peg once" {
 
 test "26 pegs that crowd one corner all have their letters in the frame, and apart" {
   survey = survey_of(none, List.filled_by(25, i => pair(i, -1, i + 1, -1)))
-  sheet = sheet_of(Bed { ..plain_bed(900_000, 3000, small_sheet().bed.mix), survey }, [])
+  planting = planting_of(Bed { ..plain_bed(900_000, 3000, small_planting().bed.mix), survey }, [])
   frame = Frame.around(Bounds.around([at(0, -1000), at(900_000, 3000)]))
   subject = Subject { title: "", frame, pairs: survey.pairs.map(line => line.pegs), clumps: [] }
   var tags = List<Mark>()
-  for shape in pegs(sheet, subject).xml().split('<').filter(shape => shape.starts_with("rect")) {
+  for shape in pegs(planting, subject).xml().split('<').filter(shape => shape.starts_with("rect")) {
     [_, x, _, y, ..] = shape.split('"').list() else panic("a box starts with its corner")
     reach = tag_reach * frame.pixel
     [left, top] =
@@ -74,7 +76,7 @@ test "26 pegs that crowd one corner all have their letters in the frame, and apa
 }
 
 test "a section's drawing labels and counts only its own plants, and has only its own pegs" {
-  drawn = section_svg(long_sheet(), 2, "Plan 1")
+  drawn = section_svg(long_planting(), 2, "Plan 1")
   expect drawn.contains(">Test, section 3: pegs D and B<") and drawn.contains(">Plan 1<")
   expect drawn.count("id='plant-") == 2
   expect drawn.contains("<circle id='plant-3.2' cx='12501' cy='-3002' r='250'>")
@@ -87,8 +89,8 @@ test "a section's drawing labels and counts only its own plants, and has only it
 
 test "a plant of another section that's in the frame is pale, and has no number" {
   other = Plant { stem: at(8300, 400), species: 0, clump: 4, section: 2 }
-  sheet = sheet_of(long_sheet().bed, long_sheet().layout.plants + [other])
-  drawn = section_svg(sheet, 0, "Plan 1")
+  planting = planting_of(long_planting().bed, long_planting().layout.plants + [other])
+  drawn = section_svg(planting, 0, "Plan 1")
   expect drawn.contains(`<circle cx="8300" cy="-400" r="200" fill="hsl(205, 60%, 94%)"`)
   expect drawn.count("id='plant-") == 2 and drawn.contains(">1 x Sage") and drawn.contains("Pale")
 }

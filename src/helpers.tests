@@ -3,7 +3,7 @@ import ./geometry { Coordinate, Length, Point, Polygon, Segment }
 import ./layout { Layout, Plant }
 import ./pegs { Pegs }
 import ./plan { Bed, Ingredient, ViewingEdge }
-import ./sheet { Sheet }
+import ./planting { Planting }
 import ./site { Site }
 import ./species { Species, Spread, usual_clump_size }
 import ./survey { Pair, Survey, Tape }
@@ -67,21 +67,21 @@ pub fn plain_bed(width: Coordinate, depth: Coordinate, mix: [Ingredient]) -> Bed
   }
 }
 
-// A sheet for plants that were placed by hand.
-pub fn sheet_of(bed: Bed, plants: [Plant]) -> Sheet {
+// A planting whose plants were placed by hand.
+pub fn planting_of(bed: Bed, plants: [Plant]) -> Planting {
   var layout = Layout(bed.site, bed.survey, bed.mix.map(ingredient => ingredient.species), 0)
   for plant in plants { expect layout.add(plant) }
-  Sheet(bed, layout)
+  Planting(bed, layout)
 }
 
 // One sage at the front, and three aloes in a row at the back.
-pub fn small_sheet() -> Sheet {
+pub fn small_planting() -> Planting {
   mix = [
     Ingredient { species: plant_of("Sage & <thyme>", 400, 300), share: 20 },
     Ingredient { species: plant_of("Aloe", 500, 800), share: 80 },
   ]
   bed = Bed { ..plain_bed(8000, 4000, mix), survey: one_pair(at(0, 0), at(8000, 0)) }
-  sheet_of(bed, [
+  planting_of(bed, [
     Plant { stem: at(4000, 200), species: 0, clump: 0 },
     Plant { stem: at(3499, 3002), species: 1, clump: 1 },
     Plant { stem: at(4000, 3000), species: 1, clump: 1 },
@@ -90,9 +90,9 @@ pub fn small_sheet() -> Sheet {
 }
 
 // Three sections, of which the second is empty. The third has the clump that's farthest back.
-pub fn long_sheet() -> Sheet {
+pub fn long_planting() -> Planting {
   survey = survey_of(10_000, [pair(0, 0, 8, 0), pair(8, 0, 8, -9), pair(16, 0, 8, 0)])
-  sheet_of(Bed { ..plain_bed(16_000, 7000, small_sheet().bed.mix), survey }, [
+  planting_of(Bed { ..plain_bed(16_000, 7000, small_planting().bed.mix), survey }, [
     Plant { stem: at(4000, 200), species: 0, clump: 0, section: 0 },
     Plant { stem: at(12_000, 3000), species: 1, clump: 1, section: 2 },
     Plant { stem: at(12_501, 3002), species: 1, clump: 1, section: 2 },

@@ -5,12 +5,12 @@
 import cli
 import io
 import ./advice
-import ./documents { documents_for, sheets_for, stamp_of }
+import ./documents { documents_for, plantings_for, stamp_of }
 import ./folder { PlanInTheWay, replace_documents }
 import ./lines { Mistake }
 import ./order
 import ./plan
-import ./sheet { Entry, Sheet }
+import ./planting { Entry, Planting }
 import ./substitution { with_substitutes }
 
 // Fills planting beds with clumps, and writes drawings, tape measurements and a nursery order.
@@ -28,8 +28,8 @@ claim before replace_documents(folder, documents, _) {
     folder == options.out.path() and any io.read_text(path, _) returned text {
       path == options.plan.path()
         and plan.parse(text) returns parsed
-        and with_substitutes(sheets_for(parsed), parsed.substitutions) returns sheets
-        and documents == documents_for(parsed, sheets, stamp_of(text, sheets))
+        and with_substitutes(plantings_for(parsed), parsed.substitutions) returns plantings
+        and documents == documents_for(parsed, plantings, stamp_of(text, plantings))
     }
   }
 }
@@ -51,13 +51,15 @@ fn counts(clumps: [[Entry]]) -> Text {
   "{plants.with_noun("plant", "plants")} in {clumps.size.with_noun("clump", "clumps")}"
 }
 
-fn print_counts(bed_number: Int, sheet: Sheet) {
-  Console.print("Bed {bed_number}, {sheet.bed.name}: {counts(sheet.clumps())}")
-  survey = sheet.bed.survey
+fn print_counts(bed_number: Int, planting: Planting) {
+  Console.print("Bed {bed_number}, {planting.bed.name}: {counts(planting.clumps())}")
+  survey = planting.bed.survey
   if not survey.has_sections() { return }
   for section in 0..survey.pairs.size {
     (a, b) = survey.letters(section)
-    Console.print("  Section {section + 1}, pegs {a} and {b}: {counts(sheet.clumps_in(section))}")
+    Console.print(
+      "  Section {section + 1}, pegs {a} and {b}: {counts(planting.clumps_in(section))}"
+    )
   }
 }
 
@@ -67,12 +69,12 @@ fn main() -> u8 {
   options = cli.read<Options>("bedsheets") catch e { return cli.report(e) }
   text = io.read_text(options.plan.path()) catch e { return report(2, "{e.unquoted()}") }
   parsed = plan.parse(text) catch e { return report_mistake(options.plan.text(), e) }
-  laid_out = sheets_for(parsed)
-  sheets = with_substitutes(laid_out, parsed.substitutions) catch e {
+  laid_out = plantings_for(parsed)
+  plantings = with_substitutes(laid_out, parsed.substitutions) catch e {
     return report_mistake(options.plan.text(), e)
   }
 
-  documents = documents_for(parsed, sheets, stamp_of(text, sheets))
+  documents = documents_for(parsed, plantings, stamp_of(text, plantings))
   replace_documents(options.out.path(), documents, options.plan.path()) catch e {
     return match e {
       PlanInTheWay(file) =>
@@ -81,10 +83,10 @@ fn main() -> u8 {
     }
   }
 
-  for i, sheet in sheets {
-    print_counts(i + 1, sheet)
-    for warning in advice.warnings(sheet, laid_out[i], parsed.substitutions) {
-      io.print_error("warning: {sheet.bed.name}: {warning}")
+  for i, planting in plantings {
+    print_counts(i + 1, planting)
+    for warning in advice.warnings(planting, laid_out[i], parsed.substitutions) {
+      io.print_error("warning: {planting.bed.name}: {warning}")
     }
   }
 

@@ -128,7 +128,7 @@ test "two runs at once leave the sheets of just one of them" with scenarios {
   with_tool(() => check_concurrent("two -o o", "one -o o"))
 }
 
-fn stamp_for(text: Str) -> Text { stamp_of(text, sheets_for(plan.parse(text))) }
+fn stamp_for(text: Str) -> Text { stamp_of(text, plantings_for(plan.parse(text))) }
 
 test "whatever fails, the sheets are of one plan, and complete if there's an order" with scenarios {
   with_tool(() => {
@@ -863,7 +863,7 @@ test "a stray view line still counts" with scenarios {
     expect has("o/bed-1-drawing.svg", "<line x1='20000' y1='-30000' x2='28000' y2='-30000'/>")
   })
 
-  plants = sheets_for(plan.parse(text))[0].layout.plants
+  plants = plantings_for(plan.parse(text))[0].layout.plants
   shrubs = plants.filter(plant => plant.species == 0)
   expect shrubs.sum(plant => plant.stem.y) < 1500 * shrubs.size
 }

@@ -1,7 +1,7 @@
 // The nursery order. The beds are added up first, so that they share their part-used trays.
 import unicode
 import ./plan { Percent }
-import ./sheet { Sheet }
+import ./planting { Planting }
 import ./species { Species }
 
 // `spares` is all that's ordered and not planted: those asked for, and the rest of the last tray.
@@ -35,29 +35,33 @@ fn Item.new(species: Species, planted: Int, spares: Percent) -> Item {
 }
 
 // How many of this species are on the drawings and the lists.
-pub spec fn plants_in(sheets: [Sheet], species: Species) -> Int {
-  sheets.sum(
-    sheet => sheet.entries.count(entry => sheet.layout.species.get(entry.plant.species) == species)
+pub spec fn plants_in(plantings: [Planting], species: Species) -> Int {
+  plantings.sum(
+    planting => planting.entries.count(
+      entry => planting.layout.species.get(entry.plant.species) == species
+    )
   )
 }
 
-pub fn count_in(sheets: [Sheet], species: Species) -> Int {
-  claim result == plants_in(sheets, species)
+pub fn count_in(plantings: [Planting], species: Species) -> Int {
+  claim result == plants_in(plantings, species)
 
-  sheets.sum(
-    sheet => sheet.entries.count(entry => sheet.layout.species.get(entry.plant.species) == species)
+  plantings.sum(
+    planting => planting.entries.count(
+      entry => planting.layout.species.get(entry.plant.species) == species
+    )
   )
 }
 
-pub fn items_for(sheets: [Sheet], spares: Percent) -> List<Item> {
+pub fn items_for(plantings: [Planting], spares: Percent) -> List<Item> {
   claim every item in result {
-    item.planted == plants_in(sheets, item.species) and has_fewest_trays(item, spares)
+    item.planted == plants_in(plantings, item.species) and has_fewest_trays(item, spares)
   }
 
   // Nothing that's planted is left off the order, and nothing is ordered twice.
-  claim every sheet in sheets {
-    every species in sheet.layout.species {
-      if plants_in(sheets, species) > 0 {
+  claim every planting in plantings {
+    every species in planting.layout.species {
+      if plants_in(plantings, species) > 0 {
         any item in result { item.species == species }
       }
     }
@@ -68,16 +72,16 @@ pub fn items_for(sheets: [Sheet], spares: Percent) -> List<Item> {
   }
 
   var items = List<Item>()
-  candidates = sheets.flat_map(sheet => sheet.layout.species)
+  candidates = plantings.flat_map(planting => planting.layout.species)
   for done, species in candidates {
     invariant every earlier in candidates[..done] {
-      if plants_in(sheets, earlier) > 0 {
+      if plants_in(plantings, earlier) > 0 {
         any item in items { item.species == earlier }
       }
     }
 
     if items.any(item => item.species == species) { continue }
-    planted = count_in(sheets, species)
+    planted = count_in(plantings, species)
     if planted > 0 { items.push(Item(species, planted, spares)) }
   }
 

@@ -1,9 +1,9 @@
-import ./helpers { at, close_pegs, plain_bed, plant_of, sheet_of }
+import ./helpers { at, close_pegs, plain_bed, plant_of, planting_of }
 import ./layout { Plant }
 import ./plan { Bed, Ingredient }
 
-// A sheet with this many plants of each species.
-fn sheet_with(counts: [(Str, Int)]) -> Sheet {
+// A planting with this many plants of each species.
+fn planting_with(counts: [(Str, Int)]) -> Planting {
   mix = counts.map(((name, _)) => Ingredient { species: plant_of(name, 400, 400), share: 50 })
   var plants = List<Plant>()
   for species, (_, count) in counts {
@@ -12,7 +12,7 @@ fn sheet_with(counts: [(Str, Int)]) -> Sheet {
     }
   }
 
-  sheet_of(Bed { ..plain_bed(100_000, 100_000, mix), survey: close_pegs() }, plants)
+  planting_of(Bed { ..plain_bed(100_000, 100_000, mix), survey: close_pegs() }, plants)
 }
 
 test "spares are rounded up to whole plants, and then to whole trays" {
@@ -23,8 +23,8 @@ test "spares are rounded up to whole plants, and then to whole trays" {
 }
 
 test "beds share their trays, and what isn't planted isn't ordered" {
-  sheets = [sheet_with([("Sage", 2), ("Aloe", 7)]), sheet_with([("Fig", 0), ("Sage", 3)])]
-  expect text(items_for(sheets, 10), 10, "Plan 1") == """
+  plantings = [planting_with([("Sage", 2), ("Aloe", 7)]), planting_with([("Fig", 0), ("Sage", 3)])]
+  expect text(items_for(plantings, 10), 10, "Plan 1") == """
     NURSERY ORDER
     Plan 1
 

@@ -3,7 +3,7 @@ import unicode
 import ./geometry { Point }
 import ./lines { meters }
 import ./pegs { Pegs, Reading }
-import ./sheet { Entry, Sheet, count_among }
+import ./planting { Entry, Planting, count_among }
 
 fn instructions(a: Char, b: Char) -> Text {
   """
@@ -17,33 +17,33 @@ fn instructions(a: Char, b: Char) -> Text {
     """
 }
 
-pub fn text(sheet: Sheet, stamp: Str) -> Text {
-  survey = sheet.bed.survey
+pub fn text(planting: Planting, stamp: Str) -> Text {
+  survey = planting.bed.survey
   var out = """
-    PLANTING LIST: {sheet.bed.name}
+    PLANTING LIST: {planting.bed.name}
     {stamp}
 
-    {summary(sheet)}
+    {summary(planting)}
     All lengths are in meters.
     """
 
   if not survey.has_sections() {
     pegs = survey.pairs[0].pegs
     out.add(" Peg A is at ({place(pegs.a)}) and peg B at ({place(pegs.b)}), {apart(pegs)} apart.\n")
-    return out + readings(sheet, 0)
+    return out + readings(planting, 0)
   }
 
   out.add("\n")
-  for section in sheet.planted_sections() {
-    out.add(section_heading(sheet, section) + readings(sheet, section))
+  for section in planting.planted_sections() {
+    out.add(section_heading(planting, section) + readings(planting, section))
   }
 
   out
 }
 
-fn section_heading(sheet: Sheet, section: Size) -> Text {
-  pegs = sheet.bed.survey.pairs[section].pegs
-  (a, b) = sheet.bed.survey.letters(section)
+fn section_heading(planting: Planting, section: Size) -> Text {
+  pegs = planting.bed.survey.pairs[section].pegs
+  (a, b) = planting.bed.survey.letters(section)
   var out = """
 
     Section {section + 1}: pegs {a} ({place(pegs.a)}) and {b} ({place(pegs.b)}), {apart(pegs)} apart
@@ -51,8 +51,8 @@ fn section_heading(sheet: Sheet, section: Size) -> Text {
 
     """
 
-  clumps = sheet.clumps_in(section)
-  for i, species in sheet.layout.species {
+  clumps = planting.clumps_in(section)
+  for i, species in planting.layout.species {
     count = count_among(clumps, i)
     if count > 0 { out.add("  {count} x {species.name}\n") }
   }
@@ -60,33 +60,35 @@ fn section_heading(sheet: Sheet, section: Size) -> Text {
   out
 }
 
-fn readings(sheet: Sheet, section: Size) -> Text {
-  (a, b) = sheet.bed.survey.letters(section)
+fn readings(planting: Planting, section: Size) -> Text {
+  (a, b) = planting.bed.survey.letters(section)
   var out = "\n{instructions(a, b)}\n"
-  for clump in sheet.clumps_in(section) {
-    name = sheet.layout.species[clump[0].plant.species].name
+  for clump in planting.clumps_in(section) {
+    name = planting.layout.species[clump[0].plant.species].name
     out.add("\nClump {clump[0].clump_number}: {clump.size} x {name}\n")
     out.add("{columns("Plant", "From {a}", "From {b}")}  Side\n")
-    for entry in clump { out.add("{row(entry, sheet.layout.reading(entry.plant))}\n") }
+    for entry in clump {
+      out.add("{row(entry, planting.layout.reading(entry.plant))}\n")
+    }
   }
 
   out
 }
 
-fn summary(sheet: Sheet) -> Text {
+fn summary(planting: Planting) -> Text {
   var rows: List<List<Text>> = [["Plant", "Spread", "Height", "To plant", "Share", "Asked for"]]
-  for i, ingredient in sheet.bed.mix {
+  for i, ingredient in planting.bed.mix {
     rows.push([
       ingredient.species.name,
       meters(ingredient.species.spread),
       meters(ingredient.species.height),
-      "{sheet.layout.count_of(i)}",
-      "{sheet.share(i)}%",
+      "{planting.layout.count_of(i)}",
+      "{planting.share(i)}%",
       "{ingredient.share}%",
     ])
   }
 
-  rows.push(["Total", "", "", "{sheet.entries.size}"])
+  rows.push(["Total", "", "", "{planting.entries.size}"])
   unicode.format_table(rows, [:left, :right, :right, :right, :right, :right])
 }
 

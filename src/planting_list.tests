@@ -1,7 +1,7 @@
-import ./helpers { long_sheet, small_sheet }
+import ./helpers { long_planting, small_planting }
 
 test "clumps are listed from the back, each from its middle outward" {
-  expect text(small_sheet(), "Plan 1") == """
+  expect text(small_planting(), "Plan 1") == """
     PLANTING LIST: Test
     Plan 1
 
@@ -28,7 +28,7 @@ test "clumps are listed from the back, each from its middle outward" {
 }
 
 test "sections are listed in turn, each with what to carry there and with its own letters" {
-  expect text(long_sheet(), "Plan 1") == """
+  expect text(long_planting(), "Plan 1") == """
     PLANTING LIST: Test
     Plan 1
 

@@ -2,7 +2,7 @@
 import ./layout { Layout, Misfit, Plant, crowds, have_room }
 import ./lines { Mistake }
 import ./plan { Bed, Ingredient, Substitution }
-import ./sheet { Sheet }
+import ./planting { Planting }
 import ./site { suits_site }
 import ./species { Species }
 
@@ -19,7 +19,7 @@ pub fn planted_for(species: Species, substitutions: [Substitution]) -> Species {
 
 // Only the mix and the plants' species differ. Every plant keeps its label, spot, clump and
 // section.
-spec fn has_same_holes(before: Sheet, after: Sheet, substitutions: [Substitution]) -> Bool {
+spec fn has_same_holes(before: Planting, after: Planting, substitutions: [Substitution]) -> Bool {
   after.bed == Bed { ..before.bed, mix: after.bed.mix }
     and after.layout.overlap == before.layout.overlap
     and after.entries.size == before.entries.size
@@ -46,38 +46,43 @@ spec fn has_misfit(layout: Layout, substitutions: [Substitution]) -> Bool {
 }
 
 // Fails with a Mistake if a substitute doesn't fit one of its holes.
-pub fn with_substitutes(sheets: [Sheet], substitutions: [Substitution]) -> List<Sheet> {
-  claim if substitutions.is_empty() { succeeds and identical(result, sheets) }
+pub fn with_substitutes(plantings: [Planting], substitutions: [Substitution]) -> List<Planting> {
+  claim if substitutions.is_empty() { succeeds and identical(result, plantings) }
   claim if fails {
-    any sheet in sheets { has_misfit(sheet.layout, substitutions) }
+    any planting in plantings { has_misfit(planting.layout, substitutions) }
   }
 
   claim if succeeds {
-    result.size == sheets.size
-      and every i, sheet in result { has_same_holes(sheets[i], sheet, substitutions) }
+    result.size == plantings.size
+      and every i, planting in result { has_same_holes(plantings[i], planting, substitutions) }
   }
 
-  sheets.map(sheet => substituted(sheet, substitutions))
+  plantings.map(planting => substituted(planting, substitutions))
 }
 
 // Whoever has dug the holes from the old list will find the same readings on the new one.
-pub proof fn readings_stay(before: Sheet, after: Sheet, substitutions: [Substitution], i: Size) {
+pub proof fn readings_stay(
+  before: Planting,
+  after: Planting,
+  substitutions: [Substitution],
+  i: Size,
+) {
   require has_same_holes(before, after, substitutions), i < before.entries.size
   claim after.layout.reading(after.entries[i].plant)
     == before.layout.reading(before.entries[i].plant)
 }
 
-fn substituted(sheet: Sheet, substitutions: [Substitution]) -> Sheet {
-  claim if substitutions.is_empty() { succeeds and identical(result, sheet) }
-  claim if fails { has_misfit(sheet.layout, substitutions) }
-  claim if succeeds { has_same_holes(sheet, result, substitutions) }
+fn substituted(planting: Planting, substitutions: [Substitution]) -> Planting {
+  claim if substitutions.is_empty() { succeeds and identical(result, planting) }
+  claim if fails { has_misfit(planting.layout, substitutions) }
+  claim if succeeds { has_same_holes(planting, result, substitutions) }
 
-  planted = sheet.layout.species.map(species => planted_for(species, substitutions))
-  if planted == sheet.layout.species { return sheet }
+  planted = planting.layout.species.map(species => planted_for(species, substitutions))
+  if planted == planting.layout.species { return planting }
 
-  mix = merged(sheet.bed.mix, substitutions)
+  mix = merged(planting.bed.mix, substitutions)
   new_indexes = planted.map(species => index_in(mix, species))
-  sheet.replanted(mix, new_indexes) catch misfit { fail blame(sheet, substitutions, misfit) }
+  planting.replanted(mix, new_indexes) catch misfit { fail blame(planting, substitutions, misfit) }
 }
 
 spec fn asked_for(species: Species, mix: [Ingredient], substitutions: [Substitution]) -> Int {
@@ -113,29 +118,34 @@ fn index_in(mix: [Ingredient], species: Species) -> Size {
   mix.find_where(row => row.species == species) else panic("all that's planted is in the mix")
 }
 
-fn blame(sheet: Sheet, substitutions: [Substitution], misfit: Misfit) -> Mistake {
+fn blame(planting: Planting, substitutions: [Substitution], misfit: Misfit) -> Mistake {
   (plant, problem) = match misfit {
     :harms(misplaced, harm) => (misplaced, "{harm.phrase}")
     :crowded(a, b) => {
-      (intruder, other) = if intrudes(sheet, substitutions, a, b) { (a, b) } else { (b, a) }
-      name = planted_for(sheet.species_of(other), substitutions).name
-      (intruder, "crowd plant {sheet.label_of(other)} ({name})")
+      (intruder, other) = if intrudes(planting, substitutions, a, b) { (a, b) } else { (b, a) }
+      name = planted_for(planting.species_of(other), substitutions).name
+      (intruder, "crowd plant {planting.label_of(other)} ({name})")
     }
   }
 
-  line = substitutions.first_where(line => line.original == sheet.species_of(plant))
+  line = substitutions.first_where(line => line.original == planting.species_of(plant))
     else panic("the original fitted, so this is a substitute")
   Mistake {
     line: line.line_number,
-    message: "'{line.substitute.name}' can't replace '{line.original.name}' in {sheet.bed.name}: "
-      + "plant {sheet.label_of(plant)} would {problem}",
+    message: "'{line.substitute.name}' can't replace '{line.original.name}' in {planting.bed.name}: "
+      + "plant {planting.label_of(plant)} would {problem}",
   }
 }
 
 // Whether the plant would crowd its neighbor even if that one grew no wider.
-fn intrudes(sheet: Sheet, substitutions: [Substitution], plant: Plant, neighbor: Plant) -> Bool {
-  spread = planted_for(sheet.species_of(plant), substitutions).spread
-  other = sheet.species_of(neighbor)
+fn intrudes(
+  planting: Planting,
+  substitutions: [Substitution],
+  plant: Plant,
+  neighbor: Plant,
+) -> Bool {
+  spread = planted_for(planting.species_of(plant), substitutions).spread
+  other = planting.species_of(neighbor)
   other_spread = min(other.spread, planted_for(other, substitutions).spread)
-  crowds(plant.stem, spread, neighbor.stem, other_spread, sheet.layout.overlap)
+  crowds(plant.stem, spread, neighbor.stem, other_spread, planting.layout.overlap)
 }

@@ -1,5 +1,5 @@
 import ./geometry { Length }
-import ./helpers { at, close_pegs, plain_bed, plant_of, rectangle, sheet_of }
+import ./helpers { at, close_pegs, plain_bed, plant_of, rectangle, planting_of }
 import ./plan { Bed }
 import ./site { SightLine, Site, Sprinkler, Walkway }
 import ./species { Spread }
@@ -18,8 +18,8 @@ fn bed_of_three() -> Bed {
 }
 
 // There's 10 cm between the sage and the aloe, and the fern stands alone.
-fn row_in(bed: Bed) -> Sheet {
-  sheet_of(bed, [
+fn row_in(bed: Bed) -> Planting {
+  planting_of(bed, [
     Plant { stem: at(2000, 2000), species: 0, clump: 0 },
     Plant { stem: at(2500, 2000), species: 1, clump: 1 },
     Plant { stem: at(7000, 2000), species: 2, clump: 2 },
@@ -40,9 +40,9 @@ test "plants that become one species share a row, and keep their clumps and labe
     Substitution { original: sage, substitute: fern, line_number: 1 },
     swap_for(aloe, 300, 900, 2),
   ]
-  sheet = substituted(row_in(bed_of_three()), lines)
-  expect sheet.bed.mix.map(row => "{row.share}% {row.species.name}") == ["70% Fern", "30% New 2"]
-  expect sheet.entries.map(entry => "{entry.label()} {sheet.species_of(entry.plant).name}")
+  planting = substituted(row_in(bed_of_three()), lines)
+  expect planting.bed.mix.map(row => "{row.share}% {row.species.name}") == ["70% Fern", "30% New 2"]
+  expect planting.entries.map(entry => "{entry.label()} {planting.species_of(entry.plant).name}")
     == ["1.1 Fern", "2.1 New 2", "3.1 Fern"]
 }
 

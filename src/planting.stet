@@ -43,7 +43,7 @@ pub spec fn is_layout_of(layout: Layout, bed: Bed) -> Bool {
     and layout.species == bed.mix.map(ingredient => ingredient.species)
 }
 
-pub type Sheet {
+pub type Planting {
   pub readonly bed: Bed,
   pub readonly layout: Layout,
   pub readonly entries: List<Entry>,
@@ -63,7 +63,7 @@ pub type Sheet {
     @layout.count_of(species) == @entries.count(entry => entry.plant.species == species)
   }
 
-pub fn Sheet.new(take bed: Bed, take layout: Layout) -> Sheet {
+pub fn Planting.new(take bed: Bed, take layout: Layout) -> Planting {
   proved require is_layout_of(layout, bed)
   claim identical(result.layout, old layout) and identical(result.bed, old bed)
 
@@ -74,12 +74,12 @@ pub fn Sheet.new(take bed: Bed, take layout: Layout) -> Sheet {
     counts_agree(entries, layout.plants, species)
   }
 
-  Sheet { bed, layout, entries }
+  Planting { bed, layout, entries }
 }
 
 // The same bed with another mix in its holes. `new_indexes` has an index into that mix for each of
 // the old one's plants. It fails with a Misfit if a plant would break a rule.
-pub fn Sheet.replanted(self, mix: [Ingredient], new_indexes: [Size]) -> Sheet {
+pub fn Planting.replanted(self, mix: [Ingredient], new_indexes: [Size]) -> Planting {
   require new_indexes.size == @bed.mix.size, new_indexes.all(index => index < mix.size)
   claim if succeeds {
     result.bed == Bed { ..@bed, mix: copy mix }
@@ -103,7 +103,7 @@ pub fn Sheet.replanted(self, mix: [Ingredient], new_indexes: [Size]) -> Sheet {
     counts_agree(entries, layout.plants, species)
   }
 
-  Sheet { bed: Bed { ..@bed, mix: copy mix }, layout, entries }
+  Planting { bed: Bed { ..@bed, mix: copy mix }, layout, entries }
 }
 
 spec fn replanted_all(plants: [Plant], new_indexes: [Size]) -> [Plant] {
@@ -115,10 +115,10 @@ proof fn stays_permutation(a: [Plant], b: [Plant], new_indexes: [Size]) {
   claim is_permutation(replanted_all(a, new_indexes), replanted_all(b, new_indexes))
 }
 
-pub fn Sheet.species_of(self, plant: Plant) -> read Species { @layout.species[plant.species] }
+pub fn Planting.species_of(self, plant: Plant) -> read Species { @layout.species[plant.species] }
 
-pub fn Sheet.label_of(self, plant: Plant) -> Text {
-  (@entries.first_where(entry => entry.plant == plant) else panic("it's on this sheet")).label()
+pub fn Planting.label_of(self, plant: Plant) -> Text {
+  (@entries.first_where(entry => entry.plant == plant) else panic("it's in this planting")).label()
 }
 
 proof fn counts_agree(entries: [Entry], plants: [Plant], species: Int) {
@@ -197,7 +197,7 @@ spec fn is_clump(entries: [Entry], clump_number: Int) -> Bool {
   }
 }
 
-pub fn Sheet.clumps(self) -> List<[Entry]> {
+pub fn Planting.clumps(self) -> List<[Entry]> {
   // No entry is lost, repeated or moved.
   claim result.flat_map(clump => clump) == @entries
   claim every i, clump in result { is_clump(clump, i + 1) }
@@ -208,7 +208,7 @@ pub fn Sheet.clumps(self) -> List<[Entry]> {
 }
 
 // A section's list, its drawing and its line in the report are all made from these.
-pub fn Sheet.clumps_in(self, section: Size) -> List<[Entry]> {
+pub fn Planting.clumps_in(self, section: Size) -> List<[Entry]> {
   // They hold just the section's entries, each once and in order.
   claim result.flat_map(clump => clump) == @entries.filter(entry => entry.plant.section == section)
 
@@ -225,7 +225,7 @@ pub fn Sheet.clumps_in(self, section: Size) -> List<[Entry]> {
   chosen
 }
 
-pub fn Sheet.planted_sections(self) -> List<Size> {
+pub fn Planting.planted_sections(self) -> List<Size> {
   claim every section in 0..@bed.survey.pairs.size {
     result.has(section) == @entries.any(entry => entry.plant.section == section)
   }
@@ -259,7 +259,7 @@ proof fn runs_are_clumps(entries: [Entry], first: Int) {
 }
 
 // The percentage of the planted ground that's under this species.
-pub fn Sheet.share(self, species: Size) -> Int {
+pub fn Planting.share(self, species: Size) -> Int {
   if @layout.plants.is_empty() { return 0 }
   areas = @layout.areas()
   (100.0 * areas[species] / areas.sum()).round().to_int() else panic("a part of a whole is finite")
