@@ -5,12 +5,12 @@
 import cli
 import io
 import ./advice
-import ./documents { documents_for, plantings_for, stamp_of }
-import ./folder { PlanInTheWay, replace_documents }
+import ./folder { PlanInTheWay, replace_sheets }
 import ./lines { Mistake }
 import ./order
 import ./plan
 import ./planting { Entry, Planting }
+import ./sheets { plantings_for, sheets_for, stamp_of }
 import ./substitution { with_substitutes }
 
 // Fills planting beds with clumps, and writes drawings, tape measurements and a nursery order.
@@ -23,18 +23,18 @@ Options is cli.Cli { plan as "PLAN", out as "-o --out DIR" }
 
 // What's saved is every sheet of the plan that was named, with its substitutes, in the folder that
 // was named.
-claim before replace_documents(folder, documents, _) {
+claim before replace_sheets(folder, sheets, _) {
   any cli.read<Options>(_, _, _, _, _) returned options {
     folder == options.out.path() and any io.read_text(path, _) returned text {
       path == options.plan.path()
         and plan.parse(text) returns parsed
         and with_substitutes(plantings_for(parsed), parsed.substitutions) returns plantings
-        and documents == documents_for(parsed, plantings, stamp_of(text, plantings))
+        and sheets == sheets_for(parsed, plantings, stamp_of(text, plantings))
     }
   }
 }
 
-claim never uses files except [io.read_text, replace_documents]
+claim never uses files except [io.read_text, replace_sheets]
 
 fn report(exit_code: u8, message: Str) -> u8 {
   io.print_error("bedsheets: {message}")
@@ -64,7 +64,7 @@ fn print_counts(bed_number: Int, planting: Planting) {
 }
 
 fn main() -> u8 {
-  claim if result == 0 { replace_documents returned _ or cli.report called }
+  claim if result == 0 { replace_sheets returned _ or cli.report called }
 
   options = cli.read<Options>("bedsheets") catch e { return cli.report(e) }
   text = io.read_text(options.plan.path()) catch e { return report(2, "{e.unquoted()}") }
@@ -74,8 +74,8 @@ fn main() -> u8 {
     return report_mistake(options.plan.text(), e)
   }
 
-  documents = documents_for(parsed, plantings, stamp_of(text, plantings))
-  replace_documents(options.out.path(), documents, options.plan.path()) catch e {
+  sheets = sheets_for(parsed, plantings, stamp_of(text, plantings))
+  replace_sheets(options.out.path(), sheets, options.plan.path()) catch e {
     return match e {
       PlanInTheWay(file) =>
         report(2, "the plan would be replaced, since {file.name} is a sheet's name")
@@ -95,6 +95,6 @@ fn main() -> u8 {
     Console.print("Substituted {count} x {line.substitute.name} for {line.original.name}")
   }
 
-  Console.print("Wrote {documents.size} files to {options.out.text()}")
+  Console.print("Wrote {sheets.size} files to {options.out.text()}")
   0
 }

@@ -5,10 +5,11 @@ import ./drawing
 import ./fill { fill }
 import ./order
 import ./plan { Plan }
-import ./planting_list
 import ./planting { Planting, is_layout_of }
+import ./planting_list
 
-pub data Document { name: Text, text: Text }
+// One file: a drawing, a planting list or the order.
+pub data Sheet { name: Text, text: Text }
 
 pub const order_name = "nursery-order.txt"
 const drawing_suffix = "-drawing.svg"
@@ -16,7 +17,7 @@ const list_suffix = "-planting.txt"
 const section_infix = "-section-"
 
 // Whether a run of this program could have written a file of this name.
-pub fn is_document_name(name: Str) -> Bool {
+pub fn is_sheet_name(name: Str) -> Bool {
   if name == order_name { return true }
   rest = name.strip_prefix("bed-") else return false
   if rest.strip_suffix(list_suffix) is some(bed) { return is_number(bed) }
@@ -54,7 +55,7 @@ pub fn stamp_of(plan_text: Str, plantings: [Planting]) -> Text {
 }
 
 // The sheets of one bed.
-fn documents_of(number: Int, planting: Planting, stamp: Str) -> List<Document> {
+fn sheets_of(number: Int, planting: Planting, stamp: Str) -> List<Sheet> {
   // It has a drawing and a list under its own number, both of the same planting.
   claim result.size >= 2
   claim result[0].name == "bed-{number}-drawing.svg"
@@ -65,37 +66,37 @@ fn documents_of(number: Int, planting: Planting, stamp: Str) -> List<Document> {
   // If it has sections, there's a drawing for each that has plants.
   claim result.size
     == 2 + if planting.bed.survey.has_sections() { planting.planted_sections().size } else { 0 }
-  claim every i, document in result[2..] {
+  claim every i, sheet in result[2..] {
     section = planting.planted_sections()[i]
-    document.name == "bed-{number}-section-{section + 1}-drawing.svg"
-      and document.text == drawing.section_svg(planting, section, stamp)
+    sheet.name == "bed-{number}-section-{section + 1}-drawing.svg"
+      and sheet.text == drawing.section_svg(planting, section, stamp)
   }
 
-  whole: List<Document> = [
-    Document { name: "bed-{number}{drawing_suffix}", text: drawing.svg(planting, stamp) },
-    Document { name: "bed-{number}{list_suffix}", text: planting_list.text(planting, stamp) },
+  whole: List<Sheet> = [
+    Sheet { name: "bed-{number}{drawing_suffix}", text: drawing.svg(planting, stamp) },
+    Sheet { name: "bed-{number}{list_suffix}", text: planting_list.text(planting, stamp) },
   ]
   if not planting.bed.survey.has_sections() { return whole }
-  whole + planting.planted_sections().map(section => Document {
+  whole + planting.planted_sections().map(section => Sheet {
     name: "bed-{number}{section_infix}{section + 1}{drawing_suffix}",
     text: drawing.section_svg(planting, section, stamp),
   })
 }
 
-pub fn documents_for(plan: Plan, plantings: [Planting], stamp: Str) -> List<Document> {
+pub fn sheets_for(plan: Plan, plantings: [Planting], stamp: Str) -> List<Sheet> {
   // Each bed's sheets come in turn, under its own number.
   claim result.size > 0
   claim result[..result.size - 1]
-    == range_list(0, plantings.size).flat_map(i => documents_of(i + 1, plantings[i], stamp))
+    == range_list(0, plantings.size).flat_map(i => sheets_of(i + 1, plantings[i], stamp))
 
   // The order comes last. It counts those very plantings, with the plan's spares.
   claim result[result.size - 1].name == "nursery-order.txt"
   claim result[result.size - 1].text
     == order.text(order.items_for(plantings, plan.spares), plan.spares, stamp)
 
-  var documents = List<Document>()
-  for i, planting in plantings { documents.append(documents_of(i + 1, planting, stamp)) }
+  var sheets = List<Sheet>()
+  for i, planting in plantings { sheets.append(sheets_of(i + 1, planting, stamp)) }
 
   items = order.items_for(plantings, plan.spares)
-  documents + [Document { name: order_name, text: order.text(items, plan.spares, stamp) }]
+  sheets + [Sheet { name: order_name, text: order.text(items, plan.spares, stamp) }]
 }

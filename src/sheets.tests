@@ -8,8 +8,8 @@ test "the code changes with the plan's text, and with the layout" {
 }
 
 test "only a section's drawing is named like one" {
-  expect is_document_name("bed-12-section-340-drawing.svg")
-  expect not is_document_name(
+  expect is_sheet_name("bed-12-section-340-drawing.svg")
+  expect not is_sheet_name(
     each(
       "bed-1-section-2-planting.txt",
       "bed-1-section-02-drawing.svg",
