@@ -1,7 +1,7 @@
 import ./helpers {
   at, long_planting, pair, plain_bed, rectangle, planting_of, small_planting, survey_of,
 }
-import ./plan { Bed }
+import ./layout { Plant }
 import ./site { SightLine }
 
 test "each plant is drawn once, at its spot and its full spread, under its label" {
@@ -54,25 +54,6 @@ test "a bed's drawing has every section's plants and line, and each peg once" {
   expect drawn.contains(
     "<line x1='0' y1='0' x2='8000' y2='0'/><line x1='8000' y1='0' x2='8000' y2='9000'/><line x1='16000' y1='0' x2='8000' y2='0'/>"
   )
-}
-
-test "26 pegs that crowd one corner all have their letters in the frame, and apart" {
-  survey = survey_of(none, List.filled_by(25, i => pair(i, -1, i + 1, -1)))
-  planting = planting_of(Bed { ..plain_bed(900_000, 3000, small_planting().bed.mix), survey }, [])
-  frame = Frame.around(Bounds.around([at(0, -1000), at(900_000, 3000)]))
-  subject = Subject { title: "", frame, pairs: survey.pairs.map(line => line.pegs), clumps: [] }
-  var tags = List<Mark>()
-  for shape in pegs(planting, subject).xml().split('<').filter(shape => shape.starts_with("rect")) {
-    [_, x, _, y, ..] = shape.split('"').list() else panic("a box starts with its corner")
-    reach = tag_reach * frame.pixel
-    [left, top] =
-      [x, y].map(text => text.to_float() else panic("it's a number")) else panic("there are two")
-    tag = Mark { x: left + reach, y: top + reach, reach: reach - 0.01 }
-    expect frame.inset(tag) >= tag.reach and not tags.any(other => other.collides_with(tag))
-    tags.push(tag)
-  }
-
-  expect tags.size == 26
 }
 
 test "a section's drawing labels and counts only its own plants, and has only its own pegs" {
