@@ -75,7 +75,8 @@
   section, with its pegs, spans more than about 50 of its smallest plants. They can still be zoomed on
   a screen.
 - A peg's letter is on the peg, unless it would hide something. Then a ring marks the peg, and a line
-  leads to the letter.
+  leads to the letter. In a bed with one pair, a letter can be pushed off the map if the pegs are almost
+  together, or among many sprinklers.
 - A section's drawing shows only its own two pegs. Its key has every plant of the mix, even with a count
   of 0, while the list names only those to carry there. An empty section isn't on the list.
 - Spares are worked out for each plant over all the beds, and rounded up.

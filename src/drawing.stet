@@ -1,9 +1,9 @@
 // The drawing of a bed or a section, as a page of SVG: a heading, the map and its key.
 import markup
 import ./drawing/frame { margin, page_width }
-import ./drawing/key { key, row_height, scale_bar }
+import ./drawing/key
 import ./drawing/map
-import ./drawing/style { height_limits, ink }
+import ./drawing/style { ink }
 import ./drawing/subject { Subject }
 import ./planting { Planting }
 
@@ -18,10 +18,9 @@ pub fn section_svg(planting: Planting, section: Size, stamp: Str) -> Text {
 }
 
 fn draw(planting: Planting, subject: Subject, stamp: Str) -> Text {
-  (bed, frame, pixel) = (planting.bed, subject.frame, subject.frame.pixel)
-  plant_rows = bed.mix.size + min(subject.neighbors.size, 1)
-  key_top = heading_height + frame.height + row_height
-  height = key_top + row_height * (max(plant_rows, 5 + max(height_limits(bed.site).size, 1)) + 2)
+  frame = subject.frame
+  key_top = heading_height + frame.height + key.row_height
+  height = key_top + key.height(planting, subject)
   page: Html = """
     <svg xmlns="http://www.w3.org/2000/svg" width="{page_width}" height="{height}" viewBox="0 0 {page_width} {height}" font-family="sans-serif" font-size="14" fill="{ink}">
     <rect width="100%" height="100%" fill="white"/>
@@ -30,7 +29,7 @@ fn draw(planting: Planting, subject: Subject, stamp: Str) -> Text {
     <svg y="{heading_height}" width="{page_width}" height="{frame.height}" viewBox="{frame.view_box()}" text-anchor="middle">
     {map.layers(planting, subject)}
     </svg>
-    <g transform="translate({margin} {key_top})">{key(planting, subject)}{scale_bar(pixel)}</g>
+    <g transform="translate({margin} {key_top})">{key.rows(planting, subject)}</g>
     </svg>
 
     """

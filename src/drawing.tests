@@ -1,5 +1,5 @@
 import ./helpers {
-  at, long_planting, pair, plain_bed, rectangle, planting_of, small_planting, survey_of,
+  at, long_planting, pair, plain_bed, planting_of, rectangle, small_planting, survey_of,
 }
 import ./layout { Plant }
 import ./site { SightLine }

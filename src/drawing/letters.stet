@@ -1,14 +1,46 @@
 // Finds room on the map for the pegs' letters. Each is in a box, which is called its tag.
 import ../geometry { Point }
 import ./frame { Frame, Mark, page_width }
+import ./style { peg_radius }
+import ./subject { Subject }
 
 // These are in pixels.
 pub const tag_reach = 10.0  // Half the side of a tag.
 const tag_step = 24         // Tags that are this far apart have a small gap between them.
 
-// A peg's letter goes on the peg, unless it would hide something. Then it moves square to the pegs'
-// line until it's clear, which it will be in the margin, if not before.
-pub fn place_tag(own: Point, other: Point, taken: [Mark], pixel: F64) -> Mark {
+// Returns each peg's tag, clear of the marks, the other pegs and their tags.
+//
+// A tag moves square to its pegs' line, which may take it out of the frame. In a bed with sections,
+// whose many tags can fill the margin, it then looks anywhere else. A bed with one pair seldom
+// needs that, and goes without so that its drawing stays the same as those that are already
+// printed.
+pub fn place_tags(subject: Subject, marks: [Mark], has_sections: Bool) -> Map<Point, Mark> {
+  frame = subject.frame
+  var partners = Map<Point, Point>()
+  for pair in subject.pairs {
+    for (own, other) in [(pair.a, pair.b), (pair.b, pair.a)] {
+      if not partners.has(own) { partners[own] = other }
+    }
+  }
+
+  var tags = Map<Point, Mark>()
+  for own, other in partners {
+    rings = partners.keys().filter(at => at != own).map(at => Mark(at, peg_radius * frame.pixel))
+    taken = rings + marks + tags.values()
+    var tag = square_to_line(own, other, taken, frame.pixel)
+    if has_sections and frame.inset(tag) < tag.reach {
+      tag = anywhere_in_frame(frame, Mark(own, tag.reach), taken) else tag
+    }
+
+    tags[own] = tag
+  }
+
+  tags
+}
+
+// A tag goes on its peg, unless it would hide something. Then it moves square to the pegs' line
+// until it's clear.
+fn square_to_line(own: Point, other: Point, taken: [Mark], pixel: F64) -> Mark {
   start = Mark(own, tag_reach * pixel)
   apart = own.distance(other)
   var tag = start, moved = 0.0
@@ -22,8 +54,8 @@ pub fn place_tag(own: Point, other: Point, taken: [Mark], pixel: F64) -> Mark {
   tag
 }
 
-// Many pegs' letters may crowd each other out of the margin. This finds room anywhere in the frame.
-pub fn nearest_clear(frame: Frame, start: Mark, taken: [Mark]) -> Mark? {
+// Returns the clear place that's nearest to the start.
+fn anywhere_in_frame(frame: Frame, start: Mark, taken: [Mark]) -> Mark? {
   var places = List<Mark>()
   for x in tag_step / 2..=page_width - tag_step / 2 by tag_step {
     for y in tag_step / 2..=frame.height - tag_step / 2 by tag_step {

@@ -4,7 +4,7 @@ import ../geometry { Point, Polygon, Segment }
 import ../layout { Plant }
 import ../planting { Entry, Planting }
 import ./frame { Mark }
-import ./letters { nearest_clear, place_tag }
+import ./letters { place_tags }
 import ./style {
   color, dashes, head_radius, height_limits, ink, lawn, number, paint, pale, pale_rim, paving,
   peg_radius, soil, warning, water,
@@ -144,31 +144,15 @@ fn markers(planting: Planting, pixel: F64) -> List<Html> {
   parts
 }
 
-// Each pair's line, and each peg once with its letter.
+// Each pair's line, and each peg once with its letter, which hides no number and no sprinkler.
 fn pegs(planting: Planting, subject: Subject) -> Html {
-  (survey, frame, pixel) = (planting.bed.survey, subject.frame, subject.frame.pixel)
-  var partners = Map<Point, Point>()
-  for pair in subject.pairs {
-    for (own, other) in [(pair.a, pair.b), (pair.b, pair.a)] {
-      if not partners.has(own) { partners[own] = other }
-    }
-  }
-
-  var taken = subject.clumps
-      .flat_map(entries => entries)
-      .map(entry => number_mark(planting, entry, pixel))
-    + planting.bed.site.sprinklers.map(sprinkler => Mark(sprinkler.at, head_radius * pixel))
+  (survey, pixel) = (planting.bed.survey, subject.frame.pixel)
+  numbers =
+    subject.clumps.flat_map(entries => entries).map(entry => number_mark(planting, entry, pixel))
+  heads = planting.bed.site.sprinklers.map(sprinkler => Mark(sprinkler.at, head_radius * pixel))
   var parts = List<Html>()
-  for own, other in partners {
-    var obstacles = partners.keys().filter(at => at != own).map(at => Mark(at, peg_radius * pixel))
-    obstacles.extend(taken)
-    var tag = place_tag(own, other, obstacles, pixel)
-    if survey.has_sections() and frame.inset(tag) < tag.reach {
-      tag = nearest_clear(frame, Mark(own, tag.reach), obstacles) else tag
-    }
-
-    taken.push(tag)
-    parts.push("\n{peg(own, tag, "{survey.letter(own)}", pixel)}")
+  for at, tag in place_tags(subject, numbers + heads, survey.has_sections()) {
+    parts.push("\n{peg(at, tag, "{survey.letter(at)}", pixel)}")
   }
 
   """
