@@ -10,7 +10,7 @@ import ./plan { Bed, Ingredient }
 import ./site { SightLine, Site, Sprinkler, Walkway }
 
 // A rectangle with its pegs this far in front of it.
-fn border(width: Int, depth: Int, setback: Int, mix: [Ingredient], seed: Int) -> Bed {
+fn rectangular_bed(width: Int, depth: Int, setback: Int, mix: [Ingredient], seed: Int) -> Bed {
   survey = one_pair(at(0, -setback), at(width, -setback))
   Bed { ..plain_bed(width, depth, mix), survey, seed }
 }
@@ -70,7 +70,7 @@ fn anywhere(width: Int, depth: Int, edit rng: Rng) -> Point {
 fn any_layout(seed: Int) -> Layout {
   var rng = random.new(seed)
   (width, depth) = (rng.between(2000, 10_000), rng.between(1000, 7000))
-  var bed = border(width, depth, rng.between(-500, 6000), any_mix(edit rng), seed)
+  var bed = rectangular_bed(width, depth, rng.between(-500, 6000), any_mix(edit rng), seed)
   notch = at(rng.between(1, width - 1), rng.between(depth / 4, depth))
   bed.site.outline = Polygon.through([
     at(0, 0),
@@ -117,7 +117,7 @@ fn any_layout(seed: Int) -> Layout {
 
 test "verbenas stay off the front of a border that has junipers and lavender" {
   mix = [part(40, 300, 1500), part(30, 450, 500), part(30, 900, 300)]
-  layout = fill(border(20_000, 8000, 6000, mix, each(1..=10)), 0)
+  layout = fill(rectangular_bed(20_000, 8000, 6000, mix, each(1..=10)), 0)
   expect layout.plants.all(plant => plant.species != 0 or plant.stem.y - 150 > 3000)
 }
 
@@ -133,7 +133,7 @@ test "a tall plant never gets the gaps that wider, shorter ones leave at the fro
   }
 
   (width, depth) = (rng.between(4 * low, 12 * low), rng.between(4 * low, 7 * low))
-  layout = fill(border(width, depth, 6000, mix, seed), rng.between(0, 10))
+  layout = fill(rectangular_bed(width, depth, 6000, mix, seed), rng.between(0, 10))
   expect layout.count_of(0) > 0
   expect layout.plants.filter(plant => plant.species == 0 and plant.stem.y < depth / 4).is_empty()
 }
@@ -159,7 +159,7 @@ test "it takes one that lies between the starting spots" {
 }
 
 test "a hedge is planted in the bays that two paths cut off" {
-  var hedge = border(24_000, 1500, 8000, [part(100, 1200, 1800)], each(1..=10))
+  var hedge = rectangular_bed(24_000, 1500, 8000, [part(100, 1200, 1800)], each(1..=10))
   hedge.site.paths = [3000, 6500].map(x => Walkway(1000, [at(x, 0), at(x, 1500)], line_number: 1))
   stems = fill(hedge, 0).plants.map(plant => plant.stem.x)
   expect stems.any(x => x < 3000) and stems.any(x => 3000 < x < 6500)
@@ -218,7 +218,7 @@ test "every bay that a plant fits is planted, whatever cuts it off" (
   }
 
   bed = Bed {
-    ..border(width, depth, 3000, mix, seed),
+    ..rectangular_bed(width, depth, 3000, mix, seed),
     site: Site { outline: turned_polygon(degrees, corners), paths, sprinklers },
   }
 
@@ -232,7 +232,7 @@ test "every bay that a plant fits is planted, whatever cuts it off" (
 
 test "a wide strip behind trees gets the ground cover, even if the shares give way" {
   mix = [part(60, 4000, 5000), part(40, 300, 200)]
-  var bed = border(21_000, 11_000, 5000, mix, each(1..=3))
+  var bed = rectangular_bed(21_000, 11_000, 5000, mix, each(1..=3))
   bed.site.paths = [Walkway(1000, [at(0, 7500), at(21_000, 7500)], line_number: 1)]
   behind = fill(bed, 0).plants.filter(plant => plant.stem.y > 8000)
   for meter in 0..21 {
@@ -267,8 +267,13 @@ test "wherever a plant still fits, it's within 50 cm of another, or in a gap amo
 
 // The tall plant's share is used up at the back, and the arm is at the front.
 test "an arm that only a tall plant fits is no gap among the shorter ones beside it" {
-  var bed =
-    border(9000, 6000, 6000, [part(10, 300, 1500), part(90, each(900, 2000), 300)], each(1..=3))
+  var bed = rectangular_bed(
+    9000,
+    6000,
+    6000,
+    [part(10, 300, 1500), part(90, each(900, 2000), 300)],
+    each(1..=3),
+  )
   corners = [at(0, 0), at(9000, 0), at(9000, 500), at(6000, 500), at(6000, 6000), at(0, 6000)]
   bed.site.outline = Polygon.through(corners) else panic("it doesn't cross itself")
   stems = fill(bed, 0).plants.map(plant => plant.stem)
@@ -278,7 +283,7 @@ test "an arm that only a tall plant fits is no gap among the shorter ones beside
 test "a border's gaps are filled without dotting it with strays" (seed: u32) {
   var rng = random.new(seed)
   mix = [30, 30, 40].map(share => part(share, rng.between(250, 740), rng.between(100, 2000)))
-  plants = fill(border(12_000, 5000, 4000, mix, seed), rng.between(0, 10)).plants
+  plants = fill(rectangular_bed(12_000, 5000, 4000, mix, seed), rng.between(0, 10)).plants
   var strays = 0
   for _, clump in plants.group_by(plant => plant.clump) {
     if clump.size < 3 { strays += clump.size }

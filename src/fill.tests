@@ -32,7 +32,7 @@ test "a border is well covered, in the shares asked for, with taller plants fart
 }
 
 // A square that's viewed from this many of its sides, with some tall plants among the short ones.
-fn square_bed(sides: Size, seed: Int) -> Bed {
+fn viewed_square(sides: Size, seed: Int) -> Bed {
   plain = plain_bed(6000, 6000, [part(80, 400, 200), part(20, 600, 1500)])
   edges = plain.site.outline.edges[..sides].map(segment => ViewingEdge { segment, line_number: 1 })
   Bed { ..plain, viewing_edges: edges, seed }
@@ -41,7 +41,7 @@ fn square_bed(sides: Size, seed: Int) -> Bed {
 test "an island that's viewed from all around has its tall plants in the middle" {
   var good = 0
   for seed in 1..=12 {
-    tall = fill(square_bed(4, seed), 0).plants.filter(plant => plant.species == 1)
+    tall = fill(viewed_square(4, seed), 0).plants.filter(plant => plant.species == 1)
     expect tall.size > 10
 
     // A tall plant against the edge would be 2.7 m or more from the center.
@@ -57,7 +57,7 @@ test "a tall plant is seldom nearer than a short one, from however many sides th
   sides = each(1..=4)
   var pairs = 0, out_of_order = 0
   for seed in 1..=6 {
-    bed = square_bed(sides, seed)
+    bed = viewed_square(sides, seed)
     plants = fill(bed, 0).plants
     short = plants.filter(plant => plant.species == 0).map(plant => bed.depth(plant.stem))
     for tall in plants.filter(plant => plant.species == 1).map(plant => bed.depth(plant.stem)) {

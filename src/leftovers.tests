@@ -1,12 +1,12 @@
 import ./helpers { at, close_pegs, part, plain_bed, survey_of }
 import ./pegs { Pegs }
 
-type Usual = Int where 50 <= it <= 3000
+type AnySpread = Int where 50 <= it <= 3000
 
 // The pegs are anywhere from right beside the tub to where the tapes cross flatly, and the two
 // pairs may have a seam in it.
 test "a gap with 5 cm to spare is found without any starting spot, whatever the pegs" (
-  spread: Usual,
+  spread: AnySpread,
   seed: u32,
 ) {
   var rng = random.new(seed)

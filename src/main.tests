@@ -1,37 +1,11 @@
 // These tests run the real main on a simulated machine.
 import server/scenarios { CommandResult, check_concurrent, read_file, run_command, write_file }
-import ./lines { meters }
-
-// Each bed has room for just one plant, which keeps the simulations quick.
-const one_bed = """
-  plant Aloe
-    spread 50cm
-    height 60cm
-    tray 6
-  bed Tub
-    outline 0,0 0.6,0 0.6,0.6 0,0.6
-    view 0,0 0.6,0
-    pegs -1,-1 2,-1
-    mix 100% Aloe
-
-  """
-
-const second_bed = """
-  bed Urn
-    outline 0,0 0.6,0 0.6,0.6 0,0.6
-    view 0,0 0.6,0
-    pegs -1,-1 2,-1
-    mix 100% Aloe
-
-  """
+import ./runs/plans {
+  alyssum, island, one_tub, plant, tub, two_tubs, verge, verge_is_bare, verge_is_beyond,
+}
 
 fn with_tool(scene: fn()) {
-  scenarios.run(
-    main,
-    autostart: false,
-    files: [("one", one_bed), ("two", one_bed + second_bed)],
-    scene,
-  )
+  scenarios.run(main, autostart: false, files: [("one", one_tub), ("two", two_tubs)], scene)
 }
 
 fn has(path: Str, wanted: Str) -> Bool { read_file(path) is some(text) and text.contains(wanted) }
@@ -44,23 +18,22 @@ test "each bed gets a drawing and a list, and they share one order" with scenari
 
     expect has("o/bed-1-drawing.svg", ">Tub<") and has("o/bed-2-drawing.svg", ">Urn<")
     expect has("o/bed-1-planting.txt", "LIST: Tub") and has("o/bed-2-planting.txt", "LIST: Urn")
-    expect has("o/nursery-order.txt", "Aloe       1         6        6         2       4\n")
+    expect has("o/nursery-order.txt", "Alyssum      1        24       24         2      22\n")
   })
 }
 
 test "the order has the plan's spares" with scenarios {
+  potted = plant("Alyssum", "20cm", "10cm", tray: 1)
   with_tool(() => {
-    write_file("spare", "spares 60%\n" + (one_bed + second_bed).replace("tray 6", "tray 1"))
-    expect run_command("spare -o o").exit_code == 0
-    expect has("o/nursery-order.txt", "Aloe       4         1        4         2       2\n")
+    expect run_plan("spares 60%\n" + potted + tub("Tub") + tub("Urn")).exit_code == 0
+    expect has("o/nursery-order.txt", "Alyssum      4         1        4         2       2\n")
     expect has("o/nursery-order.txt", "Spares are 60% extra")
   })
 }
 
 test "a bed with no room is written, with a warning" with scenarios {
   with_tool(() => {
-    write_file("wide", one_bed.replace("50cm", "1m"))
-    expect run_command("wide -o o") == CommandResult {
+    expect run_plan(plant("Aloe", "1m", "60cm") + tub("Tub", mix: "100% Aloe")) == CommandResult {
       stdout: "Bed 1, Tub: 0 plants in 0 clumps\nWrote 3 files to o\n",
       stderr: "warning: Tub: no room was found for Aloe\n",
     }
@@ -68,19 +41,24 @@ test "a bed with no room is written, with a warning" with scenarios {
 }
 
 test "a bed that's left nearly bare gets a warning" with scenarios {
+  // The strip is on a slant and exactly as wide as the plant, so the tape leads to few spots.
+  bed = """
+    bed Strip
+    outline 0,0 8,6 7.7,6.4 -0.3,0.4
+    view 0,0 0.6,0
+    pegs 3,-3 10,2
+    mix 100% Aloe
+    """
   with_tool(() => {
-    // The strip is on a slant and exactly as wide as the plant, so the tape leads to few spots.
-    slant = one_bed.replace("0,0 0.6,0 0.6,0.6 0,0.6", "0,0 8,6 7.7,6.4 -0.3,0.4")
-    write_file("slant", slant.replace("-1,-1 2,-1", "3,-3 10,2"))
-    ran = run_command("slant -o o")
+    ran = run_plan(plant("Aloe", "50cm", "60cm") + bed)
     expect ran.exit_code == 0
-    expect ran.stderr == "warning: Tub: the plants cover less than a third of the bed\n"
+    expect ran.stderr == "warning: Strip: the plants cover less than a third of the bed\n"
   })
 }
 
 test "each kind of failure has its exit code" with scenarios {
   with_tool(() => {
-    write_file("bad", one_bed.replace("100%", "90%"))
+    write_file("bad", alyssum() + tub("Tub", mix: "90% Alyssum"))
     expect run_command("bad -o o") == CommandResult {
       exit_code: 1,
       stderr: "bedsheets: bad:5: this bed's shares add up to 90%, not 100%\n",
@@ -118,9 +96,9 @@ test "the sheets of a dropped bed are removed, and other files are left alone" w
 
 test "the plan is never replaced by a sheet" with scenarios {
   with_tool(() => {
-    write_file("bed-1-planting.txt", one_bed)
+    write_file("bed-1-planting.txt", one_tub)
     expect run_command("bed-1-planting.txt -o .").exit_code == 2
-    expect read_file("bed-1-planting.txt") == one_bed
+    expect read_file("bed-1-planting.txt") == one_tub
   })
 }
 
@@ -136,7 +114,7 @@ test "whatever fails, the sheets are of one plan, and complete if there's an ord
     simulate(() => { _ = run_command("one -o o") })
 
     found = sheet_names.filter_map(name => read_file("o/{name}"))
-    (new_stamp, old_stamp) = (stamp_for(one_bed), stamp_for(one_bed + second_bed))
+    (new_stamp, old_stamp) = (stamp_for(one_tub), stamp_for(two_tubs))
     is_new = found.any(text => text.contains(new_stamp))
     expect found.all(text => text.contains(if is_new { new_stamp } else { old_stamp }))
     if read_file("o/nursery-order.txt") is not none {
@@ -145,33 +123,17 @@ test "whatever fails, the sheets are of one plan, and complete if there's an ord
   })
 }
 
-const alyssum = "plant Alyssum\nspread 20cm\nheight 10cm\ntray 24\n"
-
-// A 26 cm square with room for one plant. Its lower left corner is at (x, y), in millimeters.
-fn square_bed(name: Str, x: Int, y: Int, features: Str) -> Text {
-  (left, right, front, back) = (meters(x), meters(x + 260), meters(y), meters(y + 260))
-  """
-    bed {name}
-    outline {left},{front} {right},{front} {right},{back} {left},{back}
-    view {left},{front} {right},{front}
-    pegs {meters(x - 1000)},{meters(y - 1000)} {meters(x + 1000)},{meters(y - 1000)}
-    {features}
-    mix 100% Alyssum
-
-    """
-}
-
 fn run_plan(text: Str) -> CommandResult {
   write_file("plan.txt", text)
   run_command("plan.txt --out o")
 }
 
 test "nothing is planted on the outer corner of a bend" with scenarios {
-  beds = square_bed("Corner", 4740, 3000, "path 2m 0,4 4,4 4,8")
-    + square_bed("Loop", 4740, 3000, "path 2m 4,4 4,8 0,8 0,4 4,4")
-    + square_bed("Repeat", 4740, 3000, "path 2m 0,4 4,4 4,4 4,8")
+  beds = tub("Corner", x: 4740, y: 3000, features: "path 2m 0,4 4,4 4,8")
+    + tub("Loop", x: 4740, y: 3000, features: "path 2m 4,4 4,8 0,8 0,4 4,4")
+    + tub("Repeat", x: 4740, y: 3000, features: "path 2m 0,4 4,4 4,4 4,8")
   with_tool(() => {
-    expect run_plan(alyssum + beds) == CommandResult {
+    expect run_plan(alyssum() + beds) == CommandResult {
       stdout: """
         Bed 1, Corner: 0 plants in 0 clumps
         Bed 2, Loop: 0 plants in 0 clumps
@@ -190,13 +152,13 @@ test "nothing is planted on the outer corner of a bend" with scenarios {
 }
 
 test "a corner runs on by at most half the width, and separate paths have none" with scenarios {
-  beds = square_bed("Gentle", 10_800, -1060, "path 2m 0,0 10,0 18,6")
-    + square_bed("Sharp", 10_800, -1060, "path 2m 0,0 10,0 2,6")
-    + square_bed("Beyond", 11_500, -900, "path 2m 0,0 10,0 2,6")
-    + square_bed("Back", 10_800, -1060, "path 2m 0,0 10,0 5,0")
-    + square_bed("Apart", 4740, 3000, "path 2m 0,4 4,4\npath 2m 4,4 4,8")
+  beds = tub("Gentle", x: 10_800, y: -1060, features: "path 2m 0,0 10,0 18,6")
+    + tub("Sharp", x: 10_800, y: -1060, features: "path 2m 0,0 10,0 2,6")
+    + tub("Beyond", x: 11_500, y: -900, features: "path 2m 0,0 10,0 2,6")
+    + tub("Back", x: 10_800, y: -1060, features: "path 2m 0,0 10,0 5,0")
+    + tub("Apart", x: 4740, y: 3000, features: "path 2m 0,4 4,4\npath 2m 4,4 4,8")
   with_tool(() => {
-    ran = run_plan(alyssum + beds)
+    ran = run_plan(alyssum() + beds)
     expect ran.exit_code == 0
     expect ran.stdout == """
       Bed 1, Gentle: 1 plant in 1 clump
@@ -219,9 +181,6 @@ test "a corner runs on by at most half the width, and separate paths have none" 
   })
 }
 
-// The features start on line 9.
-fn gate_with(features: Str) -> Text { alyssum + square_bed("Gate", 0, 0, features) }
-
 const gate_is_planted = "Bed 1, Gate: 1 plant in 1 clump\nWrote 3 files to o\n"
 
 test "a sight line or a sprinkler that misses its bed is warned of" with scenarios {
@@ -230,7 +189,7 @@ test "a sight line or a sprinkler that misses its bed is warned of" with scenari
     ("sprinkler 20cm -0.2,0.1 0.47,0.1", "sprinkler 2"),
   )
   with_tool(() => {
-    expect run_plan(gate_with(feature)) == CommandResult {
+    expect run_plan(alyssum() + tub("Gate", features: feature)) == CommandResult {
       stdout: gate_is_planted,
       stderr: "warning: Gate: {name} on line 9 doesn't reach the bed\n",
     }
@@ -245,7 +204,8 @@ test "what touches the bed, or surrounds it, isn't warned of" with scenarios {
     sightline 5cm 0,0 0,1 -1,0
     """
   with_tool(() => {
-    expect run_plan(gate_with(features)) == CommandResult { stdout: gate_is_planted }
+    expect run_plan(alyssum() + tub("Gate", features: features))
+      == CommandResult { stdout: gate_is_planted }
   })
 }
 
@@ -258,7 +218,7 @@ test "what misses the bed is listed in the plan's order, before other warnings" 
     sprinkler 0m 3,3
     """
   with_tool(() => {
-    expect run_plan(gate_with(features)) == CommandResult {
+    expect run_plan(alyssum() + tub("Gate", features: features)) == CommandResult {
       stdout: "Bed 1, Gate: 0 plants in 0 clumps\nWrote 3 files to o\n",
       stderr: """
         warning: Gate: sprinkler 1 on line 9 doesn't reach the bed
@@ -274,7 +234,7 @@ test "what misses the bed is listed in the plan's order, before other warnings" 
 }
 
 test "a tree that's hard against the back edge isn't said to be too far forward" with scenarios {
-  border = """
+  text = """
     plant Salvia
     spread 50cm
     height 70cm
@@ -291,55 +251,22 @@ test "a tree that's hard against the back edge isn't said to be too far forward"
     mix 94% Jacaranda
     """
   with_tool(() => {
-    expect run_plan(border)
+    expect run_plan(text)
       == CommandResult { stdout: "Bed 1, Border: 2 plants in 2 clumps\nWrote 3 files to o\n" }
   })
 }
 
-const island = """
-  plant Gazania
-  spread 40cm
-  height 20cm
-  tray 6
-  plant Canna
-  spread 60cm
-  height 1.5m
-  tray 6
-  bed Island
-  outline 0,0 6,0 6,6 0,6
-  view 0,0 6,0 6,6 0,6 0,0
-  pegs 0,-2 6,-2
-  mix 80% Gazania
-  mix 20% Canna
-  """
-
 test "an island with its tall plants in the middle gets no warning" with scenarios {
   with_tool(() => {
-    expect run_plan(island)
+    expect run_plan(island())
       == CommandResult { stdout: "Bed 1, Island: 161 plants in 20 clumps\nWrote 3 files to o\n" }
   })
 }
 
-// Two squares with room for one plant each, 20 m apart, and a thread of ground between them.
-fn verge(tape: Str, pegs: Str) -> Text {
-  """
-    tape {tape}
-    {alyssum}clump 1
-    bed Verge
-    outline 0,0 20.26,0 20.26,0.26 20,0.26 20,0.02 0.26,0.02 0.26,0.26 0,0.26
-    view 0,0 20.26,0
-    {pegs}
-    mix 100% Alyssum
-
-    """
-}
-
-const verge_is_bare = "warning: Verge: the plants cover less than a third of the bed\n"
-const verge_is_beyond = "warning: Verge: part of the bed is beyond the tape\n"
-
 test "ground that's beyond the tape is left bare, with a warning" with scenarios {
+  text = "tape 5m\n" + alyssum(clump: 1) + verge(["-1,-1 1,-1"])
   with_tool(() => {
-    expect run_plan(verge("5m", "pegs -1,-1 1,-1")) == CommandResult {
+    expect run_plan(text) == CommandResult {
       stdout: "Bed 1, Verge: 1 plant in 1 clump\nWrote 3 files to o\n",
       stderr: verge_is_bare + verge_is_beyond,
     }
@@ -347,8 +274,9 @@ test "ground that's beyond the tape is left bare, with a warning" with scenarios
 }
 
 test "each pair plants what it reaches, and has a line in the report" with scenarios {
+  text = "tape 5m\n" + alyssum(clump: 1) + verge(["-1,-1 1,-1", "19,-1 21,-1"])
   with_tool(() => {
-    expect run_plan(verge("5m", "pegs -1,-1 1,-1\npegs 19,-1 21,-1")) == CommandResult {
+    expect run_plan(text) == CommandResult {
       stdout: """
         Bed 1, Verge: 2 plants in 2 clumps
           Section 1, pegs A and B: 1 plant in 1 clump
@@ -362,43 +290,29 @@ test "each pair plants what it reaches, and has a line in the report" with scena
 }
 
 test "a peg keeps its letter, and an empty section is reported and warned of" with scenarios {
+  text = "tape 30m\n" + alyssum(clump: 1) + verge(["16,-3 24,-3", "16,-3 4,-3", "-4,-3 4,-3"])
   with_tool(() => {
-    expect run_plan(verge("30m", "pegs 16,-3 24,-3\npegs 16,-3 4,-3\npegs -4,-3 4,-3"))
-      == CommandResult {
-        stdout: """
-          Bed 1, Verge: 2 plants in 2 clumps
-            Section 1, pegs A and B: 1 plant in 1 clump
-            Section 2, pegs A and C: 0 plants in 0 clumps
-            Section 3, pegs D and C: 1 plant in 1 clump
-          Wrote 5 files to o
+    expect run_plan(text) == CommandResult {
+      stdout: """
+        Bed 1, Verge: 2 plants in 2 clumps
+          Section 1, pegs A and B: 1 plant in 1 clump
+          Section 2, pegs A and C: 0 plants in 0 clumps
+          Section 3, pegs D and C: 1 plant in 1 clump
+        Wrote 5 files to o
 
-          """,
-        stderr: verge_is_bare + "warning: Verge: the pegs on line 11 measure no plant\n",
-      }
+        """,
+      stderr: verge_is_bare + "warning: Verge: the pegs on line 11 measure no plant\n",
+    }
   })
-}
-
-const lone_alyssum = alyssum + "clump 1\n"
-
-// A 26 cm square, with a `pegs` line for each pair.
-fn tub(name: Str, pairs: [Str]) -> Text {
-  """
-    bed {name}
-    outline 0,0 0.26,0 0.26,0.26 0,0.26
-    view 0,0 0.26,0
-    {pairs.map(pair => "pegs {pair}").join("\n")}
-    mix 100% Alyssum
-
-    """
 }
 
 test "a plant goes to the pair with no offset, or else the nearer, or else the first"
     with scenarios {
-  beds = tub("Flat", ["-2,0 2,0", "-3,-4 3,-4"])
-    + tub("Near", ["-3,-4 3,-4", "-1,-1 1,-1"])
-    + tub("Tie", ["-1,-1 1,-1", "1,-1 -1,-1"])
+  beds = tub("Flat", pairs: ["-2,0 2,0", "-3,-4 3,-4"])
+    + tub("Near", pairs: ["-3,-4 3,-4", "-1,-1 1,-1"])
+    + tub("Tie", pairs: ["-1,-1 1,-1", "1,-1 -1,-1"])
   with_tool(() => {
-    expect run_plan(lone_alyssum + beds) == CommandResult {
+    expect run_plan(alyssum(clump: 1) + beds) == CommandResult {
       stdout: """
         Bed 1, Flat: 1 plant in 1 clump
           Section 1, pegs A and B: 0 plants in 0 clumps
@@ -426,24 +340,25 @@ const too_flat =
   "the tapes cross too flatly for most plants; set the pegs wide apart, and back from the bed"
 
 test "a pair that needs an offset is used where no other reaches" with scenarios {
+  text = "tape 4m\n" + alyssum(clump: 1) + tub("Flat", pairs: ["-2,0 2,0", "-3,-4 3,-4"])
   with_tool(() => {
-    expect run_plan("tape 4m\n" + lone_alyssum + tub("Flat", ["-2,0 2,0", "-3,-4 3,-4"]))
-      == CommandResult {
-        stdout: """
-          Bed 1, Flat: 1 plant in 1 clump
-            Section 1, pegs A and B: 1 plant in 1 clump
-            Section 2, pegs C and D: 0 plants in 0 clumps
-          Wrote 4 files to o
+    expect run_plan(text) == CommandResult {
+      stdout: """
+        Bed 1, Flat: 1 plant in 1 clump
+          Section 1, pegs A and B: 1 plant in 1 clump
+          Section 2, pegs C and D: 0 plants in 0 clumps
+        Wrote 4 files to o
 
-          """,
-        stderr: "warning: Flat: {too_flat}\nwarning: Flat: the pegs on line 11 measure no plant\n",
-      }
+        """,
+      stderr: "warning: Flat: {too_flat}\nwarning: Flat: the pegs on line 11 measure no plant\n",
+    }
   })
 }
 
 test "the warnings about the tape and about empty sections come last" with scenarios {
+  text = "tape 3m\n" + alyssum(clump: 1) + verge(["9,9 9,8", "-2,0 2,0", "9,8 9,9"])
   with_tool(() => {
-    ran = run_plan(verge("3m", "pegs 9,9 9,8\npegs -2,0 2,0\npegs 9,8 9,9"))
+    ran = run_plan(text)
     expect ran.stderr == """
       {verge_is_bare}warning: Verge: {too_flat}
       {verge_is_beyond}warning: Verge: the pegs on line 10 measure no plant
@@ -455,28 +370,29 @@ test "the warnings about the tape and about empty sections come last" with scena
 
 test "a stem keeps away from another pair's peg" with scenarios {
   with_tool(() => {
-    expect run_plan(lone_alyssum + tub("Tub", ["-1,-1 1,-1", "0.13,0.13 9,0"])) == CommandResult {
-      stdout: """
-        Bed 1, Tub: 0 plants in 0 clumps
-          Section 1, pegs A and B: 0 plants in 0 clumps
-          Section 2, pegs C and D: 0 plants in 0 clumps
-        Wrote 3 files to o
+    expect run_plan(alyssum(clump: 1) + tub("Tub", pairs: ["-1,-1 1,-1", "0.13,0.13 9,0"]))
+      == CommandResult {
+        stdout: """
+          Bed 1, Tub: 0 plants in 0 clumps
+            Section 1, pegs A and B: 0 plants in 0 clumps
+            Section 2, pegs C and D: 0 plants in 0 clumps
+          Wrote 3 files to o
 
-        """,
-      stderr: """
-        warning: Tub: no room was found for Alyssum
-        warning: Tub: the pegs on line 9 measure no plant
-        warning: Tub: the pegs on line 10 measure no plant
+          """,
+        stderr: """
+          warning: Tub: no room was found for Alyssum
+          warning: Tub: the pegs on line 9 measure no plant
+          warning: Tub: the pegs on line 10 measure no plant
 
-        """,
-    }
+          """,
+      }
   })
 }
 
 test "a 27th peg is a mistake" with scenarios {
   pairs = List.filled_by(13, i => "{2 * i},-1 {2 * i + 1},-1") + ["25,-1 27,-1"]
   with_tool(() => {
-    expect run_plan(lone_alyssum + tub("Tub", pairs)) == CommandResult {
+    expect run_plan(alyssum(clump: 1) + tub("Tub", pairs: pairs)) == CommandResult {
       exit_code: 1,
       stderr: "bedsheets: plan.txt:22: a bed can have at most 26 pegs, one for each letter\n",
     }
@@ -484,7 +400,7 @@ test "a 27th peg is a mistake" with scenarios {
 }
 
 test "a section with plants has a drawing with the plan's code, until the next run" with scenarios {
-  text = lone_alyssum + tub("Near", ["-3,-4 3,-4", "-1,-1 1,-1"])
+  text = alyssum(clump: 1) + tub("Near", pairs: ["-3,-4 3,-4", "-1,-1 1,-1"])
   with_tool(() => {
     expect run_plan(text).exit_code == 0
     expect read_file("o/bed-1-section-1-drawing.svg") is none
@@ -495,7 +411,7 @@ test "a section with plants has a drawing with the plan's code, until the next r
 }
 
 test "the plan is never removed as a section's drawing" with scenarios {
-  (path, text) = ("o/bed-1-section-2-drawing.svg", lone_alyssum + tub("Tub", ["-1,-1 1,-1"]))
+  (path, text) = ("o/bed-1-section-2-drawing.svg", alyssum(clump: 1) + tub("Tub"))
   with_tool(() => {
     write_file(path, text)
     expect run_command("{path} --out o") == CommandResult {
@@ -507,14 +423,12 @@ test "the plan is never removed as a section's drawing" with scenarios {
   })
 }
 
-const lobelia = "plant Lobelia\nspread 20cm\nheight 10cm\ntray 2\n"
-const viola = "plant Viola\nspread 20cm\nheight 15cm\ntray 12\n"
-
-fn plain_tub(name: Str) -> Text { tub(name, ["-1,-1 1,-1"]) }
+const lobelia = plant("Lobelia", "20cm", "10cm", tray: 2)
+const dahlia = plant("Dahlia", "40cm", "1.2m", tray: 5)
 
 test "a substitute is on every sheet, and its original is on none" with scenarios {
   with_tool(() => {
-    expect run_plan("{alyssum}substitute Lobelia\n{lobelia}{plain_tub("Tub")}") == CommandResult {
+    expect run_plan(alyssum(substitute: "Lobelia") + lobelia + tub("Tub")) == CommandResult {
       stdout: """
         Bed 1, Tub: 1 plant in 1 clump
         Substituted 1 x Lobelia for Alyssum
@@ -529,9 +443,11 @@ test "a substitute is on every sheet, and its original is on none" with scenario
 }
 
 test "plants may share a substitute, and each line is counted over all the beds" with scenarios {
-  plants = "{lobelia}{viola}substitute LOBELIA\n{alyssum}substitute lobelia\n"
-    + "{viola.replace("Viola", "Pansy")}substitute Lobelia\n"
-  beds = plain_tub("North") + plain_tub("South").replace("Alyssum", "Lobelia") + plain_tub("East")
+  plants = lobelia
+    + plant("Viola", "20cm", "15cm", tray: 12, substitute: "LOBELIA")
+    + alyssum(substitute: "lobelia")
+    + plant("Pansy", "20cm", "15cm", tray: 12, substitute: "Lobelia")
+  beds = tub("North") + tub("South", mix: "100% Lobelia") + tub("East")
   with_tool(() => {
     expect run_plan(plants + beds) == CommandResult {
       stdout: """
@@ -554,9 +470,10 @@ test "plants may share a substitute, and each line is counted over all the beds"
 }
 
 test "a substitute keeps its original's sections" with scenarios {
-  grass = "plant Dwarf mondo grass\nspread 15cm\nheight 8cm\ntray 40\n"
-  text = verge("5m", "pegs -1,-1 1,-1\npegs 19,-1 21,-1")
-    .replace("bed Verge", "substitute Dwarf mondo grass\n{grass}bed Verge")
+  text = "tape 5m\n"
+    + alyssum(clump: 1, substitute: "Dwarf mondo grass")
+    + plant("Dwarf mondo grass", "15cm", "8cm", tray: 40)
+    + verge(["-1,-1 1,-1", "19,-1 21,-1"])
   with_tool(() => {
     expect run_plan(text) == CommandResult {
       stdout: """
@@ -573,9 +490,8 @@ test "a substitute keeps its original's sections" with scenarios {
 }
 
 test "the shares and the warnings go by a narrower substitute's own spread" with scenarios {
-  dahlia = "plant Dahlia\nspread 40cm\nheight 1.2m\ntray 5\n"
   with_tool(() => {
-    expect run_plan(island.replace("bed ", "substitute Dahlia\n{dahlia}bed ")) == CommandResult {
+    expect run_plan(dahlia + island(substitute: "Dahlia")) == CommandResult {
       stdout: """
         Bed 1, Island: 161 plants in 20 clumps
         Substituted 16 x Dahlia for Canna
@@ -596,7 +512,7 @@ test "the shares and the warnings go by a narrower substitute's own spread" with
 
 test "a substitute that's already in the mix has one row, with both shares" with scenarios {
   with_tool(() => {
-    expect run_plan(island.replace("bed ", "substitute Gazania\nbed ")) == CommandResult {
+    expect run_plan(island(substitute: "Gazania")) == CommandResult {
       stdout: """
         Bed 1, Island: 161 plants in 20 clumps
         Substituted 16 x Gazania for Canna
@@ -617,9 +533,9 @@ test "a substitute that's already in the mix has one row, with both shares" with
 }
 
 test "a substitute gets no spot where its original found no room" with scenarios {
-  wide = alyssum.replace("20cm", "1m")
+  wide = plant("Alyssum", "1m", "10cm", tray: 24, substitute: "Lobelia")
   with_tool(() => {
-    expect run_plan("{wide}substitute Lobelia\n{lobelia}{plain_tub("Tub")}") == CommandResult {
+    expect run_plan(wide + lobelia + tub("Tub")) == CommandResult {
       stdout: """
         Bed 1, Tub: 0 plants in 0 clumps
         Substituted 0 x Lobelia for Alyssum
@@ -633,34 +549,31 @@ test "a substitute gets no spot where its original found no room" with scenarios
 
 test "a substitution that can't be made leaves the old sheets as they were" with scenarios {
   has_its_own = "can't be a substitute, since it has a 'substitute' line"
-  (lines, message) = each(
-    ("Nemesia\n{lobelia}", "there's no plant called 'Nemesia'"),
+  (substitute, others, message) = each(
+    ("Nemesia", lobelia, "there's no plant called 'Nemesia'"),
     (
-      "Lobelia\n{lobelia}substitute Viola\n{viola.replace("15cm", "10cm")}",
+      "Lobelia",
+      plant("Lobelia", "20cm", "10cm", tray: 2, substitute: "Viola")
+        + plant("Viola", "20cm", "10cm", tray: 12),
       "'Lobelia' {has_its_own}",
     ),
-    ("Alyssum\n", "'Alyssum' {has_its_own}"),
+    ("Alyssum", "", "'Alyssum' {has_its_own}"),
     (
-      "Lobelia\n{lobelia.replace("20cm", "27cm")}",
+      "Lobelia",
+      plant("Lobelia", "27cm", "10cm", tray: 2),
       "'Lobelia' can't replace 'Alyssum' in Tub: plant 1.1 would leave the bed",
     ),
   )
   with_tool(() => {
     expect run_command("two -o o").exit_code == 0
     before = sheet_names.map(name => read_file("o/{name}"))
-    expect run_plan("{alyssum}substitute {lines}{plain_tub("Tub")}")
+    expect run_plan(alyssum(substitute: substitute) + others + tub("Tub"))
       == CommandResult { exit_code: 1, stderr: "bedsheets: plan.txt:5: {message}\n" }
     expect sheet_names.map(name => read_file("o/{name}")) == before
   })
 }
 
-// A plant that stands alone, so that each tub's count is certain.
-fn lone(name: Str, spread: Str, height: Str) -> Text {
-  "plant {name}\nspread {spread}\nheight {height}\ntray 6\nclump 1\n"
-}
-
 test "three tubs that are seen from both ends have the tall plant in the middle" with scenarios {
-  dahlia = "plant Dahlia\nspread 40cm\nheight 1.2m\ntray 5\n"
   tubs = """
     bed Island
     outline 0,0 6,0 6,0.52 5.48,0.52 5.48,0.02 3.36,0.02 3.36,0.72 2.64,0.72 2.64,0.02 0.52,0.02
@@ -674,14 +587,16 @@ test "three tubs that are seen from both ends have the tall plant in the middle"
   bare = "warning: Island: the plants cover less than a third of the bed\n"
   shares = "warning: Island: Gazania got 67% of the planted ground, not 47%\n"
     + "warning: Island: Dahlia got 33% of the planted ground, not 53%\n"
-  (lines, report, stderr) = each(
-    ("", "", ""),
-    ("substitute Dahlia\n{dahlia}", "Substituted 1 x Dahlia for Canna\n", bare + shares),
-    ("substitute Gazania\n", "Substituted 1 x Gazania for Canna\n", bare),
+  (substitute, report, stderr): (Str?, Str, Text) = each(
+    (none, "", ""),
+    ("Dahlia", "Substituted 1 x Dahlia for Canna\n", bare + shares),
+    ("Gazania", "Substituted 1 x Gazania for Canna\n", bare),
   )
+  plants = plant("Gazania", "40cm", "20cm", clump: 1)
+    + plant("Canna", "60cm", "1.5m", clump: 1, substitute: substitute)
+    + dahlia
   with_tool(() => {
-    plants = lone("Gazania", "40cm", "20cm") + lone("Canna", "60cm", "1.5m")
-    expect run_plan(plants + lines + tubs) == CommandResult {
+    expect run_plan(plants + tubs) == CommandResult {
       stdout: "Bed 1, Island: 3 plants in 3 clumps\n{report}Wrote 3 files to o\n",
       stderr,
     }
@@ -745,7 +660,7 @@ test "each tub is planted, in whichever section it is" with scenarios {
     mix 100% Alyssum
     """
   with_tool(() => {
-    expect run_plan("tape 5m\n" + alyssum + tubs) == CommandResult {
+    expect run_plan("tape 5m\n" + alyssum() + tubs) == CommandResult {
       stdout: """
         Bed 1, Verge: 3 plants in 3 clumps
           Section 1, pegs A and B: 2 plants in 2 clumps
@@ -759,7 +674,7 @@ test "each tub is planted, in whichever section it is" with scenarios {
 }
 
 test "both tubs behind a tree are planted" with scenarios {
-  tree = "plant Frangipani\nspread 2m\nheight 4m\ntray 1\n"
+  tree = plant("Frangipani", "2m", "4m", tray: 1)
   bed = """
     bed Border
     outline 0,0 2.12,0 2.12,3.44 1.4,3.44 1.4,2.72 0.72,2.72 0.72,3.44 0,3.44
@@ -770,20 +685,24 @@ test "both tubs behind a tree are planted" with scenarios {
     mix 15% Lavender
     """
   with_tool(() => {
-    expect run_plan(tree + lone("Lavender", "60cm", "50cm") + bed) == CommandResult {
+    expect run_plan(tree + plant("Lavender", "60cm", "50cm", clump: 1) + bed) == CommandResult {
       stdout: "Bed 1, Border: 3 plants in 3 clumps\nWrote 3 files to o\n",
       stderr: "warning: Border: Frangipani is, on average, nearer to the viewing edge than the shorter Lavender\n",
     }
   })
 }
 
+// The salvia is to take the gazania's spots as well as its own.
+fn border_plants(clump: Int? = none) -> Text {
+  plant("Salvia", "40cm", "1.5m", clump: clump)
+    + plant("Lavender", "40cm", "50cm", clump: clump)
+    + plant("Gazania", "40cm", "20cm", clump: clump, substitute: "Salvia")
+}
+
 const hidden_lavender = "warning: Border: Salvia (for Gazania) is, on average, nearer to the viewing edge than the shorter Lavender\n"
 
 test "a tall substitute at the front is warned of, though its kind is at the back too"
     with scenarios {
-  plants = lone("Salvia", "40cm", "1.5m")
-    + lone("Lavender", "40cm", "50cm")
-    + lone("Gazania", "40cm", "20cm")
   tubs = """
     bed Border
     outline 0,0 0.52,0 0.52,0.52 0.02,0.52 0.02,2 0.52,2 0.52,2.52 0.02,2.52 0.02,6 0.52,6
@@ -794,7 +713,7 @@ test "a tall substitute at the front is warned of, though its kind is at the bac
     mix 33% Lavender
     mix 33% Gazania
     """
-  border = """
+  whole_bed = """
     bed Border
     outline 0,0 10,0 10,5 0,5
     view 0,0 10,0
@@ -804,25 +723,26 @@ test "a tall substitute at the front is warned of, though its kind is at the bac
     mix 20% Gazania
     """
   with_tool(() => {
-    expect run_plan("{plants}substitute Salvia\n{tubs}") == CommandResult {
+    expect run_plan(border_plants(clump: 1) + tubs) == CommandResult {
       stdout: "Bed 1, Border: 3 plants in 3 clumps\nSubstituted 1 x Salvia for Gazania\nWrote 3 files to o\n",
       stderr: hidden_lavender,
     }
 
-    ran = run_plan("{plants.replace("clump 1\n", "")}substitute Salvia\n{border}")
+    ran = run_plan(border_plants() + whole_bed)
     expect ran.exit_code == 0 and ran.stderr == hidden_lavender
   })
 }
 
-const stray_view = "warning: Gate: the view on line 8 is over 1 m from the bed\n"
-
 test "a view line is warned of if it's over 1 m from the bed" with scenarios {
   (views, stderr) = each(
-    ("view 0,0 0.26,0\nview -5,1.261 5,1.261", stray_view),
-    ("view -5,-1 5,-1\nview 0.1,0.13 0.2,0.13", ""),
+    (
+      ["0,0 0.26,0", "-5,1.261 5,1.261"],
+      "warning: Gate: the view on line 8 is over 1 m from the bed\n",
+    ),
+    (["-5,-1 5,-1", "0.1,0.13 0.2,0.13"], ""),
   )
   with_tool(() => {
-    expect run_plan(alyssum + plain_tub("Gate").replace("view 0,0 0.26,0", views))
+    expect run_plan(alyssum() + tub("Gate", views: views))
       == CommandResult { stdout: gate_is_planted, stderr }
   })
 }
@@ -835,7 +755,7 @@ test "a stray view is listed once, in the plan's order, among what misses the be
     path 1m 5,5 6,6
     """
   with_tool(() => {
-    expect run_plan(gate_with(features)) == CommandResult {
+    expect run_plan(alyssum() + tub("Gate", features: features)) == CommandResult {
       stdout: gate_is_planted,
       stderr: """
         warning: Gate: sprinkler 1 on line 9 doesn't reach the bed
@@ -856,14 +776,16 @@ test "a stray view line still counts" with scenarios {
     mix 50% Hibiscus
     mix 50% Gazania
     """
-  text = lone("Hibiscus", "1.2m", "1.8m") + lone("Gazania", "30cm", "20cm") + bed
+  text =
+    plant("Hibiscus", "1.2m", "1.8m", clump: 1) + plant("Gazania", "30cm", "20cm", clump: 1) + bed
   with_tool(() => {
     ran = run_plan(text)
-    expect ran.exit_code == 0 and ran.stderr == stray_view.replace("line 8", "line 13")
+    expect ran.exit_code == 0
+    expect ran.stderr == "warning: Gate: the view on line 13 is over 1 m from the bed\n"
     expect has("o/bed-1-drawing.svg", "<line x1='20000' y1='-30000' x2='28000' y2='-30000'/>")
   })
 
   plants = plantings_for(plan.parse(text))[0].layout.plants
-  shrubs = plants.filter(plant => plant.species == 0)
-  expect shrubs.sum(plant => plant.stem.y) < 1500 * shrubs.size
+  shrubs = plants.filter(placed => placed.species == 0)
+  expect shrubs.sum(shrub => shrub.stem.y) < 1500 * shrubs.size
 }
