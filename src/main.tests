@@ -1,7 +1,7 @@
 // The command as a whole. The tests in runs/ try it by subject.
-import server/scenarios { CommandResult, read_file, run_command, write_file }
+import server/scenarios { CommandResult, run_command, write_file }
 import ./runs/plans { alyssum, plant, tub }
-import ./runs/tool { has, run_plan, with_tool }
+import ./runs/tool { has, has_no_sheets, run_plan, with_tool }
 
 test "each bed gets a drawing and a list, and they share one order" with scenarios {
   with_tool(() => {
@@ -24,6 +24,31 @@ test "the order has the plan's spares" with scenarios {
   })
 }
 
+test "a plan may be untidy, and the folder's parent needn't exist" with scenarios {
+  lines = [
+    "\u{feff}# The plant comes after its bed.",
+    "Spares 5% # a few",
+    "",
+    "BED  Gate #2",
+    "\toutline 0,0 0.26,0",
+    "\toutline 0.26,0.26 0,0.26",
+    "\tview 0,0 0.26,0",
+    "\tpegs -1,-1 1,-1",
+    "\tmix 100% sweet ALYSSUM",
+    "\tseed 7",
+    "plant Sweet alyssum",
+    "\tspread 0.2m",
+    "\theight 10cm",
+    "\ttray 24",
+  ]
+  with_tool(() => {
+    write_file("plan.txt", lines.join("\r\n") + "\r\n")
+    expect run_command("plan.txt -o sheets/new") == CommandResult {
+      stdout: "Bed 1, Gate #2: 1 plant in 1 clump\nWrote 3 files to sheets/new\n",
+    }
+  })
+}
+
 test "each kind of failure has its exit code" with scenarios {
   with_tool(() => {
     write_file("bad", alyssum() + tub("Tub", mix: "90% Alyssum"))
@@ -32,11 +57,30 @@ test "each kind of failure has its exit code" with scenarios {
       stderr: "bedsheets: bad:5: this bed's shares add up to 90%, not 100%\n",
     }
 
-    expect read_file("o/nursery-order.txt") is none
+    expect has_no_sheets()
     expect run_command("absent -o o")
       == CommandResult { exit_code: 2, stderr: "bedsheets: absent: no such file or folder\n" }
+    expect has_no_sheets()
     expect run_command("one").exit_code == 2
     expect run_command("one -o two").exit_code == 3
     expect run_command("--help").stdout.contains("usage")
+  })
+}
+
+test "an outline that crosses itself is refused, and no sheet is written" with scenarios {
+  bed = """
+    bed Tub
+    outline 0,0 0.26,0.26 0.26,0 0,0.26
+    view 0,0 0.26,0
+    pegs -1,-1 1,-1
+    mix 100% Alyssum
+    """
+  with_tool(() => {
+    expect run_plan(alyssum() + bed) == CommandResult {
+      exit_code: 1,
+      stderr: "bedsheets: plan.txt:6: the outline has to enclose some ground without crossing or touching itself\n",
+    }
+
+    expect has_no_sheets()
   })
 }

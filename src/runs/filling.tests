@@ -56,6 +56,17 @@ test "a corner runs on by at most half the width, and separate paths have none" 
   })
 }
 
+test "a plant may be level with a sight line's limit, but not a millimeter over" with scenarios {
+  beds = tub("Level", features: "sightline 10cm -1,-1 2,-1 2,2 -1,2")
+    + tub("Over", features: "sightline 9.9cm -1,-1 2,-1 2,2 -1,2")
+  with_tool(() => {
+    expect run_plan(alyssum() + beds) == CommandResult {
+      stdout: "Bed 1, Level: 1 plant in 1 clump\nBed 2, Over: 0 plants in 0 clumps\nWrote 5 files to o\n",
+      stderr: "warning: Over: no room was found for Alyssum\n",
+    }
+  })
+}
+
 test "tubs at the front get the low plant, though the tall one would fit them too" with scenarios {
   text = """
     plant Verbena

@@ -52,6 +52,18 @@ test "the plan is never removed as a section's drawing" with scenarios {
   })
 }
 
+test "a file that's named as the folder is left alone" with scenarios {
+  with_tool(() => {
+    write_file("o", "This is a file, and not a folder.\n")
+    expect run_plan(one_tub) == CommandResult {
+      exit_code: 3,
+      stderr: "bedsheets: the sheets weren't all saved: o: it isn't a folder\n",
+    }
+
+    expect read_file("o") == "This is a file, and not a folder.\n"
+  })
+}
+
 test "two runs at once leave the sheets of just one of them" with scenarios {
   with_tool(() => check_concurrent("two -o o", "one -o o"))
 }

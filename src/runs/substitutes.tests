@@ -1,7 +1,7 @@
 // Plans with `substitute` lines.
 import server/scenarios { CommandResult, read_file, run_command }
 import ./plans { alyssum, island, plant, tub, verge, verge_is_bare, verge_is_beyond }
-import ./tool { has, run_plan, sheet_names, with_tool }
+import ./tool { has, has_no_sheets, run_plan, sheet_names, with_tool }
 
 const lobelia = plant("Lobelia", "20cm", "10cm", tray: 2)
 const dahlia = plant("Dahlia", "40cm", "1.2m", tray: 5)
@@ -195,6 +195,22 @@ test "a tall substitute at the front is warned of, though its kind is at the bac
 
     ran = run_plan(border_plants() + whole_bed)
     expect ran.exit_code == 0 and ran.stderr == hidden_lavender
+  })
+}
+
+test "a substitute that's too tall or too wide is refused, and no sheet is written" with scenarios {
+  (spread, height, features, harm) = each(
+    ("20cm", "10.1cm", "sightline 10cm -1,-1 2,-1 2,2 -1,2", "block a sight line"),
+    ("27cm", "10cm", "", "leave the bed"),
+  )
+  plants = alyssum(substitute: "Lobelia") + plant("Lobelia", spread, height, tray: 2)
+  with_tool(() => {
+    expect run_plan(plants + tub("Tub", features: features)) == CommandResult {
+      exit_code: 1,
+      stderr: "bedsheets: plan.txt:5: 'Lobelia' can't replace 'Alyssum' in Tub: plant 1.1 would {harm}\n",
+    }
+
+    expect has_no_sheets()
   })
 }
 

@@ -26,3 +26,5 @@ pub const sheet_names = [
   "bed-2-planting.txt",
   "nursery-order.txt",
 ]
+
+pub fn has_no_sheets() -> Bool { sheet_names.all(name => read_file("o/{name}") is none) }
