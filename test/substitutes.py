@@ -1,8 +1,5 @@
 #!/usr/bin/env python3
-"""Runs $PROGRAM on plans with and without their substitute lines, and compares the files that it writes.
-
-Like sheets.py and sections.py, whose checks it applies, this shares no code with the program.
-"""
+"""Runs $PROGRAM on plans with and without their substitute lines, and compares the files that it writes."""
 import os
 import random
 import re
@@ -10,9 +7,12 @@ import subprocess
 from collections import Counter
 from pathlib import Path
 
-import sections
-import sheets
-from sheets import Plant, Species
+from checks.advice import check_bare_warning, check_height_warnings
+from checks.drawing import check_section_drawing, read_drawing
+from checks.geometry import ROUNDING
+from checks.lists import check_order, check_summary, read_list, read_section
+from checks.plan import Plant, Species, border, plan_text, random_bed, with_pairs
+from checks.rules import check_site, check_spacing
 
 SPARES = 5
 
@@ -39,31 +39,31 @@ def as_planted(bed, swaps):
 
 
 def check_bed(number, bed, plants, catalog, overlap, tape, warnings):
-    assert sheets.read_drawing(f"out/bed-{number}-drawing.svg", bed, catalog) == plants, "a plant has moved"
+    assert read_drawing(f"out/bed-{number}-drawing.svg", bed, catalog) == plants, "a plant has moved"
     path = f"out/bed-{number}-planting.txt"
     summary, *parts = Path(path).read_text().split("\nSection ")
     if len(bed["pairs"]) == 1:
-        listed = sheets.read_list(path, bed, catalog)
+        listed = read_list(path, bed, catalog)
     else:
         listed = {}
-        sheets.check_summary(summary, plants, bed, catalog)
-        for section, found in (sections.read_section(part, bed, tape) for part in parts):
+        check_summary(summary, plants, bed, catalog)
+        for section, found in (read_section(part, bed, tape) for part in parts):
             listed |= found
             drawing, own = f"out/bed-{number}-section-{section + 1}-drawing.svg", {at: plants[at] for at in found}
-            sections.check_section_drawing(drawing, own, plants, bed["pairs"][section], bed, catalog)
+            check_section_drawing(drawing, own, plants, bed["pairs"][section], bed, catalog)
     assert {label: p.name for label, p in listed.items()} == {label: p.name for label, p in plants.items()}
 
     for plant in plants.values():
-        sheets.check_site(plant, catalog[plant.name], bed)
-    sheets.check_spacing(plants.values(), catalog, overlap)
+        check_site(plant, catalog[plant.name], bed)
+    check_spacing(plants.values(), catalog, overlap)
 
     name = f"Bed {number - 1}"
-    sheets.check_bare_warning(f"{name}: the plants cover less" in warnings, plants.values(), bed, catalog)
+    check_bare_warning(f"{name}: the plants cover less" in warnings, plants.values(), bed, catalog)
     ground = [catalog[plant.name].spread ** 2 for plant in plants.values()]
     for kind, asked in bed["mix"]:
         own = sum(catalog[kind].spread ** 2 for plant in plants.values() if plant.name == kind)
         share = int(re.search(rf"^{re.escape(kind)}  .* (\d+)% +\d+%$", summary, re.M)[1])
-        assert abs(share - 100 * own / max(sum(ground), 1)) <= 0.5 + sheets.ROUNDING
+        assert abs(share - 100 * own / max(sum(ground), 1)) <= 0.5 + ROUNDING
         assert (f"{name}: no room was found for {kind}\n" in warnings) == (own == 0)
         is_off = own > 0 and abs(share - asked) > 5
         assert (f"{name}: {kind} got {share}% of the planted ground, not {asked}%" in warnings) == is_off
@@ -82,10 +82,10 @@ def check_refusal(message, text, beds, before, catalog, swaps, overlap):
         plant = Plant(new, plants[label].at)
         if verb == "crowd":
             other = plants[rest.split()[1]]
-            sheets.check_spacing([plant, Plant(swaps.get(other.name, other.name), other.at)], catalog, overlap)
+            check_spacing([plant, Plant(swaps.get(other.name, other.name), other.at)], catalog, overlap)
         else:
             # A plant keeps up to 5 mm away from a path's corner.
-            sheets.check_site(plant, kind._replace(spread=kind.spread + 10 * (verb == "cross")), beds[int(bed)])
+            check_site(plant, kind._replace(spread=kind.spread + 10 * (verb == "cross")), beds[int(bed)])
     except AssertionError as broken:
         assert verb in str(broken), f"{message} is really {broken}"
         return verb
@@ -94,11 +94,11 @@ def check_refusal(message, text, beds, before, catalog, swaps, overlap):
 
 def run_and_check(catalog, beds, swaps, overlap, tape):
     """Returns the number of plants that were substituted, or else the rule that stopped them."""
-    text = sheets.plan_text(catalog, beds, overlap, SPARES, tape)
+    text = plan_text(catalog, beds, overlap, SPARES, tape)
     plain = run(text)
     assert plain.returncode == 0, plain.stderr
     old_files = files()
-    before = [sheets.read_drawing(f"out/bed-{i}-drawing.svg", bed, catalog) for i, bed in enumerate(beds, 1)]
+    before = [read_drawing(f"out/bed-{i}-drawing.svg", bed, catalog) for i, bed in enumerate(beds, 1)]
 
     for old, new in swaps.items():
         text = text.replace(f"plant {old}\n", f"plant {old}\nsubstitute {new.upper()}\n")
@@ -119,9 +119,9 @@ def run_and_check(catalog, beds, swaps, overlap, tape):
     for number, (bed, plants) in enumerate(zip(beds, after), 1):
         check_bed(number, as_planted(bed, swaps), plants, catalog, overlap, tape, ran.stderr)
         originals = before[number - 1].values()
-        sheets.check_height_warnings(ran.stderr, f"Bed {number - 1}", originals, bed, catalog, swaps)
+        check_height_warnings(ran.stderr, f"Bed {number - 1}", originals, bed, catalog, swaps)
     was, now = (Counter(p.name for plants in version for p in plants.values()) for version in [before, after])
-    sheets.check_order("out/nursery-order.txt", now, catalog, SPARES)
+    check_order("out/nursery-order.txt", now, catalog, SPARES)
 
     *counts, wrote = plain.stdout.splitlines()
     lines = [f"Substituted {was[old]} x {swaps[old]} for {old}" for old in catalog if old in swaps]
@@ -145,9 +145,9 @@ def odd_plans(seeds):
             narrower = [name for name in catalog if name not in originals and catalog[name].spread <= spread]
             swaps[old] = rng.choice(narrower)
 
-        beds = [sheets.random_bed(rng, names) for _ in range(rng.randint(1, 2))]
+        beds = [random_bed(rng, names) for _ in range(rng.randint(1, 2))]
         pairs = [[tuple(bed["pegs"]), tuple(bed["outline"][2:4])][: rng.randint(1, 2)] for bed in beds]
-        beds = list(map(sections.with_pairs, beds, pairs))
+        beds = list(map(with_pairs, beds, pairs))
         outcomes.append(run_and_check(catalog, beds, swaps, rng.choice([0, 10, 50]), rng.choice([None, 6000])))
 
     print(outcomes)
@@ -159,7 +159,7 @@ def long_bed():
     """A substitute that's far smaller than its neighbors mustn't slow the check of their spacing."""
     catalog = {"Hibiscus": Species(1200, 1800, 1), "Daylily": Species(500, 700, 6), "Moss": Species(1, 10, 24)}
     mix = [("Hibiscus", 60), ("Daylily", 40)]
-    bed = sections.border(250_000, 5000, [x - 3000j for x in range(0, 250_001, 10_000)], mix)
+    bed = border(250_000, 5000, [x - 3000j for x in range(0, 250_001, 10_000)], mix)
     assert run_and_check(catalog, [bed], {"Daylily": "Moss"}, 10, 13_000) > 1500
 
 
