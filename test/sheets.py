@@ -7,24 +7,26 @@ import os
 import random
 import subprocess
 from collections import Counter
+from dataclasses import replace
 
 from checks.advice import check_bare_warning, check_height_warnings, check_miss_warnings
-from checks.drawing import read_drawing
+from checks.drawing import read_bed_drawing
 from checks.geometry import point
 from checks.lists import check_order, read_list
-from checks.plan import Species, plan_text, random_bed
+from checks.plan import Bed, Plan, Species, random_bed, rectangle
 from checks.rules import check_site, check_spacing
 
 
 def run_plan(catalog, beds, overlap, spares):
     """Returns the warnings."""
+    plan = Plan(catalog, beds, overlap, spares)
     with open("plan.txt", "w") as file:
-        file.write(plan_text(catalog, beds, overlap, spares))
+        file.write(plan.text())
     command = [os.environ["PROGRAM"], "plan.txt", "--out", "out"]
     run = subprocess.run(command, capture_output=True, text=True, timeout=60)
     assert run.returncode == 0, run.stderr
     assert len(os.listdir("out")) == 2 * len(beds) + 1
-    check_miss_warnings(run.stderr, beds)
+    check_miss_warnings(run.stderr, plan)
     return run.stderr
 
 
@@ -33,13 +35,13 @@ def run_and_check(catalog, beds, overlap, spares):
     warnings = run_plan(catalog, beds, overlap, spares)
     planted, content = Counter(), open("plan.txt").read()
     for number, bed in enumerate(beds, 1):
-        drawn = read_drawing(f"out/bed-{number}-drawing.svg", bed, catalog)
+        drawn = read_bed_drawing(f"out/bed-{number}-drawing.svg", bed, catalog)
         listed = read_list(f"out/bed-{number}-planting.txt", bed, catalog)
         assert drawn.keys() == listed.keys()
         for label, plant in drawn.items():
             assert plant.name == listed[label].name and abs(plant.at - listed[label].at) < 1, label
             check_site(plant, catalog[plant.name], bed)
-            species = [name for name, _ in bed["mix"]].index(plant.name)
+            species = [name for name, _ in bed.mix].index(plant.name)
             content += f"\n{label} {species} {int(plant.at.real)},{int(plant.at.imag)}"
         check_spacing(drawn.values(), catalog, overlap)
         check_bare_warning(f"Bed {number - 1}: the plants cover less" in warnings, drawn.values(), bed, catalog)
@@ -77,10 +79,10 @@ def square_cornered_beds():
     catalog = {"Thyme": Species(60, 100, 24), "Sage": Species(200, 601, 6)}
     for corners, origin in [(comb, 0j), (spiral, -2500 - 2500j), (comb, 99_994_000 - 99_994_000j)]:
         outline = shape(corners, origin)
-        bed = dict(
+        bed = Bed(
             outline=outline,
-            view=outline[:2],
-            pegs=shape("1,1 2,1", origin),  # They're in the bed, and nearly every plant is set out by an offset.
+            views=[outline[:2]],
+            pairs=[tuple(shape("1,1 2,1", origin))],  # They're in the bed, so nearly every plant needs an offset.
             paths=[(0, shape("9,0 9,9", origin))],
             sprinklers=[(0, shape("1,7", origin))],
             sightlines=[(600, shape("3,-1 11,-1 11,9 7,9 7,6 9,6 9,1 3,1", origin))],
@@ -96,8 +98,8 @@ def winding_paths():
 
     def bed(origin, width, line):
         outline = [origin + at for at in [0, 8000, 8000 + 8000j, 8000j]]
-        plain = dict(outline=outline, view=outline[:2], pegs=outline[:2], sprinklers=[], sightlines=[])
-        return plain | dict(paths=[(width, [origin + at for at in line])], mix=[("Alyssum", 100)])
+        paths = [(width, [origin + at for at in line])]
+        return Bed(outline, [outline[:2]], [(outline[0], outline[1])], [("Alyssum", 100)], paths)
 
     beds = [bed(0, 2000, [4000j, 4000 + 4000j, 4000 + 8000j])]
     beds += [bed(99_992_000 * (1 - 1j), 3000, [4000j, 7500 + 4000j, 1000 + 7000j])]  # Its corner is past 100 km.
@@ -130,14 +132,13 @@ def near_misses():
             return place([a, b, c]) if ((b - a).conjugate() * (c - a)).imag else triangle()
 
         outline = place(corners)
-        return dict(
+        return Bed(
             outline=outline,
-            view=outline[:2],
-            pegs=outline[:2],
+            pairs=[(outline[0], outline[1])],
             paths=[(step * rng.randint(0, 8), line()) for _ in range(500)],
             sprinklers=[(step * rng.randint(0, 8), place([near(0, 9)])) for _ in range(150)],
             sightlines=[(600, triangle()) for _ in range(150)],
-            more_views=[[at - 1000 for at in line()] for _ in range(150)],
+            views=[outline[:2]] + [[at - 1000 for at in line()] for _ in range(150)],
             mix=[("Baobab", 100)],
         )
 
@@ -151,18 +152,16 @@ def near_misses():
 
 def crowded_drawings():
     catalog = {"Agapanthus": Species(550, 800, 6), "Gazania": Species(300, 200, 24)}
-    outline = [0, 25_000, 25_000 + 3000j, 3000j]
-    plain = dict(outline=outline, view=outline[:2], pegs=[-5000j, 25_000 - 5000j], paths=[], sprinklers=[])
-    plain |= dict(sightlines=[], mix=[("Agapanthus", 50), ("Gazania", 50)])
+    plain = rectangle(25_000, 3000, [-5000j, 25_000 - 5000j], [("Agapanthus", 50), ("Gazania", 50)])
     for overlap, changes in [
         (50, {}),
-        (0, dict(pegs=[5000 + 1000j, 20_000 + 1000j])),
-        (0, dict(pegs=[-5000j, 100 - 5000j])),
+        (0, dict(pairs=[(5000 + 1000j, 20_000 + 1000j)])),
+        (0, dict(pairs=[(-5000j, 100 - 5000j)])),
         (0, dict(sprinklers=[(1000, [10_000 + 1500j]), (1000, [10_800 + 1500j])])),
         (0, dict(sprinklers=[(1000, [10_000 + 2700j])])),
         (0, dict(sightlines=[(100 * (i % 7), [3000 * i + z for z in [0, 2000, 2000j]]) for i in range(8)])),
     ]:
-        run_and_check(catalog, [plain | changes], overlap, 0)
+        run_and_check(catalog, [replace(plain, **changes)], overlap, 0)
 
 
 def curved_verge():
@@ -172,12 +171,10 @@ def curved_verge():
         return [point(cmath.rect(radius, math.tau * i / 160)) for i in range(41)]
 
     catalog = {"Fountain grass": Species(150, 900, 6), "Gazania": Species(300, 200, 24)}
-    bed = dict(
+    bed = Bed(
         outline=arc(200_000) + arc(199_000)[::-1],
-        view=arc(200_000),
-        pegs=[180_000j, 180_000],
-        paths=[],
-        sprinklers=[],
+        views=[arc(200_000)],
+        pairs=[(180_000j, 180_000)],
         sightlines=[(600, [0, 300_000, 300_000j])],
         mix=[("Fountain grass", 20), ("Gazania", 80)],
     )
@@ -187,10 +184,10 @@ def curved_verge():
 def large_bed():
     catalog = {"Hibiscus": Species(1200, 1800, 1), "Daylily": Species(500, 700, 6), "Gazania": Species(300, 200, 24)}
     outline = [0, 100_000, 100_000 + 30_000j, 50_000 + 40_000j, 30_000j]
-    bed = dict(
+    bed = Bed(
         outline=outline,
-        view=outline[:2],
-        pegs=outline[:2],
+        views=[outline[:2]],
+        pairs=[(outline[0], outline[1])],
         paths=[(1500, [30_000, 45_000 + 40_000j])],
         sprinklers=[(200, [x + 15_000j]) for x in range(5000, 100_000, 10_000)],
         sightlines=[(600, [0, 15_000, 20_000j])],

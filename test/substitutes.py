@@ -5,13 +5,14 @@ import random
 import re
 import subprocess
 from collections import Counter
+from dataclasses import replace
 from pathlib import Path
 
 from checks.advice import check_bare_warning, check_height_warnings
-from checks.drawing import check_section_drawing, read_drawing
+from checks.drawing import check_section_drawing, read_bed_drawing
 from checks.geometry import ROUNDING
 from checks.lists import check_order, check_summary, read_list, read_section
-from checks.plan import Plant, Species, border, plan_text, random_bed, with_pairs
+from checks.plan import Plan, Plant, Species, random_bed, rectangle
 from checks.rules import check_site, check_spacing
 
 SPARES = 5
@@ -33,16 +34,16 @@ def readings(text):
 
 def as_planted(bed, swaps):
     shares = Counter()
-    for name, share in bed["mix"]:
+    for name, share in bed.mix:
         shares[swaps.get(name, name)] += share
-    return bed | dict(mix=list(shares.items()))
+    return replace(bed, mix=list(shares.items()))
 
 
 def check_bed(number, bed, plants, catalog, overlap, tape, warnings):
-    assert read_drawing(f"out/bed-{number}-drawing.svg", bed, catalog) == plants, "a plant has moved"
+    assert read_bed_drawing(f"out/bed-{number}-drawing.svg", bed, catalog) == plants, "a plant has moved"
     path = f"out/bed-{number}-planting.txt"
     summary, *parts = Path(path).read_text().split("\nSection ")
-    if len(bed["pairs"]) == 1:
+    if len(bed.pairs) == 1:
         listed = read_list(path, bed, catalog)
     else:
         listed = {}
@@ -50,7 +51,7 @@ def check_bed(number, bed, plants, catalog, overlap, tape, warnings):
         for section, found in (read_section(part, bed, tape) for part in parts):
             listed |= found
             drawing, own = f"out/bed-{number}-section-{section + 1}-drawing.svg", {at: plants[at] for at in found}
-            check_section_drawing(drawing, own, plants, bed["pairs"][section], bed, catalog)
+            check_section_drawing(drawing, own, plants, bed.pairs[section], bed, catalog)
     assert {label: p.name for label, p in listed.items()} == {label: p.name for label, p in plants.items()}
 
     for plant in plants.values():
@@ -60,7 +61,7 @@ def check_bed(number, bed, plants, catalog, overlap, tape, warnings):
     name = f"Bed {number - 1}"
     check_bare_warning(f"{name}: the plants cover less" in warnings, plants.values(), bed, catalog)
     ground = [catalog[plant.name].spread ** 2 for plant in plants.values()]
-    for kind, asked in bed["mix"]:
+    for kind, asked in bed.mix:
         own = sum(catalog[kind].spread ** 2 for plant in plants.values() if plant.name == kind)
         share = int(re.search(rf"^{re.escape(kind)}  .* (\d+)% +\d+%$", summary, re.M)[1])
         assert abs(share - 100 * own / max(sum(ground), 1)) <= 0.5 + ROUNDING
@@ -94,14 +95,13 @@ def check_refusal(message, text, beds, before, catalog, swaps, overlap):
 
 def run_and_check(catalog, beds, swaps, overlap, tape):
     """Returns the number of plants that were substituted, or else the rule that stopped them."""
-    text = plan_text(catalog, beds, overlap, SPARES, tape)
+    text = Plan(catalog, beds, overlap, SPARES, tape).text()
     plain = run(text)
     assert plain.returncode == 0, plain.stderr
     old_files = files()
-    before = [read_drawing(f"out/bed-{i}-drawing.svg", bed, catalog) for i, bed in enumerate(beds, 1)]
+    before = [read_bed_drawing(f"out/bed-{i}-drawing.svg", bed, catalog) for i, bed in enumerate(beds, 1)]
 
-    for old, new in swaps.items():
-        text = text.replace(f"plant {old}\n", f"plant {old}\nsubstitute {new.upper()}\n")
+    text = Plan(catalog, beds, overlap, SPARES, tape, swaps).text()
     ran = run(text)
     if ran.returncode == 1:
         assert not ran.stdout and files() == old_files
@@ -146,8 +146,9 @@ def odd_plans(seeds):
             swaps[old] = rng.choice(narrower)
 
         beds = [random_bed(rng, names) for _ in range(rng.randint(1, 2))]
-        pairs = [[tuple(bed["pegs"]), tuple(bed["outline"][2:4])][: rng.randint(1, 2)] for bed in beds]
-        beds = list(map(with_pairs, beds, pairs))
+        for bed in beds:
+            if rng.randint(1, 2) == 2:
+                bed.pairs.append((bed.outline[2], bed.outline[3]))
         outcomes.append(run_and_check(catalog, beds, swaps, rng.choice([0, 10, 50]), rng.choice([None, 6000])))
 
     print(outcomes)
@@ -159,7 +160,7 @@ def long_bed():
     """A substitute that's far smaller than its neighbors mustn't slow the check of their spacing."""
     catalog = {"Hibiscus": Species(1200, 1800, 1), "Daylily": Species(500, 700, 6), "Moss": Species(1, 10, 24)}
     mix = [("Hibiscus", 60), ("Daylily", 40)]
-    bed = border(250_000, 5000, [x - 3000j for x in range(0, 250_001, 10_000)], mix)
+    bed = rectangle(250_000, 5000, [x - 3000j for x in range(0, 250_001, 10_000)], mix)
     assert run_and_check(catalog, [bed], {"Daylily": "Moss"}, 10, 13_000) > 1500
 
 

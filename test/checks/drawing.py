@@ -1,16 +1,15 @@
 """Compares a drawing with the plan, as someone who reads it on paper would."""
 import math
 import re
-import string
 import xml.etree.ElementTree as xml
 from collections import Counter, defaultdict
 
 from .geometry import depth_inside, outer_corners
-from .plan import Plant, letters_of, pairs_of
+from .plan import Plant, pegs_of
 from .svg import SVG, corners_of, ends_of, filled_area, is_letter, key_entry, label_position, position, read_key, shapes_in, value
 
 
-def check_scale(root, bed):
+def check_scale(root, framed):
     """Returns the size of a pixel of the map."""
     frame = root.find(SVG + "svg")
     left, top, width, height = map(float, frame.get("viewBox").split())
@@ -19,7 +18,7 @@ def check_scale(root, bed):
     assert root.get("viewBox") == f"0 0 {root.get('width')} {root.get('height')}"
     assert not any(element.get("transform") for element in frame.iter()), "the map is moved or turned"
     letters = [label_position(shape) for shape in shapes_in(frame) if is_letter(shape)]
-    for at in bed.get("framed", bed["outline"]) + bed["pegs"] + letters:
+    for at in framed + letters:
         inset = min(at.real - left, left + width - at.real, -at.imag - top, top + height + at.imag)
         assert inset >= 10 * pixel, f"{at} is cut off"
 
@@ -30,28 +29,28 @@ def check_scale(root, bed):
     return pixel
 
 
-def check_features(root, bed):
+def check_features(root, bed, pairs, framed):
     """Compares the map with the plan. Each feature is found by the color that the key gives it."""
-    pixel, key, shapes = check_scale(root, bed), read_key(root), shapes_in(root.find(SVG + "svg"))
+    pixel, key, shapes = check_scale(root, framed), read_key(root), shapes_in(root.find(SVG + "svg"))
 
     def drawn(tag, color, paint="stroke"):
         return [shape for shape in shapes if shape.tag == tag and shape.attributes.get(paint) == color]
 
     ink = root.get("fill")
-    assert [corners_of(shape) for shape in drawn("polygon", ink)] == [bed["outline"]], "the outline is wrong"
+    assert [corners_of(shape) for shape in drawn("polygon", ink)] == [bed.outline], "the outline is wrong"
 
     viewing_edges = drawn("line", key["Viewing edge"].attributes["stroke"])
-    assert list(map(ends_of, viewing_edges)) == list(zip(bed["view"], bed["view"][1:]))
+    assert list(map(ends_of, viewing_edges)) == [ends for view in bed.views for ends in zip(view, view[1:])]
 
     paths = drawn("line", key["Path"].attributes["stroke"])
-    stretches = [(width, ends) for width, line in bed["paths"] for ends in zip(line, line[1:])]
+    stretches = [(width, ends) for width, line in bed.paths for ends in zip(line, line[1:])]
     assert list(map(ends_of, paths)) == [ends for _, ends in stretches], "a path is wrong"
     for path, (width, _) in zip(paths, stretches):
         assert abs(value(path, "stroke-width") - max(width, pixel)) < 0.01, "a path's width is wrong"
         assert path.attributes["stroke-linecap"] == "round"
 
     paved = list(map(corners_of, drawn("polygon", key["Path"].attributes["stroke"], "fill")))
-    corners = [corner for width, line in bed["paths"] for corner in outer_corners(width, line)]
+    corners = [corner for width, line in bed.paths for corner in outer_corners(width, line)]
     for shown, corner in zip(paved, corners, strict=True):
         in_range = [at for at in corner if max(abs(at.real), abs(at.imag)) < 100_000_000]
         assert all(depth_inside(at, shown) > 0 for at in in_range), "a path's corner is cut off"
@@ -60,7 +59,7 @@ def check_features(root, bed):
     water = key["Sprinkler"].attributes["fill"]
     clearances = [(value(circle, "r"), [position(circle, "cx", "cy")]) for circle in drawn("circle", water)]
     heads = [[position(circle, "cx", "cy")] for circle in drawn("circle", water, "fill")]
-    assert clearances == bed["sprinklers"] and heads == [at for _, at in clearances], "a sprinkler is wrong"
+    assert clearances == bed.sprinklers and heads == [at for _, at in clearances], "a sprinkler is wrong"
 
     # A reader finds an area's limit by matching its line with one in the key.
     def look(shape, unit):
@@ -73,22 +72,22 @@ def check_features(root, bed):
 
     areas = [shape for shape in shapes if shape.tag == "polygon" and "fill-opacity" in shape.attributes]
     shown = [(*limits_for(area), corners_of(area)) for area in areas]
-    assert shown == bed["sightlines"], "a sight line is wrong"
+    assert shown == bed.sightlines, "a sight line is wrong"
     assert ("No sight line" in key) == (not areas)
     key_top = float(re.fullmatch(r"translate\(\d+ (\d+)\)", root.find(SVG + "g").get("transform"))[1])
     rows = [float(text.get("y", 0)) for text in root.find(SVG + "g").iter(SVG + "text")]
     assert key_top + max(rows) + 10 <= float(root.get("height")), "the key is cut off"
 
-    assert list(map(ends_of, drawn("line", ink))) == pairs_of(bed), "a pair's line is wrong"
+    assert list(map(ends_of, drawn("line", ink))) == pairs, "a pair's line is wrong"
 
     # Each peg has a ring, and a line from that to the box that has its letter.
     paint = key_entry(key, r"Peg.*")[1].attributes["stroke"]
     leaders = list(map(ends_of, drawn("line", paint)))
     rings = [position(ring, "cx", "cy") for ring in drawn("circle", paint)]
-    assert rings == [start for start, _ in leaders] == bed["pegs"], "a peg is wrong"
+    assert rings == [start for start, _ in leaders] == pegs_of(pairs), "a peg is wrong"
     boxes = [filled_area(box)[0] for box in drawn("rect", paint)]
     letters = [shape for shape in shapes if is_letter(shape)]
-    assert [letter.text for letter in letters] == list(bed.get("letters", string.ascii_uppercase[: len(rings)]))
+    assert [letter.text for letter in letters] == list(map(bed.letter, rings))
     for (_, end), box, letter in zip(leaders, boxes, letters, strict=True):
         assert abs(box - end) < 0.03 and abs(filled_area(letter)[0] - end) < 0.03, "a peg's letter is astray"
 
@@ -167,11 +166,16 @@ def check_nothing_hidden(root, bed):
                     assert top <= i or is_small, f"{shape} is hidden by {shapes[top]}"
 
     water = read_key(root)["Sprinkler"].attributes["fill"]
-    for _, [head] in bed["sprinklers"]:
+    for _, [head] in bed.sprinklers:
         assert shapes[top_at(head)].attributes["fill"] == water, f"the sprinkler at {head} is hidden"
 
 
-def read_drawing(path, bed, catalog):
+def read_bed_drawing(path, bed, catalog):
+    return read_drawing(path, bed, bed.pairs, bed.outline + pegs_of(bed.pairs), catalog)
+
+
+def read_drawing(path, bed, pairs, framed, catalog):
+    """Checks a drawing that has to show these pairs, and all the `framed` points. Returns its plants by label."""
     plants, root = {}, xml.parse(path).getroot()
     for circle in root.iter(SVG + "circle"):
         if circle.get("id"):
@@ -180,7 +184,7 @@ def read_drawing(path, bed, catalog):
             plants[label] = Plant(name, complex(int(circle.get("cx")), -int(circle.get("cy"))))
     key = [re.fullmatch(r"(\d+) x (.*), .* m tall", text.text) for text in root.iter(SVG + "text")]
     assert +Counter({row[2]: int(row[1]) for row in key if row}) == Counter(p.name for p in plants.values())
-    check_features(root, bed)
+    check_features(root, bed, pairs, framed)
     check_labels(root, plants, catalog)
     check_nothing_hidden(root, bed)
     return plants
@@ -191,8 +195,7 @@ def check_section_drawing(path, own, everything, pair, bed, catalog):
         return [plant.at + catalog[plant.name].spread / 2 * corner for corner in [1 + 1j, -1 - 1j]]
 
     framed = [at for plant in own.values() for at in square(plant)] + list(pair)
-    view = bed | dict(pegs=list(pair), pairs=[pair], letters=letters_of(bed, pair), framed=framed)
-    assert read_drawing(path, view, catalog) == own, "the drawing and the list disagree"
+    assert read_drawing(path, bed, [pair], framed, catalog) == own, "the drawing and the list disagree"
 
     # The section fills the map's width or its height, apart from the margins.
     frame = xml.parse(path).getroot().find(SVG + "svg")

@@ -5,7 +5,7 @@ import re
 from collections import Counter
 
 from .geometry import ROUNDING
-from .plan import Plant, letters_of
+from .plan import Plant
 
 
 def follow_tapes(row, a, b):
@@ -31,7 +31,7 @@ def check_pegs(text, pattern, a, b):
 def check_summary(summary, plants, bed, catalog):
     rows = re.findall(r"^(.*?)  +(\S+) +(\S+) +(\d+) +\d+% +(\d+)%$", summary, re.M)
     counts = Counter(plant.name for plant in plants.values())
-    assert [(row[0], int(row[4])) for row in rows] == bed["mix"] and counts.keys() <= dict(bed["mix"]).keys()
+    assert [(row[0], int(row[4])) for row in rows] == bed.mix and counts.keys() <= dict(bed.mix).keys()
     for name, spread, height, count, _ in rows:
         assert (round(1000 * float(spread)), round(1000 * float(height))) == catalog[name][:2]
         assert int(count) == counts[name]
@@ -53,8 +53,8 @@ def read_clumps(clumps, a, b):
 
 def read_list(path, bed, catalog):
     summary, *clumps = open(path).read().split("\nClump ")
-    plants = read_clumps(clumps, *bed["pegs"])
-    check_pegs(summary, r"Peg A is at \((\S+),(\S+)\) and peg B at \((\S+),(\S+)\), (\S+) apart", *bed["pegs"])
+    plants = read_clumps(clumps, *bed.pairs[0])
+    check_pegs(summary, r"Peg A is at \((\S+),(\S+)\) and peg B at \((\S+),(\S+)\), (\S+) apart", *bed.pairs[0])
     check_summary(summary, plants, bed, catalog)
     return plants
 
@@ -63,8 +63,8 @@ def read_section(text, bed, tape):
     """Returns the section's index, and the plants that its readings lead to."""
     heading, *clumps = text.split("\nClump ")
     section = int(heading.split(":")[0]) - 1
-    pair = bed["pairs"][section]
-    a, b = letters_of(bed, pair)
+    pair = bed.pairs[section]
+    a, b = map(bed.letter, pair)
     check_pegs(heading, rf"^\d+: pegs {a} \((\S+),(\S+)\) and {b} \((\S+),(\S+)\), (\S+) apart\n", *pair)
     assert f"stand at {a}, face {b}," in heading and f"from {a} toward {b} (or back behind {a}," in heading
 

@@ -4,19 +4,20 @@ import math
 from collections import defaultdict
 
 from .geometry import ROUNDING, depth_inside, distance_to_line, outer_corners
+from .plan import pegs_of
 
 
 def check_site(plant, kind, bed):
     radius = kind.spread / 2 - ROUNDING
-    assert depth_inside(plant.at, bed["outline"]) >= radius, f"{plant} leaves the bed"
-    assert all(abs(plant.at - peg) >= 100 for peg in bed["pegs"]), f"{plant} loosens a peg"
-    for width, line in bed["paths"]:
+    assert depth_inside(plant.at, bed.outline) >= radius, f"{plant} leaves the bed"
+    assert all(abs(plant.at - peg) >= 100 for peg in pegs_of(bed.pairs)), f"{plant} loosens a peg"
+    for width, line in bed.paths:
         assert distance_to_line(plant.at, line) >= radius + width / 2, f"{plant} crosses a path"
         for corner in outer_corners(width, line):
             assert depth_inside(plant.at, corner) <= -radius, f"{plant} crosses a path's corner"
-    for clearance, [head] in bed["sprinklers"]:
+    for clearance, [head] in bed.sprinklers:
         assert abs(plant.at - head) >= radius + clearance, f"{plant} covers a sprinkler"
-    for limit, area in bed["sightlines"]:
+    for limit, area in bed.sightlines:
         assert kind.height <= limit or depth_inside(plant.at, area) <= -radius, f"{plant} blocks a sight line"
 
 
@@ -41,7 +42,7 @@ def best_pair(bed, tape, at):
         is_on_line = abs(((at - a) / (b - a)).imag * abs(b - a)) < 5
         return is_on_line or not 20 <= abs(math.degrees(cmath.phase((at - a) / (at - b)))) <= 160
 
-    reaching = [(i, pair) for i, pair in enumerate(bed["pairs"]) if not tape or farther_squared(pair, at) <= tape**2]
+    reaching = [(i, pair) for i, pair in enumerate(bed.pairs) if not tape or farther_squared(pair, at) <= tape**2]
     return min((needs_offset(*pair), farther_squared(pair, at), i) for i, pair in reaching)[2]
 
 
@@ -55,7 +56,7 @@ def by_clump(plants):
 def check_clumps(plants, section, bed, tape):
     depths = []
     for number, stems in by_clump(plants).items():
-        assert not tape or all(farther_squared(bed["pairs"][section], at) <= tape**2 for at in stems)
+        assert not tape or all(farther_squared(bed.pairs[section], at) <= tape**2 for at in stems)
         assert any(best_pair(bed, tape, at) == section for at in stems), f"clump {number} has the wrong pair"
-        depths.append(distance_to_line(sum(stems) / len(stems), bed["view"]))
+        depths.append(bed.depth(sum(stems) / len(stems)))
     assert all(a > b - 3 for a, b in zip(depths, depths[1:])), "a section doesn't go from back to front"
