@@ -1,57 +1,14 @@
 #!/usr/bin/env python3
 """Runs $PROGRAM on odd beds with one pair of pegs, and checks the rules from the files that it writes."""
 import cmath
-import hashlib
 import math
-import os
 import random
-import subprocess
-from collections import Counter
 from dataclasses import replace
 
-from checks.advice import check_bare_warning, check_height_warnings, check_miss_warnings
-from checks.drawing import read_bed_drawing
+from checks.advice import about_features
 from checks.geometry import point
-from checks.lists import check_order, read_list
 from checks.plan import Bed, Plan, Species, random_bed, rectangle
-from checks.rules import check_site, check_spacing
-
-
-def run_plan(catalog, beds, overlap, spares):
-    """Returns the warnings."""
-    plan = Plan(catalog, beds, overlap, spares)
-    with open("plan.txt", "w") as file:
-        file.write(plan.text())
-    command = [os.environ["PROGRAM"], "plan.txt", "--out", "out"]
-    run = subprocess.run(command, capture_output=True, text=True, timeout=60)
-    assert run.returncode == 0, run.stderr
-    assert len(os.listdir("out")) == 2 * len(beds) + 1
-    check_miss_warnings(run.stderr, plan)
-    return run.stderr
-
-
-def run_and_check(catalog, beds, overlap, spares):
-    """Returns the number of plants."""
-    warnings = run_plan(catalog, beds, overlap, spares)
-    planted, content = Counter(), open("plan.txt").read()
-    for number, bed in enumerate(beds, 1):
-        drawn = read_bed_drawing(f"out/bed-{number}-drawing.svg", bed, catalog)
-        listed = read_list(f"out/bed-{number}-planting.txt", bed, catalog)
-        assert drawn.keys() == listed.keys()
-        for label, plant in drawn.items():
-            assert plant.name == listed[label].name and abs(plant.at - listed[label].at) < 1, label
-            check_site(plant, catalog[plant.name], bed)
-            species = [name for name, _ in bed.mix].index(plant.name)
-            content += f"\n{label} {species} {int(plant.at.real)},{int(plant.at.imag)}"
-        check_spacing(drawn.values(), catalog, overlap)
-        check_bare_warning(f"Bed {number - 1}: the plants cover less" in warnings, drawn.values(), bed, catalog)
-        check_height_warnings(warnings, f"Bed {number - 1}", drawn.values(), bed, catalog)
-        planted.update(plant.name for plant in drawn.values())
-    check_order("out/nursery-order.txt", planted, catalog, spares)
-
-    code = hashlib.sha256(content.encode()).hexdigest()[:6]
-    assert all(f"Plan code {code}." in open(f"out/{name}").read() for name in os.listdir("out"))
-    return sum(planted.values())
+from checks.run import check_file_names, check_warnings, run, run_and_check
 
 
 def odd_beds(seeds):
@@ -64,7 +21,8 @@ def odd_beds(seeds):
             for name in ["Aloe", "Mũkũyũ", "Salt & <pepper>", "Rosa 'Iceberg'", "Sage"]
         }
         beds = [random_bed(rng, list(catalog)) for _ in range(rng.randint(1, 3))]
-        total += run_and_check(catalog, beds, rng.choice([0, 10, 33, 50]), rng.choice([0, 5, 100]))
+        plan = Plan(catalog, beds, overlap=rng.choice([0, 10, 33, 50]), spares=rng.choice([0, 5, 100]))
+        total += len(run_and_check(plan))
     assert total > 50 * len(seeds), "empty beds would pass every check"
 
 
@@ -88,7 +46,7 @@ def square_cornered_beds():
             sightlines=[(600, shape("3,-1 11,-1 11,9 7,9 7,6 9,6 9,1 3,1", origin))],
             mix=[("Thyme", 50), ("Sage", 50)],
         )
-        assert run_and_check(catalog, [bed], 0, 0) > 1500
+        assert len(run_and_check(Plan(catalog, [bed]))) > 1500
 
 
 def winding_paths():
@@ -107,7 +65,7 @@ def winding_paths():
         line = [1500 * complex(rng.randint(1, 4), rng.randint(1, 4)) for _ in range(3)]
         line += rng.choice([[], line[:1], line[1:2], [line[2], 4000]])
         beds.append(bed(0, rng.randint(1000, 2500), line))
-    assert run_and_check(catalog, beds, 0, 0) > 400 * len(beds)
+    assert len(run_and_check(Plan(catalog, beds))) > 400 * len(beds)
 
 
 def near_misses():
@@ -145,9 +103,16 @@ def near_misses():
     shapes = [[0, 1, 1 + 1j, 1j], [-4, -3j, 4, 3j], [-5 - 5j, 5 - 5j, 5 + 5j, 4 + 5j, 4 - 4j, -4 - 4j, -5 + 5j]]
     grids = [(0, 1), (0, 1000), (99_999_950 * (1 - 1j), 1), (0, 2_500_000)]
     beds = [bed(origin, step, corners) for origin, step in grids for corners in shapes]
-    warnings = run_plan({"Baobab": Species(100_000_000, 100, 1)}, beds, 0, 0)
-    assert 200 * len(beds) < warnings.count("reach") < 600 * len(beds), "both answers have to be common"
-    assert 30 * len(beds) < warnings.count("the view on") < 120 * len(beds), "both answers have to be common"
+    plan = Plan({"Baobab": Species(100_000_000, 100, 1)}, beds)
+
+    # The beds stay empty, so this reads only the warnings.
+    ran = run(plan)
+    assert ran.exit_code == 0, ran.stderr
+    check_file_names(ran, [{} for _ in beds])
+    misses = [about_features(plan.numbered_lines(i), bed.outline) for i, bed in enumerate(beds)]
+    check_warnings(ran, [own + ["no room was found for Baobab"] for own in misses])
+    assert 200 * len(beds) < ran.stderr.count("reach") < 600 * len(beds), "both answers have to be common"
+    assert 30 * len(beds) < ran.stderr.count("the view on") < 120 * len(beds), "both answers have to be common"
 
 
 def crowded_drawings():
@@ -161,7 +126,7 @@ def crowded_drawings():
         (0, dict(sprinklers=[(1000, [10_000 + 2700j])])),
         (0, dict(sightlines=[(100 * (i % 7), [3000 * i + z for z in [0, 2000, 2000j]]) for i in range(8)])),
     ]:
-        run_and_check(catalog, [replace(plain, **changes)], overlap, 0)
+        run_and_check(Plan(catalog, [replace(plain, **changes)], overlap))
 
 
 def curved_verge():
@@ -178,7 +143,7 @@ def curved_verge():
         sightlines=[(600, [0, 300_000, 300_000j])],
         mix=[("Fountain grass", 20), ("Gazania", 80)],
     )
-    assert run_and_check(catalog, [bed], 0, 0) > 2000
+    assert len(run_and_check(Plan(catalog, [bed]))) > 2000
 
 
 def large_bed():
@@ -193,7 +158,7 @@ def large_bed():
         sightlines=[(600, [0, 15_000, 20_000j])],
         mix=[("Hibiscus", 30), ("Daylily", 35), ("Gazania", 35)],
     )
-    assert run_and_check(catalog, [bed], 10, 5) > 18_000
+    assert len(run_and_check(Plan(catalog, [bed], overlap=10, spares=5))) > 18_000
 
 
 if __name__ == "__main__":

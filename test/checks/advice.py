@@ -33,56 +33,68 @@ def about_features(lines, outline):
     return warnings
 
 
-def check_miss_warnings(warnings, plan):
-    misses = [about_features(plan.numbered_lines(i), bed.outline) for i, bed in enumerate(plan.beds)]
-    expected = [f"warning: Bed {i}: {miss}" for i, own in enumerate(misses) for miss in own]
-    found = [warning for warning in warnings.splitlines() if "reach" in warning or "the view on" in warning]
-    for wanted, given in itertools.zip_longest(expected, found):
-        assert wanted == given, f"expected {wanted}, and got {given}"
-
-
-def check_bare_warning(is_warned, plants, bed, catalog):
+def about_cover(plants, bed, catalog):
     """An empty bed has a warning for each of its plants instead."""
     ring = [corner - bed.outline[0] for corner in bed.outline]
     ground = abs(sum((a.conjugate() * b).imag for a, b in zip(ring, ring[1:]))) / 2
     leaves = sum(math.pi * catalog[plant.name].spread ** 2 / 4 for plant in plants)
-    assert is_warned == (0 < leaves < ground / 3), f"the plants cover {leaves / ground:.0%} of the bed"
+    return ["the plants cover less than a third of the bed"] if 0 < leaves < ground / 3 else []
 
 
-def check_height_warnings(warnings, bed_name, plants, bed, catalog, swaps={}):
-    """The plants are named as in the mix lines, and `swaps` gives their substitutes."""
+def about_shares(plants, shares, bed):
+    planted, warnings = {plant.name for plant in plants}, []
+    for name, asked in bed.mix:
+        if name not in planted:
+            warnings.append(f"no room was found for {name}")
+        elif abs(shares[name] - asked) > 5:
+            warnings.append(f"{name} got {shares[name]}% of the planted ground, not {asked}%")
+    return warnings
+
+
+def about_heights(laid_out, bed, plan):
+    """The plants are named as in the mix lines, and not by their substitutes."""
     depths = defaultdict(list)
-    for plant in plants:
+    for plant in laid_out:
         depths[plant.name].append(bed.depth(plant.at))
     stems = {name: sum(depths[name]) / len(depths[name]) for name, _ in bed.mix if name in depths}
-    kinds = {name: catalog[swaps.get(name, name)] for name in stems}
-    shown = {name: f"{swaps[name]} (for {name})" if name in swaps else name for name in stems}
+    kinds = {name: plan.catalog[plan.planted_name(name)] for name in stems}
+    shown = {name: f"{plan.substitutes[name]} (for {name})" if name in plan.substitutes else name for name in stems}
     far_sides = {name: stems[name] + kinds[name].spread / 2 for name in stems}
-    expected = [
+    return [
         f"{shown[tall]} is, on average, nearer to the viewing edge than the shorter {shown[short]}"
         for tall, short in itertools.permutations(stems, 2)
         if stems[tall] < stems[short] and far_sides[tall] < far_sides[short]
         if kinds[tall].height > 1.25 * kinds[short].height
     ]
-    found = re.findall(rf"^warning: {bed_name}: (.* on average, .*)", warnings, re.M)
-    assert found == expected, f"expected {expected}, and got {found}"
 
 
-def check_reach_warning(is_warned, bed, tape):
-    """Where the outline is this near to the tape's end, either answer will do."""
+def about_offsets(planting_list, plants):
+    by_offset = len(re.findall(r" along \S+, out ", planting_list))
+    warning = "the tapes cross too flatly for most plants; set the pegs wide apart, and back from the bed"
+    return [warning] if 2 * by_offset > len(plants) else []
+
+
+def about_sections(lines, sections):
+    numbers = [number for number, line in lines if line.keyword == "pegs"]
+    return [f"the pegs on line {number} measure no plant" for i, number in enumerate(numbers) if i not in sections]
+
+
+def about_reach(given, bed, tape):
+    """Where the outline is near to the tape's end, either answer will do. So this checks the one that was given."""
 
     def beyond(at):
         return min(max(abs(at - peg) for peg in pair) for pair in bed.pairs) - tape
 
     if not tape:
-        assert not is_warned
-        return
+        return []
 
-    step = 100
+    warning, step = "part of the bed is beyond the tape", 100
     xs, ys = ([int(part(at)) for at in bed.outline] for part in [lambda z: z.real, lambda z: z.imag])
     grid = (complex(x, y) for x in range(min(xs), max(xs) + step, step) for y in range(min(ys), max(ys) + step, step))
     doubtful = (at for at in grid if beyond(at) > -step)
-    if is_warned:
+    if warning in given:
         assert any(depth_inside(at, bed.outline) > -step for at in doubtful), "the whole bed is reached"
-    else:
-        assert not any(beyond(at) > 50 and depth_inside(at, bed.outline) > 50 for at in doubtful), "no warning"
+        return [warning]
+
+    assert not any(beyond(at) > 50 and depth_inside(at, bed.outline) > 50 for at in doubtful), "no warning"
+    return []

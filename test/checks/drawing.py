@@ -6,7 +6,9 @@ from collections import Counter, defaultdict
 
 from .geometry import depth_inside, outer_corners
 from .plan import Plant, pegs_of
-from .svg import SVG, corners_of, ends_of, filled_area, is_letter, key_entry, label_position, position, read_key, shapes_in, value
+from .svg import (
+    SVG, corners_of, ends_of, filled_area, is_letter, key_entry, label_position, position, read_key, shapes_in, value,
+)
 
 
 def check_scale(root, framed):
@@ -170,19 +172,19 @@ def check_nothing_hidden(root, bed):
         assert shapes[top_at(head)].attributes["fill"] == water, f"the sprinkler at {head} is hidden"
 
 
-def read_bed_drawing(path, bed, catalog):
-    return read_drawing(path, bed, bed.pairs, bed.outline + pegs_of(bed.pairs), catalog)
+def read_bed_drawing(text, bed, catalog):
+    return read_drawing(text, bed, bed.pairs, bed.outline + pegs_of(bed.pairs), catalog)
 
 
-def read_drawing(path, bed, pairs, framed, catalog):
+def read_drawing(text, bed, pairs, framed, catalog):
     """Checks a drawing that has to show these pairs, and all the `framed` points. Returns its plants by label."""
-    plants, root = {}, xml.parse(path).getroot()
+    plants, root = {}, xml.fromstring(text)
     for circle in root.iter(SVG + "circle"):
         if circle.get("id"):
             label, name = circle.find(SVG + "title").text.split(" ", 1)
             assert label not in plants and 2 * float(circle.get("r")) == catalog[name].spread
             plants[label] = Plant(name, complex(int(circle.get("cx")), -int(circle.get("cy"))))
-    key = [re.fullmatch(r"(\d+) x (.*), .* m tall", text.text) for text in root.iter(SVG + "text")]
+    key = [re.fullmatch(r"(\d+) x (.*), .* m tall", row.text) for row in root.iter(SVG + "text")]
     assert +Counter({row[2]: int(row[1]) for row in key if row}) == Counter(p.name for p in plants.values())
     check_features(root, bed, pairs, framed)
     check_labels(root, plants, catalog)
@@ -190,15 +192,15 @@ def read_drawing(path, bed, pairs, framed, catalog):
     return plants
 
 
-def check_section_drawing(path, own, everything, pair, bed, catalog):
+def check_section_drawing(text, own, everything, pair, bed, catalog):
     def square(plant):
         return [plant.at + catalog[plant.name].spread / 2 * corner for corner in [1 + 1j, -1 - 1j]]
 
     framed = [at for plant in own.values() for at in square(plant)] + list(pair)
-    assert read_drawing(path, bed, [pair], framed, catalog) == own, "the drawing and the list disagree"
+    assert read_drawing(text, bed, [pair], framed, catalog) == own, "the drawing and the list disagree"
 
     # The section fills the map's width or its height, apart from the margins.
-    frame = xml.parse(path).getroot().find(SVG + "svg")
+    frame = xml.fromstring(text).find(SVG + "svg")
     left, top, width, height = map(float, frame.get("viewBox").split())
     xs, ys = [at.real for at in framed], [at.imag for at in framed]
     assert max((max(xs) - min(xs)) / 1040, (max(ys) - min(ys)) / 900) > 0.99 * width / 1120, "it's too small"

@@ -28,60 +28,66 @@ def check_pegs(text, pattern, a, b):
     assert (a, b) == (complex(ax, ay), complex(bx, by)) and abs(abs(b - a) - apart) <= 5 + ROUNDING
 
 
-def check_summary(summary, plants, bed, catalog):
-    rows = re.findall(r"^(.*?)  +(\S+) +(\S+) +(\d+) +\d+% +(\d+)%$", summary, re.M)
+def read_shares(summary, plants, bed, catalog):
+    """Checks the summary, and returns the percentage that it gives each plant of the mix."""
+    rows = re.findall(r"^(.*?)  +(\S+) +(\S+) +(\d+) +(\d+)% +(\d+)%$", summary, re.M)
     counts = Counter(plant.name for plant in plants.values())
-    assert [(row[0], int(row[4])) for row in rows] == bed.mix and counts.keys() <= dict(bed.mix).keys()
-    for name, spread, height, count, _ in rows:
+    ground = sum(count * catalog[name].spread ** 2 for name, count in counts.items())
+    assert [(row[0], int(row[5])) for row in rows] == bed.mix and counts.keys() <= dict(bed.mix).keys()
+    for name, spread, height, count, share, _ in rows:
         assert (round(1000 * float(spread)), round(1000 * float(height))) == catalog[name][:2]
         assert int(count) == counts[name]
+        assert abs(int(share) - 100 * counts[name] * catalog[name].spread ** 2 / max(ground, 1)) <= 0.5 + ROUNDING
     assert re.search(r"^Total +(\d+)$", summary, re.M)[1] == str(len(plants))
+    return {row[0]: int(row[4]) for row in rows}
 
 
-def read_clumps(clumps, a, b):
+def follow_readings(text, pair, bed, tape):
+    """Returns the plants that one pair's part of a list leads to, by label."""
+    instructions, *clumps = text.split("\nClump ")
+    a, b = map(bed.letter, pair)
+    assert f"stand at {a}, face {b}," in instructions and f"from {a} toward {b} (or back behind {a}," in instructions
+
     plants = {}
     for clump in clumps:
-        heading, _, *rows = clump.splitlines()
+        heading, columns, *rows = clump.splitlines()
         number, count, name = re.fullmatch(r"(\d+): (\d+) x (.*)", heading).groups()
-        assert len(rows) == int(count)
+        assert len(rows) == int(count) and columns.split() == ["Plant", "From", a, "From", b, "Side"]
         for i, row in enumerate(rows):
-            label, at = follow_tapes(row, a, b)
+            label, at = follow_tapes(row, *pair)
             assert label == f"{number}.{i + 1}" and label not in plants
+            lengths = re.findall(r"\d+\.\d\d", row.split(None, 1)[1])
+            assert not tape or all(round(1000 * float(length)) <= tape for length in lengths), "a reading overruns"
             plants[label] = Plant(name, at)
     return plants
 
 
-def read_list(path, bed, catalog):
-    summary, *clumps = open(path).read().split("\nClump ")
-    plants = read_clumps(clumps, *bed.pairs[0])
-    check_pegs(summary, r"Peg A is at \((\S+),(\S+)\) and peg B at \((\S+),(\S+)\), (\S+) apart", *bed.pairs[0])
-    check_summary(summary, plants, bed, catalog)
-    return plants
-
-
 def read_section(text, bed, tape):
-    """Returns the section's index, and the plants that its readings lead to."""
-    heading, *clumps = text.split("\nClump ")
-    section = int(heading.split(":")[0]) - 1
+    """Returns the section's index, and its plants."""
+    section = int(text.split(":")[0]) - 1
     pair = bed.pairs[section]
     a, b = map(bed.letter, pair)
-    check_pegs(heading, rf"^\d+: pegs {a} \((\S+),(\S+)\) and {b} \((\S+),(\S+)\), (\S+) apart\n", *pair)
-    assert f"stand at {a}, face {b}," in heading and f"from {a} toward {b} (or back behind {a}," in heading
-
-    for clump in clumps:
-        _, columns, *rows = clump.splitlines()
-        assert columns.split() == ["Plant", "From", a, "From", b, "Side"]
-        lengths = [length for row in rows for length in re.findall(r"\d+\.\d\d", row.split(None, 1)[1])]
-        assert not tape or all(round(1000 * float(length)) <= tape for length in lengths), "a reading overruns"
-
-    plants = read_clumps(clumps, *pair)
-    carried = {name: int(count) for count, name in re.findall(r"^  (\d+) x (.*)$", heading, re.M)}
+    check_pegs(text, rf"^\d+: pegs {a} \((\S+),(\S+)\) and {b} \((\S+),(\S+)\), (\S+) apart\n", *pair)
+    plants = follow_readings(text, pair, bed, tape)
+    carried = {name: int(count) for count, name in re.findall(r"^  (\d+) x (.*)$", text, re.M)}
     assert plants and carried == Counter(plant.name for plant in plants.values())
     return section, plants
 
 
-def check_order(path, planted, catalog, spares):
-    text = open(path).read()
+def read_list(text, bed, tape):
+    """Returns the summary, and the plants of each section on the list. A bed with one pair is all section 0."""
+    if len(bed.pairs) == 1:
+        summary, [pair] = text.split("\nClump ")[0], bed.pairs
+        check_pegs(summary, r"Peg A is at \((\S+),(\S+)\) and peg B at \((\S+),(\S+)\), (\S+) apart", *pair)
+        return summary, {0: follow_readings(text, pair, bed, tape)}
+
+    summary, *parts = text.split("\nSection ")
+    sections = dict(read_section(part, bed, tape) for part in parts)
+    assert list(sections) == sorted(sections) and len(sections) == len(parts)
+    return summary, sections
+
+
+def check_order(text, planted, catalog, spares):
     rows = re.findall(r"^(.*?)  +(\d+) +(\d+) +(\d+) +(\d+) +(\d+)$", text, re.M)
     assert sorted(row[0] for row in rows) == sorted(planted)
     for name, *numbers in rows:

@@ -3,8 +3,8 @@ import cmath
 import itertools
 import math
 import string
-from collections import namedtuple
-from dataclasses import dataclass, field
+from collections import Counter, namedtuple
+from dataclasses import dataclass, field, replace
 
 from .geometry import distance_to_line, point
 
@@ -73,6 +73,16 @@ class Plan:
                 lines.append(" ".join(words + [f"{at.real / 1000:.3f},{at.imag / 1000:.3f}" for at in points]))
             lines += [f"mix {share}% {name}" for name, share in bed.mix]
         return "\n".join(lines)
+
+    def planted_name(self, name):
+        return self.substitutes.get(name, name)
+
+    def as_planted(self, bed):
+        """The bed as its sheets show it, with one row of the mix for each plant that's really planted."""
+        shares = Counter()
+        for name, share in bed.mix:
+            shares[self.planted_name(name)] += share
+        return replace(bed, mix=list(shares.items()))
 
     def numbered_lines(self, index):
         """One bed's lines, each with its number in the text."""
