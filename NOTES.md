@@ -52,23 +52,11 @@
 - Reach, and which pair is best, go by the true distance to the stem, and not by the rounded reading.
 - A pair's pegs may be farther apart than the tape is long.
 
-### Warnings
-- There's a warning for a plant with no room, a share that's off by over 5 points, a clearly taller
-  plant that's nearer on average than a shorter one, both by their stems and by the far sides of their
-  spreads, and plants whose spreads add up to less than a third of the outline, reached or not.
-- There's a warning if most of a bed's plants need an offset, each by its own pair.
-- Whether a path reaches its bed goes by its true corners, without the 5 mm that plants keep away. A
-  corner that's within a millionth of a millimeter counts as touching.
-- Unreached ground that's too small for a 10 cm circle may or may not be warned of. Ground under a path
-  counts.
-
 ### Substitutes
 - A plan's substitutions are judged together, so a narrower substitute can make room for a wider one.
   Only the first misfit that's found is reported. Where two plants would crowd each other, the line
   that's blamed is that of a substitute that's wider than its original.
 - A substitute's row comes where the first of the plants that it stands for, or itself, is in the mix.
-- Where an original found no room, its substitute gets no spots either, and the warning names the
-  substitute.
 
 ### The sheets
 - A drawing is one page that shows its pegs, so the numbers get too small to print when the bed or the

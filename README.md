@@ -15,10 +15,9 @@ from its own pair of pegs. If the nursery runs out of a plant, a substitute can 
 | `bed-1-planting.txt`, … | Each clump's plants, middle first, with their distances from its two pegs and the side of the pegs' line. |
 | `nursery-order.txt` | The trays of each plant, with the number to plant and the spares in separate columns. |
 
-A run replaces the sheets that are already in the folder. It warns if a plant found no room or missed
-its share, or if a bed is left mostly bare. It exits with 1 for a mistake in the plan, 2 for a wrong
-option or a plan that can't be read, and 3 if the sheets couldn't be saved. A bed of 20,000 plants takes
-about 2 seconds.
+A run replaces the sheets that are already in the folder. It exits with 1 for a mistake in the plan, 2
+for a wrong option or a plan that can't be read, and 3 if the sheets couldn't be saved. A bed of 20,000
+plants takes about 2 seconds.
 
 ## The plan
 A plan is a text file with any number of plants and beds. Lengths need a unit, `cm` or `m`. Points are
@@ -54,17 +53,6 @@ above.
 A bed may have any number of `path`, `sprinkler` and `sightline` lines, or none. They apply to that bed
 alone, so repeat a sight line under each bed that it crosses, measured from that bed's origin. Beds
 aren't checked against each other, so **a forgotten sight line can't be noticed.**
-
-There's a warning for each sight line's area, each path with its width and corners, and each sprinkler
-head with its clearance, that has no point in common with its bed. Touching the outline counts as
-reaching it, and so does surrounding the bed. There's also one for each `view` line whose nearest point
-is **over 1 m** from the ground inside the outline, though the line still counts. These come in the plan's
-order, before the bed's other warnings, and count a line's heads from 1. The sheets are still written,
-and the exit code is 0.
-
-    warning: Gate: the view on line 14 is over 1 m from the bed
-    warning: Gate: the sightline on line 17 doesn't reach the bed
-    warning: Gate: sprinkler 2 on line 19 doesn't reach the bed
 
 A path includes the outer corner of each bend. Its two outer edges run on until they meet, but each by
 at most half the path's width, and if they haven't met by then, a straight line joins their ends. So a
@@ -108,10 +96,10 @@ The report has a line for each section:
       …
 
 A pair reaches a spot if neither peg is farther away than the tape is long. Without a `tape` line, it
-reaches everywhere. Of the pairs that reach a spot, the best is one that needs no offset there, then the
-one whose farther peg is nearest, then the earliest. Each clump is in one section, whose pair reaches all
-its plants and is the best for at least one. The bed is still filled as one, and shares, heights and the
-order go by the whole bed.
+reaches everywhere. No stem goes where no pair reaches. Of the pairs that reach a spot, the best is one
+that needs no offset there, then the one whose farther peg is nearest, then the earliest. Each clump is
+in one section, whose pair reaches all its plants and is the best for at least one. The bed is still
+filled as one, and shares, heights and the order go by the whole bed.
 
 The list goes section by section, and from back to front in each, with clump numbers that run on through
 the bed. Sides and offsets go from a line's first peg, facing its second. A section with plants starts
@@ -125,13 +113,6 @@ like this:
 
 It also gets its own drawing, where other sections' plants are pale and unnumbered. The bed's drawing
 has every plant, every peg and each pair's line.
-
-No stem goes where no pair reaches. The first of these warnings is given whenever such ground could hold
-a circle 10 cm across, and the second for each empty section of a bed with several. They follow the
-bed's other warnings.
-
-    warning: Verge: part of the bed is beyond the tape
-    warning: Verge: the pegs on line 12 measure no plant
 
 ## Substitutes
 A plant may have one `substitute` line. It names another plant, defined anywhere in the plan. This is
@@ -155,10 +136,7 @@ obtained and the warnings describe the bed as it will now be planted, and the sh
 
 Several plants may share a substitute, and it may already be in a mix. It then has one row in each
 summary, key, count to carry and order. The shares asked for are added up, spares go by the combined
-count, and clumps stay separate. But the warning about heights judges each `mix` line's spots separately,
-at the size that will be planted, and names a substitute with its original:
-
-    warning: Border: Salvia (for Gazania) is, on average, nearer to the viewing edge than the shorter Lavender
+count, and clumps stay separate.
 
 After the beds, the report has a line for each `substitute` line, in the plan's order. It counts over all
 the beds, even if that's 0:
@@ -173,6 +151,30 @@ path, cover a sprinkler, block a sight line or crowd a neighbor beyond the allow
 above were 70 cm wide:
 
     bedsheets: island.txt:11: 'Dahlia' can't replace 'Canna' in Island: plant 1.4 would crowd plant 1.1 (Dahlia)
+
+## Warnings
+A warning points to a likely slip in the plan, or to a layout that falls short of it. The sheets are still
+written, and the exit code is 0. Warnings go to standard error, bed by bed, and each names its bed:
+
+    warning: Gate: the sightline on line 17 doesn't reach the bed
+
+A bed's warnings come in the order of this table, except that the first two kinds are mixed, in the
+order of the plan's lines.
+
+| The warning | When it's given |
+|-|-|
+| the path on line 15 doesn't reach the bed | A path with its width and corners, a sight line's area, or a sprinkler head with its clearance has no point in common with the bed. Touching the outline counts as reaching it, and so does surrounding the bed. A line's heads are counted from 1, as in "sprinkler 2 on line 19". |
+| the view on line 14 is over 1 m from the bed | The line's nearest point is over 1 m from the ground inside the outline. The line still counts as a viewing edge. |
+| the plants cover less than a third of the bed | The bed has plants, but their spreads add up to less than a third of its outline. Ground beyond the tape counts as part of the bed. |
+| no room was found for Canna | A plant of the mix got no spot. If it has a substitute, that gets none of its spots either, and is the one that's named. |
+| Canna got 10% of the planted ground, not 20% | A share is off by over 5 points. This and the last kind come together, in the order of the mix. |
+| Salvia is, on average, nearer to the viewing edge than the shorter Lavender | A clearly taller plant is nearer on average, both by the stems and by the far sides of the spreads. Each `mix` line's spots are judged separately, at the size that will be planted. A substitute is named with its original, as in "Salvia (for Gazania)". |
+| the tapes cross too flatly for most plants; set the pegs wide apart, and back from the bed | Over half of the bed's plants need an offset, each from its own pair. |
+| part of the bed is beyond the tape | Ground that no pair reaches could hold a circle 10 cm across, even under a path. A smaller piece may or may not be warned of. |
+| the pegs on line 12 measure no plant | The bed has several sections, and this one is empty. |
+
+Whether a path reaches its bed goes by its true corners, without the 5 mm that plants keep away from
+them. A corner that's within a millionth of a millimeter counts as touching.
 
 ## What's proved, and what's only tested
 The proofs start once the plan has been read, and stop before its plants and numbers are turned into
