@@ -1,23 +1,67 @@
 # bedsheets
 
-Fills odd-shaped planting beds with natural-looking clumps, with the taller plants farther from the
-viewing edge. For each bed it writes a drawing and a planting list of tape distances from two pegs,
-and for all the beds together, one nursery order in whole trays. A long bed is set out in sections, each
-from its own pair of pegs. If the nursery runs out of a plant, a substitute can take its holes.
+bedsheets is for gardeners who set out odd-shaped planting beds with a tape and two fixed pegs. You
+describe each bed and its mix of plants in a text file, which is called the plan. The program fills the
+bed with natural-looking clumps, with the taller plants farther from the viewing edge. It then writes
+the sheets: a drawing and a planting list for each bed, and one nursery order in whole trays.
+
+## An example
+The plan in examples/gate.txt has a 5 m border of agapanthus and gazania, with two pegs 2 m in front of
+it. From the top of this project, build the program and run it on that plan:
 
     stet release -o out/bedsheets
-    out/bedsheets examples/office-park.txt --out tmp/sheets
+    out/bedsheets examples/gate.txt --out tmp/sheets
 
+The program prints:
+
+    Bed 1, Gate: 63 plants in 11 clumps
+    Wrote 3 files to tmp/sheets
+
+The gardener takes tmp/sheets/bed-1-planting.txt to the bed. These are some of its lines:
+
+    PLANTING LIST: Gate
+    Plan code 588d01. Use only with sheets that have the same code.
+
+    All lengths are in meters. Peg A is at (0,-2) and peg B at (5,-2), 5.00 apart.
+
+    Clump 1: 4 x Agapanthus
+      Plant    From A  From B  Side
+      1.1        3.73    5.42  left
+      1.2        4.28    5.59  left
+      1.3        3.94    5.04  left
+      1.4        4.12    5.96  left
+
+To place plant 1.1, hook a tape on each peg, and dig where 3.73 m from A meets 5.42 m from B. The tapes
+meet in two places, so stand at A, face B, and take the one on your left. That plant is the middle of
+its clump. Work down the list, which goes from the back of the bed to the front. The drawing,
+tmp/sheets/bed-1-drawing.svg, shows the same plants with their numbers.
+
+The order to send to the nursery is tmp/sheets/nursery-order.txt:
+
+    Plant       Trays  Per tray  Ordered  To plant  Spares
+    Agapanthus      4         6       24        19       5
+    Gazania         2        24       48        44       4
+    Total           6                 72        63       9
+
+    Spares are 5% extra, plus the rest of the last tray. They aren't on the drawings.
+
+To lay out a bed of your own, copy that plan and change it. The one in examples/office-park.txt has two
+beds, with a path, sprinklers and a driveway's sight line.
+
+## What a run writes
 | File | What it holds |
 |-|-|
-| `bed-1-drawing.svg`, … | Every plant at its full-grown spread, with its clump and number. Open or print it from a browser. |
-| `bed-1-section-2-drawing.svg`, … | The same for one section of a long bed, at a larger scale. |
-| `bed-1-planting.txt`, … | Each clump's plants, middle first, with their distances from its two pegs and the side of the pegs' line. |
-| `nursery-order.txt` | The trays of each plant, with the number to plant and the spares in separate columns. |
+| `bed-1-drawing.svg`, … | The drawing shows every plant at its full-grown spread, with its clump and number. Open or print it from a browser. |
+| `bed-1-section-2-drawing.svg`, … | Each section of a long bed also has a drawing of its own, at a larger scale. |
+| `bed-1-planting.txt`, … | The list gives each plant's reading, which is its distances from two pegs and its side of the pegs' line. |
+| `nursery-order.txt` | The order gives the trays of each plant, with the number to plant and the spares in separate columns. |
 
-A run replaces the sheets that are already in the folder. It exits with 1 for a mistake in the plan, 2
-for a wrong option or a plan that can't be read, and 3 if the sheets couldn't be saved. A bed of 20,000
-plants takes about 2 seconds.
+Where the tapes would cross within 20 degrees of a straight line, a reading also has an offset, and
+that's the one to use. It gives a length along the pegs' line, and one out from it at a right angle.
+
+A run replaces the sheets that are already in the folder, and may print [warnings](#warnings). It exits
+with 1 for a mistake in the plan, 2 for a wrong option or a plan that can't be read, and 3 if the sheets
+couldn't be saved. A bed of 20,000 plants takes about 2 seconds.
 
 ## The plan
 A plan is a text file with any number of plants and beds. Lengths need a unit, `cm` or `m`. Points are
@@ -72,9 +116,9 @@ seed:
   Clearly taller means by over a quarter.
 
 ## Long beds
-A bed may have several `pegs` lines, each with one pair. Each makes a section, numbered from 1. The pegs
-are lettered as they first appear, up to 26 in a bed, and a point that comes again keeps its letter.
-This is from examples/driveway.txt:
+A bed that's too long for one pair of pegs may have several `pegs` lines, each with one pair. Each makes
+a section, numbered from 1. The pegs are lettered as they first appear, up to 26 in a bed, and a point
+that comes again keeps its letter. This is from examples/driveway.txt:
 
     tape 30m
 
@@ -115,8 +159,9 @@ It also gets its own drawing, where other sections' plants are pale and unnumber
 has every plant, every peg and each pair's line.
 
 ## Substitutes
-A plant may have one `substitute` line. It names another plant, defined anywhere in the plan. This is
-from examples/island.txt:
+If the nursery runs out of a plant after its holes are dug, another can take its place. A plant may have
+one `substitute` line, which names another plant, defined anywhere in the plan. This is from
+examples/island.txt:
 
     plant Canna
       spread 60cm
@@ -177,13 +222,21 @@ Whether a path reaches its bed goes by its true corners, without the 5 mm that p
 them. A corner that's within a millionth of a millimeter counts as touching.
 
 ## What's proved, and what's only tested
-The proofs start once the plan has been read, and stop before its plants and numbers are turned into
-drawings and text. **Reading the plan, and what's printed on the sheets, are only tested.** The proofs say
-nothing about a run that crashes or never ends. `stet prove --list-claims` lists them.
+**It's proved that no plant leaves its bed, crosses a path, covers a sprinkler, blocks a sight line or
+crowds a neighbor.** That's because every plant is checked as it's placed, and the check is proved right.
+It's also proved that each plant's reading leads to its spot, that the drawings, the lists and the order
+are made from the same plants, and that the order is never short.
 
-**Checked for each plant as it's placed.** A search chooses the spots, and nothing is proved about how
-much of the bed it fills. It's proved that every plant is checked, a substitute at its own size, and that
-one which passes keeps these rules:
+**Reading the plan, the shape of a path's corners, how well a bed is filled, the warnings and what's
+printed on the sheets are only tested.** The proofs start once the plan has been read, and stop before its
+plants and numbers are turned into drawings and text. They say nothing about a run that crashes or never
+ends.
+
+The rest of this part gives the details, and `stet prove --list-claims` lists the claims themselves.
+
+### Checked for each plant as it's placed
+A search chooses the spots, and nothing is proved about how much of the bed it fills. It's proved that
+every plant is checked, a substitute at its own size, and that one which passes keeps these rules:
 - All the ground under its full-grown spread is in the bed, off every path and sprinkler's clearance,
   and outside any sight line that it's too tall for. Working out the shape of a path's corners is only
   tested.
@@ -195,7 +248,7 @@ one which passes keeps these rules:
 - It's in the same section as the rest of its clump, and that pair is the best for at least one of them.
   That the list keeps those plants together, as one clump, is only tested.
 
-**Proved:**
+### Proved
 - A reading gives the right side of the pegs' line. It has an offset wherever the tapes cross within 20
   degrees of a straight line (to a hundredth of a degree). The distances that are then given only as a
   check are right to the nearest centimeter.
@@ -216,31 +269,47 @@ one which passes keeps these rules:
   drawing and list, a drawing for each planted section of a bed with several, and the order. It saves no
   other file, and removes only files that are named like sheets.
 
-**Only tested:**
-- Reading the plan, which includes refusing an outline that crosses or touches itself.
-- Finding a path's bends, and that each one's shape holds its whole corner and under 5 mm more.
-- That every sight line, path and sprinkler that misses its bed is warned of, and every view that's over
-  1 m from it, and no other. test/sheets.py compares the warnings with its own geometry, for over 10,000
-  of them.
-- Telling which file names are those of sheets, joining a name to the folder, and never replacing the
-  plan itself.
-- Turning plants, readings and the order into SVG and text. test/sheets.py reads the files back for
-  over 100 odd beds, follows the tapes, and checks the rules above and that the sheets agree plant for
-  plant. It compares each drawing's outline, pegs, paths and their corners, sprinklers, sight lines,
-  viewing edges, scale bar, numbers and colors with the plan, and checks that no filled shape hides a
-  number, a peg's letter or a sprinkler. It doesn't render the drawing, so it only estimates how wide a
-  text is.
-- The same for sections: their headings, letters, order, counts and drawings, and the report.
+### Only tested
+- The plan is read rightly, and an outline that crosses or touches itself is refused.
+- A path's bends are all found, and each one's shape holds its whole corner and under 5 mm more.
+- Each warning is given just when it should be. The scripts in test/ work out every bed's warnings for
+  themselves, and test/sheets.py tries over 10,000 sight lines, paths, sprinklers and views.
+- The program can tell which file names are those of sheets, joins each name to the folder rightly, and
+  never replaces the plan itself.
+- The sheets show the plants, readings and order that were worked out. test/sheets.py reads the files
+  back for over 100 odd beds, follows the tapes, and checks the rules above and that the sheets agree
+  plant for plant. It compares each drawing's outline, pegs, paths and their corners, sprinklers, sight
+  lines, viewing edges, scale bar, numbers and colors with the plan, and checks that no filled shape
+  hides a number, a peg's letter or a sprinkler. It doesn't render the drawing, so it only estimates how
+  wide a text is.
+- The sections have the right headings, letters, order, counts and drawings, and so does the report.
   test/sections.py reads those back for over 50 beds, and follows each reading from the pegs that it
   names.
-- That `substitute` lines don't affect how a bed is first laid out, that the sheets show the merged rows
-  and shares and never the original, the report's lines, and which line and plant a refusal names.
+- `substitute` lines don't affect how a bed is first laid out. The sheets show the merged rows and shares
+  and never the original, the report counts each line, and a refusal names the right line and plant.
   test/substitutes.py runs over 80 plans with and without those lines, and compares their files.
-- That ground beyond the tape is warned of, and that no seam between sections is left bare.
-- That the two tapes meet within a millimeter of the spot on the drawing.
-- The rules for spare ground. src/cover.tests draws odd beds and mixes, and tries every point of a 4 cm
-  lattice for room that was missed. It also looks for empty bays, and for tall plants in gaps at the front.
-- That beds are well filled, in clumps, close to their shares and with the taller plants behind. These
-  are aims, and a bed's shape can defeat them. The warnings about them are only tested too.
-- That the old sheets are all removed, and that a crash, a failing disk or two runs at once never leave
-  sheets of two plans in the folder.
+- No seam between sections is left bare.
+- The two tapes meet within a millimeter of the spot on the drawing.
+- The rules for spare ground hold. src/cover.tests draws odd beds and mixes, and tries every point of a
+  4 cm lattice for room that was missed. It also looks for empty bays, and for tall plants in gaps at the
+  front.
+- Beds are well filled, in clumps, close to their shares and with the taller plants behind. These are
+  aims, and a bed's shape can defeat them.
+- The old sheets are all removed, and a crash, a failing disk or two runs at once never leave sheets of
+  two plans in the folder.
+
+## For the next programmer
+A run goes through these modules of src/, in this order:
+1. plan.stet reads the text into a `Plan`.
+2. fill.stet searches for each bed's `Layout`. Only layout.stet can add a plant to one, and it holds the
+   proved rules.
+3. planting.stet labels the plants, which makes a `Planting`, and substitution.stet puts in any
+   substitutes.
+4. sheets.stet makes each `Sheet`, by drawing.stet, planting_list.stet and order.stet, and folder.stet
+   saves them.
+5. advice.stet works out the warnings.
+
+Most modules have their tests beside them, and src/runs has tests of whole runs. The scripts in test/ try
+the built program, with the checks in test/checks, which share no code with it. To check a change, run
+`stet prove --thorough` and then `stet test --thorough --scripts`. NOTES.md has the rules that must always
+hold.
